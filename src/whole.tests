@@ -1,0 +1,28 @@
+// Makes numbers on both sides of an Int's limits.
+fn near(base: Int, scale: i8, offset: i8) -> big.Integer {
+  big.Integer.from_int(base).mul_int(scale).add_int(offset)
+}
+
+test "it agrees with big integers, and equal values are ==" (x: (Int, i8, i8), y: (Int, i8, i8)) {
+  a = near(x.0, x.1, x.2)
+  b = near(y.0, y.1, y.2)
+  left = Whole.from_big(a)
+  right = Whole.from_big(b)
+  expect left.add(right) == Whole.from_big(a.add(b))
+  expect left.sub(right) == Whole.from_big(a.sub(b))
+  expect left.mul(right) == Whole.from_big(a.mul(b))
+  expect left.gcd(right) == Whole.from_big(a.magnitude.gcd(b.magnitude).to_integer())
+  expect left.compare(right) == a.compare(b)
+  if b.sign() > 0 {
+    expect left.floor_div(right).to_big() == a.div_rem_floor(b)?.quotient
+  }
+}
+
+test "the lowest Int can be negated, and comes back small" {
+  lowest = Whole.small(Int.min_value())
+  expect "{lowest.neg()}" == "9223372036854775808"
+  expect lowest.neg().neg() == lowest
+  expect lowest.gcd(lowest) == lowest.neg()
+}
+
+expect Whole.small(4).lcm(:small(6)) == :small(12)
