@@ -95,6 +95,17 @@ pub inline fn Whole.floor_div(self, divisor: Whole) -> Whole {
   Whole.from_big(division.quotient)
 }
 
+// Divides by a positive number that's known to be a factor. A remainder would be a lost part of a
+// tooth, so it panics.
+pub inline fn Whole.exact_div(self, factor: Whole) -> Whole {
+  require factor.sign() > 0
+  claim result.value() * factor.value() == @value()
+
+  quotient = @floor_div(factor)
+  if quotient.mul(factor).compare(self) != 0 { panic("a factor leaves no remainder") }
+  quotient
+}
+
 // Returns the greatest common divisor, which is never negative.
 pub fn Whole.gcd(self, other: Whole) -> Whole {
   if self is :small(1) or other is :small(1) { return one }
@@ -106,4 +117,4 @@ pub fn Whole.gcd(self, other: Whole) -> Whole {
 }
 
 // Returns the least common multiple of two positive numbers.
-pub fn Whole.lcm(self, other: Whole) -> Whole { @floor_div(@gcd(other)).mul(other) }
+pub fn Whole.lcm(self, other: Whole) -> Whole { @exact_div(@gcd(other)).mul(other) }

@@ -1,0 +1,126 @@
+// Exact fractions of any size, for angles, speeds and times.
+
+import big
+import ./whole { Whole }
+
+// It's always in its lowest terms, so `==` compares values.
+pub type Fraction { top: Whole, bottom: Whole } where bottom.sign() > 0
+
+pub Fraction is Equal
+
+// Prints as "3", or as "-7/2".
+pub Fraction is Shown {
+  fn text(self) -> Text {
+    if @bottom == whole.one { "{@top}" } else { "{@top}/{@bottom}" }
+  }
+}
+
+pub const zero = Fraction(0)
+pub const one = Fraction(1)
+
+// Whether this is exactly top / bottom.
+spec fn Fraction.equals(self, top: Int, bottom: Int) -> Bool {
+  @top.value() * bottom == top * @bottom.value()
+}
+
+// `Fraction(3, 4)` is three quarters, and `Fraction(3)` is three.
+pub fn Fraction.new(numerator: Int, denominator: Int = 1) -> Fraction {
+  require denominator > 0
+  claim result.equals(numerator, denominator)
+
+  ratio(:small(numerator), :small(denominator))
+}
+
+// Returns top / bottom in its lowest terms.
+pub fn ratio(top: Whole, bottom: Whole) -> Fraction {
+  require bottom.sign() > 0
+  claim result.equals(top.value(), bottom.value())
+
+  common = top.gcd(bottom)
+  Fraction { top: top.exact_div(common), bottom: bottom.exact_div(common) }
+}
+
+pub fn Fraction.numerator(self) -> big.Integer { @top.to_big() }
+
+// The denominator is always positive.
+pub fn Fraction.denominator(self) -> big.Integer { @bottom.to_big() }
+
+// Returns the nearest float, as for drawing, or none if this is too large for one.
+pub fn Fraction.to_float(self) -> F64? { @numerator().divide_to_float(@denominator()) }
+
+// Returns -1, 0 or 1.
+pub fn Fraction.sign(self) -> Int { @top.sign() }
+
+// Returns -1, 0 or 1, as this is less than, equal to or greater than the other.
+pub fn Fraction.compare(self, other: Fraction) -> Int {
+  spec difference = @top.value() * other.bottom.value() - other.top.value() * @bottom.value()
+
+  claim result == if difference < 0 { -1 } else { Int(difference > 0) }
+
+  @top.mul(other.bottom).compare(other.top.mul(@bottom))
+}
+
+pub fn Fraction.neg(self) -> Fraction {
+  claim result.equals(-@top.value(), @bottom.value())
+
+  Fraction { top: @top.neg(), bottom: @bottom }
+}
+
+pub fn Fraction.add(self, other: Fraction) -> Fraction {
+  claim result.equals(
+    @top.value() * other.bottom.value() + other.top.value() * @bottom.value(),
+    @bottom.value() * other.bottom.value(),
+  )
+
+  // Only a factor that the denominators share can cancel, which keeps both gcds small.
+  shared_factor = @bottom.gcd(other.bottom)
+  mine = @bottom.exact_div(shared_factor)
+  theirs = other.bottom.exact_div(shared_factor)
+  sum = @top.mul(theirs).add(other.top.mul(mine))
+  common = sum.gcd(shared_factor)
+  Fraction { top: sum.exact_div(common), bottom: mine.mul(other.bottom.exact_div(common)) }
+}
+
+pub fn Fraction.sub(self, other: Fraction) -> Fraction {
+  claim result.equals(
+    @top.value() * other.bottom.value() - other.top.value() * @bottom.value(),
+    @bottom.value() * other.bottom.value(),
+  )
+
+  @add(other.neg())
+}
+
+pub fn Fraction.mul(self, other: Fraction) -> Fraction {
+  claim result.equals(@top.value() * other.top.value(), @bottom.value() * other.bottom.value())
+
+  // Canceling crosswise first keeps the products as small as they can be.
+  left = ratio(@top, other.bottom)
+  right = ratio(other.top, @bottom)
+  Fraction { top: left.top.mul(right.top), bottom: left.bottom.mul(right.bottom) }
+}
+
+pub fn Fraction.div(self, other: Fraction) -> Fraction {
+  require other.sign() != 0
+  claim result.equals(@top.value() * other.bottom.value(), @bottom.value() * other.top.value())
+
+  @mul(
+    if other.sign() > 0 {
+      Fraction { top: other.bottom, bottom: other.top }
+    } else {
+      Fraction { top: other.bottom.neg(), bottom: other.top.neg() }
+    }
+  )
+}
+
+// Returns the greatest whole number that isn't above this. For an angle, that's its whole turns.
+pub fn Fraction.floor(self) -> Fraction {
+  Fraction { top: @top.floor_div(@bottom), bottom: whole.one }
+}
+
+// Returns what's left above the floor, from 0 up to 1. For an angle, that's where the shaft points.
+pub fn Fraction.fractional_part(self) -> Fraction { @sub(@floor()) }
+
+// Returns none if this isn't a whole number, or doesn't fit in an Int.
+pub fn Fraction.to_int(self) -> Int? {
+  if @bottom == whole.one { @top.to_int() } else { none }
+}

@@ -1,0 +1,35 @@
+type Positive = Int where it > 0
+
+// Whether `got` is top / bottom, in its lowest terms.
+fn is_reduced(got: Fraction, top: big.Integer, bottom: big.Integer) -> Bool {
+  got.numerator().mul(bottom) == top.mul(got.denominator())
+    and got.numerator().magnitude.gcd(got.denominator().magnitude) == big.Nat.from_u64(1)
+}
+
+test "results are exact and in lowest terms" (x: (Int, Positive), y: (Int, Positive)) {
+  left = Fraction(x.0, x.1)
+  right = Fraction(y.0, y.1)
+  [a, b, c, d] = [x.0, x.1, y.0, y.1].map(n => big.Integer.from_int(n)) else panic("there are four")
+  expect is_reduced(left, a, b)
+  expect is_reduced(left.add(right), a.mul(d).add(c.mul(b)), b.mul(d))
+  expect is_reduced(left.sub(right), a.mul(d).sub(c.mul(b)), b.mul(d))
+  expect is_reduced(left.mul(right), a.mul(c), b.mul(d))
+  if y.0 != 0 {
+    expect is_reduced(left.div(right), a.mul(d), b.mul(c))
+    expect left.mul(right).div(right) == left
+  }
+
+  expect left.add(right).sub(right) == left
+  expect left.floor().to_int() == x.0.floor_div(x.1)
+}
+
+test "a negative angle points the right way" {
+  angle = Fraction(-14, 8)
+  expect "{angle} {angle.floor()} {angle.fractional_part()}" == "-7/4 -2 1/4"
+  expect angle.to_float() == -1.75
+  expect angle.to_int() is none
+}
+
+expect Fraction(1, 6).sub(Fraction(1, 6)) == zero
+expect Fraction(0, 5).mul(Fraction(1, 3)) == zero
+expect Fraction(1, 3).compare(Fraction(1, 2)) == -1
