@@ -1,0 +1,150 @@
+// Sparse linear equations, solved by fraction-free elimination.
+//
+// Rows are combined by cross-multiplying, and each is then divided by its common factor. A gear
+// touches only two or three shafts, so rows stay short, and their numbers stay as small as the
+// ratios that they stand for.
+
+import ./whole { Whole }
+
+pub data Term { unknown: Size, coefficient: Whole }
+
+// A sum of terms. They're in order of their unknowns, and no coefficient is zero.
+pub type Row { pub readonly terms: List<Term> = [] }
+
+// Adds up terms, which may be in any order and may repeat an unknown.
+pub fn Row.new(take terms: List<Term>) -> Row {
+  terms.sort_by(term => term.unknown)
+  var merged = List<Term>()
+  for term in take terms {
+    if edit merged.last() is some(last) and last.unknown == term.unknown {
+      last.coefficient = last.coefficient.add(term.coefficient)
+    } else {
+      merged.push(term)
+    }
+  }
+
+  merged.retain(term => term.coefficient.sign() != 0)
+  Row { terms: merged }
+}
+
+pub fn Row.coefficient(self, unknown: Size) -> Whole {
+  at = @terms.partition_point(term => term.unknown < unknown)
+  if @terms.get(at) is some(term) and term.unknown == unknown { return term.coefficient }
+  whole.zero
+}
+
+pub fn Row.evaluate(self, values: [Whole]) -> Whole {
+  var sum = whole.zero
+  for term in @terms { sum = sum.add(term.coefficient.mul(values[term.unknown])) }
+  sum
+}
+
+pub fn Row.times(self, factor: Whole) -> Row {
+  require factor.sign() != 0
+
+  Row { terms: @terms.map(term => Term { ..term, coefficient: term.coefficient.mul(factor) }) }
+}
+
+// Returns the row with each unknown replaced by the sum that `definitions` has for it.
+pub fn Row.substitute(self, definitions: [Row]) -> Row {
+  Row(@terms.flat_map(term => definitions[term.unknown].times(term.coefficient).terms))
+}
+
+// Cancels an unknown against a row in which its coefficient is positive, so that the signs of this
+// row's other terms are kept.
+fn Row.eliminate(self, unknown: Size, pivot: Row) -> Row {
+  factor = @coefficient(unknown).neg()
+  if factor.sign() == 0 { return self }
+
+  var row = Row(@times(pivot.coefficient(unknown)).terms + pivot.times(factor).terms)
+  var common = whole.zero
+  for term in row.terms { common = common.gcd(term.coefficient) }
+  for edit term in row.terms { term.coefficient = term.coefficient.exact_div(common) }
+  row
+}
+
+// Equations that each say a row is zero, kept in reduced echelon form. One unknown is the `input`,
+// which the others are solved in terms of. It stays free unless the equations force it to be zero.
+pub type System {
+  input: Size,
+
+  // The equation that each unknown is solved by, which is empty if the unknown is free. The
+  // unknown's own coefficient is positive, and the others in its equation are all free.
+  pivots: List<Row>,
+
+  // For each free unknown, the pivots that may mention it.
+  mentions: List<List<Size>>,
+}
+
+pub fn System.new(unknown_count: Size, input: Size) -> System {
+  require input < unknown_count
+
+  System {
+    input,
+    pivots: List.filled(unknown_count, Row {}),
+    mentions: List.filled(unknown_count, List<Size>()),
+  }
+}
+
+pub fn System.is_free(self, unknown: Size) -> Bool { @pivots[unknown].terms.is_empty() }
+
+// Adds the equation `equation` = 0. One that follows from the others changes nothing.
+pub fn System.add(edit self, equation: Row) {
+  var row = copy equation
+  for term in equation.terms {
+    if not @is_free(term.unknown) { row = row.eliminate(term.unknown, @pivots[term.unknown]) }
+  }
+
+  // Solving for the unknown that's mentioned least keeps the rows sparse, and rewrites the fewest.
+  pivot =
+    row.terms.min_by(term => (term.unknown == @input, @mentions[term.unknown].size)) else return
+
+  solved = pivot.unknown
+  if pivot.coefficient.sign() < 0 { row = row.times(:small(-1)) }
+  for other in replace(edit @mentions[solved], []) {
+    @set_pivot(other, @pivots[other].eliminate(solved, row))
+  }
+
+  @set_pivot(solved, row)
+}
+
+fn System.set_pivot(edit self, solved: Size, take row: Row) {
+  for term in row.terms {
+    is_new = term.unknown != solved and @pivots[solved].coefficient(term.unknown).sign() == 0
+    if is_new { @mentions[term.unknown].push(solved) }
+  }
+
+  @pivots[solved] = row
+}
+
+// Returns each unknown as a sum of parameters, with whole coefficients. There's one parameter for
+// each free unknown. It has that unknown's number, and is a positive multiple of it.
+pub fn System.general_solution(self) -> List<Row> {
+  var scales = List.filled(@pivots.size, whole.one)
+  for solved, row in @pivots {
+    own = row.coefficient(solved)
+    for term in row.terms {
+      if term.unknown != solved { scales[term.unknown] = scales[term.unknown].lcm(own) }
+    }
+  }
+
+  List.filled_by(@pivots.size, unknown => {
+    if @is_free(unknown) {
+      return Row { terms: [Term { unknown, coefficient: scales[unknown] }] }
+    }
+
+    own = @pivots[unknown].coefficient(unknown)
+    var terms = @pivots[unknown].terms.filter(term => term.unknown != unknown)
+    for edit term in terms {
+      term.coefficient = term.coefficient.mul(scales[term.unknown].exact_div(own)).neg()
+    }
+
+    Row { terms }
+  })
+}
+
+// Returns whole values that meet every equation, with the input positive if it can be, and the
+// other free unknowns at zero.
+pub fn System.solution(self) -> List<Whole> {
+  @general_solution().map(row => row.coefficient(@input))
+}
