@@ -1,8 +1,27 @@
 // A kit of gears, differentials, ratchets and intermittent wheels that turns in exact fractions.
+//
+// Connect shafts and parts in a Kit, build a Machine from it, and turn the crank.
 
 pub module
 
 import ./src/fraction
+import ./src/kit
+import ./src/machine
+import ./src/motions
 
 // An exact number of any size. Angles are fractions of a turn.
 pub type Fraction = fraction.Fraction
+
+// The design of a mechanism, and what it's made of.
+pub type Kit = kit.Kit
+pub type Shaft = kit.Shaft
+pub type Gear = kit.Gear
+pub type Teeth = kit.Teeth
+
+// Every kit has a crank, and a frame, which is a shaft that never turns.
+pub const crank: kit.Shaft = kit.crank
+pub const frame: kit.Shaft = kit.frame
+
+// A mechanism in motion, and what it reports.
+pub type Machine = machine.Machine
+pub type Jam = motions.Jam

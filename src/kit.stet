@@ -1,0 +1,94 @@
+// The design of a mechanism: its shafts, and the parts between them.
+//
+// Each part is turned into links, which are what it demands of the speeds of its shafts. A part's
+// name is how a jam refers to it.
+
+import ./linear { Row, Term }
+import ./solver { Direction, Link, Problem }
+import ./whole { Whole }
+
+pub type Teeth = Int where it >= 1
+
+// Use a shaft only with the kit that made it, or a machine that's built from that kit.
+pub type Shaft { internal index: Size }
+
+pub Shaft is Equal
+
+// Every kit has a crank, and a frame, which is a shaft that never turns.
+pub const crank = Shaft { index: solver.crank }
+pub const frame = Shaft { index: 1 }
+
+pub data Gear { shaft: Shaft, teeth: Teeth }
+
+// Returns a gear that's fixed to this shaft. A shaft may carry any number of them.
+pub fn Shaft.gear(self, teeth: Teeth) -> Gear { Gear { shaft: self, teeth } }
+
+pub type Kit {
+  internal shaft_count: Size = 2,
+  internal part_names: List<Text> = [],
+
+  // The links that are always engaged.
+  links: List<Link> = [],
+}
+
+// Returns a kit that has only the crank and the frame.
+pub fn Kit.new() -> Kit { Kit {} }
+
+// Adds a shaft, which starts at an angle of 0.
+pub fn Kit.shaft(edit self) -> Shaft {
+  @shaft_count += 1
+  Shaft { index: @shaft_count - 1 }
+}
+
+// Meshes two gears, which then turn opposite ways.
+pub fn Kit.mesh(edit self, name: Str, a: Gear, b: Gear) {
+  @add_gearing(name, [(a.shaft, a.teeth), (b.shaft, b.teeth)])
+}
+
+// Joins two gears so that they turn the same way, as a chain or an internal gear does.
+pub fn Kit.chain(edit self, name: Str, a: Gear, b: Gear) {
+  @add_gearing(name, [(a.shaft, a.teeth), (b.shaft, -b.teeth)])
+}
+
+// Adds a bevel differential, whose carrier turns by the mean of its two sides.
+pub fn Kit.differential(edit self, name: Str, left: Shaft, right: Shaft, carrier: Shaft) {
+  @planetary(name, left.gear(1), right.gear(1), carrier)
+}
+
+// Adds an epicyclic differential. Its carrier turns by the mean of the sun and the ring, weighted
+// by their teeth.
+pub fn Kit.planetary(edit self, name: Str, sun: Gear, ring: Gear, carrier: Shaft) {
+  @add_gearing(name, [
+    (sun.shaft, sun.teeth),
+    (ring.shaft, ring.teeth),
+    (carrier, -sun.teeth),
+    (carrier, -ring.teeth),
+  ])
+}
+
+fn Kit.add_gearing(edit self, name: Str, weights: [(Shaft, Int)]) {
+  row = @row(weights)
+  part = @add_part(name)
+  @links.push(Link { part, row })
+}
+
+fn Kit.add_part(edit self, name: Str) -> Size {
+  @part_names.push(name)
+  @part_names.size - 1
+}
+
+// Returns a weighted sum of shafts' speeds. The frame's is zero, so it's left out.
+fn Kit.row(self, weights: [(Shaft, Int)]) -> Row {
+  require weights.all(((shaft, _)) => shaft.index < @shaft_count)
+
+  turning = weights.filter(((shaft, _)) => shaft != frame)
+  Row(turning.map(((shaft, n)) => Term { unknown: shaft.index, coefficient: Whole.small(n) }))
+}
+
+// Everything that a machine's speeds depend on.
+internal data Combination { direction: Direction = :forward }
+
+// Returns what the parts demand in this combination.
+internal fn Kit.problem(self, combination: Combination) -> Problem {
+  Problem { shaft_count: @shaft_count, direction: combination.direction, links: @links }
+}

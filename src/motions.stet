@@ -1,0 +1,43 @@
+// Keeps the solution for each combination of engaged parts, so that none is solved twice.
+
+import ./fraction { Fraction }
+import ./kit { Combination, Kit }
+import ./solver
+
+// Why the crank can't turn. It has the names of the parts, in the order that they were added.
+pub data Jam { parts: List<Text> }
+
+pub Jam is Shown {
+  fn text(self) -> Text { "the crank is jammed by {@parts.join(", ")}" }
+}
+
+// How far each shaft turns in one tick.
+internal data Motion { speeds: List<Fraction> }
+
+type Solution = turns(Frozen<Motion>) | jams(Jam)
+
+internal type Motions { ticks_per_turn: Int, solved: Map<Combination, Solution> = Map() }
+  where ticks_per_turn >= 1
+
+internal fn Motions.new(ticks_per_turn: Int) -> Motions { Motions { ticks_per_turn } }
+
+internal fn Motions.size(self) -> Size { @solved.size }
+
+// Every call has to pass the same kit.
+internal fn Motions.get(edit self, design: Kit, combination: Combination) -> Frozen<Motion> {
+  ticks_per_turn = @ticks_per_turn
+  match @solved.get_or_insert_by(combination, () => solve(design, combination, ticks_per_turn)) {
+    :turns(motion) => motion
+    :jams(jam) => fail jam
+  }
+}
+
+fn solve(design: Kit, combination: Combination, ticks_per_turn: Int) -> Solution {
+  match design.problem(combination).solve() {
+    :turns(speeds) => {
+      scale = speeds[solver.crank].mul(:small(combination.direction.sign * ticks_per_turn))
+      :turns(Frozen.of(Motion { speeds: speeds.map(speed => fraction.ratio(speed, scale)) }))
+    }
+    :jams(parts) => :jams(Jam { parts: parts.map(part => design.part_names[part]) })
+  }
+}
