@@ -17,6 +17,7 @@ pub type Kit = kit.Kit
 pub type Shaft = kit.Shaft
 pub type Gear = kit.Gear
 pub type Teeth = kit.Teeth
+pub type Clutch = kit.Clutch
 
 // Every kit has a crank, and a frame, which is a shaft that never turns.
 pub const crank: kit.Shaft = kit.crank

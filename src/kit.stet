@@ -23,12 +23,17 @@ pub data Gear { shaft: Shaft, teeth: Teeth }
 // Returns a gear that's fixed to this shaft. A shaft may carry any number of them.
 pub fn Shaft.gear(self, teeth: Teeth) -> Gear { Gear { shaft: self, teeth } }
 
+// Use a clutch only with a machine that's built from the kit that made it.
+pub type Clutch { internal index: Size }
+
 pub type Kit {
   internal shaft_count: Size = 2,
   internal part_names: List<Text> = [],
 
   // The links that are always engaged.
   links: List<Link> = [],
+
+  clutches: List<Link> = [],
 }
 
 // Returns a kit that has only the crank and the frame.
@@ -66,6 +71,15 @@ pub fn Kit.planetary(edit self, name: Str, sun: Gear, ring: Gear, carrier: Shaft
   ])
 }
 
+// Adds a clutch, which starts disengaged. While it's engaged, its two shafts turn as one, from
+// whatever angles they have. A clutch to the frame is a brake.
+pub fn Kit.clutch(edit self, name: Str, a: Shaft, b: Shaft) -> Clutch {
+  row = @row([(a, 1), (b, -1)])
+  part = @add_part(name)
+  @clutches.push(Link { part, row })
+  Clutch { index: @clutches.size - 1 }
+}
+
 fn Kit.add_gearing(edit self, name: Str, weights: [(Shaft, Int)]) {
   row = @row(weights)
   part = @add_part(name)
@@ -86,9 +100,18 @@ fn Kit.row(self, weights: [(Shaft, Int)]) -> Row {
 }
 
 // Everything that a machine's speeds depend on.
-internal data Combination { direction: Direction = :forward }
+internal data Combination { direction: Direction, clutches: List<Bool> }
+
+internal fn Kit.first_combination(self) -> Combination {
+  Combination { direction: :forward, clutches: List.filled(@clutches.size, false) }
+}
 
 // Returns what the parts demand in this combination.
 internal fn Kit.problem(self, combination: Combination) -> Problem {
-  Problem { shaft_count: @shaft_count, direction: combination.direction, links: @links }
+  var links = copy @links
+  for index, link in @clutches {
+    if combination.clutches[index] { links.push(link) }
+  }
+
+  Problem { shaft_count: @shaft_count, direction: combination.direction, links }
 }

@@ -5,14 +5,14 @@
 
 import ./course { Course }
 import ./fraction { Fraction }
-import ./kit { Combination, Kit, Shaft }
+import ./kit { Clutch, Combination, Kit, Shaft }
 import ./motions { Jam, Motions }
 import ./solver { Direction }
 
 pub type Machine {
   design: Kit,
   motions: Motions,
-  combination: Combination = Combination {},
+  combination: Combination,
   courses: List<Course>,
 
   // The time, not counting the ordinary ticks since it was last brought up to date.
@@ -29,7 +29,8 @@ pub fn Machine.new(take design: Kit, ticks_per_turn: Int) -> Machine {
   require ticks_per_turn >= 1
 
   courses = List.filled(design.shaft_count, Course.at_rest())
-  Machine { design, motions: Motions(ticks_per_turn), courses }
+  combination = design.first_combination()
+  Machine { design, motions: Motions(ticks_per_turn), combination, courses }
 }
 
 // Returns how many turns the shaft has made, less those that it has made backward.
@@ -37,6 +38,15 @@ pub fn Machine.angle(self, shaft: Shaft) -> Fraction { @courses[shaft.index].ang
 
 // Returns how many combinations of engaged parts have been solved and kept.
 pub fn Machine.solutions_kept(self) -> Size { @motions.size() }
+
+pub fn Machine.is_engaged(self, clutch: Clutch) -> Bool { @combination.clutches[clutch.index] }
+
+// Engages or releases a clutch. Nothing moves, and a jam that it causes is found by the next turn.
+pub fn Machine.set_clutch(edit self, clutch: Clutch, is_engaged: Bool) {
+  if @is_engaged(clutch) == is_engaged { return }
+  @stop_coasting()
+  @combination.clutches[clutch.index] = is_engaged
+}
 
 // Turns the crank by a number of ticks, or backward if that's negative. If the train jams, the
 // crank goes no further, and the call fails.
