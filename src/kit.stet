@@ -80,6 +80,18 @@ pub fn Kit.clutch(edit self, name: Str, a: Shaft, b: Shaft) -> Clutch {
   Clutch { index: @clutches.size - 1 }
 }
 
+// Adds a ratchet, whose wheel only ever turns forward. A driving pawl pushes the wheel as the
+// driver goes forward, and slips if the driver goes back or the wheel runs ahead. A holding pawl
+// stops the wheel from going back, and with the frame as the driver, that's all that the ratchet
+// does.
+pub fn Kit.ratchet(edit self, name: Str, driver: Shaft, wheel: Shaft) {
+  driving = @row([(wheel, 1), (driver, -1)])
+  holding = @row([(wheel, 1)])
+  part = @add_part(name)
+  @links.push(Link { part, row: driving, is_pawl: true })
+  if driver != frame { @links.push(Link { part, row: holding, is_pawl: true }) }
+}
+
 fn Kit.add_gearing(edit self, name: Str, weights: [(Shaft, Int)]) {
   row = @row(weights)
   part = @add_part(name)

@@ -16,15 +16,18 @@ pub table Direction | sign: Int {
   backward          | -1
 }
 
-// Says that a sum of shafts' speeds is zero, because of a part.
-pub data Link { part: Size, row: Row }
+// Says that a sum of shafts' speeds is zero, because of a part. A pawl also lets it be positive.
+pub data Link { part: Size, row: Row, is_pawl: Bool = false }
 
 pub data Problem { shaft_count: Size, direction: Direction, links: List<Link> }
 
 // The speeds share one positive scale. The parts are in order.
 pub type Answer = turns(List<Whole>) | jams(List<Size>)
 
-fn Link.allows(self, speeds: [Whole]) -> Bool { @row.evaluate(speeds).sign() == 0 }
+fn Link.allows(self, speeds: [Whole]) -> Bool {
+  sign = @row.evaluate(speeds).sign()
+  sign == 0 or (@is_pawl and sign > 0)
+}
 
 fn Problem.allows(self, speeds: [Whole]) -> Bool {
   speeds[crank].sign() == @direction.sign and @links.all(link => link.allows(speeds))
@@ -33,28 +36,96 @@ fn Problem.allows(self, speeds: [Whole]) -> Bool {
 pub fn Problem.solve(self) -> Answer {
   claim if result is :turns(speeds) { @allows(speeds) }
 
-  var system = System(@shaft_count, input: crank)
-  for link in @links { system.add(link.row) }
-  speeds = balance(system.general_solution(), @direction)
-  if speeds[crank].sign() == 0 { return :jams(@loaded_parts(@links)) }
-  if not @allows(speeds) { panic("the speeds that were solved for break a link") }
-  :turns(speeds)
+  answer = @settle(@links)
+  if answer is :jams(parts) { return :jams(@without_bystanders(parts)) }
+  if answer is :turns(speeds) and not @allows(speeds) {
+    panic("a solution breaks one of its links")
+  }
+
+  answer
 }
 
-// Returns the speeds at which drag balances a push on the crank. `motions` has each shaft's speed
-// as a sum of the ways that the train is free to move, and there's one equation for each of those.
-fn balance(motions: [Row], direction: Direction) -> List<Whole> {
-  push = motions.size
-  var forces = List.filled(motions.size, List<Term>())
-  for motion in motions {
-    for term in motion.terms {
-      forces[term.unknown].extend(motion.times(term.coefficient).terms)
+// Solves for these links, by finding which of the pawls bear a load.
+//
+// A pawl that's being overrun backward is made to bear, and one that would have to pull is let go.
+// Changing only the first such pawl each time is Murty's rule, which can't go round in a circle.
+fn Problem.settle(self, links: [Link]) -> Answer {
+  rigid = links.filter(link => not link.is_pawl)
+  pawls = links.filter(link => link.is_pawl)
+  var system = System(@shaft_count, input: crank)
+  for link in rigid { system.add(link.row) }
+
+  train = Train(system.general_solution(), pawls, @direction)
+  var is_bearing = List.filled(pawls.size, false)
+  loop {
+    values = train.balance(is_bearing)
+    if train.first_wrong_pawl(is_bearing, values) is some(pawl) {
+      is_bearing[pawl] = not is_bearing[pawl]
+      continue
+    }
+
+    speeds = train.shafts.map(shaft => shaft.evaluate(values))
+    if speeds[crank].sign() != 0 { return :turns(speeds) }
+
+    var holding = rigid
+    for index, pawl in pawls {
+      if is_bearing[index] { holding.push(pawl) }
+    }
+
+    return :jams(@loaded_parts(holding))
+  }
+}
+
+// What's left to solve once the rigid links have been eliminated. Its unknowns are the ways in
+// which the train is free to move (numbered like shafts), then each pawl's load, and last the push
+// on the crank.
+type Train {
+  // Each shaft's speed, and how fast each pawl is slipping.
+  shafts: List<Row>,
+  slips: List<Row>,
+
+  // For each way of moving, the drag and the push along it.
+  forces: List<List<Term>>,
+}
+
+fn Train.new(take shafts: List<Row>, pawls: [Link], direction: Direction) -> Train {
+  var forces = List.filled(shafts.size, List<Term>())
+  for shaft in shafts {
+    for term in shaft.terms {
+      forces[term.unknown].extend(shaft.times(term.coefficient).terms)
     }
   }
 
-  add_force(edit forces, push, motions[crank].times(:small(-direction.sign)))
-  freedoms = solve_forces(forces, input: push).solution()
-  motions.map(motion => motion.evaluate(freedoms))
+  add_force(edit forces, shafts.size + pawls.size, shafts[crank].times(:small(-direction.sign)))
+  slips = pawls.map(pawl => pawl.row.substitute(shafts))
+  Train { shafts, slips, forces }
+}
+
+// Returns the unknowns' values at which the forces balance, and the bearing pawls don't slip.
+fn Train.balance(self, is_bearing: [Bool]) -> List<Whole> {
+  var sums = copy @forces
+  for pawl, slip in @slips {
+    if is_bearing[pawl] {
+      add_force(edit sums, @shafts.size + pawl, slip.times(:small(-1)))
+      sums.push(slip.terms)
+    }
+  }
+
+  solve_sums(sums, input: @shafts.size + @slips.size)
+}
+
+fn Train.first_wrong_pawl(self, is_bearing: [Bool], values: [Whole]) -> Size? {
+  for pawl, slip in @slips {
+    load_or_slip = if is_bearing[pawl] {
+      values[@shafts.size + pawl]
+    } else {
+      slip.evaluate(values)
+    }
+
+    if load_or_slip.sign() < 0 { return pawl }
+  }
+
+  none
 }
 
 // Returns the parts whose forces hold a jammed crank still. The elimination loads only links that
@@ -65,15 +136,38 @@ fn Problem.loaded_parts(self, links: [Link]) -> List<Size> {
   for index, link in links { add_force(edit forces, index, link.row) }
   forces[crank].push(Term { unknown: push, coefficient: :small(@direction.sign) })
 
-  loads = solve_forces(forces, input: push).solution()
+  loads = solve_sums(forces, input: push)
   if loads[push].sign() <= 0 { panic("the links of a jam don't hold the crank") }
 
   var parts = List<Size>()
   for index, link in links {
+    if link.is_pawl and loads[index].sign() < 0 { panic("a pawl holds a jam by pulling") }
     if loads[index].sign() != 0 { parts.push(link.part) }
   }
 
-  parts.sorted()
+  parts.sort()
+  parts.dedup()
+  parts
+}
+
+// Drops each part that the others jam without. Every link of a conflict is needed, but a part with
+// two links can stand in for another part with the one that bears no load.
+fn Problem.without_bystanders(self, parts: [Size]) -> List<Size> {
+  var needed = copy parts
+  if not @links_of(parts).any(link => link.is_pawl) { return needed }
+
+  for suspect in parts {
+    if not needed.has(suspect) { continue }
+    others = needed.filter(part => part != suspect)
+    if @settle(@links_of(others)) is :jams(fewer) { needed = fewer }
+  }
+
+  needed
+}
+
+fn Problem.links_of(self, parts: [Size]) -> List<Link> {
+  chosen = Set.of(parts)
+  @links.filter(link => chosen.has(link.part))
 }
 
 // Adds an unknown force to each sum that `row` has a term for, with that term as its leverage.
@@ -81,9 +175,9 @@ fn add_force(edit sums: [List<Term>], unknown: Size, row: Row) {
   for term in row.terms { sums[term.unknown].push(Term { ..term, unknown }) }
 }
 
-// Returns the system in which each sum is zero. The input has to be the last unknown.
-fn solve_forces(take sums: List<List<Term>>, input: Size) -> System {
+// Returns values that make each sum zero. The input has to be the last unknown.
+fn solve_sums(take sums: List<List<Term>>, input: Size) -> List<Whole> {
   var system = System(input + 1, input)
   for terms in take sums { system.add(Row(terms)) }
-  system
+  system.solution()
 }
