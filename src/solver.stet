@@ -19,7 +19,17 @@ pub table Direction | sign: Int {
 // Says that a sum of shafts' speeds is zero, because of a part. A pawl also lets it be positive.
 pub data Link { part: Size, row: Row, is_pawl: Bool = false }
 
-pub data Problem { shaft_count: Size, direction: Direction, links: List<Link> }
+// A part that's on the point of engaging, so that what it demands depends on which way a shaft
+// goes. The `meshed` links apply if the sum `inward` is positive, the `clear` ones if it's
+// negative, and either set will do if it's zero.
+pub data Fork { part: Size, inward: Row, meshed: List<Link>, clear: List<Link> }
+
+pub data Problem {
+  shaft_count: Size,
+  direction: Direction,
+  links: List<Link>,
+  forks: List<Fork> = [],
+}
 
 // The speeds share one positive scale. The parts are in order.
 pub type Answer = turns(List<Whole>) | jams(List<Size>)
@@ -29,20 +39,56 @@ fn Link.allows(self, speeds: [Whole]) -> Bool {
   sign == 0 or (@is_pawl and sign > 0)
 }
 
+fn Fork.allows(self, speeds: [Whole]) -> Bool {
+  @sides(speeds).any(side => side.all(link => link.allows(speeds)))
+}
+
+// Returns the links of each side, starting with the side that these speeds are heading for. Each
+// has a pawl that keeps the shaft from crossing to the other.
+fn Fork.sides(self, speeds: [Whole]) -> List<List<Link>> {
+  meshed = @meshed + [Link { part: @part, row: @inward, is_pawl: true }]
+  clear = @clear + [Link { part: @part, row: @inward.times(:small(-1)), is_pawl: true }]
+  if @inward.evaluate(speeds).sign() > 0 { [meshed, clear] } else { [clear, meshed] }
+}
+
 fn Problem.allows(self, speeds: [Whole]) -> Bool {
-  speeds[crank].sign() == @direction.sign and @links.all(link => link.allows(speeds))
+  speeds[crank].sign() == @direction.sign
+    and @links.all(link => link.allows(speeds))
+    and @forks.all(fork => fork.allows(speeds))
 }
 
 pub fn Problem.solve(self) -> Answer {
   claim if result is :turns(speeds) { @allows(speeds) }
 
-  answer = @settle(@links)
+  answer = @search(@links)
   if answer is :jams(parts) { return :jams(@without_bystanders(parts)) }
   if answer is :turns(speeds) and not @allows(speeds) {
     panic("a solution breaks one of its links")
   }
 
   answer
+}
+
+// Solves for these links, and takes a side at each fork that the answer would break. It backs up if
+// that side jams, so it only reports a jam if every way through the forks has one.
+fn Problem.search(self, links: [Link]) -> Answer {
+  answer = @settle(links)
+  :turns(speeds) = answer else return answer
+  fork = @forks.first_where(each_fork => not each_fork.allows(speeds)) else return answer
+
+  var blamed = List<Size>()
+  for side in fork.sides(speeds) {
+    attempt = @search(links + side)
+
+    // A conflict that doesn't involve this fork would be there on its other side too.
+    if attempt is :jams(parts) and parts.has(fork.part) {
+      blamed.extend(parts)
+    } else {
+      return attempt
+    }
+  }
+
+  :jams(in_order(blamed))
 }
 
 // Solves for these links, by finding which of the pawls bear a load.
@@ -145,6 +191,10 @@ fn Problem.loaded_parts(self, links: [Link]) -> List<Size> {
     if loads[index].sign() != 0 { parts.push(link.part) }
   }
 
+  in_order(parts)
+}
+
+fn in_order(take parts: List<Size>) -> List<Size> {
   parts.sort()
   parts.dedup()
   parts
@@ -154,20 +204,25 @@ fn Problem.loaded_parts(self, links: [Link]) -> List<Size> {
 // two links can stand in for another part with the one that bears no load.
 fn Problem.without_bystanders(self, parts: [Size]) -> List<Size> {
   var needed = copy parts
-  if not @links_of(parts).any(link => link.is_pawl) { return needed }
+  suspects = @with_only(parts)
+  if suspects.forks.is_empty() and not suspects.links.any(link => link.is_pawl) { return needed }
 
   for suspect in parts {
     if not needed.has(suspect) { continue }
-    others = needed.filter(part => part != suspect)
-    if @settle(@links_of(others)) is :jams(fewer) { needed = fewer }
+    others = suspects.with_only(needed.filter(part => part != suspect))
+    if others.search(others.links) is :jams(fewer) { needed = fewer }
   }
 
   needed
 }
 
-fn Problem.links_of(self, parts: [Size]) -> List<Link> {
+fn Problem.with_only(self, parts: [Size]) -> Problem {
   chosen = Set.of(parts)
-  @links.filter(link => chosen.has(link.part))
+  Problem {
+    ..self,
+    links: @links.filter(link => chosen.has(link.part)),
+    forks: @forks.filter(fork => chosen.has(fork.part)),
+  }
 }
 
 // Adds an unknown force to each sum that `row` has a term for, with that term as its leverage.
