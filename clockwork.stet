@@ -18,6 +18,8 @@ pub type Shaft = kit.Shaft
 pub type Gear = kit.Gear
 pub type Teeth = kit.Teeth
 pub type Clutch = kit.Clutch
+pub type Sector = kit.Sector
+pub type Dwell = kit.Dwell
 
 // Every kit has a crank, and a frame, which is a shaft that never turns.
 pub const crank: kit.Shaft = kit.crank

@@ -12,6 +12,9 @@ pub fn Course.at_rest() -> Course { Course {} }
 
 pub fn Course.angle_at(self, time: Fraction) -> Fraction { @offset.add(@speed.mul(time)) }
 
+// Returns when a moving shaft gets to an angle.
+pub fn Course.time_at(self, angle: Fraction) -> Fraction { angle.sub(@offset).div(@speed) }
+
 // Goes on from where the shaft is now, at a new speed.
 pub fn Course.change_speed(edit self, speed: Fraction, now: Fraction) {
   @offset = @offset.add(@speed.sub(speed).mul(now))

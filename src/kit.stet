@@ -3,8 +3,10 @@
 // Each part is turned into links, which are what it demands of the speeds of its shafts. A part's
 // name is how a jam refers to it.
 
+import ./arc { Arc, Phase }
+import ./fraction { Fraction }
 import ./linear { Row, Term }
-import ./solver { Direction, Link, Problem }
+import ./solver { Direction, Fork, Link, Problem }
 import ./whole { Whole }
 
 pub type Teeth = Int where it >= 1
@@ -26,6 +28,17 @@ pub fn Shaft.gear(self, teeth: Teeth) -> Gear { Gear { shaft: self, teeth } }
 // Use a clutch only with a machine that's built from the kit that made it.
 pub type Clutch { internal index: Size }
 
+// The teeth that are left on an intermittent wheel's driver. They're in mesh from when the driver
+// has turned by `first` teeth until it has turned by `first + teeth`, and again in every turn.
+pub data Sector { first: Int, teeth: Teeth }
+
+// What an intermittent wheel does while the teeth are away. A rim on the driver locks it, as in a
+// counter, or it's left free for other parts to turn.
+pub type Dwell = locked | free
+
+// `fork` is what it demands at the start of the arc.
+internal data Intermittent { driver: Size, arc: Arc, fork: Fork }
+
 pub type Kit {
   internal shaft_count: Size = 2,
   internal part_names: List<Text> = [],
@@ -34,6 +47,7 @@ pub type Kit {
   links: List<Link> = [],
 
   clutches: List<Link> = [],
+  internal intermittents: List<Intermittent> = [],
 }
 
 // Returns a kit that has only the crank and the frame.
@@ -92,6 +106,40 @@ pub fn Kit.ratchet(edit self, name: Str, driver: Shaft, wheel: Shaft) {
   if driver != frame { @links.push(Link { part, row: holding, is_pawl: true }) }
 }
 
+// Adds an intermittent wheel. It meshes with a driver that has only a sector of its teeth, and
+// `driver.teeth` is how many a whole circle would have.
+pub fn Kit.intermittent(
+  edit self,
+  name: Str,
+  driver: Gear,
+  sector: Sector,
+  wheel: Gear,
+  dwell: Dwell = :locked,
+) {
+  require sector.teeth < driver.teeth
+
+  mesh = @row([(driver.shaft, driver.teeth), (wheel.shaft, wheel.teeth)])
+  part = @add_part(name)
+  clear: List<Link> = match dwell {
+    :locked => [Link { part, row: @row([(wheel.shaft, 1)]) }]
+    :free => []
+  }
+
+  @intermittents.push(Intermittent {
+    driver: driver.shaft.index,
+    arc: Arc {
+      start: Fraction(sector.first, driver.teeth),
+      span: Fraction(sector.teeth, driver.teeth),
+    },
+    fork: Fork {
+      part,
+      inward: @row([(driver.shaft, 1)]),
+      meshed: [Link { part, row: mesh }],
+      clear,
+    },
+  })
+}
+
 fn Kit.add_gearing(edit self, name: Str, weights: [(Shaft, Int)]) {
   row = @row(weights)
   part = @add_part(name)
@@ -112,10 +160,14 @@ fn Kit.row(self, weights: [(Shaft, Int)]) -> Row {
 }
 
 // Everything that a machine's speeds depend on.
-internal data Combination { direction: Direction, clutches: List<Bool> }
+internal data Combination { direction: Direction, clutches: List<Bool>, phases: List<Phase> }
 
 internal fn Kit.first_combination(self) -> Combination {
-  Combination { direction: :forward, clutches: List.filled(@clutches.size, false) }
+  Combination {
+    direction: :forward,
+    clutches: List.filled(@clutches.size, false),
+    phases: @intermittents.map(wheel => wheel.arc.phase_at(fraction.zero)),
+  }
 }
 
 // Returns what the parts demand in this combination.
@@ -125,5 +177,15 @@ internal fn Kit.problem(self, combination: Combination) -> Problem {
     if combination.clutches[index] { links.push(link) }
   }
 
-  Problem { shaft_count: @shaft_count, direction: combination.direction, links }
+  var forks = List<Fork>()
+  for index, wheel in @intermittents {
+    match combination.phases[index] {
+      :at_start => forks.push(wheel.fork)
+      :meshed => links.extend(wheel.fork.meshed)
+      :at_end => forks.push(Fork { ..wheel.fork, inward: wheel.fork.inward.times(:small(-1)) })
+      :clear => links.extend(wheel.fork.clear)
+    }
+  }
+
+  Problem { shaft_count: @shaft_count, direction: combination.direction, links, forks }
 }

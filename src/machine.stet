@@ -3,17 +3,27 @@
 // Between one event and the next, every shaft has a steady speed, so its angle follows from the
 // time. An ordinary tick only counts, and the fractions are touched when something happens.
 
+import ./arc { Edge }
 import ./course { Course }
 import ./fraction { Fraction }
 import ./kit { Clutch, Combination, Kit, Shaft }
-import ./motions { Jam, Motions }
+import ./motions { Jam, Motion, Motions }
 import ./solver { Direction }
+
+// The edge that an intermittent wheel's driver is heading for, and when it will get there.
+data Approach { edge: Edge, time: Fraction }
 
 pub type Machine {
   design: Kit,
   motions: Motions,
   combination: Combination,
+
+  // The motion that the shafts are following, or none if the combination has to be looked up again.
+  motion: Frozen<Motion>? = none,
   courses: List<Course>,
+
+  // One for each intermittent wheel, which is none if its driver is still or has just arrived.
+  approaches: List<Approach?>,
 
   // The time, not counting the ordinary ticks since it was last brought up to date.
   time: Fraction = fraction.zero,
@@ -30,7 +40,8 @@ pub fn Machine.new(take design: Kit, ticks_per_turn: Int) -> Machine {
 
   courses = List.filled(design.shaft_count, Course.at_rest())
   combination = design.first_combination()
-  Machine { design, motions: Motions(ticks_per_turn), combination, courses }
+  approaches = List<Approach?>.filled(design.intermittents.size, none)
+  Machine { design, motions: Motions(ticks_per_turn), combination, courses, approaches }
 }
 
 // Returns how many turns the shaft has made, less those that it has made backward.
@@ -46,10 +57,11 @@ pub fn Machine.set_clutch(edit self, clutch: Clutch, is_engaged: Bool) {
   if @is_engaged(clutch) == is_engaged { return }
   @stop_coasting()
   @combination.clutches[clutch.index] = is_engaged
+  @motion = none
 }
 
-// Turns the crank by a number of ticks, or backward if that's negative. If the train jams, the
-// crank goes no further, and the call fails.
+// Turns the crank by a number of ticks, or backward if that's negative. If the train jams, even in
+// the middle of a tick, everything stops exactly there, and the call fails.
 pub inline fn Machine.turn(edit self, ticks: Int) fails Jam {
   if not @coast(ticks) { @drive(ticks) }
 }
@@ -73,19 +85,77 @@ fn Machine.stop_coasting(edit self) {
   @room = 0
 }
 
+// Goes from one edge of an intermittent wheel's teeth to the next, until the ticks are used up.
 fn Machine.drive(edit self, ticks: Int) fails Jam {
   @stop_coasting()
   direction: Direction = if ticks > 0 { :forward } else { :backward }
-  @combination.direction = direction
-  @engage()
-  @time = @time.add(Fraction(ticks).mul(Fraction(direction.sign)))
-  @room = Int.max_value() * direction.sign
+  if direction != @combination.direction {
+    @combination.direction = direction
+    @motion = none
+  }
+
+  goal = @time.add(Fraction(ticks).mul(Fraction(direction.sign)))
+  while @time != goal {
+    if @motion is none { @engage() }
+    @advance(if @next_arrival() is some(time) and time.compare(goal) < 0 { time } else { goal })
+  }
+
+  if @motion is not none { @room = @ordinary_ticks_ahead() * direction.sign }
 }
 
 // Gives each shaft its speed for the present combination.
 fn Machine.engage(edit self) fails Jam {
   motion = @motions.get(@design, @combination)
+  for index, wheel in @design.intermittents {
+    if motion.speeds[wheel.driver] != @courses[wheel.driver].speed { @approaches[index] = none }
+  }
+
   for index, speed in motion.speeds {
     if speed != @courses[index].speed { @courses[index].change_speed(speed, @time) }
   }
+
+  for index, wheel in @design.intermittents {
+    driver = @courses[wheel.driver]
+    if @approaches[index] is none and driver.speed.sign() != 0 {
+      edge = wheel.arc.next_edge(driver.angle_at(@time), is_forward: driver.speed.sign() > 0)
+      @approaches[index] = Approach { edge, time: driver.time_at(edge.angle) }
+    }
+  }
+
+  @motion = motion
+}
+
+// Moves on to a later time, which isn't after the next arrival.
+fn Machine.advance(edit self, take time: Fraction) {
+  for index in 0..@approaches.size {
+    approach = @approaches[index] else continue
+    if approach.time == time {
+      @combination.phases[index] = approach.edge.on_arrival
+      @approaches[index] = none
+      @motion = none
+    } else {
+      @combination.phases[index] = approach.edge.on_the_way
+    }
+  }
+
+  @time = time
+}
+
+// Returns the next time at which a driver gets to an edge of its teeth.
+fn Machine.next_arrival(self) -> Fraction? {
+  var earliest: Fraction? = none
+  for approach in @approaches {
+    time = approach?.time else continue
+    if earliest is some(best) and best.compare(time) <= 0 { continue }
+    earliest = time
+  }
+
+  earliest
+}
+
+// Returns how many ticks end before the next event, or as many of them as an Int can count.
+fn Machine.ordinary_ticks_ahead(self) -> Int {
+  event = @next_arrival() else return Int.max_value()
+  ticks_to_reach = @time.sub(event).floor().neg()
+  ticks_to_reach.sub(fraction.one).to_int() else Int.max_value()
 }
