@@ -4,6 +4,7 @@
 
 pub module
 
+import ./src/bells
 import ./src/fraction
 import ./src/kit
 import ./src/machine
@@ -20,6 +21,7 @@ pub type Teeth = kit.Teeth
 pub type Clutch = kit.Clutch
 pub type Sector = kit.Sector
 pub type Dwell = kit.Dwell
+pub type Bell = bells.Bell
 
 // Every kit has a crank, and a frame, which is a shaft that never turns.
 pub const crank: kit.Shaft = kit.crank
@@ -28,3 +30,4 @@ pub const frame: kit.Shaft = kit.frame
 // A mechanism in motion, and what it reports.
 pub type Machine = machine.Machine
 pub type Jam = motions.Jam
+pub type Strike = bells.Strike

@@ -4,6 +4,7 @@
 // name is how a jam refers to it.
 
 import ./arc { Arc, Phase }
+import ./bells { Bell, Bells }
 import ./fraction { Fraction }
 import ./linear { Row, Term }
 import ./solver { Direction, Fork, Link, Problem }
@@ -48,6 +49,7 @@ pub type Kit {
 
   clutches: List<Link> = [],
   internal intermittents: List<Intermittent> = [],
+  internal bells: Bells = Bells(),
 }
 
 // Returns a kit that has only the crank and the frame.
@@ -138,6 +140,14 @@ pub fn Kit.intermittent(
       clear,
     },
   })
+}
+
+// Adds a bell, which is struck whenever the shaft comes forward to the angle of one of its pins.
+// The pins come round in every turn, and the hammer slips over them when they go backward.
+pub fn Kit.bell(edit self, shaft: Shaft, pins: [Fraction]) -> Bell {
+  require shaft.index < @shaft_count
+
+  @bells.add(shaft.index, pins)
 }
 
 fn Kit.add_gearing(edit self, name: Str, weights: [(Shaft, Int)]) {

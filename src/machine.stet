@@ -4,6 +4,7 @@
 // time. An ordinary tick only counts, and the fractions are touched when something happens.
 
 import ./arc { Edge }
+import ./bells { Bells, Strike }
 import ./course { Course }
 import ./fraction { Fraction }
 import ./kit { Clutch, Combination, Kit, Shaft }
@@ -24,6 +25,7 @@ pub type Machine {
 
   // One for each intermittent wheel, which is none if its driver is still or has just arrived.
   approaches: List<Approach?>,
+  bells: Bells,
 
   // The time, not counting the ordinary ticks since it was last brought up to date.
   time: Fraction = fraction.zero,
@@ -41,7 +43,8 @@ pub fn Machine.new(take design: Kit, ticks_per_turn: Int) -> Machine {
   courses = List.filled(design.shaft_count, Course.at_rest())
   combination = design.first_combination()
   approaches = List<Approach?>.filled(design.intermittents.size, none)
-  Machine { design, motions: Motions(ticks_per_turn), combination, courses, approaches }
+  bells = copy design.bells
+  Machine { design, motions: Motions(ticks_per_turn), combination, courses, approaches, bells }
 }
 
 // Returns how many turns the shaft has made, less those that it has made backward.
@@ -65,6 +68,10 @@ pub fn Machine.set_clutch(edit self, clutch: Clutch, is_engaged: Bool) {
 pub inline fn Machine.turn(edit self, ticks: Int) fails Jam {
   if not @coast(ticks) { @drive(ticks) }
 }
+
+// Returns the strikes since the last call, in order, including any that came before a jam. Bells
+// that are struck at the same moment come in the order of their numbers.
+pub fn Machine.take_strikes(edit self) -> List<Strike> { @bells.take_strikes() }
 
 // Takes the ticks and returns true if they're all ordinary ones.
 inline fn Machine.coast(edit self, ticks: Int) -> Bool {
@@ -106,6 +113,7 @@ fn Machine.drive(edit self, ticks: Int) fails Jam {
 // Gives each shaft its speed for the present combination.
 fn Machine.engage(edit self) fails Jam {
   motion = @motions.get(@design, @combination)
+  are_bells_affected = @bells.are_affected_by(motion.speeds, @courses)
   for index, wheel in @design.intermittents {
     if motion.speeds[wheel.driver] != @courses[wheel.driver].speed { @approaches[index] = none }
   }
@@ -122,11 +130,13 @@ fn Machine.engage(edit self) fails Jam {
     }
   }
 
+  if are_bells_affected { @bells.reschedule(@courses, @time) }
   @motion = motion
 }
 
 // Moves on to a later time, which isn't after the next arrival.
 fn Machine.advance(edit self, take time: Fraction) {
+  @bells.ring_until(time, @courses, crank: @courses[solver.crank])
   for index in 0..@approaches.size {
     approach = @approaches[index] else continue
     if approach.time == time {
@@ -144,18 +154,17 @@ fn Machine.advance(edit self, take time: Fraction) {
 // Returns the next time at which a driver gets to an edge of its teeth.
 fn Machine.next_arrival(self) -> Fraction? {
   var earliest: Fraction? = none
-  for approach in @approaches {
-    time = approach?.time else continue
-    if earliest is some(best) and best.compare(time) <= 0 { continue }
-    earliest = time
-  }
-
+  for approach in @approaches { earliest = earlier(earliest, approach?.time) }
   earliest
+}
+
+fn earlier(take a: Fraction?, take b: Fraction?) -> Fraction? {
+  if a is some(first) and b is some(second) and second.compare(first) < 0 { b } else { a else b }
 }
 
 // Returns how many ticks end before the next event, or as many of them as an Int can count.
 fn Machine.ordinary_ticks_ahead(self) -> Int {
-  event = @next_arrival() else return Int.max_value()
+  event = earlier(@next_arrival(), @bells.next_strike()) else return Int.max_value()
   ticks_to_reach = @time.sub(event).floor().neg()
   ticks_to_reach.sub(fraction.one).to_int() else Int.max_value()
 }
