@@ -1,0 +1,122 @@
+// Random mechanisms as plain data, and how to build one with the package.
+
+import clockwork { Clutch, Fraction, Kit, Machine, Sector, Shaft }
+import random
+
+// Shaft 0 is the crank, and shaft 1 is the frame.
+pub data Cog { shaft: Int, teeth: Int }
+
+pub type Part =
+  | mesh(Cog, Cog)
+  | chain(Cog, Cog)
+  | planetary(Cog, Cog, Int)
+  | clutch(Int, Int)
+  | ratchet(Int, Int)
+  | intermittent(Index)
+
+pub data Index { driver: Cog, first: Int, kept: Int, wheel: Cog, is_locked: Bool }
+
+// A bell's pins are in twelfths of a turn.
+pub data Chime { shaft: Int, pins: List<Int> }
+
+pub data Design { shaft_count: Int, parts: List<Part>, bells: List<Chime> }
+
+// Most shafts hang from an earlier one, so that the crank reaches them. The other parts go
+// anywhere, and make loops and jams.
+pub fn random_design(edit rng: random.Rng, shaft_count: Int) -> Design {
+  var parts = List<Part>()
+  for shaft in 2..shaft_count {
+    from = rng.below(shaft)
+    driver = if from == 1 { 0 } else { from }
+    if rng.below(8) > 0 {
+      parts.push(random_part(edit rng, driver, shaft, shaft_count))
+    }
+  }
+
+  for _ in 0..rng.below(4) {
+    from = rng.below(shaft_count)
+    to = 1 + rng.below(shaft_count - 1)
+    parts.push(random_part(edit rng, from, to, shaft_count))
+  }
+
+  rng.shuffle(edit parts)
+  bells = List.filled_by(2, _ => {
+    Chime { shaft: rng.below(shaft_count), pins: [rng.below(12), rng.below(12)] }
+  })
+
+  Design { shaft_count, parts, bells }
+}
+
+fn random_part(edit rng: random.Rng, from: Int, to: Int, shaft_count: Int) -> Part {
+  a = Cog { shaft: from, teeth: 2 + rng.below(3) }
+  b = Cog { shaft: to, teeth: 2 + rng.below(3) }
+  match rng.below(7) {
+    0 => :mesh(a, b)
+    1 => :chain(a, b)
+    2 => :planetary(Cog { ..a, shaft: rng.below(shaft_count) }, b, from)
+    3 => :clutch(from, to)
+    4 => :ratchet(from, to)
+    else => {
+      first = rng.below(a.teeth)
+      kept = 1 + rng.below(a.teeth - 1)
+      :intermittent(Index { driver: a, first, kept, wheel: b, is_locked: rng.below(2) == 0 })
+    }
+  }
+}
+
+// Each part is named by its number, and `clutches` goes by those numbers too.
+pub data Built { machine: Machine, shafts: List<Shaft>, clutches: Map<Int, Clutch> }
+
+pub fn Design.build(self, ticks_per_turn: Int) -> Built {
+  var kit = Kit(), clutches = Map<Int, Clutch>()
+  var shafts: List<Shaft> = [clockwork.crank, clockwork.frame]
+  for _ in 2..@shaft_count { shafts.push(kit.shaft()) }
+
+  for number, part in @parts {
+    name = "{number}"
+    match part {
+      :mesh(a, b) => kit.mesh(name, a.on(shafts), b.on(shafts))
+      :chain(a, b) => kit.chain(name, a.on(shafts), b.on(shafts))
+      :planetary(sun, ring, carrier) =>
+        kit.planetary(name, sun.on(shafts), ring.on(shafts), shafts[carrier])
+      :clutch(a, b) => clutches[number] = kit.clutch(name, shafts[a], shafts[b])
+      :ratchet(driver, wheel) => kit.ratchet(name, shafts[driver], shafts[wheel])
+      :intermittent(index) => {
+        sector = Sector { first: index.first, teeth: index.kept }
+        dwell: clockwork.Dwell = if index.is_locked { :locked } else { :free }
+        kit.intermittent(name, index.driver.on(shafts), sector, index.wheel.on(shafts), dwell)
+      }
+    }
+  }
+
+  for bell in @bells {
+    _ = kit.bell(shafts[bell.shaft], bell.pins.map(pin => Fraction(pin, 12)))
+  }
+
+  Built { machine: Machine(kit, ticks_per_turn), shafts, clutches }
+}
+
+fn Cog.on(self, shafts: [Shaft]) -> clockwork.Gear { shafts[@shaft].gear(@teeth) }
+
+pub fn Built.angles(self) -> List<Fraction> { @shafts.map(shaft => @machine.angle(shaft)) }
+
+// Turns the crank, and returns the numbers of the parts in a jam.
+pub fn Built.turn(edit self, ticks: Int) -> List<Int>? {
+  @machine.turn(ticks) catch jam {
+    return jam.parts.map(name => name.to_int() else panic("a part's name is its number"))
+  }
+
+  none
+}
+
+// Sets the clutches at random, and returns the numbers of those that are engaged.
+pub fn Built.shift(edit self, edit rng: random.Rng) -> List<Int> {
+  var engaged = List<Int>()
+  for number, clutch in @clutches {
+    is_engaged = rng.below(3) > 0
+    @machine.set_clutch(clutch, is_engaged)
+    if is_engaged { engaged.push(number) }
+  }
+
+  engaged
+}

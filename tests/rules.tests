@@ -1,0 +1,80 @@
+// The rules in NOTES.md, tried on random mechanisms.
+
+import clockwork { Fraction }
+import random
+import ./designs { Cog, Design, Index, random_design }
+
+fn teeth_passed(cog: Cog, angles: [Fraction]) -> Fraction {
+  angles[cog.shaft].mul(Fraction(cog.teeth))
+}
+
+// Returns how many of a driver's kept teeth have gone by, from the start of its sector.
+fn kept_teeth_passed(index: Index, angles: [Fraction]) -> Fraction {
+  turns = angles[index.driver.shaft].sub(Fraction(index.first, index.driver.teeth))
+  in_this_turn = turns.fractional_part().mul(Fraction(index.driver.teeth))
+  kept = Fraction(index.kept)
+  turns.floor().mul(kept).add(if in_this_turn.compare(kept) < 0 { in_this_turn } else { kept })
+}
+
+fn expect_no_slip(design: Design, engaged: [Int], before: [Fraction], after: [Fraction]) {
+  moved = List.filled_by(after.size, shaft => after[shaft].sub(before[shaft]))
+  expect after[1] == Fraction(0)
+  for number, part in design.parts {
+    match part {
+      :mesh(a, b) => expect teeth_passed(a, after) == teeth_passed(b, after).neg()
+      :chain(a, b) => expect teeth_passed(a, after) == teeth_passed(b, after)
+      :planetary(sun, ring, carrier) => {
+        both = teeth_passed(sun, after).add(teeth_passed(ring, after))
+        expect both == after[carrier].mul(Fraction(sun.teeth + ring.teeth))
+      }
+      :clutch(a, b) => if engaged.has(number) { expect moved[a] == moved[b] }
+      :ratchet(driver, wheel) =>
+        expect moved[wheel].sign() >= 0 and moved[wheel].compare(moved[driver]) >= 0
+      :intermittent(index) => if index.is_locked {
+        passed = kept_teeth_passed(index, after).sub(kept_teeth_passed(index, before))
+        expect teeth_passed(index.wheel, moved) == passed.neg()
+      }
+    }
+  }
+}
+
+test "no tooth drifts, no ratchet runs backward, and a jam moves nothing" (seed: Int) {
+  var rng = random.new(seed)
+  shaft_count = 3 + rng.below(8)
+  design = random_design(edit rng, shaft_count)
+  var built = design.build(ticks_per_turn: 5)
+  for _ in 0..12 {
+    engaged = built.shift(edit rng)
+    ticks = rng.below(25) - 12
+    before = built.angles()
+    jam = built.turn(ticks)
+    after = built.angles()
+    expect_no_slip(design, engaged, before, after)
+
+    if jam is none {
+      expect after[0] == before[0].add(Fraction(ticks, 5))
+    } else {
+      _ = built.machine.take_strikes()
+      expect built.turn(ticks) == jam
+      expect built.angles() == after and built.machine.take_strikes().is_empty()
+    }
+  }
+}
+
+test "one call of coarse ticks does the same as many calls of fine ones" (seed: Int) {
+  var rng = random.new(seed)
+  shaft_count = 3 + rng.below(8)
+  design = random_design(edit rng, shaft_count)
+  var coarse = design.build(ticks_per_turn: 2), fine = design.build(ticks_per_turn: 2 * 21)
+  for _ in 0..8 {
+    var same_rng = copy rng
+    expect coarse.shift(edit rng) == fine.shift(edit same_rng)
+
+    ticks = rng.below(11) - 5
+    var jam: List<Int>? = none
+    for _ in 0..ticks.abs() * 21 { jam = fine.turn(ticks.sign()) }
+    expect coarse.turn(ticks) == jam
+    expect coarse.angles() == fine.angles()
+    expect coarse.machine.take_strikes() == fine.machine.take_strikes()
+  }
+}
