@@ -18,3 +18,6 @@
 5. An intermittent wheel takes up and lets go exactly at its teeth, even in the middle of a tick.
 6. A bell strikes once for each pin that passes, in order. No strike is lost or doubled.
 7. The size of a tick, and how ticks are split between calls, never changes what happens.
+
+Chatter is the one exception to rules 3, 4 and 7. It's counted by the tick, and it names the wheels
+that bounce. Without that limit, a call could run forever.

@@ -30,4 +30,5 @@ pub const frame: kit.Shaft = kit.frame
 // A mechanism in motion, and what it reports.
 pub type Machine = machine.Machine
 pub type Jam = motions.Jam
+pub type JamCause = motions.JamCause
 pub type Strike = bells.Strike

@@ -9,6 +9,7 @@ import ./course { Course }
 import ./fraction { Fraction }
 import ./kit { Clutch, Combination, Kit, Shaft }
 import ./motions { Jam, Motion, Motions }
+import ./rebounds { Rebounds }
 import ./solver { Direction }
 
 // The edge that an intermittent wheel's driver is heading for, and when it will get there.
@@ -25,6 +26,7 @@ pub type Machine {
 
   // One for each intermittent wheel, which is none if its driver is still or has just arrived.
   approaches: List<Approach?>,
+  rebounds: Rebounds,
   bells: Bells,
 
   // The time, not counting the ordinary ticks since it was last brought up to date.
@@ -37,14 +39,21 @@ pub type Machine {
 }
 
 // Builds a machine from a copy of the kit, with every shaft at an angle of 0.
-pub fn Machine.new(take design: Kit, ticks_per_turn: Int) -> Machine {
+//
+// Intermittent wheels can be made to bounce without end. So if a driver comes back to one end of
+// its teeth, ever sooner, more than `max_rebounds` times within one tick, that's reported as a jam.
+pub fn Machine.new(take design: Kit, ticks_per_turn: Int, max_rebounds: Size = 100) -> Machine {
   require ticks_per_turn >= 1
 
-  courses = List.filled(design.shaft_count, Course.at_rest())
-  combination = design.first_combination()
-  approaches = List<Approach?>.filled(design.intermittents.size, none)
-  bells = copy design.bells
-  Machine { design, motions: Motions(ticks_per_turn), combination, courses, approaches, bells }
+  Machine {
+    motions: Motions(ticks_per_turn),
+    combination: design.first_combination(),
+    courses: List.filled(design.shaft_count, Course.at_rest()),
+    approaches: List<Approach?>.filled(design.intermittents.size, none),
+    rebounds: Rebounds(design.intermittents.size, limit: max_rebounds),
+    bells: design.bells,
+    design,
+  }
 }
 
 // Returns how many turns the shaft has made, less those that it has made backward.
@@ -58,9 +67,8 @@ pub fn Machine.is_engaged(self, clutch: Clutch) -> Bool { @combination.clutches[
 // Engages or releases a clutch. Nothing moves, and a jam that it causes is found by the next turn.
 pub fn Machine.set_clutch(edit self, clutch: Clutch, is_engaged: Bool) {
   if @is_engaged(clutch) == is_engaged { return }
-  @stop_coasting()
   @combination.clutches[clutch.index] = is_engaged
-  @motion = none
+  @start_afresh()
 }
 
 // Turns the crank by a number of ticks, or backward if that's negative. If the train jams, even in
@@ -92,13 +100,20 @@ fn Machine.stop_coasting(edit self) {
   @room = 0
 }
 
+// Drops what was known about the way ahead, after a change from outside.
+fn Machine.start_afresh(edit self) {
+  @stop_coasting()
+  @motion = none
+  @rebounds.forget()
+}
+
 // Goes from one edge of an intermittent wheel's teeth to the next, until the ticks are used up.
 fn Machine.drive(edit self, ticks: Int) fails Jam {
   @stop_coasting()
   direction: Direction = if ticks > 0 { :forward } else { :backward }
   if direction != @combination.direction {
     @combination.direction = direction
-    @motion = none
+    @start_afresh()
   }
 
   goal = @time.add(Fraction(ticks).mul(Fraction(direction.sign)))
@@ -112,6 +127,8 @@ fn Machine.drive(edit self, ticks: Int) fails Jam {
 
 // Gives each shaft its speed for the present combination.
 fn Machine.engage(edit self) fails Jam {
+  if @rebounds.are_too_many { fail @chatter() }
+
   motion = @motions.get(@design, @combination)
   are_bells_affected = @bells.are_affected_by(motion.speeds, @courses)
   for index, wheel in @design.intermittents {
@@ -134,6 +151,15 @@ fn Machine.engage(edit self) fails Jam {
   @motion = motion
 }
 
+fn Machine.chatter(self) -> Jam {
+  var parts = List<Text>()
+  for index, wheel in @design.intermittents {
+    if @rebounds.include(index, @time) { parts.push(@design.part_names[wheel.fork.part]) }
+  }
+
+  Jam { parts, cause: :chatter }
+}
+
 // Moves on to a later time, which isn't after the next arrival.
 fn Machine.advance(edit self, take time: Fraction) {
   @bells.ring_until(time, @courses, crank: @courses[solver.crank])
@@ -141,6 +167,7 @@ fn Machine.advance(edit self, take time: Fraction) {
     approach = @approaches[index] else continue
     if approach.time == time {
       @combination.phases[index] = approach.edge.on_arrival
+      @rebounds.record(index, approach.edge.angle, time)
       @approaches[index] = none
       @motion = none
     } else {

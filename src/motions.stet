@@ -5,10 +5,20 @@ import ./kit { Combination, Kit }
 import ./solver
 
 // Why the crank can't turn. It has the names of the parts, in the order that they were added.
-pub data Jam { parts: List<Text> }
+pub data Jam { parts: List<Text>, cause: JamCause = :conflict }
+
+// In a conflict, no motion suits all of the parts. In chatter, they're intermittent wheels whose
+// drivers keep bouncing off the ends of their teeth.
+pub type JamCause = conflict | chatter
 
 pub Jam is Shown {
-  fn text(self) -> Text { "the crank is jammed by {@parts.join(", ")}" }
+  fn text(self) -> Text {
+    names = @parts.join(", ")
+    match @cause {
+      :conflict => "the crank is jammed by {names}"
+      :chatter => "the crank is stopped by chatter in {names} (over max_rebounds in one tick)"
+    }
+  }
 }
 
 // How far each shaft turns in one tick.

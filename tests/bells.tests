@@ -57,6 +57,6 @@ test "the strikes before a jam are kept" {
   _ = kit.bell(crank, [Fraction(1, 4), Fraction(1, 2), Fraction(3, 4)])
 
   var machine = Machine(kit, ticks_per_turn: 1)
-  expect machine.turn(1) fails Jam { parts: ["stop"] }
+  expect machine.turn(1) fails Jam { parts: ["stop"], cause: :conflict }
   expect heard(edit machine) == "0 at 1/4, 0 at 1/2"
 }

@@ -29,7 +29,11 @@ test "a gearbox keeps one solution for each gear, and jams with both engaged" {
 
   gearbox.set_clutch(low, true)
   gearbox.set_clutch(high, true)
-  expect gearbox.turn(1) fails Jam { parts: ["slow chain", "fast chain", "low", "high"] }
+  expect gearbox.turn(1) fails Jam {
+    parts: ["slow chain", "fast chain", "low", "high"],
+    cause: :conflict,
+  }
+
   expect gearbox.angle(output) == Fraction(350, 3) and gearbox.angle(crank) == Fraction(403, 4)
 
   gearbox.set_clutch(low, false)
@@ -53,5 +57,5 @@ test "braking one side of a differential doubles the other, and braking both jam
   expect cart.angle(left) == Fraction(1) and cart.angle(right) == Fraction(3)
 
   cart.set_clutch(right_brake, true)
-  expect cart.turn(1) fails Jam { parts: ["axle", "left brake", "right brake"] }
+  expect cart.turn(1) fails Jam { parts: ["axle", "left brake", "right brake"], cause: :conflict }
 }

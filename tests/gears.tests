@@ -60,7 +60,7 @@ test "three gears in a ring jam, and nothing moves" {
   var machine = Machine(kit, ticks_per_turn: 10)
   machine.turn(0)
   for ticks in [1, 1, -5] {
-    expect machine.turn(ticks) fails Jam { parts: ["first", "second", "third"] }
+    expect machine.turn(ticks) fails Jam { parts: ["first", "second", "third"], cause: :conflict }
   }
 
   expect [crank, a, b, bystander].all(shaft => machine.angle(shaft) == Fraction(0))

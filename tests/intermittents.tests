@@ -66,7 +66,7 @@ test "teeth that meet a braked wheel stop the crank exactly there, and it can ba
   var machine = Machine(kit, ticks_per_turn: 2)
   machine.set_clutch(brake, true)
   for _ in 0..2 {
-    expect machine.turn(10) fails Jam { parts: ["index", "brake"] }
+    expect machine.turn(10) fails Jam { parts: ["index", "brake"], cause: :conflict }
     expect machine.angle(crank) == Fraction(3, 7)
   }
 
@@ -85,6 +85,6 @@ test "a locked wheel can't be turned by another part" {
   kit.mesh("full gear", crank.gear(8), wheel.gear(8))
 
   var machine = Machine(kit, ticks_per_turn: 1)
-  expect machine.turn(1) fails Jam { parts: ["index", "full gear"] }
+  expect machine.turn(1) fails Jam { parts: ["index", "full gear"], cause: :conflict }
   expect machine.angle(wheel) == Fraction(-1, 4)
 }

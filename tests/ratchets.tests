@@ -35,7 +35,7 @@ test "gearing that would force a ratchet backward jams, and frees when the crank
   kit.ratchet("backstop", frame, wheel)
 
   var machine = Machine(kit, ticks_per_turn: 1)
-  expect machine.turn(1) fails Jam { parts: ["drive", "backstop"] }
+  expect machine.turn(1) fails Jam { parts: ["drive", "backstop"], cause: :conflict }
   expect machine.angle(crank) == Fraction(0)
   machine.turn(-1)
   expect machine.angle(wheel) == Fraction(1, 2)
@@ -48,7 +48,7 @@ test "a ratchet jams if its wheel is geared to lag behind its driver" {
   kit.ratchet("click", crank, wheel)
 
   var machine = Machine(kit, ticks_per_turn: 1)
-  expect machine.turn(1) fails Jam { parts: ["slow chain", "click"] }
+  expect machine.turn(1) fails Jam { parts: ["slow chain", "click"], cause: :conflict }
 }
 
 test "backstops on a differential send each direction of the crank to its own output" {
