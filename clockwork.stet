@@ -9,6 +9,7 @@ import ./src/fraction
 import ./src/kit
 import ./src/machine
 import ./src/motions
+import ./src/solver
 
 // An exact number of any size. Angles are fractions of a turn.
 pub type Fraction = fraction.Fraction
@@ -29,6 +30,8 @@ pub const frame: kit.Shaft = kit.frame
 
 // A mechanism in motion, and what it reports.
 pub type Machine = machine.Machine
+pub type Direction = solver.Direction
+pub type Motion = motions.Motion
 pub type Jam = motions.Jam
 pub type JamCause = motions.JamCause
 pub type Strike = bells.Strike

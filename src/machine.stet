@@ -81,6 +81,16 @@ pub inline fn Machine.turn(edit self, ticks: Int) fails Jam {
 // that are struck at the same moment come in the order of their numbers.
 pub fn Machine.take_strikes(edit self) -> List<Strike> { @bells.take_strikes() }
 
+// Returns how the shafts would start to move if the crank were turned this way, or fails with the
+// jam that it would meet at once. Nothing moves.
+pub fn Machine.forecast(edit self, direction: Direction) -> Motion fails Jam {
+  if direction != @combination.direction {
+    return @motions.get(@design, Combination { ..@combination, direction }).value
+  }
+
+  (@motion else @next_motion()).value
+}
+
 // Takes the ticks and returns true if they're all ordinary ones.
 inline fn Machine.coast(edit self, ticks: Int) -> Bool {
   claim never allocates
@@ -125,11 +135,14 @@ fn Machine.drive(edit self, ticks: Int) fails Jam {
   if @motion is not none { @room = @ordinary_ticks_ahead() * direction.sign }
 }
 
+fn Machine.next_motion(edit self) -> Frozen<Motion> fails Jam {
+  if @rebounds.are_too_many { fail @chatter() }
+  @motions.get(@design, @combination)
+}
+
 // Gives each shaft its speed for the present combination.
 fn Machine.engage(edit self) fails Jam {
-  if @rebounds.are_too_many { fail @chatter() }
-
-  motion = @motions.get(@design, @combination)
+  motion = @next_motion()
   are_bells_affected = @bells.are_affected_by(motion.speeds, @courses)
   for index, wheel in @design.intermittents {
     if motion.speeds[wheel.driver] != @courses[wheel.driver].speed { @approaches[index] = none }

@@ -1,7 +1,7 @@
 // Keeps the solution for each combination of engaged parts, so that none is solved twice.
 
 import ./fraction { Fraction }
-import ./kit { Combination, Kit }
+import ./kit { Combination, Kit, Shaft }
 import ./solver
 
 // Why the crank can't turn. It has the names of the parts, in the order that they were added.
@@ -21,8 +21,17 @@ pub Jam is Shown {
   }
 }
 
-// How far each shaft turns in one tick.
-internal data Motion { speeds: List<Fraction> }
+// How the shafts move in one combination of engaged parts. `speeds` is in turns for each tick.
+pub type Motion { internal speeds: List<Fraction>, ticks_per_turn: Int, loose: List<Shaft> }
+
+// Returns how far the shaft would turn in one turn of the crank, if nothing engaged or let go.
+pub fn Motion.speed(self, shaft: Shaft) -> Fraction {
+  @speeds[shaft.index].mul(Fraction(@ticks_per_turn))
+}
+
+// Returns the shafts that move at a speed which the parts don't fix, such as a differential's two
+// bare outputs. They share the motion as if every shaft had the same drag, and a real toy's won't.
+pub fn Motion.loose_shafts(self) -> List<Shaft> { @loose }
 
 type Solution = turns(Frozen<Motion>) | jams(Jam)
 
@@ -43,10 +52,15 @@ internal fn Motions.get(edit self, design: Kit, combination: Combination) -> Fro
 }
 
 fn solve(design: Kit, combination: Combination, ticks_per_turn: Int) -> Solution {
-  match design.problem(combination).solve() {
+  problem = design.problem(combination)
+  match problem.solve() {
     :turns(speeds) => {
       scale = speeds[solver.crank].mul(:small(combination.direction.sign * ticks_per_turn))
-      :turns(Frozen.of(Motion { speeds: speeds.map(speed => fraction.ratio(speed, scale)) }))
+      :turns(Frozen.of(Motion {
+        speeds: speeds.map(speed => fraction.ratio(speed, scale)),
+        ticks_per_turn,
+        loose: problem.loose_shafts(speeds).map(index => Shaft { index }),
+      }))
     }
     :jams(parts) => :jams(Jam { parts: parts.map(part => design.part_names[part]) })
   }

@@ -39,8 +39,11 @@ fn Link.allows(self, speeds: [Whole]) -> Bool {
   sign == 0 or (@is_pawl and sign > 0)
 }
 
-fn Fork.allows(self, speeds: [Whole]) -> Bool {
-  @sides(speeds).any(side => side.all(link => link.allows(speeds)))
+fn Fork.allows(self, speeds: [Whole]) -> Bool { @side_allowing(speeds) is not none }
+
+fn Fork.side_allowing(self, speeds: [Whole]) -> List<Link>? {
+  sides = @sides(speeds)
+  sides.first_where(side => side.all(link => link.allows(speeds)))
 }
 
 // Returns the links of each side, starting with the side that these speeds are heading for. Each
@@ -67,6 +70,29 @@ pub fn Problem.solve(self) -> Answer {
   }
 
   answer
+}
+
+// Returns the shafts that move in a solution, at speeds that only drag has settled. A pawl that
+// isn't slipping counts as rigid.
+pub fn Problem.loose_shafts(self, speeds: [Whole]) -> List<Size> {
+  var links = copy @links
+  for fork in @forks {
+    links.extend(fork.side_allowing(speeds) else panic("a solution suits every fork"))
+  }
+
+  var system = System(@shaft_count, input: crank)
+  for link in links {
+    if link.row.evaluate(speeds).sign() == 0 { system.add(link.row) }
+  }
+
+  var loose = List<Size>()
+  for shaft, motion in system.general_solution() {
+    if speeds[shaft].sign() != 0 and motion.terms.any(term => term.unknown != crank) {
+      loose.push(shaft)
+    }
+  }
+
+  loose
 }
 
 // Solves for these links, and takes a side at each fork that the answer would break. It backs up if
