@@ -28,6 +28,10 @@ pub fn Fraction.new(numerator: Int, denominator: Int = 1) -> Fraction {
   require denominator > 0
   claim result.equals(numerator, denominator)
 
+  if denominator == 1 {
+    return Fraction { top: :small(numerator), bottom: whole.one }
+  }
+
   ratio(:small(numerator), :small(denominator))
 }
 
@@ -38,6 +42,25 @@ pub fn ratio(top: Whole, bottom: Whole) -> Fraction {
 
   common = top.gcd(bottom)
   Fraction { top: top.exact_div(common), bottom: bottom.exact_div(common) }
+}
+
+// Numbers that can be cross-multiplied and added without leaving an Int. Nearly all of a toy's are.
+type Short = Int where -(1 << 31) < it < 1 << 31
+
+inline fn Fraction.as_shorts(self) -> (Short, Short)? {
+  :small(top) = @top else return none
+  :small(bottom) = @bottom else return none
+  (try Short.of(top), try Short.of(bottom))
+}
+
+// The same as `ratio`, for numbers that are known to be small.
+inline fn small_ratio(top: Int, bottom: Int) -> Fraction {
+  require top > Int.min_value(), bottom > 0
+  claim result.equals(top, bottom)
+
+  common = if bottom == 1 { 1 } else { top.gcd(bottom) }
+  if common == 1 { return Fraction { top: :small(top), bottom: :small(bottom) } }
+  Fraction { top: :small(top / common), bottom: :small(bottom / common) }
 }
 
 pub fn Fraction.numerator(self) -> big.Integer { @top.to_big() }
@@ -72,6 +95,15 @@ pub fn Fraction.add(self, other: Fraction) -> Fraction {
     @bottom.value() * other.bottom.value(),
   )
 
+  if @as_shorts() is some((a, b)) and other.as_shorts() is some((c, d)) {
+    // Adding a whole number leaves nothing to cancel.
+    if b == 1 or d == 1 {
+      return Fraction { top: :small(a * d + c * b), bottom: :small(b * d) }
+    }
+
+    return small_ratio(a * d + c * b, b * d)
+  }
+
   // Only a factor that the denominators share can cancel, which keeps both gcds small.
   shared_factor = @bottom.gcd(other.bottom)
   mine = @bottom.exact_div(shared_factor)
@@ -92,6 +124,10 @@ pub fn Fraction.sub(self, other: Fraction) -> Fraction {
 
 pub fn Fraction.mul(self, other: Fraction) -> Fraction {
   claim result.equals(@top.value() * other.top.value(), @bottom.value() * other.bottom.value())
+
+  if @as_shorts() is some((a, b)) and other.as_shorts() is some((c, d)) {
+    return small_ratio(a * c, b * d)
+  }
 
   // Canceling crosswise first keeps the products as small as they can be.
   left = ratio(@top, other.bottom)

@@ -7,6 +7,16 @@ fn is_reduced(got: Fraction, top: big.Integer, bottom: big.Integer) -> Bool {
 }
 
 test "results are exact and in lowest terms" (x: (Int, Positive), y: (Int, Positive)) {
+  expect_exact(x, y)
+}
+
+test "that holds on both sides of the short path's limit" {
+  top = each(-(1 << 31), 1 - (1 << 31), 0, 6, (1 << 31) - 1, 1 << 31)
+  bottoms = [1, 4, (1 << 31) - 2, 1 << 31]
+  expect_exact((top, each(bottoms)), (each(top, -top, 10), each(bottoms)))
+}
+
+fn expect_exact(x: (Int, Positive), y: (Int, Positive)) {
   left = Fraction(x.0, x.1)
   right = Fraction(y.0, y.1)
   [a, b, c, d] = [x.0, x.1, y.0, y.1].map(n => big.Integer.from_int(n)) else panic("there are four")

@@ -97,6 +97,7 @@ pub fn Problem.loose_shafts(self, speeds: [Whole]) -> List<Size> {
 
 // Solves for these links, and takes a side at each fork that the answer would break. It backs up if
 // that side jams, so it only reports a jam if every way through the forks has one.
+// allow(may-not-terminate): each level settles one more fork, which then stays settled.
 fn Problem.search(self, links: [Link]) -> Answer {
   answer = @settle(links)
   :turns(speeds) = answer else return answer
