@@ -88,16 +88,17 @@ pub fn System.new(unknown_count: Size, input: Size) -> System {
 
 pub fn System.is_free(self, unknown: Size) -> Bool { @pivots[unknown].terms.is_empty() }
 
-// Adds the equation `equation` = 0. One that follows from the others changes nothing.
-pub fn System.add(edit self, equation: Row) {
+// Adds the equation `equation` = 0. Returns false, and changes nothing, if it follows from the
+// others.
+pub fn System.add(edit self, equation: Row) -> ignorable Bool {
   var row = copy equation
   for term in equation.terms {
     if not @is_free(term.unknown) { row = row.eliminate(term.unknown, @pivots[term.unknown]) }
   }
 
   // Solving for the unknown that's mentioned least keeps the rows sparse, and rewrites the fewest.
-  pivot =
-    row.terms.min_by(term => (term.unknown == @input, @mentions[term.unknown].size)) else return
+  pivot = row.terms.min_by(term => (term.unknown == @input, @mentions[term.unknown].size))
+    else return false
 
   solved = pivot.unknown
   if pivot.coefficient.sign() < 0 { row = row.times(:small(-1)) }
@@ -106,6 +107,7 @@ pub fn System.add(edit self, equation: Row) {
   }
 
   @set_pivot(solved, row)
+  true
 }
 
 fn System.set_pivot(edit self, solved: Size, take row: Row) {

@@ -130,23 +130,21 @@ fn Problem.settle(self, links: [Link]) -> Answer {
 
   train = Train(system.general_solution(), pawls, @direction)
   var is_bearing = List.filled(pawls.size, false)
-  loop {
+  var values = train.catch_pawls(edit is_bearing)
+  while train.first_wrong_pawl(is_bearing, values) is some(pawl) {
+    is_bearing[pawl] = not is_bearing[pawl]
     values = train.balance(is_bearing)
-    if train.first_wrong_pawl(is_bearing, values) is some(pawl) {
-      is_bearing[pawl] = not is_bearing[pawl]
-      continue
-    }
-
-    speeds = train.shafts.map(shaft => shaft.evaluate(values))
-    if speeds[crank].sign() != 0 { return :turns(speeds) }
-
-    var holding = rigid
-    for index, pawl in pawls {
-      if is_bearing[index] { holding.push(pawl) }
-    }
-
-    return :jams(@loaded_parts(holding))
   }
+
+  speeds = train.shafts.map(shaft => shaft.evaluate(values))
+  if speeds[crank].sign() != 0 { return :turns(speeds) }
+
+  var holding = rigid
+  for index, pawl in pawls {
+    if is_bearing[index] { holding.push(pawl) }
+  }
+
+  :jams(@loaded_parts(holding))
 }
 
 // What's left to solve once the rigid links have been eliminated. Its unknowns are the ways in
@@ -185,6 +183,25 @@ fn Train.balance(self, is_bearing: [Bool]) -> List<Whole> {
   }
 
   solve_sums(sums, input: @shafts.size + @slips.size)
+}
+
+// Makes a first guess, which is usually right, by catching all the pawls that slip backward at
+// once, until none does. It returns the balance. A pawl that follows from the others is left out,
+// since the loads have to be unique.
+fn Train.catch_pawls(self, edit is_bearing: [Bool]) -> List<Whole> {
+  var caught = System(@shafts.size, input: crank)
+  loop {
+    values = @balance(is_bearing)
+    var is_settled = true
+    for pawl, slip in @slips {
+      if slip.evaluate(values).sign() < 0 and caught.add(slip) {
+        is_bearing[pawl] = true
+        is_settled = false
+      }
+    }
+
+    if is_settled { return values }
+  }
 }
 
 fn Train.first_wrong_pawl(self, is_bearing: [Bool], values: [Whole]) -> Size? {
