@@ -60,3 +60,16 @@ test "the strikes before a jam are kept" {
   expect machine.turn(1) fails Jam { parts: ["stop"], cause: :conflict }
   expect heard(edit machine) == "0 at 1/4, 0 at 1/2"
 }
+
+test "a strike that's more ticks away than an Int can count comes on the very tick" {
+  var kit = Kit()
+  slow = kit.shaft()
+  kit.chain("reduction", crank.gear(1), slow.gear(3))
+  _ = kit.bell(slow, [Fraction(0)])
+
+  var machine = Machine(kit, ticks_per_turn: Int.max_value())
+  for ticks in [1, Int.max_value(), Int.max_value(), Int.max_value() - 2] { machine.turn(ticks) }
+  expect heard(edit machine) == ""
+  machine.turn(1)
+  expect heard(edit machine) == "0 at 3"
+}

@@ -81,3 +81,22 @@ test "two paths to one shaft turn if they agree, and jam if they're a tooth apar
 
   expect teeth == 1_000_000 and machine.angle(output) == Fraction(-1, 2)
 }
+
+test "a ring of a thousand gears turns, and one more jams them all" {
+  count = each(1000, 1001)
+  var kit = Kit(), last = crank.gear(10)
+  for number in 1..count {
+    next = kit.shaft().gear(10 + number % 89)
+    kit.mesh("mesh {number}", last, next)
+    last = next
+  }
+
+  kit.mesh("closing mesh", last, crank.gear(10))
+  var machine = Machine(kit, ticks_per_turn: 360)
+  machine.turn(360_000_000_000) catch jam {
+    expect count == 1001 and jam.parts.size == 1001
+    return
+  }
+
+  expect count == 1000 and machine.angle(last.shaft) == Fraction(-10_000_000_000, last.teeth)
+}
