@@ -8,6 +8,11 @@
   reported as soon as the crank needs it to move, as when its clutch is engaged.
 - **Does "never runs backward" mean against the frame or against the driver?** Here it means both.
   A ratchet has a holding pawl and a driving pawl.
+- **Is an intermittent wheel a Geneva drive?** A Geneva wheel's angles in mid-step aren't fractions,
+  so here it's a sector gear, which steps at a steady speed. One with the same step and dwell rests
+  at the same angles.
+- **Can teeth clash as they come into mesh?** Not here. A sector picks its wheel up at whatever
+  angle it was left, and a ratchet's teeth are taken to be too fine to matter.
 
 ## Rules that must always hold
 1. After any number of turns, meshed gears stand in exactly the ratio of their teeth.
@@ -21,3 +26,16 @@
 
 Chatter is the one exception to rules 3, 4 and 7. It's counted by the tick, and it names the wheels
 that bounce. Without that limit, a call could run forever.
+
+## Other rules
+- A jam is reported only when the crank tries to go past it. Turning exactly up to one succeeds.
+- After a jam in the middle of a tick, later ticks are counted from where the crank stopped.
+- If there are several conflicts at once, one is reported. Its parts are in the order they were
+  added.
+- A driver that stands on the end of its sector goes the way that it's heading. If that would jam,
+  and a differential lets it stall or go the other way, it does that instead.
+- A pin strikes on arrival, so one at angle 0 first strikes after a whole turn. Pins of one bell at
+  the same angle are one pin. Bells that strike together come in the order they were added.
+- A caller's mistake panics: a shaft or clutch that the kit doesn't have, a gear with no teeth, a
+  sector with all of them, fewer than one tick to a turn, or a denominator that isn't positive. A
+  shaft or clutch from another kit isn't always noticed.
