@@ -12,12 +12,12 @@ pub Bell is Equal
 pub data Strike { bell: Bell, crank_angle: Fraction }
 
 // The pins that strike one bell. Their angles are in order, from 0 up to 1.
-internal type Pins { bell: Bell, shaft: Size, angles: List<Fraction> }
+internal data Pins { bell: Bell, shaft: Size, angles: List<Fraction> }
 
 // A pin that's coming up, in a certain turn of its shaft.
 data Due { time: Fraction, bell: Size, turn: Fraction, pin: Size }
 
-internal type Bells { pins: List<Pins> = [], queue: Heap<Due> = Heap(), struck: List<Strike> = [] }
+internal type Bells { internal pins: List<Pins> = [], queue: Heap<Due> = Heap(), struck: List<Strike> = [] }
 
 internal fn Bells.new() -> Bells { Bells {} }
 

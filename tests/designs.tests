@@ -64,10 +64,47 @@ fn random_part(edit rng: random.Rng, from: Int, to: Int, shaft_count: Int) -> Pa
   }
 }
 
+// Returns a mechanism that's more like a real toy, in which each shaft hangs from earlier ones, and
+// only brakes close a loop. Its gears have from `least_teeth` to twice as many.
+pub fn random_tree(edit rng: random.Rng, shaft_count: Int, least_teeth: Int) -> Design {
+  var parts = List<Part>(), bells = List<Chime>()
+  for shaft in 2..shaft_count {
+    from = rng.below(shaft)
+    a = Cog { shaft: if from == 1 { 0 } else { from }, teeth: least_teeth + rng.below(least_teeth) }
+    b = Cog { shaft, teeth: least_teeth + rng.below(least_teeth) }
+    parts.push(match rng.below(9) {
+      0 => :mesh(a, b)
+      1 | 2 => :chain(a, b)
+      3 => :planetary(a, Cog { ..b, shaft: rng.below(shaft) }, shaft)
+      4 => :clutch(a.shaft, shaft)
+      5 => :ratchet(a.shaft, shaft)
+      else => {
+        first = rng.below(3) * rng.below(a.teeth)
+        kept = 1 + rng.below(a.teeth - 1)
+        :intermittent(Index { driver: a, first, kept, wheel: b, is_locked: rng.below(4) > 0 })
+      }
+    })
+
+    if rng.below(12) == 0 { parts.push(:clutch(shaft, 1)) }
+    if rng.below(2) == 0 {
+      bells.push(Chime { shaft, pins: List.filled_by(3, _ => rng.below(12)) })
+    }
+  }
+
+  rng.shuffle(edit parts)
+  Design { shaft_count, parts, bells }
+}
+
 // Each part is named by its number, and `clutches` goes by those numbers too.
+pub data Assembled { kit: Kit, shafts: List<Shaft>, clutches: Map<Int, Clutch> }
 pub data Built { machine: Machine, shafts: List<Shaft>, clutches: Map<Int, Clutch> }
 
 pub fn Design.build(self, ticks_per_turn: Int) -> Built {
+  Assembled { kit, shafts, clutches } = @kit()
+  Built { machine: Machine(kit, ticks_per_turn), shafts, clutches }
+}
+
+pub fn Design.kit(self) -> Assembled {
   var kit = Kit(), clutches = Map<Int, Clutch>()
   var shafts: List<Shaft> = [clockwork.crank, clockwork.frame]
   for _ in 2..@shaft_count { shafts.push(kit.shaft()) }
@@ -93,7 +130,7 @@ pub fn Design.build(self, ticks_per_turn: Int) -> Built {
     _ = kit.bell(shafts[bell.shaft], bell.pins.map(pin => Fraction(pin, 12)))
   }
 
-  Built { machine: Machine(kit, ticks_per_turn), shafts, clutches }
+  Assembled { kit, shafts, clutches }
 }
 
 fn Cog.on(self, shafts: [Shaft]) -> clockwork.Gear { shafts[@shaft].gear(@teeth) }

@@ -1,0 +1,109 @@
+// Runs the machine beside its plain version, and compares everything that a caller can see.
+
+import random
+import /bench/display { Display, Layout }
+import /tests/designs { Design, random_design, random_tree }
+import ./fraction { Fraction }
+import ./kit { Clutch, Kit, Shaft }
+import ./machine { Machine }
+import ./motions { Jam, Motion }
+import ./plain { PlainMachine }
+import ./solver { Direction }
+
+data Pair { tuned: Machine, plain: PlainMachine, shafts: List<Shaft> }
+
+fn Pair.new(design: Kit, ticks_per_turn: Int, max_rebounds: Size = 100) -> Pair {
+  Pair {
+    tuned: Machine(design, ticks_per_turn, max_rebounds),
+    plain: PlainMachine(design, ticks_per_turn, max_rebounds),
+    shafts: List.filled_by(design.shaft_count, index => Shaft { index }),
+  }
+}
+
+fn jam_in(work: fn() fails Jam) -> Jam? {
+  work() catch jam { return jam }
+  none
+}
+
+fn Pair.set_clutch(edit self, clutch: Clutch, is_engaged: Bool) {
+  @tuned.set_clutch(clutch, is_engaged)
+  @plain.set_clutch(clutch, is_engaged)
+}
+
+fn Pair.turn(edit self, ticks: Int) -> ignorable Jam? {
+  jam = jam_in(() => @tuned.turn(ticks))
+  expect jam == jam_in(() => @plain.turn(ticks))
+  expect @shafts.map(shaft => @tuned.angle(shaft)) == @shafts.map(shaft => @plain.angle(shaft))
+  expect @tuned.take_strikes() == @plain.take_strikes()
+  expect @tuned.solutions_kept() == @plain.solutions_kept()
+  jam
+}
+
+type Forecast = moves(List<Fraction>, List<Shaft>) | jams(Jam)
+
+fn forecast_of(shafts: [Shaft], work: fn() -> Motion fails Jam) -> Forecast {
+  motion = work() catch jam { return :jams(jam) }
+  :moves(shafts.map(shaft => motion.speed(shaft)), motion.loose_shafts())
+}
+
+fn Pair.forecast(edit self, direction: Direction) {
+  shafts = copy @shafts
+  tuned = forecast_of(shafts, () => @tuned.forecast(direction))
+  expect tuned == forecast_of(shafts, () => @plain.forecast(direction))
+  expect @tuned.solutions_kept() == @plain.solutions_kept()
+}
+
+fn play_at_random(design: Design, edit rng: random.Rng, ticks_per_turn: Int) {
+  built = design.kit()
+  clutches = built.clutches.values()
+  var pair = Pair(built.kit, ticks_per_turn, max_rebounds: rng.below(4))
+  for clutch in clutches { pair.set_clutch(clutch, rng.below(3) > 0) }
+  for _ in 0..30 {
+    match rng.below(8) {
+      0 => if rng.choice(clutches) is some(clutch) {
+        pair.set_clutch(clutch, not pair.tuned.is_engaged(clutch))
+      }
+      1 => pair.forecast(if rng.below(2) == 0 { :forward } else { :backward })
+      2 => pair.turn(-rng.below(ticks_per_turn + 1))
+      3 | 4 => pair.turn(1)
+      else => pair.turn(rng.below(ticks_per_turn + 1))
+    }
+  }
+}
+
+test "small tangled mechanisms do the same in both" (seed: Int) {
+  var rng = random.new(seed)
+  shaft_count = 3 + rng.below(10)
+  design = random_design(edit rng, shaft_count)
+  play_at_random(design, edit rng, ticks_per_turn: 1 + rng.below(12))
+}
+
+test "branching mechanisms with short and long numbers do the same in both" (seed: Int) {
+  var rng = random.new(seed)
+  shaft_count = 3 + rng.below(16)
+  least_teeth = rng.choice([2, 8, 90, 1 << 10, 1 << 20, 1 << 40]) else panic("there are some")
+  design = random_tree(edit rng, shaft_count, least_teeth)
+  ticks_per_turn = rng.choice([1, 7, 360, 1 << 35, 1 << 62]) else panic("there are some")
+  play_at_random(design, edit rng, ticks_per_turn)
+}
+
+test "the shop-window display does the same in both, through a jam and a reversal" {
+  set_time_limit(120s)
+  window = Display(seed: 1, layout: each(Layout.all))
+  var pair = Pair(window.kit, display.ticks_per_turn), jams = 0
+  for scene in window.scenes { pair.set_clutch(scene, true) }
+  for round in 0..4 {
+    pair.set_clutch(window.brakes[round % window.brakes.size], true)
+    for _ in 0..4 {
+      if pair.turn(11) is none { continue }
+      jams += 1
+      for brake in window.brakes { pair.set_clutch(brake, false) }
+    }
+
+    pair.set_clutch(window.scenes[5 - round], false)
+    pair.turn(-3)
+    for _ in 0..5 { pair.turn(1) }
+  }
+
+  expect jams > 0
+}

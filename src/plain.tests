@@ -1,0 +1,208 @@
+// The machine as it was first written, to compare the tuned one with. It solves the whole mechanism
+// for each combination, and keeps every angle and time as a Fraction.
+
+import ./bells { Bell, Strike }
+import ./fraction { Fraction }
+import ./kit { Clutch, Combination, Kit, Shaft }
+import ./motions { Jam, Motion, Motions }
+import ./solver { Direction }
+import ./arc { Arc, Phase }
+
+// The angle is `offset + speed * time`.
+data Course { offset: Fraction = fraction.zero, speed: Fraction = fraction.zero }
+
+fn Course.angle_at(self, time: Fraction) -> Fraction { @offset.add(@speed.mul(time)) }
+
+fn Course.time_at(self, angle: Fraction) -> Fraction { angle.sub(@offset).div(@speed) }
+
+// One end of a sector's teeth. The driver is in the phase `on_the_way` until it gets to `angle`.
+data Edge { angle: Fraction, on_the_way: Phase, on_arrival: Phase }
+
+data Approach { edge: Edge, time: Fraction }
+
+// A driver's returns to one edge within one tick. `count` is how many came sooner than any before.
+data Run { edge: Fraction, last: Fraction, shortest_gap: Fraction = fraction.one, count: Int = 0 }
+
+pub type PlainMachine {
+  design: Kit,
+  max_rebounds: Size,
+  motions: Motions,
+  combination: Combination,
+  motion: Frozen<Motion>? = none,
+  courses: List<Course>,
+  approaches: List<Approach?>,
+  runs: List<Run?>,
+  is_chattering: Bool = false,
+  struck: List<Strike> = [],
+  time: Fraction = fraction.zero,
+}
+
+pub fn PlainMachine.new(take design: Kit, ticks_per_turn: Int, max_rebounds: Size) -> PlainMachine {
+  PlainMachine {
+    max_rebounds,
+    motions: Motions(ticks_per_turn),
+    combination: design.first_combination(),
+    courses: List.filled(design.shaft_count, Course {}),
+    approaches: List<Approach?>.filled(design.intermittents.size, none),
+    runs: List<Run?>.filled(design.intermittents.size, none),
+    design,
+  }
+}
+
+pub fn PlainMachine.angle(self, shaft: Shaft) -> Fraction { @courses[shaft.index].angle_at(@time) }
+
+pub fn PlainMachine.solutions_kept(self) -> Size { @motions.size() }
+
+pub fn PlainMachine.take_strikes(edit self) -> List<Strike> { replace(edit @struck, []) }
+
+pub fn PlainMachine.set_clutch(edit self, clutch: Clutch, is_engaged: Bool) {
+  if @combination.clutches[clutch.index] == is_engaged { return }
+  @combination.clutches[clutch.index] = is_engaged
+  @start_afresh()
+}
+
+pub fn PlainMachine.forecast(edit self, direction: Direction) -> Motion fails Jam {
+  if direction != @combination.direction {
+    return @motions.get(@design, Combination { ..@combination, direction }).value
+  }
+
+  (@motion else @next_motion()).value
+}
+
+pub fn PlainMachine.turn(edit self, ticks: Int) fails Jam {
+  if ticks == 0 { return }
+  direction: Direction = if ticks > 0 { :forward } else { :backward }
+  if direction != @combination.direction {
+    @combination.direction = direction
+    @start_afresh()
+  }
+
+  goal = @time.add(Fraction(ticks).mul(Fraction(direction.sign)))
+  while @time != goal {
+    if @motion is none { @engage() }
+    var stop = copy goal
+    for approach in @approaches {
+      if approach?.time is some(time) and time.compare(stop) < 0 { stop = time }
+    }
+
+    @advance(stop)
+  }
+}
+
+fn PlainMachine.start_afresh(edit self) {
+  @motion = none
+  for edit run in @runs { run = none }
+  @is_chattering = false
+}
+
+fn PlainMachine.next_motion(edit self) -> Frozen<Motion> fails Jam {
+  if not @is_chattering { return @motions.get(@design, @combination) }
+
+  var parts = List<Text>()
+  for index, wheel in @design.intermittents {
+    if @runs[index] is some(run) and run.count > 0 and run.last.floor() == @time.floor() {
+      parts.push(@design.part_names[wheel.fork.part])
+    }
+  }
+
+  fail Jam { parts, cause: :chatter }
+}
+
+fn PlainMachine.engage(edit self) fails Jam {
+  motion = @next_motion()
+  for index, wheel in @design.intermittents {
+    if motion.speeds[wheel.driver] != @courses[wheel.driver].speed { @approaches[index] = none }
+  }
+
+  for index, speed in motion.speeds {
+    edit course = @courses[index]
+    course.offset = course.offset.add(course.speed.sub(speed).mul(@time))
+    course.speed = speed
+  }
+
+  for index, wheel in @design.intermittents {
+    driver = @courses[wheel.driver]
+    if @approaches[index] is none and driver.speed.sign() != 0 {
+      edge = next_edge(wheel.arc, driver.angle_at(@time), is_forward: driver.speed.sign() > 0)
+      @approaches[index] = Approach { edge, time: driver.time_at(edge.angle) }
+    }
+  }
+
+  @motion = motion
+}
+
+// Returns the first edge that a driver comes to, not counting one that it's on.
+fn next_edge(teeth: Arc, angle: Fraction, is_forward: Bool) -> Edge {
+  // These are the edges of the last teeth to have started.
+  start = teeth.start.add(angle.sub(teeth.start).floor())
+  end = start.add(teeth.span)
+  if is_forward {
+    if angle.compare(end) < 0 {
+      return Edge { angle: end, on_the_way: :meshed, on_arrival: :at_end }
+    }
+
+    return Edge { angle: start.add(fraction.one), on_the_way: :clear, on_arrival: :at_start }
+  }
+
+  if angle == start {
+    Edge { angle: end.sub(fraction.one), on_the_way: :clear, on_arrival: :at_end }
+  } else if angle.compare(end) <= 0 {
+    Edge { angle: start, on_the_way: :meshed, on_arrival: :at_start }
+  } else {
+    Edge { angle: end, on_the_way: :clear, on_arrival: :at_end }
+  }
+}
+
+// Moves on to a later time, which isn't after the next arrival.
+fn PlainMachine.advance(edit self, take time: Fraction) {
+  @ring_until(time)
+  for index in 0..@approaches.size {
+    approach = @approaches[index] else continue
+    if approach.time == time {
+      @combination.phases[index] = approach.edge.on_arrival
+      @record_arrival(index, approach.edge.angle, time)
+      @approaches[index] = none
+      @motion = none
+    } else {
+      @combination.phases[index] = approach.edge.on_the_way
+    }
+  }
+
+  @time = time
+}
+
+fn PlainMachine.ring_until(edit self, time: Fraction) {
+  var strikes = List<(Fraction, Bell)>()
+  for pins in @design.bells.pins {
+    course = @courses[pins.shaft]
+    from = course.angle_at(@time)
+    to = course.angle_at(time)
+    for pin in pins.angles {
+      var angle = pin.add(from.sub(pin).floor()).add(fraction.one)
+      while angle.compare(to) <= 0 {
+        strikes.push((course.time_at(angle), pins.bell))
+        angle = angle.add(fraction.one)
+      }
+    }
+  }
+
+  strikes.sort_with((a, b) => a.0.compare(b.0) < 0)
+  for (struck_at, bell) in strikes {
+    @struck.push(Strike { bell, crank_angle: @courses[solver.crank].angle_at(struck_at) })
+  }
+}
+
+fn PlainMachine.record_arrival(edit self, wheel: Size, edge: Fraction, time: Fraction) {
+  if edit @runs[wheel] is some(run) and run.edge == edge and run.last.floor() == time.floor() {
+    gap = time.sub(run.last)
+    run.last = time
+    if gap.compare(run.shortest_gap) < 0 {
+      run.shortest_gap = gap
+      run.count += 1
+    }
+
+    if run.count > @max_rebounds { @is_chattering = true }
+  } else {
+    @runs[wheel] = Run { edge, last: time }
+  }
+}
