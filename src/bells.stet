@@ -17,7 +17,11 @@ internal data Pins { bell: Bell, shaft: Size, angles: List<Fraction> }
 // A pin that's coming up, in a certain turn of its shaft.
 data Due { time: Fraction, bell: Size, turn: Fraction, pin: Size }
 
-internal type Bells { internal pins: List<Pins> = [], queue: Heap<Due> = Heap(), struck: List<Strike> = [] }
+internal type Bells {
+  internal pins: List<Pins> = [],
+  queue: Heap<Due> = Heap(),
+  struck: List<Strike> = [],
+}
 
 internal fn Bells.new() -> Bells { Bells {} }
 
@@ -45,9 +49,7 @@ internal fn Bells.reschedule(edit self, courses: [Course], now: Fraction) {
   }
 }
 
-internal fn Bells.are_affected_by(self, speeds: [Fraction], courses: [Course]) -> Bool {
-  @pins.any(pins => speeds[pins.shaft] != courses[pins.shaft].speed)
-}
+internal fn Bells.are_on(self, shaft: Size) -> Bool { @pins.any(pins => pins.shaft == shaft) }
 
 internal fn Bells.next_strike(self) -> Fraction? { @queue.peek()?.time }
 

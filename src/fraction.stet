@@ -4,7 +4,7 @@ import big
 import ./whole { Whole }
 
 // It's always in its lowest terms, so `==` compares values.
-pub type Fraction { top: Whole, bottom: Whole } where bottom.sign() > 0
+pub type Fraction { internal top: Whole, internal bottom: Whole } where bottom.sign() > 0
 
 pub Fraction is Equal
 

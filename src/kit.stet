@@ -40,14 +40,24 @@ pub type Dwell = locked | free
 // `fork` is what it demands at the start of the arc.
 internal data Intermittent { driver: Size, arc: Arc, fork: Fork }
 
+// A clutch or an intermittent wheel has its number among those of its kind.
+internal type Kind = gearing | ratchet | clutch(Size) | intermittent(Size)
+
+// `shafts` leaves out the frame. An intermittent wheel has its links in its fork.
+internal data Part { name: Text, kind: Kind, links: List<Link>, shafts: List<Size> }
+
+internal fn Part.is_in_play(self, clutches: [Bool]) -> Bool {
+  if @kind is :clutch(index) { clutches[index] } else { true }
+}
+
 pub type Kit {
   internal shaft_count: Size = 2,
-  internal part_names: List<Text> = [],
+  internal parts: List<Part> = [],
 
-  // The links that are always engaged.
-  links: List<Link> = [],
+  // For each shaft, the parts that are on it.
+  internal parts_on: List<List<Size>> = [[], []],
 
-  clutches: List<Link> = [],
+  clutch_count: Size = 0,
   internal intermittents: List<Intermittent> = [],
   internal bells: Bells = Bells(),
 }
@@ -58,6 +68,7 @@ pub fn Kit.new() -> Kit { Kit {} }
 // Adds a shaft, which starts at an angle of 0.
 pub fn Kit.shaft(edit self) -> Shaft {
   @shaft_count += 1
+  @parts_on.push([])
   Shaft { index: @shaft_count - 1 }
 }
 
@@ -91,9 +102,9 @@ pub fn Kit.planetary(edit self, name: Str, sun: Gear, ring: Gear, carrier: Shaft
 // whatever angles they have. A clutch to the frame is a brake.
 pub fn Kit.clutch(edit self, name: Str, a: Shaft, b: Shaft) -> Clutch {
   row = @row([(a, 1), (b, -1)])
-  part = @add_part(name)
-  @clutches.push(Link { part, row })
-  Clutch { index: @clutches.size - 1 }
+  @add_part(name, :clutch(@clutch_count), [Link { part: @parts.size, row }], [row])
+  @clutch_count += 1
+  Clutch { index: @clutch_count - 1 }
 }
 
 // Adds a ratchet, whose wheel only ever turns forward. A driving pawl pushes the wheel as the
@@ -103,9 +114,8 @@ pub fn Kit.clutch(edit self, name: Str, a: Shaft, b: Shaft) -> Clutch {
 pub fn Kit.ratchet(edit self, name: Str, driver: Shaft, wheel: Shaft) {
   driving = @row([(wheel, 1), (driver, -1)])
   holding = @row([(wheel, 1)])
-  part = @add_part(name)
-  @links.push(Link { part, row: driving, is_pawl: true })
-  if driver != frame { @links.push(Link { part, row: holding, is_pawl: true }) }
+  rows: List<Row> = if driver == frame { [driving] } else { [driving, holding] }
+  @add_part(name, :ratchet, rows.map(row => Link { part: @parts.size, row, is_pawl: true }), rows)
 }
 
 // Adds an intermittent wheel. It meshes with a driver that has only a sector of its teeth, and
@@ -121,7 +131,8 @@ pub fn Kit.intermittent(
   require sector.teeth < driver.teeth
 
   mesh = @row([(driver.shaft, driver.teeth), (wheel.shaft, wheel.teeth)])
-  part = @add_part(name)
+  part = @parts.size
+  @add_part(name, :intermittent(@intermittents.size), links: [], rows: [mesh])
   clear: List<Link> = match dwell {
     :locked => [Link { part, row: @row([(wheel.shaft, 1)]) }]
     :free => []
@@ -152,13 +163,18 @@ pub fn Kit.bell(edit self, shaft: Shaft, pins: [Fraction]) -> Bell {
 
 fn Kit.add_gearing(edit self, name: Str, weights: [(Shaft, Int)]) {
   row = @row(weights)
-  part = @add_part(name)
-  @links.push(Link { part, row })
+  @add_part(name, :gearing, [Link { part: @parts.size, row }], [row])
 }
 
-fn Kit.add_part(edit self, name: Str) -> Size {
-  @part_names.push(name)
-  @part_names.size - 1
+// Adds a part, which is on each shaft that the rows mention.
+fn Kit.add_part(edit self, name: Str, kind: Kind, take links: List<Link>, rows: [Row]) {
+  var shafts = List<Size>()
+  for row in rows {
+    for term in row.terms { shafts.push_unique(term.unknown) }
+  }
+
+  for shaft in shafts { @parts_on[shaft].push(@parts.size) }
+  @parts.push(Part { name, kind, links, shafts })
 }
 
 // Returns a weighted sum of shafts' speeds. The frame's is zero, so it's left out.
@@ -175,20 +191,29 @@ internal data Combination { direction: Direction, clutches: List<Bool>, phases: 
 internal fn Kit.first_combination(self) -> Combination {
   Combination {
     direction: :forward,
-    clutches: List.filled(@clutches.size, false),
+    clutches: List.filled(@clutch_count, false),
     phases: @intermittents.map(wheel => wheel.arc.phase_at(fraction.zero)),
   }
 }
 
-// Returns what the parts demand in this combination.
-internal fn Kit.problem(self, combination: Combination) -> Problem {
-  var links = copy @links
-  for index, link in @clutches {
-    if combination.clutches[index] { links.push(link) }
+// Returns what some parts demand in this combination. Give them in order. The order of the links
+// decides which of several conflicts is reported.
+internal fn Kit.problem(self, combination: Combination, parts: [Size]) -> Problem {
+  var links = List<Link>()
+  for part in parts {
+    if @parts[part].kind is :gearing | :ratchet { links.extend(@parts[part].links) }
+  }
+
+  for part in parts {
+    if @parts[part].kind is :clutch(index) and combination.clutches[index] {
+      links.extend(@parts[part].links)
+    }
   }
 
   var forks = List<Fork>()
-  for index, wheel in @intermittents {
+  for part in parts {
+    :intermittent(index) = @parts[part].kind else continue
+    wheel = @intermittents[index]
     match combination.phases[index] {
       :at_start => forks.push(wheel.fork)
       :meshed => links.extend(wheel.fork.meshed)

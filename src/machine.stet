@@ -11,17 +11,25 @@ import ./kit { Clutch, Combination, Kit, Shaft }
 import ./motions { Jam, Motion, Motions }
 import ./rebounds { Rebounds }
 import ./solver { Direction }
+import ./speeds { Speeds }
 
 // The edge that an intermittent wheel's driver is heading for, and when it will get there.
 data Approach { edge: Edge, time: Fraction }
+
+// The shafts have their speeds unless a wheel has just arrived at an edge, or something was changed
+// from outside.
+type Status = running | arrived | changed | jammed(Jam)
 
 pub type Machine {
   design: Kit,
   motions: Motions,
   combination: Combination,
+  seen: Set<Combination> = Set(),
+  speeds: Speeds,
+  status: Status = :changed,
 
-  // The motion that the shafts are following, or none if the combination has to be looked up again.
-  motion: Frozen<Motion>? = none,
+  // The combination in which the shafts were given their speeds.
+  engaged: Combination,
   courses: List<Course>,
 
   // One for each intermittent wheel, which is none if its driver is still or has just arrived.
@@ -48,6 +56,8 @@ pub fn Machine.new(take design: Kit, ticks_per_turn: Int, max_rebounds: Size = 1
   Machine {
     motions: Motions(ticks_per_turn),
     combination: design.first_combination(),
+    speeds: Speeds(design.shaft_count, ticks_per_turn),
+    engaged: design.first_combination(),
     courses: List.filled(design.shaft_count, Course.at_rest()),
     approaches: List<Approach?>.filled(design.intermittents.size, none),
     rebounds: Rebounds(design.intermittents.size, limit: max_rebounds),
@@ -60,7 +70,7 @@ pub fn Machine.new(take design: Kit, ticks_per_turn: Int, max_rebounds: Size = 1
 pub fn Machine.angle(self, shaft: Shaft) -> Fraction { @courses[shaft.index].angle_at(@now()) }
 
 // Returns how many combinations of engaged parts have been solved and kept.
-pub fn Machine.solutions_kept(self) -> Size { @motions.size() }
+pub fn Machine.solutions_kept(self) -> Size { @seen.size }
 
 pub fn Machine.is_engaged(self, clutch: Clutch) -> Bool { @combination.clutches[clutch.index] }
 
@@ -84,11 +94,14 @@ pub fn Machine.take_strikes(edit self) -> List<Strike> { @bells.take_strikes() }
 // Returns how the shafts would start to move if the crank were turned this way, or fails with the
 // jam that it would meet at once. Nothing moves.
 pub fn Machine.forecast(edit self, direction: Direction) -> Motion fails Jam {
-  if direction != @combination.direction {
-    return @motions.get(@design, Combination { ..@combination, direction }).value
+  if direction == @combination.direction {
+    if @status is :running { return @motions.get(@design, @engaged).value }
+    if @rebounds.are_too_many { fail @chatter() }
   }
 
-  (@motion else @next_motion()).value
+  combination = Combination { ..@combination, direction }
+  @seen.add(combination)
+  @motions.get(@design, combination).value
 }
 
 // Takes the ticks and returns true if they're all ordinary ones.
@@ -113,7 +126,7 @@ fn Machine.stop_coasting(edit self) {
 // Drops what was known about the way ahead, after a change from outside.
 fn Machine.start_afresh(edit self) {
   @stop_coasting()
-  @motion = none
+  @status = :changed
   @rebounds.forget()
 }
 
@@ -128,28 +141,42 @@ fn Machine.drive(edit self, ticks: Int) fails Jam {
 
   goal = @time.add(Fraction(ticks).mul(Fraction(direction.sign)))
   while @time != goal {
-    if @motion is none { @engage() }
+    if @status is not :running { @engage() }
     @advance(if @next_arrival() is some(time) and time.compare(goal) < 0 { time } else { goal })
   }
 
-  if @motion is not none { @room = @ordinary_ticks_ahead() * direction.sign }
-}
-
-fn Machine.next_motion(edit self) -> Frozen<Motion> fails Jam {
-  if @rebounds.are_too_many { fail @chatter() }
-  @motions.get(@design, @combination)
+  if @status is :running { @room = @ordinary_ticks_ahead() * direction.sign }
 }
 
 // Gives each shaft its speed for the present combination.
 fn Machine.engage(edit self) fails Jam {
-  motion = @next_motion()
-  are_bells_affected = @bells.are_affected_by(motion.speeds, @courses)
-  for index, wheel in @design.intermittents {
-    if motion.speeds[wheel.driver] != @courses[wheel.driver].speed { @approaches[index] = none }
+  if @status is :jammed(jam) { fail jam }
+  if @rebounds.are_too_many { fail @chatter() }
+
+  @seen.add(@combination)
+  if @status is :changed { @speeds.restart(@design, @combination) }
+  if not @speeds.update(@design, @combination, edit @motions) {
+    jam = @motions.jam(@design, @combination)
+    @status = :jammed(jam)
+    fail jam
   }
 
-  for index, speed in motion.speeds {
-    if speed != @courses[index].speed { @courses[index].change_speed(speed, @time) }
+  var are_bells_affected = false
+  shafts: List<Size> = if @status is :changed {
+    List.filled_by(@courses.size, shaft => shaft)
+  } else {
+    copy @speeds.changed
+  }
+
+  for shaft in shafts {
+    speed = @speeds.value(@speeds.of_shaft[shaft])
+    if speed == @courses[shaft].speed { continue }
+
+    @courses[shaft].change_speed(speed, @time)
+    if @bells.are_on(shaft) { are_bells_affected = true }
+    for index, wheel in @design.intermittents {
+      if wheel.driver == shaft { @approaches[index] = none }
+    }
   }
 
   for index, wheel in @design.intermittents {
@@ -161,13 +188,14 @@ fn Machine.engage(edit self) fails Jam {
   }
 
   if are_bells_affected { @bells.reschedule(@courses, @time) }
-  @motion = motion
+  @engaged = @combination
+  @status = :running
 }
 
 fn Machine.chatter(self) -> Jam {
   var parts = List<Text>()
   for index, wheel in @design.intermittents {
-    if @rebounds.include(index, @time) { parts.push(@design.part_names[wheel.fork.part]) }
+    if @rebounds.include(index, @time) { parts.push(@design.parts[wheel.fork.part].name) }
   }
 
   Jam { parts, cause: :chatter }
@@ -182,7 +210,8 @@ fn Machine.advance(edit self, take time: Fraction) {
       @combination.phases[index] = approach.edge.on_arrival
       @rebounds.record(index, approach.edge.angle, time)
       @approaches[index] = none
-      @motion = none
+      @speeds.note_arrival(@design.intermittents[index].fork.part)
+      @status = :arrived
     } else {
       @combination.phases[index] = approach.edge.on_the_way
     }

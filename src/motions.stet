@@ -51,8 +51,14 @@ internal fn Motions.get(edit self, design: Kit, combination: Combination) -> Fro
   }
 }
 
+// Returns the jam in a combination that's known to have one.
+internal fn Motions.jam(edit self, design: Kit, combination: Combination) -> Jam {
+  _ = @get(design, combination) catch jam { return jam }
+  panic("a stage jams only if the whole machine does")
+}
+
 fn solve(design: Kit, combination: Combination, ticks_per_turn: Int) -> Solution {
-  problem = design.problem(combination)
+  problem = design.problem(combination, List.filled_by(design.parts.size, part => part))
   match problem.solve() {
     :turns(speeds) => {
       scale = speeds[solver.crank].mul(:small(combination.direction.sign * ticks_per_turn))
@@ -62,6 +68,6 @@ fn solve(design: Kit, combination: Combination, ticks_per_turn: Int) -> Solution
         loose: problem.loose_shafts(speeds).map(index => Shaft { index }),
       }))
     }
-    :jams(parts) => :jams(Jam { parts: parts.map(part => design.part_names[part]) })
+    :jams(parts) => :jams(Jam { parts: parts.map(part => design.parts[part].name) })
   }
 }

@@ -101,7 +101,7 @@ fn PlainMachine.next_motion(edit self) -> Frozen<Motion> fails Jam {
   var parts = List<Text>()
   for index, wheel in @design.intermittents {
     if @runs[index] is some(run) and run.count > 0 and run.last.floor() == @time.floor() {
-      parts.push(@design.part_names[wheel.fork.part])
+      parts.push(@design.parts[wheel.fork.part].name)
     }
   }
 

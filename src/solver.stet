@@ -63,13 +63,45 @@ fn Problem.allows(self, speeds: [Whole]) -> Bool {
 pub fn Problem.solve(self) -> Answer {
   claim if result is :turns(speeds) { @allows(speeds) }
 
+  answer = @checked_search()
+  if answer is :jams(parts) { :jams(@without_bystanders(parts)) } else { answer }
+}
+
+// Solves it without the work of naming the parts in a jam.
+pub fn Problem.speeds(self) -> List<Whole>? {
+  claim if result is some(speeds) { @allows(speeds) }
+
+  if @checked_search() is :turns(speeds) { speeds } else { none }
+}
+
+fn Problem.checked_search(self) -> Answer {
+  claim if result is :turns(speeds) { @allows(speeds) }
+
   answer = @search(@links)
-  if answer is :jams(parts) { return :jams(@without_bystanders(parts)) }
   if answer is :turns(speeds) and not @allows(speeds) {
     panic("a solution breaks one of its links")
   }
 
   answer
+}
+
+// Returns a problem about other shafts, in which the crank goes forward and each row is replaced.
+pub fn Problem.rewritten(self, shaft_count: Size, rewrite: fn(Row) -> Row) -> Problem {
+  Problem {
+    shaft_count,
+    direction: :forward,
+    links: rewrite_links(@links, rewrite),
+    forks: @forks.map(fork => Fork {
+      part: fork.part,
+      inward: rewrite(fork.inward),
+      meshed: rewrite_links(fork.meshed, rewrite),
+      clear: rewrite_links(fork.clear, rewrite),
+    }),
+  }
+}
+
+fn rewrite_links(links: [Link], rewrite: fn(Row) -> Row) -> List<Link> {
+  links.map(link => Link { part: link.part, row: rewrite(link.row), is_pawl: link.is_pawl })
 }
 
 // Returns the shafts that move in a solution, at speeds that only drag has settled. A pawl that
