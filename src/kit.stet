@@ -40,8 +40,9 @@ pub type Dwell = locked | free
 // `fork` is what it demands at the start of the arc.
 internal data Intermittent { driver: Size, arc: Arc, fork: Fork }
 
-// A clutch or an intermittent wheel has its number among those of its kind.
-internal type Kind = gearing | ratchet | clutch(Size) | intermittent(Size)
+// A ratchet has its wheel's shaft. A clutch or an intermittent wheel has its number among those of
+// its kind.
+internal type Kind = gearing | ratchet(Size) | clutch(Size) | intermittent(Size)
 
 // `shafts` leaves out the frame. An intermittent wheel has its links in its fork.
 internal data Part { name: Text, kind: Kind, links: List<Link>, shafts: List<Size> }
@@ -115,7 +116,8 @@ pub fn Kit.ratchet(edit self, name: Str, driver: Shaft, wheel: Shaft) {
   driving = @row([(wheel, 1), (driver, -1)])
   holding = @row([(wheel, 1)])
   rows: List<Row> = if driver == frame { [driving] } else { [driving, holding] }
-  @add_part(name, :ratchet, rows.map(row => Link { part: @parts.size, row, is_pawl: true }), rows)
+  pawls = rows.map(row => Link { part: @parts.size, row, is_pawl: true })
+  @add_part(name, :ratchet(wheel.index), pawls, rows)
 }
 
 // Adds an intermittent wheel. It meshes with a driver that has only a sector of its teeth, and
@@ -185,6 +187,17 @@ fn Kit.row(self, weights: [(Shaft, Int)]) -> Row {
   Row(turning.map(((shaft, n)) => Term { unknown: shaft.index, coefficient: Whole.small(n) }))
 }
 
+internal fn Kit.all_parts(self) -> List<Size> { List.filled_by(@parts.size, part => part) }
+
+// Whether a part has a speed for this shaft of its own, whatever the speeds of its others are.
+internal fn Kit.can_drive(self, part: Size, shaft: Size) -> Bool {
+  match @parts[part].kind {
+    :gearing | :clutch(_) => true
+    :ratchet(wheel) => shaft == wheel
+    :intermittent(index) => shaft != @intermittents[index].driver
+  }
+}
+
 // Everything that a machine's speeds depend on.
 internal data Combination { direction: Direction, clutches: List<Bool>, phases: List<Phase> }
 
@@ -201,7 +214,7 @@ internal fn Kit.first_combination(self) -> Combination {
 internal fn Kit.problem(self, combination: Combination, parts: [Size]) -> Problem {
   var links = List<Link>()
   for part in parts {
-    if @parts[part].kind is :gearing | :ratchet { links.extend(@parts[part].links) }
+    if @parts[part].kind is :gearing | :ratchet(_) { links.extend(@parts[part].links) }
   }
 
   for part in parts {

@@ -1,8 +1,9 @@
-// Keeps the solution for each combination of engaged parts, so that none is solved twice.
+// Solves the whole machine at once, for a forecast or to name the parts in a jam, and keeps each
+// solution so that none is solved twice.
 
 import ./fraction { Fraction }
 import ./kit { Combination, Kit, Shaft }
-import ./solver
+import ./solver { Answer, Problem }
 
 // Why the crank can't turn. It has the names of the parts, in the order that they were added.
 pub data Jam { parts: List<Text>, cause: JamCause = :conflict }
@@ -35,8 +36,13 @@ pub fn Motion.loose_shafts(self) -> List<Shaft> { @loose }
 
 type Solution = turns(Frozen<Motion>) | jams(Jam)
 
-internal type Motions { ticks_per_turn: Int, solved: Map<Combination, Solution> = Map() }
-  where ticks_per_turn >= 1
+internal type Motions {
+  ticks_per_turn: Int where it >= 1,
+  solved: Map<Combination, Solution> = Map(),
+
+  // What came of solving just the suspects in a jam.
+  answers: Map<Problem, Answer> = Map(),
+}
 
 internal fn Motions.new(ticks_per_turn: Int) -> Motions { Motions { ticks_per_turn } }
 
@@ -53,12 +59,52 @@ internal fn Motions.get(edit self, design: Kit, combination: Combination) -> Fro
 
 // Returns the jam in a combination that's known to have one.
 internal fn Motions.jam(edit self, design: Kit, combination: Combination) -> Jam {
+  if @solved.get(combination) is some(:jams(jam)) { return jam }
+
+  // If the suspects are all needed for their conflict, there's no other, so solving the whole
+  // machine would find the same one.
+  parts = suspects(design, combination.clutches)
+  if parts.size < design.parts.count(part => part.is_in_play(combination.clutches)) {
+    problem = design.problem(combination, parts)
+    if @answers.get_or_insert_by(problem, () => problem.solve()) == :jams(parts) {
+      jam = conflict_of(design, parts)
+      @solved[combination] = :jams(jam)
+      return jam
+    }
+  }
+
   _ = @get(design, combination) catch jam { return jam }
   panic("a stage jams only if the whole machine does")
 }
 
+// Returns the parts that could be in a conflict. One that drives a shaft with nothing else on it
+// can always have its way, so it's dropped, and that may leave another like it.
+fn suspects(design: Kit, clutches: [Bool]) -> List<Size> {
+  var is_suspect = design.parts.map(part => part.is_in_play(clutches))
+  var part_counts = design.parts_on.map(parts => Int(parts.count(part => is_suspect[part])))
+  var waiting = List<Size>.filled_by(design.shaft_count, shaft => shaft)
+  while waiting.pop() is some(shaft) {
+    if shaft == solver.crank or part_counts[shaft] != 1 { continue }
+
+    part = design.parts_on[shaft].first_where(on => is_suspect[on]) else panic("one was counted")
+    if not design.can_drive(part, shaft) { continue }
+
+    is_suspect[part] = false
+    for other in design.parts[part].shafts {
+      part_counts[other] -= 1
+      waiting.push(other)
+    }
+  }
+
+  design.all_parts().filter(part => is_suspect[part])
+}
+
+fn conflict_of(design: Kit, parts: [Size]) -> Jam {
+  Jam { parts: parts.map(part => design.parts[part].name) }
+}
+
 fn solve(design: Kit, combination: Combination, ticks_per_turn: Int) -> Solution {
-  problem = design.problem(combination, List.filled_by(design.parts.size, part => part))
+  problem = design.problem(combination, design.all_parts())
   match problem.solve() {
     :turns(speeds) => {
       scale = speeds[solver.crank].mul(:small(combination.direction.sign * ticks_per_turn))
@@ -68,6 +114,6 @@ fn solve(design: Kit, combination: Combination, ticks_per_turn: Int) -> Solution
         loose: problem.loose_shafts(speeds).map(index => Shaft { index }),
       }))
     }
-    :jams(parts) => :jams(Jam { parts: parts.map(part => design.parts[part].name) })
+    :jams(parts) => :jams(conflict_of(design, parts))
   }
 }

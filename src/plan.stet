@@ -80,7 +80,7 @@ fn Planner.add_driven_shafts(edit self) {
 fn Planner.fixes(self, part: Size, shaft: Size) -> Bool {
   match @design.parts[part].kind {
     :gearing | :clutch(_) => true
-    :ratchet => false
+    :ratchet(_) => false
     :intermittent(index) => {
       wheel = @design.intermittents[index]
       shaft != wheel.driver and not wheel.fork.clear.is_empty()
