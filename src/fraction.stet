@@ -1,6 +1,7 @@
 // Exact fractions of any size, for angles, speeds and times.
 
 import big
+import hint
 import ./whole { Whole }
 
 // It's always in its lowest terms, so `==` compares values.
@@ -69,7 +70,51 @@ pub fn Fraction.numerator(self) -> big.Integer { @top.to_big() }
 pub fn Fraction.denominator(self) -> big.Integer { @bottom.to_big() }
 
 // Returns the nearest float, as for drawing, or none if this is too large for one.
-pub fn Fraction.to_float(self) -> F64? { @numerator().divide_to_float(@denominator()) }
+pub inline fn Fraction.to_float(self) -> F64? {
+  // A float holds these exactly, so the division is the only rounding.
+  if @top is :small(top)
+      and @bottom is :small(bottom)
+      and -(1 << 53) <= top <= 1 << 53
+      and bottom <= 1 << 53 {
+    return F64(top) / F64(bottom)
+  }
+
+  @long_to_float()
+}
+
+fn Fraction.long_to_float(self) -> F64? {
+  hint.no_inline()
+  if @top.to_i128() is some(top)
+      and @bottom.to_i128() is some(bottom)
+      and top > i128.min_value()
+      and nearest_float(top.abs(), bottom) is some(float) {
+    return if top < 0 { -float } else { float }
+  }
+
+  @numerator().divide_to_float(@denominator())
+}
+
+// Divides the leading bits of two numbers. Returns none if the rest could change the rounding.
+fn nearest_float(top: i128, bottom: i128) -> F64? {
+  require top >= 0, bottom > 0
+
+  top_shift = 127 - bit_width(top)
+  bottom_shift = 127 - bit_width(bottom)
+  dividend = (top << top_shift) >> 2
+  divisor = u64((bottom << bottom_shift) >> 63)
+
+  // This is from 2^60 to 2^62, and is within 1 of the true quotient.
+  (quotient, _) = u64(dividend >> 64).div_wide(u64.wrap(dividend), divisor)
+  float = F64(Int(quotient) - 1)
+  if float != F64(Int(quotient) + 1) { return none }
+  float.ldexp(bottom_shift - top_shift - 61)
+}
+
+fn bit_width(n: i128) -> Int {
+  require n >= 0
+
+  if n >> 64 == 0 { u64(n).bit_width() } else { 64 + u64(n >> 64).bit_width() }
+}
 
 // Returns -1, 0 or 1.
 pub fn Fraction.sign(self) -> Int { @top.sign() }
@@ -154,9 +199,15 @@ pub fn Fraction.floor(self) -> Fraction {
 }
 
 // Returns what's left above the floor, from 0 up to 1. For an angle, that's where the shaft points.
-pub fn Fraction.fractional_part(self) -> Fraction { @sub(@floor()) }
+pub inline fn Fraction.fractional_part(self) -> Fraction {
+  if @top is :small(top) and @bottom is :small(bottom) {
+    return Fraction { top: :small(top.floor_mod(bottom)), bottom: :small(bottom) }
+  }
+
+  @sub(@floor())
+}
 
 // Returns none if this isn't a whole number, or doesn't fit in an Int.
-pub fn Fraction.to_int(self) -> Int? {
-  if @bottom == whole.one { @top.to_int() } else { none }
+pub inline fn Fraction.to_int(self) -> Int? {
+  if @bottom is :small(1) { @top.to_int() } else { none }
 }

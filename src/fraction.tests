@@ -31,6 +31,21 @@ fn expect_exact(x: (Int, Positive), y: (Int, Positive)) {
 
   expect left.add(right).sub(right) == left
   expect left.floor().to_int() == x.0.floor_div(x.1)
+  for result in [left, left.add(right), left.mul(right), left.mul(right).mul(right)] {
+    expect_nearest_float(result)
+    expect result.fractional_part() == result.sub(result.floor())
+  }
+}
+
+fn expect_nearest_float(got: Fraction) {
+  expect got.to_float() == got.numerator().divide_to_float(got.denominator())
+}
+
+test "a fraction that's about halfway between two floats goes to the nearer one" {
+  halfway = Fraction((1 << 53) + each(1, 3), each(1, 1 << 20)).mul(Fraction(each(1, -1, 1 << 50)))
+  for bottom in [1, 3, 1001, (1 << 40) + 1, Int.max_value()] {
+    for top in -2..=2 { expect_nearest_float(halfway.add(Fraction(top, bottom))) }
+  }
 }
 
 test "a negative angle points the right way" {

@@ -4,8 +4,25 @@ fn near(base: Int, scale: i8, offset: i8) -> big.Integer {
 }
 
 test "it agrees with big integers, and equal values are ==" (x: (Int, i8, i8), y: (Int, i8, i8)) {
-  a = near(x.0, x.1, x.2)
-  b = near(y.0, y.1, y.2)
+  expect_agreement(near(x.0, x.1, x.2), near(y.0, y.1, y.2))
+}
+
+test "it agrees with them on both sides of 64 and of 128 bits" {
+  var numbers = List<big.Integer>()
+  for power in [0, 63, 64, 126, 127] {
+    for sign in [-1, 1] {
+      for offset in -1..=1 {
+        numbers.push(big.Integer.from_int(sign).shl(power).add_int(offset))
+      }
+    }
+  }
+
+  for a in numbers {
+    for b in numbers { expect_agreement(a, b) }
+  }
+}
+
+fn expect_agreement(a: big.Integer, b: big.Integer) {
   left = Whole.from_big(a)
   right = Whole.from_big(b)
   expect left.add(right) == Whole.from_big(a.add(b))
