@@ -2,43 +2,43 @@
 
 import ./fraction { Fraction }
 
+// These are in the order that a driver goes through them as it turns forward.
 pub type Phase = at_start | meshed | at_end | clear
 
-// The teeth are in mesh from the angle `start` to `start + span`, in every turn of the driver. The
-// span is more than nothing and less than a turn.
-pub data Arc { start: Fraction, span: Fraction }
+// The teeth are in mesh from the angle `start` to `end`, in every turn of the driver. The start is
+// from 0 up to 1, and the end is less than a turn after it.
+pub type Arc { pub readonly start: Fraction, pub readonly end: Fraction }
 
-// One end of the teeth. The driver is in the phase `on_the_way` until it gets to `angle`.
-pub data Edge { angle: Fraction, on_the_way: Phase, on_arrival: Phase }
-
-pub fn Arc.phase_at(self, angle: Fraction) -> Phase {
-  past_start = angle.sub(@start).fractional_part()
-  if past_start.sign() == 0 { return :at_start }
-  match past_start.compare(@span) {
-    -1 => :meshed
-    0 => :at_end
-    else => :clear
-  }
+pub fn Arc.new(start: Fraction, span: Fraction) -> Arc {
+  Arc { start: start.fractional_part(), end: start.fractional_part().add(span) }
 }
 
+// Where a driver is, as the number of phases since the start of the teeth in its first turn. So
+// the even places are edges.
+pub type Place { count: Int }
+
+pub Place is Equal
+
+// Returns the place of a driver whose angle is 0.
+pub fn Arc.first_place(self) -> Place {
+  Place { count: if @start.sign() == 0 { 0 } else { -2 - @end.compare(fraction.one) } }
+}
+
+pub inline fn Place.phase(self) -> Phase { Phase.all[@count & 3] }
+
+pub inline fn Place.is_edge(self) -> Bool { @count & 1 == 0 }
+
+// Returns the next place forward if `heading` is 1, or backward if it's -1.
+pub inline fn Place.next(self, heading: Int) -> Place { Place { count: @count + heading } }
+
 // Returns the first edge that a driver comes to, not counting one that it's on.
-pub fn Arc.next_edge(self, angle: Fraction, is_forward: Bool) -> Edge {
-  // These are the edges of the last teeth to have started.
-  start = @start.add(angle.sub(@start).floor())
-  end = start.add(@span)
-  if is_forward {
-    if angle.compare(end) < 0 {
-      return Edge { angle: end, on_the_way: :meshed, on_arrival: :at_end }
-    }
+pub inline fn Place.next_edge(self, heading: Int) -> Place {
+  Place { count: @count + heading * (2 - (@count & 1)) }
+}
 
-    return Edge { angle: start.add(fraction.one), on_the_way: :clear, on_arrival: :at_start }
-  }
+// An edge's angle is the sum of its turn and its mark.
+pub inline fn Place.turn(self) -> Int { @count >> 2 }
 
-  if angle == start {
-    Edge { angle: end.sub(fraction.one), on_the_way: :clear, on_arrival: :at_end }
-  } else if angle.compare(end) <= 0 {
-    Edge { angle: start, on_the_way: :meshed, on_arrival: :at_start }
-  } else {
-    Edge { angle: end, on_the_way: :clear, on_arrival: :at_end }
-  }
+pub inline fn Arc.mark(self, edge: Place) -> read Fraction {
+  if edge.count & 2 == 0 { @start } else { @end }
 }

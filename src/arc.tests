@@ -1,14 +1,26 @@
-test "the next edge is the one that small steps come to" {
-  arc = Arc { start: Fraction(each(-1, 0, 3), 4), span: Fraction(each(1, 3), 4) }
-  step = Fraction(each(-1, 1), 16)
-  var angle = Fraction(each(-9..=9), 8)
-  edge = arc.next_edge(angle, is_forward: step.sign() > 0)
-
-  angle = angle.add(step)
-  while arc.phase_at(angle) is :meshed | :clear {
-    expect arc.phase_at(angle) == edge.on_the_way
-    angle = angle.add(step)
+fn phase_at(start: Fraction, span: Fraction, angle: Fraction) -> Phase {
+  past_start = angle.sub(start).fractional_part()
+  if past_start.sign() == 0 { return :at_start }
+  match past_start.compare(span) {
+    -1 => :meshed
+    0 => :at_end
+    else => :clear
   }
+}
 
-  expect edge.angle == angle and edge.on_arrival == arc.phase_at(angle)
+test "the next edge is the one that small steps come to" {
+  start = Fraction(each(-1, 0, 1, 3, 6), 4)
+  span = Fraction(each(1, 3), 4)
+  arc = Arc(start, span)
+  var place = arc.first_place(), angle = fraction.zero
+  for heading in [each(-1, 1), each(-1, 1)] {
+    for _ in 0..each(36..=39) {
+      expect place.phase() == phase_at(start, span, angle)
+      edge = place.next_edge(heading)
+      if place.is_edge() { place = place.next(heading) }
+
+      angle = angle.add(Fraction(heading, 16))
+      if angle == Fraction(edge.turn()).add(arc.mark(edge)) { place = edge }
+    }
+  }
 }

@@ -1,7 +1,10 @@
-// Bells, and when each will next be struck.
+// Bells, and which pin will strike each one next.
 
-import ./course { Course }
+import ./course { Courses, Grid }
 import ./fraction { Fraction }
+import ./solver
+import ./time { Time }
+import ./whole { Whole }
 
 // Bells are numbered from 0, in the order that they were added to their kit.
 pub type Bell { pub readonly number: Size }
@@ -14,66 +17,57 @@ pub data Strike { bell: Bell, crank_angle: Fraction }
 // The pins that strike one bell. Their angles are in order, from 0 up to 1.
 internal data Pins { bell: Bell, shaft: Size, angles: List<Fraction> }
 
-// A pin that's coming up, in a certain turn of its shaft.
-data Due { time: Fraction, bell: Size, turn: Fraction, pin: Size }
-
-internal type Bells {
-  internal pins: List<Pins> = [],
-  queue: Heap<Due> = Heap(),
-  struck: List<Strike> = [],
-}
-
-internal fn Bells.new() -> Bells { Bells {} }
-
-internal fn Bells.add(edit self, shaft: Size, angles: [Fraction]) -> Bell {
+internal fn Pins.new(number: Size, shaft: Size, angles: [Fraction]) -> Pins {
   var in_one_turn = angles.map(angle => angle.fractional_part())
   in_one_turn.sort_with((a, b) => a.compare(b) < 0)
   in_one_turn.dedup()
-
-  bell = Bell { number: @pins.size }
-  @pins.push(Pins { bell, shaft, angles: in_one_turn })
-  bell
+  Pins { bell: Bell { number }, shaft, angles: in_one_turn }
 }
 
-// Finds each bell's next strike after `now`. Call it whenever a shaft with pins changes its speed.
-internal fn Bells.reschedule(edit self, courses: [Course], now: Fraction) {
-  @queue.clear()
-  for pins in @pins {
-    course = courses[pins.shaft]
-    if course.speed.sign() <= 0 or pins.angles.is_empty() { continue }
-
-    angle = course.angle_at(now)
-    within_turn = angle.fractional_part()
-    passed = pins.angles.partition_point(pin => pin.compare(within_turn) <= 0)
-    @queue.push(pins.due(course, angle.floor(), passed), is_sooner)
-  }
+// The pin that's coming up, in a certain turn of its shaft. It has to be found again after the
+// shaft has gone backward. `grid` is for the crank's angles at this bell's strikes.
+internal type Hammer {
+  turn: Whole = whole.zero,
+  pin: Size = 0,
+  is_lost: Bool = true,
+  grid: Grid = Grid(),
 }
 
-internal fn Bells.are_on(self, shaft: Size) -> Bool { @pins.any(pins => pins.shaft == shaft) }
+internal fn Hammer.new() -> Hammer { Hammer {} }
 
-internal fn Bells.next_strike(self) -> Fraction? { @queue.peek()?.time }
+// Returns when the next strike after `now` is due. Call it whenever the shaft changes its speed.
+internal inline fn Hammer.aim(edit self, pins: Pins, courses: Courses, now: Time) -> Time? {
+  heading = courses.heading(pins.shaft)
+  if heading < 0 { @is_lost = true }
+  if heading <= 0 or pins.angles.is_empty() { return none }
 
-// Records each strike up to and including `time`.
-internal fn Bells.ring_until(edit self, time: Fraction, courses: [Course], crank: Course) {
-  while @queue.peek() is some(due) and due.time.compare(time) <= 0 {
-    pins = @pins[due.bell]
-    @struck.push(Strike { bell: pins.bell, crank_angle: crank.angle_at(due.time) })
-    next = pins.due(courses[pins.shaft], due.turn, due.pin + 1)
-    @queue.replace_first(next, is_sooner)
-  }
+  if @is_lost { @find_pin(pins, courses.angle_at(pins.shaft, now)) }
+  @due(pins, courses)
 }
 
-internal fn Bells.take_strikes(edit self) -> List<Strike> { replace(edit @struck, []) }
+fn Hammer.find_pin(edit self, pins: Pins, angle: Fraction) {
+  within_turn = angle.fractional_part()
+  @turn = angle.floor().top
+  @pass(pins, pins.angles.partition_point(pin => pin.compare(within_turn) <= 0))
+  @is_lost = false
+}
 
-// Returns the next pin to come up, once `passed` of them have in this turn.
-fn Pins.due(self, course: Course, this_turn: Fraction, passed: Size) -> Due {
-  (turn, pin) = if passed < @angles.size {
-    (this_turn, passed)
+// Moves on to the pin that comes once this many have passed in the turn.
+inline fn Hammer.pass(edit self, pins: Pins, passed: Size) {
+  if passed < pins.angles.size {
+    @pin = passed
   } else {
-    (this_turn.add(fraction.one), 0)
+    @pin = 0
+    @turn = @turn.add(whole.one)
   }
-
-  Due { time: course.time_at(turn.add(@angles[pin])), bell: @bell.number, turn, pin }
 }
 
-fn is_sooner(a: Due, b: Due) -> Bool { (a.time.compare(b.time), a.bell) < (0, b.bell) }
+internal inline fn Hammer.due(self, pins: Pins, courses: Courses) -> Time {
+  courses.time_at(pins.shaft, @turn, pins.angles[@pin])
+}
+
+// Makes the strike that's due now, and moves on to the next pin.
+internal inline fn Hammer.strike(edit self, pins: Pins, courses: Courses, now: Time) -> Strike {
+  @pass(pins, @pin + 1)
+  Strike { bell: pins.bell, crank_angle: courses.angle_on(edit @grid, solver.crank, now) }
+}

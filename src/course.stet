@@ -1,22 +1,218 @@
-// Where a shaft is at any time, for as long as its speed stays the same.
+// Where each shaft is at any time, for as long as its speed stays the same.
 //
-// A time is the number of ticks that the crank has traveled, in either direction, so it only grows.
-// It's a fraction, since a part can engage in the middle of a tick.
+// An angle is `offset + speed * time`. Nothing is added up from tick to tick, so nothing drifts.
+//
+// A shaft soon has a grid, which is a denominator that suits every offset and speed that it gets.
+// On that, a change of speed is integer arithmetic with no gcd. Each such step checks that it's
+// exact and that it fits. If not, it's done in Fractions, and the grid is made finer.
 
+import hint
+import ./factors { Factors }
 import ./fraction { Fraction }
+import ./time { Time }
+import ./whole { Whole }
 
-// The angle is `offset + speed * time`. Nothing is added up from tick to tick, so nothing drifts.
-pub type Course { offset: Fraction = fraction.zero, pub readonly speed: Fraction = fraction.zero }
+// A speed in turns for each tick, with the factors of its denominator if that's small.
+pub data Speed { value: Fraction, factors: Factors }
 
-pub fn Course.at_rest() -> Course { Course {} }
+pub fn Speed.new(take value: Fraction) -> Speed {
+  Speed {
+    factors: if value.bottom is :small(bottom) { Factors.of(bottom) } else { factors.of_one },
+    value,
+  }
+}
 
-pub fn Course.angle_at(self, time: Fraction) -> Fraction { @offset.add(@speed.mul(time)) }
+// The angles that are whole multiples of 1 / `size`.
+pub type Grid { size: Int = 1, factors: Factors = factors.of_one }
 
-// Returns when a moving shaft gets to an angle.
-pub fn Course.time_at(self, angle: Fraction) -> Fraction { angle.sub(@offset).div(@speed) }
+pub fn Grid.new() -> Grid { Grid {} }
+
+fn Grid.of(size: Int) -> Grid { Grid { size, factors: Factors.of(size) } }
+
+// The angle is `(start + step * time) / size`.
+data Line<Number> { start: Number, step: Number, size: Number }
+
+// A course in its lowest terms, as it's read. Only the speed's factors can cancel at a whole tick.
+// The size is 0 if the course is long.
+data Dial { line: Line<Int>, factors: Factors }
+
+// A course whose numbers don't fit in Ints. The line is in its lowest terms.
+data LongCourse { offset: Fraction, speed: Fraction, line: Line<Whole> }
+
+// `start` and `step` are on the grid, and mean nothing if the course is long.
+data Course { start: Int = 0, step: Int = 0, grid: Grid = Grid(), long: Frozen<LongCourse>? = none }
+
+// The dials are kept apart, so that drawing every shaft reads little memory.
+pub type Courses { dials: List<Dial>, courses: List<Course> }
+
+pub fn Courses.at_rest(shaft_count: Size) -> Courses {
+  dial = Dial { line: Line { start: 0, step: 0, size: 1 }, factors: factors.of_one }
+  Courses { dials: List.filled(shaft_count, dial), courses: List.filled(shaft_count, Course {}) }
+}
+
+pub inline fn Courses.angle(self, shaft: Size, tick: Int) -> Fraction {
+  dial = @dials[shaft]
+  if dial.line.step == 0 and dial.line.size > 0 {
+    return fraction.from_lowest_terms(dial.line.start, dial.line.size)
+  }
+
+  if dial.line.size > 0
+      and dial.line.step.checked_mul(tick) is some(moved)
+      and dial.line.start.checked_add(moved) is some(position) {
+    (top, bottom) = dial.factors.cancel(position, dial.line.size)
+    return fraction.from_lowest_terms(top, bottom)
+  }
+
+  @long_angle(shaft, tick)
+}
+
+fn Courses.long_angle(self, shaft: Size, tick: Int) -> Fraction {
+  hint.no_inline()
+  if @courses[shaft].long is some(long) {
+    if long.speed.sign() == 0 { return long.offset }
+
+    position = long.line.start.add(long.line.step.mul(:small(tick)))
+    common = position.gcd(long.speed.bottom)
+    return Fraction { top: position.exact_div(common), bottom: long.line.size.exact_div(common) }
+  }
+
+  line = @dials[shaft].line
+  fraction.ratio(Whole.from_i128(i128(line.step) * tick + line.start), :small(line.size))
+}
+
+fn Courses.offset(self, shaft: Size) -> Fraction {
+  if @courses[shaft].long is some(long) { return long.offset }
+  Fraction(@dials[shaft].line.start, @dials[shaft].line.size)
+}
+
+fn Courses.speed(self, shaft: Size) -> Fraction {
+  if @courses[shaft].long is some(long) { return long.speed }
+  Fraction(@dials[shaft].line.step, @dials[shaft].line.size)
+}
+
+// Returns -1, 0 or 1, as the shaft is going backward, is still or is going forward.
+pub inline fn Courses.heading(self, shaft: Size) -> Int {
+  if @courses[shaft].long is some(long) { long.speed.sign() } else { @courses[shaft].step.sign() }
+}
+
+pub fn Courses.angle_at(self, shaft: Size, time: Time) -> Fraction {
+  @offset(shaft).add(@speed(shaft).mul(time.ticks()))
+}
+
+// The same, but faster once the caller's grid has come to suit the angles that it asks for.
+pub inline fn Courses.angle_on(self, edit grid: Grid, shaft: Size, time: Time) -> Fraction {
+  line = @dials[shaft].line
+  if position_on(grid, line, time) is some(position) {
+    (top, bottom) = grid.factors.cancel(position, grid.size)
+    return fraction.from_lowest_terms(top, bottom)
+  }
+
+  angle = @angle_at(shaft, time)
+  if line.size > 0 and angle.bottom.lcm(:small(line.size)) is :small(needed) {
+    grid = Grid.of(Whole.small(needed).lcm(:small(grid.size)).to_int() else needed)
+  }
+
+  angle
+}
+
+inline fn position_on(grid: Grid, line: Line<Int>, time: Time) -> Int? {
+  scale = try exact_quotient(grid.size, line.size)
+  moved = try time.times(try line.step.checked_mul(scale))
+  moved.checked_add(try line.start.checked_mul(scale))
+}
+
+inline fn exact_quotient(number: Int, divisor: Int) -> Int? {
+  if divisor <= 0 or number <= 0 { return none }
+  quotient = number / divisor
+  if quotient * divisor == number { quotient } else { none }
+}
+
+// Returns when a moving shaft gets to the angle `turn + mark`.
+pub inline fn Courses.time_at(self, shaft: Size, turn: Whole, mark: Fraction) -> Time {
+  short_time_at(@dials[shaft].line, turn, mark) else @long_time_at(shaft, turn, mark)
+}
+
+inline fn short_time_at(line: Line<Int>, turn: Whole, mark: Fraction) -> Time? {
+  parts = try mark.bottom.to_int()
+  target = try (try (try turn.to_int()).checked_mul(parts)).checked_add(try mark.top.to_int())
+  rate = try line.step.checked_mul(parts)
+  if rate == 0 or rate == Int.min_value() { return none }
+
+  distance = i128(target) * line.size - i128(line.start) * parts
+  Time.of_ratio(if rate < 0 { -distance } else { distance }, rate.abs())
+}
+
+fn Courses.long_time_at(self, shaft: Size, turn: Whole, mark: Fraction) -> Time {
+  hint.no_inline()
+  angle = fraction.ratio(turn, whole.one).add(mark)
+  Time.of(angle.sub(@offset(shaft)).div(@speed(shaft)))
+}
 
 // Goes on from where the shaft is now, at a new speed.
-pub fn Course.change_speed(edit self, speed: Fraction, now: Fraction) {
-  @offset = @offset.add(@speed.sub(speed).mul(now))
-  @speed = speed
+pub inline fn Courses.change_speed(edit self, shaft: Size, speed: Speed, now: Time) {
+  if @change_on_grid(shaft, speed, now) is none { @change_off_grid(shaft, speed, now) }
+}
+
+// Returns none, and changes nothing, if the new course isn't on the shaft's grid.
+inline fn Courses.change_on_grid(edit self, shaft: Size, speed: Speed, now: Time) -> ()? {
+  edit course = @courses[shaft]
+  if course.long is not none { return none }
+
+  top = try speed.value.top.to_int()
+  bottom = try speed.value.bottom.to_int()
+  scale = try exact_quotient(course.grid.size, bottom)
+  step = try top.checked_mul(scale)
+  start = try course.start.checked_add(try now.times(try course.step.checked_sub(step)))
+  course.start = start
+  course.step = step
+
+  (least_start, least_scale) = course.grid.factors.cancel_over_divisor(start, scale)
+  line = Line { start: least_start, step: top * least_scale, size: bottom * least_scale }
+  @dials[shaft] = Dial { line, factors: speed.factors }
+  ()
+}
+
+fn Courses.change_off_grid(edit self, shaft: Size, speed: Speed, now: Time) {
+  hint.no_inline()
+  @set(shaft, @offset(shaft).add(@speed(shaft).sub(speed.value).mul(now.ticks())), speed)
+}
+
+// Makes this time the new time 0.
+pub fn Courses.move_origin(edit self, origin: Fraction) {
+  for shaft in 0..@dials.size {
+    if @heading(shaft) == 0 { continue }
+    speed = Speed { value: @speed(shaft), factors: @dials[shaft].factors }
+    @set(shaft, @offset(shaft).add(speed.value.mul(origin)), speed)
+  }
+}
+
+fn Courses.set(edit self, shaft: Size, take offset: Fraction, speed: Speed) {
+  common = offset.bottom.gcd(speed.value.bottom)
+  offset_scale = speed.value.bottom.exact_div(common)
+  line = Line {
+    start: offset.top.mul(offset_scale),
+    step: speed.value.top.mul(offset.bottom.exact_div(common)),
+    size: offset.bottom.mul(offset_scale),
+  }
+
+  if line.start is :small(start) and line.step is :small(step) and line.size is :small(size) {
+    short = Line { start, step, size }
+    @dials[shaft] = Dial { line: short, factors: speed.factors }
+    @courses[shaft] = on_finer_grid(short, @courses[shaft].grid)
+      else Course { start, step, grid: Grid.of(size) }
+  } else {
+    @dials[shaft] = Dial { line: Line { start: 0, step: 0, size: 0 }, factors: speed.factors }
+    @courses[shaft].long = Frozen.of(LongCourse { offset, speed: speed.value, line })
+  }
+}
+
+// Puts a line on a grid that includes the old one, if the numbers fit.
+fn on_finer_grid(line: Line<Int>, old_grid: Grid) -> Course? {
+  scale = old_grid.size / old_grid.size.gcd(line.size)
+  size = try line.size.checked_mul(scale)
+  Course {
+    start: try line.start.checked_mul(scale),
+    step: try line.step.checked_mul(scale),
+    grid: if size == old_grid.size { old_grid } else { Grid.of(size) },
+  }
 }

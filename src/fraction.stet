@@ -45,6 +45,13 @@ pub fn ratio(top: Whole, bottom: Whole) -> Fraction {
   Fraction { top: top.exact_div(common), bottom: bottom.exact_div(common) }
 }
 
+// The caller has to have canceled everything that the two have in common.
+internal inline fn from_lowest_terms(top: Int, bottom: Int) -> Fraction {
+  require bottom > 0
+
+  Fraction { top: :small(top), bottom: :small(bottom) }
+}
+
 // Numbers that can be cross-multiplied and added without leaving an Int. Nearly all of a toy's are.
 type Short = Int where -(1 << 31) < it < 1 << 31
 

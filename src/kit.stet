@@ -4,7 +4,7 @@
 // name is how a jam refers to it.
 
 import ./arc { Arc, Phase }
-import ./bells { Bell, Bells }
+import ./bells { Bell, Pins }
 import ./fraction { Fraction }
 import ./linear { Row, Term }
 import ./solver { Direction, Fork, Link, Problem }
@@ -60,7 +60,7 @@ pub type Kit {
 
   clutch_count: Size = 0,
   internal intermittents: List<Intermittent> = [],
-  internal bells: Bells = Bells(),
+  internal bells: List<Pins> = [],
 }
 
 // Returns a kit that has only the crank and the frame.
@@ -142,10 +142,10 @@ pub fn Kit.intermittent(
 
   @intermittents.push(Intermittent {
     driver: driver.shaft.index,
-    arc: Arc {
+    arc: Arc(
       start: Fraction(sector.first, driver.teeth),
       span: Fraction(sector.teeth, driver.teeth),
-    },
+    ),
     fork: Fork {
       part,
       inward: @row([(driver.shaft, 1)]),
@@ -160,7 +160,9 @@ pub fn Kit.intermittent(
 pub fn Kit.bell(edit self, shaft: Shaft, pins: [Fraction]) -> Bell {
   require shaft.index < @shaft_count
 
-  @bells.add(shaft.index, pins)
+  added = Pins(number: @bells.size, shaft: shaft.index, angles: pins)
+  @bells.push(added)
+  added.bell
 }
 
 fn Kit.add_gearing(edit self, name: Str, weights: [(Shaft, Int)]) {
@@ -205,7 +207,7 @@ internal fn Kit.first_combination(self) -> Combination {
   Combination {
     direction: :forward,
     clutches: List.filled(@clutch_count, false),
-    phases: @intermittents.map(wheel => wheel.arc.phase_at(fraction.zero)),
+    phases: @intermittents.map(wheel => wheel.arc.first_place().phase()),
   }
 }
 

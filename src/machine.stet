@@ -1,49 +1,55 @@
 // A mechanism in motion.
 //
 // Between one event and the next, every shaft has a steady speed, so its angle follows from the
-// time. An ordinary tick only counts, and the fractions are touched when something happens.
+// time. An ordinary tick only counts, and an event touches only the shafts whose speeds it changes.
 
-import ./arc { Edge }
-import ./bells { Bells, Strike }
-import ./course { Course }
+import hint
+import ./agenda { Agenda }
+import ./arc { Phase, Place }
+import ./bells { Hammer, Strike }
+import ./course { Courses }
 import ./fraction { Fraction }
 import ./kit { Clutch, Combination, Kit, Shaft }
 import ./motions { Jam, Motion, Motions }
 import ./rebounds { Rebounds }
 import ./solver { Direction }
-import ./speeds { Speeds }
-
-// The edge that an intermittent wheel's driver is heading for, and when it will get there.
-data Approach { edge: Edge, time: Fraction }
+import ./speeds { SpeedId, Speeds }
+import ./time { Time }
 
 // The shafts have their speeds unless a wheel has just arrived at an edge, or something was changed
-// from outside.
+// from outside. A jam stays until something is.
 type Status = running | arrived | changed | jammed(Jam)
 
+// `watchers` are the sources of events that depend on the shaft.
+data Track { speed: SpeedId = speeds.still, watchers: List<Size> = [] }
+
 pub type Machine {
-  design: Kit,
-  motions: Motions,
-  combination: Combination,
-  seen: Set<Combination> = Set(),
-  speeds: Speeds,
-  status: Status = :changed,
-
-  // The combination in which the shafts were given their speeds.
-  engaged: Combination,
-  courses: List<Course>,
-
-  // One for each intermittent wheel, which is none if its driver is still or has just arrived.
-  approaches: List<Approach?>,
-  rebounds: Rebounds,
-  bells: Bells,
-
-  // The time, not counting the ordinary ticks since it was last brought up to date.
-  time: Fraction = fraction.zero,
-
-  // Those ticks, and how many more can pass before anything happens. Both are negative if the crank
-  // is going backward.
-  coasted: Int = 0,
+  // The time, and how many more ticks can pass before anything happens, which is negative if the
+  // crank is going backward. After a jam in the middle of a tick, time starts again from there.
+  now: Int = 0,
   room: Int = 0,
+
+  design: Kit,
+  combination: Combination,
+  status: Status = :changed,
+  seen: Set<Combination> = Set(),
+  motions: Motions,
+  speeds: Speeds,
+  courses: Courses,
+  tracks: List<Track>,
+
+  // Its sources are the bells and then the intermittent wheels, so that at any one moment the
+  // strikes come first.
+  agenda: Agenda,
+  hammers: List<Hammer>,
+  struck: List<Strike> = [],
+
+  // Where each wheel's driver is. `leaving` has the wheels that may be about to move off an edge,
+  // and `left` has those that did when the shafts were last given their speeds.
+  places: List<Place>,
+  leaving: List<Size> = [],
+  left: List<(Size, Phase)> = [],
+  rebounds: Rebounds,
 }
 
 // Builds a machine from a copy of the kit, with every shaft at an angle of 0.
@@ -53,21 +59,26 @@ pub type Machine {
 pub fn Machine.new(take design: Kit, ticks_per_turn: Int, max_rebounds: Size = 100) -> Machine {
   require ticks_per_turn >= 1
 
+  watched = design.bells.map(pins => pins.shaft) + design.intermittents.map(wheel => wheel.driver)
+  var tracks = List.filled(design.shaft_count, Track {})
+  for source, shaft in watched { tracks[shaft].watchers.push(source) }
+
   Machine {
-    motions: Motions(ticks_per_turn),
     combination: design.first_combination(),
+    motions: Motions(ticks_per_turn),
     speeds: Speeds(design.shaft_count, ticks_per_turn),
-    engaged: design.first_combination(),
-    courses: List.filled(design.shaft_count, Course.at_rest()),
-    approaches: List<Approach?>.filled(design.intermittents.size, none),
+    courses: Courses.at_rest(design.shaft_count),
+    tracks,
+    agenda: Agenda(watched.size),
+    hammers: List.filled(design.bells.size, Hammer()),
+    places: design.intermittents.map(wheel => wheel.arc.first_place()),
     rebounds: Rebounds(design.intermittents.size, limit: max_rebounds),
-    bells: design.bells,
     design,
   }
 }
 
 // Returns how many turns the shaft has made, less those that it has made backward.
-pub fn Machine.angle(self, shaft: Shaft) -> Fraction { @courses[shaft.index].angle_at(@now()) }
+pub inline fn Machine.angle(self, shaft: Shaft) -> Fraction { @courses.angle(shaft.index, @now) }
 
 // Returns how many combinations of engaged parts have been solved and kept.
 pub fn Machine.solutions_kept(self) -> Size { @seen.size }
@@ -89,17 +100,21 @@ pub inline fn Machine.turn(edit self, ticks: Int) fails Jam {
 
 // Returns the strikes since the last call, in order, including any that came before a jam. Bells
 // that are struck at the same moment come in the order of their numbers.
-pub fn Machine.take_strikes(edit self) -> List<Strike> { @bells.take_strikes() }
+pub fn Machine.take_strikes(edit self) -> List<Strike> { replace(edit @struck, []) }
 
 // Returns how the shafts would start to move if the crank were turned this way, or fails with the
 // jam that it would meet at once. Nothing moves.
 pub fn Machine.forecast(edit self, direction: Direction) -> Motion fails Jam {
+  var combination = Combination { ..@combination, direction }
   if direction == @combination.direction {
-    if @status is :running { return @motions.get(@design, @engaged).value }
-    if @rebounds.are_too_many { fail @chatter() }
+    @fail_if_stopped(Time.at_tick(@now))
+
+    // The shafts keep the motion that they were given until the next event.
+    if @status is :running {
+      for (wheel, edge) in @left { combination.phases[wheel] = edge }
+    }
   }
 
-  combination = Combination { ..@combination, direction }
   @seen.add(combination)
   @motions.get(@design, combination).value
 }
@@ -110,130 +125,165 @@ inline fn Machine.coast(edit self, ticks: Int) -> Bool {
 
   if not min(@room, 0) <= ticks <= max(@room, 0) { return false }
   @room -= ticks
-  @coasted += ticks
+  @now += ticks.abs()
   true
-}
-
-fn Machine.now(self) -> Fraction { @time.add(Fraction(@coasted.abs())) }
-
-// Brings the time up to date, and has the next tick take the slow path.
-fn Machine.stop_coasting(edit self) {
-  @time = @now()
-  @coasted = 0
-  @room = 0
 }
 
 // Drops what was known about the way ahead, after a change from outside.
 fn Machine.start_afresh(edit self) {
-  @stop_coasting()
+  @room = 0
   @status = :changed
   @rebounds.forget()
 }
 
-// Goes from one edge of an intermittent wheel's teeth to the next, until the ticks are used up.
+// Goes from one event to the next, until the ticks are used up.
 fn Machine.drive(edit self, ticks: Int) fails Jam {
-  @stop_coasting()
+  hint.no_inline()
   direction: Direction = if ticks > 0 { :forward } else { :backward }
   if direction != @combination.direction {
     @combination.direction = direction
     @start_afresh()
   }
 
-  goal = @time.add(Fraction(ticks).mul(Fraction(direction.sign)))
-  while @time != goal {
-    if @status is not :running { @engage() }
-    @advance(if @next_arrival() is some(time) and time.compare(goal) < 0 { time } else { goal })
+  @room = 0
+  if @status is not :running { @engage(Time.at_tick(@now)) }
+
+  goal = time.after(@now, ticks)
+  while @agenda.first_until(goal) is some(source) {
+    if source < @hammers.size {
+      @strike(source)
+      continue
+    }
+
+    moment = copy @agenda.time_of(source)
+    @arrive(source, moment)
+    while @agenda.first_until(moment) is some(another) { @arrive(another, moment) }
+    if moment.compare(goal) < 0 { @engage(moment) }
   }
 
-  if @status is :running { @room = @ordinary_ticks_ahead() * direction.sign }
+  @stop_at(goal)
+  if @status is :running {
+    @room = (time.tick_before(@agenda.first_rank()) - @now) * direction.sign
+  }
 }
 
-// Gives each shaft its speed for the present combination.
-fn Machine.engage(edit self) fails Jam {
-  if @status is :jammed(jam) { fail jam }
-  if @rebounds.are_too_many { fail @chatter() }
+inline fn Machine.strike(edit self, bell: Size) {
+  pins = @design.bells[bell]
+  edit hammer = @hammers[bell]
+  @struck.push(hammer.strike(pins, @courses, @agenda.time_of(bell)))
+  @agenda.schedule(bell, hammer.due(pins, @courses))
+}
 
+// Puts a wheel's driver on the edge that it was heading for.
+fn Machine.arrive(edit self, source: Size, moment: Time) {
+  wheel = source - @hammers.size
+  edge = @places[wheel].next(@courses.heading(@design.intermittents[wheel].driver))
+  @move_to(wheel, edge)
+  @rebounds.record(wheel, edge, moment)
+  @speeds.note_arrival(@design.intermittents[wheel].fork.part)
+  @status = :arrived
+
+  // The driver usually goes on as it was. If it doesn't, this is done again.
+  @watch_wheel(wheel)
+}
+
+inline fn Machine.move_to(edit self, wheel: Size, place: Place) {
+  @places[wheel] = place
+  @combination.phases[wheel] = place.phase()
+}
+
+// Gives each shaft its speed for the present combination, or stops here if there's a jam.
+fn Machine.engage(edit self, moment: Time) fails Jam {
+  @fail_if_stopped(moment)
   @seen.add(@combination)
   if @status is :changed { @speeds.restart(@design, @combination) }
   if not @speeds.update(@design, @combination, edit @motions) {
     jam = @motions.jam(@design, @combination)
-    @status = :jammed(jam)
-    fail jam
+    fail @stop_for(jam, moment)
   }
 
-  var are_bells_affected = false
-  shafts: List<Size> = if @status is :changed {
-    List.filled_by(@courses.size, shaft => shaft)
-  } else {
-    copy @speeds.changed
-  }
+  while @speeds.take_changed_shaft() is some(shaft) { @follow(shaft, moment) }
 
-  for shaft in shafts {
-    speed = @speeds.value(@speeds.of_shaft[shaft])
-    if speed == @courses[shaft].speed { continue }
-
-    @courses[shaft].change_speed(speed, @time)
-    if @bells.are_on(shaft) { are_bells_affected = true }
-    for index, wheel in @design.intermittents {
-      if wheel.driver == shaft { @approaches[index] = none }
+  @left.clear()
+  while @leaving.pop() is some(wheel) {
+    place = @places[wheel]
+    heading = @courses.heading(@design.intermittents[wheel].driver)
+    if place.is_edge() and heading != 0 {
+      @left.push((wheel, place.phase()))
+      @move_to(wheel, place.next(heading))
     }
   }
 
-  for index, wheel in @design.intermittents {
-    driver = @courses[wheel.driver]
-    if @approaches[index] is none and driver.speed.sign() != 0 {
-      edge = wheel.arc.next_edge(driver.angle_at(@time), is_forward: driver.speed.sign() > 0)
-      @approaches[index] = Approach { edge, time: driver.time_at(edge.angle) }
-    }
-  }
-
-  if are_bells_affected { @bells.reschedule(@courses, @time) }
-  @engaged = @combination
   @status = :running
 }
 
-fn Machine.chatter(self) -> Jam {
+inline fn Machine.fail_if_stopped(edit self, moment: Time) fails Jam {
+  if @status is :jammed(jam) { fail jam }
+  if @rebounds.are_too_many { fail @stop_for(@chatter(moment), moment) }
+}
+
+fn Machine.chatter(self, moment: Time) -> Jam {
   var parts = List<Text>()
   for index, wheel in @design.intermittents {
-    if @rebounds.include(index, @time) { parts.push(@design.parts[wheel.fork.part].name) }
+    if @rebounds.include(index, moment) { parts.push(@design.parts[wheel.fork.part].name) }
   }
 
   Jam { parts, cause: :chatter }
 }
 
-// Moves on to a later time, which isn't after the next arrival.
-fn Machine.advance(edit self, take time: Fraction) {
-  @bells.ring_until(time, @courses, crank: @courses[solver.crank])
-  for index in 0..@approaches.size {
-    approach = @approaches[index] else continue
-    if approach.time == time {
-      @combination.phases[index] = approach.edge.on_arrival
-      @rebounds.record(index, approach.edge.angle, time)
-      @approaches[index] = none
-      @speeds.note_arrival(@design.intermittents[index].fork.part)
-      @status = :arrived
-    } else {
-      @combination.phases[index] = approach.edge.on_the_way
-    }
+fn Machine.stop_for(edit self, take jam: Jam, moment: Time) -> Jam {
+  @rebounds.forget()
+  @stop_at(moment)
+  @status = :jammed(jam)
+  jam
+}
+
+// Puts a shaft on a new course, if its speed has changed.
+inline fn Machine.follow(edit self, shaft: Size, moment: Time) {
+  speed = @speeds.of_shaft[shaft]
+  if speed == @tracks[shaft].speed { return }
+
+  @tracks[shaft].speed = speed
+  @courses.change_speed(shaft, @speeds.speed(speed), moment)
+  for index in 0..@tracks[shaft].watchers.size { @watch(@tracks[shaft].watchers[index], moment) }
+}
+
+// Puts a source's next event on the agenda.
+fn Machine.watch(edit self, source: Size, moment: Time) {
+  if source >= @hammers.size {
+    @watch_wheel(source - @hammers.size)
+  } else if @hammers[source].aim(@design.bells[source], @courses, moment) is some(due) {
+    @agenda.schedule(source, due)
+  } else {
+    @agenda.cancel(source)
+  }
+}
+
+fn Machine.watch_wheel(edit self, wheel: Size) {
+  source = @hammers.size + wheel
+  intermittent = @design.intermittents[wheel]
+  heading = @courses.heading(intermittent.driver)
+  if heading == 0 {
+    @agenda.cancel(source)
+    return
   }
 
-  @time = time
+  place = @places[wheel]
+  if place.is_edge() { @leaving.push(wheel) }
+  edge = place.next_edge(heading)
+  due = @courses.time_at(intermittent.driver, :small(edge.turn()), intermittent.arc.mark(edge))
+  @agenda.schedule(source, due)
 }
 
-// Returns the next time at which a driver gets to an edge of its teeth.
-fn Machine.next_arrival(self) -> Fraction? {
-  var earliest: Fraction? = none
-  for approach in @approaches { earliest = earlier(earliest, approach?.time) }
-  earliest
+// Makes this the present time.
+inline fn Machine.stop_at(edit self, moment: Time) {
+  if moment.tick() is some(tick) { @now = tick } else { @move_origin(moment.ticks()) }
 }
 
-fn earlier(take a: Fraction?, take b: Fraction?) -> Fraction? {
-  if a is some(first) and b is some(second) and second.compare(first) < 0 { b } else { a else b }
-}
-
-// Returns how many ticks end before the next event, or as many of them as an Int can count.
-fn Machine.ordinary_ticks_ahead(self) -> Int {
-  event = earlier(@next_arrival(), @bells.next_strike()) else return Int.max_value()
-  ticks_to_reach = @time.sub(event).floor().neg()
-  ticks_to_reach.sub(fraction.one).to_int() else Int.max_value()
+// Makes a time the new time 0, so that the present is always a small whole number of ticks.
+fn Machine.move_origin(edit self, origin: Fraction) {
+  @now = 0
+  @courses.move_origin(origin)
+  @rebounds.move_origin(origin)
+  for source in 0..@hammers.size + @places.size { @watch(source, Time.at_tick(0)) }
 }

@@ -135,7 +135,7 @@ fn PlainMachine.engage(edit self) fails Jam {
 fn next_edge(teeth: Arc, angle: Fraction, is_forward: Bool) -> Edge {
   // These are the edges of the last teeth to have started.
   start = teeth.start.add(angle.sub(teeth.start).floor())
-  end = start.add(teeth.span)
+  end = start.add(teeth.end.sub(teeth.start))
   if is_forward {
     if angle.compare(end) < 0 {
       return Edge { angle: end, on_the_way: :meshed, on_arrival: :at_end }
@@ -173,7 +173,7 @@ fn PlainMachine.advance(edit self, take time: Fraction) {
 
 fn PlainMachine.ring_until(edit self, time: Fraction) {
   var strikes = List<(Fraction, Bell)>()
-  for pins in @design.bells.pins {
+  for pins in @design.bells {
     course = @courses[pins.shaft]
     from = course.angle_at(@time)
     to = course.angle_at(time)

@@ -5,39 +5,77 @@
 // and sooner. Only that is counted, and not a driver that's merely fast, that rocks steadily or
 // that's being wound back out of a bounce.
 
+import hint
+import ./arc { Place }
 import ./fraction { Fraction }
+import ./time { Time }
 
-// A driver's returns to one edge within one tick. `count` is how many came sooner than any before.
-data Run { edge: Fraction, last: Fraction, shortest_gap: Fraction = fraction.one, count: Int = 0 }
+// A driver's returns to one edge within one tick. `count` is how many came sooner than any before,
+// and `shortest_gap` means nothing until there has been one.
+data Run {
+  edge: Place? = none,
+  last: Time = Time.at_tick(0),
+  shortest_gap: Fraction = fraction.one,
+  count: Int = 0,
+}
 
-pub type Rebounds { limit: Size, runs: List<Run?>, pub readonly are_too_many: Bool = false }
+// Ticks are counted from when the machine was built, which was `origin` before time 0.
+pub type Rebounds {
+  limit: Size,
+  runs: List<Run>,
+  origin: Fraction = fraction.zero,
+  pub readonly are_too_many: Bool = false,
+}
 
 pub fn Rebounds.new(wheel_count: Size, limit: Size) -> Rebounds {
-  Rebounds { limit, runs: List<Run?>.filled(wheel_count, none) }
+  Rebounds { limit, runs: List.filled(wheel_count, Run {}) }
 }
 
-// Notes that a wheel's driver has come to the edge at this angle.
-pub fn Rebounds.record(edit self, wheel: Size, edge: Fraction, time: Fraction) {
-  if edit @runs[wheel] is some(run) and run.edge == edge and run.last.floor() == time.floor() {
-    gap = time.sub(run.last)
-    run.last = time
-    if gap.compare(run.shortest_gap) < 0 {
-      run.shortest_gap = gap
-      run.count += 1
-    }
+// Notes that a wheel's driver has come to an edge.
+pub inline fn Rebounds.record(edit self, wheel: Size, edge: Place, now: Time) {
+  if @runs[wheel].edge == edge { @record_return(wheel, now) } else { @runs[wheel].count = 0 }
+  @runs[wheel].edge = edge
+  @runs[wheel].last = now
+}
 
-    if run.count > @limit { @are_too_many = true }
-  } else {
-    @runs[wheel] = Run { edge, last: time }
+fn Rebounds.record_return(edit self, wheel: Size, now: Time) {
+  hint.no_inline()
+  is_same_tick = @tick_of(@runs[wheel].last) == @tick_of(now)
+  edit run = @runs[wheel]
+  if not is_same_tick {
+    run.count = 0
+    return
   }
+
+  gap = now.ticks().sub(run.last.ticks())
+  if run.count == 0 or gap.compare(run.shortest_gap) < 0 {
+    run.shortest_gap = gap
+    run.count += 1
+  }
+
+  if run.count > @limit { @are_too_many = true }
 }
+
+fn Rebounds.tick_of(self, moment: Time) -> Fraction { @origin.add(moment.ticks()).floor() }
 
 // Whether a wheel's driver has come back to an edge in the tick that has this time.
-pub fn Rebounds.include(self, wheel: Size, time: Fraction) -> Bool {
-  @runs[wheel] is some(run) and run.count > 0 and run.last.floor() == time.floor()
+pub fn Rebounds.include(self, wheel: Size, now: Time) -> Bool {
+  @runs[wheel].count > 0 and @tick_of(@runs[wheel].last) == @tick_of(now)
 }
 
 pub fn Rebounds.forget(edit self) {
-  for edit run in @runs { run = none }
+  for edit run in @runs {
+    run.edge = none
+    run.count = 0
+  }
+
   @are_too_many = false
+}
+
+// Makes this time the new time 0.
+pub fn Rebounds.move_origin(edit self, origin: Fraction) {
+  @origin = @origin.add(origin)
+  for edit run in @runs {
+    if run.edge is not none { run.last = Time.of(run.last.ticks().sub(origin)) }
+  }
 }

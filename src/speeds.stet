@@ -4,6 +4,7 @@
 // solution is kept. Speeds are numbered, so that a lookup does no arithmetic.
 
 import bitset { BitSet }
+import ./course { Speed }
 import ./fraction { Fraction }
 import ./kit { Combination, Kit }
 import ./linear { Row, Term }
@@ -21,12 +22,11 @@ internal const still: SpeedId = 0
 data Plan { stages: List<u32>, place_of: List<u32> }
 
 internal type Speeds {
-  // Each shaft's speed, and the shafts whose speeds the last update may have changed.
+  // Each shaft's speed, and the shafts whose speeds may have changed without the caller's seeing.
   pub readonly of_shaft: List<SpeedId>,
-  pub readonly changed: List<Size> = [],
+  changed: List<Size> = [],
 
-  // In turns for each tick.
-  values: Set<Fraction> = Set.of([fraction.zero]),
+  values: Set<Speed> = Set.of([Speed(fraction.zero)]),
   ticks_per_turn: Int where it >= 1,
 
   // Plans have most of their stages in common, and so share their solutions.
@@ -49,7 +49,7 @@ internal fn Speeds.new(shaft_count: Size, ticks_per_turn: Int) -> Speeds {
   Speeds { of_shaft: List.filled(shaft_count, still), ticks_per_turn }
 }
 
-internal fn Speeds.value(self, speed: SpeedId) -> read Fraction { @values.key_at(speed) }
+internal inline fn Speeds.speed(self, id: SpeedId) -> read Speed { @values.key_at(id) }
 
 // Has the next update find every speed again, after a change of direction or of a clutch.
 internal fn Speeds.restart(edit self, design: Kit, combination: Combination) {
@@ -60,6 +60,8 @@ internal fn Speeds.restart(edit self, design: Kit, combination: Combination) {
 
   @of_shaft.fill(still)
   @of_shaft[solver.crank] = @number(Fraction(combination.direction.sign, @ticks_per_turn))
+  @changed.clear()
+  for shaft in 0..@of_shaft.size { @changed.push(shaft) }
   @undecided.clear()
   @stale.clear()
   _ = @stale.add_range(0, @plan.stages.size)
@@ -76,6 +78,8 @@ fn make_plan(design: Kit, clutches: [Bool], edit known: Set<Stage>) -> Plan {
   Plan { stages, place_of }
 }
 
+internal inline fn Speeds.take_changed_shaft(edit self) -> Size? { @changed.pop() }
+
 // Notes that an intermittent wheel's driver has come to an edge of its teeth.
 internal fn Speeds.note_arrival(edit self, part: Size) { @stale.add(@plan.place_of[part]) }
 
@@ -87,7 +91,6 @@ internal fn Speeds.update(
   combination: Combination,
   edit motions: Motions,
 ) -> Bool {
-  @changed.clear()
   while @undecided.pop() is some(place) { @stale.add(place) }
 
   var from = 0
@@ -133,7 +136,8 @@ inline fn Speeds.set(edit self, design: Kit, place: Size, shaft: Size, speed: Sp
   }
 }
 
-fn Speeds.number(edit self, speed: Fraction) -> SpeedId {
+fn Speeds.number(edit self, value: Fraction) -> SpeedId {
+  speed = Speed(value)
   @values.add(speed)
   u32(@values.position(speed) else panic("it was just added"))
 }
@@ -172,7 +176,7 @@ fn Speeds.within(self, stage: Stage, row: Row) -> Row {
       terms.push(Term { ..term, unknown: 1 + member })
     } else {
       weight = fraction.ratio(term.coefficient, whole.one)
-      known = known.add(weight.mul(@value(@of_shaft[term.unknown])))
+      known = known.add(weight.mul(@speed(@of_shaft[term.unknown]).value))
     }
   }
 

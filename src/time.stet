@@ -10,10 +10,10 @@ import ./whole { Whole }
 const rank_bits = 16
 
 // The machine moves the origin of its times up, so that it never stops later than this.
-pub const last_tick = 1 << 45
+const last_tick = 1 << 45
 
 // The rank of all the times that are too late to have their own.
-pub const far_rank = 1 << 62
+const far_rank = 1 << 62
 
 // `rank` is the time in 65,536ths of a tick, rounded up, so times with different ranks are in their
 // order. The exact time is `shortfall / bottom` of one of those sooner, unless it's `long`.
@@ -28,6 +28,14 @@ pub inline fn Time.at_tick(tick: Int) -> Time {
   require 0 <= tick <= last_tick
 
   Time { rank: tick << rank_bits }
+}
+
+// Returns the time that's this many ticks after a tick, whichever way they go.
+pub inline fn after(tick: Int, ticks: Int) -> Time {
+  require 0 <= tick <= last_tick
+
+  if tick - last_tick <= ticks <= last_tick - tick { return Time.at_tick(tick + ticks.abs()) }
+  Time.of(Fraction(tick).add(Fraction(ticks).mul(Fraction(ticks.sign()))))
 }
 
 // Returns top / bottom, or none if that's negative or far away.
