@@ -3,10 +3,11 @@
 // Each part is turned into links, which are what it demands of the speeds of its shafts. A part's
 // name is how a jam refers to it.
 
-import ./arc { Arc, Phase }
+import ./arc { Arc }
 import ./bells { Bell, Pins }
 import ./fraction { Fraction }
 import ./linear { Row, Term }
+import ./phases { Phases }
 import ./solver { Direction, Fork, Link, Problem }
 import ./whole { Whole }
 
@@ -201,14 +202,12 @@ internal fn Kit.can_drive(self, part: Size, shaft: Size) -> Bool {
 }
 
 // Everything that a machine's speeds depend on.
-internal data Combination { direction: Direction, clutches: List<Bool>, phases: List<Phase> }
+internal data Combination { direction: Direction, clutches: List<Bool>, phases: Phases }
 
 internal fn Kit.first_combination(self) -> Combination {
-  Combination {
-    direction: :forward,
-    clutches: List.filled(@clutch_count, false),
-    phases: @intermittents.map(wheel => wheel.arc.first_place().phase()),
-  }
+  var phases = Phases(@intermittents.size)
+  for index, wheel in @intermittents { phases.set(index, wheel.arc.first_place().phase()) }
+  Combination { direction: :forward, clutches: List.filled(@clutch_count, false), phases }
 }
 
 // Returns what some parts demand in this combination. Give them in order. The order of the links
@@ -229,7 +228,7 @@ internal fn Kit.problem(self, combination: Combination, parts: [Size]) -> Proble
   for part in parts {
     :intermittent(index) = @parts[part].kind else continue
     wheel = @intermittents[index]
-    match combination.phases[index] {
+    match combination.phases.get(index) {
       :at_start => forks.push(wheel.fork)
       :meshed => links.extend(wheel.fork.meshed)
       :at_end => forks.push(Fork { ..wheel.fork, inward: wheel.fork.inward.times(:small(-1)) })

@@ -9,6 +9,7 @@ import ./arc { Phase, Place }
 import ./bells { Hammer, Strike }
 import ./course { Courses }
 import ./fraction { Fraction }
+import ./history { History, Title }
 import ./kit { Clutch, Combination, Kit, Shaft }
 import ./motions { Jam, Motion, Motions }
 import ./rebounds { Rebounds }
@@ -32,7 +33,7 @@ pub type Machine {
   design: Kit,
   combination: Combination,
   status: Status = :changed,
-  seen: Set<Combination> = Set(),
+  history: History = History(),
   motions: Motions,
   speeds: Speeds,
   courses: Courses,
@@ -81,7 +82,7 @@ pub fn Machine.new(take design: Kit, ticks_per_turn: Int, max_rebounds: Size = 1
 pub inline fn Machine.angle(self, shaft: Shaft) -> Fraction { @courses.angle(shaft.index, @now) }
 
 // Returns how many combinations of engaged parts have been solved and kept.
-pub fn Machine.solutions_kept(self) -> Size { @seen.size }
+pub fn Machine.solutions_kept(self) -> Size { @history.size }
 
 pub fn Machine.is_engaged(self, clutch: Clutch) -> Bool { @combination.clutches[clutch.index] }
 
@@ -111,11 +112,12 @@ pub fn Machine.forecast(edit self, direction: Direction) -> Motion fails Jam {
 
     // The shafts keep the motion that they were given until the next event.
     if @status is :running {
-      for (wheel, edge) in @left { combination.phases[wheel] = edge }
+      for (wheel, edge) in @left { combination.phases.set(wheel, edge) }
     }
   }
 
-  @seen.add(combination)
+  if @status is :changed { @take_up_clutches() }
+  @history.add(direction, combination.phases)
   @motions.get(@design, combination).value
 }
 
@@ -134,6 +136,13 @@ fn Machine.start_afresh(edit self) {
   @room = 0
   @status = :changed
   @rebounds.forget()
+}
+
+fn Machine.take_up_clutches(edit self) {
+  @speeds.plan_for(@design, @combination.clutches)
+  var standing = copy @combination.phases
+  @speeds.each_driven_wheel(wheel => standing.set(wheel, :at_start))
+  @history.turn_to(Title { clutches: @combination.clutches, standing })
 }
 
 // Goes from one event to the next, until the ticks are used up.
@@ -189,14 +198,18 @@ fn Machine.arrive(edit self, source: Size, moment: Time) {
 
 inline fn Machine.move_to(edit self, wheel: Size, place: Place) {
   @places[wheel] = place
-  @combination.phases[wheel] = place.phase()
+  @combination.phases.set(wheel, place.phase())
 }
 
 // Gives each shaft its speed for the present combination, or stops here if there's a jam.
 fn Machine.engage(edit self, moment: Time) fails Jam {
   @fail_if_stopped(moment)
-  @seen.add(@combination)
-  if @status is :changed { @speeds.restart(@design, @combination) }
+  if @status is :changed {
+    @take_up_clutches()
+    @speeds.restart(@combination.direction)
+  }
+
+  @history.add(@combination.direction, @combination.phases)
   if not @speeds.update(@design, @combination, edit @motions) {
     jam = @motions.jam(@design, @combination)
     fail @stop_for(jam, moment)

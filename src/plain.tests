@@ -159,12 +159,12 @@ fn PlainMachine.advance(edit self, take time: Fraction) {
   for index in 0..@approaches.size {
     approach = @approaches[index] else continue
     if approach.time == time {
-      @combination.phases[index] = approach.edge.on_arrival
+      @combination.phases.set(index, approach.edge.on_arrival)
       @record_arrival(index, approach.edge.angle, time)
       @approaches[index] = none
       @motion = none
     } else {
-      @combination.phases[index] = approach.edge.on_the_way
+      @combination.phases.set(index, approach.edge.on_the_way)
     }
   }
 

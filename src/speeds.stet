@@ -10,7 +10,7 @@ import ./kit { Combination, Kit }
 import ./linear { Row, Term }
 import ./motions { Motions }
 import ./plan { Stage }
-import ./solver
+import ./solver { Direction }
 import ./whole
 
 // A speed's position among those that have been seen.
@@ -51,15 +51,23 @@ internal fn Speeds.new(shaft_count: Size, ticks_per_turn: Int) -> Speeds {
 
 internal inline fn Speeds.speed(self, id: SpeedId) -> read Speed { @values.key_at(id) }
 
-// Has the next update find every speed again, after a change of direction or of a clutch.
-internal fn Speeds.restart(edit self, design: Kit, combination: Combination) {
-  @plan = @plans.get_or_insert_by(
-    combination.clutches,
-    () => Frozen.of(make_plan(design, combination.clutches, edit @stages)),
-  )
+// Takes up the plan for a setting of the clutches. It has to be followed by a restart.
+internal fn Speeds.plan_for(edit self, design: Kit, clutches: List<Bool>) {
+  @plan =
+    @plans.get_or_insert_by(clutches, () => Frozen.of(make_plan(design, clutches, edit @stages)))
+}
 
+// Calls a function for each intermittent wheel whose driver might move in this plan.
+internal fn Speeds.each_driven_wheel(self, visit: fn(Size)) {
+  for stage in @plan.stages {
+    for wheel in @stages.key_at(stage).wheels { visit(wheel) }
+  }
+}
+
+// Has the next update find every speed again, after a change of direction or of a clutch.
+internal fn Speeds.restart(edit self, direction: Direction) {
   @of_shaft.fill(still)
-  @of_shaft[solver.crank] = @number(Fraction(combination.direction.sign, @ticks_per_turn))
+  @of_shaft[solver.crank] = @number(Fraction(direction.sign, @ticks_per_turn))
   @changed.clear()
   for shaft in 0..@of_shaft.size { @changed.push(shaft) }
   @undecided.clear()
@@ -123,7 +131,7 @@ internal fn Speeds.update(
 
 fn Speeds.is_on_an_edge(self, place: Size, combination: Combination) -> Bool {
   wheels = @stages.key_at(@plan.stages[place]).wheels
-  wheels.any(wheel => combination.phases[wheel] is :at_start | :at_end)
+  wheels.any(wheel => combination.phases.get(wheel) is :at_start | :at_end)
 }
 
 // Sets the speed of a member of the stage at this place, and passes a change on to later ones.
@@ -146,7 +154,7 @@ fn Speeds.solution(edit self, design: Kit, combination: Combination, stage: u32)
   @key.clear()
   @key.push(stage)
   for shaft in @stages.key_at(stage).inputs { @key.push(@of_shaft[shaft]) }
-  for wheel in @stages.key_at(stage).wheels { @key.push(u32(Int(combination.phases[wheel]))) }
+  for wheel in @stages.key_at(stage).wheels { @key.push(combination.phases.code(wheel)) }
   if @solutions.get(@key) is some(kept) { return kept }
 
   var start: Size? = none

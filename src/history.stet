@@ -1,0 +1,115 @@
+// Counts the different combinations of engaged parts that a machine has been in.
+//
+// With many intermittent wheels, nearly every event makes a new one, so this is the only thing that
+// keeps growing, and it's stored in about two bytes each. The combinations are grouped in chapters,
+// by all that only a clutch can change. A chapter logs which bits differ from one to the next, and
+// has a hash table only while it's in use.
+
+import hint
+import leb128
+import ./phases { Phases }
+import ./solver { Direction }
+
+// The clutches, and the phases of the wheels that they leave standing.
+pub data Title { clutches: List<Bool>, standing: Phases }
+
+// A combination's key is its phases, with these in the spare bits of the first word.
+const is_used: u64 = 1 << 63
+const is_backward: u64 = 1 << 62
+
+// `log` has a number for each bit that flips, which is odd for the last of a key. `last` is the
+// last key in the log, and `slots` is a table of the keys, or empty if it has been dropped.
+data Chapter { size: Size = 0, log: List<u8> = [], last: List<u64> = [], slots: List<u64> = [] }
+
+pub type History {
+  pub readonly size: Size = 0,
+  chapters: Map<Title, Chapter> = Map(),
+
+  // The open chapter is moved out of the map. It had `opening_size` keys when it was opened.
+  open_at: Size? = none,
+  open: Chapter = Chapter {},
+  opening_size: Size = 0,
+  key: List<u64> = [],
+}
+
+pub fn History.new() -> History { History {} }
+
+// Call this before `add`, and again after the title has changed.
+pub fn History.turn_to(edit self, title: Title) {
+  at = @chapters.position_or_insert(title, Chapter {})
+  if @open_at == at { return }
+
+  if @open_at is some(closing_at) {
+    // A table is dropped only if enough was added to pay for building it again.
+    if (@open.size - @opening_size) * 4 >= @open.size { @open.slots = [] }
+    @open.log.shrink_to_fit()
+    swap(edit @open, edit @chapters.value_at(closing_at))
+  }
+
+  swap(edit @open, edit @chapters.value_at(at))
+  @open_at = at
+  @opening_size = @open.size
+  @key.grow_to(title.standing.words.size, 0)
+  if @open.slots.is_empty() { @open.build_table(width: @key.size) }
+}
+
+pub inline fn History.add(edit self, direction: Direction, phases: Phases) {
+  for at, edit word in @key { word = phases.words[at] }
+  @key[0] |= if direction == :forward { is_used } else { is_used | is_backward }
+  if not insert(edit @open.slots, @key) { return }
+
+  @size += 1
+  @open.append(@key)
+  if @open.size * @key.size * 2 > @open.slots.size { @open.grow_table(width: @key.size) }
+}
+
+// Adds a key to a table that has room for it. Returns false if it was there already.
+inline fn insert(edit slots: [u64], key: [u64]) -> ignorable Bool {
+  var hash: u64 = 0
+  for word in key { hash = (hash ^ (hash >> 32) ^ word) *% 0x9e37_79b9_7f4a_7c15 }
+
+  var at = Int(hash.mul_high(u64(slots.size / key.size))) * key.size
+  while slots[at] != 0 {
+    if slots[at] == key[0] and slots[at..at + key.size] == key { return false }
+    at += key.size
+    if at == slots.size { at = 0 }
+  }
+
+  for offset, word in key { slots[at + offset] = word }
+  true
+}
+
+inline fn Chapter.append(edit self, key: [u64]) {
+  var pending: Int? = none
+  for at, word in key {
+    var flips = word ^ @last[at]
+    @last[at] = word
+    while flips != 0 {
+      if pending is some(bit) { leb128.put(edit @log, u64(bit * 2)) }
+      pending = at * 64 + flips.trailing_zeros()
+      flips &= flips - 1
+    }
+  }
+
+  last_bit = pending else panic("a new key differs from the last")
+  leb128.put(edit @log, u64(last_bit * 2 + 1))
+  @size += 1
+}
+
+fn Chapter.build_table(edit self, width: Size) {
+  @slots = List.filled(max(@size * 4, 16) * width, u64(0))
+  @last = List.filled(width, u64(0))
+  var at = 0
+  while leb128.read(@log, edit at) is some(number) {
+    @last[Int(number / 128)] ^= u64(1) << Int(number / 2 % 64)
+    if number % 2 == 1 { insert(edit @slots, @last) }
+  }
+}
+
+fn Chapter.grow_table(edit self, width: Size) {
+  hint.no_inline()
+  old_slots = replace(edit @slots, List.filled(@size * 8 * width, u64(0)))
+  for key in old_slots.chunks(width) {
+    if key[0] != 0 { insert(edit @slots, key) }
+  }
+}
