@@ -10,7 +10,7 @@ import hint
 import ./factors { Factors }
 import ./fraction { Fraction }
 import ./time { Time }
-import ./whole { Whole }
+import ./whole { Positive, Whole }
 
 // A speed in turns for each tick, with the factors of its denominator if that's small.
 pub data Speed { value: Fraction, factors: Factors }
@@ -23,21 +23,31 @@ pub fn Speed.new(take value: Fraction) -> Speed {
 }
 
 // The angles that are whole multiples of 1 / `size`.
-pub type Grid { size: Int = 1, factors: Factors = factors.of_one }
+pub type Grid { size: Positive = 1, factors: Factors = factors.of_one }
 
 pub fn Grid.new() -> Grid { Grid {} }
 
 fn Grid.of(size: Int) -> Grid { Grid { size, factors: Factors.of(size) } }
 
 // The angle is `(start + step * time) / size`.
-data Line<Number> { start: Number, step: Number, size: Number }
+data Line { start: Int = 0, step: Int = 0, size: Positive = 1 }
+data LongLine { start: Whole, step: Whole, size: Whole }
 
 // A course in its lowest terms, as it's read. Only the speed's factors can cancel at a whole tick.
-// The size is 0 if the course is long.
-data Dial { line: Line<Int>, factors: Factors }
+// If the course is long, the line has only the speed's sign as its step, and it's never at rest.
+data Dial {
+  line: Line = Line {},
+  factors: Factors = factors.of_one,
+  is_long: Bool = false,
+  is_at_rest: Bool = true,
+}
+
+inline fn Dial.of(line: Line, speed: Speed) -> Dial {
+  Dial { line, factors: speed.factors, is_at_rest: line.step == 0 }
+}
 
 // A course whose numbers don't fit in Ints. The line is in its lowest terms.
-data LongCourse { offset: Fraction, speed: Fraction, line: Line<Whole> }
+data LongCourse { offset: Fraction, speed: Fraction, line: LongLine }
 
 // `start` and `step` are on the grid, and mean nothing if the course is long.
 data Course { start: Int = 0, step: Int = 0, grid: Grid = Grid(), long: Frozen<LongCourse>? = none }
@@ -46,23 +56,23 @@ data Course { start: Int = 0, step: Int = 0, grid: Grid = Grid(), long: Frozen<L
 pub type Courses { dials: List<Dial>, courses: List<Course> }
 
 pub fn Courses.at_rest(shaft_count: Size) -> Courses {
-  dial = Dial { line: Line { start: 0, step: 0, size: 1 }, factors: factors.of_one }
-  Courses { dials: List.filled(shaft_count, dial), courses: List.filled(shaft_count, Course {}) }
+  Courses { dials: List.filled(shaft_count, Dial {}), courses: List.filled(shaft_count, Course {}) }
 }
 
 pub inline fn Courses.angle(self, shaft: Size, tick: Int) -> Fraction {
   dial = @dials[shaft]
-  if dial.line.step == 0 and dial.line.size > 0 {
+  if dial.is_at_rest {
     return fraction.from_lowest_terms(dial.line.start, dial.line.size)
   }
 
-  if dial.line.size > 0
+  if not dial.is_long
       and dial.line.step.checked_mul(tick) is some(moved)
       and dial.line.start.checked_add(moved) is some(position) {
     (top, bottom) = dial.factors.cancel(position, dial.line.size)
     return fraction.from_lowest_terms(top, bottom)
   }
 
+  hint.cold_path()
   @long_angle(shaft, tick)
 }
 
@@ -91,9 +101,7 @@ fn Courses.speed(self, shaft: Size) -> Fraction {
 }
 
 // Returns -1, 0 or 1, as the shaft is going backward, is still or is going forward.
-pub inline fn Courses.heading(self, shaft: Size) -> Int {
-  if @courses[shaft].long is some(long) { long.speed.sign() } else { @courses[shaft].step.sign() }
-}
+pub inline fn Courses.heading(self, shaft: Size) -> Int { @dials[shaft].line.step.sign() }
 
 pub fn Courses.angle_at(self, shaft: Size, time: Time) -> Fraction {
   @offset(shaft).add(@speed(shaft).mul(time.ticks()))
@@ -101,38 +109,39 @@ pub fn Courses.angle_at(self, shaft: Size, time: Time) -> Fraction {
 
 // The same, but faster once the caller's grid has come to suit the angles that it asks for.
 pub inline fn Courses.angle_on(self, edit grid: Grid, shaft: Size, time: Time) -> Fraction {
-  line = @dials[shaft].line
-  if position_on(grid, line, time) is some(position) {
+  dial = @dials[shaft]
+  if not dial.is_long and position_on(grid, dial.line, time) is some(position) {
     (top, bottom) = grid.factors.cancel(position, grid.size)
     return fraction.from_lowest_terms(top, bottom)
   }
 
   angle = @angle_at(shaft, time)
-  if line.size > 0 and angle.bottom.lcm(:small(line.size)) is :small(needed) {
+  if not dial.is_long and angle.bottom.lcm(:small(dial.line.size)) is :small(needed) {
     grid = Grid.of(Whole.small(needed).lcm(:small(grid.size)).to_int() else needed)
   }
 
   angle
 }
 
-inline fn position_on(grid: Grid, line: Line<Int>, time: Time) -> Int? {
+inline fn position_on(grid: Grid, line: Line, time: Time) -> Int? {
   scale = try exact_quotient(grid.size, line.size)
   moved = try time.times(try line.step.checked_mul(scale))
   moved.checked_add(try line.start.checked_mul(scale))
 }
 
-inline fn exact_quotient(number: Int, divisor: Int) -> Int? {
-  if divisor <= 0 or number <= 0 { return none }
+inline fn exact_quotient(number: Positive, divisor: Positive) -> Int? {
   quotient = number / divisor
   if quotient * divisor == number { quotient } else { none }
 }
 
 // Returns when a moving shaft gets to the angle `turn + mark`.
 pub inline fn Courses.time_at(self, shaft: Size, turn: Whole, mark: Fraction) -> Time {
-  short_time_at(@dials[shaft].line, turn, mark) else @long_time_at(shaft, turn, mark)
+  dial = @dials[shaft]
+  if not dial.is_long and short_time_at(dial.line, turn, mark) is some(time) { return time }
+  @long_time_at(shaft, turn, mark)
 }
 
-inline fn short_time_at(line: Line<Int>, turn: Whole, mark: Fraction) -> Time? {
+inline fn short_time_at(line: Line, turn: Whole, mark: Fraction) -> Time? {
   parts = try mark.bottom.to_int()
   target = try (try (try turn.to_int()).checked_mul(parts)).checked_add(try mark.top.to_int())
   rate = try line.step.checked_mul(parts)
@@ -168,7 +177,7 @@ inline fn Courses.change_on_grid(edit self, shaft: Size, speed: Speed, now: Time
 
   (least_start, least_scale) = course.grid.factors.cancel_over_divisor(start, scale)
   line = Line { start: least_start, step: top * least_scale, size: bottom * least_scale }
-  @dials[shaft] = Dial { line, factors: speed.factors }
+  @dials[shaft] = Dial.of(line, speed)
   ()
 }
 
@@ -189,7 +198,7 @@ pub fn Courses.move_origin(edit self, origin: Fraction) {
 fn Courses.set(edit self, shaft: Size, take offset: Fraction, speed: Speed) {
   common = offset.bottom.gcd(speed.value.bottom)
   offset_scale = speed.value.bottom.exact_div(common)
-  line = Line {
+  line = LongLine {
     start: offset.top.mul(offset_scale),
     step: speed.value.top.mul(offset.bottom.exact_div(common)),
     size: offset.bottom.mul(offset_scale),
@@ -197,17 +206,23 @@ fn Courses.set(edit self, shaft: Size, take offset: Fraction, speed: Speed) {
 
   if line.start is :small(start) and line.step is :small(step) and line.size is :small(size) {
     short = Line { start, step, size }
-    @dials[shaft] = Dial { line: short, factors: speed.factors }
+    @dials[shaft] = Dial.of(short, speed)
     @courses[shaft] = on_finer_grid(short, @courses[shaft].grid)
       else Course { start, step, grid: Grid.of(size) }
   } else {
-    @dials[shaft] = Dial { line: Line { start: 0, step: 0, size: 0 }, factors: speed.factors }
+    @dials[shaft] = Dial {
+      line: Line { step: speed.value.sign() },
+      factors: speed.factors,
+      is_long: true,
+      is_at_rest: false,
+    }
+
     @courses[shaft].long = Frozen.of(LongCourse { offset, speed: speed.value, line })
   }
 }
 
 // Puts a line on a grid that includes the old one, if the numbers fit.
-fn on_finer_grid(line: Line<Int>, old_grid: Grid) -> Course? {
+fn on_finer_grid(line: Line, old_grid: Grid) -> Course? {
   scale = old_grid.size / old_grid.size.gcd(line.size)
   size = try line.size.checked_mul(scale)
   Course {

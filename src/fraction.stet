@@ -86,6 +86,7 @@ pub inline fn Fraction.to_float(self) -> F64? {
     return F64(top) / F64(bottom)
   }
 
+  hint.cold_path()
   @long_to_float()
 }
 

@@ -1,4 +1,4 @@
-type Positive = Int where it > 0
+import ./whole { Positive }
 
 // Whether `got` is top / bottom, in its lowest terms.
 fn is_reduced(got: Fraction, top: big.Integer, bottom: big.Integer) -> Bool {

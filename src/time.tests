@@ -1,4 +1,4 @@
-type Positive = Int where it > 0
+import ./whole { Positive }
 
 // Makes short, long and far times, and pairs that are very close together.
 fn time_from(top: Int, bottom: Positive, nudge: Positive?) -> Fraction {

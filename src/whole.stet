@@ -10,6 +10,8 @@ import hint
 // A number is always in the first case that can hold it, so `==` compares values.
 pub type Whole = small(Int) | wide(i128) | large(Frozen<big.Integer>)
 
+pub type Positive = Int where it > 0
+
 pub const zero: Whole = :small(0)
 pub const one: Whole = :small(1)
 
