@@ -17,7 +17,7 @@ pub data Title { clutches: List<Bool>, standing: Phases }
 const is_used: u64 = 1 << 63
 const is_backward: u64 = 1 << 62
 
-// `log` has a number for each bit that flips, which is odd for the last of a key. `last` is the
+// `log` has a number for each bit that flips, which is odd for the first of a key. `last` is the
 // last key in the log, and `slots` is a table of the keys, or empty if it has been dropped.
 data Chapter { size: Size = 0, log: List<u8> = [], last: List<u64> = [], slots: List<u64> = [] }
 
@@ -39,9 +39,10 @@ pub fn History.turn_to(edit self, title: Title) {
   at = @chapters.position_or_insert(title, Chapter {})
   if @open_at == at { return }
 
+  added = @open.size - @opening_size
   if @open_at is some(closing_at) {
     // A table is dropped only if enough was added to pay for building it again.
-    if (@open.size - @opening_size) * 4 >= @open.size { @open.slots = [] }
+    if added * 4 >= @open.size { @open.slots = [] }
     @open.log.shrink_to_fit()
     swap(edit @open, edit @chapters.value_at(closing_at))
   }
@@ -50,66 +51,74 @@ pub fn History.turn_to(edit self, title: Title) {
   @open_at = at
   @opening_size = @open.size
   @key.grow_to(title.standing.words.size, 0)
-  if @open.slots.is_empty() { @open.build_table(width: @key.size) }
+
+  // A new chapter is likely to get about as many keys as the last one did.
+  if @open.slots.is_empty() {
+    @open.build_table(width: @key.size, keys: if @open.size == 0 { added } else { @open.size })
+  }
 }
 
 pub inline fn History.add(edit self, direction: Direction, phases: Phases) {
-  for at, edit word in @key { word = phases.words[at] }
+  // With a constant width, the usual case has no loops over words.
+  if @key.size == 1 { @add_key(1, direction, phases) } else { @add_long_key(direction, phases) }
+}
+
+fn History.add_long_key(edit self, direction: Direction, phases: Phases) {
+  hint.no_inline()
+  @add_key(@key.size, direction, phases)
+}
+
+inline fn History.add_key(edit self, width: Size, direction: Direction, phases: Phases) {
+  for at in 0..width { @key[at] = phases.words[at] }
   @key[0] |= if direction == :forward { is_used } else { is_used | is_backward }
-  if not insert(edit @open.slots, @key) { return }
+  if not insert(edit @open.slots, @key, width) { return }
 
   @size += 1
-  @open.append(@key)
-  if @open.size * @key.size * 2 > @open.slots.size { @open.grow_table(width: @key.size) }
+  @open.append(@key, width)
+  if @open.size * width * 2 > @open.slots.size { @open.build_table(width, keys: @open.size * 2) }
 }
 
 // Adds a key to a table that has room for it. Returns false if it was there already.
-inline fn insert(edit slots: [u64], key: [u64]) -> ignorable Bool {
+inline fn insert(edit slots: [u64], key: [u64], width: Size) -> ignorable Bool {
   var hash: u64 = 0
-  for word in key { hash = (hash ^ (hash >> 32) ^ word) *% 0x9e37_79b9_7f4a_7c15 }
+  for word in 0..width {
+    hash = (hash ^ (hash >> 32) ^ key[word]) *% 0x9e37_79b9_7f4a_7c15
+  }
 
-  var at = Int(hash.mul_high(u64(slots.size / key.size))) * key.size
+  var at = Int(hash.mul_high(u64(slots.size / width))) * width
   while slots[at] != 0 {
-    if slots[at] == key[0] and slots[at..at + key.size] == key { return false }
-    at += key.size
+    if width.all_below(word => slots[at + word] == key[word]) { return false }
+    at += width
     if at == slots.size { at = 0 }
   }
 
-  for offset, word in key { slots[at + offset] = word }
+  for word in 0..width { slots[at + word] = key[word] }
   true
 }
 
-inline fn Chapter.append(edit self, key: [u64]) {
-  var pending: Int? = none
-  for at, word in key {
-    var flips = word ^ @last[at]
-    @last[at] = word
+inline fn Chapter.append(edit self, key: [u64], width: Size) {
+  var is_first = true
+  for word in 0..width {
+    var flips = key[word] ^ @last[word]
+    @last[word] = key[word]
     while flips != 0 {
-      if pending is some(bit) { leb128.put(edit @log, u64(bit * 2)) }
-      pending = at * 64 + flips.trailing_zeros()
+      leb128.put(edit @log, u64((word * 64 + flips.trailing_zeros()) * 2 + Int(is_first)))
+      is_first = false
       flips &= flips - 1
     }
   }
 
-  last_bit = pending else panic("a new key differs from the last")
-  leb128.put(edit @log, u64(last_bit * 2 + 1))
   @size += 1
 }
 
-fn Chapter.build_table(edit self, width: Size) {
-  @slots = List.filled(max(@size * 4, 16) * width, u64(0))
+// Makes a table that this many keys would fill a quarter of, and reads the log into it.
+fn Chapter.build_table(edit self, width: Size, keys: Size) {
+  hint.no_inline()
+  @slots = List.filled(max(keys * 4, 16) * width, u64(0))
   @last = List.filled(width, u64(0))
   var at = 0
   while leb128.read(@log, edit at) is some(number) {
     @last[Int(number / 128)] ^= u64(1) << Int(number / 2 % 64)
-    if number % 2 == 1 { insert(edit @slots, @last) }
-  }
-}
-
-fn Chapter.grow_table(edit self, width: Size) {
-  hint.no_inline()
-  old_slots = replace(edit @slots, List.filled(@size * 8 * width, u64(0)))
-  for key in old_slots.chunks(width) {
-    if key[0] != 0 { insert(edit @slots, key) }
+    if at == @log.size or @log[at] % 2 == 1 { insert(edit @slots, @last, width) }
   }
 }

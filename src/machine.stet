@@ -19,7 +19,7 @@ import ./time { Time }
 
 // The shafts have their speeds unless a wheel has just arrived at an edge, or something was changed
 // from outside. A jam stays until something is.
-type Status = running | arrived | changed | jammed(Jam)
+type Status = running | arrived | changed | jammed
 
 // `watchers` are the sources of events that depend on the shaft.
 data Track { speed: SpeedId = speeds.still, watchers: List<Size> = [] }
@@ -33,6 +33,7 @@ pub type Machine {
   design: Kit,
   combination: Combination,
   status: Status = :changed,
+  last_jam: Jam = Jam { parts: [] },
   history: History = History(),
   motions: Motions,
   speeds: Speeds,
@@ -172,7 +173,13 @@ fn Machine.drive(edit self, ticks: Int) fails Jam {
 
   @stop_at(goal)
   if @status is :running {
-    @room = (time.tick_before(@agenda.first_rank()) - @now) * direction.sign
+    last = if @agenda.first() is some(source) {
+      @agenda.time_of(source).tick_before()
+    } else {
+      time.last_tick
+    }
+
+    @room = (last - @now) * direction.sign
   }
 }
 
@@ -189,7 +196,7 @@ fn Machine.arrive(edit self, source: Size, moment: Time) {
   edge = @places[wheel].next(@courses.heading(@design.intermittents[wheel].driver))
   @move_to(wheel, edge)
   @rebounds.record(wheel, edge, moment)
-  @speeds.note_arrival(@design.intermittents[wheel].fork.part)
+  @speeds.note_arrival(wheel)
   @status = :arrived
 
   // The driver usually goes on as it was. If it doesn't, this is done again.
@@ -231,7 +238,7 @@ fn Machine.engage(edit self, moment: Time) fails Jam {
 }
 
 inline fn Machine.fail_if_stopped(edit self, moment: Time) fails Jam {
-  if @status is :jammed(jam) { fail jam }
+  if @status is :jammed { fail @last_jam }
   if @rebounds.are_too_many { fail @stop_for(@chatter(moment), moment) }
 }
 
@@ -247,7 +254,8 @@ fn Machine.chatter(self, moment: Time) -> Jam {
 fn Machine.stop_for(edit self, take jam: Jam, moment: Time) -> Jam {
   @rebounds.forget()
   @stop_at(moment)
-  @status = :jammed(jam)
+  @status = :jammed
+  @last_jam = jam
   jam
 }
 

@@ -3,7 +3,7 @@
 // Each stage is solved once for each combination of its own parts and its inputs' speeds, and the
 // solution is kept. Speeds are numbered, so that a lookup does no arithmetic.
 
-import bitset { BitSet }
+import hint
 import ./course { Speed }
 import ./fraction { Fraction }
 import ./kit { Combination, Kit }
@@ -11,15 +11,23 @@ import ./linear { Row, Term }
 import ./motions { Motions }
 import ./plan { Stage }
 import ./solver { Direction }
-import ./whole
+import ./trie { Trie }
+import ./whole { Positive }
 
 // A speed's position among those that have been seen.
 internal type SpeedId = u32
 
 internal const still: SpeedId = 0
 
-// The stages for one setting of the clutches, in order, and where among them each part is.
-data Plan { stages: List<u32>, place_of: List<u32> }
+// A place in a plan. Its stage's node in the trie is `root`. Its members are inputs to the later
+// places that the plan's `readers` has from `first_reader` up to `readers_end`.
+data Step { stage: u32, root: u32, first_reader: u32, readers_end: u32 }
+
+// The stages for one setting of the clutches, in order, and the place of each intermittent wheel.
+data Plan { steps: List<Step> = [], readers: List<u32> = [], wheel_places: List<u32> = [] }
+
+// If a stage turns, its members' speeds start at this position in `solved_speeds`.
+type Solution = unsolved | jams | turns(u32)
 
 internal type Speeds {
   // Each shaft's speed, and the shafts whose speeds may have changed without the caller's seeing.
@@ -27,25 +35,25 @@ internal type Speeds {
   changed: List<Size> = [],
 
   values: Set<Speed> = Set.of([Speed(fraction.zero)]),
-  ticks_per_turn: Int where it >= 1,
+  ticks_per_turn: Positive,
 
   // Plans have most of their stages in common, and so share their solutions.
   stages: Set<Stage> = Set(),
   plans: Map<List<Bool>, Frozen<Plan>> = Map(),
-  plan: Frozen<Plan> = Frozen.of(Plan { stages: [], place_of: [] }),
+  plan: Frozen<Plan> = Frozen.of(Plan {}),
 
-  // The places in the plan that have to be looked up again.
-  stale: BitSet = BitSet(),
+  // A bit for each place in the plan that has to be looked up again, and the places that will have
+  // to be at the next event.
+  stale: List<u64> = [],
   undecided: List<Size> = [],
 
-  // A key has a stage, its inputs' speeds and its wheels' phases. The value is where its members'
-  // speeds start in `solved_speeds`, or none if it jams.
-  solutions: Map<List<u32>, Size?> = Map(),
+  // A solution's node is for its stage, and then its inputs' speeds and its wheels' phases.
+  nodes: Trie = Trie(),
+  solutions: List<Solution> = [],
   solved_speeds: List<SpeedId> = [],
-  key: List<u32> = [],
 }
 
-internal fn Speeds.new(shaft_count: Size, ticks_per_turn: Int) -> Speeds {
+internal fn Speeds.new(shaft_count: Size, ticks_per_turn: Positive) -> Speeds {
   Speeds { of_shaft: List.filled(shaft_count, still), ticks_per_turn }
 }
 
@@ -53,14 +61,45 @@ internal inline fn Speeds.speed(self, id: SpeedId) -> read Speed { @values.key_a
 
 // Takes up the plan for a setting of the clutches. It has to be followed by a restart.
 internal fn Speeds.plan_for(edit self, design: Kit, clutches: List<Bool>) {
-  @plan =
-    @plans.get_or_insert_by(clutches, () => Frozen.of(make_plan(design, clutches, edit @stages)))
+  if not @plans.has(clutches) { @plans[clutches] = Frozen.of(@make_plan(design, clutches)) }
+  @plan = @plans[clutches]
+}
+
+fn Speeds.make_plan(edit self, design: Kit, clutches: [Bool]) -> Plan {
+  stages = plan.stages(design, clutches)
+  var place_of = List.filled(design.parts.size, u32(0))
+  for place, stage in stages {
+    for part in stage.parts { place_of[part] = u32(place) }
+  }
+
+  var steps = List<Step>(), readers = List<u32>()
+  steps.reserve_exact(stages.size)
+  for place, stage in stages {
+    first_reader = u32(readers.size)
+    for shaft in stage.members {
+      for part in design.parts_on[shaft] {
+        if place_of[part] > place { readers.push(place_of[part]) }
+      }
+    }
+
+    @stages.add(stage)
+    number = u32(@stages.position(stage) else panic("it was just added"))
+    root = @nodes.step(trie.root, number)
+    steps.push(Step { stage: number, root, first_reader, readers_end: u32(readers.size) })
+  }
+
+  readers.shrink_to_fit()
+  Plan {
+    steps,
+    readers,
+    wheel_places: design.intermittents.map(wheel => place_of[wheel.fork.part]),
+  }
 }
 
 // Calls a function for each intermittent wheel whose driver might move in this plan.
 internal fn Speeds.each_driven_wheel(self, visit: fn(Size)) {
-  for stage in @plan.stages {
-    for wheel in @stages.key_at(stage).wheels { visit(wheel) }
+  for step in @plan.steps {
+    for wheel in @stages.key_at(step.stage).wheels { visit(wheel) }
   }
 }
 
@@ -72,24 +111,18 @@ internal fn Speeds.restart(edit self, direction: Direction) {
   for shaft in 0..@of_shaft.size { @changed.push(shaft) }
   @undecided.clear()
   @stale.clear()
-  _ = @stale.add_range(0, @plan.stages.size)
+  @stale.grow_to(@plan.steps.size.ceil_div(64), 0)
+  for place in 0..@plan.steps.size { @make_stale(place) }
 }
 
-fn make_plan(design: Kit, clutches: [Bool], edit known: Set<Stage>) -> Plan {
-  var stages = List<u32>(), place_of = List.filled(design.parts.size, u32(0))
-  for stage in plan.stages(design, clutches) {
-    for part in stage.parts { place_of[part] = u32(stages.size) }
-    known.add(stage)
-    stages.push(u32(known.position(stage) else panic("it was just added")))
-  }
-
-  Plan { stages, place_of }
-}
+inline fn Speeds.make_stale(edit self, place: Size) { @stale[place / 64] |= u64(1) << (place % 64) }
 
 internal inline fn Speeds.take_changed_shaft(edit self) -> Size? { @changed.pop() }
 
 // Notes that an intermittent wheel's driver has come to an edge of its teeth.
-internal fn Speeds.note_arrival(edit self, part: Size) { @stale.add(@plan.place_of[part]) }
+internal inline fn Speeds.note_arrival(edit self, wheel: Size) {
+  @make_stale(@plan.wheel_places[wheel])
+}
 
 // Brings the speeds up to date. If the train jams, it returns false, and they mean nothing until
 // the next restart.
@@ -99,49 +132,84 @@ internal fn Speeds.update(
   combination: Combination,
   edit motions: Motions,
 ) -> Bool {
-  while @undecided.pop() is some(place) { @stale.add(place) }
+  while @undecided.pop() is some(place) { @make_stale(place) }
 
-  var from = 0
-  while @stale.first_from(from) is some(place) {
-    @stale.remove(place)
-    from = place + 1
-    stage = @plan.stages[place]
-    if @stages.key_at(stage).is_tangle and @is_on_an_edge(place, combination) {
-      // Which way a tangle goes from an edge depends on the order in which the solver comes to the
-      // edges. So that's asked again at each event, and of the whole machine if others feed it.
-      @undecided.push(place)
-      if place.any_below(earlier => @is_on_an_edge(earlier, combination)) {
-        motion = motions.get(design, combination) catch _ { return false }
-        for shaft in copy @stages.key_at(stage).members {
-          @set(design, place, shaft, @number(motion.speeds[shaft]))
-        }
-
-        continue
-      }
-    }
-
-    start = @solution(design, combination, stage) else return false
-    for index in 0..@stages.key_at(stage).members.size {
-      @set(design, place, @stages.key_at(stage).members[index], @solved_speeds[start + index])
+  for word in 0..@stale.size {
+    while @stale[word] != 0 {
+      place = word * 64 + @stale[word].trailing_zeros()
+      @stale[word] &= @stale[word] - 1
+      if not @update_place(design, combination, place, edit motions) { return false }
     }
   }
 
   true
 }
 
+inline fn Speeds.update_place(
+  edit self,
+  design: Kit,
+  combination: Combination,
+  place: Size,
+  edit motions: Motions,
+) -> Bool {
+  step = @plan.steps[place]
+  stage = @stages.key_at(step.stage)
+  if stage.is_tangle and @is_on_an_edge(place, combination) {
+    // Which way a tangle goes from an edge depends on the order in which the solver comes to the
+    // edges. So that's asked again at each event, and of the whole machine if others feed it.
+    hint.cold_path()
+    @undecided.push(place)
+    if place.any_below(earlier => @is_on_an_edge(earlier, combination)) {
+      return @copy_whole_solution(design, combination, step.stage, edit motions)
+    }
+  }
+
+  var node = step.root
+  for shaft in stage.inputs { node = @nodes.step(node, @of_shaft[shaft]) }
+  for wheel in stage.wheels { node = @nodes.step(node, combination.phases.code(wheel)) }
+  if (@solutions.get(node) else :unsolved) is :unsolved {
+    hint.cold_path()
+    @keep_solution(design, combination, step.stage, node)
+  }
+
+  :turns(start) = @solutions[node] else return false
+  changed_before = @changed.size
+  for index, shaft in @stages.key_at(step.stage).members {
+    speed = @solved_speeds[start + index]
+    if @of_shaft[shaft] != speed {
+      @of_shaft[shaft] = speed
+      @changed.push(shaft)
+    }
+  }
+
+  if @changed.size > changed_before {
+    for reader in step.first_reader..step.readers_end { @make_stale(@plan.readers[reader]) }
+  }
+
+  true
+}
+
 fn Speeds.is_on_an_edge(self, place: Size, combination: Combination) -> Bool {
-  wheels = @stages.key_at(@plan.stages[place]).wheels
+  wheels = @stages.key_at(@plan.steps[place].stage).wheels
   wheels.any(wheel => combination.phases.get(wheel) is :at_start | :at_end)
 }
 
-// Sets the speed of a member of the stage at this place, and passes a change on to later ones.
-inline fn Speeds.set(edit self, design: Kit, place: Size, shaft: Size, speed: SpeedId) {
-  if @of_shaft[shaft] == speed { return }
-  @of_shaft[shaft] = speed
-  @changed.push(shaft)
-  for part in design.parts_on[shaft] {
-    if @plan.place_of[part] > place { @stale.add(@plan.place_of[part]) }
+// Takes a tangle's speeds from a solution of the whole machine. No later stage reads them.
+fn Speeds.copy_whole_solution(
+  edit self,
+  design: Kit,
+  combination: Combination,
+  tangle: u32,
+  edit motions: Motions,
+) -> Bool {
+  hint.no_inline()
+  motion = motions.get(design, combination) catch _ { return false }
+  for shaft in copy @stages.key_at(tangle).members {
+    @of_shaft[shaft] = @number(motion.speeds[shaft])
+    @changed.push(shaft)
   }
+
+  true
 }
 
 fn Speeds.number(edit self, value: Fraction) -> SpeedId {
@@ -150,21 +218,15 @@ fn Speeds.number(edit self, value: Fraction) -> SpeedId {
   u32(@values.position(speed) else panic("it was just added"))
 }
 
-fn Speeds.solution(edit self, design: Kit, combination: Combination, stage: u32) -> Size? {
-  @key.clear()
-  @key.push(stage)
-  for shaft in @stages.key_at(stage).inputs { @key.push(@of_shaft[shaft]) }
-  for wheel in @stages.key_at(stage).wheels { @key.push(combination.phases.code(wheel)) }
-  if @solutions.get(@key) is some(kept) { return kept }
-
-  var start: Size? = none
+fn Speeds.keep_solution(edit self, design: Kit, combination: Combination, stage: u32, node: u32) {
+  hint.no_inline()
+  @solutions.grow_to(@nodes.size, :unsolved)
   if @solve(design, combination, @stages.key_at(stage)) is some(speeds) {
-    start = @solved_speeds.size
+    @solutions[node] = :turns(u32(@solved_speeds.size))
     for speed in speeds { @solved_speeds.push(@number(speed)) }
+  } else {
+    @solutions[node] = :jams
   }
-
-  @solutions[@key] = start
-  start
 }
 
 // Solves a stage as a small machine of its own, whose crank stands for a speed of 1.

@@ -10,7 +10,7 @@ import ./whole { Whole }
 const rank_bits = 16
 
 // The machine moves the origin of its times up, so that it never stops later than this.
-const last_tick = 1 << 45
+pub const last_tick = 1 << 45
 
 // The rank of all the times that are too late to have their own.
 const far_rank = 1 << 62
@@ -73,8 +73,8 @@ pub inline fn Time.tick(self) -> Int? {
   if is_whole and tick <= last_tick { tick } else { none }
 }
 
-// Returns the last tick that ends before a time with this rank, up to `last_tick`.
-pub inline fn tick_before(rank: Int) -> Int { min((rank - 1) >> rank_bits, last_tick) }
+// Returns the last tick that ends before this time, up to `last_tick`.
+pub inline fn Time.tick_before(self) -> Int { min((@rank - 1) >> rank_bits, last_tick) }
 
 // Returns -1, 0 or 1, as this is before, at or after the other.
 pub inline fn Time.compare(self, other: Time) -> Int {

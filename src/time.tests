@@ -26,6 +26,6 @@ test "a time just after a tick isn't taken for that tick, and nor is one just be
   hair = Fraction(1, each(1 << 20, Int.max_value())).mul(Fraction(1, each(1, Int.max_value())))
   expect Time.of(tick).tick() == 5
   expect Time.of(tick.add(hair)).tick() is none and Time.of(tick.sub(hair)).tick() is none
-  expect [tick.sub(hair), tick, tick.add(hair)].map(ticks => tick_before(Time.of(ticks).rank))
+  expect [tick.sub(hair), tick, tick.add(hair)].map(ticks => Time.of(ticks).tick_before())
     == [4, 4, 5]
 }
