@@ -47,7 +47,7 @@ internal inline fn Hammer.aim(edit self, pins: Pins, courses: Courses, now: Time
 
 fn Hammer.find_pin(edit self, pins: Pins, angle: Fraction) {
   within_turn = angle.fractional_part()
-  @turn = angle.floor().top
+  @turn = angle.floor().top()
   @pass(pins, pins.angles.partition_point(pin => pin.compare(within_turn) <= 0))
   @is_lost = false
 }

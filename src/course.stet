@@ -17,7 +17,7 @@ pub data Speed { value: Fraction, factors: Factors }
 
 pub fn Speed.new(take value: Fraction) -> Speed {
   Speed {
-    factors: if value.bottom is :small(bottom) { Factors.of(bottom) } else { factors.of_one },
+    factors: if value.bottom() is :small(bottom) { Factors.of(bottom) } else { factors.of_one },
     value,
   }
 }
@@ -61,15 +61,13 @@ pub fn Courses.at_rest(shaft_count: Size) -> Courses {
 
 pub inline fn Courses.angle(self, shaft: Size, tick: Int) -> Fraction {
   dial = @dials[shaft]
-  if dial.is_at_rest {
-    return fraction.from_lowest_terms(dial.line.start, dial.line.size)
-  }
+  if dial.is_at_rest { return fraction.from_ints(dial.line.start, dial.line.size) }
 
   if not dial.is_long
       and dial.line.step.checked_mul(tick) is some(moved)
       and dial.line.start.checked_add(moved) is some(position) {
     (top, bottom) = dial.factors.cancel(position, dial.line.size)
-    return fraction.from_lowest_terms(top, bottom)
+    return fraction.from_ints(top, bottom)
   }
 
   hint.cold_path()
@@ -82,8 +80,8 @@ fn Courses.long_angle(self, shaft: Size, tick: Int) -> Fraction {
     if long.speed.sign() == 0 { return long.offset }
 
     position = long.line.start.add(long.line.step.mul(:small(tick)))
-    common = position.gcd(long.speed.bottom)
-    return Fraction { top: position.exact_div(common), bottom: long.line.size.exact_div(common) }
+    common = position.gcd(long.speed.bottom())
+    return fraction.from_parts(position.exact_div(common), long.line.size.exact_div(common))
   }
 
   line = @dials[shaft].line
@@ -112,11 +110,11 @@ pub inline fn Courses.angle_on(self, edit grid: Grid, shaft: Size, time: Time) -
   dial = @dials[shaft]
   if not dial.is_long and position_on(grid, dial.line, time) is some(position) {
     (top, bottom) = grid.factors.cancel(position, grid.size)
-    return fraction.from_lowest_terms(top, bottom)
+    return fraction.from_ints(top, bottom)
   }
 
   angle = @angle_at(shaft, time)
-  if not dial.is_long and angle.bottom.lcm(:small(dial.line.size)) is :small(needed) {
+  if not dial.is_long and angle.bottom().lcm(:small(dial.line.size)) is :small(needed) {
     grid = Grid.of(Whole.small(needed).lcm(:small(grid.size)).to_int() else needed)
   }
 
@@ -142,8 +140,8 @@ pub inline fn Courses.time_at(self, shaft: Size, turn: Whole, mark: Fraction) ->
 }
 
 inline fn short_time_at(line: Line, turn: Whole, mark: Fraction) -> Time? {
-  parts = try mark.bottom.to_int()
-  target = try (try (try turn.to_int()).checked_mul(parts)).checked_add(try mark.top.to_int())
+  (within_turn, parts) = try mark.to_ints()
+  target = try (try (try turn.to_int()).checked_mul(parts)).checked_add(within_turn)
   rate = try line.step.checked_mul(parts)
   if rate == 0 or rate == Int.min_value() { return none }
 
@@ -167,8 +165,7 @@ inline fn Courses.change_on_grid(edit self, shaft: Size, speed: Speed, now: Time
   edit course = @courses[shaft]
   if course.long is not none { return none }
 
-  top = try speed.value.top.to_int()
-  bottom = try speed.value.bottom.to_int()
+  (top, bottom) = try speed.value.to_ints()
   scale = try exact_quotient(course.grid.size, bottom)
   step = try top.checked_mul(scale)
   start = try course.start.checked_add(try now.times(try course.step.checked_sub(step)))
@@ -196,12 +193,12 @@ pub fn Courses.move_origin(edit self, origin: Fraction) {
 }
 
 fn Courses.set(edit self, shaft: Size, take offset: Fraction, speed: Speed) {
-  common = offset.bottom.gcd(speed.value.bottom)
-  offset_scale = speed.value.bottom.exact_div(common)
+  common = offset.bottom().gcd(speed.value.bottom())
+  offset_scale = speed.value.bottom().exact_div(common)
   line = LongLine {
-    start: offset.top.mul(offset_scale),
-    step: speed.value.top.mul(offset.bottom.exact_div(common)),
-    size: offset.bottom.mul(offset_scale),
+    start: offset.top().mul(offset_scale),
+    step: speed.value.top().mul(offset.bottom().exact_div(common)),
+    size: offset.bottom().mul(offset_scale),
   }
 
   if line.start is :small(start) and line.step is :small(step) and line.size is :small(size) {

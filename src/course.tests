@@ -29,7 +29,7 @@ test "a course agrees with adding up each move" (steps: List<Step>) {
     }
 
     if speed.sign() != 0 {
-      expect courses.time_at(0, angle.floor().top, angle.fractional_part()).ticks() == now
+      expect courses.time_at(0, angle.floor().top(), angle.fractional_part()).ticks() == now
     }
   }
 }

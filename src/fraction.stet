@@ -2,17 +2,57 @@
 
 import big
 import hint
-import ./whole { Whole }
+import ./whole { Positive, Whole }
 
-// It's always in its lowest terms, so `==` compares values.
-pub type Fraction { internal top: Whole, internal bottom: Whole } where bottom.sign() > 0
+// It's always in its lowest terms, and is short if both of those fit in an Int, so `==` compares
+// values. A short one is three words, and takes one test to read or to drop.
+pub type Fraction { form: Form }
+
+type Form = short(Int, Positive) | long(Frozen<Parts>)
+
+data Parts { top: Whole, bottom: Whole } where bottom.sign() > 0
+
+internal inline fn Fraction.top(self) -> Whole {
+  match @form {
+    :short(top, _) => :small(top)
+    :long(parts) => parts.top
+  }
+}
+
+internal inline fn Fraction.bottom(self) -> Whole {
+  claim result.value() > 0
+
+  match @form {
+    :short(_, bottom) => :small(bottom)
+    :long(parts) => parts.bottom
+  }
+}
+
+// Returns the numerator and the denominator, if both fit in an Int.
+internal inline fn Fraction.to_ints(self) -> (Int, Positive)? {
+  if @form is :short(top, bottom) { (top, bottom) } else { none }
+}
+
+// The caller has to have canceled everything that the two have in common.
+internal inline fn from_ints(top: Int, bottom: Positive) -> Fraction {
+  Fraction { form: :short(top, bottom) }
+}
+
+// The same, for numbers of any size.
+internal fn from_parts(take top: Whole, take bottom: Whole) -> Fraction {
+  require bottom.sign() > 0
+  claim result.top().value() == (old top).value(), result.bottom().value() == (old bottom).value()
+
+  if top is :small(above) and bottom is :small(below) { return from_ints(above, below) }
+  Fraction { form: :long(Frozen.of(Parts { top, bottom })) }
+}
 
 pub Fraction is Equal
 
 // Prints as "3", or as "-7/2".
 pub Fraction is Shown {
   fn text(self) -> Text {
-    if @bottom == whole.one { "{@top}" } else { "{@top}/{@bottom}" }
+    if @bottom() == whole.one { "{@top()}" } else { "{@top()}/{@bottom()}" }
   }
 }
 
@@ -21,7 +61,7 @@ pub const one = Fraction(1)
 
 // Whether this is exactly top / bottom.
 spec fn Fraction.equals(self, top: Int, bottom: Int) -> Bool {
-  @top.value() * bottom == top * @bottom.value()
+  @top().value() * bottom == top * @bottom().value()
 }
 
 // `Fraction(3, 4)` is three quarters, and `Fraction(3)` is three.
@@ -29,11 +69,10 @@ pub fn Fraction.new(numerator: Int, denominator: Int = 1) -> Fraction {
   require denominator > 0
   claim result.equals(numerator, denominator)
 
-  if denominator == 1 {
-    return Fraction { top: :small(numerator), bottom: whole.one }
-  }
+  if denominator == 1 { return from_ints(numerator, 1) }
 
-  ratio(:small(numerator), :small(denominator))
+  if numerator == Int.min_value() { return ratio(:small(numerator), :small(denominator)) }
+  small_ratio(numerator, denominator)
 }
 
 // Returns top / bottom in its lowest terms.
@@ -42,22 +81,14 @@ pub fn ratio(top: Whole, bottom: Whole) -> Fraction {
   claim result.equals(top.value(), bottom.value())
 
   common = top.gcd(bottom)
-  Fraction { top: top.exact_div(common), bottom: bottom.exact_div(common) }
-}
-
-// The caller has to have canceled everything that the two have in common.
-internal inline fn from_lowest_terms(top: Int, bottom: Int) -> Fraction {
-  require bottom > 0
-
-  Fraction { top: :small(top), bottom: :small(bottom) }
+  from_parts(top.exact_div(common), bottom.exact_div(common))
 }
 
 // Numbers that can be cross-multiplied and added without leaving an Int. Nearly all of a toy's are.
 type Short = Int where -(1 << 31) < it < 1 << 31
 
 inline fn Fraction.as_shorts(self) -> (Short, Short)? {
-  :small(top) = @top else return none
-  :small(bottom) = @bottom else return none
+  (top, bottom) = try @to_ints()
   (try Short.of(top), try Short.of(bottom))
 }
 
@@ -67,22 +98,19 @@ inline fn small_ratio(top: Int, bottom: Int) -> Fraction {
   claim result.equals(top, bottom)
 
   common = if bottom == 1 { 1 } else { top.gcd(bottom) }
-  if common == 1 { return Fraction { top: :small(top), bottom: :small(bottom) } }
-  Fraction { top: :small(top / common), bottom: :small(bottom / common) }
+  if common == 1 { return from_ints(top, bottom) }
+  from_ints(top / common, bottom / common)
 }
 
-pub fn Fraction.numerator(self) -> big.Integer { @top.to_big() }
+pub fn Fraction.numerator(self) -> big.Integer { @top().to_big() }
 
 // The denominator is always positive.
-pub fn Fraction.denominator(self) -> big.Integer { @bottom.to_big() }
+pub fn Fraction.denominator(self) -> big.Integer { @bottom().to_big() }
 
 // Returns the nearest float, as for drawing, or none if this is too large for one.
 pub inline fn Fraction.to_float(self) -> F64? {
   // A float holds these exactly, so the division is the only rounding.
-  if @top is :small(top)
-      and @bottom is :small(bottom)
-      and -(1 << 53) <= top <= 1 << 53
-      and bottom <= 1 << 53 {
+  if @form is :short(top, bottom) and -(1 << 53) <= top <= 1 << 53 and bottom <= 1 << 53 {
     return F64(top) / F64(bottom)
   }
 
@@ -92,8 +120,8 @@ pub inline fn Fraction.to_float(self) -> F64? {
 
 fn Fraction.long_to_float(self) -> F64? {
   hint.no_inline()
-  if @top.to_i128() is some(top)
-      and @bottom.to_i128() is some(bottom)
+  if @top().to_i128() is some(top)
+      and @bottom().to_i128() is some(bottom)
       and top > i128.min_value()
       and nearest_float(top.abs(), bottom) is some(float) {
     return if top < 0 { -float } else { float }
@@ -125,97 +153,98 @@ fn bit_width(n: i128) -> Int {
 }
 
 // Returns -1, 0 or 1.
-pub fn Fraction.sign(self) -> Int { @top.sign() }
+pub fn Fraction.sign(self) -> Int { @top().sign() }
 
 // Returns -1, 0 or 1, as this is less than, equal to or greater than the other.
 pub fn Fraction.compare(self, other: Fraction) -> Int {
-  spec difference = @top.value() * other.bottom.value() - other.top.value() * @bottom.value()
+  spec difference =
+    @top().value() * other.bottom().value() - other.top().value() * @bottom().value()
 
   claim result == if difference < 0 { -1 } else { Int(difference > 0) }
 
-  @top.mul(other.bottom).compare(other.top.mul(@bottom))
+  @top().mul(other.bottom()).compare(other.top().mul(@bottom()))
 }
 
 pub fn Fraction.neg(self) -> Fraction {
-  claim result.equals(-@top.value(), @bottom.value())
+  claim result.equals(-@top().value(), @bottom().value())
 
-  Fraction { top: @top.neg(), bottom: @bottom }
+  from_parts(@top().neg(), @bottom())
 }
 
 pub fn Fraction.add(self, other: Fraction) -> Fraction {
   claim result.equals(
-    @top.value() * other.bottom.value() + other.top.value() * @bottom.value(),
-    @bottom.value() * other.bottom.value(),
+    @top().value() * other.bottom().value() + other.top().value() * @bottom().value(),
+    @bottom().value() * other.bottom().value(),
   )
 
   if @as_shorts() is some((a, b)) and other.as_shorts() is some((c, d)) {
     // Adding a whole number leaves nothing to cancel.
-    if b == 1 or d == 1 {
-      return Fraction { top: :small(a * d + c * b), bottom: :small(b * d) }
-    }
+    if b == 1 or d == 1 { return from_ints(a * d + c * b, b * d) }
 
     return small_ratio(a * d + c * b, b * d)
   }
 
   // Only a factor that the denominators share can cancel, which keeps both gcds small.
-  shared_factor = @bottom.gcd(other.bottom)
-  mine = @bottom.exact_div(shared_factor)
-  theirs = other.bottom.exact_div(shared_factor)
-  sum = @top.mul(theirs).add(other.top.mul(mine))
+  shared_factor = @bottom().gcd(other.bottom())
+  mine = @bottom().exact_div(shared_factor)
+  theirs = other.bottom().exact_div(shared_factor)
+  sum = @top().mul(theirs).add(other.top().mul(mine))
   common = sum.gcd(shared_factor)
-  Fraction { top: sum.exact_div(common), bottom: mine.mul(other.bottom.exact_div(common)) }
+  from_parts(sum.exact_div(common), mine.mul(other.bottom().exact_div(common)))
 }
 
 pub fn Fraction.sub(self, other: Fraction) -> Fraction {
   claim result.equals(
-    @top.value() * other.bottom.value() - other.top.value() * @bottom.value(),
-    @bottom.value() * other.bottom.value(),
+    @top().value() * other.bottom().value() - other.top().value() * @bottom().value(),
+    @bottom().value() * other.bottom().value(),
   )
 
   @add(other.neg())
 }
 
 pub fn Fraction.mul(self, other: Fraction) -> Fraction {
-  claim result.equals(@top.value() * other.top.value(), @bottom.value() * other.bottom.value())
+  claim result.equals(
+    @top().value() * other.top().value(),
+    @bottom().value() * other.bottom().value(),
+  )
 
   if @as_shorts() is some((a, b)) and other.as_shorts() is some((c, d)) {
     return small_ratio(a * c, b * d)
   }
 
   // Canceling crosswise first keeps the products as small as they can be.
-  left = ratio(@top, other.bottom)
-  right = ratio(other.top, @bottom)
-  Fraction { top: left.top.mul(right.top), bottom: left.bottom.mul(right.bottom) }
+  left = ratio(@top(), other.bottom())
+  right = ratio(other.top(), @bottom())
+  from_parts(left.top().mul(right.top()), left.bottom().mul(right.bottom()))
 }
 
 pub fn Fraction.div(self, other: Fraction) -> Fraction {
   require other.sign() != 0
-  claim result.equals(@top.value() * other.bottom.value(), @bottom.value() * other.top.value())
+  claim result.equals(
+    @top().value() * other.bottom().value(),
+    @bottom().value() * other.top().value(),
+  )
 
   @mul(
     if other.sign() > 0 {
-      Fraction { top: other.bottom, bottom: other.top }
+      from_parts(other.bottom(), other.top())
     } else {
-      Fraction { top: other.bottom.neg(), bottom: other.top.neg() }
+      from_parts(other.bottom().neg(), other.top().neg())
     }
   )
 }
 
 // Returns the greatest whole number that isn't above this. For an angle, that's its whole turns.
-pub fn Fraction.floor(self) -> Fraction {
-  Fraction { top: @top.floor_div(@bottom), bottom: whole.one }
-}
+pub fn Fraction.floor(self) -> Fraction { from_parts(@top().floor_div(@bottom()), whole.one) }
 
 // Returns what's left above the floor, from 0 up to 1. For an angle, that's where the shaft points.
 pub inline fn Fraction.fractional_part(self) -> Fraction {
-  if @top is :small(top) and @bottom is :small(bottom) {
-    return Fraction { top: :small(top.floor_mod(bottom)), bottom: :small(bottom) }
-  }
+  if @form is :short(top, bottom) { return from_ints(top.floor_mod(bottom), bottom) }
 
   @sub(@floor())
 }
 
 // Returns none if this isn't a whole number, or doesn't fit in an Int.
 pub inline fn Fraction.to_int(self) -> Int? {
-  if @bottom is :small(1) { @top.to_int() } else { none }
+  if @form is :short(top, 1) { top } else { none }
 }

@@ -250,7 +250,7 @@ fn Speeds.within(self, stage: Stage, row: Row) -> Row {
     }
   }
 
-  for edit term in terms { term.coefficient = term.coefficient.mul(known.bottom) }
-  terms.push(Term { unknown: solver.crank, coefficient: known.top })
+  for edit term in terms { term.coefficient = term.coefficient.mul(known.bottom()) }
+  terms.push(Term { unknown: solver.crank, coefficient: known.top() })
   Row(terms)
 }

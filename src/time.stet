@@ -49,13 +49,13 @@ pub inline fn Time.of_ratio(top: i128, bottom: Int) -> Time? {
 }
 
 pub fn Time.of(take ticks: Fraction) -> Time {
-  if ticks.top.to_i128() is some(top)
-      and ticks.bottom is :small(bottom)
+  if ticks.top().to_i128() is some(top)
+      and ticks.bottom() is :small(bottom)
       and Time.of_ratio(top, bottom) is some(time) {
     return time
   }
 
-  rank = ticks.top.mul(:small(-(1 << rank_bits))).floor_div(ticks.bottom).neg()
+  rank = ticks.top().mul(:small(-(1 << rank_bits))).floor_div(ticks.bottom()).neg()
   Time { rank: min(rank.to_int() else ticks.sign() * far_rank, far_rank), long: Frozen.of(ticks) }
 }
 
