@@ -19,16 +19,25 @@ const is_backward: u64 = 1 << 62
 
 // `log` has a number for each bit that flips, which is odd for the first of a key. `last` is the
 // last key in the log, and `slots` is a table of the keys, or empty if it has been dropped.
-data Chapter { size: Size = 0, log: List<u8> = [], last: List<u64> = [], slots: List<u64> = [] }
+data Chapter {
+  size: Size = 0,
+  log: List<u8> = [],
+  last: List<u64> = [],
+  slots: List<u64> = [],
+  drops: Int = 0,
+}
+
+// A chapter that keeps being opened again then keeps its table, so that its log is read only a few
+// times.
+const max_drops = 4
 
 pub type History {
   pub readonly size: Size = 0,
   chapters: Map<Title, Chapter> = Map(),
 
-  // The open chapter is moved out of the map. It had `opening_size` keys when it was opened.
+  // The open chapter is moved out of the map.
   open_at: Size? = none,
   open: Chapter = Chapter {},
-  opening_size: Size = 0,
   key: List<u64> = [],
 }
 
@@ -39,22 +48,25 @@ pub fn History.turn_to(edit self, title: Title) {
   at = @chapters.position_or_insert(title, Chapter {})
   if @open_at == at { return }
 
-  added = @open.size - @opening_size
+  // A new chapter is likely to get about as many keys as the last one did.
+  var likely_size: Size = 0
   if @open_at is some(closing_at) {
-    // A table is dropped only if enough was added to pay for building it again.
-    if added * 4 >= @open.size { @open.slots = [] }
-    @open.log.shrink_to_fit()
+    if @open.drops < max_drops {
+      likely_size = @open.size
+      @open.drop_table()
+    }
+
     swap(edit @open, edit @chapters.value_at(closing_at))
   }
 
   swap(edit @open, edit @chapters.value_at(at))
   @open_at = at
-  @opening_size = @open.size
   @key.grow_to(title.standing.words.size, 0)
-
-  // A new chapter is likely to get about as many keys as the last one did.
   if @open.slots.is_empty() {
-    @open.build_table(width: @key.size, keys: if @open.size == 0 { added } else { @open.size })
+    @open.build_table(
+      width: @key.size,
+      keys: if @open.size == 0 { likely_size } else { @open.size },
+    )
   }
 }
 
@@ -109,6 +121,13 @@ inline fn Chapter.append(edit self, key: [u64], width: Size) {
   }
 
   @size += 1
+}
+
+fn Chapter.drop_table(edit self) {
+  @drops += 1
+  @slots = []
+  @last = []
+  @log = copy @log[..]
 }
 
 // Makes a table that this many keys would fill a quarter of, and reads the log into it.
