@@ -80,12 +80,21 @@ fn Courses.long_angle(self, shaft: Size, tick: Int) -> Fraction {
     if long.speed.sign() == 0 { return long.offset }
 
     position = long.line.start.add(long.line.step.mul(:small(tick)))
-    common = position.gcd(long.speed.bottom())
+    common = common_factor(position, long.speed.bottom(), @dials[shaft].factors)
     return fraction.from_parts(position.exact_div(common), long.line.size.exact_div(common))
   }
 
   line = @dials[shaft].line
   fraction.ratio(Whole.from_i128(i128(line.step) * tick + line.start), :small(line.size))
+}
+
+// Returns the gcd of a number and a denominator, which has these factors if it's small.
+fn common_factor(number: Whole, bottom: Whole, known: Factors) -> Whole {
+  if number.to_i128() is some(wide) and bottom is :small(small) {
+    return :small(small / known.cancel(Int(wide % small), small).1)
+  }
+
+  number.gcd(bottom)
 }
 
 fn Courses.offset(self, shaft: Size) -> Fraction {

@@ -109,7 +109,7 @@ pub fn Machine.take_strikes(edit self) -> List<Strike> { replace(edit @struck, [
 pub fn Machine.forecast(edit self, direction: Direction) -> Motion fails Jam {
   var combination = Combination { ..@combination, direction }
   if direction == @combination.direction {
-    @fail_if_stopped(Time.at_tick(@now))
+    @fail_if_stopped(Time.of(Fraction(@now)))
 
     // The shafts keep the motion that they were given until the next event.
     if @status is :running {
@@ -156,6 +156,7 @@ fn Machine.drive(edit self, ticks: Int) fails Jam {
   }
 
   @room = 0
+  if @now > time.last_tick { @move_origin(Fraction(@now)) }
   if @status is not :running { @engage(Time.at_tick(@now)) }
 
   goal = time.after(@now, ticks)
@@ -176,7 +177,7 @@ fn Machine.drive(edit self, ticks: Int) fails Jam {
     last = if @agenda.first() is some(source) {
       @agenda.time_of(source).tick_before()
     } else {
-      time.last_tick
+      Int.max_value()
     }
 
     @room = (last - @now) * direction.sign
@@ -301,7 +302,8 @@ inline fn Machine.stop_at(edit self, moment: Time) {
   if moment.tick() is some(tick) { @now = tick } else { @move_origin(moment.ticks()) }
 }
 
-// Makes a time the new time 0, so that the present is always a small whole number of ticks.
+// Makes a time the new time 0, so that the present is a whole number of ticks, and events have
+// short times.
 fn Machine.move_origin(edit self, origin: Fraction) {
   @now = 0
   @courses.move_origin(origin)

@@ -9,7 +9,7 @@ import ./whole { Whole }
 
 const rank_bits = 16
 
-// The machine moves the origin of its times up, so that it never stops later than this.
+// The machine moves the origin of its times up, so that it never starts on events later than this.
 pub const last_tick = 1 << 45
 
 // The rank of all the times that are too late to have their own.
@@ -73,8 +73,15 @@ pub inline fn Time.tick(self) -> Int? {
   if is_whole and tick <= last_tick { tick } else { none }
 }
 
-// Returns the last tick that ends before this time, up to `last_tick`.
-pub inline fn Time.tick_before(self) -> Int { min((@rank - 1) >> rank_bits, last_tick) }
+// Returns the last tick that ends before this time, or the last that an Int can count.
+pub inline fn Time.tick_before(self) -> Int {
+  if @rank < far_rank { (@rank - 1) >> rank_bits } else { @far_tick_before() }
+}
+
+fn Time.far_tick_before(self) -> Int {
+  hint.no_inline()
+  @ticks().neg().floor().neg().sub(fraction.one).to_int() else Int.max_value()
+}
 
 // Returns -1, 0 or 1, as this is before, at or after the other.
 pub inline fn Time.compare(self, other: Time) -> Int {

@@ -23,9 +23,11 @@ test "a product is given just when it's whole" (top: u32, bottom: u16, rate: i32
 
 test "a time just after a tick isn't taken for that tick, and nor is one just before" {
   tick = Fraction(5)
+  far = Fraction(1 << 50)
   hair = Fraction(1, each(1 << 20, Int.max_value())).mul(Fraction(1, each(1, Int.max_value())))
   expect Time.of(tick).tick() == 5
   expect Time.of(tick.add(hair)).tick() is none and Time.of(tick.sub(hair)).tick() is none
   expect [tick.sub(hair), tick, tick.add(hair)].map(ticks => Time.of(ticks).tick_before())
     == [4, 4, 5]
+  expect [far, far.add(hair)].map(ticks => Time.of(ticks).tick_before() - (1 << 50)) == [-1, 0]
 }

@@ -178,6 +178,7 @@ pub inline fn Whole.exact_div(self, factor: Whole) -> Whole {
   require factor.sign() > 0
   claim result.value() * factor.value() == @value()
 
+  if factor is :small(1) { return self }
   quotient = @floor_div(factor)
   if quotient.mul(factor).compare(self) != 0 { panic("a factor leaves no remainder") }
   quotient
