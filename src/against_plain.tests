@@ -2,7 +2,7 @@
 
 import random
 import /bench/display { Display, Layout }
-import /tests/designs { Design, random_design, random_tree }
+import /tests/designs { Design, dying_bounce, random_design, random_tree }
 import ./fraction { Fraction }
 import ./kit { Clutch, Kit, Shaft }
 import ./machine { Machine }
@@ -71,7 +71,14 @@ fn play_at_random(design: Design, edit rng: random.Rng, ticks_per_turn: Int) {
   }
 }
 
-test "small tangled mechanisms do the same in both" (seed: Int) {
+test "small tangled mechanisms do the same in both" (seed: Int) { play_tangled(seed) }
+
+// This one goes another way if its tangle is solved alone.
+test "so does a tangle that's on an edge while a wheel that feeds it is too" {
+  play_tangled(seed: -427873671)
+}
+
+fn play_tangled(seed: Int) {
   var rng = random.new(seed)
   shaft_count = 3 + rng.below(10)
   design = random_design(edit rng, shaft_count)
@@ -85,6 +92,17 @@ test "branching mechanisms with short and long numbers do the same in both" (see
   design = random_tree(edit rng, shaft_count, least_teeth)
   ticks_per_turn = rng.choice([1, 7, 360, 1 << 35, 1 << 62]) else panic("there are some")
   play_at_random(design, edit rng, ticks_per_turn)
+}
+
+test "chatter stops both at the same place, again and again" {
+  ticks_per_turn = each(1, 10, 1000)
+  var pair = Pair(dying_bounce(), ticks_per_turn, max_rebounds: each(0, 1, 5))
+  for _ in 0..3 {
+    expect pair.turn(2 * ticks_per_turn)?.cause == :chatter
+    pair.forecast(:forward)
+    pair.forecast(:backward)
+    pair.turn(-1)
+  }
 }
 
 test "the shop-window display does the same in both, through a jam and a reversal" {

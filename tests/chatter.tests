@@ -1,21 +1,5 @@
 import clockwork { Fraction, Jam, Kit, Machine, Sector, crank }
-
-// Each sector reverses the other's driver as it engages, and each bounce is shorter than the last.
-// The bounces add up to less than a turn of the crank.
-fn dying_bounce() -> Kit {
-  var kit = Kit()
-  drivers = [kit.shaft(), kit.shaft()]
-  for side, (first, teeth) in [(1, 300), (-10, 2000)] {
-    wheel = kit.shaft()
-    spare = kit.shaft()
-    kit.differential("drag {side}", wheel, spare, carrier: crank)
-    kit.differential("feed {side}", drivers[1 - side], crank, carrier: wheel)
-    sector = Sector { first, teeth: 10 }
-    kit.intermittent("sector {side}", drivers[side].gear(20), sector, wheel.gear(teeth), :free)
-  }
-
-  kit
-}
+import ./designs { dying_bounce }
 
 test "wheels that bounce without end stop the crank, until it's reversed" {
   var machine = Machine(dying_bounce(), ticks_per_turn: 10)

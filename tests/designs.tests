@@ -1,6 +1,6 @@
 // Random mechanisms as plain data, and how to build one with the package.
 
-import clockwork { Clutch, Fraction, Kit, Machine, Sector, Shaft }
+import clockwork { Clutch, Fraction, Kit, Machine, Sector, Shaft, crank }
 import random
 
 // Shaft 0 is the crank, and shaft 1 is the frame.
@@ -106,7 +106,7 @@ pub fn Design.build(self, ticks_per_turn: Int) -> Built {
 
 pub fn Design.kit(self) -> Assembled {
   var kit = Kit(), clutches = Map<Int, Clutch>()
-  var shafts: List<Shaft> = [clockwork.crank, clockwork.frame]
+  var shafts: List<Shaft> = [crank, clockwork.frame]
   for _ in 2..@shaft_count { shafts.push(kit.shaft()) }
 
   for number, part in @parts {
@@ -156,4 +156,21 @@ pub fn Built.shift(edit self, edit rng: random.Rng) -> List<Int> {
   }
 
   engaged
+}
+
+// Each sector reverses the other's driver as it engages, and each bounce is shorter than the last.
+// The bounces add up to less than a turn of the crank.
+pub fn dying_bounce() -> Kit {
+  var kit = Kit()
+  drivers = [kit.shaft(), kit.shaft()]
+  for side, (first, teeth) in [(1, 300), (-10, 2000)] {
+    wheel = kit.shaft()
+    spare = kit.shaft()
+    kit.differential("drag {side}", wheel, spare, carrier: crank)
+    kit.differential("feed {side}", drivers[1 - side], crank, carrier: wheel)
+    sector = Sector { first, teeth: 10 }
+    kit.intermittent("sector {side}", drivers[side].gear(20), sector, wheel.gear(teeth), :free)
+  }
+
+  kit
 }
