@@ -3,7 +3,6 @@
 // It's a knockout tournament. A new time replays one match in each round, and the winners are
 // chosen without branches, which a heap's comparisons would often mispredict.
 
-import hint
 import ./time { Time }
 
 // An entry is a time's rank, above `source_bits` for its source. The winner is at 1, the match at n
@@ -54,7 +53,6 @@ inline fn Agenda.enter(edit self, source: Size, entry: u64) {
     @entries[at] = winner
     rival = @entries[at ^ 1]
     if (rival ^ winner) < width {
-      hint.cold_path()
       winner = @break_tie(winner, rival)
     } else {
       winner = min(winner, rival)
@@ -67,7 +65,6 @@ inline fn Agenda.enter(edit self, source: Size, entry: u64) {
 }
 
 fn Agenda.break_tie(self, a: u64, b: u64) -> u64 {
-  hint.no_inline()
   order = @times[@source_of(a)].compare(@times[@source_of(b)])
   if (order, a) < (0, b) { a } else { b }
 }

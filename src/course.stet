@@ -6,7 +6,6 @@
 // On that, a change of speed is integer arithmetic with no gcd. Each such step checks that it's
 // exact and that it fits. If not, it's done in Fractions, and the grid is made finer.
 
-import hint
 import ./factors { Factors }
 import ./fraction { Fraction }
 import ./time { Time }
@@ -70,12 +69,10 @@ pub inline fn Courses.angle(self, shaft: Size, tick: Int) -> Fraction {
     return fraction.from_ints(top, bottom)
   }
 
-  hint.cold_path()
   @long_angle(shaft, tick)
 }
 
 fn Courses.long_angle(self, shaft: Size, tick: Int) -> Fraction {
-  hint.no_inline()
   if @courses[shaft].long is some(long) {
     if long.speed.sign() == 0 { return long.offset }
 
@@ -159,7 +156,6 @@ inline fn short_time_at(line: Line, turn: Whole, mark: Fraction) -> Time? {
 }
 
 fn Courses.long_time_at(self, shaft: Size, turn: Whole, mark: Fraction) -> Time {
-  hint.no_inline()
   angle = fraction.ratio(turn, whole.one).add(mark)
   Time.of(angle.sub(@offset(shaft)).div(@speed(shaft)))
 }
@@ -188,7 +184,6 @@ inline fn Courses.change_on_grid(edit self, shaft: Size, speed: Speed, now: Time
 }
 
 fn Courses.change_off_grid(edit self, shaft: Size, speed: Speed, now: Time) {
-  hint.no_inline()
   @set(shaft, @offset(shaft).add(@speed(shaft).sub(speed.value).mul(now.ticks())), speed)
 }
 

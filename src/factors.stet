@@ -4,7 +4,6 @@
 // by an odd prime's inverse, modulo 2^64, divides a multiple of that prime exactly, and takes any
 // other number above `limit`. So one multiplication is both the test and the division.
 
-import hint
 import ./whole { Positive }
 
 // Most of the factors are these, so they're all tested at once, by looking up a remainder. A set
@@ -131,16 +130,12 @@ inline fn Factors.cancel_shared(
     indexes >>= index_bits
   }
 
-  if @rest != 1 {
-    hint.cold_path()
-    (above, below) = cancel_by_gcd(@rest, above, below)
-  }
+  if @rest != 1 { (above, below) = cancel_by_gcd(@rest, above, below) }
 
   (Int.wrap((above ^ sign) -% sign), Int.wrap(below))
 }
 
 fn cancel_by_gcd(factor: u64, top: u64, bottom: u64) -> (u64, u64) {
-  hint.no_inline()
   shared_factor = top.gcd(factor).gcd(bottom)
   (top / shared_factor, bottom / shared_factor)
 }

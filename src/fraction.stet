@@ -1,7 +1,6 @@
 // Exact fractions of any size, for angles, speeds and times.
 
 import big
-import hint
 import ./whole { Positive, Whole }
 
 // It's always in its lowest terms, and is short if both of those fit in an Int, so `==` compares
@@ -114,12 +113,10 @@ pub inline fn Fraction.to_float(self) -> F64? {
     return F64(top) / F64(bottom)
   }
 
-  hint.cold_path()
   @long_to_float()
 }
 
 fn Fraction.long_to_float(self) -> F64? {
-  hint.no_inline()
   if @top().to_i128() is some(top)
       and @bottom().to_i128() is some(bottom)
       and top > i128.min_value()

@@ -5,7 +5,6 @@
 // by all that only a clutch can change. A chapter logs which bits differ from one to the next, and
 // has a hash table only while it's in use.
 
-import hint
 import leb128
 import ./phases { Phases }
 import ./solver { Direction }
@@ -76,7 +75,6 @@ pub inline fn History.add(edit self, direction: Direction, phases: Phases) {
 }
 
 fn History.add_long_key(edit self, direction: Direction, phases: Phases) {
-  hint.no_inline()
   @add_key(@key.size, direction, phases)
 }
 
@@ -132,7 +130,6 @@ fn Chapter.drop_table(edit self) {
 
 // Makes a table that this many keys would fill a quarter of, and reads the log into it.
 fn Chapter.build_table(edit self, width: Size, keys: Size) {
-  hint.no_inline()
   @slots = List.filled(max(keys * 4, 16) * width, u64(0))
   @last = List.filled(width, u64(0))
   var at = 0

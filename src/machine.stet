@@ -3,7 +3,6 @@
 // Between one event and the next, every shaft has a steady speed, so its angle follows from the
 // time. An ordinary tick only counts, and an event touches only the shafts whose speeds it changes.
 
-import hint
 import ./agenda { Agenda }
 import ./arc { Phase, Place }
 import ./bells { Hammer, Strike }
@@ -148,7 +147,6 @@ fn Machine.take_up_clutches(edit self) {
 
 // Goes from one event to the next, until the ticks are used up.
 fn Machine.drive(edit self, ticks: Int) fails Jam {
-  hint.no_inline()
   direction: Direction = if ticks > 0 { :forward } else { :backward }
   if direction != @combination.direction {
     @combination.direction = direction

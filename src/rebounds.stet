@@ -5,7 +5,6 @@
 // and sooner. Only that is counted, and not a driver that's merely fast, that rocks steadily or
 // that's being wound back out of a bounce.
 
-import hint
 import ./arc { Place }
 import ./fraction { Fraction }
 import ./time { Time }
@@ -39,7 +38,6 @@ pub inline fn Rebounds.record(edit self, wheel: Size, edge: Place, now: Time) {
 }
 
 fn Rebounds.record_return(edit self, wheel: Size, now: Time) {
-  hint.no_inline()
   is_same_tick = @tick_of(@runs[wheel].last) == @tick_of(now)
   edit run = @runs[wheel]
   if not is_same_tick {

@@ -3,7 +3,6 @@
 // Each stage is solved once for each combination of its own parts and its inputs' speeds, and the
 // solution is kept. Speeds are numbered, so that a lookup does no arithmetic.
 
-import hint
 import ./course { Speed }
 import ./fraction { Fraction }
 import ./kit { Combination, Kit }
@@ -157,7 +156,6 @@ inline fn Speeds.update_place(
   if stage.is_tangle and @is_on_an_edge(place, combination) {
     // Which way a tangle goes from an edge depends on the order in which the solver comes to the
     // edges. So that's asked again at each event, and of the whole machine if others feed it.
-    hint.cold_path()
     @undecided.push(place)
     if place.any_below(earlier => @is_on_an_edge(earlier, combination)) {
       return @copy_whole_solution(design, combination, step.stage, edit motions)
@@ -168,7 +166,6 @@ inline fn Speeds.update_place(
   for shaft in stage.inputs { node = @nodes.step(node, @of_shaft[shaft]) }
   for wheel in stage.wheels { node = @nodes.step(node, combination.phases.code(wheel)) }
   if (@solutions.get(node) else :unsolved) is :unsolved {
-    hint.cold_path()
     @keep_solution(design, combination, step.stage, node)
   }
 
@@ -202,7 +199,6 @@ fn Speeds.copy_whole_solution(
   tangle: u32,
   edit motions: Motions,
 ) -> Bool {
-  hint.no_inline()
   motion = motions.get(design, combination) catch _ { return false }
   for shaft in copy @stages.key_at(tangle).members {
     @of_shaft[shaft] = @number(motion.speeds[shaft])
@@ -219,7 +215,6 @@ fn Speeds.number(edit self, value: Fraction) -> SpeedId {
 }
 
 fn Speeds.keep_solution(edit self, design: Kit, combination: Combination, stage: u32, node: u32) {
-  hint.no_inline()
   @solutions.grow_to(@nodes.size, :unsolved)
   if @solve(design, combination, @stages.key_at(stage)) is some(speeds) {
     @solutions[node] = :turns(u32(@solved_speeds.size))

@@ -3,7 +3,6 @@
 // A time is the number of ticks that the crank has traveled, in either direction, so it only grows.
 // It's a fraction, since a part can engage in the middle of a tick.
 
-import hint
 import ./fraction { Fraction }
 import ./whole { Whole }
 
@@ -79,7 +78,6 @@ pub inline fn Time.tick_before(self) -> Int {
 }
 
 fn Time.far_tick_before(self) -> Int {
-  hint.no_inline()
   @ticks().neg().floor().neg().sub(fraction.one).to_int() else Int.max_value()
 }
 
@@ -93,7 +91,6 @@ pub inline fn Time.compare(self, other: Time) -> Int {
 }
 
 fn Time.compare_within_rank(self, other: Time) -> Int {
-  hint.no_inline()
   if @long is not none or other.long is not none { return @ticks().compare(other.ticks()) }
 
   Int(

@@ -2,8 +2,6 @@
 //
 // A lookup builds no key, and takes a multiplication and a probe for each item.
 
-import hint
-
 // A slot whose `child` is the root is empty.
 data Slot { edge: u64 = 0, child: u32 = 0 }
 
@@ -20,7 +18,6 @@ pub inline fn Trie.step(edit self, node: u32, item: u32) -> u32 {
   at = find(@slots, edge)
   if @slots[at].child != root { return @slots[at].child }
 
-  hint.cold_path()
   @add(at, edge)
 }
 
@@ -35,7 +32,6 @@ inline fn find(slots: [Slot], edge: u64) -> Int {
 }
 
 fn Trie.add(edit self, at: Int, edge: u64) -> u32 {
-  hint.no_inline()
   child = u32(@size)
   @slots[at] = Slot { edge, child }
   @size += 1

@@ -5,7 +5,6 @@
 // bits, which still needs no memory, and behind that is `big`.
 
 import big
-import hint
 
 // A number is always in the first case that can hold it, so `==` compares values.
 pub type Whole = small(Int) | wide(i128) | large(Frozen<big.Integer>)
@@ -84,7 +83,6 @@ pub inline fn Whole.compare(self, other: Whole) -> Int {
 fn Whole.long_compare(self, other: Whole) -> Int {
   claim result == if @value() < other.value() { -1 } else { Int(@value() > other.value()) }
 
-  hint.no_inline()
   if @to_i128() is some(a) and other.to_i128() is some(b) { return Int(a > b) - Int(a < b) }
   @to_big().compare(other.to_big())
 }
@@ -99,7 +97,6 @@ pub inline fn Whole.add(self, other: Whole) -> Whole {
 fn Whole.long_add(self, other: Whole) -> Whole {
   claim result.value() == @value() + other.value()
 
-  hint.no_inline()
   if @to_i128() is some(a) and other.to_i128() is some(b) and a.checked_add(b) is some(n) {
     return Whole.from_i128(n)
   }
@@ -117,7 +114,6 @@ pub inline fn Whole.sub(self, other: Whole) -> Whole {
 fn Whole.long_sub(self, other: Whole) -> Whole {
   claim result.value() == @value() - other.value()
 
-  hint.no_inline()
   if @to_i128() is some(a) and other.to_i128() is some(b) and a.checked_sub(b) is some(n) {
     return Whole.from_i128(n)
   }
@@ -137,7 +133,6 @@ pub inline fn Whole.mul(self, other: Whole) -> Whole {
 fn Whole.long_mul(self, other: Whole) -> Whole {
   claim result.value() == @value() * other.value()
 
-  hint.no_inline()
   if @to_i128() is some(a) and other.to_i128() is some(b) and a.checked_mul(b) is some(n) {
     return Whole.from_i128(n)
   }
@@ -162,7 +157,6 @@ fn Whole.long_floor_div(self, divisor: Whole) -> Whole {
   require divisor.sign() > 0
   claim 0 <= @value() - result.value() * divisor.value() < divisor.value()
 
-  hint.no_inline()
   if divisor is :small(1) { return self }
   if @to_i128() is some(a) and divisor.to_i128() is some(b) {
     return Whole.from_i128(a.floor_div(b))
