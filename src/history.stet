@@ -1,9 +1,8 @@
 // Counts the different combinations of engaged parts that a machine has been in.
 //
-// With many intermittent wheels, nearly every event makes a new one, so this is the only thing that
-// keeps growing, and it's stored in about two bytes each. The combinations are grouped in chapters,
-// by all that only a clutch can change. A chapter logs which bits differ from one to the next, and
-// has a hash table only while it's in use.
+// With many intermittent wheels, nearly every event makes a new one, so each is stored in about two
+// bytes. The combinations are grouped in chapters, by all that only a clutch can change. A chapter
+// logs which bits differ from one to the next, and has a hash table only while it's in use.
 
 import leb128
 import ./phases { Phases }

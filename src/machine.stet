@@ -81,7 +81,7 @@ pub fn Machine.new(take design: Kit, ticks_per_turn: Int, max_rebounds: Size = 1
 // Returns how many turns the shaft has made, less those that it has made backward.
 pub inline fn Machine.angle(self, shaft: Shaft) -> Fraction { @courses.angle(shaft.index, @now) }
 
-// Returns how many combinations of engaged parts have been solved and kept.
+// Returns how many combinations of engaged parts have been solved and kept, in stages or whole.
 pub fn Machine.solutions_kept(self) -> Size { @history.size }
 
 pub fn Machine.is_engaged(self, clutch: Clutch) -> Bool { @combination.clutches[clutch.index] }
