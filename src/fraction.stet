@@ -1,6 +1,7 @@
 // Exact fractions of any size, for angles, speeds and times.
 
 import big
+import ./math/rational { Rational, integer, over }
 import ./whole { Positive, Whole }
 
 // It's always in its lowest terms, and is short if both of those fit in an Int, so `==` compares
@@ -58,15 +59,27 @@ pub Fraction is Shown {
 pub const zero = Fraction(0)
 pub const one = Fraction(1)
 
+internal spec fn Fraction.value(self) -> Rational { over(@top().value(), @bottom().value()) }
+
 // Whether this is exactly top / bottom.
 spec fn Fraction.equals(self, top: Int, bottom: Int) -> Bool {
   @top().value() * bottom == top * @bottom().value()
+}
+
+proof fn Fraction.has_value(self, top: Int, bottom: Int) {
+  require bottom > 0, @equals(top, bottom)
+  claim @value() == over(top, bottom)
+
+  rational.over_equal(@top().value(), @bottom().value(), top, bottom)
 }
 
 // `Fraction(3, 4)` is three quarters, and `Fraction(3)` is three.
 pub fn Fraction.new(numerator: Int, denominator: Int = 1) -> Fraction {
   require denominator > 0
   claim result.equals(numerator, denominator)
+  claim result.value() == over(numerator, denominator) by {
+    result.has_value(numerator, denominator)
+  }
 
   if denominator == 1 { return from_ints(numerator, 1) }
 
@@ -78,6 +91,9 @@ pub fn Fraction.new(numerator: Int, denominator: Int = 1) -> Fraction {
 pub fn ratio(top: Whole, bottom: Whole) -> Fraction {
   require bottom.sign() > 0
   claim result.equals(top.value(), bottom.value())
+  claim result.value() == over(top.value(), bottom.value()) by {
+    result.has_value(top.value(), bottom.value())
+  }
 
   common = top.gcd(bottom)
   from_parts(top.exact_div(common), bottom.exact_div(common))
@@ -150,7 +166,12 @@ fn bit_width(n: i128) -> Int {
 }
 
 // Returns -1, 0 or 1.
-pub fn Fraction.sign(self) -> Int { @top().sign() }
+pub fn Fraction.sign(self) -> Int {
+  claim result == @value().sign()
+
+  proof rational.sign_over(@top().value(), @bottom().value())
+  @top().sign()
+}
 
 // Returns -1, 0 or 1, as this is less than, equal to or greater than the other.
 pub fn Fraction.compare(self, other: Fraction) -> Int {
@@ -158,21 +179,39 @@ pub fn Fraction.compare(self, other: Fraction) -> Int {
     @top().value() * other.bottom().value() - other.top().value() * @bottom().value()
 
   claim result == if difference < 0 { -1 } else { Int(difference > 0) }
+  claim result == @value().compare(other.value())
 
+  proof rational.compare_over(
+    @top().value(),
+    @bottom().value(),
+    other.top().value(),
+    other.bottom().value(),
+  )
   @top().mul(other.bottom()).compare(other.top().mul(@bottom()))
 }
 
 pub fn Fraction.neg(self) -> Fraction {
   claim result.equals(-@top().value(), @bottom().value())
+  claim result.value() == integer(-1).times(@value())
 
+  proof rational.times_over(-1, 1, @top().value(), @bottom().value())
   from_parts(@top().neg(), @bottom())
 }
 
 pub fn Fraction.add(self, other: Fraction) -> Fraction {
-  claim result.equals(
-    @top().value() * other.bottom().value() + other.top().value() * @bottom().value(),
-    @bottom().value() * other.bottom().value(),
-  )
+  spec top = @top().value() * other.bottom().value() + other.top().value() * @bottom().value()
+  spec bottom = @bottom().value() * other.bottom().value()
+
+  claim result.equals(top, bottom)
+  claim result.value() == @value().plus(other.value()) by {
+    rational.plus_over(
+      @top().value(),
+      @bottom().value(),
+      other.top().value(),
+      other.bottom().value(),
+    )
+    result.has_value(top, bottom)
+  }
 
   if @as_shorts() is some((a, b)) and other.as_shorts() is some((c, d)) {
     // Adding a whole number leaves nothing to cancel.
@@ -195,15 +234,25 @@ pub fn Fraction.sub(self, other: Fraction) -> Fraction {
     @top().value() * other.bottom().value() - other.top().value() * @bottom().value(),
     @bottom().value() * other.bottom().value(),
   )
+  claim result.value() == @value().minus(other.value())
 
   @add(other.neg())
 }
 
 pub fn Fraction.mul(self, other: Fraction) -> Fraction {
-  claim result.equals(
-    @top().value() * other.top().value(),
-    @bottom().value() * other.bottom().value(),
-  )
+  spec top = @top().value() * other.top().value()
+  spec bottom = @bottom().value() * other.bottom().value()
+
+  claim result.equals(top, bottom)
+  claim result.value() == @value().times(other.value()) by {
+    rational.times_over(
+      @top().value(),
+      @bottom().value(),
+      other.top().value(),
+      other.bottom().value(),
+    )
+    result.has_value(top, bottom)
+  }
 
   if @as_shorts() is some((a, b)) and other.as_shorts() is some((c, d)) {
     return small_ratio(a * c, b * d)
@@ -221,6 +270,11 @@ pub fn Fraction.div(self, other: Fraction) -> Fraction {
     @top().value() * other.bottom().value(),
     @bottom().value() * other.top().value(),
   )
+  claim result.value().times(other.value()) == @value() by {
+    (top, bottom) = (result.top().value(), result.bottom().value())
+    rational.times_over(top, bottom, other.top().value(), other.bottom().value())
+    @has_value(top * other.top().value(), bottom * other.bottom().value())
+  }
 
   @mul(
     if other.sign() > 0 {
@@ -232,16 +286,44 @@ pub fn Fraction.div(self, other: Fraction) -> Fraction {
 }
 
 // Returns the greatest whole number that isn't above this. For an angle, that's its whole turns.
-pub fn Fraction.floor(self) -> Fraction { from_parts(@top().floor_div(@bottom()), whole.one) }
+pub fn Fraction.floor(self) -> Fraction {
+  spec floor = result.top().value()
+
+  claim result.bottom().value() == 1
+  claim 0 <= @top().value() - floor * @bottom().value() < @bottom().value()
+  claim integer(floor).compare(@value()) <= 0, @value().compare(integer(floor + 1)) < 0 by {
+    rational.compare_over(floor, 1, @top().value(), @bottom().value())
+    rational.compare_over(@top().value(), @bottom().value(), floor + 1, 1)
+  }
+
+  from_parts(@top().floor_div(@bottom()), whole.one)
+}
 
 // Returns what's left above the floor, from 0 up to 1. For an angle, that's where the shaft points.
 pub inline fn Fraction.fractional_part(self) -> Fraction {
-  if @form is :short(top, bottom) { return from_ints(top.floor_mod(bottom), bottom) }
+  spec floor = @floor().top().value()
 
-  @sub(@floor())
+  claim 0 <= result.top().value() < result.bottom().value() by {
+    prove 0 <= @top().value() - floor * @bottom().value() < @bottom().value()
+    prove result.equals(@top().value() - floor * @bottom().value(), @bottom().value())
+  }
+
+  claim result.value() == @value().minus(@floor().value()) by {
+    rational.minus_over(@top().value(), @bottom().value(), floor, 1)
+    result.has_value(@top().value() - floor * @bottom().value(), @bottom().value())
+  }
+
+  if @form is :short(top, bottom) {
+    prove floor == top.floor_div(bottom)
+    return from_ints(top.floor_mod(bottom), bottom)
+  }
+
+  from_parts(@top().sub(@floor().top().mul(@bottom())), @bottom())
 }
 
 // Returns none if this isn't a whole number, or doesn't fit in an Int.
 pub inline fn Fraction.to_int(self) -> Int? {
+  claim if result is some(n) { @value() == integer(n) }
+
   if @form is :short(top, 1) { top } else { none }
 }

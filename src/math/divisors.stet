@@ -1,0 +1,132 @@
+// Divisors and lowest terms, for claims and proofs. None of this is built.
+
+pub spec fn divides(divisor: Int, number: Int) -> Bool {
+  opaque
+  divisor > 0 and number % divisor == 0
+}
+
+// The number that a divisor is multiplied by.
+pub spec fn cofactor(divisor: Int, number: Int) -> Int {
+  opaque
+
+  claim if divides(divisor, number) { divisor > 0 and number == divisor * result }
+
+  if divisor > 0 { number / divisor } else { 0 }
+}
+
+pub proof fn divides_by(divisor: Int, number: Int, times: Int) {
+  require divisor > 0, number == divisor * times
+  claim divides(divisor, number)
+}
+
+// Euclid's algorithm, which is never negative.
+pub spec fn gcd(a: Int, b: Int) -> Int {
+  opaque
+
+  decreases b.abs()
+  claim result >= 0, (result == 0) == (a == 0 and b == 0)
+
+  if b == 0 { a.abs() } else { gcd(b, a % b) }
+}
+
+pub spec fn is_lowest(top: Int, bottom: Int) -> Bool { gcd(top, bottom) == 1 }
+
+// Bézout's identity: the gcd is a sum of multiples of the two numbers.
+pub spec fn bezout(a: Int, b: Int) -> (Int, Int) {
+  opaque
+
+  decreases b.abs()
+  claim a * result.0 + b * result.1 == gcd(a, b)
+
+  if b == 0 {
+    return (if a < 0 { -1 } else { 1 }, 0)
+  }
+
+  (x, y) = bezout(b, a % b)
+  (y, x - a / b * y)
+}
+
+pub proof fn divides_sum(d: Int, a: Int, b: Int, x: Int, y: Int) {
+  require divides(d, a), divides(d, b)
+  claim divides(d, a * x + b * y)
+
+  divides_by(d, a * x + b * y, cofactor(d, a) * x + cofactor(d, b) * y)
+}
+
+pub proof fn divides_in_turn(a: Int, b: Int, c: Int) {
+  require divides(a, b), divides(b, c)
+  claim divides(a, c)
+
+  divides_by(a, c, cofactor(a, b) * cofactor(b, c))
+}
+
+pub proof fn gcd_divides(a: Int, b: Int) {
+  require a != 0 or b != 0
+  decreases b.abs()
+  claim divides(gcd(a, b), a), divides(gcd(a, b), b)
+
+  if b == 0 {
+    divides_by(a.abs(), a, if a < 0 { -1 } else { 1 })
+    divides_by(a.abs(), 0, 0)
+  } else {
+    gcd_divides(b, a % b)
+    divides_sum(gcd(b, a % b), b, a % b, a / b, 1)
+  }
+}
+
+pub proof fn divides_gcd(d: Int, a: Int, b: Int) {
+  require divides(d, a), divides(d, b)
+  claim divides(d, gcd(a, b))
+
+  divides_sum(d, a, b, bezout(a, b).0, bezout(a, b).1)
+}
+
+pub proof fn divisor_is_smaller(d: Int, n: Int) {
+  require divides(d, n), n > 0
+  claim 0 < d <= n
+}
+
+pub proof fn lowest_by(a: Int, b: Int, x: Int, y: Int) {
+  require a * x + b * y == 1
+  claim is_lowest(a, b), is_lowest(b, a)
+
+  gcd_divides(a, b)
+  divides_sum(gcd(a, b), a, b, x, y)
+  divisor_is_smaller(gcd(a, b), 1)
+  gcd_divides(b, a)
+  divides_sum(gcd(b, a), a, b, x, y)
+  divisor_is_smaller(gcd(b, a), 1)
+}
+
+// Canceling the gcd leaves nothing more to cancel.
+pub proof fn canceled_is_lowest(a: Int, b: Int, top: Int, bottom: Int) {
+  require a != 0 or b != 0, top * gcd(a, b) == a, bottom * gcd(a, b) == b
+  claim is_lowest(top, bottom), is_lowest(bottom, top)
+
+  (x, y) = bezout(a, b)
+  prove (top * x + bottom * y) * gcd(a, b) == gcd(a, b)
+  lowest_by(top, bottom, x, y)
+}
+
+// Euclid's lemma.
+pub proof fn divides_other_factor(d: Int, a: Int, b: Int) {
+  require is_lowest(a, d), divides(d, a * b)
+  claim divides(d, b)
+
+  (x, y) = bezout(a, d)
+  prove b == a * b * x + d * b * y
+  divides_by(d, b, cofactor(d, a * b) * x + b * y)
+}
+
+// A value has only one form in its lowest terms.
+pub proof fn lowest_is_unique(a: Int, b: Int, c: Int, d: Int) {
+  require b > 0, d > 0, is_lowest(a, b), is_lowest(c, d), a * d == c * b
+  claim a == c, b == d
+
+  divides_by(b, a * d, c)
+  divides_other_factor(b, a, d)
+  divisor_is_smaller(b, d)
+  divides_by(d, c * b, a)
+  divides_other_factor(d, c, b)
+  divisor_is_smaller(d, b)
+}
