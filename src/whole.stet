@@ -5,14 +5,22 @@
 // bits, which still needs no memory, and behind that is `big`.
 
 import big
+import ./math/divisors { divides }
 
 // A number is always in the first case that can hold it, so `==` compares values.
-pub type Whole = small(Int) | wide(i128) | large(Frozen<big.Integer>)
+pub type Whole = small(Int) | wide(Wide) | large(Frozen<Large>)
+
+pub type Wide = i128 where it < Int.min_value() or it > Int.max_value()
+
+pub type Large { number: big.Integer }
+  claim @number.value() < i128.min_value() or @number.value() > i128.max_value()
 
 pub type Positive = Int where it > 0
 
 pub const zero: Whole = :small(0)
 pub const one: Whole = :small(1)
+
+pub Large is Equal
 
 Whole is Shown {
   fn text(self) -> Text { @to_big().decimal() }
@@ -22,8 +30,14 @@ pub spec fn Whole.value(self) -> Int {
   match self {
     :small(n) => n
     :wide(n) => n
-    :large(n) => n.value.value()
+    :large(n) => n.number.value()
   }
+}
+
+pub proof fn Whole.equals_by_value(self, other: Whole) {
+  claim (self == other) == (@value() == other.value())
+
+  if self is :large(a) and other is :large(b) { a.number.equals_by_value(b.number) }
 }
 
 pub inline fn Whole.from_i128(n: i128) -> Whole {
@@ -35,7 +49,11 @@ pub inline fn Whole.from_i128(n: i128) -> Whole {
 pub fn Whole.from_big(take n: big.Integer) -> Whole {
   claim result.value() == (old n).value()
 
-  if n.to_i128() is some(wide) { Whole.from_i128(wide) } else { :large(Frozen.of(n)) }
+  if n.to_i128() is some(wide) {
+    Whole.from_i128(wide)
+  } else {
+    :large(Frozen.of(Large { number: n }))
+  }
 }
 
 pub fn Whole.to_big(self) -> big.Integer {
@@ -44,11 +62,14 @@ pub fn Whole.to_big(self) -> big.Integer {
   match self {
     :small(n) => big.Integer.from_int(n)
     :wide(n) => big.Integer.from_i128(n)
-    :large(n) => n.value
+    :large(n) => n.number
   }
 }
 
 pub inline fn Whole.to_int(self) -> Int? {
+  claim (result is not none) == (Int.min_value() <= @value() <= Int.max_value())
+  claim if result is some(n) { n == @value() }
+
   if self is :small(n) { n } else { none }
 }
 
@@ -68,7 +89,7 @@ pub inline fn Whole.sign(self) -> Int {
   match self {
     :small(n) => n.sign()
     :wide(n) => Int(n.sign())
-    :large(n) => n.value.sign()
+    :large(n) => n.number.sign()
   }
 }
 
@@ -173,35 +194,135 @@ pub inline fn Whole.exact_div(self, factor: Whole) -> Whole {
   claim result.value() * factor.value() == @value()
 
   if factor is :small(1) { return self }
+  if self is :large(dividend) { return dividend.exact_div(factor) }
   quotient = @floor_div(factor)
   if quotient.mul(factor).compare(self) != 0 { panic("a factor leaves no remainder") }
   quotient
 }
 
+fn Large.exact_div(self, factor: Whole) -> Whole {
+  claim result.value() * factor.value() == @number.value()
+
+  division = @number.div_rem_floor(factor.to_big()) else panic("the factor is positive")
+  if division.remainder.sign() != 0 { panic("a factor leaves no remainder") }
+  Whole.from_big(division.quotient)
+}
+
 // Returns the greatest common divisor, which is never negative.
 pub fn Whole.gcd(self, other: Whole) -> Whole {
-  if self is :small(1) or other is :small(1) { return one }
-  if self is :small(a) and other is :small(b) and min(a, b) > Int.min_value() {
-    return :small(a.gcd(b))
+  claim result.value() == divisors.gcd(@value(), other.value())
+
+  if self is :small(1) or other is :small(1) {
+    proof divisors.lowest_with_one(@value())
+    proof divisors.lowest_with_one(other.value())
+    return one
   }
 
+  if self is :small(a) and other is :small(b) and min(a, b) > Int.min_value() {
+    return :small(small_gcd(a, b))
+  }
+
+  proof divisors.gcd_ignores_signs(@value(), other.value())
   if @to_i128() is some(a) and other.to_i128() is some(b) and min(a, b) > i128.min_value() {
     return Whole.from_i128(wide_gcd(a.abs(), b.abs()))
   }
 
-  Whole.from_big(@to_big().magnitude.gcd(other.to_big().magnitude).to_integer())
+  long_gcd(@to_big().magnitude, other.to_big().magnitude)
+}
+
+pub inline fn small_gcd(a: Int, b: Int) -> Int {
+  require a > Int.min_value(), b > Int.min_value()
+  claim result == divisors.gcd(a, b)
+
+  common = a.gcd(b)
+  proof if a != 0 or b != 0 {
+    divisors.gcd_divides(a, b)
+    if a != 0 {
+      divisors.divisor_is_smaller(divisors.gcd(a, b), a)
+    } else {
+      divisors.divisor_is_smaller(divisors.gcd(a, b), b)
+    }
+
+    prove common % divisors.gcd(a, b) == 0
+    prove divides(common, a) and divides(common, b) and divides(divisors.gcd(a, b), common)
+    divisors.is_gcd(common, a, b)
+  }
+
+  common
 }
 
 fn wide_gcd(first: i128, second: i128) -> i128 {
   require first >= 0, second >= 0
+  claim result == divisors.gcd(first, second)
 
+  proof divisors.gcd_ignores_signs(first, second)
   var a = max(first, second), b = min(first, second)
   while a > Int.max_value() {
+    invariant 0 <= b <= a, divisors.gcd(a, b) == divisors.gcd(first, second)
+
     if b == 0 { return a }
     (a, b) = (b, a % b)
   }
 
-  Int(a).gcd(Int(b))
+  small_gcd(Int(a), Int(b))
+}
+
+// Lehmer's method. `big` has a gcd too, but it isn't proved, and lowest terms rest on this.
+fn long_gcd(first: big.Nat, second: big.Nat) -> Whole {
+  claim result.value() == divisors.gcd(first.value(), second.value())
+
+  var a = copy first, b = copy second
+  loop {
+    invariant divisors.gcd(a.value(), b.value()) == divisors.gcd(first.value(), second.value())
+
+    proof divisors.gcd_ignores_signs(a.value(), b.value())
+    if a.compare(b) < 0 { swap(edit a, edit b) }
+    if a.to_u64() is some(x) and b.to_u64() is some(y) { return Whole.from_i128(wide_gcd(x, y)) }
+
+    steps = if a.limbs.size > 2 { leading_steps(a, b) } else { Steps {} }
+    if steps.b == 0 {
+      division = a.div_rem(b) else return Whole.from_big(a.to_integer())
+      (a, b) = (b, division.remainder)
+    } else {
+      (a, b) = steps.apply(a, b)
+    }
+  }
+}
+
+// Several of Euclid's steps, which take (x, y) to (a x + b y, c x + d y). They can be undone in
+// whole numbers, so they keep the gcd.
+type Steps { a: Int = 1, b: Int = 0, c: Int = 0, d: Int = 1 }
+  claim (@a * @d - @b * @c).abs() == 1
+
+// Takes the steps that two numbers' leading bits are enough to decide. The first is the larger.
+fn leading_steps(first: big.Nat, second: big.Nat) -> Steps {
+  shift = first.bit_length() - 62
+  var x = bits_from(first, shift), y = bits_from(second, shift), steps = Steps {}
+  while y + steps.c > 0 and y + steps.d > 0 {
+    Steps { a, b, c, d } = steps
+    times = (x + a) / (y + c)
+    if times != (x + b) / (y + d) { break }
+    steps = Steps { a: c, b: d, c: a - times * c, d: b - times * d }
+    (x, y) = (y, x - times * y)
+  }
+
+  steps
+}
+
+inline fn bits_from(number: big.Nat, shift: Size) -> Int {
+  [low, high] = [number.limbs.get(shift / 64) else 0, number.limbs.get(shift / 64 + 1) else 0]
+  Int(((i128(high) << 64) | low) >> (shift % 64))
+}
+
+fn Steps.apply(self, take first: big.Nat, take second: big.Nat) -> (big.Nat, big.Nat) {
+  claim divisors.gcd(result.0.value(), result.1.value())
+    == divisors.gcd(first.value(), second.value())
+
+  (x, y) = (first.to_integer(), second.to_integer())
+  (new_x, new_y) = (x.mul_int(@a).add(y.mul_int(@b)), x.mul_int(@c).add(y.mul_int(@d)))
+  proof divisors.gcd_is_kept(x.value(), y.value(), @a, @b, @c, @d)
+  proof divisors.gcd_ignores_signs(new_x.value(), new_y.value())
+  (new_x.magnitude, new_y.magnitude)
 }
 
 // Returns the least common multiple of two positive numbers.

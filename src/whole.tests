@@ -35,6 +35,27 @@ fn expect_agreement(a: big.Integer, b: big.Integer) {
   }
 }
 
+test "the gcd of long numbers is the one that big finds" (
+  a: List<u64>,
+  b: List<u64>,
+  common: List<u64>,
+) {
+  [x, y] = [a, b].map(limbs => big.Nat.from_limbs(limbs).mul(big.Nat.from_limbs(common)))
+    else panic("there are two")
+  for shift in [0, 1, 61, 200] {
+    expect_agreement(x.to_integer().neg(), y.shl(shift).to_integer())
+  }
+}
+
+// They take the most steps for their size.
+test "neighboring Fibonacci numbers have nothing in common" {
+  var a = one, b = one
+  for _ in 0..700 {
+    (a, b) = (b, a.add(b))
+    expect a.gcd(b) == one and b.mul(a).gcd(a.mul(a)) == a
+  }
+}
+
 test "the lowest Int can be negated, and comes back small" {
   lowest = Whole.small(Int.min_value())
   expect "{lowest.neg()}" == "9223372036854775808"

@@ -82,8 +82,48 @@ pub proof fn divides_gcd(d: Int, a: Int, b: Int) {
 }
 
 pub proof fn divisor_is_smaller(d: Int, n: Int) {
-  require divides(d, n), n > 0
-  claim 0 < d <= n
+  require divides(d, n), n != 0
+  claim 0 < d <= n.abs()
+}
+
+// A common divisor that the gcd divides is the gcd.
+pub proof fn is_gcd(d: Int, a: Int, b: Int) {
+  require divides(d, a), divides(d, b), divides(gcd(a, b), d)
+  claim d == gcd(a, b)
+
+  divides_gcd(d, a, b)
+  divisor_is_smaller(d, gcd(a, b))
+  divisor_is_smaller(gcd(a, b), d)
+}
+
+// A step that can be undone in whole numbers keeps the gcd.
+pub proof fn gcd_is_kept(x: Int, y: Int, a: Int, b: Int, c: Int, d: Int) {
+  require (a * d - b * c).abs() == 1
+  claim gcd(x * a + y * b, x * c + y * d) == gcd(x, y)
+
+  (u, v, sign) = (x * a + y * b, x * c + y * d, a * d - b * c)
+  prove sign * sign == 1
+  prove x == u * (d * sign) + v * (-b * sign) and y == u * (-c * sign) + v * (a * sign)
+  if x != 0 or y != 0 {
+    gcd_divides(x, y)
+    divides_sum(gcd(x, y), x, y, a, b)
+    divides_sum(gcd(x, y), x, y, c, d)
+    gcd_divides(u, v)
+    divides_sum(gcd(u, v), u, v, d * sign, -b * sign)
+    divides_sum(gcd(u, v), u, v, -c * sign, a * sign)
+    divides_gcd(gcd(u, v), x, y)
+    is_gcd(gcd(x, y), u, v)
+  }
+}
+
+pub proof fn gcd_ignores_signs(a: Int, b: Int) {
+  claim gcd(a.abs(), b.abs()) == gcd(a, b), gcd(b, a) == gcd(a, b), gcd(-a, b) == gcd(a, b)
+  claim gcd(b.abs(), a.abs()) == gcd(a, b)
+
+  gcd_is_kept(a, b, if a < 0 { -1 } else { 1 }, 0, 0, if b < 0 { -1 } else { 1 })
+  gcd_is_kept(a, b, 0, 1, 1, 0)
+  gcd_is_kept(a, b, -1, 0, 0, 1)
+  gcd_is_kept(a.abs(), b.abs(), 0, 1, 1, 0)
 }
 
 pub proof fn lowest_by(a: Int, b: Int, x: Int, y: Int) {
@@ -96,6 +136,12 @@ pub proof fn lowest_by(a: Int, b: Int, x: Int, y: Int) {
   gcd_divides(b, a)
   divides_sum(gcd(b, a), a, b, x, y)
   divisor_is_smaller(gcd(b, a), 1)
+}
+
+pub proof fn lowest_with_one(n: Int) {
+  claim is_lowest(n, 1), is_lowest(1, n)
+
+  lowest_by(n, 1, 0, 1)
 }
 
 // Canceling the gcd leaves nothing more to cancel.
