@@ -46,10 +46,16 @@ inline fn Dial.of(line: Line, speed: Speed) -> Dial {
 }
 
 // A course whose numbers don't fit in Ints. The line is in its lowest terms.
-data LongCourse { offset: Fraction, speed: Fraction, line: LongLine }
+data LongCourse { offset: Fraction, line: LongLine }
 
 // `start` and `step` are on the grid, and mean nothing if the course is long.
-data Course { start: Int = 0, step: Int = 0, grid: Grid = Grid(), long: Frozen<LongCourse>? = none }
+data Course {
+  speed: Fraction = fraction.zero,
+  start: Int = 0,
+  step: Int = 0,
+  grid: Grid = Grid(),
+  long: Frozen<LongCourse>? = none,
+}
 
 // The dials are kept apart, so that drawing every shaft reads little memory.
 pub type Courses { dials: List<Dial>, courses: List<Course> }
@@ -65,7 +71,8 @@ pub inline fn Courses.angle(self, shaft: Size, tick: Int) -> Fraction {
   if not dial.is_long
       and dial.line.step.checked_mul(tick) is some(moved)
       and dial.line.start.checked_add(moved) is some(position) {
-    (top, bottom) = dial.factors.cancel(position, dial.line.size)
+    (top, bottom) =
+      dial.factors.cancel(position, dial.line.size, proof_only(@speed(shaft).bottom().value()))
     return fraction.from_ints(top, bottom)
   }
 
@@ -74,10 +81,10 @@ pub inline fn Courses.angle(self, shaft: Size, tick: Int) -> Fraction {
 
 fn Courses.long_angle(self, shaft: Size, tick: Int) -> Fraction {
   if @courses[shaft].long is some(long) {
-    if long.speed.sign() == 0 { return long.offset }
+    if @heading(shaft) == 0 { return long.offset }
 
     position = long.line.start.add(long.line.step.mul(:small(tick)))
-    common = common_factor(position, long.speed.bottom(), @dials[shaft].factors)
+    common = common_factor(position, @speed(shaft).bottom(), @dials[shaft].factors)
     return fraction.from_parts(position.exact_div(common), long.line.size.exact_div(common))
   }
 
@@ -88,7 +95,7 @@ fn Courses.long_angle(self, shaft: Size, tick: Int) -> Fraction {
 // Returns the gcd of a number and a denominator, which has these factors if it's small.
 fn common_factor(number: Whole, bottom: Whole, known: Factors) -> Whole {
   if number.to_i128() is some(wide) and bottom is :small(small) {
-    return :small(small / known.cancel(Int(wide % small), small).1)
+    return :small(small / known.cancel(Int(wide % small), small, proof_only(small)).1)
   }
 
   number.gcd(bottom)
@@ -99,10 +106,7 @@ fn Courses.offset(self, shaft: Size) -> Fraction {
   Fraction(@dials[shaft].line.start, @dials[shaft].line.size)
 }
 
-fn Courses.speed(self, shaft: Size) -> Fraction {
-  if @courses[shaft].long is some(long) { return long.speed }
-  Fraction(@dials[shaft].line.step, @dials[shaft].line.size)
-}
+pub inline fn Courses.speed(self, shaft: Size) -> read Fraction { @courses[shaft].speed }
 
 // Returns -1, 0 or 1, as the shaft is going backward, is still or is going forward.
 pub inline fn Courses.heading(self, shaft: Size) -> Int { @dials[shaft].line.step.sign() }
@@ -115,7 +119,7 @@ pub fn Courses.angle_at(self, shaft: Size, time: Time) -> Fraction {
 pub inline fn Courses.angle_on(self, edit grid: Grid, shaft: Size, time: Time) -> Fraction {
   dial = @dials[shaft]
   if not dial.is_long and position_on(grid, dial.line, time) is some(position) {
-    (top, bottom) = grid.factors.cancel(position, grid.size)
+    (top, bottom) = grid.factors.cancel(position, grid.size, proof_only(grid.size))
     return fraction.from_ints(top, bottom)
   }
 
@@ -174,10 +178,12 @@ inline fn Courses.change_on_grid(edit self, shaft: Size, speed: Speed, now: Time
   scale = try exact_quotient(course.grid.size, bottom)
   step = try top.checked_mul(scale)
   start = try course.start.checked_add(try now.times(try course.step.checked_sub(step)))
+  course.speed = speed.value
   course.start = start
   course.step = step
 
-  (least_start, least_scale) = course.grid.factors.cancel_over_divisor(start, scale)
+  (least_start, least_scale) =
+    course.grid.factors.cancel_over_divisor(start, scale, proof_only(course.grid.size))
   line = Line { start: least_start, step: top * least_scale, size: bottom * least_scale }
   @dials[shaft] = Dial.of(line, speed)
   ()
@@ -208,8 +214,8 @@ fn Courses.set(edit self, shaft: Size, take offset: Fraction, speed: Speed) {
   if line.start is :small(start) and line.step is :small(step) and line.size is :small(size) {
     short = Line { start, step, size }
     @dials[shaft] = Dial.of(short, speed)
-    @courses[shaft] = on_finer_grid(short, @courses[shaft].grid)
-      else Course { start, step, grid: Grid.of(size) }
+    @courses[shaft] = on_finer_grid(short, speed.value, @courses[shaft].grid)
+      else Course { speed: speed.value, start, step, grid: Grid.of(size) }
   } else {
     @dials[shaft] = Dial {
       line: Line { step: speed.value.sign() },
@@ -218,15 +224,17 @@ fn Courses.set(edit self, shaft: Size, take offset: Fraction, speed: Speed) {
       is_at_rest: false,
     }
 
-    @courses[shaft].long = Frozen.of(LongCourse { offset, speed: speed.value, line })
+    @courses[shaft].speed = speed.value
+    @courses[shaft].long = Frozen.of(LongCourse { offset, line })
   }
 }
 
 // Puts a line on a grid that includes the old one, if the numbers fit.
-fn on_finer_grid(line: Line, old_grid: Grid) -> Course? {
+fn on_finer_grid(line: Line, speed: Fraction, old_grid: Grid) -> Course? {
   scale = old_grid.size / old_grid.size.gcd(line.size)
   size = try line.size.checked_mul(scale)
   Course {
+    speed,
     start: try line.start.checked_mul(scale),
     step: try line.step.checked_mul(scale),
     grid: if size == old_grid.size { old_grid } else { Grid.of(size) },

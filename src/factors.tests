@@ -17,13 +17,14 @@ test "canceling agrees with a gcd" (above: List<Factor>, below: List<Factor>, ot
   bottom = product(below)
   divisor = bottom.gcd(product(above.reversed()))
   for top in [product(above), -product(above), bottom, 0, other, Int.min_value()] {
-    expect Factors.of(bottom).cancel(top, bottom) == lowest_terms(top, bottom)
-    expect Factors.of(bottom).cancel_over_divisor(top, divisor) == lowest_terms(top, divisor)
+    expect Factors.of(bottom).cancel(top, bottom, proof_only(bottom)) == lowest_terms(top, bottom)
+    expect Factors.of(bottom).cancel_over_divisor(top, divisor, proof_only(bottom))
+      == lowest_terms(top, divisor)
   }
 }
 
 test "a number with more factors than there's room for is canceled in full" {
   bottom = Int(3).pow(39)
   top = -Int(3).pow(each(0..=39))
-  expect Factors.of(bottom).cancel(top, bottom) == lowest_terms(top, bottom)
+  expect Factors.of(bottom).cancel(top, bottom, proof_only(bottom)) == lowest_terms(top, bottom)
 }

@@ -176,3 +176,53 @@ pub proof fn lowest_is_unique(a: Int, b: Int, c: Int, d: Int) {
   divides_other_factor(d, c, b)
   divisor_is_smaller(d, b)
 }
+
+pub proof fn divides_itself(n: Int) {
+  require n > 0
+  claim divides(n, n), divides(1, n)
+}
+
+pub proof fn divides_multiple(d: Int, n: Int, times: Int) {
+  require divides(d, n)
+  claim divides(d, n * times)
+
+  divides_sum(d, n, n, times, 0)
+}
+
+pub proof fn odd_ignores_twos(odd: Int, n: Int, twos: Int) {
+  require twos >= 0, odd % 2 == 1, divides(odd, n << twos)
+  decreases twos
+  claim divides(odd, n)
+
+  if twos > 0 {
+    lowest_by(2, odd, -(odd / 2), 1)
+    divides_other_factor(odd, 2, n << (twos - 1))
+    odd_ignores_twos(odd, n, twos - 1)
+  }
+}
+
+pub proof fn gcd_scales(a: Int, b: Int, scale: Int) {
+  require scale > 0, a != 0 or b != 0
+  claim gcd(a * scale, b * scale) == gcd(a, b) * scale
+
+  (common, (x, y)) = (gcd(a, b), bezout(a, b))
+  gcd_divides(a, b)
+  divides_by(common * scale, a * scale, cofactor(common, a))
+  divides_by(common * scale, b * scale, cofactor(common, b))
+  gcd_divides(a * scale, b * scale)
+  divides_sum(gcd(a * scale, b * scale), a * scale, b * scale, x, y)
+  is_gcd(common * scale, a * scale, b * scale)
+}
+
+// Once a divisor of `a * b` has lost all that it shares with a, what's left of it divides b.
+pub proof fn rest_divides(left: Int, lost: Int, a: Int, b: Int) {
+  require left > 0, divides(left * lost, a * b), divides(gcd(left * lost, a), lost)
+  claim divides(left, b)
+
+  (d, (x, y)) = (left * lost, bezout(left * lost, a))
+  common = gcd(d, a)
+  times = b * x + cofactor(d, a * b) * y
+  prove common * b == d * times
+  prove common * b == common * (left * cofactor(common, lost) * times)
+  divides_by(left, b, cofactor(common, lost) * times)
+}
