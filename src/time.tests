@@ -9,9 +9,11 @@ fn time_from(top: Int, bottom: Positive, nudge: Positive?) -> Fraction {
 test "times keep their value and their order" (top: Int, bottom: Positive, nudges: [Positive?; 2]) {
   [first, second] = [time_from(top, bottom, nudges[0]), time_from(top, bottom, nudges[1])]
   expect Time.of(first).ticks() == first
-  if first.sign() >= 0 {
-    expect Time.of(first).compare(Time.of(second)) == first.compare(second)
-  }
+  expect Time.of(first).compare(Time.of(second)) == first.compare(second)
+}
+
+test "times that are long before time 0 keep their order too" {
+  expect Time.of(Fraction(-(1 << 50))).compare(Time.of(Fraction(-3 << 45))) == -1
 }
 
 test "a product is given just when it's whole" (top: u32, bottom: u16, rate: i32) {
