@@ -111,6 +111,12 @@ pub spec fn Factors.are_of(self, number: Int) -> Bool {
     and divides(number, @product() << 63)
 }
 
+pub proof fn of_one_is_right() {
+  claim of_one.are_of(1)
+
+  odd_part_is_of(1, 0)
+}
+
 pub fn Factors.of(number: Positive) -> Factors {
   claim result.are_of(number)
 

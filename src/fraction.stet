@@ -1,12 +1,20 @@
 // Exact fractions of any size, for angles, speeds and times.
 
+part proofs/fraction
+
 import big
+import ./math/divisors { gcd, is_lowest }
 import ./math/rational { Rational, integer, over }
 import ./whole { Positive, Whole }
 
 // It's always in its lowest terms, and is short if both of those fit in an Int, so `==` compares
 // values. A short one is three words, and takes one test to read or to drop.
 pub type Fraction { form: Form }
+  claim match @form {
+    :short(top, bottom) => is_lowest(top, bottom)
+    :long(parts) => is_lowest(parts.top.value(), parts.bottom.value())
+      and not (parts.top is :small(_) and parts.bottom is :small(_))
+  }
 
 type Form = short(Int, Positive) | long(Frozen<Parts>)
 
@@ -33,14 +41,16 @@ internal inline fn Fraction.to_ints(self) -> (Int, Positive)? {
   if @form is :short(top, bottom) { (top, bottom) } else { none }
 }
 
-// The caller has to have canceled everything that the two have in common.
 internal inline fn from_ints(top: Int, bottom: Positive) -> Fraction {
+  proved require is_lowest(top, bottom)
+
   Fraction { form: :short(top, bottom) }
 }
 
 // The same, for numbers of any size.
 internal fn from_parts(take top: Whole, take bottom: Whole) -> Fraction {
   require bottom.sign() > 0
+  proved require is_lowest(top.value(), bottom.value())
   claim result.top().value() == (old top).value(), result.bottom().value() == (old bottom).value()
 
   if top is :small(above) and bottom is :small(below) { return from_ints(above, below) }
@@ -66,11 +76,13 @@ spec fn Fraction.equals(self, top: Int, bottom: Int) -> Bool {
   @top().value() * bottom == top * @bottom().value()
 }
 
-proof fn Fraction.has_value(self, top: Int, bottom: Int) {
-  require bottom > 0, @equals(top, bottom)
-  claim @value() == over(top, bottom)
+pub proof fn Fraction.equals_by_value(self, other: Fraction) {
+  claim (self == other) == (@value() == other.value())
 
-  rational.over_equal(@top().value(), @bottom().value(), top, bottom)
+  @has_parts()
+  other.has_parts()
+  @top().equals_by_value(other.top())
+  @bottom().equals_by_value(other.bottom())
 }
 
 // `Fraction(3, 4)` is three quarters, and `Fraction(3)` is three.
@@ -81,6 +93,7 @@ pub fn Fraction.new(numerator: Int, denominator: Int = 1) -> Fraction {
     result.has_value(numerator, denominator)
   }
 
+  proof divisors.lowest_with_one(numerator)
   if denominator == 1 { return from_ints(numerator, 1) }
 
   if numerator == Int.min_value() { return ratio(:small(numerator), :small(denominator)) }
@@ -91,12 +104,16 @@ pub fn Fraction.new(numerator: Int, denominator: Int = 1) -> Fraction {
 pub fn ratio(top: Whole, bottom: Whole) -> Fraction {
   require bottom.sign() > 0
   claim result.equals(top.value(), bottom.value())
+  claim result.top().value() * gcd(top.value(), bottom.value()) == top.value()
+  claim result.bottom().value() * gcd(top.value(), bottom.value()) == bottom.value()
   claim result.value() == over(top.value(), bottom.value()) by {
     result.has_value(top.value(), bottom.value())
   }
 
   common = top.gcd(bottom)
-  from_parts(top.exact_div(common), bottom.exact_div(common))
+  (above, below) = (top.exact_div(common), bottom.exact_div(common))
+  proof divisors.canceled_is_lowest(top.value(), bottom.value(), above.value(), below.value())
+  from_parts(above, below)
 }
 
 // Numbers that can be cross-multiplied and added without leaving an Int. Nearly all of a toy's are.
@@ -112,8 +129,12 @@ inline fn small_ratio(top: Int, bottom: Int) -> Fraction {
   require top > Int.min_value(), bottom > 0
   claim result.equals(top, bottom)
 
-  common = if bottom == 1 { 1 } else { top.gcd(bottom) }
+  proof divisors.lowest_with_one(top)
+  common = if bottom == 1 { 1 } else { whole.small_gcd(top, bottom) }
   if common == 1 { return from_ints(top, bottom) }
+
+  proof divisors.gcd_divides(top, bottom)
+  proof divisors.canceled_is_lowest(top, bottom, top / common, bottom / common)
   from_ints(top / common, bottom / common)
 }
 
@@ -195,6 +216,7 @@ pub fn Fraction.neg(self) -> Fraction {
   claim result.value() == integer(-1).times(@value())
 
   proof rational.times_over(-1, 1, @top().value(), @bottom().value())
+  proof divisors.gcd_ignores_signs(@top().value(), @bottom().value())
   from_parts(@top().neg(), @bottom())
 }
 
@@ -215,7 +237,15 @@ pub fn Fraction.add(self, other: Fraction) -> Fraction {
 
   if @as_shorts() is some((a, b)) and other.as_shorts() is some((c, d)) {
     // Adding a whole number leaves nothing to cancel.
-    if b == 1 or d == 1 { return from_ints(a * d + c * b, b * d) }
+    if b == 1 or d == 1 {
+      proof if b == 1 {
+        divisors.gcd_ignores_multiple(c, d, a)
+      } else {
+        divisors.gcd_ignores_multiple(a, b, c)
+      }
+
+      return from_ints(a * d + c * b, b * d)
+    }
 
     return small_ratio(a * d + c * b, b * d)
   }
@@ -226,7 +256,9 @@ pub fn Fraction.add(self, other: Fraction) -> Fraction {
   theirs = other.bottom().exact_div(shared_factor)
   sum = @top().mul(theirs).add(other.top().mul(mine))
   common = sum.gcd(shared_factor)
-  from_parts(sum.exact_div(common), mine.mul(other.bottom().exact_div(common)))
+  (above, rest) = (sum.exact_div(common), other.bottom().exact_div(common))
+  proof sum_is_canceled(self, other, mine.value(), theirs.value(), above.value(), rest.value())
+  from_parts(above, mine.mul(rest))
 }
 
 pub fn Fraction.sub(self, other: Fraction) -> Fraction {
@@ -261,6 +293,7 @@ pub fn Fraction.mul(self, other: Fraction) -> Fraction {
   // Canceling crosswise first keeps the products as small as they can be.
   left = ratio(@top(), other.bottom())
   right = ratio(other.top(), @bottom())
+  proof product_is_canceled(self, other, left, right)
   from_parts(left.top().mul(right.top()), left.bottom().mul(right.bottom()))
 }
 
@@ -276,6 +309,8 @@ pub fn Fraction.div(self, other: Fraction) -> Fraction {
     @has_value(top * other.top().value(), bottom * other.bottom().value())
   }
 
+  proof divisors.gcd_ignores_signs(other.top().value(), other.bottom().value())
+  proof divisors.gcd_is_kept(other.top().value(), other.bottom().value(), 0, -1, -1, 0)
   @mul(
     if other.sign() > 0 {
       from_parts(other.bottom(), other.top())
@@ -289,34 +324,27 @@ pub fn Fraction.div(self, other: Fraction) -> Fraction {
 pub fn Fraction.floor(self) -> Fraction {
   spec floor = result.top().value()
 
-  claim result.bottom().value() == 1
-  claim 0 <= @top().value() - floor * @bottom().value() < @bottom().value()
+  claim floor == @top().value().floor_div(@bottom().value()), result.bottom().value() == 1
   claim integer(floor).compare(@value()) <= 0, @value().compare(integer(floor + 1)) < 0 by {
     rational.compare_over(floor, 1, @top().value(), @bottom().value())
     rational.compare_over(@top().value(), @bottom().value(), floor + 1, 1)
   }
 
-  from_parts(@top().floor_div(@bottom()), whole.one)
+  turns = @top().floor_div(@bottom())
+  proof divisors.lowest_with_one(turns.value())
+  from_parts(turns, whole.one)
 }
 
 // Returns what's left above the floor, from 0 up to 1. For an angle, that's where the shaft points.
 pub inline fn Fraction.fractional_part(self) -> Fraction {
-  spec floor = @floor().top().value()
+  spec floor = @top().value().floor_div(@bottom().value())
 
-  claim 0 <= result.top().value() < result.bottom().value() by {
-    prove 0 <= @top().value() - floor * @bottom().value() < @bottom().value()
-    prove result.equals(@top().value() - floor * @bottom().value(), @bottom().value())
-  }
+  claim 0 <= result.top().value() < result.bottom().value()
+  claim result.value() == @value().minus(integer(floor))
 
-  claim result.value() == @value().minus(@floor().value()) by {
-    rational.minus_over(@top().value(), @bottom().value(), floor, 1)
-    result.has_value(@top().value() - floor * @bottom().value(), @bottom().value())
-  }
-
-  if @form is :short(top, bottom) {
-    prove floor == top.floor_div(bottom)
-    return from_ints(top.floor_mod(bottom), bottom)
-  }
+  proof divisors.gcd_ignores_multiple(@top().value(), @bottom().value(), -floor)
+  proof rational.minus_over(@top().value(), @bottom().value(), floor, 1)
+  if @form is :short(top, bottom) { return from_ints(top.floor_mod(bottom), bottom) }
 
   from_parts(@top().sub(@floor().top().mul(@bottom())), @bottom())
 }

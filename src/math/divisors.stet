@@ -226,3 +226,42 @@ pub proof fn rest_divides(left: Int, lost: Int, a: Int, b: Int) {
   prove common * b == common * (left * cofactor(common, lost) * times)
   divides_by(left, b, cofactor(common, lost) * times)
 }
+
+// A factor that has nothing in common with `a` makes no difference to a gcd with it.
+pub proof fn gcd_ignores_factor(a: Int, factor: Int, b: Int) {
+  require is_lowest(a, factor), b != 0, factor != 0
+  claim gcd(a, factor * b) == gcd(a, b)
+
+  (x, y) = bezout(a, factor)
+  common = gcd(a, factor * b)
+  gcd_divides(a, factor * b)
+  prove b == a * (x * b) + factor * b * y
+  divides_sum(common, a, factor * b, x * b, y)
+  divides_gcd(common, a, b)
+  gcd_divides(a, b)
+  divides_multiple(gcd(a, b), b, factor)
+  is_gcd(gcd(a, b), a, factor * b)
+}
+
+pub proof fn gcd_ignores_multiple(a: Int, b: Int, times: Int) {
+  claim gcd(a + b * times, b) == gcd(a, b)
+
+  gcd_is_kept(a, b, 1, times, 0, 1)
+}
+
+pub proof fn factors_are_lowest(a: Int, b: Int, rest_of_a: Int, rest_of_b: Int) {
+  require is_lowest(a * rest_of_a, b * rest_of_b)
+  claim is_lowest(a, b), is_lowest(b, a)
+
+  (x, y) = bezout(a * rest_of_a, b * rest_of_b)
+  lowest_by(a, b, rest_of_a * x, rest_of_b * y)
+}
+
+pub proof fn product_is_lowest(a: Int, b: Int, c: Int) {
+  require is_lowest(a, c), is_lowest(b, c)
+  claim is_lowest(a * b, c), is_lowest(c, a * b)
+
+  ((x, y), (u, v)) = (bezout(a, c), bezout(b, c))
+  prove (a * x + c * y) * (b * u + c * v) == 1
+  lowest_by(a * b, c, x * u, a * x * v + y * b * u + c * y * v)
+}

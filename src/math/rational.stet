@@ -104,3 +104,61 @@ pub proof fn minus_over(a: Int, b: Int, c: Int, d: Int) {
   times_over(-1, 1, c, d)
   plus_over(a, b, -c, d)
 }
+
+pub proof fn commutes(x: Rational, y: Rational) {
+  claim x.plus(y) == y.plus(x), x.times(y) == y.times(x)
+}
+
+pub proof fn associates(x: Rational, y: Rational, z: Rational) {
+  claim x.plus(y).plus(z) == x.plus(y.plus(z)), x.times(y).times(z) == x.times(y.times(z))
+
+  over_itself(x)
+  over_itself(z)
+  plus_over(x.top * y.bottom + y.top * x.bottom, x.bottom * y.bottom, z.top, z.bottom)
+  plus_over(x.top, x.bottom, y.top * z.bottom + z.top * y.bottom, y.bottom * z.bottom)
+  times_over(x.top * y.top, x.bottom * y.bottom, z.top, z.bottom)
+  times_over(x.top, x.bottom, y.top * z.top, y.bottom * z.bottom)
+}
+
+pub proof fn distributes(x: Rational, y: Rational, z: Rational) {
+  claim x.plus(y).times(z) == x.times(z).plus(y.times(z))
+  claim z.times(x.plus(y)) == z.times(x).plus(z.times(y))
+
+  (top, bottom) = (x.top * y.bottom + y.top * x.bottom, x.bottom * y.bottom)
+  over_itself(z)
+  times_over(top, bottom, z.top, z.bottom)
+  plus_over(x.top * z.top, x.bottom * z.bottom, y.top * z.top, y.bottom * z.bottom)
+  over_equal(top * z.top, bottom * z.bottom, top * z.top * z.bottom, bottom * z.bottom * z.bottom)
+  commutes(x, z)
+  commutes(y, z)
+  commutes(x.plus(y), z)
+}
+
+// What 0 and 1 do.
+pub proof fn identities(x: Rational) {
+  claim x.plus(zero()) == x, zero().plus(x) == x, x.minus(x) == zero(), x.minus(zero()) == x
+  claim x.times(zero()) == zero(), zero().times(x) == zero(), integer(1).times(x) == x
+  claim (x.sign() == 0) == (x == zero())
+
+  over_itself(x)
+  plus_over(x.top, x.bottom, 0, 1)
+  minus_over(x.top, x.bottom, x.top, x.bottom)
+  minus_over(x.top, x.bottom, 0, 1)
+  times_over(x.top, x.bottom, 0, 1)
+  times_over(1, 1, x.top, x.bottom)
+  over_equal(0, x.bottom, 0, 1)
+  over_equal(0, x.bottom * x.bottom, 0, 1)
+  over_equal(x.top, x.bottom, 0, 1)
+  commutes(x, zero())
+}
+
+pub proof fn minus_undoes_plus(x: Rational, y: Rational) {
+  claim x.minus(y).plus(y) == x, x.plus(y).minus(y) == x
+
+  opposite = integer(-1).times(y)
+  associates(x, opposite, y)
+  associates(x, y, opposite)
+  commutes(y, opposite)
+  identities(x)
+  identities(y)
+}
