@@ -2,7 +2,7 @@
 
 import random
 import /bench/display { Display, Layout }
-import /tests/designs { Design, dying_bounce, random_design, random_tree }
+import /tests/designs { Design, dying_bounce, random_crowd, random_design, random_tree }
 import ./fraction { Fraction }
 import ./kit { Clutch, Kit, Shaft }
 import ./machine { Machine }
@@ -92,6 +92,13 @@ test "branching mechanisms with short and long numbers do the same in both" (see
   design = random_tree(edit rng, shaft_count, least_teeth)
   ticks_per_turn = rng.choice([1, 7, 360, 1 << 35, 1 << 62]) else panic("there are some")
   play_at_random(design, edit rng, ticks_per_turn)
+}
+
+test "so do mechanisms whose phases take two or three words" (seed: Int) {
+  var rng = random.new(seed)
+  wheel_count = 32 + rng.below(40)
+  design = random_crowd(edit rng, wheel_count)
+  play_at_random(design, edit rng, ticks_per_turn: 7)
 }
 
 test "chatter stops both at the same place, again and again" {

@@ -95,6 +95,26 @@ pub fn random_tree(edit rng: random.Rng, shaft_count: Int, least_teeth: Int) -> 
   Design { shaft_count, parts, bells }
 }
 
+// Returns a small tangled mechanism with 32 or more locking wheels hung on it. The phases of that
+// many take several words, and the tangle's own wheels may be in any of them. None of the added
+// wheels starts on an edge.
+pub fn random_crowd(edit rng: random.Rng, wheel_count: Int) -> Design {
+  shaft_count = 3 + rng.below(4)
+  var design = random_design(edit rng, shaft_count)
+  for _ in 0..wheel_count {
+    from = rng.below(design.shaft_count) * rng.below(2)
+    driver = Cog { shaft: if from == 1 { 0 } else { from }, teeth: 20 + rng.below(20) }
+    wheel = Cog { shaft: design.shaft_count, teeth: 20 + rng.below(20) }
+    (first, kept) = (1 + rng.below(9), 1 + rng.below(9))
+    design.parts.push(:intermittent(Index { driver, first, kept, wheel, is_locked: true }))
+    design.shaft_count += 1
+  }
+
+  design.bells.push(Chime { shaft: design.shaft_count - 1, pins: [0, 11] })
+  rng.shuffle(edit design.parts)
+  design
+}
+
 // Each part is named by its number, and `clutches` goes by those numbers too.
 pub data Assembled { kit: Kit, shafts: List<Shaft>, clutches: Map<Int, Clutch> }
 pub data Built { machine: Machine, shafts: List<Shaft>, clutches: Map<Int, Clutch> }

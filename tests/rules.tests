@@ -2,7 +2,7 @@
 
 import clockwork { Fraction }
 import random
-import ./designs { Cog, Design, Index, random_design }
+import ./designs { Cog, Design, Index, random_crowd, random_design }
 
 fn teeth_passed(cog: Cog, angles: [Fraction]) -> Fraction {
   angles[cog.shaft].mul(Fraction(cog.teeth))
@@ -42,6 +42,17 @@ test "no tooth drifts, no ratchet runs backward, and a jam moves nothing" (seed:
   var rng = random.new(seed)
   shaft_count = 3 + rng.below(8)
   design = random_design(edit rng, shaft_count)
+  expect_rules_kept(design, edit rng)
+}
+
+test "nor do they among more than 31 intermittent wheels" (seed: Int) {
+  var rng = random.new(seed)
+  wheel_count = 32 + rng.below(40)
+  design = random_crowd(edit rng, wheel_count)
+  expect_rules_kept(design, edit rng)
+}
+
+fn expect_rules_kept(design: Design, edit rng: random.Rng) {
   var built = design.build(ticks_per_turn: 5)
   for _ in 0..12 {
     engaged = built.shift(edit rng)
