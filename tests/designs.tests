@@ -22,21 +22,21 @@ pub data Chime { shaft: Int, pins: List<Int> }
 pub data Design { shaft_count: Int, parts: List<Part>, bells: List<Chime> }
 
 // Most shafts hang from an earlier one, so that the crank reaches them. The other parts go
-// anywhere, and make loops and jams.
-pub fn random_design(edit rng: random.Rng, shaft_count: Int) -> Design {
+// anywhere, and make loops and jams. Its gears have from `least_teeth` to twice as many.
+pub fn random_design(edit rng: random.Rng, shaft_count: Int, least_teeth: Int = 2) -> Design {
   var parts = List<Part>()
   for shaft in 2..shaft_count {
     from = rng.below(shaft)
     driver = if from == 1 { 0 } else { from }
     if rng.below(8) > 0 {
-      parts.push(random_part(edit rng, driver, shaft, shaft_count))
+      parts.push(random_part(edit rng, driver, shaft, shaft_count, least_teeth))
     }
   }
 
   for _ in 0..rng.below(4) {
     from = rng.below(shaft_count)
     to = 1 + rng.below(shaft_count - 1)
-    parts.push(random_part(edit rng, from, to, shaft_count))
+    parts.push(random_part(edit rng, from, to, shaft_count, least_teeth))
   }
 
   rng.shuffle(edit parts)
@@ -47,9 +47,15 @@ pub fn random_design(edit rng: random.Rng, shaft_count: Int) -> Design {
   Design { shaft_count, parts, bells }
 }
 
-fn random_part(edit rng: random.Rng, from: Int, to: Int, shaft_count: Int) -> Part {
-  a = Cog { shaft: from, teeth: 2 + rng.below(3) }
-  b = Cog { shaft: to, teeth: 2 + rng.below(3) }
+fn random_part(
+  edit rng: random.Rng,
+  from: Int,
+  to: Int,
+  shaft_count: Int,
+  least_teeth: Int,
+) -> Part {
+  a = Cog { shaft: from, teeth: least_teeth + rng.below(least_teeth + 1) }
+  b = Cog { shaft: to, teeth: least_teeth + rng.below(least_teeth + 1) }
   match rng.below(7) {
     0 => :mesh(a, b)
     1 => :chain(a, b)

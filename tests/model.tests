@@ -1,15 +1,10 @@
-// A slow, plain version of the machine. It keeps no solutions and eliminates nothing. At every
-// tooth of every driver it tries each way that the pawls and sectors could stand, and it adds each
-// step to every shaft's angle.
+// A slow, plain version of the machine, which shares no code with it and keeps no solutions. At
+// every end of every sector it tries each way that the sectors could stand, and it adds each step
+// to every shaft's angle.
 
 import ./designs { Design, Index }
+import ./motion { Demands, Sum, least_motion }
 import ./ratio { Ratio }
-
-// Speeds up to a positive scale, or weights for a sum of them.
-type Vector = List<i128>
-
-// Sums of speeds that have to be zero, and that mustn't be negative.
-data Demands { zero: List<Vector> = [], not_negative: List<Vector> = [] }
 
 pub data Model { design: Design, angles: List<Ratio>, strikes: List<(Int, Ratio)> = [] }
 
@@ -26,10 +21,9 @@ pub fn Model.turn(edit self, parts: [Int], direction: Int, distance: Ratio) -> E
   while left != Ratio(0) {
     motions = @motions(parts, direction)
     if motions.is_empty() { return :jammed }
-    [motion] = motions else return :undecided
+    [speeds] = motions else return :undecided
 
-    speeds = motion.map(speed => Ratio(speed, motion[0].abs()))
-    step = @distance_to_a_tooth(speeds, left)
+    step = @distance_to_an_edge(speeds, left)
     @ring(speeds, step)
     for shaft, speed in speeds { @angles[shaft] = @angles[shaft].plus(speed.times(step)) }
     left = left.minus(step)
@@ -38,16 +32,19 @@ pub fn Model.turn(edit self, parts: [Int], direction: Int, distance: Ratio) -> E
   :finished
 }
 
-fn Model.distance_to_a_tooth(self, speeds: [Ratio], limit: Ratio) -> Ratio {
+fn Model.distance_to_an_edge(self, speeds: [Ratio], limit: Ratio) -> Ratio {
   var least = copy limit
   for part in @design.parts {
-    :intermittent(Index { driver, .. }) = part else continue
+    :intermittent(Index { driver, first, kept, .. }) = part else continue
     speed = speeds[driver.shaft]
-    tooth = @angles[driver.shaft].times(Ratio(driver.teeth)).floor()
-    for near in tooth - 1..=tooth + 1 {
-      if speed == Ratio(0) { break }
-      distance = Ratio(near, driver.teeth).minus(@angles[driver.shaft]).over(speed)
-      if Ratio(0).is_below(distance) and distance.is_below(least) { least = distance }
+    if speed.sign() == 0 { continue }
+
+    for tooth in [first, first + kept] {
+      turns = @angles[driver.shaft].minus(Ratio(tooth, driver.teeth))
+      for near in turns.floor() - 1..=turns.floor() + 1 {
+        distance = Ratio(near).minus(turns).over(speed)
+        if distance.sign() > 0 and distance.is_below(least) { least = distance }
+      }
     }
   }
 
@@ -73,8 +70,8 @@ fn Model.ring(edit self, speeds: [Ratio], step: Ratio) {
 }
 
 // Returns the different motions that these parts could make from here. It's empty if they jam.
-pub fn Model.motions(self, parts: [Int], direction: Int) -> List<Vector> {
-  var cases: List<Demands> = [Demands { zero: [@sum([(1, 1)])] }]
+pub fn Model.motions(self, parts: [Int], direction: Int) -> List<List<Ratio>> {
+  var cases: List<Demands> = [Demands { zero: [[(1, 1)]] }]
   for part in parts {
     cases = cases.flat_map(so_far => @choices(part).map(choice => Demands {
       zero: so_far.zero + choice.zero,
@@ -82,9 +79,9 @@ pub fn Model.motions(self, parts: [Int], direction: Int) -> List<Vector> {
     }))
   }
 
-  var motions = List<Vector>()
+  var motions = List<List<Ratio>>()
   for demands in cases {
-    if least_motion(demands, @sum([(0, direction)])) is some(motion) {
+    if least_motion(demands, @design.shaft_count, direction) is some(motion) {
       _ = motions.push_unique(motion)
     }
   }
@@ -94,19 +91,15 @@ pub fn Model.motions(self, parts: [Int], direction: Int) -> List<Vector> {
 
 fn Model.choices(self, part: Int) -> List<Demands> {
   match @design.parts[part] {
-    :mesh(a, b) => [Demands { zero: [@sum([(a.shaft, a.teeth), (b.shaft, b.teeth)])] }]
-    :chain(a, b) => [Demands { zero: [@sum([(a.shaft, a.teeth), (b.shaft, -b.teeth)])] }]
+    :mesh(a, b) => [Demands { zero: [[(a.shaft, a.teeth), (b.shaft, b.teeth)]] }]
+    :chain(a, b) => [Demands { zero: [[(a.shaft, a.teeth), (b.shaft, -b.teeth)]] }]
     :planetary(sun, ring, carrier) => {
       both = sun.teeth + ring.teeth
-      [
-        Demands {
-          zero: [@sum([(sun.shaft, sun.teeth), (ring.shaft, ring.teeth), (carrier, -both)])],
-        },
-      ]
+      [Demands { zero: [[(sun.shaft, sun.teeth), (ring.shaft, ring.teeth), (carrier, -both)]] }]
     }
-    :clutch(a, b) => [Demands { zero: [@sum([(a, 1), (b, -1)])] }]
+    :clutch(a, b) => [Demands { zero: [[(a, 1), (b, -1)]] }]
     :ratchet(driver, wheel) => [
-      Demands { not_negative: [@sum([(wheel, 1)]), @sum([(wheel, 1), (driver, -1)])] },
+      Demands { not_negative: [[(wheel, 1)], [(wheel, 1), (driver, -1)]] },
     ]
     :intermittent(index) => @sector_choices(index)
   }
@@ -114,83 +107,19 @@ fn Model.choices(self, part: Int) -> List<Demands> {
 
 fn Model.sector_choices(self, index: Index) -> List<Demands> {
   driver = index.driver
-  meshed: List<Vector> = [
-    @sum([(driver.shaft, driver.teeth), (index.wheel.shaft, index.wheel.teeth)]),
-  ]
-  clear: List<Vector> = if index.is_locked { [@sum([(index.wheel.shaft, 1)])] } else { [] }
+  meshed: List<Sum> = [[(driver.shaft, driver.teeth), (index.wheel.shaft, index.wheel.teeth)]]
+  clear: List<Sum> = if index.is_locked { [[(index.wheel.shaft, 1)]] } else { [] }
 
-  // Tooth n is the stretch from n teeth to n + 1.
-  position = @angles[driver.shaft].times(Ratio(driver.teeth))
-  ahead = position.floor()
-  behind = if position == Ratio(ahead) { ahead - 1 } else { ahead }
-  [going_on, going_back] = [ahead, behind].map(tooth => {
-    if (tooth - index.first).floor_mod(driver.teeth) < index.kept { meshed } else { clear }
-  }) else panic("there are two")
+  // How far the driver is past the start of its teeth, in this turn.
+  turns = @angles[driver.shaft].minus(Ratio(index.first, driver.teeth))
+  past = turns.minus(Ratio(turns.floor()))
+  end = Ratio(index.kept, driver.teeth)
+  going_on = if past.is_below(end) { meshed } else { clear }
+  going_back = if past.sign() == 0 or end.is_below(past) { clear } else { meshed }
 
   if going_on == going_back { return [Demands { zero: going_on }] }
   [
-    Demands { zero: going_on, not_negative: [@sum([(driver.shaft, 1)])] },
-    Demands { zero: going_back, not_negative: [@sum([(driver.shaft, -1)])] },
+    Demands { zero: going_on, not_negative: [[(driver.shaft, 1)]] },
+    Demands { zero: going_back, not_negative: [[(driver.shaft, -1)]] },
   ]
-}
-
-fn Model.sum(self, weights: [(Int, Int)]) -> Vector {
-  var vector = List<i128>.filled(@design.shaft_count, 0)
-  for (shaft, weight) in weights { vector[shaft] += weight }
-  vector
-}
-
-// Returns the allowed motion with the least sum of squares for one turn of the crank. It's the
-// crank's own motion, projected square to the zero sums and to some of the others, so try them all.
-fn least_motion(demands: Demands, push: Vector) -> Vector? {
-  var basis = List<Vector>()
-  for row in demands.zero { basis.push(without(row, basis)) }
-
-  var bases: List<List<Vector>> = [basis]
-  for row in demands.not_negative {
-    bases += bases.filter_map(each_basis => {
-      rest = without(row, each_basis)
-      if dot(rest, rest) == 0 { none } else { each_basis + [rest] }
-    })
-  }
-
-  var best: Vector? = none
-  for motion in bases.map(each_basis => without(push, each_basis)) {
-    if dot(motion, push) <= 0 or demands.not_negative.any(row => dot(row, motion) < 0) { continue }
-    if best is some(other) and not drag(motion).is_below(drag(other)) { continue }
-    best = motion
-  }
-
-  best
-}
-
-fn drag(motion: Vector) -> Ratio { Ratio(dot(motion, motion), motion[0] * motion[0]) }
-
-fn dot(a: Vector, b: Vector) -> i128 {
-  var sum: i128 = 0
-  for at, x in a { sum += x * b[at] }
-  sum
-}
-
-// Takes away a vector's parts along some others that are square to each other (Gram-Schmidt).
-fn without(vector: Vector, basis: [Vector]) -> Vector {
-  var rest = copy vector
-  for axis in basis {
-    along = dot(rest, axis)
-    if along == 0 { continue }
-    length = dot(axis, axis)
-    rest = in_lowest_terms(List.filled_by(rest.size, at => rest[at] * length - axis[at] * along))
-  }
-
-  rest
-}
-
-fn in_lowest_terms(vector: Vector) -> Vector {
-  var common: i128 = 0
-  for x in vector {
-    var other = x.abs()
-    while other != 0 { (common, other) = (other, common % other) }
-  }
-
-  if common == 0 { vector } else { vector.map(x => x / common) }
 }

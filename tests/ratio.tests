@@ -31,6 +31,8 @@ pub fn Ratio.over(self, other: Ratio) -> Ratio {
   reduced(@top.mul(other.bottom), @bottom.mul(other.top))
 }
 
+pub fn Ratio.sign(self) -> Int { @top.sign() }
+
 pub fn Ratio.is_below(self, other: Ratio) -> Bool {
   @top.mul(other.bottom).compare(other.top.mul(@bottom)) < 0
 }
