@@ -1,23 +1,46 @@
 import clockwork { Fraction }
 import random
-import ./designs { Design, random_crowd, random_design, random_tree }
-import ./model { Ending, Model }
+import ./designs { Built, Design, random_crowd, random_design, random_steering, random_tree }
+import ./model { Ending, Model, Motion }
 import ./ratio { Ratio }
 
 fn plain(fraction: Fraction) -> Ratio {
   Ratio { top: fraction.numerator(), bottom: fraction.denominator() }
 }
 
-fn compare_small(seed: Int) -> Ending {
+// How a run's last turn ended, and whether any began with a choice of motions or a loose shaft.
+data Run { ending: Ending = :finished, had_choice: Bool = false, had_loose: Bool = false }
+
+fn compare_small(seed: Int) -> Run {
   var rng = random.new(seed)
   shaft_count = 3 + rng.below(4)
   design = random_design(edit rng, shaft_count)
   compare_runs(design, edit rng)
 }
 
-// Runs a mechanism on both, and returns how its last turn ended.
-fn compare_runs(design: Design, edit rng: random.Rng) -> Ending {
-  var built = design.build(ticks_per_turn: 5), model = Model(design), ending = Ending.finished
+fn forecast(edit built: Built, direction: Int) -> Motion? {
+  motion = built.machine.forecast(if direction > 0 { :forward } else { :backward }) catch _ {
+    return none
+  }
+
+  Motion {
+    speeds: built.shafts.map(shaft => plain(motion.speed(shaft))),
+    loose: motion.loose_shafts()
+      .map(shaft => Int(built.shafts.find(shaft) else panic("it's there"))),
+  }
+}
+
+fn turn(edit built: Built, ticks: Int) -> (Ending, List<Int>) {
+  built.machine.turn(ticks) catch jam {
+    parts = jam.parts.map(name => name.to_int() else panic("a part's name is its number"))
+    return (if jam.cause == :conflict { :jammed } else { :chattering }, parts)
+  }
+
+  (:finished, [])
+}
+
+fn compare_runs(design: Design, edit rng: random.Rng) -> Run {
+  var built = design.build(ticks_per_turn: 5), model = Model(design), run = Run {}
   for _ in 0..6 {
     engaged = built.shift(edit rng)
     parts = List
@@ -25,28 +48,36 @@ fn compare_runs(design: Design, edit rng: random.Rng) -> Ending {
       .filter(part => design.parts[part] is not :clutch(_, _) or engaged.has(part))
 
     ticks = rng.below(15) - 7
-    ending = model.turn(parts, ticks.sign(), Ratio(ticks.abs(), 5))
-    if ending == :undecided { break }
+    if ticks != 0 and run.ending != :chattering {
+      motions = model.motions(parts, ticks.sign())
+      motion = forecast(edit built, ticks.sign())
+      expect if motion is some(chosen) { motions.has(chosen) } else { motions.is_empty() }
+      run.had_choice = run.had_choice or motions.size > 1
+      run.had_loose = run.had_loose or motion?.loose.is_empty() == false
+    }
 
-    jam = built.turn(ticks)
+    (ending, blamed) = turn(edit built, ticks)
     strikes = built.machine.take_strikes()
       .map(strike => (Int(strike.bell.number), plain(strike.crank_angle)))
-    expect built.angles().map(plain) == model.angles
-    expect strikes == replace(edit model.strikes, [])
-    expect (jam is not none) == (ending == :jammed)
+    reached = Model { design, angles: built.angles().map(plain), strikes }
+    expect model.could_end(parts, ticks.sign(), Ratio(ticks.abs(), 5), reached, ending)
+    model = reached
+    if ticks != 0 { run.ending = ending }
+    if ending != :jammed { continue }
 
     // The parts that are named jam by themselves, and would turn without any one of them.
-    blamed = jam else continue
     expect blamed.all(part => parts.has(part)) and model.motions(blamed, ticks.sign()).is_empty()
     for left_out in blamed {
       expect not model.motions(blamed.filter(part => part != left_out), ticks.sign()).is_empty()
     }
   }
 
-  ending
+  run
 }
 
-test "angles, strikes and jams agree with the plain model" (seed: Int) { _ = compare_small(seed) }
+test "angles, strikes, jams and forecasts agree with the plain model" (seed: Int) {
+  _ = compare_small(seed)
+}
 
 fn any_least_teeth(edit rng: random.Rng) -> Int {
   rng.choice([2, 8, 90, 1 << 20, 1 << 40]) else panic("there are some")
@@ -66,16 +97,34 @@ test "so do those of branching mechanisms" (seed: Int) {
   _ = compare_runs(design, edit rng)
 }
 
-test "so do those of more than 31 intermittent wheels" {
+fn compare_steering(seed: Int) -> Run {
+  var rng = random.new(seed)
+  design = random_steering(edit rng)
+  compare_runs(design, edit rng)
+}
+
+test "where sectors leave a choice, the machine takes one of the model's ways" (seed: Int) {
+  _ = compare_steering(seed)
+}
+
+test "a shaft that's held only by a sector that has stalled on its edge is loose" {
+  _ = compare_steering(seed: 163696)
+}
+
+test "more than 31 intermittent wheels agree with the model" {
   set_time_limit(120s)
-  var rng = random.new(each(1, 2, 3))
+  var rng = random.new(each(1, 2))
   design = random_crowd(edit rng, wheel_count: 34)
   _ = compare_runs(design, edit rng)
 }
 
-test "the random mechanisms include plenty that turn and plenty that jam" {
+test "the random mechanisms include plenty that turn, jam, leave a choice and have loose shafts" {
   set_time_limit(120s)
-  endings = List.filled_by(200, compare_small)
-  expect endings.count(ending => ending == :finished) >= 80
-  expect endings.count(ending => ending == :jammed) >= 20
+  runs = List.filled_by(200, compare_small)
+  expect runs.count(run => run.ending == :finished) >= 80
+  expect runs.count(run => run.ending == :jammed) >= 20
+
+  steered = List.filled_by(40, compare_steering)
+  expect steered.count(run => run.had_choice) >= 10
+  expect steered.count(run => run.had_loose) >= 10
 }

@@ -121,6 +121,21 @@ pub fn random_crowd(edit rng: random.Rng, wheel_count: Int) -> Design {
   design
 }
 
+// Returns two differentials with bare outputs, and sectors between those that start on an edge.
+// Their drivers are free to go either way, so there's often a choice of motions.
+pub fn random_steering(edit rng: random.Rng) -> Design {
+  cogs = List.filled_by(4, nth => Cog { shaft: 2 + nth, teeth: 2 + rng.below(5) })
+  var parts: List<Part> = [:planetary(cogs[0], cogs[1], 0), :planetary(cogs[2], cogs[3], 0)]
+  for _ in 0..2 + rng.below(2) {
+    (driver, wheel) = (cogs[rng.below(4)], Cog { shaft: 2 + rng.below(4), teeth: 1 + rng.below(9) })
+    kept = 1 + rng.below(driver.teeth - 1)
+    first = -kept * rng.below(2)
+    parts.push(:intermittent(Index { driver, first, kept, wheel, is_locked: rng.below(3) == 0 }))
+  }
+
+  Design { shaft_count: 6, parts, bells: [Chime { shaft: 2, pins: [0, 1, 7] }] }
+}
+
 // Each part is named by its number, and `clutches` goes by those numbers too.
 pub data Assembled { kit: Kit, shafts: List<Shaft>, clutches: Map<Int, Clutch> }
 pub data Built { machine: Machine, shafts: List<Shaft>, clutches: Map<Int, Clutch> }

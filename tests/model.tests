@@ -8,28 +8,53 @@ import ./ratio { Ratio }
 
 pub data Model { design: Design, angles: List<Ratio>, strikes: List<(Int, Ratio)> = [] }
 
-// If sectors at their edges leave a choice of motions, the model doesn't say which is taken.
-pub type Ending = finished | jammed | undecided
+pub type Ending = finished | jammed | chattering
+
+pub data Motion { speeds: List<Ratio>, loose: List<Int> }
 
 pub fn Model.new(take design: Design) -> Model {
   Model { angles: List.filled(design.shaft_count, Ratio(0)), design }
 }
 
-// Turns the crank some way in a direction, with only these parts in play.
-pub fn Model.turn(edit self, parts: [Int], direction: Int, distance: Ratio) -> Ending {
-  var left = copy distance
-  while left != Ratio(0) {
-    motions = @motions(parts, direction)
-    if motions.is_empty() { return :jammed }
-    [speeds] = motions else return :undecided
+// Whether turning the crank some way in a direction, with only these parts in play, could end like
+// this. Where sectors at their edges leave a choice of motions, it follows each, a step at a time.
+pub fn Model.could_end(
+  self,
+  parts: [Int],
+  direction: Int,
+  distance: Ratio,
+  wanted: Model,
+  ending: Ending,
+) -> Bool {
+  var ways: List<(Model, Ratio)> = [(Model { ..self, strikes: [] }, distance)], next = 0
+  while ways.get(next) is some(way) {
+    (model, left) = copy way
+    next += 1
+    expect next < 1000
+    if left.sign() == 0 {
+      if model == wanted and ending == :finished { return true }
+      continue
+    }
 
-    step = @distance_to_an_edge(speeds, left)
-    @ring(speeds, step)
-    for shaft, speed in speeds { @angles[shaft] = @angles[shaft].plus(speed.times(step)) }
-    left = left.minus(step)
+    motions = model.motions(parts, direction)
+    if model == wanted and ending == (if motions.is_empty() { :jammed } else { :chattering }) {
+      return true
+    }
+
+    for Motion { speeds, .. } in motions {
+      step = model.distance_to_an_edge(speeds, left)
+      _ = ways.push_unique((model.after(speeds, step), left.minus(step)))
+    }
   }
 
-  :finished
+  false
+}
+
+fn Model.after(self, speeds: [Ratio], step: Ratio) -> Model {
+  var model = copy self
+  model.ring(speeds, step)
+  for shaft, speed in speeds { model.angles[shaft] = @angles[shaft].plus(speed.times(step)) }
+  model
 }
 
 fn Model.distance_to_an_edge(self, speeds: [Ratio], limit: Ratio) -> Ratio {
@@ -70,7 +95,7 @@ fn Model.ring(edit self, speeds: [Ratio], step: Ratio) {
 }
 
 // Returns the different motions that these parts could make from here. It's empty if they jam.
-pub fn Model.motions(self, parts: [Int], direction: Int) -> List<List<Ratio>> {
+pub fn Model.motions(self, parts: [Int], direction: Int) -> List<Motion> {
   var cases: List<Demands> = [Demands { zero: [[(1, 1)]] }]
   for part in parts {
     cases = cases.flat_map(so_far => @choices(part).map(choice => Demands {
@@ -79,11 +104,16 @@ pub fn Model.motions(self, parts: [Int], direction: Int) -> List<List<Ratio>> {
     }))
   }
 
-  var motions = List<List<Ratio>>()
+  var motions = List<Motion>()
   for demands in cases {
-    if least_motion(demands, @design.shaft_count, direction) is some(motion) {
-      _ = motions.push_unique(motion)
-    }
+    speeds = least_motion(demands, @design.shaft_count, direction) else continue
+
+    // A driver that stalls on an edge is on both sides of it, so either side's play counts.
+    play = cases.filter(other => other.allows(speeds)).flat_map(other => other.play(speeds))
+    loose = List
+      .filled_by(speeds.size, shaft => shaft)
+      .filter(shaft => speeds[shaft].sign() != 0 and play.any(way => way[shaft].sign() != 0))
+    _ = motions.push_unique(Motion { speeds, loose })
   }
 
   motions

@@ -20,6 +20,17 @@ pub fn least_motion(demands: Demands, shaft_count: Int, direction: Int) -> Vecto
   nearest.map(speed => speed.over(nearest[0].times(Ratio(direction))))
 }
 
+pub fn Demands.allows(self, speeds: Vector) -> Bool {
+  @zero.all(sum => total(sum, speeds).sign() == 0)
+    and @not_negative.all(sum => total(sum, speeds).sign() >= 0)
+}
+
+// Returns the ways that the shafts could be moved by hand, with the crank held and no pawl lifted.
+pub fn Demands.play(self, speeds: Vector) -> List<Vector> {
+  bearing = @not_negative.filter(sum => total(sum, speeds).sign() == 0)
+  allowed_by(@zero + bearing + [[(0, 1)]], speeds.size)
+}
+
 // Returns a basis of the motions in which these sums are zero.
 fn allowed_by(sums: [Sum], shaft_count: Int) -> List<Vector> {
   var basis = List.filled_by(shaft_count, shaft => unit(shaft, shaft_count, 1))
