@@ -3,10 +3,13 @@
 // Each part is turned into links, which are what it demands of the speeds of its shafts. A part's
 // name is how a jam refers to it.
 
+part proofs/kit
+
 import ./arc { Arc }
 import ./bells { Bell, Pins }
 import ./fraction { Fraction }
 import ./linear { Row, Term }
+import ./math/rational { Rational, integer }
 import ./phases { Phases }
 import ./solver { Direction, Fork, Link, Problem }
 import ./whole { Whole }
@@ -23,6 +26,16 @@ pub const crank = Shaft { index: solver.crank }
 pub const frame = Shaft { index: 1 }
 
 pub data Gear { shaft: Shaft, teeth: Teeth }
+
+// How far this shaft turns in a motion, which has that for each shaft.
+internal spec fn Shaft.turns(self, motion: [Rational]) -> Rational {
+  if self == frame { rational.zero() } else { linear.value_of(@index, motion) }
+}
+
+// How many of this gear's teeth go by in a motion.
+internal spec fn Gear.passes(self, motion: [Rational]) -> Rational {
+  integer(@teeth).times(@shaft.turns(motion))
+}
 
 // Returns a gear that's fixed to this shaft. A shaft may carry any number of them.
 pub fn Shaft.gear(self, teeth: Teeth) -> Gear { Gear { shaft: self, teeth } }
@@ -48,20 +61,46 @@ internal type Kind = gearing | ratchet(Size) | clutch(Size) | intermittent(Size)
 // `shafts` leaves out the frame. An intermittent wheel has its links in its fork.
 internal data Part { name: Text, kind: Kind, links: List<Link>, shafts: List<Size> }
 
+internal spec fn Part.permits(self, motion: [Rational]) -> Bool {
+  solver.all_permit(@links, motion)
+}
+
+// Whether a part is listed for every shaft that its links mention.
+spec fn is_listed(number: Int, part: Part, parts_on: [List<Size>]) -> Bool {
+  every link in part.links {
+    every term in link.row.terms {
+      term.unknown < parts_on.size and parts_on[term.unknown].has(number)
+    }
+  }
+}
+
 internal fn Part.is_in_play(self, clutches: [Bool]) -> Bool {
   if @kind is :clutch(index) { clutches[index] } else { true }
 }
 
 pub type Kit {
-  internal shaft_count: Size = 2,
-  internal parts: List<Part> = [],
+  internal readonly shaft_count: Size = 2,
+  internal readonly parts: List<Part> = [],
 
   // For each shaft, the parts that are on it.
-  internal parts_on: List<List<Size>> = [[], []],
+  internal readonly parts_on: List<List<Size>> = [[], []],
 
   clutch_count: Size = 0,
   internal intermittents: List<Intermittent> = [],
   internal bells: List<Pins> = [],
+}
+  claim @parts_on.size == @shaft_count, @shaft_count >= 2
+  claim every number, part in @parts { is_listed(number, part, @parts_on) }
+
+// Whether this kit has all of another's parts, and one more of this kind.
+internal spec fn Kit.adds(self, kind: Kind, before: Kit) -> Bool {
+  @parts.size == before.parts.size + 1
+    and before.parts.is_prefix_of(@parts)
+    and @newest().kind == kind
+}
+
+internal spec fn Kit.newest(self) -> Part {
+  @parts.last() else Part { name: "", kind: :gearing, links: [], shafts: [] }
 }
 
 // Returns a kit that has only the crank and the frame.
@@ -69,6 +108,9 @@ pub fn Kit.new() -> Kit { Kit {} }
 
 // Adds a shaft, which starts at an angle of 0.
 pub fn Kit.shaft(edit self) -> Shaft {
+  claim @parts == old @parts
+  claim result.index == old @shaft_count, @shaft_count == result.index + 1
+
   @shaft_count += 1
   @parts_on.push([])
   Shaft { index: @shaft_count - 1 }
@@ -76,22 +118,54 @@ pub fn Kit.shaft(edit self) -> Shaft {
 
 // Meshes two gears, which then turn opposite ways.
 pub fn Kit.mesh(edit self, name: Str, a: Gear, b: Gear) {
+  claim @adds(:gearing, old self)
+  claim every motion: [Rational] {
+    @newest().permits(motion) == (a.passes(motion).plus(b.passes(motion)) == rational.zero())
+  } by {
+    pair_weighs(a.shaft, a.teeth, b.shaft, b.teeth, motion)
+  }
+
   @add_gearing(name, [(a.shaft, a.teeth), (b.shaft, b.teeth)])
 }
 
 // Joins two gears so that they turn the same way, as a chain or an internal gear does.
 pub fn Kit.chain(edit self, name: Str, a: Gear, b: Gear) {
+  claim @adds(:gearing, old self)
+  claim every motion: [Rational] {
+    @newest().permits(motion) == (a.passes(motion) == b.passes(motion))
+  } by {
+    difference_weighs(a.shaft, a.teeth, b.shaft, b.teeth, motion)
+  }
+
   @add_gearing(name, [(a.shaft, a.teeth), (b.shaft, -b.teeth)])
 }
 
 // Adds a bevel differential, whose carrier turns by the mean of its two sides.
 pub fn Kit.differential(edit self, name: Str, left: Shaft, right: Shaft, carrier: Shaft) {
+  claim @adds(:gearing, old self)
+  claim every motion: [Rational] {
+    @newest().permits(motion)
+      == (left.turns(motion).plus(right.turns(motion)) == integer(2).times(carrier.turns(motion)))
+  } by {
+    rational.identities(left.turns(motion))
+    rational.identities(right.turns(motion))
+  }
+
   @planetary(name, left.gear(1), right.gear(1), carrier)
 }
 
 // Adds an epicyclic differential. Its carrier turns by the mean of the sun and the ring, weighted
 // by their teeth.
 pub fn Kit.planetary(edit self, name: Str, sun: Gear, ring: Gear, carrier: Shaft) {
+  claim @adds(:gearing, old self)
+  claim every motion: [Rational] {
+    @newest().permits(motion)
+      == (sun.passes(motion).plus(ring.passes(motion))
+        == integer(sun.teeth + ring.teeth).times(carrier.turns(motion)))
+  } by {
+    planetary_weighs(sun, ring, carrier, motion)
+  }
+
   @add_gearing(name, [
     (sun.shaft, sun.teeth),
     (ring.shaft, ring.teeth),
@@ -103,6 +177,13 @@ pub fn Kit.planetary(edit self, name: Str, sun: Gear, ring: Gear, carrier: Shaft
 // Adds a clutch, which starts disengaged. While it's engaged, its two shafts turn as one, from
 // whatever angles they have. A clutch to the frame is a brake.
 pub fn Kit.clutch(edit self, name: Str, a: Shaft, b: Shaft) -> Clutch {
+  claim @adds(:clutch(result.index), old self)
+  claim every motion: [Rational] {
+    @newest().permits(motion) == (a.turns(motion) == b.turns(motion))
+  } by {
+    lead_weighs(a, b, motion)
+  }
+
   row = @row([(a, 1), (b, -1)])
   @add_part(name, :clutch(@clutch_count), [Link { part: @parts.size, row }], [row])
   @clutch_count += 1
@@ -114,6 +195,15 @@ pub fn Kit.clutch(edit self, name: Str, a: Shaft, b: Shaft) -> Clutch {
 // stops the wheel from going back, and with the frame as the driver, that's all that the ratchet
 // does.
 pub fn Kit.ratchet(edit self, name: Str, driver: Shaft, wheel: Shaft) {
+  claim @adds(:ratchet(wheel.index), old self)
+  claim every motion: [Rational] {
+    @newest().permits(motion)
+      == (wheel.turns(motion).sign() >= 0
+        and wheel.turns(motion).compare(driver.turns(motion)) >= 0)
+  } by {
+    lead_weighs(wheel, driver, motion)
+  }
+
   driving = @row([(wheel, 1), (driver, -1)])
   holding = @row([(wheel, 1)])
   rows: List<Row> = if driver == frame { [driving] } else { [driving, holding] }
@@ -132,6 +222,14 @@ pub fn Kit.intermittent(
   dwell: Dwell = :locked,
 ) {
   require sector.teeth < driver.teeth
+  claim @adds(:intermittent(old @intermittents.size), old self), @newest().links.is_empty()
+  claim @intermittents.last() is some(added) and every motion: [Rational] {
+    linear.total(added.fork.inward.terms, motion) == driver.shaft.turns(motion)
+      and solver.all_permit(added.fork.meshed, motion)
+        == (driver.passes(motion).plus(wheel.passes(motion)) == rational.zero())
+      and solver.all_permit(added.fork.clear, motion)
+        == (dwell == :free or wheel.shaft.turns(motion) == rational.zero())
+  }
 
   mesh = @row([(driver.shaft, driver.teeth), (wheel.shaft, wheel.teeth)])
   part = @parts.size
@@ -154,12 +252,25 @@ pub fn Kit.intermittent(
       clear,
     },
   })
+
+  prove every motion: [Rational] {
+    weigh([(driver.shaft, 1)], motion) == driver.shaft.turns(motion)
+      and (weigh([(wheel.shaft, 1)], motion).sign() == 0)
+        == (wheel.shaft.turns(motion) == rational.zero())
+      and (weigh([(driver.shaft, driver.teeth), (wheel.shaft, wheel.teeth)], motion).sign() == 0)
+        == (driver.passes(motion).plus(wheel.passes(motion)) == rational.zero())
+  } by {
+    pair_weighs(driver.shaft, driver.teeth, wheel.shaft, wheel.teeth, motion)
+    lead_weighs(driver.shaft, frame, motion)
+    lead_weighs(wheel.shaft, frame, motion)
+  }
 }
 
 // Adds a bell, which is struck whenever the shaft comes forward to the angle of one of its pins.
 // The pins come round in every turn, and the hammer slips over them when they go backward.
 pub fn Kit.bell(edit self, shaft: Shaft, pins: [Fraction]) -> Bell {
   require shaft.index < @shaft_count
+  claim @parts == old @parts
 
   added = Pins(number: @bells.size, shaft: shaft.index, angles: pins)
   @bells.push(added)
@@ -167,24 +278,67 @@ pub fn Kit.bell(edit self, shaft: Shaft, pins: [Fraction]) -> Bell {
 }
 
 fn Kit.add_gearing(edit self, name: Str, weights: [(Shaft, Int)]) {
+  claim @adds(:gearing, old self)
+  claim every motion: [Rational] {
+    @newest().permits(motion) == (weigh(weights, motion).sign() == 0)
+  }
+
   row = @row(weights)
   @add_part(name, :gearing, [Link { part: @parts.size, row }], [row])
 }
 
 // Adds a part, which is on each shaft that the rows mention.
 fn Kit.add_part(edit self, name: Str, kind: Kind, take links: List<Link>, rows: [Row]) {
-  var shafts = List<Size>()
-  for row in rows {
-    for term in row.terms { shafts.push_unique(term.unknown) }
+  proved require every link in links { rows.has(link.row) }
+  claim @adds(kind, old self), @newest().links == old links
+  claim @clutch_count == old @clutch_count
+
+  shafts = shafts_in(rows)
+  for at, shaft in shafts {
+    invariant @parts_on.size == @shaft_count
+    invariant every done in shafts[..at] {
+      done < @shaft_count and @parts_on[done].has(@parts.size)
+    }
+
+    invariant every other, on in old @parts_on { on.is_prefix_of(@parts_on[other]) }
+
+    @parts_on[shaft].push(@parts.size)
   }
 
-  for shaft in shafts { @parts_on[shaft].push(@parts.size) }
   @parts.push(Part { name, kind, links, shafts })
+}
+
+fn shafts_in(rows: [Row]) -> List<Size> {
+  claim every row in rows {
+    every term in row.terms { result.has(term.unknown) }
+  }
+
+  var shafts = List<Size>()
+  for at, row in rows {
+    invariant every done in rows[..at] {
+      every term in done.terms { shafts.has(term.unknown) }
+    }
+
+    spec before = shafts
+    for nth, term in row.terms {
+      invariant before.is_prefix_of(shafts)
+      invariant every done in row.terms[..nth] { shafts.has(done.unknown) }
+
+      shafts.push_unique(term.unknown)
+    }
+  }
+
+  shafts
 }
 
 // Returns a weighted sum of shafts' speeds. The frame's is zero, so it's left out.
 fn Kit.row(self, weights: [(Shaft, Int)]) -> Row {
   require weights.all(((shaft, _)) => shaft.index < @shaft_count)
+  claim every motion: [Rational] {
+    linear.total(result.terms, motion) == weigh(weights, motion)
+  } by {
+    frame_weighs_nothing(weights, motion)
+  }
 
   turning = weights.filter(((shaft, _)) => shaft != frame)
   Row(turning.map(((shaft, n)) => Term { unknown: shaft.index, coefficient: Whole.small(n) }))

@@ -4,6 +4,9 @@
 // touches only two or three shafts, so rows stay short, and their numbers stay as small as the
 // ratios that they stand for.
 
+part proofs/linear
+
+import ./math/rational { Rational, integer }
 import ./whole { Whole }
 
 pub data Term { unknown: Size, coefficient: Whole }
@@ -11,19 +14,54 @@ pub data Term { unknown: Size, coefficient: Whole }
 // A sum of terms. They're in order of their unknowns, and no coefficient is zero.
 pub type Row { pub readonly terms: List<Term> = [] }
 
+// What some terms add up to. An unknown that has no value counts as zero.
+pub spec fn total(terms: [Term], values: [Rational]) -> Rational {
+  last = terms.last() else return rational.zero()
+  total(terms[..terms.size - 1], values).plus(last.worth(values))
+}
+
+pub spec fn Term.worth(self, values: [Rational]) -> Rational {
+  integer(@coefficient.value()).times(value_of(@unknown, values))
+}
+
+pub spec fn value_of(unknown: Int, values: [Rational]) -> Rational {
+  if 0 <= unknown < values.size { values[unknown] } else { rational.zero() }
+}
+
 // Adds up terms, which may be in any order and may repeat an unknown.
 pub fn Row.new(take terms: List<Term>) -> Row {
+  claim every values: [Rational] { total(result.terms, values) == total(old terms, values) }
+
   terms.sort_by(term => term.unknown)
+  spec sorted = terms
+  prove every values: [Rational] { total(sorted, values) == total(old terms, values) } by {
+    order_is_ignored(sorted, old terms, values)
+  }
+
   var merged = List<Term>()
-  for term in take terms {
+  for at, term in take terms {
+    invariant every values: [Rational] { total(merged, values) == total(sorted[..at], values) }
+
+    spec before = merged
     if edit merged.last() is some(last) and last.unknown == term.unknown {
       last.coefficient = last.coefficient.add(term.coefficient)
     } else {
       merged.push(term)
     }
+
+    prove every values: [Rational] {
+      total(merged, values) == total(before, values).plus(sorted[at].worth(values))
+    } by {
+      merging_adds(before, sorted[at], merged, values)
+    }
   }
 
+  spec with_zeros = merged
   merged.retain(term => term.coefficient.sign() != 0)
+  prove every values: [Rational] { total(merged, values) == total(with_zeros, values) } by {
+    zeros_are_ignored(with_zeros, values)
+  }
+
   Row { terms: merged }
 }
 

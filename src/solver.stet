@@ -6,6 +6,7 @@
 // ones in conflict. Only the ratios of speeds matter here, so all the numbers are whole.
 
 import ./linear { Row, System, Term }
+import ./math/rational { Rational }
 import ./whole { Whole }
 
 // The crank's number among the shafts.
@@ -18,6 +19,16 @@ pub table Direction | sign: Int {
 
 // Says that a sum of shafts' speeds is zero, because of a part. A pawl also lets it be positive.
 pub data Link { part: Size, row: Row, is_pawl: Bool = false }
+
+// A motion is each shaft's speed, or how far each has moved.
+pub spec fn Link.permits(self, motion: [Rational]) -> Bool {
+  sign = linear.total(@row.terms, motion).sign()
+  sign == 0 or (@is_pawl and sign > 0)
+}
+
+pub spec fn all_permit(links: [Link], motion: [Rational]) -> Bool {
+  every link in links { link.permits(motion) }
+}
 
 // A part that's on the point of engaging, so that what it demands depends on which way a shaft
 // goes. The `meshed` links apply if the sum `inward` is positive, the `clear` ones if it's

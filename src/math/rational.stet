@@ -162,3 +162,14 @@ pub proof fn minus_undoes_plus(x: Rational, y: Rational) {
   identities(x)
   identities(y)
 }
+
+pub proof fn compares_by_difference(x: Rational, y: Rational) {
+  claim x.compare(y) == x.minus(y).sign(), x.compare(y) == -y.compare(x)
+  claim (x.compare(y) == 0) == (x == y)
+
+  over_itself(x)
+  over_itself(y)
+  minus_over(x.top, x.bottom, y.top, y.bottom)
+  sign_over(x.top * y.bottom - y.top * x.bottom, x.bottom * y.bottom)
+  over_equal(x.top, x.bottom, y.top, y.bottom)
+}

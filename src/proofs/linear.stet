@@ -1,0 +1,66 @@
+// Lemmas about the totals of rows.
+
+part of linear
+
+proof fn total_without(terms: [Term], at: Int, values: [Rational]) {
+  require 0 <= at < terms.size
+  claim total(terms, values) == total(terms.without(at), values).plus(terms[at].worth(values))
+
+  front = terms[..terms.size - 1]
+  if at == front.size {
+    prove terms.without(at) == front
+    return
+  }
+
+  total_without(front, at, values)
+  prove terms.without(at)[..front.size - 1] == front.without(at)
+  (rest, removed, last) =
+    (total(front.without(at), values), terms[at].worth(values), terms[front.size].worth(values))
+  rational.associates(rest, removed, last)
+  rational.associates(rest, last, removed)
+  rational.commutes(removed, last)
+}
+
+proof fn order_is_ignored(a: [Term], b: [Term], values: [Rational]) {
+  require is_permutation(a, b)
+  claim total(a, values) == total(b, values)
+
+  last = a.last() else return
+  prove b.has(last)
+  at = b.find(last) else return
+  total_without(b, at, values)
+  prove is_permutation(a[..a.size - 1], b.without(at))
+  order_is_ignored(a[..a.size - 1], b.without(at), values)
+}
+
+proof fn merging_adds(before: [Term], term: Term, after: [Term], values: [Rational]) {
+  require after == before + [term]
+    or (after.size == before.size
+      and before.last() is some(was)
+      and after.last() is some(now)
+      and after[..after.size - 1] == before[..before.size - 1]
+      and was.unknown == term.unknown
+      and now.unknown == term.unknown
+      and now.coefficient.value() == was.coefficient.value() + term.coefficient.value())
+  claim total(after, values) == total(before, values).plus(term.worth(values))
+
+  if after.size > before.size { return }
+  was = before[before.size - 1]
+  (old_weight, added) = (was.coefficient.value(), term.coefficient.value())
+  rational.plus_over(old_weight, 1, added, 1)
+  rational.distributes(integer(old_weight), integer(added), value_of(term.unknown, values))
+  rational.associates(
+    total(before[..before.size - 1], values),
+    was.worth(values),
+    term.worth(values),
+  )
+}
+
+proof fn zeros_are_ignored(terms: [Term], values: [Rational]) {
+  claim total(terms.filter(term => term.coefficient.value() != 0), values) == total(terms, values)
+
+  last = terms.last() else return
+  zeros_are_ignored(terms[..terms.size - 1], values)
+  rational.identities(value_of(last.unknown, values))
+  rational.identities(total(terms[..terms.size - 1], values))
+}
