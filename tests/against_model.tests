@@ -39,6 +39,10 @@ fn turn(edit built: Built, ticks: Int) -> (Ending, List<Int>) {
   (:finished, [])
 }
 
+fn strikes(edit built: Built) -> List<(Int, Ratio)> {
+  built.machine.take_strikes().map(strike => (Int(strike.bell.number), plain(strike.crank_angle)))
+}
+
 fn compare_runs(design: Design, edit rng: random.Rng) -> Run {
   var built = design.build(ticks_per_turn: 5), model = Model(design), run = Run {}
   for _ in 0..6 {
@@ -56,12 +60,26 @@ fn compare_runs(design: Design, edit rng: random.Rng) -> Run {
       run.had_loose = run.had_loose or motion?.loose.is_empty() == false
     }
 
+    // Choices multiply, so the model follows a copy of the machine a tick at a time.
+    start = built.angles()[0]
+    var stepped = copy built, heard = List<(Int, Ratio)>()
+    for _ in 0..ticks.abs() {
+      (ending, _) = turn(edit stepped, ticks.sign())
+      reached = Model {
+        design,
+        angles: stepped.angles().map(plain),
+        strikes: strikes(edit stepped),
+      }
+
+      expect model.could_end(parts, ticks.sign(), Ratio(1, 5), reached, ending)
+      heard += reached.strikes
+      model = reached
+      if ending != :finished { break }
+    }
+
     (ending, blamed) = turn(edit built, ticks)
-    strikes = built.machine.take_strikes()
-      .map(strike => (Int(strike.bell.number), plain(strike.crank_angle)))
-    reached = Model { design, angles: built.angles().map(plain), strikes }
-    expect model.could_end(parts, ticks.sign(), Ratio(ticks.abs(), 5), reached, ending)
-    model = reached
+    expect built.angles().map(plain) == model.angles and strikes(edit built) == heard
+    expect (ending == :finished) == (stepped.angles()[0] == start.add(Fraction(ticks, 5)))
     if ticks != 0 { run.ending = ending }
     if ending != :jammed { continue }
 
