@@ -8,6 +8,7 @@ import ./arc { Phase, Place }
 import ./bells { Hammer, Strike }
 import ./course { Courses }
 import ./fraction { Fraction }
+import ./gauge
 import ./history { History, Title }
 import ./kit { Clutch, Combination, Kit, Shaft }
 import ./motions { Jam, Motion, Motions }
@@ -38,6 +39,10 @@ pub type Machine {
   speeds: Speeds,
   courses: Courses,
   tracks: List<Track>,
+  ticks_per_turn: Int where it >= 1,
+
+  // The shafts that were put on new courses at the last event.
+  turned: List<Size> = [],
 
   // Its sources are the bells and then the intermittent wheels, so that at any one moment the
   // strikes come first.
@@ -70,6 +75,7 @@ pub fn Machine.new(take design: Kit, ticks_per_turn: Int, max_rebounds: Size = 1
     speeds: Speeds(design.shaft_count, ticks_per_turn),
     courses: Courses.at_rest(design.shaft_count),
     tracks,
+    ticks_per_turn,
     agenda: Agenda(watched.size),
     hammers: List.filled(design.bells.size, Hammer()),
     places: design.intermittents.map(wheel => wheel.arc.first_place()),
@@ -221,7 +227,11 @@ fn Machine.engage(edit self, moment: Time) fails Jam {
     fail @stop_for(jam, moment)
   }
 
-  while @speeds.take_changed_shaft() is some(shaft) { @follow(shaft, moment) }
+  @follow_speeds(moment)
+  for at in 0..@turned.size {
+    shaft = @turned[at]
+    for index in 0..@tracks[shaft].watchers.size { @watch(@tracks[shaft].watchers[index], moment) }
+  }
 
   @left.clear()
   while @leaving.pop() is some(wheel) {
@@ -258,14 +268,25 @@ fn Machine.stop_for(edit self, take jam: Jam, moment: Time) -> Jam {
   jam
 }
 
-// Puts a shaft on a new course, if its speed has changed.
-inline fn Machine.follow(edit self, shaft: Size, moment: Time) {
-  speed = @speeds.of_shaft[shaft]
-  if speed == @tracks[shaft].speed { return }
+// Puts each shaft whose speed has changed on a new course, and checks every part that could mind.
+inline fn Machine.follow_speeds(edit self, moment: Time) {
+  @turned.clear()
+  while @speeds.take_changed_shaft() is some(shaft) {
+    speed = @speeds.of_shaft[shaft]
+    if speed == @tracks[shaft].speed { continue }
 
-  @tracks[shaft].speed = speed
-  @courses.change_speed(shaft, @speeds.speed(speed), moment)
-  for index in 0..@tracks[shaft].watchers.size { @watch(@tracks[shaft].watchers[index], moment) }
+    @tracks[shaft].speed = speed
+    @courses.change_speed(shaft, @speeds.speed(speed), moment)
+    @turned.push(shaft)
+  }
+
+  is_sound = if @status is :changed {
+    gauge.suits_all(@design, @combination, @courses, @ticks_per_turn)
+  } else {
+    gauge.suits_changes(@design, @combination, @courses, shafts: @turned, wheels: @leaving)
+  }
+
+  if not is_sound { panic("the shafts' speeds break one of the kit's parts") }
 }
 
 // Puts a source's next event on the agenda.
