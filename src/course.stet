@@ -11,6 +11,7 @@ part proofs/course
 import ./factors { Factors }
 import ./fraction { Fraction }
 import ./math/divisors { cofactor, divides, gcd, is_lowest }
+import ./math/motion { moved }
 import ./math/rational { Rational, integer, over }
 import ./time { Time }
 import ./whole { Positive, Whole }
@@ -89,6 +90,24 @@ pub spec fn Courses.paths(self) -> [Path] {
   claim every shaft in 0..result.size { result[shaft] == path_of(@courses[shaft]) }
 
   @courses.map(course => path_of(course))
+}
+
+pub spec fn Courses.speeds(self) -> [Rational] {
+  opaque
+
+  claim result.size == @paths().size
+  claim every shaft in 0..result.size { result[shaft] == @paths()[shaft].speed }
+
+  @paths().map(path => path.speed)
+}
+
+pub spec fn Courses.angles_at(self, time: Rational) -> [Rational] {
+  opaque
+
+  claim result.size == @paths().size
+  claim every shaft in 0..result.size { result[shaft] == @paths()[shaft].at(time) }
+
+  @paths().map(path => path.at(time))
 }
 
 spec fn path_of(course: Course) -> Path {

@@ -9,6 +9,7 @@ import ./arc { Arc }
 import ./bells { Bell, Pins }
 import ./fraction { Fraction }
 import ./linear { Row, Term }
+import ./math/motion { is_still, moved, value_of }
 import ./math/rational { Rational, integer }
 import ./phases { Phases }
 import ./solver { Direction, Fork, Link, Problem }
@@ -29,7 +30,7 @@ pub data Gear { shaft: Shaft, teeth: Teeth }
 
 // How far this shaft turns in a motion, which has that for each shaft.
 internal spec fn Shaft.turns(self, motion: [Rational]) -> Rational {
-  if self == frame { rational.zero() } else { linear.value_of(@index, motion) }
+  if self == frame { rational.zero() } else { value_of(@index, motion) }
 }
 
 // How many of this gear's teeth go by in a motion.
@@ -65,6 +66,19 @@ internal spec fn Part.permits(self, motion: [Rational]) -> Bool {
   solver.all_permit(@links, motion)
 }
 
+// A clutch that isn't in the list counts as released.
+internal spec fn Part.applies(self, clutches: [Bool]) -> Bool {
+  if @kind is :clutch(index) { clutches.get(index) == true } else { true }
+}
+
+spec fn suit(links: [Link], kind: Kind) -> Bool {
+  match kind {
+    :gearing => every link in links { not link.is_pawl }
+    :intermittent(_) => links.is_empty()
+    else => true
+  }
+}
+
 // Whether a part is listed for every shaft that its links mention.
 spec fn is_listed(number: Int, part: Part, parts_on: [List<Size>]) -> Bool {
   every link in part.links {
@@ -90,7 +104,28 @@ pub type Kit {
   internal bells: List<Pins> = [],
 }
   claim @parts_on.size == @shaft_count, @shaft_count >= 2
-  claim every number, part in @parts { is_listed(number, part, @parts_on) }
+  claim every number, part in @parts {
+    is_listed(number, part, @parts_on) and suit(part.links, part.kind)
+  }
+
+// Whether the frame stays still in a motion, and all the gearing, ratchets and engaged clutches
+// permit it. What an intermittent wheel demands depends on where it is, so those aren't included.
+internal spec fn Kit.allows(self, clutches: [Bool], motion: [Rational]) -> Bool {
+  opaque
+
+  value_of(frame.index, motion) == rational.zero() and every part in @parts {
+    if part.applies(clutches) { part.permits(motion) }
+  }
+}
+
+// Whether the frame is at 0 and all the gearing stands in its ratios, at these angles.
+internal spec fn Kit.is_in_step(self, angles: [Rational]) -> Bool {
+  opaque
+
+  value_of(frame.index, angles) == rational.zero() and every part in @parts {
+    if part.kind is :gearing { part.permits(angles) }
+  }
+}
 
 // Whether this kit has all of another's parts, and one more of this kind.
 internal spec fn Kit.adds(self, kind: Kind, before: Kit) -> Bool {
@@ -290,6 +325,7 @@ fn Kit.add_gearing(edit self, name: Str, weights: [(Shaft, Int)]) {
 // Adds a part, which is on each shaft that the rows mention.
 fn Kit.add_part(edit self, name: Str, kind: Kind, take links: List<Link>, rows: [Row]) {
   proved require every link in links { rows.has(link.row) }
+  proved require suit(links, kind)
   claim @adds(kind, old self), @newest().links == old links
   claim @clutch_count == old @clutch_count
 

@@ -6,6 +6,7 @@
 
 part proofs/linear
 
+import ./math/motion { is_still, moved, value_of }
 import ./math/rational { Rational, integer }
 import ./whole { Whole }
 
@@ -22,10 +23,6 @@ pub spec fn total(terms: [Term], values: [Rational]) -> Rational {
 
 pub spec fn Term.worth(self, values: [Rational]) -> Rational {
   integer(@coefficient.value()).times(value_of(@unknown, values))
-}
-
-pub spec fn value_of(unknown: Int, values: [Rational]) -> Rational {
-  if 0 <= unknown < values.size { values[unknown] } else { rational.zero() }
 }
 
 // Adds up terms, which may be in any order and may repeat an unknown.

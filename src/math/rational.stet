@@ -173,3 +173,29 @@ pub proof fn compares_by_difference(x: Rational, y: Rational) {
   sign_over(x.top * y.bottom - y.top * x.bottom, x.bottom * y.bottom)
   over_equal(x.top, x.bottom, y.top, y.bottom)
 }
+
+pub proof fn signs(x: Rational, y: Rational) {
+  claim x.times(y).sign() == x.sign() * y.sign()
+  claim if x.sign() * y.sign() >= 0 { x.plus(y).sign() == (x.sign() + y.sign()).sign() }
+
+  sign_over(x.top * y.top, x.bottom * y.bottom)
+  sign_over(x.top * y.bottom + y.top * x.bottom, x.bottom * y.bottom)
+}
+
+// The last two of a sum can change places.
+pub proof fn swaps(x: Rational, y: Rational, z: Rational) {
+  claim x.plus(y).plus(z) == x.plus(z).plus(y)
+
+  associates(x, y, z)
+  associates(x, z, y)
+  commutes(y, z)
+}
+
+// Going from x to y and then to z is going from x to z.
+pub proof fn steps_add_up(x: Rational, y: Rational, z: Rational) {
+  claim y.minus(x).plus(z.minus(y)) == z.minus(x)
+
+  swaps(y, integer(-1).times(x), z.minus(y))
+  commutes(y, z.minus(y))
+  minus_undoes_plus(z, y)
+}

@@ -174,3 +174,16 @@ proof fn turned_on_grid(dial: Dial, before: Course, after: Course, scale: Int, t
   rational.minus_undoes_plus(turned.offset, turned.speed.times(time))
   rational.minus_undoes_plus(path_of(after).offset, turned.speed.times(time))
 }
+
+pub proof fn Courses.angles_follow_speeds(self, from: Rational, to: Rational) {
+  spec later = moved(@angles_at(from), @speeds(), to.minus(from))
+
+  claim @angles_at(to) == later
+
+  prove every shaft, path in @paths() { path.at(to) == later[shaft] } by {
+    rational.associates(path.offset, path.speed.times(from), path.speed.times(to.minus(from)))
+    rational.distributes(from, to.minus(from), path.speed)
+    rational.commutes(from, to.minus(from))
+    rational.minus_undoes_plus(to, from)
+  }
+}

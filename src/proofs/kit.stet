@@ -1,4 +1,4 @@
-// What the weights that each kind of part gives its shafts come to.
+// What each kind of part's weights come to, and how allowed motions add up.
 
 part of kit
 
@@ -75,4 +75,102 @@ proof fn planetary_weighs(sun: Gear, ring: Gear, carrier: Shaft, motion: [Ration
   rational.times_over(-1, 1, sun.teeth + ring.teeth, 1)
   rational.associates(integer(-1), integer(sun.teeth + ring.teeth), turns)
   rational.compares_by_difference(sides, carried)
+}
+
+// A rigid link permits going backward in time too.
+proof fn part_permits_more(part: Part, from: [Rational], speeds: [Rational], time: Rational) {
+  require from.size == speeds.size
+  claim if part.permits(from)
+      and part.permits(speeds)
+      and (time.sign() >= 0 or every link in part.links { not link.is_pawl }) {
+    part.permits(moved(from, speeds, time))
+  }
+
+  prove every link in part.links {
+    if link.permits(from) and link.permits(speeds) and (time.sign() >= 0 or not link.is_pawl) {
+      link.permits(moved(from, speeds, time))
+    }
+  } by {
+    linear.total_moves(link.row.terms, from, speeds, time)
+    rational.signs(linear.total(link.row.terms, speeds), time)
+    rational.signs(
+      linear.total(link.row.terms, from),
+      linear.total(link.row.terms, speeds).times(time),
+    )
+  }
+}
+
+internal proof fn Kit.allows_more(
+  self,
+  clutches: [Bool],
+  so_far: [Rational],
+  speeds: [Rational],
+  time: Rational,
+) {
+  require so_far.size == speeds.size, time.sign() >= 0
+  require @allows(clutches, so_far), @allows(clutches, speeds)
+  claim @allows(clutches, moved(so_far, speeds, time))
+
+  rational.identities(time)
+  rational.identities(rational.zero())
+  prove every part in @parts {
+    if part.applies(clutches) { part.permits(moved(so_far, speeds, time)) }
+  } by {
+    part_permits_more(part, so_far, speeds, time)
+  }
+}
+
+internal proof fn Kit.stays_in_step(self, angles: [Rational], speeds: [Rational], time: Rational) {
+  require angles.size == speeds.size, @is_in_step(angles), @allows([], speeds)
+  claim @is_in_step(moved(angles, speeds, time))
+
+  rational.identities(time)
+  rational.identities(rational.zero())
+  prove every part in @parts {
+    if part.kind is :gearing { part.permits(moved(angles, speeds, time)) }
+  } by {
+    part_permits_more(part, angles, speeds, time)
+  }
+}
+
+internal proof fn Kit.allows_rest(self, clutches: [Bool], motion: [Rational]) {
+  require is_still(motion)
+  claim @allows(clutches, motion), @is_in_step(motion)
+
+  prove every part in @parts { part.permits(motion) } by {
+    prove every link in part.links { link.permits(motion) } by {
+      linear.total_of_zeros(link.row.terms, motion)
+    }
+  }
+}
+
+internal proof fn Kit.allows_when_released(self, clutches: [Bool], motion: [Rational]) {
+  require @allows(clutches, motion)
+  claim @allows([], motion)
+}
+
+// Whether a shaft isn't the frame, and each part that's on it permits a motion.
+internal spec fn Kit.allows_on(self, shaft: Int, clutches: [Bool], motion: [Rational]) -> Bool {
+  shaft != frame.index and 0 <= shaft < @parts_on.size and every part in @parts_on[shaft] {
+    part < @parts.size
+      and if @parts[part].applies(clutches) { @parts[part].permits(motion) } else { true }
+  }
+}
+
+// Only the parts on the shafts that have changed need to be looked at again.
+internal proof fn Kit.still_allows(self, clutches: [Bool], before: [Rational], after: [Rational]) {
+  require @allows(clutches, before), before.size == after.size
+  require every shaft in 0..after.size {
+    after[shaft] == before[shaft] or @allows_on(shaft, clutches, after)
+  }
+
+  claim @allows(clutches, after)
+
+  prove every part in @parts {
+    if part.applies(clutches) { part.permits(after) }
+  } by {
+    prove every link in part.links { link.permits(after) } by {
+      linear.total_ignores_others(link.row.terms, before, after)
+    }
+  }
 }

@@ -14,11 +14,11 @@ proof fn total_without(terms: [Term], at: Int, values: [Rational]) {
 
   total_without(front, at, values)
   prove terms.without(at)[..front.size - 1] == front.without(at)
-  (rest, removed, last) =
-    (total(front.without(at), values), terms[at].worth(values), terms[front.size].worth(values))
-  rational.associates(rest, removed, last)
-  rational.associates(rest, last, removed)
-  rational.commutes(removed, last)
+  rational.swaps(
+    total(front.without(at), values),
+    terms[at].worth(values),
+    terms[front.size].worth(values),
+  )
 }
 
 proof fn order_is_ignored(a: [Term], b: [Term], values: [Rational]) {
@@ -63,4 +63,54 @@ proof fn zeros_are_ignored(terms: [Term], values: [Rational]) {
   zeros_are_ignored(terms[..terms.size - 1], values)
   rational.identities(value_of(last.unknown, values))
   rational.identities(total(terms[..terms.size - 1], values))
+}
+
+pub proof fn total_moves(terms: [Term], from: [Rational], speeds: [Rational], time: Rational) {
+  require from.size == speeds.size
+  claim total(terms, moved(from, speeds, time))
+    == total(terms, from).plus(total(terms, speeds).times(time))
+
+  rational.identities(time)
+  rational.identities(rational.zero())
+  last = terms.last() else return
+  front = terms[..terms.size - 1]
+  total_moves(front, from, speeds, time)
+  (weight, start, speed) = (
+    integer(last.coefficient.value()),
+    value_of(last.unknown, from),
+    value_of(last.unknown, speeds),
+  )
+  rational.distributes(start, speed.times(time), weight)
+  rational.associates(weight, speed, time)
+  prove last.worth(moved(from, speeds, time))
+    == last.worth(from).plus(last.worth(speeds).times(time))
+
+  (a, b, c, d) = (
+    total(front, from),
+    total(front, speeds).times(time),
+    last.worth(from),
+    last.worth(speeds).times(time),
+  )
+  rational.distributes(total(front, speeds), last.worth(speeds), time)
+  rational.associates(a.plus(b), c, d)
+  rational.swaps(a, b, c)
+  rational.associates(a.plus(c), b, d)
+}
+
+pub proof fn total_of_zeros(terms: [Term], values: [Rational]) {
+  require is_still(values)
+  claim total(terms, values) == rational.zero(), rational.zero().sign() == 0
+
+  rational.identities(rational.zero())
+  last = terms.last() else return
+  total_of_zeros(terms[..terms.size - 1], values)
+  rational.identities(integer(last.coefficient.value()))
+}
+
+pub proof fn total_ignores_others(terms: [Term], a: [Rational], b: [Rational]) {
+  claim if every term in terms { value_of(term.unknown, a) == value_of(term.unknown, b) } {
+    total(terms, a) == total(terms, b)
+  }
+
+  if terms.size > 0 { total_ignores_others(terms[..terms.size - 1], a, b) }
 }
