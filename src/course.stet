@@ -359,6 +359,8 @@ pub inline fn Courses.change_speed(edit self, shaft: Size, speed: Speed, now: Ti
   claim shaft < before.size
   claim @paths()
     == before.with_item_at(shaft, before[shaft].turned(speed.value.value(), now.value()))
+  claim @angles_at(now.value()) == (old self).angles_at(now.value())
+  claim @speeds() == (old self).speeds().with_item_at(shaft, speed.value.value())
 
   if @change_on_grid(shaft, speed, now) is none { @change_off_grid(shaft, speed, now) }
 }
@@ -420,6 +422,13 @@ pub fn Courses.move_origin(edit self, origin: Fraction) {
 
   claim @paths().size == before.size
   claim every shaft, path in before { @paths()[shaft] == path.from(origin.value()) }
+  claim @speeds() == (old self).speeds()
+  claim @angles_at(rational.zero()) == (old self).angles_at(origin.value()) by {
+    prove every path in @paths() { path.at(rational.zero()) == path.offset } by {
+      rational.identities(path.speed)
+      rational.identities(path.offset)
+    }
+  }
 
   for shaft in 0..@dials.size {
     invariant @paths().size == before.size

@@ -3,6 +3,8 @@
 // Between one event and the next, every shaft has a steady speed, so its angle follows from the
 // time. An ordinary tick only counts, and an event touches only the shafts whose speeds it changes.
 
+part proofs/machine
+
 import ./agenda { Agenda }
 import ./arc { Phase, Place }
 import ./bells { Hammer, Strike }
@@ -11,6 +13,8 @@ import ./fraction { Fraction }
 import ./gauge
 import ./history { History, Title }
 import ./kit { Clutch, Combination, Kit, Shaft }
+import ./math/motion { between, moved, value_of }
+import ./math/rational { Rational, integer, over }
 import ./motions { Jam, Motion, Motions }
 import ./rebounds { Rebounds }
 import ./solver { Direction }
@@ -57,6 +61,27 @@ pub type Machine {
   left: List<(Size, Phase)> = [],
   rebounds: Rebounds,
 }
+  // Meshed gears always stand in the ratio of their teeth.
+  claim @design.is_in_step(@angles())
+  claim @angles().size == @design.shaft_count, @design.allows([], @courses.speeds())
+  claim if @status is :running | :arrived {
+    @design.allows(@combination.clutches, @courses.speeds())
+      and value_of(solver.crank, @courses.speeds()) == @crank_speed()
+  }
+  claim @room == 0 or (@status is :running and @room.sign() == @combination.direction.sign)
+
+internal spec fn Machine.angles(self) -> [Rational] { @courses.angles_at(integer(@now)) }
+
+spec fn Machine.crank_speed(self) -> Rational { over(@combination.direction.sign, @ticks_per_turn) }
+
+internal spec fn Machine.is_built_as(self, other: Machine) -> Bool {
+  identical(@design, other.design) and @ticks_per_turn == other.ticks_per_turn
+}
+
+// Whether it's the same mechanism, and nothing has moved.
+internal spec fn Machine.is_as(self, other: Machine) -> Bool {
+  @is_built_as(other) and @angles() == other.angles()
+}
 
 // Builds a machine from a copy of the kit, with every shaft at an angle of 0.
 //
@@ -64,16 +89,20 @@ pub type Machine {
 // its teeth, ever sooner, more than `max_rebounds` times within one tick, that's reported as a jam.
 pub fn Machine.new(take design: Kit, ticks_per_turn: Int, max_rebounds: Size = 100) -> Machine {
   require ticks_per_turn >= 1
+  claim identical(result.design, old design), motion.is_still(result.angles())
+  claim result.ticks_per_turn == ticks_per_turn
 
   watched = design.bells.map(pins => pins.shaft) + design.intermittents.map(wheel => wheel.driver)
   var tracks = List.filled(design.shaft_count, Track {})
   for source, shaft in watched { tracks[shaft].watchers.push(source) }
 
+  courses = Courses.at_rest(design.shaft_count)
+  proof starts_in_step(design, courses)
   Machine {
     combination: design.first_combination(),
     motions: Motions(ticks_per_turn),
     speeds: Speeds(design.shaft_count, ticks_per_turn),
-    courses: Courses.at_rest(design.shaft_count),
+    courses,
     tracks,
     ticks_per_turn,
     agenda: Agenda(watched.size),
@@ -85,7 +114,12 @@ pub fn Machine.new(take design: Kit, ticks_per_turn: Int, max_rebounds: Size = 1
 }
 
 // Returns how many turns the shaft has made, less those that it has made backward.
-pub inline fn Machine.angle(self, shaft: Shaft) -> Fraction { @courses.angle(shaft.index, @now) }
+pub inline fn Machine.angle(self, shaft: Shaft) -> Fraction {
+  claim result.value() == shaft.turns(@angles())
+
+  proof unfold @design.is_in_step(@angles())
+  @courses.angle(shaft.index, @now)
+}
 
 // Returns how many combinations of engaged parts have been solved and kept, in stages or whole.
 pub fn Machine.solutions_kept(self) -> Size { @history.size }
@@ -94,24 +128,64 @@ pub fn Machine.is_engaged(self, clutch: Clutch) -> Bool { @combination.clutches[
 
 // Engages or releases a clutch. Nothing moves, and a jam that it causes is found by the next turn.
 pub fn Machine.set_clutch(edit self, clutch: Clutch, is_engaged: Bool) {
+  claim @is_as(old self)
+  claim @combination.clutches == (old @combination.clutches).with_item_at(clutch.index, is_engaged)
+
   if @is_engaged(clutch) == is_engaged { return }
-  @combination.clutches[clutch.index] = is_engaged
   @start_afresh()
+  @combination.clutches[clutch.index] = is_engaged
 }
 
 // Turns the crank by a number of ticks, or backward if that's negative. If the train jams, even in
 // the middle of a tick, everything stops exactly there, and the call fails.
 pub inline fn Machine.turn(edit self, ticks: Int) fails Jam {
+  spec start = (old self).angles()
+  spec asked = over(ticks, old @ticks_per_turn)
+
+  claim @is_built_as(old self), @combination.clutches == old @combination.clutches
+
+  // No tooth or engaged clutch slips, and no ratchet runs backward.
+  claim @design.allows(@combination.clutches, between(start, @angles()))
+
+  // The crank goes all the way, or else it stops short. Nothing moves unless the crank does.
+  claim if succeeds { @crank_since(start) == asked }
+  claim if fails {
+    ticks != 0 and asked.compare(@crank_since(start)) == ticks.sign()
+  }
+
+  claim @angles() == start or (ticks != 0 and @crank_since(start).sign() == ticks.sign())
+
+  // A jam stays until something is changed.
+  claim if fails jam { @is_jammed_by(jam, ticks) }
+  claim if (old self).is_jammed_by(old @last_jam, ticks) {
+    fails and @last_jam == old @last_jam and @is_as(old self)
+  }
+
+  proof @runs_freely(ticks)
   if not @coast(ticks) { @drive(ticks) }
+}
+
+internal spec fn Machine.crank_since(self, start: [Rational]) -> Rational {
+  value_of(solver.crank, between(start, @angles()))
+}
+
+internal spec fn Machine.is_jammed_by(self, jam: Jam, ticks: Int) -> Bool {
+  @status is :jammed and @last_jam == jam and ticks.sign() == @combination.direction.sign
 }
 
 // Returns the strikes since the last call, in order, including any that came before a jam. Bells
 // that are struck at the same moment come in the order of their numbers.
-pub fn Machine.take_strikes(edit self) -> List<Strike> { replace(edit @struck, []) }
+pub fn Machine.take_strikes(edit self) -> List<Strike> {
+  claim @is_as(old self), @combination == old @combination
+
+  replace(edit @struck, [])
+}
 
 // Returns how the shafts would start to move if the crank were turned this way, or fails with the
 // jam that it would meet at once. Nothing moves.
 pub fn Machine.forecast(edit self, direction: Direction) -> Motion fails Jam {
+  claim @is_as(old self), @combination == old @combination
+
   var combination = Combination { ..@combination, direction }
   if direction == @combination.direction {
     @fail_if_stopped(Time.of(Fraction(@now)))
@@ -130,8 +204,10 @@ pub fn Machine.forecast(edit self, direction: Direction) -> Motion fails Jam {
 // Takes the ticks and returns true if they're all ordinary ones.
 inline fn Machine.coast(edit self, ticks: Int) -> Bool {
   claim never allocates
+  claim if result { @now == old @now + ticks.abs() } else { identical(self, old self) }
 
   if not min(@room, 0) <= ticks <= max(@room, 0) { return false }
+  proof @can_stop_at(integer(@now + ticks.abs()))
   @room -= ticks
   @now += ticks.abs()
   true
@@ -153,29 +229,52 @@ fn Machine.take_up_clutches(edit self) {
 
 // Goes from one event to the next, until the ticks are used up.
 fn Machine.drive(edit self, ticks: Int) fails Jam {
+  spec start = (old self).angles()
+
+  proved require ticks != 0
+  claim @combination.direction.sign == ticks.sign(),
+    @combination.clutches == old @combination.clutches
+  claim @setting().has_turned(start, @angles(), ticks, is_finished: succeeds)
+  claim if fails jam { @is_jammed_by(jam, ticks) }
+  claim if (old self).is_jammed_by(old @last_jam, ticks) {
+    fails and @last_jam == old @last_jam and @is_as(old self)
+  }
+
   direction: Direction = if ticks > 0 { :forward } else { :backward }
   if direction != @combination.direction {
-    @combination.direction = direction
     @start_afresh()
+    @combination.direction = direction
   }
 
   @room = 0
   if @now > time.last_tick { @move_origin(Fraction(@now)) }
-  if @status is not :running { @engage(Time.at_tick(@now)) }
-
   goal = time.after(@now, ticks)
+  var present = Time.at_tick(@now)
+  proof @starts_run(ticks)
+  if @status is not :running { @engage(present) }
+
   while @agenda.first_until(goal) is some(source) {
+    invariant @design.is_in_step(@courses.angles_at(integer(@now)))
+    invariant @status is :running | :arrived, present.value().compare(goal.value()) <= 0
+    invariant goal.value() == integer(@now + ticks.abs()), @room == 0
+    invariant @has_run(start, until: present.value())
+
     if source < @hammers.size {
       @strike(source)
       continue
     }
 
     moment = copy @agenda.time_of(source)
-    @arrive(source, moment)
-    while @agenda.first_until(moment) is some(another) { @arrive(another, moment) }
-    if moment.compare(goal) < 0 { @engage(moment) }
+    if moment.compare(present) < 0 { panic("an event is due in the past") }
+    proof @runs_on(start, present.value(), moment.value(), ticks)
+    present = moment
+    @arrive(source, present)
+    while @agenda.first_until(present) is some(another) { @arrive(another, present) }
+    if present.compare(goal) < 0 { @engage(present) }
   }
 
+  proof rational.compares_by_difference(present.value(), goal.value())
+  proof @runs_on(start, present.value(), goal.value(), ticks)
   @stop_at(goal)
   if @status is :running {
     last = if @agenda.first() is some(source) {
@@ -184,7 +283,7 @@ fn Machine.drive(edit self, ticks: Int) fails Jam {
       Int.max_value()
     }
 
-    @room = (last - @now) * direction.sign
+    @room = max(last - @now, 0) * direction.sign
   }
 }
 
@@ -197,6 +296,9 @@ inline fn Machine.strike(edit self, bell: Size) {
 
 // Puts a wheel's driver on the edge that it was heading for.
 fn Machine.arrive(edit self, source: Size, moment: Time) {
+  proved require @status is :running | :arrived, @room == 0
+  claim @status is :arrived
+
   wheel = source - @hammers.size
   edge = @places[wheel].next(@courses.heading(@design.intermittents[wheel].driver))
   @move_to(wheel, edge)
@@ -215,6 +317,20 @@ inline fn Machine.move_to(edit self, wheel: Size, place: Place) {
 
 // Gives each shaft its speed for the present combination, or stops here if there's a jam.
 fn Machine.engage(edit self, moment: Time) fails Jam {
+  spec angles = (old @courses).angles_at(moment.value())
+
+  proved require @status is not :running, if @status is :jammed { moment.value() == integer(@now) }
+  claim @room == 0
+  claim if succeeds {
+    @status is :running and @now == old @now and @courses.angles_at(moment.value()) == angles
+  }
+
+  claim if fails jam {
+    @status is :jammed and @last_jam == jam and @angles() == angles
+  }
+
+  claim if old @status is :jammed { fails and @last_jam == old @last_jam }
+
   @fail_if_stopped(moment)
   if @status is :changed {
     @take_up_clutches()
@@ -261,6 +377,10 @@ fn Machine.chatter(self, moment: Time) -> Jam {
 }
 
 fn Machine.stop_for(edit self, take jam: Jam, moment: Time) -> Jam {
+  claim @angles() == (old @courses).angles_at(moment.value())
+  claim @status is :jammed, @last_jam == result
+
+  @room = 0
   @rebounds.forget()
   @stop_at(moment)
   @status = :jammed
@@ -270,8 +390,22 @@ fn Machine.stop_for(edit self, take jam: Jam, moment: Time) -> Jam {
 
 // Puts each shaft whose speed has changed on a new course, and checks every part that could mind.
 inline fn Machine.follow_speeds(edit self, moment: Time) {
+  spec angles = (old @courses).angles_at(moment.value())
+  spec before = (old @courses).speeds()
+
+  proved require @status is :changed | :arrived
+  claim @courses.angles_at(moment.value()) == angles
+  claim @design.allows(@combination.clutches, @courses.speeds())
+  claim value_of(solver.crank, @courses.speeds()) == @crank_speed()
+
+  proof @can_stop_at(moment.value())
   @turned.clear()
   while @speeds.take_changed_shaft() is some(shaft) {
+    invariant @courses.angles_at(moment.value()) == angles
+    invariant every other, speed in @courses.speeds() {
+      speed == value_of(other, before) or @turned.has(other)
+    }
+
     speed = @speeds.of_shaft[shaft]
     if speed == @tracks[shaft].speed { continue }
 
@@ -287,6 +421,14 @@ inline fn Machine.follow_speeds(edit self, moment: Time) {
   }
 
   if not is_sound { panic("the shafts' speeds break one of the kit's parts") }
+  proof {
+    if @status is :arrived {
+      @design.still_allows(@combination.clutches, before, @courses.speeds())
+    }
+
+    @design.allows_when_released(@combination.clutches, @courses.speeds())
+    is_always_in_step(@design, @courses, moment.value(), integer(@now))
+  }
 }
 
 // Puts a source's next event on the agenda.
@@ -318,12 +460,19 @@ fn Machine.watch_wheel(edit self, wheel: Size) {
 
 // Makes this the present time.
 inline fn Machine.stop_at(edit self, moment: Time) {
+  claim @angles() == (old @courses).angles_at(moment.value())
+
+  proof @can_stop_at(moment.value())
   if moment.tick() is some(tick) { @now = tick } else { @move_origin(moment.ticks()) }
 }
 
 // Makes a time the new time 0, so that the present is a whole number of ticks, and events have
 // short times.
 fn Machine.move_origin(edit self, origin: Fraction) {
+  claim @angles() == (old @courses).angles_at(origin.value()),
+    @courses.speeds() == (old @courses).speeds()
+
+  proof @can_stop_at(origin.value())
   @now = 0
   @courses.move_origin(origin)
   @rebounds.move_origin(origin)
