@@ -34,8 +34,8 @@ pub type Machine {
   now: Int = 0,
   room: Int = 0,
 
-  design: Kit,
-  combination: Combination,
+  internal readonly design: Kit,
+  internal readonly combination: Combination,
   status: Status = :changed,
   last_jam: Jam = Jam { parts: [] },
   history: History = History(),

@@ -1,0 +1,74 @@
+// The three rules of SPEC.md, proved in terms of what a caller does and sees. The package doesn't
+// call these.
+//
+// The first two add a part to any kit, and are about any machine whose kit begins with those parts.
+// Every method of a Kit claims to keep the parts that it has, and those of a Machine keep its kit.
+
+import ./fraction { Fraction }
+import ./kit { Gear, Kit, Shaft }
+import ./machine { Machine }
+import ./math/motion { between, value_of }
+import ./math/rational { Rational, integer }
+
+// After any number of turns, meshed gears stand in exactly the ratio of their teeth.
+pub fn gears_keep_their_ratio(take design: Kit, name: Str, a: Gear, b: Gear, toy: Machine) -> Bool {
+  claim result
+
+  design.mesh(name, a, b)
+  if not toy.design.parts.starts_with(design.parts) { return true }
+
+  passed = toy.angle(a.shaft).mul(Fraction(a.teeth)).add(toy.angle(b.shaft).mul(Fraction(b.teeth)))
+  proof {
+    prove toy.design.parts[design.parts.size - 1] == design.newest()
+    prove design.newest().permits(toy.angles())
+    rational.commutes(a.shaft.turns(toy.angles()), integer(a.teeth))
+    rational.commutes(b.shaft.turns(toy.angles()), integer(b.teeth))
+    rational.identities(passed.value())
+  }
+
+  passed.sign() == 0
+}
+
+// A ratchet never runs backward, and never falls behind its driver, even in a turn that jams.
+pub fn ratchets_hold(
+  take design: Kit,
+  name: Str,
+  driver: Shaft,
+  wheel: Shaft,
+  edit toy: Machine,
+  ticks: Int,
+) -> Bool {
+  claim result
+
+  design.ratchet(name, driver, wheel)
+  if not toy.design.parts.starts_with(design.parts) { return true }
+
+  spec start = toy.angles()
+  (driver_start, wheel_start) = (toy.angle(driver), toy.angle(wheel))
+  toy.turn(ticks) catch _ {}
+  (driven, gone) = (toy.angle(driver).sub(driver_start), toy.angle(wheel).sub(wheel_start))
+  proof {
+    prove toy.design.parts[design.parts.size - 1] == design.newest()
+    prove design.newest().permits(between(start, toy.angles()))
+    rational.identities(rational.zero())
+  }
+
+  gone.sign() >= 0 and gone.compare(driven) >= 0
+}
+
+// If the gearing, ratchets and engaged clutches allow no motion in which the crank goes this way,
+// a jam is reported, and no shaft moves.
+pub fn contradictions_jam(edit toy: Machine, ticks: Int, shaft: Shaft) -> Bool {
+  proved require ticks != 0
+  proved require every motion: [Rational] {
+    if toy.design.allows(toy.combination.clutches, motion) {
+      value_of(kit.crank.index, motion).sign() != ticks.sign()
+    }
+  }
+
+  claim result
+
+  start = toy.angle(shaft)
+  toy.turn(ticks) catch _ { return toy.angle(shaft).compare(start) == 0 }
+  false
+}
