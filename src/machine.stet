@@ -31,7 +31,7 @@ data Track { speed: SpeedId = speeds.still, watchers: List<Size> = [] }
 pub type Machine {
   // The time, and how many more ticks can pass before anything happens, which is negative if the
   // crank is going backward. After a jam in the middle of a tick, time starts again from there.
-  now: Int = 0,
+  now: Int where it >= 0 = 0,
   room: Int = 0,
 
   internal readonly design: Kit,
@@ -69,6 +69,9 @@ pub type Machine {
       and value_of(solver.crank, @courses.speeds()) == @crank_speed()
   }
   claim @room == 0 or (@status is :running and @room.sign() == @combination.direction.sign)
+
+  // Coasting stops short of the next event.
+  claim @room == 0 or @agenda.is_clear_until(integer(@now + @room.abs()))
 
 internal spec fn Machine.angles(self) -> [Rational] { @courses.angles_at(integer(@now)) }
 
@@ -205,9 +208,11 @@ pub fn Machine.forecast(edit self, direction: Direction) -> Motion fails Jam {
 inline fn Machine.coast(edit self, ticks: Int) -> Bool {
   claim never allocates
   claim if result { @now == old @now + ticks.abs() } else { identical(self, old self) }
+  claim if result and ticks != 0 { @agenda.is_clear_until(integer(@now)) }
 
   if not min(@room, 0) <= ticks <= max(@room, 0) { return false }
   proof @can_stop_at(integer(@now + ticks.abs()))
+  proof @agenda.is_clear_sooner(@now + ticks.abs(), @now + @room.abs())
   @room -= ticks
   @now += ticks.abs()
   true
@@ -276,18 +281,21 @@ fn Machine.drive(edit self, ticks: Int) fails Jam {
   proof rational.compares_by_difference(present.value(), goal.value())
   proof @runs_on(start, present.value(), goal.value(), ticks)
   @stop_at(goal)
-  if @status is :running {
-    last = if @agenda.first() is some(source) {
-      @agenda.time_of(source).tick_before()
-    } else {
-      Int.max_value()
-    }
+  if @status is :running { @make_room() }
+}
 
-    @room = max(last - @now, 0) * direction.sign
-  }
+// Lets the ticks that end before the next event be ordinary ones.
+inline fn Machine.make_room(edit self) {
+  proved require @status is :running
+  claim @angles() == (old self).angles()
+
+  last = @agenda.last_clear_tick()
+  @room = if last > @now { (last - @now) * @combination.direction.sign } else { 0 }
 }
 
 inline fn Machine.strike(edit self, bell: Size) {
+  proved require @room == 0
+
   pins = @design.bells[bell]
   edit hammer = @hammers[bell]
   @struck.push(hammer.strike(pins, @courses, @agenda.time_of(bell)))
@@ -433,6 +441,8 @@ inline fn Machine.follow_speeds(edit self, moment: Time) {
 
 // Puts a source's next event on the agenda.
 fn Machine.watch(edit self, source: Size, moment: Time) {
+  proved require @room == 0
+
   if source >= @hammers.size {
     @watch_wheel(source - @hammers.size)
   } else if @hammers[source].aim(@design.bells[source], @courses, moment) is some(due) {
@@ -443,6 +453,8 @@ fn Machine.watch(edit self, source: Size, moment: Time) {
 }
 
 fn Machine.watch_wheel(edit self, wheel: Size) {
+  proved require @room == 0
+
   source = @hammers.size + wheel
   intermittent = @design.intermittents[wheel]
   heading = @courses.heading(intermittent.driver)
@@ -460,6 +472,7 @@ fn Machine.watch_wheel(edit self, wheel: Size) {
 
 // Makes this the present time.
 inline fn Machine.stop_at(edit self, moment: Time) {
+  proved require @room == 0
   claim @angles() == (old @courses).angles_at(moment.value())
 
   proof @can_stop_at(moment.value())
@@ -469,6 +482,7 @@ inline fn Machine.stop_at(edit self, moment: Time) {
 // Makes a time the new time 0, so that the present is a whole number of ticks, and events have
 // short times.
 fn Machine.move_origin(edit self, origin: Fraction) {
+  proved require @room == 0
   claim @angles() == (old @courses).angles_at(origin.value()),
     @courses.speeds() == (old @courses).speeds()
 

@@ -199,3 +199,15 @@ pub proof fn steps_add_up(x: Rational, y: Rational, z: Rational) {
   commutes(y, z.minus(y))
   minus_undoes_plus(z, y)
 }
+
+pub proof fn is_ordered(x: Rational, y: Rational, z: Rational) {
+  claim if x.compare(y) <= 0 and y.compare(z) <= 0 {
+    x.compare(z) == min(x.compare(y), y.compare(z))
+  }
+
+  compares_by_difference(x, y)
+  compares_by_difference(y, z)
+  compares_by_difference(x, z)
+  steps_add_up(z, y, x)
+  signs(y.minus(z), x.minus(y))
+}

@@ -37,6 +37,8 @@ spec fn Setting.has_turned(
   ticks: Int,
   is_finished: Bool,
 ) -> Bool {
+  opaque
+
   (turned, asked) = (value_of(solver.crank, between(from, to)), over(ticks, @ticks_per_turn))
   @design.allows(@clutches, between(from, to))
     and (to == from or (ticks != 0 and turned.sign() == ticks.sign()))
