@@ -76,6 +76,11 @@ pub fn Row.evaluate(self, values: [Whole]) -> Whole {
 
 pub fn Row.times(self, factor: Whole) -> Row {
   require factor.sign() != 0
+  claim every values: [Rational] {
+    total(result.terms, values) == integer(factor.value()).times(total(@terms, values))
+  } by {
+    total_scales(@terms, result.terms, factor.value(), values)
+  }
 
   Row { terms: @terms.map(term => Term { ..term, coefficient: term.coefficient.mul(factor) }) }
 }

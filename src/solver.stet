@@ -5,8 +5,11 @@
 // crank's speed comes out as zero, the links are holding it, and those that bear a force are the
 // ones in conflict. Only the ratios of speeds matter here, so all the numbers are whole.
 
-import ./linear { Row, System, Term }
-import ./math/rational { Rational }
+part proofs/solver
+
+import ./linear { Row, System, Term, total }
+import ./math/motion { value_of }
+import ./math/rational { Rational, integer }
 import ./whole { Whole }
 
 // The crank's number among the shafts.
@@ -22,7 +25,7 @@ pub data Link { part: Size, row: Row, is_pawl: Bool = false }
 
 // A motion is each shaft's speed, or how far each has moved.
 pub spec fn Link.permits(self, motion: [Rational]) -> Bool {
-  sign = linear.total(@row.terms, motion).sign()
+  sign = total(@row.terms, motion).sign()
   sign == 0 or (@is_pawl and sign > 0)
 }
 
@@ -34,12 +37,39 @@ pub spec fn all_permit(links: [Link], motion: [Rational]) -> Bool {
 // goes. The `meshed` links apply if the sum `inward` is positive, the `clear` ones if it's
 // negative, and either set will do if it's zero.
 pub data Fork { part: Size, inward: Row, meshed: List<Link>, clear: List<Link> }
+  where meshed.all(link => link.part == part) and clear.all(link => link.part == part)
+
+pub spec fn Fork.permits(self, motion: [Rational]) -> Bool {
+  sign = total(@inward.terms, motion).sign()
+  (sign >= 0 and all_permit(@meshed, motion)) or (sign <= 0 and all_permit(@clear, motion))
+}
 
 pub data Problem {
   shaft_count: Size,
   direction: Direction,
   links: List<Link>,
   forks: List<Fork> = [],
+}
+
+// Whether these parts conflict by themselves, so that they permit no motion that turns the crank.
+pub spec fn Problem.is_conflict(self, parts: [Size]) -> Bool {
+  every motion: [Rational] { not turns_with(@links, @forks, @direction, parts, motion) }
+}
+
+pub spec fn turns_with(
+  links: [Link],
+  forks: [Fork],
+  direction: Direction,
+  parts: [Size],
+  motion: [Rational],
+) -> Bool {
+  value_of(crank, motion).sign() == direction.sign
+    and every link in links {
+      if parts.has(link.part) { link.permits(motion) }
+    }
+    and every fork in forks {
+      if parts.has(fork.part) { fork.permits(motion) }
+    }
 }
 
 // The speeds share one positive scale. The parts are in order.
@@ -60,6 +90,20 @@ fn Fork.side_allowing(self, speeds: [Whole]) -> List<Link>? {
 // Returns the links of each side, starting with the side that these speeds are heading for. Each
 // has a pawl that keeps the shaft from crossing to the other.
 fn Fork.sides(self, speeds: [Whole]) -> List<List<Link>> {
+  claim result.size == 2,
+    every side in result {
+      every link in side { link.part == @part }
+    }
+
+  claim every motion: [Rational] {
+    if @permits(motion) {
+      all_permit(result[0], motion) or all_permit(result[1], motion)
+    }
+  } by {
+    rational.signs(integer(-1), total(@inward.terms, motion))
+    rational.sign_over(-1, 1)
+  }
+
   meshed = @meshed + [Link { part: @part, row: @inward, is_pawl: true }]
   clear = @clear + [Link { part: @part, row: @inward.times(:small(-1)), is_pawl: true }]
   if @inward.evaluate(speeds).sign() > 0 { [meshed, clear] } else { [clear, meshed] }
@@ -73,6 +117,7 @@ fn Problem.allows(self, speeds: [Whole]) -> Bool {
 
 pub fn Problem.solve(self) -> Answer {
   claim if result is :turns(speeds) { @allows(speeds) }
+  claim if result is :jams(parts) { @is_conflict(parts) }
 
   answer = @checked_search()
   if answer is :jams(parts) { :jams(@without_bystanders(parts)) } else { answer }
@@ -87,6 +132,7 @@ pub fn Problem.speeds(self) -> List<Whole>? {
 
 fn Problem.checked_search(self) -> Answer {
   claim if result is :turns(speeds) { @allows(speeds) }
+  claim if result is :jams(parts) { @is_conflict(parts) }
 
   answer = @search(@links)
   if answer is :turns(speeds) and not @allows(speeds) {
@@ -142,12 +188,24 @@ pub fn Problem.loose_shafts(self, speeds: [Whole]) -> List<Size> {
 // that side jams, so it only reports a jam if every way through the forks has one.
 // allow(may-not-terminate): each level settles one more fork, which then stays settled.
 fn Problem.search(self, links: [Link]) -> Answer {
+  claim if result is :jams(parts) {
+    every motion: [Rational] { not turns_with(links, @forks, @direction, parts, motion) }
+  }
+
   answer = @settle(links)
   :turns(speeds) = answer else return answer
   fork = @forks.first_where(each_fork => not each_fork.allows(speeds)) else return answer
 
   var blamed = List<Size>()
-  for side in fork.sides(speeds) {
+  sides = fork.sides(speeds)
+  for at, side in sides {
+    invariant at == 0 or blamed.has(fork.part)
+    invariant every motion: [Rational] {
+      if turns_with(links, @forks, @direction, blamed, motion) {
+        every tried in sides[..at] { not all_permit(tried, motion) }
+      }
+    }
+
     attempt = @search(links + side)
 
     // A conflict that doesn't involve this fork would be there on its other side too.
@@ -166,6 +224,10 @@ fn Problem.search(self, links: [Link]) -> Answer {
 // A pawl that's being overrun backward is made to bear, and one that would have to pull is let go.
 // Changing only the first such pawl each time is Murty's rule, which can't go round in a circle.
 fn Problem.settle(self, links: [Link]) -> Answer {
+  claim if result is :jams(parts) {
+    every motion: [Rational] { not turns_with(links, [], @direction, parts, motion) }
+  }
+
   rigid = links.filter(link => not link.is_pawl)
   pawls = links.filter(link => link.is_pawl)
   var system = System(@shaft_count, input: crank)
@@ -184,6 +246,8 @@ fn Problem.settle(self, links: [Link]) -> Answer {
 
   var holding = rigid
   for index, pawl in pawls {
+    invariant every link in holding { links.has(link) }
+
     if is_bearing[index] { holding.push(pawl) }
   }
 
@@ -264,6 +328,8 @@ fn Train.first_wrong_pawl(self, is_bearing: [Bool], values: [Whole]) -> Size? {
 // Returns the parts whose forces hold a jammed crank still. The elimination loads only links that
 // are independent of each other, so no fewer of them could do it.
 fn Problem.loaded_parts(self, links: [Link]) -> List<Size> {
+  claim every motion: [Rational] { not turns_with(links, [], @direction, result, motion) }
+
   push = links.size
   var forces = List.filled(@shaft_count, List<Term>())
   for index, link in links { add_force(edit forces, index, link.row) }
@@ -272,16 +338,46 @@ fn Problem.loaded_parts(self, links: [Link]) -> List<Size> {
   loads = solve_sums(forces, input: push)
   if loads[push].sign() <= 0 { panic("the links of a jam don't hold the crank") }
 
-  var parts = List<Size>()
-  for index, link in links {
-    if link.is_pawl and loads[index].sign() < 0 { panic("a pawl holds a jam by pulling") }
-    if loads[index].sign() != 0 { parts.push(link.part) }
+  // In any motion that the loaded links permit, the push does work and they take none away. So
+  // there's no such motion if the forces cancel on every shaft.
+  pushing = Term { unknown: crank, coefficient: loads[push].mul(:small(@direction.sign)) }
+  var parts = List<Size>(), net: List<Term> = [pushing]
+  prove every motion: [Rational] {
+    if value_of(crank, motion).sign() == @direction.sign { total(net, motion).sign() > 0 }
+  } by {
+    push_does_work(net[0], motion)
   }
 
+  for index, link in links {
+    invariant every motion: [Rational] {
+      if turns_with(links, [], @direction, parts, motion) { total(net, motion).sign() > 0 }
+    }
+
+    load = loads[index]
+    if link.is_pawl and load.sign() < 0 { panic("a pawl holds a jam by pulling") }
+    if load.sign() == 0 { continue }
+
+    force = link.row.times(load)
+    prove every motion: [Rational] {
+      if total(net, motion).sign() > 0 and link.permits(motion) {
+        total(net + force.terms, motion).sign() > 0
+      }
+    } by {
+      load_takes_no_work(net, link.row, load.value(), force, motion)
+    }
+
+    parts.push(link.part)
+    net.extend(force.terms)
+  }
+
+  if not Row(net).terms.is_empty() { panic("the forces in a jam don't cancel") }
+  proof rational.sign_over(0, 1)
   in_order(parts)
 }
 
 fn in_order(take parts: List<Size>) -> List<Size> {
+  claim every part in old parts { result.has(part) }
+
   parts.sort()
   parts.dedup()
   parts
@@ -290,11 +386,16 @@ fn in_order(take parts: List<Size>) -> List<Size> {
 // Drops each part that the others jam without. Every link of a conflict is needed, but a part with
 // two links can stand in for another part with the one that bears no load.
 fn Problem.without_bystanders(self, parts: [Size]) -> List<Size> {
+  proved require @is_conflict(parts)
+  claim @is_conflict(result)
+
   var needed = copy parts
   suspects = @with_only(parts)
   if suspects.forks.is_empty() and not suspects.links.any(link => link.is_pawl) { return needed }
 
   for suspect in parts {
+    invariant @is_conflict(needed)
+
     if not needed.has(suspect) { continue }
     others = suspects.with_only(needed.filter(part => part != suspect))
     if others.search(others.links) is :jams(fewer) { needed = fewer }
@@ -304,6 +405,10 @@ fn Problem.without_bystanders(self, parts: [Size]) -> List<Size> {
 }
 
 fn Problem.with_only(self, parts: [Size]) -> Problem {
+  claim result.direction == @direction
+  claim every link in result.links { @links.has(link) },
+    every fork in result.forks { @forks.has(fork) }
+
   chosen = Set.of(parts)
   Problem {
     ..self,

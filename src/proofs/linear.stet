@@ -114,3 +114,36 @@ pub proof fn total_ignores_others(terms: [Term], a: [Rational], b: [Rational]) {
 
   if terms.size > 0 { total_ignores_others(terms[..terms.size - 1], a, b) }
 }
+
+proof fn total_scales(terms: [Term], scaled: [Term], factor: Int, values: [Rational]) {
+  require scaled.size == terms.size
+  require every at, term in terms {
+    scaled[at].unknown == term.unknown
+      and scaled[at].coefficient.value() == term.coefficient.value() * factor
+  }
+
+  claim total(scaled, values) == integer(factor).times(total(terms, values))
+
+  rational.identities(integer(factor))
+  last = terms.last() else return
+  front = terms[..terms.size - 1]
+  total_scales(front, scaled[..front.size], factor, values)
+  rational.distributes(total(front, values), last.worth(values), integer(factor))
+  rational.times_over(factor, 1, last.coefficient.value(), 1)
+  rational.associates(
+    integer(factor),
+    integer(last.coefficient.value()),
+    value_of(last.unknown, values),
+  )
+}
+
+pub proof fn totals_add(a: [Term], b: [Term], values: [Rational]) {
+  claim total(a + b, values) == total(a, values).plus(total(b, values))
+
+  rational.identities(total(a, values))
+  last = b.last() else return
+  front = b[..b.size - 1]
+  totals_add(a, front, values)
+  prove (a + b)[..a.size + front.size] == a + front
+  rational.associates(total(a, values), total(front, values), last.worth(values))
+}
