@@ -71,10 +71,11 @@ internal spec fn Part.applies(self, clutches: [Bool]) -> Bool {
   if @kind is :clutch(index) { clutches.get(index) == true } else { true }
 }
 
-spec fn suit(links: [Link], kind: Kind) -> Bool {
-  match kind {
+// Whether these are the links for a part with this kind and number.
+spec fn suit(links: [Link], kind: Kind, number: Int, intermittents: [Intermittent]) -> Bool {
+  every link in links { link.part == number } and match kind {
     :gearing => every link in links { not link.is_pawl }
-    :intermittent(_) => links.is_empty()
+    :intermittent(index) => links.is_empty() and intermittents.get(index)?.fork.part == number
     else => true
   }
 }
@@ -100,12 +101,12 @@ pub type Kit {
   internal readonly parts_on: List<List<Size>> = [[], []],
 
   clutch_count: Size = 0,
-  internal intermittents: List<Intermittent> = [],
+  internal readonly intermittents: List<Intermittent> = [],
   internal bells: List<Pins> = [],
 }
   claim @parts_on.size == @shaft_count, @shaft_count >= 2
   claim every number, part in @parts {
-    is_listed(number, part, @parts_on) and suit(part.links, part.kind)
+    is_listed(number, part, @parts_on) and suit(part.links, part.kind, number, @intermittents)
   }
 
 // Whether the frame stays still in a motion, and all the gearing, ratchets and engaged clutches
@@ -268,7 +269,6 @@ pub fn Kit.intermittent(
 
   mesh = @row([(driver.shaft, driver.teeth), (wheel.shaft, wheel.teeth)])
   part = @parts.size
-  @add_part(name, :intermittent(@intermittents.size), links: [], rows: [mesh])
   clear: List<Link> = match dwell {
     :locked => [Link { part, row: @row([(wheel.shaft, 1)]) }]
     :free => []
@@ -287,6 +287,8 @@ pub fn Kit.intermittent(
       clear,
     },
   })
+
+  @add_part(name, :intermittent(@intermittents.size - 1), links: [], rows: [mesh])
 
   prove every motion: [Rational] {
     weigh([(driver.shaft, 1)], motion) == driver.shaft.turns(motion)
@@ -325,7 +327,7 @@ fn Kit.add_gearing(edit self, name: Str, weights: [(Shaft, Int)]) {
 // Adds a part, which is on each shaft that the rows mention.
 fn Kit.add_part(edit self, name: Str, kind: Kind, take links: List<Link>, rows: [Row]) {
   proved require every link in links { rows.has(link.row) }
-  proved require suit(links, kind)
+  proved require suit(links, kind, @parts.size, @intermittents)
   claim @adds(kind, old self), @newest().links == old links
   claim @clutch_count == old @clutch_count
 
@@ -400,15 +402,63 @@ internal fn Kit.first_combination(self) -> Combination {
   Combination { direction: :forward, clutches: List.filled(@clutch_count, false), phases }
 }
 
+// Whether a motion gives one part what it demands in a combination. A driver that's on an edge is
+// in mesh if it goes into its teeth, and clear if it goes out of them.
+internal spec fn Kit.suits(self, part: Int, combination: Combination, motion: [Rational]) -> Bool {
+  opaque
+
+  found = @parts.get(part) else return true
+  :intermittent(index) =
+    found.kind else return not found.applies(combination.clutches) or found.permits(motion)
+  fork = @intermittents.get(index)?.fork else return true
+  heading = linear.total(fork.inward.terms, motion).sign()
+  (is_meshed, is_clear) =
+    (solver.all_permit(fork.meshed, motion), solver.all_permit(fork.clear, motion))
+  match combination.phases.at(index) {
+    :at_start => (heading >= 0 and is_meshed) or (heading <= 0 and is_clear)
+    :meshed => is_meshed
+    :at_end => (heading <= 0 and is_meshed) or (heading >= 0 and is_clear)
+    :clear => is_clear
+  }
+}
+
+// Whether no motion that turns the crank suits all of these parts.
+internal spec fn Kit.is_conflict(self, combination: Combination, parts: [Size]) -> Bool {
+  every motion: [Rational] {
+    value_of(crank.index, motion).sign() != combination.direction.sign
+      or any part in parts { not @suits(part, combination, motion) }
+  }
+}
+
+// Whether each link and fork asks no more than its part does.
+spec fn Kit.demands(self, combination: Combination, links: [Link], forks: [Fork]) -> Bool {
+  every motion: [Rational] {
+    every link in links {
+      if @suits(link.part, combination, motion) { link.permits(motion) }
+    }
+      and every fork in forks {
+        if @suits(fork.part, combination, motion) { fork.permits(motion) }
+      }
+  }
+}
+
 // Returns what some parts demand in this combination. Give them in order. The order of the links
 // decides which of several conflicts is reported.
 internal fn Kit.problem(self, combination: Combination, parts: [Size]) -> Problem {
+  claim every named: [Size] {
+    if result.is_conflict(named) { @is_conflict(combination, named) }
+  }
+
   var links = List<Link>()
   for part in parts {
+    invariant @demands(combination, links, [])
+
     if @parts[part].kind is :gearing | :ratchet(_) { links.extend(@parts[part].links) }
   }
 
   for part in parts {
+    invariant @demands(combination, links, [])
+
     if @parts[part].kind is :clutch(index) and combination.clutches[index] {
       links.extend(@parts[part].links)
     }
@@ -416,8 +466,18 @@ internal fn Kit.problem(self, combination: Combination, parts: [Size]) -> Proble
 
   var forks = List<Fork>()
   for part in parts {
+    invariant @demands(combination, links, forks)
+
     :intermittent(index) = @parts[part].kind else continue
     wheel = @intermittents[index]
+    prove every motion: [Rational] {
+      integer(-1).times(linear.total(wheel.fork.inward.terms, motion)).sign()
+        == -linear.total(wheel.fork.inward.terms, motion).sign()
+    } by {
+      rational.signs(integer(-1), linear.total(wheel.fork.inward.terms, motion))
+      rational.sign_over(-1, 1)
+    }
+
     match combination.phases.get(index) {
       :at_start => forks.push(wheel.fork)
       :meshed => links.extend(wheel.fork.meshed)

@@ -70,10 +70,17 @@ pub type Machine {
   }
   claim @room == 0 or (@status is :running and @room.sign() == @combination.direction.sign)
 
+  // The parts that a jam names conflict by themselves.
+  claim identical(@motions.design, @design), if @status is :jammed { @explains(@last_jam) }
+
   // Coasting stops short of the next event.
   claim @room == 0 or @agenda.is_clear_until(integer(@now + @room.abs()))
 
 internal spec fn Machine.angles(self) -> [Rational] { @courses.angles_at(integer(@now)) }
+
+internal spec fn Machine.explains(self, jam: Jam) -> Bool {
+  jam.cause is :chatter or jam.is_conflict_in(@design, @combination)
+}
 
 spec fn Machine.crank_speed(self) -> Rational { over(@combination.direction.sign, @ticks_per_turn) }
 
@@ -103,7 +110,7 @@ pub fn Machine.new(take design: Kit, ticks_per_turn: Int, max_rebounds: Size = 1
   proof starts_in_step(design, courses)
   Machine {
     combination: design.first_combination(),
-    motions: Motions(ticks_per_turn),
+    motions: Motions(ticks_per_turn, proof_only(design)),
     speeds: Speeds(design.shaft_count, ticks_per_turn),
     courses,
     tracks,
@@ -158,7 +165,8 @@ pub inline fn Machine.turn(edit self, ticks: Int) fails Jam {
 
   claim @angles() == start or (ticks != 0 and @crank_since(start).sign() == ticks.sign())
 
-  // A jam stays until something is changed.
+  // The parts in a jam do conflict, and it stays until something is changed.
+  claim if fails jam { @explains(jam) }
   claim if fails jam { @is_jammed_by(jam, ticks) }
   claim if (old self).is_jammed_by(old @last_jam, ticks) {
     fails and @last_jam == old @last_jam and @is_as(old self)
@@ -319,6 +327,8 @@ fn Machine.arrive(edit self, source: Size, moment: Time) {
 }
 
 inline fn Machine.move_to(edit self, wheel: Size, place: Place) {
+  proved require @status is not :jammed
+
   @places[wheel] = place
   @combination.phases.set(wheel, place.phase())
 }
@@ -385,6 +395,7 @@ fn Machine.chatter(self, moment: Time) -> Jam {
 }
 
 fn Machine.stop_for(edit self, take jam: Jam, moment: Time) -> Jam {
+  proved require @explains(jam)
   claim @angles() == (old @courses).angles_at(moment.value())
   claim @status is :jammed, @last_jam == result
 

@@ -42,14 +42,39 @@ internal type Motions {
 
   // What came of solving just the suspects in a jam.
   answers: Map<Problem, Answer> = Map(),
+  internal readonly design: ProofOnly<Kit>,
+}
+  claim every combination, solution in @solved {
+    if solution is :jams(jam) { jam.is_conflict_in(@design, combination) }
+  }
+  claim every problem, answer in @answers {
+    if answer is :jams(parts) { problem.is_conflict(parts) }
+  }
+
+// Whether it has the names of some parts that conflict by themselves.
+internal spec fn Jam.is_conflict_in(self, design: Kit, combination: Combination) -> Bool {
+  opaque
+
+  @cause is :conflict and any parts: [Size] {
+    @names(design, parts) and design.is_conflict(combination, parts)
+  }
 }
 
-internal fn Motions.new(ticks_per_turn: Int) -> Motions { Motions { ticks_per_turn } }
+spec fn Jam.names(self, design: Kit, parts: [Size]) -> Bool {
+  @parts.size == parts.size
+    and every at, part in parts { design.parts.get(part)?.name == @parts[at] }
+}
+
+internal fn Motions.new(ticks_per_turn: Int, design: ProofOnly<Kit>) -> Motions {
+  Motions { ticks_per_turn, design }
+}
 
 internal fn Motions.size(self) -> Size { @solved.size }
 
-// Every call has to pass the same kit.
 internal fn Motions.get(edit self, design: Kit, combination: Combination) -> Frozen<Motion> {
+  proved require identical(design, @design)
+  claim if fails jam { jam.is_conflict_in(design, combination) }
+
   ticks_per_turn = @ticks_per_turn
   match @solved.get_or_insert_by(combination, () => solve(design, combination, ticks_per_turn)) {
     :turns(motion) => motion
@@ -59,6 +84,9 @@ internal fn Motions.get(edit self, design: Kit, combination: Combination) -> Fro
 
 // Returns the jam in a combination that's known to have one.
 internal fn Motions.jam(edit self, design: Kit, combination: Combination) -> Jam {
+  proved require identical(design, @design)
+  claim result.is_conflict_in(design, combination)
+
   if @solved.get(combination) is some(:jams(jam)) { return jam }
 
   // If the suspects are all needed for their conflict, there's no other, so solving the whole
@@ -67,7 +95,7 @@ internal fn Motions.jam(edit self, design: Kit, combination: Combination) -> Jam
   if parts.size < design.parts.count(part => part.is_in_play(combination.clutches)) {
     problem = design.problem(combination, parts)
     if @answers.get_or_insert_by(problem, () => problem.solve()) == :jams(parts) {
-      jam = conflict_of(design, parts)
+      jam = conflict_of(design, parts, proof_only(combination))
       @solved[combination] = :jams(jam)
       return jam
     }
@@ -99,11 +127,18 @@ fn suspects(design: Kit, clutches: [Bool]) -> List<Size> {
   design.all_parts().filter(part => is_suspect[part])
 }
 
-fn conflict_of(design: Kit, parts: [Size]) -> Jam {
-  Jam { parts: parts.map(part => design.parts[part].name) }
+fn conflict_of(design: Kit, parts: [Size], combination: ProofOnly<Combination>) -> Jam {
+  proved require design.is_conflict(combination, parts)
+  claim result.is_conflict_in(design, combination)
+
+  jam = Jam { parts: parts.map(part => design.parts[part].name) }
+  prove jam.names(design, parts)
+  jam
 }
 
 fn solve(design: Kit, combination: Combination, ticks_per_turn: Int) -> Solution {
+  claim if result is :jams(jam) { jam.is_conflict_in(design, combination) }
+
   problem = design.problem(combination, design.all_parts())
   match problem.solve() {
     :turns(speeds) => {
@@ -114,6 +149,6 @@ fn solve(design: Kit, combination: Combination, ticks_per_turn: Int) -> Solution
         loose: problem.loose_shafts(speeds).map(index => Shaft { index }),
       }))
     }
-    :jams(parts) => :jams(conflict_of(design, parts))
+    :jams(parts) => :jams(conflict_of(design, parts, proof_only(combination)))
   }
 }

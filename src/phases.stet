@@ -19,7 +19,21 @@ pub inline fn Phases.code(self, wheel: Size) -> u32 {
   u32((@words[wheel / wheels_per_word] >> (wheel % wheels_per_word * 2)) & 3)
 }
 
+pub spec fn Phases.at(self, wheel: Size) -> Phase {
+  opaque
+
+  word = @words.get(wheel / wheels_per_word) else 0
+  match (word >> (wheel % wheels_per_word * 2)) & 3 {
+    0 => :at_start
+    1 => :meshed
+    3 => :at_end
+    else => :clear
+  }
+}
+
 pub inline fn Phases.get(self, wheel: Size) -> Phase {
+  claim result == @at(wheel)
+
   code = @code(wheel)
   Phase.all[code ^ (code >> 1)]
 }

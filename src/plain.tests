@@ -40,7 +40,7 @@ pub type PlainMachine {
 pub fn PlainMachine.new(take design: Kit, ticks_per_turn: Int, max_rebounds: Size) -> PlainMachine {
   PlainMachine {
     max_rebounds,
-    motions: Motions(ticks_per_turn),
+    motions: Motions(ticks_per_turn, proof_only(design)),
     combination: design.first_combination(),
     courses: List.filled(design.shaft_count, Course {}),
     approaches: List<Approach?>.filled(design.intermittents.size, none),

@@ -131,6 +131,9 @@ internal fn Speeds.update(
   combination: Combination,
   edit motions: Motions,
 ) -> Bool {
+  proved require identical(design, motions.design)
+  claim identical(design, motions.design)
+
   while @undecided.pop() is some(place) { @make_stale(place) }
 
   for word in 0..@stale.size {
@@ -151,6 +154,9 @@ inline fn Speeds.update_place(
   place: Size,
   edit motions: Motions,
 ) -> Bool {
+  proved require identical(design, motions.design)
+  claim identical(design, motions.design)
+
   step = @plan.steps[place]
   stage = @stages.key_at(step.stage)
   if stage.is_tangle and @is_on_an_edge(place, combination) {
@@ -199,6 +205,9 @@ fn Speeds.copy_whole_solution(
   tangle: u32,
   edit motions: Motions,
 ) -> Bool {
+  proved require identical(design, motions.design)
+  claim identical(design, motions.design)
+
   motion = motions.get(design, combination) catch _ { return false }
   for shaft in copy @stages.key_at(tangle).members {
     @of_shaft[shaft] = @number(motion.speeds[shaft])
