@@ -41,11 +41,7 @@ pub fn Agenda.new(source_count: Size) -> Agenda {
   source_bits = max(source_count - 1, 0).bit_width()
   width = 1 << source_bits
   var entries = List.filled_by(2 * width, at => idle | u64(max(at - width, 0) << source_bits))
-  for at in reverse 1..width {
-    invariant entries.size == 2 * width, every entry in entries { entry >= idle }
-
-    entries[at] = entries[2 * at]
-  }
+  for at in reverse 1..width { entries[at] = entries[2 * at] }
 
   Agenda {
     entries,
@@ -64,9 +60,7 @@ pub inline fn Agenda.first(self) -> Size? {
     }
   }
 
-  prove every other in 0..@times.size { is_under(1, @field().leaf(other)) } by {
-    all_are_under_the_final(@field().leaf(other))
-  }
+  prove every other in 0..@times.size { is_under(1, @field().leaf(other)) }
 
   if @entries[1] >= idle { none } else { source_of(@entries[1], @source_bits) }
 }
@@ -84,10 +78,6 @@ pub inline fn Agenda.last_clear_tick(self) -> Int {
   tick = @times[source].tick_before()
   prove every other: Int {
     if tick >= 0 and @due(other) is some(due) { integer(tick).compare(due) < 0 }
-  } by {
-    if @due(other) is some(due) {
-      rational.is_ordered(integer(tick), @times[source].value(), due)
-    }
   }
 
   tick
@@ -161,7 +151,6 @@ inline fn enter(
     entries[at] = winner
     rival = entries[at ^ 1]
     prove at ^ 1 == at + 1 - 2 * (at % 2)
-    prove field.is_won_by(rival, at ^ 1)
     proof next_round(field, at, winner, rival)
     if (rival ^ winner) < width {
       winner = break_tie(winner, rival, times, source_bits)

@@ -37,10 +37,7 @@ pub fn Speed.new(take value: Fraction) -> Speed {
 pub type Grid { size: Positive = 1, factors: Factors = factors.of_one }
   claim @factors.are_of(@size)
 
-pub fn Grid.new() -> Grid {
-  proof factors.of_one_is_right()
-  Grid {}
-}
+pub fn Grid.new() -> Grid { Grid {} }
 
 fn Grid.of(size: Int) -> Grid { Grid { size, factors: Factors.of(size) } }
 
@@ -127,10 +124,7 @@ pub fn Courses.at_rest(shaft_count: Size) -> Courses {
   }
 
   (dial, course) = (Dial {}, Course {})
-  proof factors.of_one_is_right()
-  proof divisors.lowest_with_one(0)
   proof is_least_by(0, 0, 1, 1, course.speed)
-  prove shows(dial, course)
   Courses { dials: List.filled(shaft_count, dial), courses: List.filled(shaft_count, course) }
 }
 
@@ -162,9 +156,6 @@ fn Courses.long_angle(self, shaft: Size, tick: Int) -> Fraction {
     proof rational.identities(long.offset.value())
     proof rational.identities(integer(tick))
     proof rational.identities(@speed(shaft).value())
-    prove if @paths()[shaft].speed.sign() == 0 {
-      @paths()[shaft].at(integer(tick)) == long.offset.value()
-    }
 
     if @heading(shaft) == 0 { return long.offset }
 
@@ -179,12 +170,10 @@ fn Courses.long_angle(self, shaft: Size, tick: Int) -> Fraction {
     )
     proof rational.over_equal(top.value(), bottom.value(), position.value(), long.line.size.value())
     prove @paths()[shaft].at(integer(tick)) == over(position.value(), long.line.size.value())
-    prove over(top.value(), bottom.value()) == over(position.value(), long.line.size.value())
     return fraction.from_parts(top, bottom)
   }
 
   line = dial.line
-  prove @paths()[shaft].at(integer(tick)) == over(line.start + line.step * tick, line.size)
   fraction.ratio(Whole.from_i128(i128(line.step) * tick + line.start), :small(line.size))
 }
 
@@ -195,11 +184,9 @@ fn common_factor(number: Whole, bottom: Whole, known: Factors) -> Whole {
 
   if number.to_i128() is some(wide) and bottom is :small(small) {
     remainder = Int(wide % small)
-    proof divisors.divides_itself(small)
     proof divisors.gcd_divides(remainder, small)
     (_top, rest) = known.cancel(remainder, small, proof_only(small))
     proof canceled_by_gcd(remainder, small, _top, rest)
-    proof divisors.gcd_ignores_multiple(remainder, small, wide / small)
     return :small(small / rest)
   }
 
@@ -242,7 +229,6 @@ pub inline fn Courses.angle_on(self, edit grid: Grid, shaft: Size, time: Time) -
   dial = @dials[shaft]
   if not dial.is_long and position_on(grid, dial.line, time) is some(position) {
     proof read_dial(dial, @courses[shaft])
-    proof divisors.divides_itself(grid.size)
     proof divisors.gcd_divides(position, grid.size)
     (top, bottom) = grid.factors.cancel(position, grid.size, proof_only(grid.size))
     proof rational.over_equal(top, bottom, position, grid.size)
@@ -316,8 +302,6 @@ inline fn short_time_at(line: Line, turn: Whole, mark: Fraction) -> Time? {
     parts,
   )
   prove (line.start * bottom + line.step * top) * parts == target * (line.size * bottom)
-  prove line.path().at(over(top, bottom)) == over(target, parts)
-  prove integer(turn.value()).plus(mark.value()) == over(target, parts)
   Time.of_ratio(top, bottom)
 }
 
@@ -389,14 +373,12 @@ inline fn Courses.change_on_grid(edit self, shaft: Size, speed: Speed, now: Time
   course.start = start
   course.step = step
 
-  proof divisors.divides_by(scale, course.grid.size, bottom)
   (least_start, least_scale) =
     course.grid.factors.cancel_over_divisor(start, scale, proof_only(course.grid.size))
   line = Line { start: least_start, step: top * least_scale, size: bottom * least_scale }
   dial = Dial.of(line, speed)
   proof is_least_by(line.start, line.step, line.size, least_scale, speed.value)
   proof turned_on_grid(@dials[shaft], old_course, course, scale, now.value())
-  prove shows(dial, course)
   @dials[shaft] = dial
   ()
 }
@@ -431,7 +413,6 @@ pub fn Courses.move_origin(edit self, origin: Fraction) {
   }
 
   for shaft in 0..@dials.size {
-    invariant @paths().size == before.size
     invariant every other, path in before {
       @paths()[other] == if other < shaft { path.from(origin.value()) } else { path }
     }

@@ -111,12 +111,6 @@ pub spec fn Factors.are_of(self, number: Int) -> Bool {
     and divides(number, @product() << 63)
 }
 
-pub proof fn of_one_is_right() {
-  claim of_one.are_of(1)
-
-  odd_part_is_of(1, 0)
-}
-
 pub fn Factors.of(number: Positive) -> Factors {
   claim result.are_of(number)
 
@@ -124,8 +118,6 @@ pub fn Factors.of(number: Positive) -> Factors {
   odd = u64(number >> twos)
   common = common_set(u64(number))
   prove 0 <= twos <= 63 and odd << twos == number and odd % 2 == 1 by bits
-  proof common_set_is_gcd(u64(number))
-  proof divisors.gcd_divides(number, common_product)
   var rest = without_common(odd, common, proof_only(twos)), indexes: u64 = 0
   for index in 1..primes.size {
     invariant rest > 0, common_products[common] * (packed_product(indexes) * rest) == odd
@@ -154,7 +146,6 @@ inline fn without_common(number: u64, set: CommonSet, twos: ProofOnly<Int>) -> u
   claim result * common_products[set] == number
 
   proof {
-    common_inverse_is_right(set)
     divisors.odd_ignores_twos(common_products[set], number, twos)
     inverse_divides(common_products[set], common_inverses[set], number)
   }
@@ -174,8 +165,6 @@ pub inline fn Factors.cancel(
   claim result.0 * bottom == top * result.1, is_lowest(result.0, result.1)
 
   proof unfold @are_of(number)
-  proof divisors.divides_in_turn(@product(), number, bottom)
-  proof divisors.divides_in_turn(gcd(top, bottom), number, @product() << 63)
   @cancel_shared(top, bottom, divides_bottom: true)
 }
 
@@ -189,10 +178,7 @@ pub inline fn Factors.cancel_over_divisor(
   proved require @are_of(number), divides(bottom, number)
   claim result.0 * bottom == top * result.1, is_lowest(result.0, result.1)
 
-  proof unfold @are_of(number)
   proof divisors.gcd_divides(top, bottom)
-  proof divisors.divides_in_turn(gcd(top, bottom), bottom, number)
-  proof divisors.divides_in_turn(gcd(top, bottom), number, @product() << 63)
   @cancel_shared(top, bottom, divides_bottom: false)
 }
 
@@ -222,16 +208,12 @@ inline fn Factors.cancel_shared(
     above_divided = above *% prime.inverse
     below_divided = below *% prime.inverse
     tested = if divides_bottom { above_divided } else { max(above_divided, below_divided) }
-    prove indexes & index_mask == indexes % 64 and indexes >> index_bits == indexes / 64
-    prove packed_product(indexes) * @rest
-      == prime_numbers[indexes % 64] * (packed_product(indexes / 64) * @rest)
     proof goal.prime_step(above, below, indexes % 64, packed_product(indexes / 64) * @rest)
     above = if tested <= prime.limit { above_divided } else { above }
     below = if tested <= prime.limit { below_divided } else { below }
     indexes >>= index_bits
   }
 
-  prove goal.is_left(above, below, @rest)
   if @rest != 1 {
     (above, below) = cancel_by_gcd(@rest, above, below, proof_only(goal))
   }
@@ -255,9 +237,6 @@ inline fn Factors.cancel_common(self, top: u64, bottom: u64, divides_bottom: Boo
   // A number that isn't 0 has fewer than 64 trailing zeros.
   twos = (top | bottom).trailing_zeros() & 63
   (above, below) = (top >> twos, bottom >> twos)
-  prove above << twos == top
-    and below << twos == bottom
-    and (above % 2 == 1 or below % 2 == 1) by bits
   proof goal.twos_step(above, below, twos, @product())
 
   in_bottom = if divides_bottom { @common } else { @common & common_set(bottom) }

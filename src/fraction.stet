@@ -93,7 +93,6 @@ pub fn Fraction.new(numerator: Int, denominator: Int = 1) -> Fraction {
     result.has_value(numerator, denominator)
   }
 
-  proof divisors.lowest_with_one(numerator)
   if denominator == 1 { return from_ints(numerator, 1) }
 
   if numerator == Int.min_value() { return ratio(:small(numerator), :small(denominator)) }
@@ -129,11 +128,9 @@ inline fn small_ratio(top: Int, bottom: Int) -> Fraction {
   require top > Int.min_value(), bottom > 0
   claim result.equals(top, bottom)
 
-  proof divisors.lowest_with_one(top)
   common = if bottom == 1 { 1 } else { whole.small_gcd(top, bottom) }
   if common == 1 { return from_ints(top, bottom) }
 
-  proof divisors.gcd_divides(top, bottom)
   proof divisors.canceled_is_lowest(top, bottom, top / common, bottom / common)
   from_ints(top / common, bottom / common)
 }
@@ -190,7 +187,6 @@ fn bit_width(n: i128) -> Int {
 pub fn Fraction.sign(self) -> Int {
   claim result == @value().sign()
 
-  proof rational.sign_over(@top().value(), @bottom().value())
   @top().sign()
 }
 
@@ -309,7 +305,6 @@ pub fn Fraction.div(self, other: Fraction) -> Fraction {
     @has_value(top * other.top().value(), bottom * other.bottom().value())
   }
 
-  proof divisors.gcd_ignores_signs(other.top().value(), other.bottom().value())
   proof divisors.gcd_is_kept(other.top().value(), other.bottom().value(), 0, -1, -1, 0)
   @mul(
     if other.sign() > 0 {

@@ -127,6 +127,7 @@ fn long_sign_of(row: Row, courses: Courses) -> Int {
 
   var top = whole.zero, bottom = whole.one
   for at, term in row.terms {
+    // The terms so far come to `top / bottom`.
     invariant bottom.value() > 0
     invariant over(top.value(), bottom.value()) == total(row.terms[..at], courses.speeds())
 

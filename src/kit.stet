@@ -333,12 +333,9 @@ fn Kit.add_part(edit self, name: Str, kind: Kind, take links: List<Link>, rows: 
 
   shafts = shafts_in(rows)
   for at, shaft in shafts {
-    invariant @parts_on.size == @shaft_count
     invariant every done in shafts[..at] {
       done < @shaft_count and @parts_on[done].has(@parts.size)
     }
-
-    invariant every other, on in old @parts_on { on.is_prefix_of(@parts_on[other]) }
 
     @parts_on[shaft].push(@parts.size)
   }
@@ -352,18 +349,8 @@ fn shafts_in(rows: [Row]) -> List<Size> {
   }
 
   var shafts = List<Size>()
-  for at, row in rows {
-    invariant every done in rows[..at] {
-      every term in done.terms { shafts.has(term.unknown) }
-    }
-
-    spec before = shafts
-    for nth, term in row.terms {
-      invariant before.is_prefix_of(shafts)
-      invariant every done in row.terms[..nth] { shafts.has(done.unknown) }
-
-      shafts.push_unique(term.unknown)
-    }
+  for row in rows {
+    for term in row.terms { shafts.push_unique(term.unknown) }
   }
 
   shafts
@@ -457,8 +444,6 @@ internal fn Kit.problem(self, combination: Combination, parts: [Size]) -> Proble
   }
 
   for part in parts {
-    invariant @demands(combination, links, [])
-
     if @parts[part].kind is :clutch(index) and combination.clutches[index] {
       links.extend(@parts[part].links)
     }
@@ -475,7 +460,6 @@ internal fn Kit.problem(self, combination: Combination, parts: [Size]) -> Proble
         == -linear.total(wheel.fork.inward.terms, motion).sign()
     } by {
       rational.signs(integer(-1), linear.total(wheel.fork.inward.terms, motion))
-      rational.sign_over(-1, 1)
     }
 
     match combination.phases.get(index) {

@@ -127,7 +127,6 @@ pub fn Machine.new(take design: Kit, ticks_per_turn: Int, max_rebounds: Size = 1
 pub inline fn Machine.angle(self, shaft: Shaft) -> Fraction {
   claim result.value() == shaft.turns(@angles())
 
-  proof unfold @design.is_in_step(@angles())
   @courses.angle(shaft.index, @now)
 }
 
@@ -267,9 +266,10 @@ fn Machine.drive(edit self, ticks: Int) fails Jam {
   if @status is not :running { @engage(present) }
 
   while @agenda.first_until(goal) is some(source) {
-    invariant @design.is_in_step(@courses.angles_at(integer(@now)))
     invariant @status is :running | :arrived, present.value().compare(goal.value()) <= 0
     invariant goal.value() == integer(@now + ticks.abs()), @room == 0
+
+    // The stretches between the events so far add up to a motion that the kit allows.
     invariant @has_run(start, until: present.value())
 
     if source < @hammers.size {
@@ -286,7 +286,6 @@ fn Machine.drive(edit self, ticks: Int) fails Jam {
     if present.compare(goal) < 0 { @engage(present) }
   }
 
-  proof rational.compares_by_difference(present.value(), goal.value())
   proof @runs_on(start, present.value(), goal.value(), ticks)
   @stop_at(goal)
   if @status is :running { @make_room() }

@@ -131,9 +131,7 @@ fn conflict_of(design: Kit, parts: [Size], combination: ProofOnly<Combination>) 
   proved require design.is_conflict(combination, parts)
   claim result.is_conflict_in(design, combination)
 
-  jam = Jam { parts: parts.map(part => design.parts[part].name) }
-  prove jam.names(design, parts)
-  jam
+  Jam { parts: parts.map(part => design.parts[part].name) }
 }
 
 fn solve(design: Kit, combination: Combination, ticks_per_turn: Int) -> Solution {

@@ -19,11 +19,9 @@ pub fn gears_keep_their_ratio(take design: Kit, name: Str, a: Gear, b: Gear, toy
 
   passed = toy.angle(a.shaft).mul(Fraction(a.teeth)).add(toy.angle(b.shaft).mul(Fraction(b.teeth)))
   proof {
-    prove toy.design.parts[design.parts.size - 1] == design.newest()
     prove design.newest().permits(toy.angles())
     rational.commutes(a.shaft.turns(toy.angles()), integer(a.teeth))
     rational.commutes(b.shaft.turns(toy.angles()), integer(b.teeth))
-    rational.identities(passed.value())
   }
 
   passed.sign() == 0
@@ -48,7 +46,6 @@ pub fn ratchets_hold(
   toy.turn(ticks) catch _ {}
   (driven, gone) = (toy.angle(driver).sub(driver_start), toy.angle(wheel).sub(wheel_start))
   proof {
-    prove toy.design.parts[design.parts.size - 1] == design.newest()
     prove design.newest().permits(between(start, toy.angles()))
     rational.identities(rational.zero())
   }

@@ -101,7 +101,6 @@ fn Fork.sides(self, speeds: [Whole]) -> List<List<Link>> {
     }
   } by {
     rational.signs(integer(-1), total(@inward.terms, motion))
-    rational.sign_over(-1, 1)
   }
 
   meshed = @meshed + [Link { part: @part, row: @inward, is_pawl: true }]
@@ -371,7 +370,6 @@ fn Problem.loaded_parts(self, links: [Link]) -> List<Size> {
   }
 
   if not Row(net).terms.is_empty() { panic("the forces in a jam don't cancel") }
-  proof rational.sign_over(0, 1)
   in_order(parts)
 }
 
@@ -394,8 +392,6 @@ fn Problem.without_bystanders(self, parts: [Size]) -> List<Size> {
   if suspects.forks.is_empty() and not suspects.links.any(link => link.is_pawl) { return needed }
 
   for suspect in parts {
-    invariant @is_conflict(needed)
-
     if not needed.has(suspect) { continue }
     others = suspects.with_only(needed.filter(part => part != suspect))
     if others.search(others.links) is :jams(fewer) { needed = fewer }

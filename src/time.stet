@@ -76,7 +76,6 @@ pub inline fn Time.of_ratio(top: i128, bottom: Int) -> Time? {
   if top < 0 or top >> 46 >= bottom { return none }
   rounded_up = (top << rank_bits) + (bottom - 1)
   (rank, remainder) = u64(rounded_up >> 64).div_wide(u64.wrap(rounded_up), u64(bottom))
-  prove rank * bottom + remainder == rounded_up
   Time { rank: Int(rank), shortfall: u64(bottom - 1) - remainder, bottom: u64(bottom) }
 }
 
@@ -131,8 +130,6 @@ fn Time.far_tick_before(self) -> Int {
   proof {
     (top, bottom) = (ticks.top().value(), ticks.bottom().value())
     rational.sign_over(top, bottom)
-    rational.sign_over(@parts().0, @parts().1)
-    prove @parts().0 > 0 and top > 0 and tick.value() >= 0
     rational.compare_over(min(tick.value(), Int.max_value()), 1, top, bottom)
   }
 
@@ -147,11 +144,7 @@ pub inline fn Time.compare(self, other: Time) -> Int {
   }
 
   if @rank != other.rank {
-    proof if @rank < other.rank {
-      in_order_of_rank(self, other)
-    } else {
-      in_order_of_rank(other, self)
-    }
+    proof if @rank < other.rank { in_order_of_rank(self, other) }
 
     return if @rank < other.rank { -1 } else { 1 }
   }
@@ -166,9 +159,7 @@ pub proof fn in_order_of_rank(sooner: Time, later: Time) {
   ((a, b), (c, d)) = (sooner.parts(), later.parts())
   mul_monotonic(a << rank_bits, sooner.rank * b, d)
   mul_monotonic(sooner.rank, later.rank - 1, b * d)
-  mul_monotonic((later.rank - 1) * d + 1, c << rank_bits, b)
   rational.compare_over(a, b, c, d)
-  rational.compare_over(c, d, a, b)
 }
 
 fn Time.compare_within_rank(self, other: Time) -> Int {
@@ -180,7 +171,6 @@ fn Time.compare_within_rank(self, other: Time) -> Int {
   spec ((a, b), (c, d)) = (@parts(), other.parts())
   proof rational.compare_over(a, b, c, d)
   prove a << rank_bits == @rank * b - @shortfall and c << rank_bits == @rank * d - other.shortfall
-  prove (a * d - c * b) << rank_bits == other.shortfall * b - @shortfall * d
   Int(
     (i128(Int(other.shortfall)) * Int(@bottom) - i128(Int(@shortfall)) * Int(other.bottom)).sign()
   )
@@ -203,6 +193,5 @@ pub inline fn Time.times(self, rate: Int) -> Int? {
   prove @parts().0 << rank_bits == @rank * @bottom - @shortfall
   prove product * @bottom == size * @parts().0
   prove @value().top * @bottom == @parts().0 * @value().bottom
-  prove (product * @value().bottom - size * @value().top) * @bottom == 0
   if rate < 0 { -product } else { product }
 }

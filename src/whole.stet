@@ -212,11 +212,7 @@ fn Large.exact_div(self, factor: Whole) -> Whole {
 pub fn Whole.gcd(self, other: Whole) -> Whole {
   claim result.value() == divisors.gcd(@value(), other.value())
 
-  if self is :small(1) or other is :small(1) {
-    proof divisors.lowest_with_one(@value())
-    proof divisors.lowest_with_one(other.value())
-    return one
-  }
+  if self is :small(1) or other is :small(1) { return one }
 
   if self is :small(a) and other is :small(b) and min(a, b) > Int.min_value() {
     return :small(small_gcd(a, b))
@@ -237,14 +233,7 @@ pub inline fn small_gcd(a: Int, b: Int) -> Int {
   common = a.gcd(b)
   proof if a != 0 or b != 0 {
     divisors.gcd_divides(a, b)
-    if a != 0 {
-      divisors.divisor_is_smaller(divisors.gcd(a, b), a)
-    } else {
-      divisors.divisor_is_smaller(divisors.gcd(a, b), b)
-    }
 
-    prove common % divisors.gcd(a, b) == 0
-    prove divides(common, a) and divides(common, b) and divides(divisors.gcd(a, b), common)
     divisors.is_gcd(common, a, b)
   }
 
@@ -255,7 +244,6 @@ fn wide_gcd(first: i128, second: i128) -> i128 {
   require first >= 0, second >= 0
   claim result == divisors.gcd(first, second)
 
-  proof divisors.gcd_ignores_signs(first, second)
   var a = max(first, second), b = min(first, second)
   while a > Int.max_value() {
     invariant 0 <= b <= a, divisors.gcd(a, b) == divisors.gcd(first, second)

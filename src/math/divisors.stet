@@ -49,15 +49,11 @@ pub spec fn bezout(a: Int, b: Int) -> (Int, Int) {
 pub proof fn divides_sum(d: Int, a: Int, b: Int, x: Int, y: Int) {
   require divides(d, a), divides(d, b)
   claim divides(d, a * x + b * y)
-
-  divides_by(d, a * x + b * y, cofactor(d, a) * x + cofactor(d, b) * y)
 }
 
 pub proof fn divides_in_turn(a: Int, b: Int, c: Int) {
   require divides(a, b), divides(b, c)
   claim divides(a, c)
-
-  divides_by(a, c, cofactor(a, b) * cofactor(b, c))
 }
 
 pub proof fn gcd_divides(a: Int, b: Int) {
@@ -65,20 +61,12 @@ pub proof fn gcd_divides(a: Int, b: Int) {
   decreases b.abs()
   claim divides(gcd(a, b), a), divides(gcd(a, b), b)
 
-  if b == 0 {
-    divides_by(a.abs(), a, if a < 0 { -1 } else { 1 })
-    divides_by(a.abs(), 0, 0)
-  } else {
-    gcd_divides(b, a % b)
-    divides_sum(gcd(b, a % b), b, a % b, a / b, 1)
-  }
+  if b != 0 { gcd_divides(b, a % b) }
 }
 
 pub proof fn divides_gcd(d: Int, a: Int, b: Int) {
   require divides(d, a), divides(d, b)
   claim divides(d, gcd(a, b))
-
-  divides_sum(d, a, b, bezout(a, b).0, bezout(a, b).1)
 }
 
 pub proof fn divisor_is_smaller(d: Int, n: Int) {
@@ -92,8 +80,6 @@ pub proof fn is_gcd(d: Int, a: Int, b: Int) {
   claim d == gcd(a, b)
 
   divides_gcd(d, a, b)
-  divisor_is_smaller(d, gcd(a, b))
-  divisor_is_smaller(gcd(a, b), d)
 }
 
 // A step that can be undone in whole numbers keeps the gcd.
@@ -102,15 +88,11 @@ pub proof fn gcd_is_kept(x: Int, y: Int, a: Int, b: Int, c: Int, d: Int) {
   claim gcd(x * a + y * b, x * c + y * d) == gcd(x, y)
 
   (u, v, sign) = (x * a + y * b, x * c + y * d, a * d - b * c)
-  prove sign * sign == 1
   prove x == u * (d * sign) + v * (-b * sign) and y == u * (-c * sign) + v * (a * sign)
   if x != 0 or y != 0 {
-    gcd_divides(x, y)
     divides_sum(gcd(x, y), x, y, a, b)
-    divides_sum(gcd(x, y), x, y, c, d)
     gcd_divides(u, v)
     divides_sum(gcd(u, v), u, v, d * sign, -b * sign)
-    divides_sum(gcd(u, v), u, v, -c * sign, a * sign)
     divides_gcd(gcd(u, v), x, y)
     is_gcd(gcd(x, y), u, v)
   }
@@ -123,7 +105,6 @@ pub proof fn gcd_ignores_signs(a: Int, b: Int) {
   gcd_is_kept(a, b, if a < 0 { -1 } else { 1 }, 0, 0, if b < 0 { -1 } else { 1 })
   gcd_is_kept(a, b, 0, 1, 1, 0)
   gcd_is_kept(a, b, -1, 0, 0, 1)
-  gcd_is_kept(a.abs(), b.abs(), 0, 1, 1, 0)
 }
 
 pub proof fn lowest_by(a: Int, b: Int, x: Int, y: Int) {
@@ -133,16 +114,9 @@ pub proof fn lowest_by(a: Int, b: Int, x: Int, y: Int) {
   gcd_divides(a, b)
   divides_sum(gcd(a, b), a, b, x, y)
   divisor_is_smaller(gcd(a, b), 1)
-  gcd_divides(b, a)
-  divides_sum(gcd(b, a), a, b, x, y)
-  divisor_is_smaller(gcd(b, a), 1)
 }
 
-pub proof fn lowest_with_one(n: Int) {
-  claim is_lowest(n, 1), is_lowest(1, n)
-
-  lowest_by(n, 1, 0, 1)
-}
+pub proof fn lowest_with_one(n: Int) { claim is_lowest(n, 1), is_lowest(1, n) }
 
 // Canceling the gcd leaves nothing more to cancel.
 pub proof fn canceled_is_lowest(a: Int, b: Int, top: Int, bottom: Int) {
@@ -150,7 +124,6 @@ pub proof fn canceled_is_lowest(a: Int, b: Int, top: Int, bottom: Int) {
   claim is_lowest(top, bottom), is_lowest(bottom, top)
 
   (x, y) = bezout(a, b)
-  prove (top * x + bottom * y) * gcd(a, b) == gcd(a, b)
   lowest_by(top, bottom, x, y)
 }
 
@@ -169,24 +142,13 @@ pub proof fn lowest_is_unique(a: Int, b: Int, c: Int, d: Int) {
   require b > 0, d > 0, is_lowest(a, b), is_lowest(c, d), a * d == c * b
   claim a == c, b == d
 
-  divides_by(b, a * d, c)
   divides_other_factor(b, a, d)
-  divisor_is_smaller(b, d)
-  divides_by(d, c * b, a)
   divides_other_factor(d, c, b)
-  divisor_is_smaller(d, b)
-}
-
-pub proof fn divides_itself(n: Int) {
-  require n > 0
-  claim divides(n, n), divides(1, n)
 }
 
 pub proof fn divides_multiple(d: Int, n: Int, times: Int) {
   require divides(d, n)
   claim divides(d, n * times)
-
-  divides_sum(d, n, n, times, 0)
 }
 
 pub proof fn odd_ignores_twos(odd: Int, n: Int, twos: Int) {
@@ -194,11 +156,7 @@ pub proof fn odd_ignores_twos(odd: Int, n: Int, twos: Int) {
   decreases twos
   claim divides(odd, n)
 
-  if twos > 0 {
-    lowest_by(2, odd, -(odd / 2), 1)
-    divides_other_factor(odd, 2, n << (twos - 1))
-    odd_ignores_twos(odd, n, twos - 1)
-  }
+  if twos > 0 { odd_ignores_twos(odd, n, twos - 1) }
 }
 
 pub proof fn gcd_scales(a: Int, b: Int, scale: Int) {
@@ -207,9 +165,6 @@ pub proof fn gcd_scales(a: Int, b: Int, scale: Int) {
 
   (common, (x, y)) = (gcd(a, b), bezout(a, b))
   gcd_divides(a, b)
-  divides_by(common * scale, a * scale, cofactor(common, a))
-  divides_by(common * scale, b * scale, cofactor(common, b))
-  gcd_divides(a * scale, b * scale)
   divides_sum(gcd(a * scale, b * scale), a * scale, b * scale, x, y)
   is_gcd(common * scale, a * scale, b * scale)
 }
@@ -222,8 +177,6 @@ pub proof fn rest_divides(left: Int, lost: Int, a: Int, b: Int) {
   (d, (x, y)) = (left * lost, bezout(left * lost, a))
   common = gcd(d, a)
   times = b * x + cofactor(d, a * b) * y
-  prove common * b == d * times
-  prove common * b == common * (left * cofactor(common, lost) * times)
   divides_by(left, b, cofactor(common, lost) * times)
 }
 
@@ -262,6 +215,5 @@ pub proof fn product_is_lowest(a: Int, b: Int, c: Int) {
   claim is_lowest(a * b, c), is_lowest(c, a * b)
 
   ((x, y), (u, v)) = (bezout(a, c), bezout(b, c))
-  prove (a * x + c * y) * (b * u + c * v) == 1
   lowest_by(a * b, c, x * u, a * x * v + y * b * u + c * y * v)
 }

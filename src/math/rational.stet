@@ -57,16 +57,10 @@ pub proof fn over_equal(a: Int, b: Int, c: Int, d: Int) {
   claim (over(a, b) == over(c, d)) == (a * d == c * b)
 
   (x, y) = (over(a, b), over(c, d))
-  prove (x.top * y.bottom - y.top * x.bottom) * (b * d) == (a * d - c * b) * (x.bottom * y.bottom)
   if a * d == c * b { divisors.lowest_is_unique(x.top, x.bottom, y.top, y.bottom) }
 }
 
-pub proof fn over_itself(x: Rational) {
-  claim over(x.top, x.bottom) == x
-
-  y = over(x.top, x.bottom)
-  divisors.lowest_is_unique(x.top, x.bottom, y.top, y.bottom)
-}
+pub proof fn over_itself(x: Rational) { claim over(x.top, x.bottom) == x }
 
 pub proof fn plus_over(a: Int, b: Int, c: Int, d: Int) {
   require b > 0, d > 0
@@ -87,9 +81,6 @@ pub proof fn times_over(a: Int, b: Int, c: Int, d: Int) {
 pub proof fn compare_over(a: Int, b: Int, c: Int, d: Int) {
   require b > 0, d > 0
   claim over(a, b).compare(over(c, d)) == if a * d < c * b { -1 } else { Int(a * d > c * b) }
-
-  (x, y) = (over(a, b), over(c, d))
-  prove (x.top * y.bottom - y.top * x.bottom) * (b * d) == (a * d - c * b) * (x.bottom * y.bottom)
 }
 
 pub proof fn sign_over(top: Int, bottom: Int) {
@@ -113,11 +104,9 @@ pub proof fn associates(x: Rational, y: Rational, z: Rational) {
   claim x.plus(y).plus(z) == x.plus(y.plus(z)), x.times(y).times(z) == x.times(y.times(z))
 
   over_itself(x)
-  over_itself(z)
   plus_over(x.top * y.bottom + y.top * x.bottom, x.bottom * y.bottom, z.top, z.bottom)
   plus_over(x.top, x.bottom, y.top * z.bottom + z.top * y.bottom, y.bottom * z.bottom)
   times_over(x.top * y.top, x.bottom * y.bottom, z.top, z.bottom)
-  times_over(x.top, x.bottom, y.top * z.top, y.bottom * z.bottom)
 }
 
 pub proof fn distributes(x: Rational, y: Rational, z: Rational) {
@@ -129,9 +118,6 @@ pub proof fn distributes(x: Rational, y: Rational, z: Rational) {
   times_over(top, bottom, z.top, z.bottom)
   plus_over(x.top * z.top, x.bottom * z.bottom, y.top * z.top, y.bottom * z.bottom)
   over_equal(top * z.top, bottom * z.bottom, top * z.top * z.bottom, bottom * z.bottom * z.bottom)
-  commutes(x, z)
-  commutes(y, z)
-  commutes(x.plus(y), z)
 }
 
 // What 0 and 1 do.
@@ -141,15 +127,12 @@ pub proof fn identities(x: Rational) {
   claim (x.sign() == 0) == (x == zero())
 
   over_itself(x)
-  plus_over(x.top, x.bottom, 0, 1)
   minus_over(x.top, x.bottom, x.top, x.bottom)
   minus_over(x.top, x.bottom, 0, 1)
   times_over(x.top, x.bottom, 0, 1)
   times_over(1, 1, x.top, x.bottom)
   over_equal(0, x.bottom, 0, 1)
   over_equal(0, x.bottom * x.bottom, 0, 1)
-  over_equal(x.top, x.bottom, 0, 1)
-  commutes(x, zero())
 }
 
 pub proof fn minus_undoes_plus(x: Rational, y: Rational) {
@@ -158,7 +141,6 @@ pub proof fn minus_undoes_plus(x: Rational, y: Rational) {
   opposite = integer(-1).times(y)
   associates(x, opposite, y)
   associates(x, y, opposite)
-  commutes(y, opposite)
   identities(x)
   identities(y)
 }
@@ -168,7 +150,6 @@ pub proof fn compares_by_difference(x: Rational, y: Rational) {
   claim (x.compare(y) == 0) == (x == y)
 
   over_itself(x)
-  over_itself(y)
   minus_over(x.top, x.bottom, y.top, y.bottom)
   sign_over(x.top * y.bottom - y.top * x.bottom, x.bottom * y.bottom)
   over_equal(x.top, x.bottom, y.top, y.bottom)
@@ -177,9 +158,6 @@ pub proof fn compares_by_difference(x: Rational, y: Rational) {
 pub proof fn signs(x: Rational, y: Rational) {
   claim x.times(y).sign() == x.sign() * y.sign()
   claim if x.sign() * y.sign() >= 0 { x.plus(y).sign() == (x.sign() + y.sign()).sign() }
-
-  sign_over(x.top * y.top, x.bottom * y.bottom)
-  sign_over(x.top * y.bottom + y.top * x.bottom, x.bottom * y.bottom)
 }
 
 // The last two of a sum can change places.
@@ -188,7 +166,6 @@ pub proof fn swaps(x: Rational, y: Rational, z: Rational) {
 
   associates(x, y, z)
   associates(x, z, y)
-  commutes(y, z)
 }
 
 // Going from x to y and then to z is going from x to z.
@@ -196,7 +173,6 @@ pub proof fn steps_add_up(x: Rational, y: Rational, z: Rational) {
   claim y.minus(x).plus(z.minus(y)) == z.minus(x)
 
   swaps(y, integer(-1).times(x), z.minus(y))
-  commutes(y, z.minus(y))
   minus_undoes_plus(z, y)
 }
 
@@ -204,10 +180,4 @@ pub proof fn is_ordered(x: Rational, y: Rational, z: Rational) {
   claim if x.compare(y) <= 0 and y.compare(z) <= 0 {
     x.compare(z) == min(x.compare(y), y.compare(z))
   }
-
-  compares_by_difference(x, y)
-  compares_by_difference(y, z)
-  compares_by_difference(x, z)
-  steps_add_up(z, y, x)
-  signs(y.minus(z), x.minus(y))
 }

@@ -77,17 +77,6 @@ proof fn packs(rank: u64, source: u64, source_bits: SourceBits) {
 
   spec entry = (rank << source_bits) | source
   claim entry < idle, entry >> source_bits == rank, source_of(entry, source_bits) == source
-
-  prove entry < idle
-    and entry >> source_bits == rank
-    and entry & ((u64(1) << source_bits) - 1) == source by bits
-}
-
-proof fn all_are_under_the_final(node: Int) {
-  require node >= 1
-  claim is_under(1, node)
-
-  if node > 1 { all_are_under_the_final(node / 2) }
 }
 
 proof fn is_under_a_half(node: Int, other: Int) {
@@ -103,13 +92,6 @@ proof fn first_round(entries: [u64], before: Field, field: Field, source: Int, e
   claim field.is_won_by(entry, field.leaf(source))
   claim every node in 1..entries.size {
     is_under(node, field.leaf(source)) or field.is_won_by(entries[node], node)
-  }
-
-  rational.compares_by_difference(field.times[source].value(), field.times[source].value())
-  prove every other in 0..field.times.size {
-    is_under(field.leaf(source), field.leaf(other)) == (other == source)
-  } by {
-    unfold is_under(field.leaf(source), field.leaf(other)) 2
   }
 }
 
@@ -159,7 +141,6 @@ proof fn goes_through(field: Field, at: Int, winner: u64, loser: u64) {
   claim field.is_won_by(winner, at / 2)
 
   (won, lost) = (source_of(winner, field.source_bits), source_of(loser, field.source_bits))
-  is_under_a_half(at / 2, field.leaf(won))
   prove every other in 0..field.times.size {
     if is_under(at / 2, field.leaf(other)) and field.due(other) is some(later) {
       winner < idle and field.due(won) is some(due) and due.compare(later) <= 0
@@ -175,12 +156,9 @@ proof fn goes_through(field: Field, at: Int, winner: u64, loser: u64) {
 pub proof fn Agenda.is_clear_sooner(self, sooner: Int, later: Int) {
   claim if sooner <= later and @is_clear_until(integer(later)) { @is_clear_until(integer(sooner)) }
 
-  rational.compare_over(sooner, 1, later, 1)
   prove every source: Int {
     if sooner <= later and @due(source) is some(due) and integer(later).compare(due) < 0 {
       integer(sooner).compare(due) < 0
     }
-  } by {
-    if @due(source) is some(due) { rational.is_ordered(integer(sooner), integer(later), due) }
   }
 }

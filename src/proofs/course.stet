@@ -46,9 +46,6 @@ proof fn is_least_by(start: Int, step: Int, size: Int, scale: Int, speed: Fracti
   require scale > 0, size == speed.bottom().value() * scale, step == speed.top().value() * scale
   require is_lowest(start, scale)
   claim is_least(start, step, size, speed)
-
-  divisors.divides_by(speed.bottom().value(), size, scale)
-  prove cofactor(speed.bottom().value(), size) == scale
 }
 
 proof fn line_at(start: Int, step: Int, size: Int, top: Int, bottom: Int) {
@@ -84,15 +81,12 @@ proof fn read_line(start: Int, step: Int, size: Int, speed: Fraction, tick: Int)
   scale = cofactor(bottom, size)
   unfold is_least(start, step, size, speed)
   rational.over_equal(step, size, speed.top().value(), bottom)
-  rational.sign_over(step, size)
   line_at(start, step, size, tick, 1)
   divisors.gcd_ignores_multiple(start, scale, speed.top().value() * tick)
   divisors.gcd_ignores_factor(position, scale, bottom)
   divisors.gcd_divides(position, bottom)
-  divisors.divides_by(bottom, size, scale)
   speed.has_parts()
   divisors.gcd_ignores_signs(0, bottom)
-  prove gcd(bottom, 0) == bottom
 }
 
 proof fn read_dial(dial: Dial, course: Course) {
@@ -104,7 +98,6 @@ proof fn read_dial(dial: Dial, course: Course) {
       and over(course.step, course.grid.size) == course.speed.value()
   }
 
-  unfold shows(dial, course)
   if not dial.is_long {
     read_line(dial.line.start, dial.line.step, dial.line.size, course.speed, 0)
     rational.over_equal(course.start, course.grid.size, dial.line.start, dial.line.size)
@@ -137,20 +130,16 @@ proof fn read_at_tick(dial: Dial, course: Course, tick: Int) {
       and divides(gcd(position, size), bottom)
   }
 
-  unfold shows(dial, course)
   read_dial(dial, course)
   read_line(start, step, size, course.speed, tick)
-  divisors.divisor_is_smaller(bottom, size)
 }
 
 proof fn canceled_by_gcd(a: Int, b: Int, top: Int, bottom: Int) {
   require b > 0, bottom > 0, top * b == a * bottom, is_lowest(top, bottom)
   claim b / bottom == gcd(a, b)
 
-  divisors.divides_by(bottom, top * b, a)
   divisors.divides_other_factor(bottom, top, b)
   common = cofactor(bottom, b)
-  prove (top * common - a) * bottom == 0
   divisors.gcd_scales(top, bottom, common)
 }
 

@@ -50,8 +50,6 @@ proof fn common_set_is_gcd(number: u64) {
 proof fn overlap_is_gcd(a: CommonSet, b: CommonSet) {
   require is_filled(a), is_filled(b)
   claim is_filled(a & b), common_products[a & b] == gcd(common_products[a], common_products[b])
-
-  prove is_overlap_right(a, b, common_products[a], common_products[b], common_products[a & b])
 }
 
 // Multiplying by an inverse divides a multiple, and takes anything else over the limit.
@@ -64,15 +62,11 @@ proof fn inverse_divides(divisor: Int, inverse: u64, number: u64) {
   quotient = number *% inverse
   lost = number * inverse / (1 << 64)
   prove quotient == number * inverse - lost * (1 << 64)
-  prove divisor * inverse == 1 + wraps * (1 << 64)
   if divides(divisor, number) {
     exact = cofactor(divisor, number)
-    prove 0 <= exact <= number
     prove quotient == exact + (exact * wraps - lost) * (1 << 64)
-    prove quotient == exact
   } else {
     prove quotient * divisor == number + (number * wraps - lost * divisor) * (1 << 64)
-    if quotient * divisor < 1 << 64 { divisors.divides_by(divisor, number, quotient) }
   }
 }
 
@@ -95,9 +89,7 @@ proof fn odd_part_is_of(odd: Int, twos: Int) {
   require odd > 0, 0 <= twos <= 63
   claim divides(odd, odd << twos), divides(odd << twos, odd << 63)
 
-  divisors.divides_by(odd, odd << twos, 1 << twos)
   prove (1 << twos) * (1 << (63 - twos)) == 1 << 63
-  divisors.divides_by(odd << twos, odd << 63, 1 << (63 - twos))
 }
 
 // The fraction that's being canceled.
@@ -121,14 +113,10 @@ proof fn Goal.step(self, above: Int, below: Int, shared: Int, factor: Int, left:
   claim @is_left(above, below, left)
 
   unfold @is_left(above * shared, below * shared, factor * left)
-  prove shared > 0 and cofactor(shared, factor) * shared == factor
-  prove 0 < below <= below * shared and above <= above * shared
   divisors.gcd_scales(above, below, shared)
   divisors.rest_divides(gcd(above, below), shared, factor, left)
-  prove (above * @bottom - @top * below) * shared == 0
   if @divides_bottom {
     times = cofactor(shared, factor) * cofactor(factor * left, below * shared)
-    prove below * shared == left * times * shared
     divisors.divides_by(left, below, times)
   }
 }
@@ -142,11 +130,8 @@ proof fn Goal.twos_step(self, above: Int, below: Int, twos: Int, product: Int) {
 
   common = gcd(above, below)
   divisors.gcd_divides(above, below)
-  prove above == common * cofactor(common, above) and below == common * cofactor(common, below)
-  prove common % 2 == 1
   divisors.gcd_scales(above, below, 1 << twos)
   divisors.divides_by(common, gcd(@top, @bottom), 1 << twos)
-  divisors.divides_in_turn(common, gcd(@top, @bottom), product << 63)
   divisors.odd_ignores_twos(common, product, 63)
   if @divides_bottom { divisors.odd_ignores_twos(product, below, twos) }
 }
@@ -173,20 +158,10 @@ proof fn shared_set_is_right(
   all = gcd(gcd(top, bottom), known)
   common_inverse_is_right(factors.common)
   divisors.gcd_divides(top, bottom)
-  divisors.gcd_divides(gcd(top, bottom), known)
-  divisors.divides_in_turn(all, gcd(top, bottom), top)
-  divisors.divides_in_turn(all, gcd(top, bottom), bottom)
-  if divides_bottom {
-    divisors.divides_by(known, factors.product(), packed_product(factors.indexes) * factors.rest)
-    divisors.divides_in_turn(known, factors.product(), bottom)
-    divisors.divides_itself(known)
-  } else {
-    narrowed(factors.common, bottom, all)
-  }
+  if not divides_bottom { narrowed(factors.common, bottom, all) }
 
   narrowed(in_bottom, top, all)
   divisors.divides_in_turn(common_products[shared], common_products[in_bottom], bottom)
-  divisors.divides_in_turn(common_products[shared], common_products[in_bottom], known)
 }
 
 // Narrows a set to the factors that a number has too, and keeps any divisor of both.
@@ -201,10 +176,7 @@ proof fn narrowed(set: CommonSet, number: u64, d: Int) {
   common_inverse_is_right(set)
   common_set_is_gcd(number)
   overlap_is_gcd(set, common_set(number))
-  divisors.gcd_divides(number, common_product)
   divisors.gcd_divides(common_products[set], gcd(number, common_product))
-  divisors.divides_in_turn(both, gcd(number, common_product), number)
-  divisors.divides_in_turn(d, common_products[set], common_product)
   divisors.divides_gcd(d, number, common_product)
   divisors.divides_gcd(d, common_products[set], gcd(number, common_product))
 }
@@ -229,7 +201,6 @@ proof fn Goal.common_step(
   common = gcd(gcd(above, below), factor)
   divisors.gcd_scales(above, below, 1 << twos)
   divisors.gcd_divides(gcd(above, below), factor)
-  divisors.divides_multiple(common, gcd(above, below), 1 << twos)
   divisors.divides_gcd(common, gcd(@top, @bottom), factor)
   divisors.divides_in_turn(common, gcd(gcd(@top, @bottom), factor), shared)
   @step(least_above, least_below, shared, factor, left)
@@ -249,28 +220,16 @@ proof fn Goal.prime_step(self, above: u64, below: u64, index: Int, left: Int) {
   }
 
   number = prime_numbers[index]
-  common = gcd(gcd(above, below), number)
-  unfold @is_left(above, below, number * left)
   prime_is_right(index)
   prime_divides(index, above)
   prime_divides(index, below)
-  divisors.divides_itself(number)
   divisors.gcd_divides(above, below)
   divisors.gcd_divides(gcd(above, below), number)
-  if @divides_bottom {
-    divisors.divides_by(number, number * left, left)
-    divisors.divides_in_turn(number, number * left, below)
-  }
+  if @divides_bottom { divisors.divides_in_turn(number, number * left, below) }
 
   if tested <= prime.limit {
     @step(above_divided, below_divided, number, number, left)
   } else {
-    divisors.divides_in_turn(common, gcd(above, below), above)
-    divisors.divides_in_turn(common, gcd(above, below), below)
-    divisors.divisor_is_smaller(common, number)
-    prove number % common == 0
-    prove common == 1
-    divisors.divides_itself(1)
     @step(above, below, 1, number, left)
   }
 }
@@ -283,18 +242,12 @@ proof fn Goal.last_step(self, above: Int, below: Int, factor: Int) {
   claim shared > 0, @is_left(above / shared, below / shared, 1)
 
   common = gcd(gcd(above, below), factor)
-  unfold @is_left(above, below, factor)
   divisors.gcd_divides(above, factor)
   divisors.gcd_divides(gcd(above, factor), below)
   divisors.divides_in_turn(shared, gcd(above, factor), above)
-  divisors.divides_in_turn(shared, gcd(above, factor), factor)
   divisors.gcd_divides(above, below)
   divisors.gcd_divides(gcd(above, below), factor)
-  divisors.divides_in_turn(common, gcd(above, below), above)
-  divisors.divides_in_turn(common, gcd(above, below), below)
   divisors.divides_gcd(common, above, factor)
-  divisors.divides_gcd(common, gcd(above, factor), below)
-  prove above / shared * shared == above and below / shared * shared == below
   @step(above / shared, below / shared, shared, factor, 1)
 }
 
@@ -302,7 +255,4 @@ proof fn Goal.is_reached(self, above: Int, below: Int) {
   require @is_left(above, below, 1)
   claim 0 <= above <= @top, 0 < below <= @bottom
   claim above * @bottom == @top * below, is_lowest(above, below)
-
-  unfold @is_left(above, below, 1)
-  divisors.divisor_is_smaller(gcd(above, below), 1)
 }

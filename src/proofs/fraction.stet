@@ -34,13 +34,10 @@ proof fn sum_is_canceled(x: Fraction, y: Fraction, mine: Int, theirs: Int, above
   divisors.product_is_lowest(a, theirs, mine)
   divisors.gcd_ignores_multiple(a * theirs, mine, c)
   divisors.factors_are_lowest(c, theirs, 1, shared)
-  divisors.product_is_lowest(c, mine, theirs)
   divisors.gcd_ignores_multiple(c * mine, theirs, a)
   divisors.gcd_ignores_factor(sum, theirs, shared)
   divisors.gcd_ignores_factor(sum, mine, d)
   divisors.canceled_is_lowest(sum, mine * d, above, mine * rest)
-  prove a * d + c * b == sum * shared
-  prove above * d == sum * rest
 }
 
 // `left` and `right` are the two fractions with their denominators swapped.
@@ -60,6 +57,4 @@ proof fn product_is_canceled(x: Fraction, y: Fraction, left: Fraction, right: Fr
   divisors.factors_are_lowest(e, h, gcd(a, d), gcd(c, b))
   divisors.factors_are_lowest(g, f, gcd(c, b), gcd(a, d))
   divisors.product_is_lowest(e, g, f)
-  divisors.product_is_lowest(e, g, h)
-  divisors.product_is_lowest(f, h, e * g)
 }

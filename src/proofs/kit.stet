@@ -51,7 +51,6 @@ proof fn lead_weighs(a: Shaft, b: Shaft, motion: [Rational]) {
   difference_weighs(a, 1, b, 1, motion)
   rational.identities(x)
   rational.identities(y)
-  rational.compares_by_difference(x, rational.zero())
 }
 
 proof fn planetary_weighs(sun: Gear, ring: Gear, carrier: Shaft, motion: [Rational]) {
@@ -68,7 +67,6 @@ proof fn planetary_weighs(sun: Gear, ring: Gear, carrier: Shaft, motion: [Ration
 
   (s, r, turns) = (integer(-sun.teeth), integer(-ring.teeth), carrier.turns(motion))
   pair_weighs(sun.shaft, sun.teeth, ring.shaft, ring.teeth, motion)
-  prove weigh(weights[..3], motion) == sides.plus(s.times(turns))
   rational.associates(sides, s.times(turns), r.times(turns))
   rational.distributes(s, r, turns)
   rational.plus_over(-sun.teeth, 1, -ring.teeth, 1)
@@ -93,10 +91,6 @@ proof fn part_permits_more(part: Part, from: [Rational], speeds: [Rational], tim
   } by {
     linear.total_moves(link.row.terms, from, speeds, time)
     rational.signs(linear.total(link.row.terms, speeds), time)
-    rational.signs(
-      linear.total(link.row.terms, from),
-      linear.total(link.row.terms, speeds).times(time),
-    )
   }
 }
 

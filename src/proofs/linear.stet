@@ -7,13 +7,9 @@ proof fn total_without(terms: [Term], at: Int, values: [Rational]) {
   claim total(terms, values) == total(terms.without(at), values).plus(terms[at].worth(values))
 
   front = terms[..terms.size - 1]
-  if at == front.size {
-    prove terms.without(at) == front
-    return
-  }
+  if at == front.size { return }
 
   total_without(front, at, values)
-  prove terms.without(at)[..front.size - 1] == front.without(at)
   rational.swaps(
     total(front.without(at), values),
     terms[at].worth(values),
@@ -26,10 +22,8 @@ proof fn order_is_ignored(a: [Term], b: [Term], values: [Rational]) {
   claim total(a, values) == total(b, values)
 
   last = a.last() else return
-  prove b.has(last)
   at = b.find(last) else return
   total_without(b, at, values)
-  prove is_permutation(a[..a.size - 1], b.without(at))
   order_is_ignored(a[..a.size - 1], b.without(at), values)
 }
 
@@ -144,6 +138,5 @@ pub proof fn totals_add(a: [Term], b: [Term], values: [Rational]) {
   last = b.last() else return
   front = b[..b.size - 1]
   totals_add(a, front, values)
-  prove (a + b)[..a.size + front.size] == a + front
   rational.associates(total(a, values), total(front, values), last.worth(values))
 }

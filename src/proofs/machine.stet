@@ -53,9 +53,7 @@ proof fn starts_in_step(design: Kit, courses: Courses) {
   claim motion.is_still(courses.angles_at(integer(0)))
   claim design.is_in_step(courses.angles_at(integer(0))), design.allows([], courses.speeds())
 
-  rational.identities(rational.zero())
   design.allows_rest([], courses.angles_at(integer(0)))
-  design.allows_rest([], courses.speeds())
 }
 
 proof fn is_always_in_step(design: Kit, courses: Courses, known: Rational, time: Rational) {
@@ -84,7 +82,6 @@ proof fn Machine.starts_run(self, ticks: Int) {
   @design.allows_rest(@combination.clutches, between(@angles(), @angles()))
   rational.identities(now)
   rational.identities(@crank_speed())
-  rational.sign_over(0, 1)
   rational.over_equal(ticks, @ticks_per_turn, 0, 1)
   rational.compare_over(ticks, @ticks_per_turn, 0, 1)
   rational.compare_over(@now, 1, @now + ticks.abs(), 1)
@@ -115,9 +112,6 @@ proof fn Machine.runs_on(self, start: [Rational], from: Rational, to: Rational, 
   rational.steps_add_up(now, from, to)
   rational.signs(from.minus(now), time)
   rational.distributes(from.minus(now), time, @crank_speed())
-  rational.identities(time)
-  motion.no_time_moves_nothing(before, @courses.speeds())
-  prove @has_run(start, until: to)
   crank_turns(@now, to, ticks, @ticks_per_turn)
 }
 
@@ -152,7 +146,6 @@ proof fn Machine.runs_freely(self, ticks: Int) {
   }
 
   @starts_run(ticks)
-  rational.compares_by_difference(now, goal)
   if ticks != 0 and min(@room, 0) <= ticks <= max(@room, 0) {
     @runs_on(@angles(), now, goal, ticks)
   }

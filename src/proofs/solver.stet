@@ -8,7 +8,6 @@ proof fn push_does_work(push: Term, motion: [Rational]) {
 
   rational.identities(push.worth(motion))
   rational.signs(integer(push.coefficient.value()), value_of(push.unknown, motion))
-  rational.sign_over(push.coefficient.value(), 1)
 }
 
 proof fn load_takes_no_work(net: [Term], row: Row, load: Int, force: Row, motion: [Rational]) {
@@ -18,7 +17,6 @@ proof fn load_takes_no_work(net: [Term], row: Row, load: Int, force: Row, motion
   }
 
   linear.totals_add(net, force.terms, motion)
-  rational.sign_over(load, 1)
   rational.signs(integer(load), total(row.terms, motion))
   rational.signs(total(net, motion), total(force.terms, motion))
 }
