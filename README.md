@@ -77,11 +77,12 @@ A mechanism is split into stages, such as a scene's gear train or one intermitte
 is solved by fraction-free elimination, once for each combination of its own parts and its inputs'
 speeds, and that's kept for the life of the machine. An ordinary tick, in which nothing engages and
 no bell strikes, only adds to two counters, and any number of them can be taken at once. An event
-touches only the shafts whose speeds it changes. Numbers grow as large as they need to.
+touches only the shafts whose speeds it changes, and checks the parts that are on them. Numbers grow
+as large as they need to.
 
 bench/window.stet runs a shop-window display of 145 shafts for 4,000 turns, a tick at a time, and
 draws one turn in ten. That's 21 million angles, 220,000 strikes and 330,000 combinations, and takes
-about 0.26 s and 2.4 MB on one core of a server. These times are from bench/main.stet.
+about 0.3 s and 2.4 MB on one core of a server. These times are from bench/main.stet.
 
 | Work | About |
 |-|-|
@@ -107,21 +108,58 @@ Some things are slower:
 Memory grows by a few bytes for each new combination, which is what `solutions_kept()` counts.
 
 ## What's proved, checked and tested
-- **Proved:** adding, subtracting, multiplying, dividing and comparing fractions give exact answers
-  at any size, whenever they return. For long numbers, that relies on a check in each call that
-  canceling leaves no remainder. The code that counts ordinary ticks doesn't allocate.
-- **Checked on every solve:** the speeds meet the equations that were solved, whether for one stage
-  or for the whole mechanism, and a conflict is confirmed by finding the forces that hold the crank.
-  A failed check is a panic.
-- **Only tested:** that those equations are the right ones for the parts, and that the stages
-  together move as the whole mechanism would; that angles follow the speeds, so that no tooth drifts
-  and no ratchet runs backward; that the speeds are those of least drag; that a jam names no
-  bystander; when sectors engage and bells strike; that the size of a tick changes nothing; loose
-  shafts and chatter; that fractions are in their lowest terms; and `to_float`. A running machine
-  works out its angles and times in integers of its own, which the proofs about fractions don't
-  cover.
+Every proof here is about the calls that return or report a jam. That a call doesn't panic or run
+forever is only tested.
 
-tests/ has examples, and tries random mechanisms against these rules and against a plain model that
-shares no code with the package. src/against_plain.tests compares every angle, strike, jam, forecast
-and count with a plain machine that solves everything at once and works only in fractions.
-test/window.sh runs the whole display.
+### Checked on every call, and proved from there
+The search for the shafts' speeds isn't proved. Its answer is checked, and a failed check panics.
+- Whenever speeds change, src/gauge.stet checks them against the kit's own parts: all of them after
+  a change of clutch or direction, and otherwise those on the shafts that changed.
+- A driver may not reach the end of its sector at a time that has already passed.
+- A conflict is confirmed by finding forces in its parts that hold the crank, and that cancel.
+
+It's proved that these checks are enough for the rules below, for any kit and any calls, at any
+size. src/rules.stet states the first three in terms of a caller's calls.
+1. Meshed gears always stand in exactly the ratio of their teeth. So do chains, and a differential's
+   carrier stands at the mean of its sides. The frame stays at 0.
+2. From before a `turn` to after it, a ratchet's wheel hasn't gone back or lost ground to its
+   driver, and the two shafts of an engaged clutch have gone equally far. That includes a turn that
+   jams.
+3. If the gearing, ratchets and engaged clutches allow no motion that turns the crank that way,
+   `turn` reports a jam, and no shaft moves.
+4. When `turn` reports a `:conflict`, the parts that it names allow no motion that turns the crank
+   that way. This takes the machine's word for which sectors are in mesh or on an edge.
+5. A `turn` that succeeds moves the crank by exactly its ticks. One that jams stops short of that,
+   and the same jam comes back, with nothing moving, if the next call turns the same way. No shaft
+   moves unless the crank does, and no other call moves anything.
+
+The first three rules leave out intermittent wheels. The gauge checks their speeds too, against the
+machine's own record of which are in mesh, but nothing is proved from that.
+
+### Proved outright
+- The equations that the kit makes for each part say what that part is described as doing.
+- Adding, subtracting, multiplying, dividing and comparing fractions give exact answers at any size,
+  and so do `floor` and `fractional_part`. Fractions are in their lowest terms, so `==` compares
+  values. For long numbers, all that relies on a check in each call that canceling leaves no
+  remainder.
+- The running machine's own integers give the exact angle for a speed and a time, and the exact time
+  for an angle. A change of speed leaves the angle as it was, and times are compared exactly.
+- The agenda's first event is its earliest, and ordinary ticks stop short of it. The code that
+  counts them doesn't allocate.
+
+### Only tested
+- That the right events are on the agenda. So it's only tested that sectors take up and let go at
+  their teeth, that bells strike once for each pin and in order, and that the size of a tick changes
+  nothing.
+- That the speeds are those of least drag, and which way a driver goes from an edge.
+- That a jam names no bystander.
+- Chatter, including that it isn't reported of a train that can turn.
+- Forecasts and loose shafts, `solutions_kept` and `to_float`. A forecast's speeds are checked
+  against the equations that were solved.
+
+tests/ has examples, and tries random mechanisms against the rules in NOTES.md, with up to 70 or so
+intermittent wheels. It also compares their angles, strikes, jams, forecasts and loose shafts with a
+model that shares no code with the package, on up to 40 shafts and on gears of up to 2^41 teeth.
+Where sectors leave a choice of motions, the model accepts any of them. src/against_plain.tests
+compares all that a caller can see with a plain machine, which solves everything at once and works
+only in fractions, but shares the solver. test/window.sh runs the whole display.
