@@ -6,7 +6,6 @@
 
 part proofs/factors
 
-import arrays
 import ./math/divisors { cofactor, divides, gcd, is_lowest }
 import ./whole { Positive }
 
@@ -35,7 +34,9 @@ fn all_common_sets() -> [u8; common_product] {
 }
 
 fn all_common_inverses() -> [u64; 1 << common_primes.size] {
-  arrays.map(common_products, product => inverse_of(u64(product)))
+  var inverses = [u64(1); 1 << common_primes.size]
+  for set, edit inverse in inverses { inverse = inverse_of(u64(common_products[set])) }
+  inverses
 }
 
 fn all_common_products() -> [Int; 1 << common_primes.size] {
@@ -65,7 +66,7 @@ const index_mask = (1 << index_bits) - 1
 
 // The number 1, and then the odd primes up to 311.
 const prime_numbers: [Int; 1 << index_bits] = first_primes()
-const primes: [Prime; 1 << index_bits] = arrays.map(prime_numbers, prime_of)
+const primes: [Prime; 1 << index_bits] = all_primes()
 
 fn first_primes() -> [Int; 1 << index_bits] {
   var found = [1; 1 << index_bits], number = 1
@@ -75,6 +76,12 @@ fn first_primes() -> [Int; 1 << index_bits] {
     found[index] = number
   }
 
+  found
+}
+
+fn all_primes() -> [Prime; 1 << index_bits] {
+  var found = [prime_of(1); 1 << index_bits]
+  for index, edit prime in found { prime = prime_of(prime_numbers[index]) }
   found
 }
 
