@@ -66,6 +66,12 @@ pub fn contradictions_jam(edit toy: Machine, ticks: Int, shaft: Shaft) -> Bool {
   claim result
 
   start = toy.angle(shaft)
-  toy.turn(ticks) catch _ { return toy.angle(shaft).compare(start) == 0 }
+  spec angles = toy.angles()
+  toy.turn(ticks) catch _ {
+    // What the shafts did is an allowed motion, so the crank can't have gone this way.
+    prove toy.crank_since(angles).sign() != ticks.sign()
+    return toy.angle(shaft).compare(start) == 0
+  }
+
   false
 }
