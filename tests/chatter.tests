@@ -25,3 +25,24 @@ test "a driver that's only fast doesn't chatter" {
   machine.turn(-2)
   expect machine.angle(wheel) == Fraction(100)
 }
+
+// An arm rocks 200 times in each turn of the crank, while a differential carries it slowly past the
+// start of a sector. So it spends less and less time outside the teeth, and then stays in them.
+test "a driver that rocks as it creeps past an edge doesn't chatter" {
+  var kit = Kit()
+  [fast, mirror, arm] = [kit.shaft(), kit.shaft(), kit.shaft()]
+  kit.chain("step up", crank.gear(200), fast.gear(1))
+  kit.mesh("mirror", fast.gear(20), mirror.gear(20))
+  kit.intermittent("down", fast.gear(20), Sector { first: 0, teeth: 10 }, arm.gear(40), :free)
+  kit.intermittent("up", mirror.gear(20), Sector { first: 0, teeth: 10 }, arm.gear(40), :free)
+
+  [slow, driver, wheel] = [kit.shaft(), kit.shaft(), kit.shaft()]
+  kit.chain("creep", crank.gear(1), slow.gear(5))
+  kit.differential("sum", arm, slow, carrier: driver)
+  kit.intermittent("index", driver.gear(16), Sector { first: -1, teeth: 8 }, wheel.gear(20))
+
+  ticks_per_turn = each(1, 360)
+  var machine = Machine(kit, ticks_per_turn)
+  expect machine.turn(ticks_per_turn) succeeds
+  expect machine.angle(wheel) == Fraction(-2, 25)
+}
