@@ -1,5 +1,6 @@
 import clockwork { Fraction, Jam, Kit, Machine, Sector, crank }
-import ./designs { dying_bounce }
+import random
+import ./designs { dying_bounce, random_rocking }
 
 test "wheels that bounce without end stop the crank, until it's reversed" {
   var machine = Machine(dying_bounce(), ticks_per_turn: 10)
@@ -45,4 +46,12 @@ test "a driver that rocks as it creeps past an edge doesn't chatter" {
   var machine = Machine(kit, ticks_per_turn)
   expect machine.turn(ticks_per_turn) succeeds
   expect machine.angle(wheel) == Fraction(-2, 25)
+}
+
+// The limit is far below the number of times that these drivers come back to an edge in the tick.
+test "wheels that don't steer their own drivers never chatter, however they rock" (seed: Int) {
+  var rng = random.new(seed)
+  assembled = random_rocking(edit rng).kit()
+  var machine = Machine(assembled.kit, ticks_per_turn: 1, max_rebounds: 4)
+  for ticks in [2, -4] { expect machine.turn(ticks) succeeds }
 }

@@ -136,6 +136,43 @@ pub fn random_steering(edit rng: random.Rng) -> Design {
   Design { shaft_count: 6, parts, bells: [Chime { shaft: 2, pins: [0, 1, 7] }] }
 }
 
+// Returns an arm that two sectors rock many times in a turn of the crank, and sectors whose drivers
+// rock with it as they creep. No wheel has any effect on its own driver.
+pub fn random_rocking(edit rng: random.Rng) -> Design {
+  [fast, mirror, arm] = [2, 3, 4]
+  rocked = Cog { shaft: arm, teeth: 2 + rng.below(4) }
+  var parts: List<Part> = [
+    :chain(Cog { shaft: 0, teeth: 20 + rng.below(20) }, Cog { shaft: fast, teeth: 1 }),
+    :mesh(Cog { shaft: fast, teeth: 1 }, Cog { shaft: mirror, teeth: 1 }),
+  ]
+
+  for shaft in [fast, mirror] {
+    driver = Cog { shaft, teeth: 2 }
+    parts.push(:intermittent(Index { driver, first: 0, kept: 1, wheel: rocked, is_locked: false }))
+  }
+
+  var shaft_count = 5, rocking: List<Int> = [arm]
+  for _ in 0..1 + rng.below(3) {
+    [slow, driver, wheel] = [shaft_count, shaft_count + 1, shaft_count + 2]
+    shaft_count += 3
+    from = Cog { shaft: rocking[rng.below(rocking.size)], teeth: 1 + rng.below(3) }
+    parts.push(:chain(Cog { shaft: 0, teeth: 1 }, Cog { shaft: slow, teeth: 2 + rng.below(6) }))
+    parts.push(:planetary(from, Cog { shaft: slow, teeth: 1 }, driver))
+    parts.push(:intermittent(Index {
+      driver: Cog { shaft: driver, teeth: 24 },
+      first: rng.below(7) - 3,
+      kept: 1 + rng.below(23),
+      wheel: Cog { shaft: wheel, teeth: 12 + rng.below(24) },
+      is_locked: rng.below(2) == 0,
+    }))
+
+    rocking.push(wheel)
+  }
+
+  rng.shuffle(edit parts)
+  Design { shaft_count, parts, bells: [] }
+}
+
 // Each part is named by its number, and `clutches` goes by those numbers too.
 pub data Assembled { kit: Kit, shafts: List<Shaft>, clutches: Map<Int, Clutch> }
 pub data Built { machine: Machine, shafts: List<Shaft>, clutches: Map<Int, Clutch> }
