@@ -66,7 +66,8 @@ A part's name is how a jam refers to it.
 A jam's `cause` is nearly always `:conflict`. Then its `parts` can't turn together, and could
 without any one of them. Release a clutch or reverse the crank to go on. Intermittent wheels that
 steer each other can also bounce ever faster without end. That's reported as `:chatter`, after 100
-such bounces in one tick, or the `max_rebounds` that you give the machine.
+such bounces in one tick, or the `max_rebounds` that you give the machine. The count starts again
+whenever any driver gets from one end of its sector to the other.
 
 If the parts don't fix a shaft's speed, as with a differential's two bare outputs, the motion is
 shared as if every shaft had the same light drag. A real toy's friction will differ, so check that

@@ -96,7 +96,8 @@ internal spec fn Machine.is_as(self, other: Machine) -> Bool {
 // Builds a machine from a copy of the kit, with every shaft at an angle of 0.
 //
 // Intermittent wheels can be made to bounce without end. So if a driver comes back to one end of
-// its teeth, ever sooner, more than `max_rebounds` times within one tick, that's reported as a jam.
+// its teeth, ever sooner, more than `max_rebounds` times within one tick, while no driver gets
+// to a different end, that's reported as a jam.
 pub fn Machine.new(take design: Kit, ticks_per_turn: Int, max_rebounds: Size = 100) -> Machine {
   require ticks_per_turn >= 1
   claim identical(result.design, old design), motion.is_still(result.angles())

@@ -21,7 +21,7 @@ data Edge { angle: Fraction, on_the_way: Phase, on_arrival: Phase }
 data Approach { edge: Edge, time: Fraction }
 
 // A driver's returns to one edge within one tick. `count` is how many came sooner than any before.
-data Run { edge: Fraction, last: Fraction, shortest_gap: Fraction = fraction.one, count: Int = 0 }
+data Run { last: Fraction, shortest_gap: Fraction = fraction.one, count: Int = 0 }
 
 pub type PlainMachine {
   design: Kit,
@@ -31,6 +31,7 @@ pub type PlainMachine {
   motion: Frozen<Motion>? = none,
   courses: List<Course>,
   approaches: List<Approach?>,
+  last_edges: List<Fraction?>,
   runs: List<Run?>,
   is_chattering: Bool = false,
   struck: List<Strike> = [],
@@ -44,6 +45,7 @@ pub fn PlainMachine.new(take design: Kit, ticks_per_turn: Int, max_rebounds: Siz
     combination: design.first_combination(),
     courses: List.filled(design.shaft_count, Course {}),
     approaches: List<Approach?>.filled(design.intermittents.size, none),
+    last_edges: List<Fraction?>.filled(design.intermittents.size, none),
     runs: List<Run?>.filled(design.intermittents.size, none),
     design,
   }
@@ -91,6 +93,11 @@ pub fn PlainMachine.turn(edit self, ticks: Int) fails Jam {
 
 fn PlainMachine.start_afresh(edit self) {
   @motion = none
+  for edit edge in @last_edges { edge = none }
+  @end_runs()
+}
+
+fn PlainMachine.end_runs(edit self) {
   for edit run in @runs { run = none }
   @is_chattering = false
 }
@@ -193,7 +200,9 @@ fn PlainMachine.ring_until(edit self, time: Fraction) {
 }
 
 fn PlainMachine.record_arrival(edit self, wheel: Size, edge: Fraction, time: Fraction) {
-  if edit @runs[wheel] is some(run) and run.edge == edge and run.last.floor() == time.floor() {
+  if @last_edges[wheel] != edge { @end_runs() }
+  @last_edges[wheel] = edge
+  if edit @runs[wheel] is some(run) and run.last.floor() == time.floor() {
     gap = time.sub(run.last)
     run.last = time
     if gap.compare(run.shortest_gap) < 0 {
@@ -203,6 +212,6 @@ fn PlainMachine.record_arrival(edit self, wheel: Size, edge: Fraction, time: Fra
 
     if run.count > @max_rebounds { @is_chattering = true }
   } else {
-    @runs[wheel] = Run { edge, last: time }
+    @runs[wheel] = Run { last: time }
   }
 }

@@ -14,6 +14,16 @@ test "wheels that bounce without end stop the crank, until it's reversed" {
   expect machine.angle(crank) == stopped_at.sub(Fraction(1, 10))
 }
 
+test "a wheel that keeps going round doesn't hide chatter, and isn't named in it" {
+  var kit = dying_bounce()
+  [fast, wheel] = [kit.shaft(), kit.shaft()]
+  kit.chain("step up", crank.gear(50), fast.gear(1))
+  kit.intermittent("index", fast.gear(10), Sector { first: 0, teeth: 1 }, wheel.gear(10))
+
+  var machine = Machine(kit, ticks_per_turn: 1)
+  expect machine.turn(1) fails Jam { parts: ["sector 0", "sector 1"], cause: :chatter }
+}
+
 test "a driver that's only fast doesn't chatter" {
   var kit = Kit()
   fast = kit.shaft()
