@@ -1,6 +1,8 @@
 // Differentials that add up many intermittent wheels, whose drivers all stand on an edge.
 
 import clockwork { Fraction, Jam, Kit, Machine, Sector, crank, frame }
+import random
+import ./designs { random_adder }
 
 test "a jam is found promptly when the crank pushes on 24 locked wheels" {
   var kit = Kit(), sum = crank, names = List<Text>()
@@ -17,4 +19,13 @@ test "a jam is found promptly when the crank pushes on 24 locked wheels" {
   machine.set_clutch(brake, true)
   machine.turn(1) catch jam { expect jam == Jam { parts: names + ["brake"] } }
   expect machine.angle(crank) == Fraction(0)
+}
+
+// Trying both sides of every edge would take 2^24 solutions, so the time limit is part of the test.
+test "so is one among wheels that are held in any mix of ways" {
+  var rng = random.new(each(0..10))
+  design = random_adder(edit rng, wheel_count: 24)
+  var built = design.build(ticks_per_turn: 360)
+  blamed = built.turn(1) else panic("the crank turned")
+  expect blamed.count(part => design.parts[part] is :planetary(_, _, _)) == 24
 }

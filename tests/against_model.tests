@@ -1,6 +1,8 @@
 import clockwork { Fraction }
 import random
-import ./designs { Built, Design, random_crowd, random_design, random_steering, random_tree }
+import ./designs {
+  Built, Design, random_adder, random_crowd, random_design, random_steering, random_tree,
+}
 import ./model { Ending, Model, Motion }
 import ./ratio { Ratio }
 
@@ -112,6 +114,13 @@ test "so do those of branching mechanisms" (seed: Int) {
   var rng = random.new(seed)
   (shaft_count, least_teeth) = (5 + rng.below(12), any_least_teeth(edit rng))
   design = random_tree(edit rng, shaft_count, least_teeth)
+  _ = compare_runs(design, edit rng)
+}
+
+test "so do those of a few wheels that differentials add up" (seed: Int) {
+  var rng = random.new(seed)
+  wheel_count = 1 + rng.below(2)
+  design = random_adder(edit rng, wheel_count)
   _ = compare_runs(design, edit rng)
 }
 

@@ -173,6 +173,38 @@ pub fn random_rocking(edit rng: random.Rng) -> Design {
   Design { shaft_count, parts, bells: [] }
 }
 
+// Returns a row of differentials by which the crank pushes on some locked wheels, whose drivers all
+// stand on an edge. Going forward, each wheel is kept from giving way, for one reason or another.
+pub fn random_adder(edit rng: random.Rng, wheel_count: Int) -> Design {
+  [frame, scene] = [Cog { shaft: 1, teeth: 1 }, Cog { shaft: 2, teeth: 3 }]
+  var parts: List<Part> = [:ratchet(1, scene.shaft)], shaft_count = 3, sum = 0
+  for _ in 0..wheel_count {
+    cogs = List.filled_by(4, nth => Cog { shaft: shaft_count + nth, teeth: 2 + rng.below(5) })
+    (driver, wheel, rest, feeder) = (cogs[0], cogs[1], cogs[2], cogs[3])
+    shaft_count += 4
+    parts.push(:planetary(wheel, rest, sum))
+    sum = rest.shaft
+
+    // At the end of its teeth, a driver would be turned back into them if nothing held it.
+    holder: Part? = match rng.below(5) {
+      0 => none
+      1 => :mesh(driver, frame)
+      2 => :ratchet(1, driver.shaft)
+      3 => :chain(scene, driver)
+      else =>
+        :intermittent(Index { driver: feeder, first: -1, kept: 1, wheel: driver, is_locked: true })
+    }
+
+    if holder is some(part) { parts.push(part) }
+    first = if holder is none { 0 } else { -rng.below(2) }
+    parts.push(:intermittent(Index { driver, first, kept: 1, wheel, is_locked: true }))
+  }
+
+  parts.push(:mesh(Cog { shaft: sum, teeth: 1 }, frame))
+  rng.shuffle(edit parts)
+  Design { shaft_count, parts, bells: [] }
+}
+
 // Each part is named by its number, and `clutches` goes by those numbers too.
 pub data Assembled { kit: Kit, shafts: List<Shaft>, clutches: Map<Int, Clutch> }
 pub data Built { machine: Machine, shafts: List<Shaft>, clutches: Map<Int, Clutch> }
