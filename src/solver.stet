@@ -133,7 +133,7 @@ fn Problem.checked_search(self) -> Answer {
   claim if result is :turns(speeds) { @allows(speeds) }
   claim if result is :jams(parts) { @is_conflict(parts) }
 
-  answer = @search(@links)
+  answer = @push_crank()
   if answer is :turns(speeds) and not @allows(speeds) {
     panic("a solution breaks one of its links")
   }
@@ -183,56 +183,149 @@ pub fn Problem.loose_shafts(self, speeds: [Whole]) -> List<Size> {
   loose
 }
 
-// Solves for these links, and takes a side at each fork that the answer would break. It backs up if
-// that side jams, so it only reports a jam if every way through the forks has one.
-// allow(may-not-terminate): each level settles one more fork, which then stays settled.
-fn Problem.search(self, links: [Link]) -> Answer {
-  claim if result is :jams(parts) {
-    every motion: [Rational] { not turns_with(links, @forks, @direction, parts, motion) }
+// A link that bears a force. It's pushing if it keeps its sum from going below zero, and pulling if
+// it keeps it from going above.
+data Load { link: Link, is_pulling: Bool } where not (is_pulling and link.is_pawl)
+
+spec fn Load.permits(self, motion: [Rational]) -> Bool {
+  sign = total(@link.row.terms, motion).sign()
+  if @is_pulling { sign <= 0 } else { sign >= 0 }
+}
+
+// Returns the sum that it keeps from being positive.
+fn Load.strain(self) -> Row {
+  claim every motion: [Rational] {
+    @permits(motion) == (total(result.terms, motion).sign() <= 0)
+  } by {
+    rational.signs(integer(-1), total(@link.row.terms, motion))
   }
 
-  answer = @settle(links)
-  :turns(speeds) = answer else return answer
-  fork = @forks.first_where(each_fork => not each_fork.allows(speeds)) else return answer
+  if @is_pulling { @link.row } else { @link.row.times(:small(-1)) }
+}
 
-  var blamed = List<Size>()
+// The loads and forks that hold something still between them.
+data Hold { loads: List<Load> = [], forks: List<Fork> = [] }
+
+spec fn Hold.permits(self, motion: [Rational]) -> Bool {
+  every load in @loads { load.permits(motion) } and every fork in @forks { fork.permits(motion) }
+}
+
+spec fn Hold.stops(self, goal: Row) -> Bool {
+  every motion: [Rational] {
+    if @permits(motion) { total(goal.terms, motion).sign() <= 0 }
+  }
+}
+
+spec fn Hold.is_among(self, links: [Link], forks: [Fork]) -> Bool {
+  every load in @loads { links.has(load.link) } and every fork in @forks { forks.has(fork) }
+}
+
+fn Hold.loads_on(self, side: [Link]) -> List<Load> { @loads.filter(load => side.has(load.link)) }
+
+fn Hold.apart_from(self, side: [Link]) -> Hold {
+  Hold { ..self, loads: @loads.filter(load => not side.has(load.link)) }
+}
+
+fn Hold.joined(take self, other: Hold) -> Hold {
+  loads = other.loads.filter(load => not @loads.has(load))
+  forks = other.forks.filter(fork => not @forks.has(fork))
+  @loads += loads
+  @forks += forks
+  self
+}
+
+fn Hold.parts(self) -> List<Size> {
+  in_order(@loads.map(load => load.link.part) + @forks.map(fork => fork.part))
+}
+
+// A search pushes on a sum of speeds, which is its goal, and tries to make that positive.
+type Finding = moves(List<Whole>) | held(Hold)
+
+fn Problem.push_crank(self) -> Answer {
+  claim if result is :jams(parts) { @is_conflict(parts) }
+
+  match @search(@links, goal: @crank_goal()) {
+    :moves(speeds) => :turns(speeds)
+    :held(hold) => :jams(hold.parts())
+  }
+}
+
+fn Problem.crank_goal(self) -> Row {
+  Row([Term { unknown: crank, coefficient: :small(@direction.sign) }])
+}
+
+// Solves for these links, and takes a side at each fork that the answer would break. It backs up if
+// the goal is held on that side, so it only gives up if it's held on every way through the forks.
+// allow(may-not-terminate): each level settles one more fork, which then stays settled.
+fn Problem.search(self, links: [Link], goal: Row) -> Finding {
+  claim if result is :held(hold) { hold.stops(goal) and hold.is_among(links, @forks) }
+
+  finding = @settle(links, goal)
+  :moves(speeds) = finding else return finding
+  fork = @forks.first_where(each_fork => not each_fork.allows(speeds)) else return finding
+
   sides = fork.sides(speeds)
-  for at, side in sides {
-    invariant at == 0 or blamed.has(fork.part)
+  attempt = @search(links + sides[0], goal)
+  :held(first) = attempt else return attempt
+
+  // A hold that doesn't involve this fork would be there on its other side too.
+  needed = first.loads_on(sides[0])
+  if needed.is_empty() { return attempt }
+
+  // So would one that needs only loads which the other side can bear as well. Without this, every
+  // wheel that's held whichever way its driver goes would double the work.
+  blamed = first.apart_from(sides[0]).joined(Hold { forks: [fork] })
+  other_links = links + sides[1]
+  if @settle(other_links, goal) is :moves(_) and @bear(other_links, needed) is some(second) {
+    return :held(blamed.joined(second.apart_from(sides[1])))
+  }
+
+  retry = @search(other_links, goal)
+  :held(second) = retry else return retry
+  if second.loads_on(sides[1]).is_empty() { return retry }
+  :held(blamed.joined(second.apart_from(sides[1])))
+}
+
+// Returns how these links could bear some other links' loads in their place, if they can.
+// allow(may-not-terminate): it's called with one more fork settled, as `search` is.
+fn Problem.bear(self, links: [Link], loads: [Load]) -> Hold? {
+  claim if result is some(hold) {
+    hold.is_among(links, @forks) and every motion: [Rational] {
+      if hold.permits(motion) {
+        every load in loads { load.permits(motion) }
+      }
+    }
+  }
+
+  var all = Hold {}
+  for at, load in loads {
+    invariant all.is_among(links, @forks)
     invariant every motion: [Rational] {
-      if turns_with(links, @forks, @direction, blamed, motion) {
-        every tried in sides[..at] { not all_permit(tried, motion) }
+      if all.permits(motion) {
+        every borne in loads[..at] { borne.permits(motion) }
       }
     }
 
-    attempt = @search(links + side)
-
-    // A conflict that doesn't involve this fork would be there on its other side too.
-    if attempt is :jams(parts) and parts.has(fork.part) {
-      blamed.extend(parts)
-    } else {
-      return attempt
-    }
+    :held(hold) = @search(links, goal: load.strain()) else return none
+    all = all.joined(hold)
   }
 
-  :jams(in_order(blamed))
+  all
 }
 
 // Solves for these links, by finding which of the pawls bear a load.
 //
 // A pawl that's being overrun backward is made to bear, and one that would have to pull is let go.
 // Changing only the first such pawl each time is Murty's rule, which can't go round in a circle.
-fn Problem.settle(self, links: [Link]) -> Answer {
-  claim if result is :jams(parts) {
-    every motion: [Rational] { not turns_with(links, [], @direction, parts, motion) }
-  }
+fn Problem.settle(self, links: [Link], goal: Row) -> Finding {
+  claim if result is :held(hold) { hold.stops(goal) and hold.is_among(links, []) }
 
   rigid = links.filter(link => not link.is_pawl)
   pawls = links.filter(link => link.is_pawl)
   var system = System(@shaft_count, input: crank)
   for link in rigid { system.add(link.row) }
 
-  train = Train(system.general_solution(), pawls, @direction)
+  train = Train(system.general_solution(), pawls, goal)
   var is_bearing = List.filled(pawls.size, false)
   var values = train.catch_pawls(edit is_bearing)
   while train.first_wrong_pawl(is_bearing, values) is some(pawl) {
@@ -241,7 +334,7 @@ fn Problem.settle(self, links: [Link]) -> Answer {
   }
 
   speeds = train.shafts.map(shaft => shaft.evaluate(values))
-  if speeds[crank].sign() != 0 { return :turns(speeds) }
+  if goal.evaluate(speeds).sign() != 0 { return :moves(speeds) }
 
   var holding = rigid
   for index, pawl in pawls {
@@ -250,12 +343,12 @@ fn Problem.settle(self, links: [Link]) -> Answer {
     if is_bearing[index] { holding.push(pawl) }
   }
 
-  :jams(@loaded_parts(holding))
+  :held(@hold(holding, goal))
 }
 
 // What's left to solve once the rigid links have been eliminated. Its unknowns are the ways in
 // which the train is free to move (numbered like shafts), then each pawl's load, and last the push
-// on the crank.
+// on the goal.
 type Train {
   // Each shaft's speed, and how fast each pawl is slipping.
   shafts: List<Row>,
@@ -265,7 +358,7 @@ type Train {
   forces: List<List<Term>>,
 }
 
-fn Train.new(take shafts: List<Row>, pawls: [Link], direction: Direction) -> Train {
+fn Train.new(take shafts: List<Row>, pawls: [Link], goal: Row) -> Train {
   var forces = List.filled(shafts.size, List<Term>())
   for shaft in shafts {
     for term in shaft.terms {
@@ -273,7 +366,7 @@ fn Train.new(take shafts: List<Row>, pawls: [Link], direction: Direction) -> Tra
     }
   }
 
-  add_force(edit forces, shafts.size + pawls.size, shafts[crank].times(:small(-direction.sign)))
+  add_force(edit forces, shafts.size + pawls.size, goal.substitute(shafts).times(:small(-1)))
   slips = pawls.map(pawl => pawl.row.substitute(shafts))
   Train { shafts, slips, forces }
 }
@@ -324,53 +417,56 @@ fn Train.first_wrong_pawl(self, is_bearing: [Bool], values: [Whole]) -> Size? {
   none
 }
 
-// Returns the parts whose forces hold a jammed crank still. The elimination loads only links that
-// are independent of each other, so no fewer of them could do it.
-fn Problem.loaded_parts(self, links: [Link]) -> List<Size> {
-  claim every motion: [Rational] { not turns_with(links, [], @direction, result, motion) }
+// Returns the loads that hold a goal still. The elimination loads only links that are independent
+// of each other, so no fewer of them could do it.
+fn Problem.hold(self, links: [Link], goal: Row) -> Hold {
+  claim result.stops(goal), result.is_among(links, [])
 
   push = links.size
   var forces = List.filled(@shaft_count, List<Term>())
   for index, link in links { add_force(edit forces, index, link.row) }
-  forces[crank].push(Term { unknown: push, coefficient: :small(@direction.sign) })
+  add_force(edit forces, push, goal)
 
-  loads = solve_sums(forces, input: push)
-  if loads[push].sign() <= 0 { panic("the links of a jam don't hold the crank") }
+  sizes = solve_sums(forces, input: push)
+  if sizes[push].sign() <= 0 { panic("the links of a jam don't hold its goal") }
 
-  // In any motion that the loaded links permit, the push does work and they take none away. So
-  // there's no such motion if the forces cancel on every shaft.
-  pushing = Term { unknown: crank, coefficient: loads[push].mul(:small(@direction.sign)) }
-  var parts = List<Size>(), net: List<Term> = [pushing]
+  // In any motion that the loads permit, the push does work and they take none away. So there's no
+  // such motion if the forces cancel on every shaft.
+  var loads = List<Load>(), net = goal.times(sizes[push]).terms
   prove every motion: [Rational] {
-    if value_of(crank, motion).sign() == @direction.sign { total(net, motion).sign() > 0 }
+    if total(goal.terms, motion).sign() > 0 { total(net, motion).sign() > 0 }
   } by {
-    push_does_work(net[0], motion)
+    rational.signs(integer(sizes[push].value()), total(goal.terms, motion))
   }
 
   for index, link in links {
+    invariant every load in loads { links.has(load.link) }
     invariant every motion: [Rational] {
-      if turns_with(links, [], @direction, parts, motion) { total(net, motion).sign() > 0 }
+      if total(goal.terms, motion).sign() > 0 and every load in loads { load.permits(motion) } {
+        total(net, motion).sign() > 0
+      }
     }
 
-    load = loads[index]
-    if link.is_pawl and load.sign() < 0 { panic("a pawl holds a jam by pulling") }
-    if load.sign() == 0 { continue }
+    size = sizes[index]
+    if link.is_pawl and size.sign() < 0 { panic("a pawl holds a jam by pulling") }
+    if size.sign() == 0 { continue }
 
-    force = link.row.times(load)
+    load = Load { link, is_pulling: size.sign() < 0 }
+    force = link.row.times(size)
     prove every motion: [Rational] {
-      if total(net, motion).sign() > 0 and link.permits(motion) {
+      if total(net, motion).sign() > 0 and load.permits(motion) {
         total(net + force.terms, motion).sign() > 0
       }
     } by {
-      load_takes_no_work(net, link.row, load.value(), force, motion)
+      load_takes_no_work(net, link.row, size.value(), force, motion)
     }
 
-    parts.push(link.part)
+    loads.push(load)
     net.extend(force.terms)
   }
 
   if not Row(net).terms.is_empty() { panic("the forces in a jam don't cancel") }
-  in_order(parts)
+  Hold { loads }
 }
 
 fn in_order(take parts: List<Size>) -> List<Size> {
@@ -394,7 +490,7 @@ fn Problem.without_bystanders(self, parts: [Size]) -> List<Size> {
   for suspect in parts {
     if not needed.has(suspect) { continue }
     others = suspects.with_only(needed.filter(part => part != suspect))
-    if others.search(others.links) is :jams(fewer) { needed = fewer }
+    if others.push_crank() is :jams(fewer) { needed = fewer }
   }
 
   needed
