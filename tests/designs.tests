@@ -136,6 +136,36 @@ pub fn random_steering(edit rng: random.Rng) -> Design {
   Design { shaft_count: 6, parts, bells: [Chime { shaft: 2, pins: [0, 1, 7] }] }
 }
 
+// Returns differentials that tie shafts 2 and 3 loosely to each other and to the crank. They may be
+// fed through a wheel that's on an edge, and a wheel whose idle driver is on one may lock a shaft.
+pub fn random_web(edit rng: random.Rng) -> Design {
+  var parts = List<Part>(), shafts: List<Int> = [2, 3, 0]
+  if rng.below(2) == 0 {
+    (driver, wheel) = (Cog { shaft: 0, teeth: 2 }, Cog { shaft: 4, teeth: 2 })
+    parts.push(:intermittent(Index { driver, first: 0, kept: 1, wheel, is_locked: true }))
+    shafts[2] = wheel.shaft
+  }
+
+  if rng.below(2) == 0 {
+    (driver, wheel) = (Cog { shaft: 5, teeth: 2 }, Cog { shaft: 6, teeth: 2 })
+    parts.push(:intermittent(Index { driver, first: 0, kept: 1, wheel, is_locked: true }))
+    shafts.push(wheel.shaft)
+  }
+
+  shaft_count = 10 + rng.below(2)
+  for added in 7..shaft_count {
+    rng.shuffle(edit shafts)
+    var ends = [shafts[0], shafts[1], added]
+    rng.shuffle(edit ends)
+    cogs = ends.map(shaft => Cog { shaft, teeth: 1 + rng.below(3) })
+    parts.push(:planetary(cogs[0], cogs[1], ends[2]))
+    shafts.push(added)
+  }
+
+  rng.shuffle(edit parts)
+  Design { shaft_count, parts, bells: [] }
+}
+
 // Returns an arm that two sectors rock many times in a turn of the crank, and sectors whose drivers
 // rock with it as they creep. No wheel has any effect on its own driver.
 pub fn random_rocking(edit rng: random.Rng) -> Design {
