@@ -33,7 +33,8 @@ that bounce. Without that limit, a call could run forever.
 - If there are several conflicts at once, one is reported. Its parts are in the order they were
   added.
 - A driver that stands on the end of its sector goes the way that it's heading. If that would jam,
-  and a differential lets it stall or go the other way, it does that instead.
+  and a differential lets it stall or go the other way, it does that instead. It also stalls if
+  it's pushed back to the edge from both sides.
 - A shaft whose speed is fixed only by a driver that has stalled on the end of its sector is loose.
 - A pin strikes on arrival, so one at angle 0 first strikes after a whole turn. Pins of one bell at
   the same angle are one pin. Bells that strike together come in the order they were added.

@@ -80,6 +80,9 @@ fn Link.allows(self, speeds: [Whole]) -> Bool {
   sign == 0 or (@is_pawl and sign > 0)
 }
 
+// Returns 1 if the shaft is going into mesh, -1 if it's going clear, and 0 if it has stalled.
+fn Fork.heading(self, speeds: [Whole]) -> Int { @inward.evaluate(speeds).sign() }
+
 fn Fork.allows(self, speeds: [Whole]) -> Bool { @side_allowing(speeds) is not none }
 
 fn Fork.side_allowing(self, speeds: [Whole]) -> List<Link>? {
@@ -105,7 +108,7 @@ fn Fork.sides(self, speeds: [Whole]) -> List<List<Link>> {
 
   meshed = @meshed + [Link { part: @part, row: @inward, is_pawl: true }]
   clear = @clear + [Link { part: @part, row: @inward.times(:small(-1)), is_pawl: true }]
-  if @inward.evaluate(speeds).sign() > 0 { [meshed, clear] } else { [clear, meshed] }
+  if @heading(speeds) > 0 { [meshed, clear] } else { [clear, meshed] }
 }
 
 fn Problem.allows(self, speeds: [Whole]) -> Bool {
@@ -134,11 +137,54 @@ fn Problem.checked_search(self) -> Answer {
   claim if result is :jams(parts) { @is_conflict(parts) }
 
   answer = @push_crank()
-  if answer is :turns(speeds) and not @allows(speeds) {
-    panic("a solution breaks one of its links")
+  :turns(found) = answer else return answer
+  speeds = @without_false_stalls(found)
+  if not @allows(speeds) { panic("a solution breaks one of its links") }
+  :turns(speeds)
+}
+
+// The search guesses a fork's side from speeds that break that fork, and perhaps others. A wrong
+// guess stalls the shaft, though nothing holds it. So this puts such forks on their right sides.
+fn Problem.without_false_stalls(self, take speeds: List<Whole>) -> List<Whole> {
+  var links = copy @links
+  while @way_out_of_a_stall(links, speeds) is some((side, freed)) {
+    links.extend(side)
+    speeds = freed
   }
 
-  answer
+  speeds
+}
+
+// Looks for a stalled shaft that's pushed to one side of its fork, and keeps going when it's there.
+// Returns that side, and a solution for it and these links.
+fn Problem.way_out_of_a_stall(self, links: [Link], speeds: [Whole]) -> (List<Link>, List<Whole>)? {
+  stalled = @forks.filter(fork => fork.heading(speeds) == 0)
+  if stalled.is_empty() { return none }
+
+  // With their teeth away, the stalled shafts are free to show which way they're pushed.
+  var unheld = copy @links
+  for fork in @forks {
+    unheld.extend(if fork.heading(speeds) == 0 { fork.clear } else { fork.sides(speeds)[0] })
+  }
+
+  goal = @crank_goal()
+  :moves(pushed) = @settle(unheld, goal) else panic("these links allow the speeds")
+
+  for fork in stalled {
+    if fork.heading(pushed) == 0 { continue }
+
+    // Most stalls are real, which a trial shows at far less cost than a search.
+    side = fork.sides(pushed)[0]
+    trial = @settle(unheld.filter(link => link.part != fork.part) + side, goal)
+    if trial is :moves(tried)
+        and fork.heading(tried) != 0
+        and @search(links + side, goal) is :moves(freed)
+        and fork.heading(freed) != 0 {
+      return (side, freed)
+    }
+  }
+
+  none
 }
 
 // Returns a problem about other shafts, in which the crank goes forward and each row is replaced.
