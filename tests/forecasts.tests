@@ -36,3 +36,15 @@ test "a differential's bare outputs are loose, but an idle shaft and a ratchet's
   expect machine.forecast(:forward).loose_shafts().is_empty()
   expect machine.forecast(:backward).speed(right) == Fraction(-2)
 }
+
+test "a ratchet on one output of a differential doesn't fix the other's speed" {
+  var kit = Kit()
+  [left, right] = [kit.shaft(), kit.shaft()]
+  kit.differential("axle", left, right, carrier: crank)
+  kit.ratchet("click", crank, left)
+
+  // Any more drag on the right would send the left ahead of its pawl.
+  var machine = Machine(kit, ticks_per_turn: 8)
+  expect machine.forecast(:forward).speed(left) == Fraction(1)
+  expect machine.forecast(:forward).loose_shafts() == [right]
+}
