@@ -1,4 +1,6 @@
-import clockwork { Fraction, Jam, Kit, Machine, Sector, crank, frame }
+import clockwork { Fraction, Jam, Kit, Machine, Motion, Sector, crank, frame }
+import random
+import ./designs { random_web }
 
 test "a forecast gives ratios and jams, and moves nothing" {
   var kit = Kit()
@@ -47,4 +49,31 @@ test "a ratchet on one output of a differential doesn't fix the other's speed" {
   var machine = Machine(kit, ticks_per_turn: 8)
   expect machine.forecast(:forward).speed(left) == Fraction(1)
   expect machine.forecast(:forward).loose_shafts() == [right]
+}
+
+fn forward(kit: Kit) -> Motion {
+  var machine = Machine(kit, ticks_per_turn: 1)
+  machine.forecast(:forward)
+}
+
+test "a shaft is loose exactly when more friction on it would change the motion" (seed: Int) {
+  var rng = random.new(seed)
+  var design = random_web(edit rng)
+  design.parts.retain(part => part is not :intermittent(_))
+  for _ in 0..1 + rng.below(5) {
+    (driver, wheel) = (rng.below(design.shaft_count) * rng.below(2), rng.below(design.shaft_count))
+    design.parts.push(:ratchet(driver, wheel))
+  }
+
+  assembled = design.kit()
+  motion = forward(assembled.kit) catch _ { return }
+  for shaft in assembled.shafts {
+    // A fan that's geared up adds to the drag on its shaft, and holds nothing.
+    var kit = copy assembled.kit
+    fan = kit.shaft()
+    kit.chain("fan", shaft.gear(1 << 20), fan.gear(1))
+    fanned = forward(kit)
+    is_changed = assembled.shafts.any(other => fanned.speed(other) != motion.speed(other))
+    expect motion.loose_shafts().has(shaft) == is_changed
+  }
 }

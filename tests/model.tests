@@ -108,12 +108,9 @@ pub fn Model.motions(self, parts: [Int], direction: Int) -> List<Motion> {
   for demands in cases {
     speeds = least_motion(demands, @design.shaft_count, direction) else continue
 
-    // A driver that stalls on an edge is on both sides of it, so either side's play counts.
-    play = cases.filter(other => other.allows(speeds)).flat_map(other => other.play(speeds))
-    loose = List
-      .filled_by(speeds.size, shaft => shaft)
-      .filter(shaft => speeds[shaft].sign() != 0 and play.any(way => way[shaft].sign() != 0))
-    _ = motions.push_unique(Motion { speeds, loose })
+    // A driver that stalls on an edge is on both sides of it, and has the play of the clear one.
+    clearest = cases.first_where(other => other.allows(speeds)) else panic("one case made them")
+    _ = motions.push_unique(Motion { speeds, loose: clearest.loose(speeds) })
   }
 
   motions
@@ -135,6 +132,7 @@ fn Model.choices(self, part: Int) -> List<Demands> {
   }
 }
 
+// On an edge, the clear side comes first.
 fn Model.sector_choices(self, index: Index) -> List<Demands> {
   driver = index.driver
   meshed: List<Sum> = [[(driver.shaft, driver.teeth), (index.wheel.shaft, index.wheel.teeth)]]
@@ -148,8 +146,9 @@ fn Model.sector_choices(self, index: Index) -> List<Demands> {
   going_back = if past.sign() == 0 or end.is_below(past) { clear } else { meshed }
 
   if going_on == going_back { return [Demands { zero: going_on }] }
+  inward = if going_on == meshed { 1 } else { -1 }
   [
-    Demands { zero: going_on, not_negative: [[(driver.shaft, 1)]] },
-    Demands { zero: going_back, not_negative: [[(driver.shaft, -1)]] },
+    Demands { zero: clear, not_negative: [[(driver.shaft, -inward)]] },
+    Demands { zero: meshed, not_negative: [[(driver.shaft, inward)]] },
   ]
 }

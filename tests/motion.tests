@@ -25,10 +25,17 @@ pub fn Demands.allows(self, speeds: Vector) -> Bool {
     and @not_negative.all(sum => total(sum, speeds).sign() >= 0)
 }
 
-// Returns the ways that the shafts could be moved by hand, with the crank held and no pawl lifted.
-pub fn Demands.play(self, speeds: Vector) -> List<Vector> {
+// Returns the moving shafts that could be turned back by hand, with the crank held and no pawl
+// overrun.
+pub fn Demands.loose(self, speeds: Vector) -> List<Int> {
   bearing = @not_negative.filter(sum => total(sum, speeds).sign() == 0)
-  allowed_by(@zero + bearing + [[(0, 1)]], speeds.size)
+  play = allowed_by(@zero + [[(0, 1)]], speeds.size)
+  List.filled_by(speeds.size, shaft => shaft).filter(shaft => {
+    back = unit(shaft, speeds.size, -speeds[shaft].sign())
+    speeds[shaft].sign() != 0
+      and play.any(way => way[shaft].sign() != 0)
+      and nearest_allowed(back, play, bearing)[shaft].sign() != 0
+  })
 }
 
 // Returns a basis of the motions in which these sums are zero.
