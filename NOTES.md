@@ -36,6 +36,7 @@ that bounce. Without that limit, a call could run forever.
   and a differential lets it stall or go the other way, it does that instead. It also stalls if
   it's pushed back to the edge from both sides.
 - A shaft whose speed is fixed only by a driver that has stalled on the end of its sector is loose.
+  One that could only be sped up, by friction on a loose one, isn't listed as loose itself.
 - A pin strikes on arrival, so one at angle 0 first strikes after a whole turn. Pins of one bell at
   the same angle are one pin. Bells that strike together come in the order they were added.
 - A caller's mistake panics: a shaft or clutch that the kit doesn't have, a gear with no teeth, a

@@ -71,7 +71,8 @@ whenever any driver gets from one end of its sector to the other.
 
 If the parts don't fix a shaft's speed, as with a differential's two bare outputs, the motion is
 shared as if every shaft had the same light drag. A real toy's friction will differ, so check that
-`loose_shafts()` is empty. There's no inertia, backlash or load.
+`loose_shafts()` is empty. It lists the shafts that more friction would slow down.
+There's no inertia, backlash or load.
 
 ## Speed
 A mechanism is split into stages, such as a scene's gear train or one intermittent wheel. Each stage

@@ -96,11 +96,15 @@ fn Row.eliminate(self, unknown: Size, pivot: Row) -> Row {
   factor = @coefficient(unknown).neg()
   if factor.sign() == 0 { return self }
 
-  var row = Row(@times(pivot.coefficient(unknown)).terms + pivot.times(factor).terms)
+  Row(@times(pivot.coefficient(unknown)).terms + pivot.times(factor).terms).reduced()
+}
+
+// Returns the row divided by its common factor.
+pub fn Row.reduced(take self) -> Row {
   var common = whole.zero
-  for term in row.terms { common = common.gcd(term.coefficient) }
-  for edit term in row.terms { term.coefficient = term.coefficient.exact_div(common) }
-  row
+  for term in @terms { common = common.gcd(term.coefficient) }
+  for edit term in @terms { term.coefficient = term.coefficient.exact_div(common) }
+  self
 }
 
 // Equations that each say a row is zero, kept in reduced echelon form. One unknown is the `input`,

@@ -3,6 +3,7 @@
 
 import ./fraction { Fraction }
 import ./kit { Combination, Kit, Shaft }
+import ./plan
 import ./solver { Answer, Problem }
 
 // Why the crank can't turn. It has the names of the parts, in the order that they were added.
@@ -30,7 +31,7 @@ pub fn Motion.speed(self, shaft: Shaft) -> Fraction {
   @speeds[shaft.index].mul(Fraction(@ticks_per_turn))
 }
 
-// Returns the shafts that move at a speed which the parts don't fix, such as a differential's two
+// Returns the moving shafts that more friction would slow down, such as a differential's two
 // bare outputs. They share the motion as if every shaft had the same drag, and a real toy's won't.
 pub fn Motion.loose_shafts(self) -> List<Shaft> { @loose }
 
@@ -141,10 +142,11 @@ fn solve(design: Kit, combination: Combination, ticks_per_turn: Int) -> Solution
   match problem.solve() {
     :turns(speeds) => {
       scale = speeds[solver.crank].mul(:small(combination.direction.sign * ticks_per_turn))
+      tangled = plan.tangled_shafts(design, combination.clutches)
       :turns(Frozen.of(Motion {
         speeds: speeds.map(speed => fraction.ratio(speed, scale)),
         ticks_per_turn,
-        loose: problem.loose_shafts(speeds).map(index => Shaft { index }),
+        loose: problem.loose_shafts(speeds, among: tangled).map(index => Shaft { index }),
       }))
     }
     :jams(parts) => :jams(conflict_of(design, parts, proof_only(combination)))

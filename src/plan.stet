@@ -42,6 +42,12 @@ internal fn stages(design: Kit, clutches: [Bool]) -> List<Stage> {
   }
 }
 
+// Returns the shafts that are in tangles, in order. Drag can't change the speed of any other.
+internal fn tangled_shafts(design: Kit, clutches: [Bool]) -> List<Size> {
+  tangles = stages(design, clutches).filter(stage => stage.is_tangle)
+  tangles.flat_map(stage => stage.members).sorted()
+}
+
 // A shaft is open until it's in a stage.
 type Planner {
   design: read Kit,

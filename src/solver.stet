@@ -206,22 +206,33 @@ fn rewrite_links(links: [Link], rewrite: fn(Row) -> Row) -> List<Link> {
   links.map(link => Link { part: link.part, row: rewrite(link.row), is_pawl: link.is_pawl })
 }
 
-// Returns the shafts that move in a solution, at speeds that only drag has settled. A pawl that
-// isn't slipping counts as rigid.
-pub fn Problem.loose_shafts(self, speeds: [Whole]) -> List<Size> {
+// Returns those of these shafts that move in a solution, but that more drag would slow down. They
+// can be turned back while the crank is held, perhaps by lifting a pawl.
+pub fn Problem.loose_shafts(self, speeds: [Whole], among: [Size]) -> List<Size> {
+  if among.is_empty() { return [] }
+
   var links = copy @links
   for fork in @forks {
     links.extend(fork.side_allowing(speeds) else panic("a solution suits every fork"))
   }
 
   var system = System(@shaft_count, input: crank)
+  system.add(@crank_goal())
   for link in links {
-    if link.row.evaluate(speeds).sign() == 0 { system.add(link.row) }
+    if not link.is_pawl { system.add(link.row) }
   }
 
-  var loose = List<Size>()
-  for shaft, motion in system.general_solution() {
-    if speeds[shaft].sign() != 0 and motion.terms.any(term => term.unknown != crank) {
+  play = system.general_solution()
+  touching = links.filter(link => link.is_pawl and link.row.evaluate(speeds).sign() == 0)
+  pawls = rewrite_links(touching, row => row.substitute(play))
+
+  // Shafts that are geared together are turned back by the same push.
+  var gives_way = Map<Row, Bool>(), loose = List<Size>()
+  for shaft in among {
+    if speeds[shaft].sign() == 0 { continue }
+
+    push = play[shaft].times(:small(-speeds[shaft].sign())).reduced()
+    if gives_way.get_or_insert_by(push, () => @settle(pawls, push) is :moves(_)) {
       loose.push(shaft)
     }
   }
