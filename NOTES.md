@@ -13,6 +13,17 @@
   at the same angles.
 - **Can teeth clash as they come into mesh?** Not here. A sector picks its wheel up at whatever
   angle it was left, and a ratchet's teeth are taken to be too fine to matter.
+- **Should a choice between motions be reported?** Several wheels on edges, tied by differentials,
+  can leave more than one way to move. Lock each output of a differential with a wheel whose idle
+  driver is at the end of its teeth, and either could give way. The machine picks a way, which can
+  depend on the order that the parts were added in, needn't have the least drag, and may show no
+  loose shaft. Reporting it would mean trying every way, which doubles the work for each such wheel.
+- **Should bounces that would have ended be chatter?** Here they are, if more than `max_rebounds`
+  come ever sooner within one tick. The machine can't tell them from ones that never end.
+- **Should a shaft or clutch from another kit be refused?** Here it's taken for this kit's one with
+  the same number, with no warning. To tell them apart, the caller would have to name each kit.
+- **Should kept solutions be limited?** Here they're kept for the life of the machine, as SPEC.md
+  says, so a show that forecasts at every tick keeps growing. The alternative is to drop old ones.
 
 ## Rules that must always hold
 1. After any number of turns, meshed gears stand in exactly the ratio of their teeth.
@@ -40,5 +51,5 @@ that bounce. Without that limit, a call could run forever.
 - A pin strikes on arrival, so one at angle 0 first strikes after a whole turn. Pins of one bell at
   the same angle are one pin. Bells that strike together come in the order they were added.
 - A caller's mistake panics: a shaft or clutch that the kit doesn't have, a gear with no teeth, a
-  sector with all of them, fewer than one tick to a turn, or a denominator that isn't positive. A
-  shaft or clutch from another kit isn't always noticed.
+  sector with all of them, fewer than one tick to a turn, a denominator that isn't positive, or a
+  division by zero.

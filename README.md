@@ -71,8 +71,9 @@ whenever any driver gets from one end of its sector to the other.
 
 If the parts don't fix a shaft's speed, as with a differential's two bare outputs, the motion is
 shared as if every shaft had the same light drag. A real toy's friction will differ, so check that
-`loose_shafts()` is empty. It lists the shafts that more friction would slow down.
-There's no inertia, backlash or load.
+`loose_shafts()` is empty. It lists the shafts that more friction would slow down. It doesn't show
+where several wheels on the edges of their teeth leave a choice of motions, and the machine picks
+one. There's no inertia, backlash or load.
 
 ## Speed
 A mechanism is split into stages, such as a scene's gear train or one intermittent wheel. Each stage
@@ -103,11 +104,17 @@ Some things are slower:
 - Shafts that are driven in several places and have some freedom are one stage, however many they
   are. If a differential ties the display back to its crank, around the main ratchet, each new
   combination takes about 1 ms.
+- While a wheel in such a stage stands on an edge, and any wheel in an earlier stage does too, the
+  whole mechanism is solved for each new combination. With ten drivers stalled, that's 4 ms.
+- Finding a jam among wheels that are on edges, and that differentials add up, takes 0.1 s for 24
+  and up to 2 s for 48. It's a search, so no bound is promised.
 - Numbers beyond 64 bits cost more. With a brake on every figure, the display takes 2 s. If its
   differentials drag scenes that are switched off, the fractions keep growing, and 200 turns take
   5 s.
 
-Memory grows by a few bytes for each new combination, which is what `solutions_kept()` counts.
+Memory grows by a few bytes for each new combination, which is what `solutions_kept()` counts. One
+that's solved whole, as a forecast is, takes about 3 KB for the display. So forecasting at every
+tick of 100 turns takes 58 MB.
 
 ## What's proved, checked and tested
 Every proof here is about the calls that return or report a jam. That a call doesn't panic or run
@@ -155,13 +162,15 @@ machine's own record of which are in mesh, but nothing is proved from that.
   nothing.
 - That the speeds are those of least drag, and which way a driver goes from an edge.
 - That a jam names no bystander.
-- Chatter, including that it isn't reported of a train that can turn.
+- That a train which can turn does. The proofs allow any `turn` to report chatter.
 - Forecasts and loose shafts, `solutions_kept` and `to_float`. A forecast's speeds are checked
   against the equations that were solved.
 
 tests/ has examples, and tries random mechanisms against the rules in NOTES.md, with up to 70 or so
 intermittent wheels. It also compares their angles, strikes, jams, forecasts and loose shafts with a
 model that shares no code with the package, on up to 40 shafts and on gears of up to 2^41 teeth.
-Where sectors leave a choice of motions, the model accepts any of them. src/against_plain.tests
-compares all that a caller can see with a plain machine, which solves everything at once and works
-only in fractions, but shares the solver. test/window.sh runs the whole display.
+Where sectors leave a choice of motions, the model accepts any of them, and tests/edges.tests checks
+that a driver doesn't stall when nothing holds it. Loose shafts are checked by adding friction to
+each shaft in turn. src/against_plain.tests compares all that a caller can see with a plain machine,
+which solves everything at once and works only in fractions, but shares the solver. test/window.sh
+runs the whole display.
