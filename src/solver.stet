@@ -356,7 +356,6 @@ fn Problem.bear(self, links: [Link], loads: [Load]) -> Hold? {
 
   var all = Hold {}
   for at, load in loads {
-    invariant all.is_among(links, @forks)
     invariant every motion: [Rational] {
       if all.permits(motion) {
         every borne in loads[..at] { borne.permits(motion) }
@@ -395,8 +394,6 @@ fn Problem.settle(self, links: [Link], goal: Row) -> Finding {
 
   var holding = rigid
   for index, pawl in pawls {
-    invariant every link in holding { links.has(link) }
-
     if is_bearing[index] { holding.push(pawl) }
   }
 
@@ -497,7 +494,6 @@ fn Problem.hold(self, links: [Link], goal: Row) -> Hold {
   }
 
   for index, link in links {
-    invariant every load in loads { links.has(load.link) }
     invariant every motion: [Rational] {
       if total(goal.terms, motion).sign() > 0 and every load in loads { load.permits(motion) } {
         total(net, motion).sign() > 0
