@@ -1,27 +1,10 @@
 # Notes
 
 ## Open questions
-- **What moves a shaft that the parts leave free?** SPEC.md doesn't say. Every shaft is given the
-  same light drag, so the machine makes the motion with the least sum of squared speeds. A shaft
-  that nothing pushes stands still, and a differential with two bare outputs splits evenly.
 - **Is a locked train a jam if the crank doesn't drive it?** Here it isn't. It stands still, and is
   reported as soon as the crank needs it to move, as when its clutch is engaged.
-- **Does "never runs backward" mean against the frame or against the driver?** Here it means both.
-  A ratchet has a holding pawl and a driving pawl.
-- **Is an intermittent wheel a Geneva drive?** A Geneva wheel's angles in mid-step aren't fractions,
-  so here it's a sector gear, which steps at a steady speed. One with the same step and dwell rests
-  at the same angles.
 - **Can teeth clash as they come into mesh?** Not here. A sector picks its wheel up at whatever
   angle it was left, and a ratchet's teeth are taken to be too fine to matter.
-- **Should a choice between motions be reported?** Several wheels on edges, tied by differentials,
-  can leave more than one way to move. Lock each output of a differential with a wheel whose idle
-  driver is at the end of its teeth, and either could give way. The machine picks a way, which can
-  depend on the order that the parts were added in, needn't have the least drag, and may show no
-  loose shaft. Reporting it would mean trying every way, which doubles the work for each such wheel.
-- **Should bounces that would have ended be chatter?** Here they are, if more than `max_rebounds`
-  come ever sooner within one tick. The machine can't tell them from ones that never end.
-- **Should a shaft or clutch from another kit be refused?** Here it's taken for this kit's one with
-  the same number, with no warning. To tell them apart, the caller would have to name each kit.
 - **Should kept solutions be limited?** Here they're kept for the life of the machine, as SPEC.md
   says, so a show that forecasts at every tick keeps growing. The alternative is to drop old ones.
 
@@ -39,6 +22,19 @@ Chatter is the one exception to rules 3, 4 and 7. It's counted by the tick, and 
 that bounce. Without that limit, a call could run forever.
 
 ## Other rules
+- Where the parts leave shafts free, each has the same light drag, so the machine makes the motion
+  with the least sum of squared speeds. A shaft that nothing pushes stands still, and a differential
+  with two bare outputs splits evenly.
+- A ratchet has both a holding pawl and a driving pawl, so its wheel goes back neither against the
+  frame nor against its driver.
+- An intermittent wheel is a sector gear, which steps at a steady speed. It stands in for a Geneva
+  drive with the same step and dwell, and rests at the same angles.
+- Where several wheels on edges leave more than one way to move, the machine picks one and doesn't
+  report the choice. Its pick can depend on the order that the parts were added in, needn't have the
+  least drag, and may show no loose shaft.
+- More than `max_rebounds` bounces that come ever sooner within one tick are chatter, even if they
+  would have ended.
+- A shaft or clutch from another kit is taken for this kit's one with the same number.
 - A jam is reported only when the crank tries to go past it. Turning exactly up to one succeeds.
 - After a jam in the middle of a tick, later ticks are counted from where the crank stopped.
 - If there are several conflicts at once, one is reported. Its parts are in the order they were

@@ -52,6 +52,10 @@ A part's name is how a jam refers to it.
 | `intermittent(name, driver, sector, wheel, dwell)` | A mesh whose driver keeps only a `Sector { first, teeth }`. In between, the wheel is `:locked` (the default) or `:free`. |
 | `bell(shaft, pins)` | A bell that's struck as the shaft comes forward to each pin's angle. |
 
+**Use a shaft or a clutch only with the kit that made it, and that kit's machines.** One from
+another kit is silently taken for this kit's one with the same number, so you'd get answers about
+the wrong part. The call panics only if this kit has none with that number.
+
 ## The machine
 | Call | What it does |
 |-|-|
