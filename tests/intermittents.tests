@@ -89,19 +89,38 @@ test "a locked wheel can't be turned by another part" {
   expect machine.angle(wheel) == Fraction(-1, 4)
 }
 
-// The driver goes at 1/9 of the crank's speed while its teeth are away, and at 2/27 in mesh. It
-// would go backward if the wheel were neither locked nor in mesh.
-test "a driver that's only dragged along goes through its teeth" {
-  var kit = Kit()
+// Returns a driver and its wheel. The driver goes at 1/9 of the crank's speed while its teeth are
+// away, and at 2/27 in mesh. It would go backward if the wheel were neither locked nor in mesh.
+fn add_dragged_driver(edit kit: Kit) -> (Shaft, Shaft) {
   [driver, wheel, between] = [kit.shaft(), kit.shaft(), kit.shaft()]
   [left, right] = [kit.shaft(), kit.shaft()]
   kit.differential("middle", driver, between, carrier: wheel)
   kit.differential("left", wheel, crank, carrier: left)
   kit.differential("right", between, crank, carrier: right)
   kit.intermittent("index", driver.gear(9), Sector { first: 1, teeth: 2 }, wheel.gear(9))
+  (driver, wheel)
+}
+
+test "a driver that's only dragged along goes through its teeth" {
+  var kit = Kit()
+  (driver, wheel) = add_dragged_driver(edit kit)
 
   var machine = Machine(kit, ticks_per_turn: 1)
   machine.turn(1 + 3 + 1)
   expect machine.angle(driver) == Fraction(4, 9)
   expect machine.angle(wheel) == Fraction(-2, 9)
+}
+
+test "so do several that come to their teeth together" {
+  var kit = Kit()
+  drivers = List.filled_by(each(2, 3, 12), _ => add_dragged_driver(edit kit).0)
+
+  var machine = Machine(kit, ticks_per_turn: 1)
+  machine.turn(1)
+  for driver in drivers {
+    expect machine.forecast(:forward).speed(driver) == Fraction(2, 27)
+  }
+
+  machine.turn(3 + 1)
+  for driver in drivers { expect machine.angle(driver) == Fraction(4, 9) }
 }
