@@ -235,6 +235,35 @@ pub fn random_adder(edit rng: random.Rng, wheel_count: Int) -> Design {
   Design { shaft_count, parts, bells: [] }
 }
 
+// Adds another mechanism on the same crank and frame, and returns the new numbers of its shafts.
+pub fn Design.add_beside(edit self, other: Design) -> List<Int> {
+  to = List.filled_by(other.shaft_count, shaft => if shaft < 2 {
+    shaft
+  } else {
+    @shaft_count + shaft - 2
+  })
+
+  @shaft_count += other.shaft_count - 2
+  for part in other.parts {
+    @parts.push(match part {
+      :mesh(a, b) => :mesh(a.moved(to), b.moved(to))
+      :chain(a, b) => :chain(a.moved(to), b.moved(to))
+      :planetary(sun, ring, carrier) => :planetary(sun.moved(to), ring.moved(to), to[carrier])
+      :clutch(a, b) => :clutch(to[a], to[b])
+      :ratchet(driver, wheel) => :ratchet(to[driver], to[wheel])
+      :intermittent(index) => :intermittent(Index {
+        ..index,
+        driver: index.driver.moved(to),
+        wheel: index.wheel.moved(to),
+      })
+    })
+  }
+
+  to
+}
+
+fn Cog.moved(self, to: [Int]) -> Cog { Cog { ..self, shaft: to[@shaft] } }
+
 // Each part is named by its number, and `clutches` goes by those numbers too.
 pub data Assembled { kit: Kit, shafts: List<Shaft>, clutches: Map<Int, Clutch> }
 pub data Built { machine: Machine, shafts: List<Shaft>, clutches: Map<Int, Clutch> }
