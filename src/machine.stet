@@ -44,6 +44,7 @@ pub type Machine {
   courses: Courses,
   tracks: List<Track>,
   ticks_per_turn: Int where it >= 1,
+  max_solutions: Size,
 
   // The shafts that were put on new courses at the last event.
   turned: List<Size> = [],
@@ -98,10 +99,17 @@ internal spec fn Machine.is_as(self, other: Machine) -> Bool {
 // Intermittent wheels can be made to bounce without end. So if a driver comes back to one end of
 // its teeth, ever sooner, more than `max_rebounds` times within one tick, while no driver gets
 // to a different end, that's reported as a jam.
-pub fn Machine.new(take design: Kit, ticks_per_turn: Int, max_rebounds: Size = 100) -> Machine {
-  require ticks_per_turn >= 1
+//
+// It keeps at most `max_solutions` solutions. A lower limit costs time, and changes no answer.
+pub fn Machine.new(
+  take design: Kit,
+  ticks_per_turn: Int,
+  max_rebounds: Size = 100,
+  max_solutions: Size = 10_000,
+) -> Machine {
+  require ticks_per_turn >= 1, max_solutions >= 2
   claim identical(result.design, old design), motion.is_still(result.angles())
-  claim result.ticks_per_turn == ticks_per_turn
+  claim result.ticks_per_turn == ticks_per_turn, result.max_solutions == max_solutions
 
   watched = design.bells.map(pins => pins.shaft) + design.intermittents.map(wheel => wheel.driver)
   var tracks = List.filled(design.shaft_count, Track {})
@@ -116,6 +124,7 @@ pub fn Machine.new(take design: Kit, ticks_per_turn: Int, max_rebounds: Size = 1
     courses,
     tracks,
     ticks_per_turn,
+    max_solutions,
     agenda: Agenda(watched.size),
     hammers: List.filled(design.bells.size, Hammer()),
     places: design.intermittents.map(wheel => wheel.arc.first_place()),
@@ -132,7 +141,11 @@ pub inline fn Machine.angle(self, shaft: Shaft) -> Fraction {
 }
 
 // Returns how many combinations of engaged parts have been solved and kept, in stages or whole.
-pub fn Machine.solutions_kept(self) -> Size { @history.size }
+pub fn Machine.solutions_kept(self) -> Size {
+  claim result <= @max_solutions
+
+  @history.size
+}
 
 pub fn Machine.is_engaged(self, clutch: Clutch) -> Bool { @combination.clutches[clutch.index] }
 
