@@ -5,8 +5,6 @@
   reported as soon as the crank needs it to move, as when its clutch is engaged.
 - **Can teeth clash as they come into mesh?** Not here. A sector picks its wheel up at whatever
   angle it was left, and a ratchet's teeth are taken to be too fine to matter.
-- **Should kept solutions be limited?** Here they're kept for the life of the machine, as SPEC.md
-  says, so a show that forecasts at every tick keeps growing. The alternative is to drop old ones.
 
 ## Rules that must always hold
 1. After any number of turns, meshed gears stand in exactly the ratio of their teeth.
@@ -17,6 +15,9 @@
 5. An intermittent wheel takes up and lets go exactly at its teeth, even in the middle of a tick.
 6. A bell strikes once for each pin that passes, in order. No strike is lost or doubled.
 7. The size of a tick, and how ticks are split between calls, never changes what happens.
+8. A machine never holds more than `max_solutions` solutions. Its memory levels off, apart from
+   numbers that grow longer and strikes that haven't been taken.
+9. What a machine keeps or forgets never changes an angle, a strike, a jam or a forecast.
 
 Chatter is the one exception to rules 3, 4 and 7. It's counted by the tick, and it names the wheels
 that bounce. Without that limit, a call could run forever.

@@ -65,7 +65,7 @@ the wrong part. The call panics only if this kit has none with that number.
 | `angle(shaft)` | Returns the net turns so far. Its `fractional_part()` is where the shaft points, and `to_float()` is for drawing. |
 | `take_strikes()` | Returns the strikes since the last call, in order, each with the crank's exact angle. They're kept until you take them. |
 | `forecast(direction)` | Returns each shaft's `speed` and the `loose_shafts()`, or fails with the jam that would come at once. Nothing moves. |
-| `solutions_kept()` | Counts the combinations of engaged parts that the machine has tried to turn in or forecast. |
+| `solutions_kept()` | Counts the solutions that the machine holds now, which is at most 10,000. See Memory, below. |
 
 A jam's `cause` is nearly always `:conflict`. Then its `parts` can't turn together, and could
 without any one of them. Release a clutch or reverse the crank to go on. Intermittent wheels that
@@ -82,14 +82,13 @@ one. There's no inertia, backlash or load.
 ## Speed
 A mechanism is split into stages, such as a scene's gear train or one intermittent wheel. Each stage
 is solved by fraction-free elimination, once for each combination of its own parts and its inputs'
-speeds, and that's kept for the life of the machine. An ordinary tick, in which nothing engages and
-no bell strikes, only adds to two counters, and any number of them can be taken at once. An event
-touches only the shafts whose speeds it changes, and checks the parts that are on them. Numbers grow
-as large as they need to.
+speeds, and that's kept. An ordinary tick, in which nothing engages and no bell strikes, only adds
+to two counters, and any number of them can be taken at once. An event touches only the shafts whose
+speeds it changes, and checks the parts that are on them. Numbers grow as large as they need to.
 
 bench/window.stet runs a shop-window display of 145 shafts for 4,000 turns, a tick at a time, and
 draws one turn in ten. That's 21 million angles, 220,000 strikes and 330,000 combinations, and takes
-about 0.3 s and 2.4 MB on one core of a server. These times are from bench/main.stet.
+about 0.3 s and 1 MB on one core of a server. These times are from bench/main.stet.
 
 | Work | About |
 |-|-|
@@ -116,9 +115,16 @@ Some things are slower:
   differentials drag scenes that are switched off, the fractions keep growing, and 200 turns take
   5 s.
 
-Memory grows by a few bytes for each new combination, which is what `solutions_kept()` counts. One
-that's solved whole, as a forecast is, takes about 3 KB for the display. So forecasting at every
-tick of 100 turns takes 58 MB.
+## Memory
+A machine keeps at most 10,000 solutions, or the `max_solutions` that you give it, which has to be
+2 or more. A fifth of those are for the whole mechanism, as a forecast or a jam needs, and the rest
+are for stages. When either share is full, the machine forgets it all, and solves again what it
+needs. It also forgets the stages after some 8,000 different settings of the clutches, or as many new
+motions that had to be solved whole. Forgetting costs time, and changes no answer.
+
+So memory levels off, apart from numbers that grow longer and strikes that you haven't taken. Where
+it does depends on the size of the mechanism. The display needs under 500 solutions, and takes 2 MB
+for 120,000 turns. With a forecast at every tick, it takes 8 MB for 1,000.
 
 ## What's proved, checked and tested
 Every proof here is about the calls that return or report a jam. That a call doesn't panic or run
@@ -159,6 +165,7 @@ machine's own record of which are in mesh, but nothing is proved from that.
   for an angle. A change of speed leaves the angle as it was, and times are compared exactly.
 - The agenda's first event is its earliest, and ordinary ticks stop short of it. The code that
   counts them doesn't allocate.
+- `solutions_kept()` never passes `max_solutions`.
 
 ### Only tested
 - That the right events are on the agenda. So it's only tested that sectors take up and let go at
@@ -167,14 +174,17 @@ machine's own record of which are in mesh, but nothing is proved from that.
 - That the speeds are those of least drag, and which way a driver goes from an edge.
 - That a jam names no bystander.
 - That a train which can turn does. The proofs allow any `turn` to report chatter.
-- Forecasts and loose shafts, `solutions_kept` and `to_float`. A forecast's speeds are checked
-  against the equations that were solved.
+- Forecasts, loose shafts and `to_float`. A forecast's speeds are checked against the equations that
+  were solved.
+- That memory levels off, and that forgetting solutions changes no answer.
 
 tests/ has examples, and tries random mechanisms against the rules in NOTES.md, with up to 70 or so
 intermittent wheels. It also compares their angles, strikes, jams, forecasts and loose shafts with a
 model that shares no code with the package, on up to 40 shafts and on gears of up to 2^41 teeth.
 Where sectors leave a choice of motions, the model accepts any of them, and tests/edges.tests checks
 that a driver doesn't stall when nothing holds it. Loose shafts are checked by adding friction to
-each shaft in turn. src/against_plain.tests compares all that a caller can see with a plain machine,
-which solves everything at once and works only in fractions, but shares the solver. test/window.sh
-runs the whole display.
+each shaft in turn. src/against_plain.tests compares angles, strikes, jams and forecasts with a plain
+machine, which solves everything at once, forgets nothing and works only in fractions, but shares
+the solver. tests/forgetting.tests runs machines with room for as few as two solutions, and
+tests/memory.tests measures what a machine holds. test/window.sh runs the whole display, and
+slow/memory.sh, which is run by hand, measures its two long shows.

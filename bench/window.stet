@@ -79,6 +79,6 @@ fn main() {
   }
 
   if is_forecast { Console.print("{forecasts}") }
-  Console.print("{summary}, with {machine.solutions_kept()} combinations")
+  Console.print("{summary}, with {machine.solutions_kept()} solutions kept")
   for shaft in window.shafts.last_items(3) { Console.print("{machine.angle(shaft)}") }
 }

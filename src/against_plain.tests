@@ -1,4 +1,4 @@
-// Runs the machine beside its plain version, and compares everything that a caller can see.
+// Runs the machine beside its plain version, and compares angles, strikes, jams and forecasts.
 
 import random
 import /bench/display { Display, Layout }
@@ -35,7 +35,6 @@ fn Pair.turn(edit self, ticks: Int) -> ignorable Jam? {
   expect jam == jam_in(() => @plain.turn(ticks))
   expect @shafts.map(shaft => @tuned.angle(shaft)) == @shafts.map(shaft => @plain.angle(shaft))
   expect @tuned.take_strikes() == @plain.take_strikes()
-  expect @tuned.solutions_kept() == @plain.solutions_kept()
   jam
 }
 
@@ -50,7 +49,6 @@ fn Pair.forecast(edit self, direction: Direction) {
   shafts = copy @shafts
   tuned = forecast_of(shafts, () => @tuned.forecast(direction))
   expect tuned == forecast_of(shafts, () => @plain.forecast(direction))
-  expect @tuned.solutions_kept() == @plain.solutions_kept()
 }
 
 fn play_at_random(design: Design, edit rng: random.Rng, ticks_per_turn: Int) {

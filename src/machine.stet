@@ -11,22 +11,18 @@ import ./bells { Hammer, Strike }
 import ./course { Courses }
 import ./fraction { Fraction }
 import ./gauge
-import ./history { History, Title }
 import ./kit { Clutch, Combination, Kit, Shaft }
 import ./math/motion { between, moved, value_of }
 import ./math/rational { Rational, integer, over }
 import ./motions { Jam, Motion, Motions }
 import ./rebounds { Rebounds }
 import ./solver { Direction }
-import ./speeds { SpeedId, Speeds }
+import ./speeds { Speeds }
 import ./time { Time }
 
 // The shafts have their speeds unless a wheel has just arrived at an edge, or something was changed
 // from outside. A jam stays until something is.
 type Status = running | arrived | changed | jammed
-
-// `watchers` are the sources of events that depend on the shaft.
-data Track { speed: SpeedId = speeds.still, watchers: List<Size> = [] }
 
 pub type Machine {
   // The time, and how many more ticks can pass before anything happens, which is negative if the
@@ -38,13 +34,14 @@ pub type Machine {
   internal readonly combination: Combination,
   status: Status = :changed,
   last_jam: Jam = Jam { parts: [] },
-  history: History = History(),
   motions: Motions,
   speeds: Speeds,
   courses: Courses,
-  tracks: List<Track>,
   ticks_per_turn: Int where it >= 1,
   max_solutions: Size,
+
+  // For each shaft, the sources of events that depend on it.
+  watchers: List<List<Size>>,
 
   // The shafts that were put on new courses at the last event.
   turned: List<Size> = [],
@@ -74,6 +71,8 @@ pub type Machine {
   // The parts that a jam names conflict by themselves.
   claim identical(@motions.design, @design), if @status is :jammed { @explains(@last_jam) }
 
+  claim @speeds.limit + @motions.limit == @max_solutions
+
   // Coasting stops short of the next event.
   claim @room == 0 or @agenda.is_clear_until(integer(@now + @room.abs()))
 
@@ -86,7 +85,9 @@ internal spec fn Machine.explains(self, jam: Jam) -> Bool {
 spec fn Machine.crank_speed(self) -> Rational { over(@combination.direction.sign, @ticks_per_turn) }
 
 internal spec fn Machine.is_built_as(self, other: Machine) -> Bool {
-  identical(@design, other.design) and @ticks_per_turn == other.ticks_per_turn
+  identical(@design, other.design)
+    and @ticks_per_turn == other.ticks_per_turn
+    and @max_solutions == other.max_solutions
 }
 
 // Whether it's the same mechanism, and nothing has moved.
@@ -112,19 +113,22 @@ pub fn Machine.new(
   claim result.ticks_per_turn == ticks_per_turn, result.max_solutions == max_solutions
 
   watched = design.bells.map(pins => pins.shaft) + design.intermittents.map(wheel => wheel.driver)
-  var tracks = List.filled(design.shaft_count, Track {})
-  for source, shaft in watched { tracks[shaft].watchers.push(source) }
+  var watchers = List.filled(design.shaft_count, List<Size>())
+  for source, shaft in watched { watchers[shaft].push(source) }
+
+  // Solutions of the whole machine are far larger than those of a stage, so they get a fifth.
+  max_whole = max_solutions.ceil_div(5)
 
   courses = Courses.at_rest(design.shaft_count)
   proof starts_in_step(design, courses)
   Machine {
     combination: design.first_combination(),
-    motions: Motions(ticks_per_turn, proof_only(design)),
-    speeds: Speeds(design.shaft_count, ticks_per_turn),
+    motions: Motions(ticks_per_turn, limit: max_whole, design: proof_only(design)),
+    speeds: Speeds(design.shaft_count, ticks_per_turn, limit: max_solutions - max_whole),
     courses,
-    tracks,
     ticks_per_turn,
     max_solutions,
+    watchers,
     agenda: Agenda(watched.size),
     hammers: List.filled(design.bells.size, Hammer()),
     places: design.intermittents.map(wheel => wheel.arc.first_place()),
@@ -140,11 +144,11 @@ pub inline fn Machine.angle(self, shaft: Shaft) -> Fraction {
   @courses.angle(shaft.index, @now)
 }
 
-// Returns how many combinations of engaged parts have been solved and kept, in stages or whole.
+// Returns how many solutions it holds now, whether of one stage or of the whole machine.
 pub fn Machine.solutions_kept(self) -> Size {
   claim result <= @max_solutions
 
-  @history.size
+  @speeds.size + @motions.size()
 }
 
 pub fn Machine.is_engaged(self, clutch: Clutch) -> Bool { @combination.clutches[clutch.index] }
@@ -220,8 +224,6 @@ pub fn Machine.forecast(edit self, direction: Direction) -> Motion fails Jam {
     }
   }
 
-  if @status is :changed { @take_up_clutches() }
-  @history.add(direction, combination.phases)
   @motions.get(@design, combination).value
 }
 
@@ -244,13 +246,6 @@ fn Machine.start_afresh(edit self) {
   @room = 0
   @status = :changed
   @rebounds.forget()
-}
-
-fn Machine.take_up_clutches(edit self) {
-  @speeds.plan_for(@design, @combination.clutches)
-  var standing = copy @combination.phases
-  @speeds.each_driven_wheel(wheel => standing.set(wheel, :at_start))
-  @history.turn_to(Title { clutches: @combination.clutches, standing })
 }
 
 // Goes from one event to the next, until the ticks are used up.
@@ -363,12 +358,7 @@ fn Machine.engage(edit self, moment: Time) fails Jam {
   claim if old @status is :jammed { fails and @last_jam == old @last_jam }
 
   @fail_if_stopped(moment)
-  if @status is :changed {
-    @take_up_clutches()
-    @speeds.restart(@combination.direction)
-  }
-
-  @history.add(@combination.direction, @combination.phases)
+  if @status is :changed { @speeds.restart(@design, @combination) }
   if not @speeds.update(@design, @combination, edit @motions) {
     jam = @motions.jam(@design, @combination)
     fail @stop_for(jam, moment)
@@ -377,7 +367,7 @@ fn Machine.engage(edit self, moment: Time) fails Jam {
   @follow_speeds(moment)
   for at in 0..@turned.size {
     shaft = @turned[at]
-    for index in 0..@tracks[shaft].watchers.size { @watch(@tracks[shaft].watchers[index], moment) }
+    for index in 0..@watchers[shaft].size { @watch(@watchers[shaft][index], moment) }
   }
 
   @left.clear()
@@ -438,11 +428,7 @@ inline fn Machine.follow_speeds(edit self, moment: Time) {
       speed == value_of(other, before) or @turned.has(other)
     }
 
-    speed = @speeds.of_shaft[shaft]
-    if speed == @tracks[shaft].speed { continue }
-
-    @tracks[shaft].speed = speed
-    @courses.change_speed(shaft, @speeds.speed(speed), moment)
+    @courses.change_speed(shaft, @speeds.speed_of(shaft), moment)
     @turned.push(shaft)
   }
 

@@ -1,10 +1,11 @@
 // Solves the whole machine at once, for a forecast or to name the parts in a jam, and keeps each
-// solution so that none is solved twice.
+// solution until there are too many.
 
 import ./fraction { Fraction }
 import ./kit { Combination, Kit, Shaft }
 import ./plan
 import ./solver { Answer, Problem }
+import ./whole { Positive }
 
 // Why the crank can't turn. It has the names of the parts, in the order that they were added.
 pub data Jam { parts: List<Text>, cause: JamCause = :conflict }
@@ -43,8 +44,10 @@ internal type Motions {
 
   // What came of solving just the suspects in a jam.
   answers: Map<Problem, Answer> = Map(),
+  internal readonly limit: Positive,
   internal readonly design: ProofOnly<Kit>,
 }
+  claim @solved.size + @answers.size <= @limit
   claim every combination, solution in @solved {
     if solution is :jams(jam) { jam.is_conflict_in(@design, combination) }
   }
@@ -66,16 +69,26 @@ spec fn Jam.names(self, design: Kit, parts: [Size]) -> Bool {
     and every at, part in parts { design.parts.get(part)?.name == @parts[at] }
 }
 
-internal fn Motions.new(ticks_per_turn: Int, design: ProofOnly<Kit>) -> Motions {
-  Motions { ticks_per_turn, design }
+internal fn Motions.new(ticks_per_turn: Int, limit: Positive, design: ProofOnly<Kit>) -> Motions {
+  Motions { ticks_per_turn, limit, design }
 }
 
-internal fn Motions.size(self) -> Size { @solved.size }
+internal fn Motions.size(self) -> Size { @solved.size + @answers.size }
+
+// Forgets everything, unless there's room for one more solution.
+fn Motions.make_room(edit self) {
+  claim @size() < @limit
+
+  if @size() < @limit { return }
+  @solved.clear()
+  @answers.clear()
+}
 
 internal fn Motions.get(edit self, design: Kit, combination: Combination) -> Frozen<Motion> {
   proved require identical(design, @design)
   claim if fails jam { jam.is_conflict_in(design, combination) }
 
+  @make_room()
   ticks_per_turn = @ticks_per_turn
   match @solved.get_or_insert_by(combination, () => solve(design, combination, ticks_per_turn)) {
     :turns(motion) => motion
@@ -95,8 +108,10 @@ internal fn Motions.jam(edit self, design: Kit, combination: Combination) -> Jam
   parts = suspects(design, combination.clutches)
   if parts.size < design.parts.count(part => part.is_in_play(combination.clutches)) {
     problem = design.problem(combination, parts)
+    @make_room()
     if @answers.get_or_insert_by(problem, () => problem.solve()) == :jams(parts) {
       jam = conflict_of(design, parts, proof_only(combination))
+      @make_room()
       @solved[combination] = :jams(jam)
       return jam
     }

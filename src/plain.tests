@@ -41,7 +41,7 @@ pub type PlainMachine {
 pub fn PlainMachine.new(take design: Kit, ticks_per_turn: Int, max_rebounds: Size) -> PlainMachine {
   PlainMachine {
     max_rebounds,
-    motions: Motions(ticks_per_turn, proof_only(design)),
+    motions: Motions(ticks_per_turn, limit: Int.max_value(), design: proof_only(design)),
     combination: design.first_combination(),
     courses: List.filled(design.shaft_count, Course {}),
     approaches: List<Approach?>.filled(design.intermittents.size, none),
@@ -52,8 +52,6 @@ pub fn PlainMachine.new(take design: Kit, ticks_per_turn: Int, max_rebounds: Siz
 }
 
 pub fn PlainMachine.angle(self, shaft: Shaft) -> Fraction { @courses[shaft.index].angle_at(@time) }
-
-pub fn PlainMachine.solutions_kept(self) -> Size { @motions.size() }
 
 pub fn PlainMachine.take_strikes(edit self) -> List<Strike> { replace(edit @struck, []) }
 

@@ -1,7 +1,8 @@
 // Keeps every shaft's speed up to date, by looking up only the stages that a change has reached.
 //
 // Each stage is solved once for each combination of its own parts and its inputs' speeds, and the
-// solution is kept. Speeds are numbered, so that a lookup does no arithmetic.
+// solution is kept until there are too many. Speeds are numbered, so that a lookup does no
+// arithmetic.
 
 import ./course { Speed }
 import ./fraction { Fraction }
@@ -9,14 +10,14 @@ import ./kit { Combination, Kit }
 import ./linear { Row, Term }
 import ./motions { Motions }
 import ./plan { Stage }
-import ./solver { Direction }
+import ./solver
 import ./trie { Trie }
 import ./whole { Positive }
 
-// A speed's position among those that have been seen.
-internal type SpeedId = u32
+// A speed's position in `values`. Forgetting changes these, so they never leave this module.
+type SpeedId = u32
 
-internal const still: SpeedId = 0
+const still: SpeedId = 0
 
 // A place in a plan. Its stage's node in the trie is `root`. Its members are inputs to the later
 // places that the plan's `readers` has from `first_reader` up to `readers_end`.
@@ -29,8 +30,10 @@ data Plan { steps: List<Step> = [], readers: List<u32> = [], wheel_places: List<
 type Solution = unsolved | jams | turns(u32)
 
 internal type Speeds {
-  // Each shaft's speed, and the shafts whose speeds may have changed without the caller's seeing.
-  pub readonly of_shaft: List<SpeedId>,
+  // Each shaft's speed, the one that the caller last saw, and the shafts for which those may
+  // differ.
+  of_shaft: List<SpeedId>,
+  seen: List<SpeedId>,
   changed: List<Size> = [],
 
   values: Set<Speed> = Set.of([Speed(fraction.zero)]),
@@ -50,17 +53,31 @@ internal type Speeds {
   nodes: Trie = Trie(),
   solutions: List<Solution> = [],
   solved_speeds: List<SpeedId> = [],
+
+  // `size` counts the solutions. `load` also counts the plans, and the times that new speeds were
+  // copied from a whole solution, since either can pile up while no stage is solved.
+  internal readonly size: Size = 0,
+  load: Size = 0,
+  internal readonly limit: Positive,
+}
+  claim @size <= @load, @size <= @limit
+
+internal fn Speeds.new(shaft_count: Size, ticks_per_turn: Positive, limit: Positive) -> Speeds {
+  at_rest = List.filled(shaft_count, still)
+  Speeds { of_shaft: at_rest, seen: at_rest, ticks_per_turn, limit }
 }
 
-internal fn Speeds.new(shaft_count: Size, ticks_per_turn: Positive) -> Speeds {
-  Speeds { of_shaft: List.filled(shaft_count, still), ticks_per_turn }
+internal inline fn Speeds.speed_of(self, shaft: Size) -> read Speed {
+  @values.key_at(@of_shaft[shaft])
 }
 
-internal inline fn Speeds.speed(self, id: SpeedId) -> read Speed { @values.key_at(id) }
+// Takes up the plan for a setting of the clutches.
+fn Speeds.plan_for(edit self, design: Kit, clutches: List<Bool>) {
+  if not @plans.has(clutches) {
+    @plans[clutches] = Frozen.of(@make_plan(design, clutches))
+    @load += 1
+  }
 
-// Takes up the plan for a setting of the clutches. It has to be followed by a restart.
-internal fn Speeds.plan_for(edit self, design: Kit, clutches: List<Bool>) {
-  if not @plans.has(clutches) { @plans[clutches] = Frozen.of(@make_plan(design, clutches)) }
   @plan = @plans[clutches]
 }
 
@@ -95,17 +112,32 @@ fn Speeds.make_plan(edit self, design: Kit, clutches: [Bool]) -> Plan {
   }
 }
 
-// Calls a function for each intermittent wheel whose driver might move in this plan.
-internal fn Speeds.each_driven_wheel(self, visit: fn(Size)) {
-  for step in @plan.steps {
-    for wheel in @stages.key_at(step.stage).wheels { visit(wheel) }
+// Drops all that's kept, apart from the speeds that shafts have. The plan is made again with the
+// same places, so an update can go on from where it was.
+fn Speeds.forget(edit self, design: Kit, clutches: List<Bool>) {
+  claim @size == 0, @load == 0
+
+  before = replace(edit @values, Set.of([Speed(fraction.zero)]))
+  for shaft in 0..@of_shaft.size {
+    @of_shaft[shaft] = @number(before.key_at(@of_shaft[shaft]).value)
+    @seen[shaft] = @number(before.key_at(@seen[shaft]).value)
   }
+
+  @stages.clear()
+  @plans.clear()
+  @nodes = Trie()
+  @solutions.clear()
+  @solved_speeds.clear()
+  @plan_for(design, clutches)
+  @size = 0
+  @load = 0
 }
 
 // Has the next update find every speed again, after a change of direction or of a clutch.
-internal fn Speeds.restart(edit self, direction: Direction) {
+internal fn Speeds.restart(edit self, design: Kit, combination: Combination) {
+  @plan_for(design, combination.clutches)
   @of_shaft.fill(still)
-  @of_shaft[solver.crank] = @number(Fraction(direction.sign, @ticks_per_turn))
+  @of_shaft[solver.crank] = @number(Fraction(combination.direction.sign, @ticks_per_turn))
   @changed.clear()
   for shaft in 0..@of_shaft.size { @changed.push(shaft) }
   @undecided.clear()
@@ -116,7 +148,16 @@ internal fn Speeds.restart(edit self, direction: Direction) {
 
 inline fn Speeds.make_stale(edit self, place: Size) { @stale[place / 64] |= u64(1) << (place % 64) }
 
-internal inline fn Speeds.take_changed_shaft(edit self) -> Size? { @changed.pop() }
+// Returns a shaft whose speed isn't the one that it had when it was last returned.
+internal inline fn Speeds.take_changed_shaft(edit self) -> Size? {
+  while @changed.pop() is some(shaft) {
+    if @seen[shaft] == @of_shaft[shaft] { continue }
+    @seen[shaft] = @of_shaft[shaft]
+    return shaft
+  }
+
+  none
+}
 
 // Notes that an intermittent wheel's driver has come to an edge of its teeth.
 internal inline fn Speeds.note_arrival(edit self, wheel: Size) {
@@ -156,6 +197,8 @@ inline fn Speeds.update_place(
 ) -> Bool {
   proved require identical(design, motions.design)
   claim identical(design, motions.design)
+
+  if @load >= @limit { @forget(design, combination.clutches) }
 
   step = @plan.steps[place]
   stage = @stages.key_at(step.stage)
@@ -209,11 +252,13 @@ fn Speeds.copy_whole_solution(
   claim identical(design, motions.design)
 
   motion = motions.get(design, combination) catch _ { return false }
+  known = @values.size
   for shaft in copy @stages.key_at(tangle).members {
     @of_shaft[shaft] = @number(motion.speeds[shaft])
     @changed.push(shaft)
   }
 
+  if @values.size > known { @load += 1 }
   true
 }
 
@@ -224,6 +269,10 @@ fn Speeds.number(edit self, value: Fraction) -> SpeedId {
 }
 
 fn Speeds.keep_solution(edit self, design: Kit, combination: Combination, stage: u32, node: u32) {
+  proved require @load < @limit
+
+  @size += 1
+  @load += 1
   @solutions.grow_to(@nodes.size, :unsolved)
   if @solve(design, combination, @stages.key_at(stage)) is some(speeds) {
     @solutions[node] = :turns(u32(@solved_speeds.size))
@@ -250,7 +299,7 @@ fn Speeds.within(self, stage: Stage, row: Row) -> Row {
       terms.push(Term { ..term, unknown: 1 + member })
     } else {
       weight = fraction.ratio(term.coefficient, whole.one)
-      known = known.add(weight.mul(@speed(@of_shaft[term.unknown]).value))
+      known = known.add(weight.mul(@speed_of(term.unknown).value))
     }
   }
 
