@@ -1,7 +1,8 @@
 import clockwork { Fraction }
 import random
 import ./designs {
-  Built, Design, random_adder, random_crowd, random_design, random_steering, random_tree,
+  Built, Design, random_adder, random_crowd, random_design, random_knot, random_steering,
+  random_tree,
 }
 import ./model { Ending, Model, Motion }
 import ./ratio { Ratio }
@@ -154,4 +155,71 @@ test "the random mechanisms include plenty that turn, jam, leave a choice and ha
   steered = List.filled_by(40, compare_steering)
   expect steered.count(run => run.had_choice) >= 10
   expect steered.count(run => run.had_loose) >= 10
+}
+
+// Compares what's locked now, and returns the parts that lock each shaft.
+fn compare_locks(design: Design, built: Built, engaged: [Int]) -> List<List<Int>> {
+  model = Model { design, angles: built.angles().map(plain) }
+  counted = List.filled_by(design.parts.size, part => part).filter(part => {
+    model.counts(part) and (design.parts[part] is not :clutch(_, _) or engaged.has(part))
+  })
+
+  locked = model.locked(counted, [0] + List.filled_by(design.shaft_count - 2, nth => 2 + nth))
+  expect built.machine.locked_shafts() == locked.map(shaft => built.shafts[shaft])
+
+  List.filled_by(design.shaft_count, shaft => {
+    names = built.machine.locking_parts(built.shafts[shaft])
+    parts = names.map(name => name.to_int() else panic("a part's name is its number"))
+    expect parts.is_empty() != locked.has(shaft)
+
+    // They all count, come in order, lock it by themselves, and wouldn't without any one of them.
+    expect parts == counted.filter(part => parts.has(part))
+    if locked.has(shaft) { expect model.locked(parts, [shaft]) == [shaft] }
+    for left_out in parts {
+      expect model.locked(parts.filter(part => part != left_out), [shaft]).is_empty()
+    }
+
+    parts
+  })
+}
+
+// Whether a run had a lock while the crank turned, one with two ratchets, and one with a sector.
+data Locks { was_hidden: Bool = false, had_ratchets: Bool = false, had_sector: Bool = false }
+
+fn compare_locks_in_a_run(seed: Int) -> Locks {
+  var rng = random.new(seed)
+  (shaft_count, least_teeth) = (4 + rng.below(6), any_least_teeth(edit rng))
+  design = if rng.below(3) == 0 {
+    random_design(edit rng, shaft_count, least_teeth)
+  } else {
+    random_knot(edit rng, shaft_count, least_teeth)
+  }
+
+  var built = design.build(ticks_per_turn: 12), seen = Locks {}
+  for _ in 0..4 {
+    engaged = built.shift(edit rng)
+    _ = compare_locks(design, built, engaged)
+    has_turned = built.turn((1 + rng.below(12)) * (2 * rng.below(2) - 1)) is none
+    for parts in compare_locks(design, built, engaged) {
+      if has_turned and not parts.is_empty() { seen.was_hidden = true }
+      if parts.count(part => design.parts[part] is :ratchet(_, _)) >= 2 { seen.had_ratchets = true }
+      if parts.any(part => design.parts[part] is :intermittent(_)) { seen.had_sector = true }
+    }
+  }
+
+  seen
+}
+
+test "a shaft is locked exactly when the model can't turn it, by parts with no bystander" (
+  seed: Int,
+) {
+  _ = compare_locks_in_a_run(seed)
+}
+
+test "the random locks include plenty that don't jam, and that have ratchets or sectors" {
+  set_time_limit(120s)
+  runs = List.filled_by(100, compare_locks_in_a_run)
+  expect runs.count(run => run.was_hidden) >= 25
+  expect runs.count(run => run.had_ratchets) >= 8
+  expect runs.count(run => run.had_sector) >= 8
 }

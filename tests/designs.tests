@@ -70,6 +70,27 @@ fn random_part(
   }
 }
 
+// Returns a mechanism with a differential on the crank, and extra ratchets and loops, so that some
+// of it is often locked while the rest turns.
+pub fn random_knot(edit rng: random.Rng, shaft_count: Int, least_teeth: Int) -> Design {
+  require shaft_count >= 4
+
+  var parts: List<Part> = [:planetary(Cog { shaft: 2, teeth: 1 }, Cog { shaft: 3, teeth: 1 }, 0)]
+  for _ in 0..2 + rng.below(shaft_count) {
+    (from, to) = (1 + rng.below(shaft_count - 1), 1 + rng.below(shaft_count - 1))
+    parts.push(
+      if rng.below(4) == 0 {
+        :ratchet(from, to)
+      } else {
+        random_part(edit rng, from, to, shaft_count, least_teeth)
+      }
+    )
+  }
+
+  rng.shuffle(edit parts)
+  Design { shaft_count, parts, bells: [] }
+}
+
 // Returns a mechanism that's more like a real toy, in which each shaft hangs from earlier ones, and
 // only brakes close a loop. Its gears have from `least_teeth` to twice as many.
 pub fn random_tree(edit rng: random.Rng, shaft_count: Int, least_teeth: Int) -> Design {

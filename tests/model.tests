@@ -116,6 +116,31 @@ pub fn Model.motions(self, parts: [Int], direction: Int) -> List<Motion> {
   motions
 }
 
+// Whether a part that's in play counts toward a lock.
+pub fn Model.counts(self, part: Int) -> Bool {
+  match @design.parts[part] {
+    :clutch(a, b) => a != 1 and b != 1
+    :intermittent(index) => {
+      turns = @angles[index.driver.shaft].minus(Ratio(index.first, index.driver.teeth))
+      past = turns.minus(Ratio(turns.floor()))
+      past.sign() > 0 and past.is_below(Ratio(index.kept, index.driver.teeth))
+    }
+    else => true
+  }
+}
+
+// Returns those of these shafts that some parts lock. The parts all have to count.
+pub fn Model.locked(self, parts: [Int], shafts: [Int]) -> List<Int> {
+  var demands = Demands { zero: [[(1, 1)]] }
+  for part in parts {
+    [choice] = @choices(part) else panic("a sector on an edge doesn't count")
+    demands.zero += choice.zero
+    demands.not_negative += choice.not_negative
+  }
+
+  demands.locked(shafts, @design.shaft_count)
+}
+
 fn Model.choices(self, part: Int) -> List<Demands> {
   match @design.parts[part] {
     :mesh(a, b) => [Demands { zero: [[(a.shaft, a.teeth), (b.shaft, b.teeth)]] }]

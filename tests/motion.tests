@@ -38,6 +38,14 @@ pub fn Demands.loose(self, speeds: Vector) -> List<Int> {
   })
 }
 
+// Returns those of these shafts that can be turned by hand neither way, with the crank let go.
+pub fn Demands.locked(self, shafts: [Int], shaft_count: Int) -> List<Int> {
+  play = allowed_by(@zero, shaft_count)
+  shafts.filter(shaft => [1, -1].all(way => {
+    nearest_allowed(unit(shaft, shaft_count, way), play, @not_negative)[shaft].sign() == 0
+  }))
+}
+
 // Returns a basis of the motions in which these sums are zero.
 fn allowed_by(sums: [Sum], shaft_count: Int) -> List<Vector> {
   var basis = List.filled_by(shaft_count, shaft => unit(shaft, shaft_count, 1))
