@@ -1,8 +1,6 @@
 # Notes
 
 ## Open questions
-- **Is a locked train a jam if the crank doesn't drive it?** Here it isn't. It stands still, and is
-  reported as soon as the crank needs it to move, as when its clutch is engaged.
 - **Can teeth clash as they come into mesh?** Not here. A sector picks its wheel up at whatever
   angle it was left, and a ratchet's teeth are taken to be too fine to matter.
 
@@ -18,6 +16,8 @@
 8. A machine never holds more than `max_solutions` solutions. Its memory levels off, apart from
    numbers that grow longer and strikes that haven't been taken.
 9. What a machine keeps or forgets never changes an angle, a strike, a jam or a forecast.
+10. A shaft is listed as locked exactly when the parts that count allow it no motion. The parts
+    named for it lock it by themselves, and none of them is a bystander. Asking changes nothing.
 
 Chatter is the one exception to rules 3, 4 and 7. It's counted by the tick, and it names the wheels
 that bounce. Without that limit, a call could run forever.
@@ -36,6 +36,9 @@ that bounce. Without that limit, a call could run forever.
 - More than `max_rebounds` bounces that come ever sooner within one tick are chatter, even if they
   would have ended.
 - A shaft or clutch from another kit is taken for this kit's one with the same number.
+- A locked train is a jam only when the crank needs it to move. Until then it stands still, and
+  rules 3 and 4 don't apply to it, but rule 10 does.
+- A gear that meshes with one on the frame is locked. Only a clutch to the frame is a brake.
 - A jam is reported only when the crank tries to go past it. Turning exactly up to one succeeds.
 - After a jam in the middle of a tick, later ticks are counted from where the crank stopped.
 - If there are several conflicts at once, one is reported. Its parts are in the order they were

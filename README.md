@@ -65,6 +65,8 @@ the wrong part. The call panics only if this kit has none with that number.
 | `angle(shaft)` | Returns the net turns so far. Its `fractional_part()` is where the shaft points, and `to_float()` is for drawing. |
 | `take_strikes()` | Returns the strikes since the last call, in order, each with the crank's exact angle. They're kept until you take them. |
 | `forecast(direction)` | Returns each shaft's `speed` and the `loose_shafts()`, or fails with the jam that would come at once. Nothing moves. |
+| `locked_shafts()` | Returns the shafts that can turn neither way now, whatever the crank does, in the order they were made. Nothing changes. |
+| `locking_parts(shaft)` | Returns the names of parts that lock a shaft by themselves, and wouldn't without any one of them, in the order they were added. It's empty if the shaft isn't locked. |
 | `solutions_kept()` | Counts the solutions that the machine holds now, which is at most 10,000. See Memory, below. |
 
 A jam's `cause` is nearly always `:conflict`. Then its `parts` can't turn together, and could
@@ -78,6 +80,17 @@ shared as if every shaft had the same light drag. A real toy's friction will dif
 `loose_shafts()` is empty. It lists the shafts that more friction would slow down. It doesn't show
 where several wheels on the edges of their teeth leave a choice of motions, and the machine picks
 one. There's no inertia, backlash or load.
+
+**Before you cut any gears, check that `locked_shafts()` is empty, as well as `loose_shafts()`.** A
+contradictory train doesn't jam the crank if the crank can turn without it. With three meshes in a
+ring on one side of a differential, that side stands still and the other runs at twice the speed,
+with no jam and no loose shaft. Both answers are for the present moment, so ask in each setting of
+the clutches, and as the wheels come into mesh.
+
+Meshes, chains, differentials, planetaries, ratchets and engaged clutches count toward a lock. So
+does an intermittent wheel whose driver is in mesh and not on an edge. A brake and a locking rim hold
+on purpose, and don't count. The crank can be locked too, and the frame is never listed. If several
+sets of parts lock a shaft, `locking_parts` gives one of them.
 
 ## Speed
 A mechanism is split into stages, such as a scene's gear train or one intermittent wheel. Each stage
@@ -104,6 +117,9 @@ Some things are slower:
 - `forecast` solves the whole mechanism for each new combination, which is 0.3 ms for the display.
   That slows steeply with hundreds of ratchets or intermittent wheels. With 300 of each, and dozens
   of the wheels on an edge of their teeth, one forecast took 30 s.
+- `locked_shafts` keeps nothing, and takes about 0.3 ms for the display each time. `locking_parts`
+  takes 5 ms for a ring of 1,000 meshes. With a ratchet in the lock it tries without each part, which
+  takes 1 s for 1,000 meshes, 0.4 s for 100 ratchets and 11 s for 300.
 - Shafts that are driven in several places and have some freedom are one stage, however many they
   are. If a differential ties the display back to its crank, around the main ratchet, each new
   combination takes about 1 ms.
@@ -176,11 +192,12 @@ machine's own record of which are in mesh, but nothing is proved from that.
 - That a train which can turn does. The proofs allow any `turn` to report chatter.
 - Forecasts, loose shafts and `to_float`. A forecast's speeds are checked against the equations that
   were solved.
+- Locked shafts, and the parts that lock them.
 - That memory levels off, and that forgetting solutions changes no answer.
 
 tests/ has examples, and tries random mechanisms against the rules in NOTES.md, with up to 70 or so
 intermittent wheels. It also compares their angles, strikes, jams, forecasts and loose shafts with a
-model that shares no code with the package, on up to 40 shafts and on gears of up to 2^41 teeth.
+model that shares no code with the package, on up to 40 shafts and on gears of up to 2^41 teeth. Locked shafts and their parts are compared with it on up to 9 shafts.
 Where sectors leave a choice of motions, the model accepts any of them, and tests/edges.tests checks
 that a driver doesn't stall when nothing holds it. Loose shafts are checked by adding friction to
 each shaft in turn. src/against_plain.tests compares angles, strikes, jams and forecasts with a plain

@@ -389,6 +389,16 @@ internal fn Kit.first_combination(self) -> Combination {
   Combination { direction: :forward, clutches: List.filled(@clutch_count, false), phases }
 }
 
+// Returns the parts that count toward a lock, in order. A brake is a clutch that's on just one
+// shaft besides the frame.
+internal fn Kit.lockable_parts(self, combination: Combination) -> List<Size> {
+  @all_parts().filter(part => match @parts[part].kind {
+    :gearing | :ratchet(_) => true
+    :clutch(index) => combination.clutches[index] and @parts[part].shafts.size == 2
+    :intermittent(index) => combination.phases.get(index) is :meshed
+  })
+}
+
 // Whether a motion gives one part what it demands in a combination. A driver that's on an edge is
 // in mesh if it goes into its teeth, and clear if it goes out of them.
 internal spec fn Kit.suits(self, part: Int, combination: Combination, motion: [Rational]) -> Bool {

@@ -132,6 +132,11 @@ pub fn System.new(unknown_count: Size, input: Size) -> System {
 
 pub fn System.is_free(self, unknown: Size) -> Bool { @pivots[unknown].terms.is_empty() }
 
+// Whether the equations force an unknown to be zero.
+pub fn System.is_zero(self, unknown: Size) -> Bool {
+  @pivots[unknown].terms is [only] and only.unknown == unknown
+}
+
 // Adds the equation `equation` = 0. Returns false, and changes nothing, if it follows from the
 // others.
 pub fn System.add(edit self, equation: Row) -> ignorable Bool {

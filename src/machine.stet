@@ -230,14 +230,19 @@ pub fn Machine.forecast(edit self, direction: Direction) -> Motion fails Jam {
 // Returns the shafts that can turn neither way, whatever the crank does, in the order that they
 // were made. Brakes and locking rims hold on purpose, so they don't count, and nor does a sector
 // that's on an edge.
-pub fn Machine.locked_shafts(self) -> List<Shaft> { [] }
+pub fn Machine.locked_shafts(self) -> List<Shaft> {
+  problem = @design.problem(@combination, @design.lockable_parts(@combination))
+  problem.locked_shafts().map(index => Shaft { index })
+}
 
 // Returns the names of some parts that lock a shaft by themselves, and wouldn't without any one of
 // them, in the order that they were added. There are none if it isn't locked.
 pub fn Machine.locking_parts(self, shaft: Shaft) -> List<Text> {
   require shaft.index < @design.shaft_count
 
-  []
+  problem = @design.problem(@combination, @design.lockable_parts(@combination))
+  parts = problem.locking_parts(shaft.index) else return []
+  parts.map(part => @design.parts[part].name)
 }
 
 // Takes the ticks and returns true if they're all ordinary ones.

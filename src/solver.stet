@@ -5,7 +5,7 @@
 // crank's speed comes out as zero, the links are holding it, and those that bear a force are the
 // ones in conflict. Only the ratios of speeds matter here, so all the numbers are whole.
 
-part proofs/solver
+part locks, proofs/solver
 
 import ./linear { Row, System, Term, total }
 import ./math/motion { value_of }
@@ -310,8 +310,10 @@ fn Problem.push_crank(self) -> Answer {
   }
 }
 
-fn Problem.crank_goal(self) -> Row {
-  Row([Term { unknown: crank, coefficient: :small(@direction.sign) }])
+fn Problem.crank_goal(self) -> Row { push_on(crank, @direction) }
+
+fn push_on(shaft: Size, direction: Direction) -> Row {
+  Row([Term { unknown: shaft, coefficient: :small(direction.sign) }])
 }
 
 // Solves for these links, and takes a side at each fork that the answer would break. It backs up if

@@ -123,3 +123,26 @@ test "a ring that has the crank in it is locked, and still jams" {
     expect machine.turn(1) fails Jam { parts: ["ab", "bc", "ca"], cause: :conflict }
   }
 }
+
+test "a lock is found promptly in a ring of 1,001 gears, and behind 100 ratchets" {
+  var kit = Kit(), last = crank
+  for nth in 0..1000 {
+    next = kit.shaft()
+    mesh(edit kit, "mesh {nth}", last, next)
+    last = next
+  }
+
+  mesh(edit kit, "closing mesh", last, crank)
+  ring = Machine(kit, ticks_per_turn: 1)
+  expect ring.locked_shafts().size == 1001 and ring.locking_parts(last).size == 1001
+
+  // The crank can still go backward.
+  kit = Kit()
+  wheels = List.filled_by(100, _ => kit.shaft())
+  for nth, wheel in wheels {
+    kit.ratchet("ratchet {nth}", if nth == 0 { crank } else { wheels[nth - 1] }, wheel)
+  }
+
+  mesh(edit kit, "fixed gear", wheels[99], frame)
+  expect Machine(kit, ticks_per_turn: 1).locked_shafts() == wheels
+}

@@ -1,0 +1,53 @@
+// Finds the shafts that the links let turn neither way, and the parts that lock one.
+//
+// The crank is a shaft like any other here, so the direction doesn't matter. Forks are left out.
+
+part of solver
+
+// Returns the locked shafts, in order.
+pub fn Problem.locked_shafts(self) -> List<Size> {
+  // Some motion has all the other pawls slipping at once. So any motion that keeps these links
+  // rigid can be added to it, if it's slow enough.
+  var system = System(@shaft_count, input: crank)
+  for link in @rigid_links() { system.add(link.row) }
+  List<Size>.filled_by(@shaft_count, shaft => shaft).filter(shaft => system.is_zero(shaft))
+}
+
+// Returns the links that can't slip in any motion, which may include pawls that hold each other.
+fn Problem.rigid_links(self) -> List<Link> {
+  var links = copy @links
+  loop {
+    pawls = links.filter(link => link.is_pawl)
+    if pawls.is_empty() { return links }
+
+    // This pushes on them all at once. One that slips can be kept slipping, out of the others' way.
+    goal = Row(pawls.flat_map(pawl => pawl.row.terms))
+    :moves(speeds) = @settle(links, goal) else return links
+    links.retain(link => link.row.evaluate(speeds).sign() == 0)
+  }
+}
+
+// Returns some parts that lock a shaft with no bystander, in order, or none if it isn't locked.
+pub fn Problem.locking_parts(self, shaft: Size) -> List<Size>? {
+  parts = try @hold_both_ways(shaft)
+  suspects = @with_only(parts)
+
+  // Without pawls, the same links hold it both ways, and no fewer could.
+  if not suspects.links.any(link => link.is_pawl) { return suspects.hold_both_ways(shaft) }
+
+  var needed = copy parts
+  for suspect in parts {
+    if not needed.has(suspect) { continue }
+    others = suspects.with_only(needed.filter(part => part != suspect))
+    if others.hold_both_ways(shaft) is some(fewer) { needed = fewer }
+  }
+
+  needed
+}
+
+// Returns the parts that bear a load when a shaft is pushed each way, or none if it gives.
+fn Problem.hold_both_ways(self, shaft: Size) -> List<Size>? {
+  :held(forward) = @settle(@links, push_on(shaft, :forward)) else return none
+  :held(backward) = @settle(@links, push_on(shaft, :backward)) else return none
+  forward.joined(backward).parts()
+}
