@@ -36,8 +36,8 @@ that bounce. Without that limit, a call could run forever.
 - More than `max_rebounds` bounces that come ever sooner within one tick are chatter, even if they
   would have ended.
 - A shaft or clutch from another kit is taken for this kit's one with the same number.
-- A locked train is a jam only when the crank needs it to move. Until then it stands still, and
-  rules 3 and 4 don't apply to it, but rule 10 does.
+- A locked train is a jam only when the crank needs it to move. Until then it stands still, the
+  crank turns, and `locked_shafts()` is what reports it.
 - A gear that meshes with one on the frame is locked. Only a clutch to the frame is a brake.
 - A jam is reported only when the crank tries to go past it. Turning exactly up to one succeeds.
 - After a jam in the middle of a tick, later ticks are counted from where the crank stopped.

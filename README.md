@@ -151,7 +151,8 @@ The search for the shafts' speeds isn't proved. Its answer is checked, and a fai
 - Whenever speeds change, src/gauge.stet checks them against the kit's own parts: all of them after
   a change of clutch or direction, and otherwise those on the shafts that changed.
 - A driver may not reach the end of its sector at a time that has already passed.
-- A conflict is confirmed by finding forces in its parts that hold the crank, and that cancel.
+- A conflict is confirmed by finding forces in its parts that hold the crank, and that cancel. So are
+  the parts that lock a shaft, and ratchets that are said to hold each other still.
 
 It's proved that these checks are enough for the rules below, for any kit and any calls, at any
 size. src/rules.stet states the first three in terms of a caller's calls.
@@ -167,6 +168,8 @@ size. src/rules.stet states the first three in terms of a caller's calls.
 5. A `turn` that succeeds moves the crank by exactly its ticks. One that jams stops short of that,
    and the same jam comes back, with nothing moving, if the next call turns the same way. No shaft
    moves unless the crank does, and no other call moves anything.
+6. A shaft that's listed as locked can turn neither way, and the parts that `locking_parts` names
+   lock it by themselves. This takes the machine's word for which parts count.
 
 The first three rules leave out intermittent wheels. The gauge checks their speeds too, against the
 machine's own record of which are in mesh, but nothing is proved from that.
@@ -192,7 +195,8 @@ machine's own record of which are in mesh, but nothing is proved from that.
 - That a train which can turn does. The proofs allow any `turn` to report chatter.
 - Forecasts, loose shafts and `to_float`. A forecast's speeds are checked against the equations that
   were solved.
-- Locked shafts, and the parts that lock them.
+- That every locked shaft is listed and has parts named for it, that those have no bystander and
+  come in order, and which parts count toward a lock.
 - That memory levels off, and that forgetting solutions changes no answer.
 
 tests/ has examples, and tries random mechanisms against the rules in NOTES.md, with up to 70 or so

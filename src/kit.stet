@@ -389,14 +389,23 @@ internal fn Kit.first_combination(self) -> Combination {
   Combination { direction: :forward, clutches: List.filled(@clutch_count, false), phases }
 }
 
-// Returns the parts that count toward a lock, in order. A brake is a clutch that's on just one
-// shaft besides the frame.
-internal fn Kit.lockable_parts(self, combination: Combination) -> List<Size> {
-  @all_parts().filter(part => match @parts[part].kind {
+// Whether a part counts toward a lock. A brake doesn't, and it has only one shaft but the frame.
+internal fn Kit.can_lock(self, part: Size, combination: Combination) -> Bool {
+  match @parts[part].kind {
     :gearing | :ratchet(_) => true
     :clutch(index) => combination.clutches[index] and @parts[part].shafts.size == 2
     :intermittent(index) => combination.phases.get(index) is :meshed
-  })
+  }
+}
+
+// Returns what the parts that count toward a lock demand.
+internal fn Kit.lock_problem(self, combination: Combination) -> Problem {
+  claim @demands(combination, result.links, [])
+  claim every link in result.links {
+    link.part < @parts.size and @can_lock(link.part, combination)
+  }
+
+  @problem(combination, @all_parts().filter(part => @can_lock(part, combination)))
 }
 
 // Whether a motion gives one part what it demands in a combination. A driver that's on an edge is
@@ -419,10 +428,31 @@ internal spec fn Kit.suits(self, part: Int, combination: Combination, motion: [R
   }
 }
 
+internal spec fn Kit.has_names(self, parts: [Size], names: [Text]) -> Bool {
+  names.size == parts.size and every at, part in parts { @parts.get(part)?.name == names[at] }
+}
+
 // Whether no motion that turns the crank suits all of these parts.
 internal spec fn Kit.is_conflict(self, combination: Combination, parts: [Size]) -> Bool {
   every motion: [Rational] {
     value_of(crank.index, motion).sign() != combination.direction.sign
+      or any part in parts { not @suits(part, combination, motion) }
+  }
+}
+
+// Whether no motion that turns a shaft suits all the parts that count toward a lock.
+internal spec fn Kit.is_locked(self, combination: Combination, shaft: Shaft) -> Bool {
+  every motion: [Rational] {
+    value_of(shaft.index, motion).sign() == 0 or any part in 0..@parts.size {
+      @can_lock(part, combination) and not @suits(part, combination, motion)
+    }
+  }
+}
+
+// Whether these parts all count toward a lock, and no motion that turns a shaft suits them all.
+internal spec fn Kit.is_lock(self, combination: Combination, parts: [Size], shaft: Shaft) -> Bool {
+  every part in parts { @can_lock(part, combination) } and every motion: [Rational] {
+    value_of(shaft.index, motion).sign() == 0
       or any part in parts { not @suits(part, combination, motion) }
   }
 }
@@ -445,6 +475,8 @@ internal fn Kit.problem(self, combination: Combination, parts: [Size]) -> Proble
   claim every named: [Size] {
     if result.is_conflict(named) { @is_conflict(combination, named) }
   }
+
+  claim @demands(combination, result.links, []), every link in result.links { parts.has(link.part) }
 
   var links = List<Link>()
   for part in parts {

@@ -25,6 +25,8 @@ pub spec fn Term.worth(self, values: [Rational]) -> Rational {
   integer(@coefficient.value()).times(value_of(@unknown, values))
 }
 
+pub spec fn Row.is_met_by(self, values: [Rational]) -> Bool { total(@terms, values).sign() == 0 }
+
 // Adds up terms, which may be in any order and may repeat an unknown.
 pub fn Row.new(take terms: List<Term>) -> Row {
   claim every values: [Rational] { total(result.terms, values) == total(old terms, values) }
@@ -93,6 +95,12 @@ pub fn Row.substitute(self, definitions: [Row]) -> Row {
 // Cancels an unknown against a row in which its coefficient is positive, so that the signs of this
 // row's other terms are kept.
 fn Row.eliminate(self, unknown: Size, pivot: Row) -> Row {
+  claim every values: [Rational] {
+    if @is_met_by(values) and pivot.is_met_by(values) { result.is_met_by(values) }
+  } by {
+    rows_combine(self, pivot.coefficient(unknown), pivot, @coefficient(unknown).neg(), values)
+  }
+
   factor = @coefficient(unknown).neg()
   if factor.sign() == 0 { return self }
 
@@ -101,9 +109,31 @@ fn Row.eliminate(self, unknown: Size, pivot: Row) -> Row {
 
 // Returns the row divided by its common factor.
 pub fn Row.reduced(take self) -> Row {
+  claim every values: [Rational] {
+    if (old self).is_met_by(values) { result.is_met_by(values) }
+  }
+
+  spec before = @terms
   var common = whole.zero
   for term in @terms { common = common.gcd(term.coefficient) }
-  for edit term in @terms { term.coefficient = term.coefficient.exact_div(common) }
+  for at, edit term in @terms {
+    invariant @terms.size == before.size, at == 0 or common.value() > 0
+    invariant every other, was in before {
+      @terms[other].unknown == was.unknown
+        and was.coefficient.value()
+          == @terms[other].coefficient.value() * if other < at { common.value() } else { 1 }
+    }
+
+    term.coefficient = term.coefficient.exact_div(common)
+  }
+
+  prove every values: [Rational] {
+    if total(before, values).sign() == 0 { @is_met_by(values) }
+  } by {
+    total_scales(@terms, before, common.value(), values)
+    rational.signs(integer(common.value()), total(@terms, values))
+  }
+
   self
 }
 
@@ -120,8 +150,15 @@ pub type System {
   mentions: List<List<Size>>,
 }
 
+pub spec fn System.is_met_by(self, values: [Rational]) -> Bool {
+  every row in @pivots { row.is_met_by(values) }
+}
+
 pub fn System.new(unknown_count: Size, input: Size) -> System {
   require input < unknown_count
+  claim every values: [Rational] { result.is_met_by(values) } by {
+    rational.identities(rational.zero())
+  }
 
   System {
     input,
@@ -134,14 +171,28 @@ pub fn System.is_free(self, unknown: Size) -> Bool { @pivots[unknown].terms.is_e
 
 // Whether the equations force an unknown to be zero.
 pub fn System.is_zero(self, unknown: Size) -> Bool {
-  @pivots[unknown].terms is [only] and only.unknown == unknown
+  claim every values: [Rational] {
+    if result and @is_met_by(values) { value_of(unknown, values).sign() == 0 }
+  } by {
+    if @pivots[unknown].terms is [only] { one_term_weighs(only, values) }
+  }
+
+  @pivots[unknown].terms.size == 1 and @pivots[unknown].coefficient(unknown).sign() != 0
 }
 
 // Adds the equation `equation` = 0. Returns false, and changes nothing, if it follows from the
 // others.
 pub fn System.add(edit self, equation: Row) -> ignorable Bool {
+  claim every values: [Rational] {
+    if (old self).is_met_by(values) and equation.is_met_by(values) { @is_met_by(values) }
+  }
+
   var row = copy equation
   for term in equation.terms {
+    invariant every values: [Rational] {
+      if @is_met_by(values) and equation.is_met_by(values) { row.is_met_by(values) }
+    }
+
     if not @is_free(term.unknown) { row = row.eliminate(term.unknown, @pivots[term.unknown]) }
   }
 
@@ -150,8 +201,18 @@ pub fn System.add(edit self, equation: Row) -> ignorable Bool {
     else return false
 
   solved = pivot.unknown
+  prove every values: [Rational] {
+    if row.is_met_by(values) { integer(-1).times(total(row.terms, values)).sign() == 0 }
+  } by {
+    rational.signs(integer(-1), total(row.terms, values))
+  }
+
   if pivot.coefficient.sign() < 0 { row = row.times(:small(-1)) }
   for other in replace(edit @mentions[solved], []) {
+    invariant every values: [Rational] {
+      if (old self).is_met_by(values) and equation.is_met_by(values) { @is_met_by(values) }
+    }
+
     @set_pivot(other, @pivots[other].eliminate(solved, row))
   }
 

@@ -231,17 +231,21 @@ pub fn Machine.forecast(edit self, direction: Direction) -> Motion fails Jam {
 // were made. Brakes and locking rims hold on purpose, so they don't count, and nor does a sector
 // that's on an edge.
 pub fn Machine.locked_shafts(self) -> List<Shaft> {
-  problem = @design.problem(@combination, @design.lockable_parts(@combination))
-  problem.locked_shafts().map(index => Shaft { index })
+  claim every shaft in result { @design.is_locked(@combination, shaft) }
+
+  @design.lock_problem(@combination).locked_shafts().map(index => Shaft { index })
 }
 
 // Returns the names of some parts that lock a shaft by themselves, and wouldn't without any one of
 // them, in the order that they were added. There are none if it isn't locked.
 pub fn Machine.locking_parts(self, shaft: Shaft) -> List<Text> {
   require shaft.index < @design.shaft_count
+  claim result.is_empty() or any parts: [Size] {
+    @design.has_names(parts, result) and @design.is_lock(@combination, parts, shaft)
+  }
 
-  problem = @design.problem(@combination, @design.lockable_parts(@combination))
-  parts = problem.locking_parts(shaft.index) else return []
+  parts = @design.lock_problem(@combination).locking_parts(shaft.index) else return []
+  prove @design.is_lock(@combination, parts, shaft)
   parts.map(part => @design.parts[part].name)
 }
 

@@ -60,13 +60,8 @@ internal spec fn Jam.is_conflict_in(self, design: Kit, combination: Combination)
   opaque
 
   @cause is :conflict and any parts: [Size] {
-    @names(design, parts) and design.is_conflict(combination, parts)
+    design.has_names(parts, @parts) and design.is_conflict(combination, parts)
   }
-}
-
-spec fn Jam.names(self, design: Kit, parts: [Size]) -> Bool {
-  @parts.size == parts.size
-    and every at, part in parts { design.parts.get(part)?.name == @parts[at] }
 }
 
 internal fn Motions.new(ticks_per_turn: Int, limit: Positive, design: ProofOnly<Kit>) -> Motions {

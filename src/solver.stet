@@ -295,6 +295,10 @@ fn Hold.joined(take self, other: Hold) -> Hold {
 }
 
 fn Hold.parts(self) -> List<Size> {
+  claim every part in result {
+    any load in @loads { load.link.part == part } or any fork in @forks { fork.part == part }
+  }
+
   in_order(@loads.map(load => load.link.part) + @forks.map(fork => fork.part))
 }
 
@@ -313,6 +317,12 @@ fn Problem.push_crank(self) -> Answer {
 fn Problem.crank_goal(self) -> Row { push_on(crank, @direction) }
 
 fn push_on(shaft: Size, direction: Direction) -> Row {
+  claim every motion: [Rational] {
+    total(result.terms, motion).sign() == direction.sign * value_of(shaft, motion).sign()
+  } by {
+    linear.one_term_weighs(Term { unknown: shaft, coefficient: :small(direction.sign) }, motion)
+  }
+
   Row([Term { unknown: shaft, coefficient: :small(direction.sign) }])
 }
 
@@ -528,7 +538,7 @@ fn Problem.hold(self, links: [Link], goal: Row) -> Hold {
 }
 
 fn in_order(take parts: List<Size>) -> List<Size> {
-  claim every part in old parts { result.has(part) }
+  claim every part in old parts { result.has(part) }, every part in result { (old parts).has(part) }
 
   parts.sort()
   parts.dedup()

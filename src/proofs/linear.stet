@@ -140,3 +140,27 @@ pub proof fn totals_add(a: [Term], b: [Term], values: [Rational]) {
   totals_add(a, front, values)
   rational.associates(total(a, values), total(front, values), last.worth(values))
 }
+
+pub proof fn one_term_weighs(term: Term, values: [Rational]) {
+  claim total([term], values).sign()
+    == term.coefficient.value().sign() * value_of(term.unknown, values).sign()
+
+  rational.identities(term.worth(values))
+  rational.signs(integer(term.coefficient.value()), value_of(term.unknown, values))
+}
+
+proof fn rows_combine(a: Row, m: Whole, b: Row, n: Whole, values: [Rational]) {
+  claim every x: [Term], y: [Term] {
+    if a.is_met_by(values)
+        and b.is_met_by(values)
+        and total(x, values) == integer(m.value()).times(total(a.terms, values))
+        and total(y, values) == integer(n.value()).times(total(b.terms, values)) {
+      total(x + y, values).sign() == 0
+    }
+  } by {
+    totals_add(x, y, values)
+    rational.signs(integer(m.value()), total(a.terms, values))
+    rational.signs(integer(n.value()), total(b.terms, values))
+    rational.signs(total(x, values), total(y, values))
+  }
+}
