@@ -156,9 +156,7 @@ pub spec fn System.is_met_by(self, values: [Rational]) -> Bool {
 
 pub fn System.new(unknown_count: Size, input: Size) -> System {
   require input < unknown_count
-  claim every values: [Rational] { result.is_met_by(values) } by {
-    rational.identities(rational.zero())
-  }
+  claim every values: [Rational] { result.is_met_by(values) }
 
   System {
     input,
@@ -203,16 +201,10 @@ pub fn System.add(edit self, equation: Row) -> ignorable Bool {
   solved = pivot.unknown
   prove every values: [Rational] {
     if row.is_met_by(values) { integer(-1).times(total(row.terms, values)).sign() == 0 }
-  } by {
-    rational.signs(integer(-1), total(row.terms, values))
   }
 
   if pivot.coefficient.sign() < 0 { row = row.times(:small(-1)) }
   for other in replace(edit @mentions[solved], []) {
-    invariant every values: [Rational] {
-      if (old self).is_met_by(values) and equation.is_met_by(values) { @is_met_by(values) }
-    }
-
     @set_pivot(other, @pivots[other].eliminate(solved, row))
   }
 

@@ -83,8 +83,6 @@ pub fn Problem.locking_parts(self, shaft: Size) -> List<Size>? {
 
   var needed = copy parts
   for suspect in parts {
-    invariant @locks(needed, shaft), @has_links_for(needed)
-
     if not needed.has(suspect) { continue }
     others = suspects.with_only(needed.filter(part => part != suspect))
     if others.hold_both_ways(shaft) is some(fewer) { needed = fewer }

@@ -152,8 +152,7 @@ fn Problem.without_false_stalls(self, take speeds: List<Whole>) -> List<Whole> {
     speeds = freed
   }
 
-  // However many had stalled, none is left with a way out. No other proof needs this, so keep it
-  // when pruning.
+  // However many had stalled, none is left with a way out.
   prove @way_out_of_a_stall(links, speeds) is none
   speeds
 }

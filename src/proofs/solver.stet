@@ -21,7 +21,6 @@ proof fn slips_add_up(pawls: [Link], motion: [Rational]) {
     sum.sign() > 0 or (sum.sign() == 0 and every pawl in pawls { pawl.row.is_met_by(motion) })
   }
 
-  rational.identities(rational.zero())
   last = pawls.last() else return
   front = pawls[..pawls.size - 1].flat_map(pawl => pawl.row.terms)
   slips_add_up(pawls[..pawls.size - 1], motion)
