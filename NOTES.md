@@ -51,5 +51,5 @@ that bounce. Without that limit, a call could run forever.
 - A pin strikes on arrival, so one at angle 0 first strikes after a whole turn. Pins of one bell at
   the same angle are one pin. Bells that strike together come in the order they were added.
 - A caller's mistake panics: a shaft or clutch that the kit doesn't have, a gear with no teeth, a
-  sector with all of them, fewer than one tick to a turn, a denominator that isn't positive, or a
-  division by zero.
+  sector with all of them, fewer than one tick to a turn, room for fewer than two solutions, a
+  denominator that isn't positive, or a division by zero.

@@ -67,7 +67,7 @@ the wrong part. The call panics only if this kit has none with that number.
 | `forecast(direction)` | Returns each shaft's `speed` and the `loose_shafts()`, or fails with the jam that would come at once. Nothing moves. |
 | `locked_shafts()` | Returns the shafts that can turn neither way now, whatever the crank does, in the order they were made. Nothing changes. |
 | `locking_parts(shaft)` | Returns the names of parts that lock a shaft by themselves, and wouldn't without any one of them, in the order they were added. It's empty if the shaft isn't locked. |
-| `solutions_kept()` | Counts the solutions that the machine holds now, which is at most 10,000. See Memory, below. |
+| `solutions_kept()` | Counts the solutions that the machine holds now, which is at most 10,000 unless you choose another limit. See Memory, below. |
 
 A jam's `cause` is nearly always `:conflict`. Then its `parts` can't turn together, and could
 without any one of them. Release a clutch or reverse the crank to go on. Intermittent wheels that
@@ -88,9 +88,9 @@ with no jam and no loose shaft. Both answers are for the present moment, so ask 
 the clutches, and as the wheels come into mesh.
 
 Meshes, chains, differentials, planetaries, ratchets and engaged clutches count toward a lock. So
-does an intermittent wheel whose driver is in mesh and not on an edge. A brake and a locking rim hold
-on purpose, and don't count. The crank can be locked too, and the frame is never listed. If several
-sets of parts lock a shaft, `locking_parts` gives one of them.
+does an intermittent wheel whose driver is in mesh and not on an edge. A brake and a locking rim
+hold on purpose, and don't count. The crank can be locked too, and the frame is never listed. If
+several sets of parts lock a shaft, `locking_parts` gives one of them.
 
 ## Speed
 A mechanism is split into stages, such as a scene's gear train or one intermittent wheel. Each stage
@@ -118,8 +118,8 @@ Some things are slower:
   That slows steeply with hundreds of ratchets or intermittent wheels. With 300 of each, and dozens
   of the wheels on an edge of their teeth, one forecast took 30 s.
 - `locked_shafts` keeps nothing, and takes about 0.3 ms for the display each time. `locking_parts`
-  takes 5 ms for a ring of 1,000 meshes. With a ratchet in the lock it tries without each part, which
-  takes 1 s for 1,000 meshes, 0.4 s for 100 ratchets and 11 s for 300.
+  takes 5 ms for a ring of 1,000 meshes. With a ratchet in the lock it tries without each part,
+  which takes 1 s for 1,000 meshes, 0.4 s for 100 ratchets and 11 s for 300.
 - Shafts that are driven in several places and have some freedom are one stage, however many they
   are. If a differential ties the display back to its crank, around the main ratchet, each new
   combination takes about 1 ms.
@@ -132,11 +132,11 @@ Some things are slower:
   5 s.
 
 ## Memory
-A machine keeps at most 10,000 solutions, or the `max_solutions` that you give it, which has to be
-2 or more. A fifth of those are for the whole mechanism, as a forecast or a jam needs, and the rest
+A machine keeps at most 10,000 solutions, or the `max_solutions` that you give it, which has to be 2
+or more. A fifth of those are for the whole mechanism, as a forecast or a jam needs, and the rest
 are for stages. When either share is full, the machine forgets it all, and solves again what it
-needs. It also forgets the stages after some 8,000 different settings of the clutches, or as many new
-motions that had to be solved whole. Forgetting costs time, and changes no answer.
+needs. It also forgets the stages after some 8,000 different settings of the clutches, or as many
+new motions that had to be solved whole. Forgetting costs time, and changes no answer.
 
 So memory levels off, apart from numbers that grow longer and strikes that you haven't taken. Where
 it does depends on the size of the mechanism. The display needs under 500 solutions, and takes 2 MB
@@ -151,8 +151,8 @@ The search for the shafts' speeds isn't proved. Its answer is checked, and a fai
 - Whenever speeds change, src/gauge.stet checks them against the kit's own parts: all of them after
   a change of clutch or direction, and otherwise those on the shafts that changed.
 - A driver may not reach the end of its sector at a time that has already passed.
-- A conflict is confirmed by finding forces in its parts that hold the crank, and that cancel. So are
-  the parts that lock a shaft, and ratchets that are said to hold each other still.
+- A conflict is confirmed by finding forces in its parts that hold the crank, and that cancel. So
+  are the parts that lock a shaft, and ratchets that are said to hold each other still.
 
 It's proved that these checks are enough for the rules below, for any kit and any calls, at any
 size. src/rules.stet states the first three in terms of a caller's calls.
@@ -201,11 +201,12 @@ machine's own record of which are in mesh, but nothing is proved from that.
 
 tests/ has examples, and tries random mechanisms against the rules in NOTES.md, with up to 70 or so
 intermittent wheels. It also compares their angles, strikes, jams, forecasts and loose shafts with a
-model that shares no code with the package, on up to 40 shafts and on gears of up to 2^41 teeth. Locked shafts and their parts are compared with it on up to 9 shafts.
-Where sectors leave a choice of motions, the model accepts any of them, and tests/edges.tests checks
-that a driver doesn't stall when nothing holds it. Loose shafts are checked by adding friction to
-each shaft in turn. src/against_plain.tests compares angles, strikes, jams and forecasts with a plain
-machine, which solves everything at once, forgets nothing and works only in fractions, but shares
-the solver. tests/forgetting.tests runs machines with room for as few as two solutions, and
-tests/memory.tests measures what a machine holds. test/window.sh runs the whole display, and
-slow/memory.sh, which is run by hand, measures its two long shows.
+model that shares no code with the package, on up to 40 shafts and on gears of up to 2^41 teeth.
+Locked shafts and their parts are compared with it on up to 9 shafts. Where sectors leave a choice
+of motions, the model accepts any of them, and tests/edges.tests checks that a driver doesn't stall
+when nothing holds it. Loose shafts are checked by adding friction to each shaft in turn.
+src/against_plain.tests compares angles, strikes, jams and forecasts with a plain machine, which
+solves everything at once, forgets nothing and works only in fractions, but shares the solver.
+tests/forgetting.tests runs machines with room for as few as two solutions, and tests/memory.tests
+measures what a machine holds. test/window.sh runs the whole display, and slow/memory.sh, which is
+run by hand, measures its two long shows.
