@@ -1,8 +1,7 @@
 # Notes
 
 ## Open questions
-- **Can teeth clash as they come into mesh?** Not here. A sector picks its wheel up at whatever
-  angle it was left, and a ratchet's teeth are taken to be too fine to matter.
+None.
 
 ## Rules that must always hold
 1. After any number of turns, meshed gears stand in exactly the ratio of their teeth.
@@ -28,6 +27,8 @@ that bounce. Without that limit, a call could run forever.
   with two bare outputs splits evenly.
 - A ratchet has both a holding pawl and a driving pawl, so its wheel goes back neither against the
   frame nor against its driver.
+- Teeth never clash. A sector picks its wheel up at whatever angle it was left, a clutch grips at
+  any angle, and a ratchet's teeth are taken to be too fine to matter.
 - An intermittent wheel is a sector gear, which steps at a steady speed. It stands in for a Geneva
   drive with the same step and dwell, and rests at the same angles.
 - Where several wheels on edges leave more than one way to move, the machine picks one and doesn't

@@ -81,6 +81,10 @@ shared as if every shaft had the same light drag. A real toy's friction will dif
 where several wheels on the edges of their teeth leave a choice of motions, and the machine picks
 one. There's no inertia, backlash or load.
 
+**Teeth that would clash aren't found.** A sector picks its wheel up at whatever angle it was left,
+a clutch grips at any angle, and a ratchet's teeth are taken to be too fine to matter. So check for
+yourself that real teeth, or the dogs of a clutch, line up at the angles where they engage.
+
 **Before you cut any gears, check that `locked_shafts()` is empty, as well as `loose_shafts()`.** A
 contradictory train doesn't jam the crank if the crank can turn without it. With three meshes in a
 ring on one side of a differential, that side stands still and the other runs at twice the speed,
