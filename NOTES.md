@@ -13,13 +13,19 @@ None.
 6. A bell strikes once for each pin that passes, in order. No strike is lost or doubled.
 7. The size of a tick, and how ticks are split between calls, never changes what happens.
 8. A machine never holds more than `max_solutions` solutions. Its memory levels off, apart from
-   numbers that grow longer and strikes that haven't been taken.
-9. What a machine keeps or forgets never changes an angle, a strike, a jam or a forecast.
+   numbers that grow longer, and strikes and changes that haven't been taken.
+9. What a machine keeps or forgets never changes an angle, a strike, a trip's change, a jam or a
+   forecast.
 10. A shaft is listed as locked exactly when the parts that count allow it no motion. The parts
     named for it lock it by themselves, and none of them is a bystander. Asking changes nothing.
+11. A trip's pin acts exactly at its angle, once each time that its shaft arrives going forward.
+    The listed changes are all that trips did, in order, with none lost or doubled.
+12. All that arrives at one moment happens together, before the machine decides how to go on: pins,
+    strikes and the ends of sectors. If pins both engage and release a clutch, it ends up released.
+13. A clutch never slips while it's engaged, whoever engaged it.
 
 Chatter is the one exception to rules 3, 4 and 7. It's counted by the tick, and it names the wheels
-that bounce. Without that limit, a call could run forever.
+and trips that bounce, in the order they were added. Without that limit, a call could run forever.
 
 ## Other rules
 - Where the parts leave shafts free, each has the same light drag, so the machine makes the motion
@@ -36,6 +42,8 @@ that bounce. Without that limit, a call could run forever.
   least drag, and may show no loose shaft.
 - More than `max_rebounds` bounces that come ever sooner within one tick are chatter, even if they
   would have ended.
+- A trip bounces when its shaft goes back and then comes to the same pin again, whether or not that
+  changes its clutch. So one whose shaft only goes forward never does.
 - A shaft or clutch from another kit is taken for this kit's one with the same number.
 - A locked train is a jam only when the crank needs it to move. Until then it stands still, the
   crank turns, and `locked_shafts()` is what reports it.
@@ -49,8 +57,9 @@ that bounce. Without that limit, a call could run forever.
   it's pushed back to the edge from both sides.
 - A shaft whose speed is fixed only by a driver that has stalled on the end of its sector is loose.
   One that could only be sped up, by friction on a loose one, isn't listed as loose itself.
-- A pin strikes on arrival, so one at angle 0 first strikes after a whole turn. Pins of one bell at
-  the same angle are one pin. Bells that strike together come in the order they were added.
+- A pin strikes or acts on arrival, so one at angle 0 first does after a whole turn. Pins of one
+  bell or trip at the same angle are one pin, and a trip's releases if any of them does. Bells that
+  strike together come in the order they were added.
 - A caller's mistake panics: a shaft or clutch that the kit doesn't have, a gear with no teeth, a
   sector with all of them, fewer than one tick to a turn, room for fewer than two solutions, a
   denominator that isn't positive, or a division by zero.
