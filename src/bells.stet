@@ -11,21 +11,23 @@ pub type Bell { pub readonly number: Size }
 
 pub Bell is Equal
 
+internal inline fn Bell.new(number: Size) -> Bell { Bell { number } }
+
 // `crank_angle` is where the crank was at the very moment of the strike.
 pub data Strike { bell: Bell, crank_angle: Fraction }
 
-// The pins that strike one bell. Their angles are in order, from 0 up to 1.
-internal data Pins { bell: Bell, shaft: Size, angles: List<Fraction> }
+// The pins that strike one hammer. Their angles are in order, from 0 up to 1.
+internal data Pins { shaft: Size, angles: List<Fraction> }
 
-internal fn Pins.new(number: Size, shaft: Size, angles: [Fraction]) -> Pins {
+internal fn Pins.new(shaft: Size, angles: [Fraction]) -> Pins {
   var in_one_turn = angles.map(angle => angle.fractional_part())
   in_one_turn.sort_with((a, b) => a.compare(b) < 0)
   in_one_turn.dedup()
-  Pins { bell: Bell { number }, shaft, angles: in_one_turn }
+  Pins { shaft, angles: in_one_turn }
 }
 
 // The pin that's coming up, in a certain turn of its shaft. It has to be found again after the
-// shaft has gone backward. `grid` is for the crank's angles at this bell's strikes.
+// shaft has gone backward. `grid` is for the crank's angles at its strikes.
 internal type Hammer {
   turn: Whole = whole.zero,
   pin: Size = 0,
@@ -66,8 +68,8 @@ internal inline fn Hammer.due(self, pins: Pins, courses: Courses) -> Time {
   courses.time_at(pins.shaft, @turn, pins.angles[@pin])
 }
 
-// Makes the strike that's due now, and moves on to the next pin.
-internal inline fn Hammer.strike(edit self, pins: Pins, courses: Courses, now: Time) -> Strike {
+// Makes the strike that's due now, and moves on to the next pin. Returns the crank's angle.
+internal inline fn Hammer.strike(edit self, pins: Pins, courses: Courses, now: Time) -> Fraction {
   @pass(pins, @pin + 1)
-  Strike { bell: pins.bell, crank_angle: courses.angle_on(edit @grid, solver.crank, now) }
+  courses.angle_on(edit @grid, solver.crank, now)
 }

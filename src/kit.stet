@@ -309,9 +309,8 @@ pub fn Kit.bell(edit self, shaft: Shaft, pins: [Fraction]) -> Bell {
   require shaft.index < @shaft_count
   claim @parts == old @parts
 
-  added = Pins(number: @bells.size, shaft: shaft.index, angles: pins)
-  @bells.push(added)
-  added.bell
+  @bells.push(Pins(shaft: shaft.index, angles: pins))
+  Bell(number: @bells.size - 1)
 }
 
 fn Kit.add_gearing(edit self, name: Str, weights: [(Shaft, Int)]) {

@@ -7,7 +7,7 @@ part proofs/machine
 
 import ./agenda { Agenda }
 import ./arc { Phase, Place }
-import ./bells { Hammer, Strike }
+import ./bells { Bell, Hammer, Strike }
 import ./course { Courses }
 import ./fraction { Fraction }
 import ./gauge
@@ -336,7 +336,8 @@ inline fn Machine.strike(edit self, bell: Size) {
 
   pins = @design.bells[bell]
   edit hammer = @hammers[bell]
-  @struck.push(hammer.strike(pins, @courses, @agenda.time_of(bell)))
+  crank_angle = hammer.strike(pins, @courses, @agenda.time_of(bell))
+  @struck.push(Strike { bell: Bell(bell), crank_angle })
   @agenda.schedule(bell, hammer.due(pins, @courses))
 }
 

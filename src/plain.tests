@@ -178,14 +178,14 @@ fn PlainMachine.advance(edit self, take time: Fraction) {
 
 fn PlainMachine.ring_until(edit self, time: Fraction) {
   var strikes = List<(Fraction, Bell)>()
-  for pins in @design.bells {
+  for number, pins in @design.bells {
     course = @courses[pins.shaft]
     from = course.angle_at(@time)
     to = course.angle_at(time)
     for pin in pins.angles {
       var angle = pin.add(from.sub(pin).floor()).add(fraction.one)
       while angle.compare(to) <= 0 {
-        strikes.push((course.time_at(angle), pins.bell))
+        strikes.push((course.time_at(angle), Bell(number)))
         angle = angle.add(fraction.one)
       }
     }
