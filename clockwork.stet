@@ -10,6 +10,7 @@ import ./src/kit
 import ./src/machine
 import ./src/motions
 import ./src/solver
+import ./src/trips
 
 // An exact number of any size. Angles are fractions of a turn.
 pub type Fraction = fraction.Fraction
@@ -35,3 +36,4 @@ pub type Motion = motions.Motion
 pub type Jam = motions.Jam
 pub type JamCause = motions.JamCause
 pub type Strike = bells.Strike
+pub type Change = trips.Change

@@ -30,7 +30,7 @@ internal fn Pins.new(shaft: Size, angles: [Fraction]) -> Pins {
 // shaft has gone backward. `grid` is for the crank's angles at its strikes.
 internal type Hammer {
   turn: Whole = whole.zero,
-  pin: Size = 0,
+  internal readonly pin: Size = 0,
   is_lost: Bool = true,
   grid: Grid = Grid(),
 }

@@ -13,6 +13,7 @@ import ./math/motion { is_still, moved, value_of }
 import ./math/rational { Rational, integer }
 import ./phases { Phases }
 import ./solver { Direction, Fork, Link, Problem }
+import ./trips { Trip }
 import ./whole { Whole }
 
 pub type Teeth = Int where it >= 1
@@ -43,6 +44,8 @@ pub fn Shaft.gear(self, teeth: Teeth) -> Gear { Gear { shaft: self, teeth } }
 
 // Use a clutch only with a machine that's built from the kit that made it.
 pub type Clutch { internal index: Size }
+
+pub Clutch is Equal
 
 // The teeth that are left on an intermittent wheel's driver. They're in mesh from when the driver
 // has turned by `first` teeth until it has turned by `first + teeth`, and again in every turn.
@@ -103,6 +106,7 @@ pub type Kit {
   clutch_count: Size = 0,
   internal readonly intermittents: List<Intermittent> = [],
   internal bells: List<Pins> = [],
+  internal readonly trips: List<Trip> = [],
 }
   claim @parts_on.size == @shaft_count, @shaft_count >= 2
   claim every number, part in @parts {
@@ -311,6 +315,22 @@ pub fn Kit.bell(edit self, shaft: Shaft, pins: [Fraction]) -> Bell {
 
   @bells.push(Pins(shaft: shaft.index, angles: pins))
   Bell(number: @bells.size - 1)
+}
+
+// Adds a trip, whose pins on a shaft engage and release a clutch. A pin acts just when a bell's
+// would strike. If pins both engage and release a clutch at one moment, it ends up released.
+pub fn Kit.trip(
+  edit self,
+  name: Str,
+  shaft: Shaft,
+  clutch: Clutch,
+  engages_at: [Fraction] = [],
+  releases_at: [Fraction] = [],
+) {
+  require shaft.index < @shaft_count, clutch.index < @clutch_count
+  claim @parts == old @parts
+
+  @trips.push(Trip(name, shaft.index, clutch, engages_at, releases_at))
 }
 
 fn Kit.add_gearing(edit self, name: Str, weights: [(Shaft, Int)]) {

@@ -19,9 +19,10 @@ import ./rebounds { Rebounds }
 import ./solver { Direction }
 import ./speeds { Speeds }
 import ./time { Time }
+import ./trips { Action, Change }
 
-// The shafts have their speeds unless a wheel has just arrived at an edge, or something was changed
-// from outside. A jam stays until something is.
+// The shafts have their speeds unless a wheel has just arrived at an edge, or a clutch or the
+// direction has changed. A jam stays until the caller changes one of those.
 type Status = running | arrived | changed | jammed
 
 pub type Machine {
@@ -46,8 +47,8 @@ pub type Machine {
   // The shafts that were put on new courses at the last event.
   turned: List<Size> = [],
 
-  // Its sources are the bells and then the intermittent wheels, so that at any one moment the
-  // strikes come first.
+  // Its sources are the bells, the intermittent wheels and then the trips, so that at any one
+  // moment the strikes come first.
   agenda: Agenda,
   hammers: List<Hammer>,
   struck: List<Strike> = [],
@@ -58,6 +59,11 @@ pub type Machine {
   leaving: List<Size> = [],
   left: List<(Size, Phase)> = [],
   rebounds: Rebounds,
+
+  // `acting` has the pins that have arrived at this moment, until they all have.
+  trip_hammers: List<Hammer>,
+  acting: List<Action> = [],
+  internal readonly changes: List<Change> = [],
 }
   // Meshed gears always stand in the ratio of their teeth.
   claim @design.is_in_step(@angles())
@@ -112,7 +118,9 @@ pub fn Machine.new(
   claim identical(result.design, old design), motion.is_still(result.angles())
   claim result.ticks_per_turn == ticks_per_turn, result.max_solutions == max_solutions
 
-  watched = design.bells.map(pins => pins.shaft) + design.intermittents.map(wheel => wheel.driver)
+  watched = design.bells.map(pins => pins.shaft)
+    + design.intermittents.map(wheel => wheel.driver)
+    + design.trips.map(trip => trip.pins.shaft)
   var watchers = List.filled(design.shaft_count, List<Size>())
   for source, shaft in watched { watchers[shaft].push(source) }
 
@@ -133,6 +141,7 @@ pub fn Machine.new(
     hammers: List.filled(design.bells.size, Hammer()),
     places: design.intermittents.map(wheel => wheel.arc.first_place()),
     rebounds: Rebounds(design.intermittents.size, limit: max_rebounds),
+    trip_hammers: List.filled(design.trips.size, Hammer()),
     design,
   }
 }
@@ -153,7 +162,8 @@ pub fn Machine.solutions_kept(self) -> Size {
 
 pub fn Machine.is_engaged(self, clutch: Clutch) -> Bool { @combination.clutches[clutch.index] }
 
-// Engages or releases a clutch. Nothing moves, and a jam that it causes is found by the next turn.
+// Engages or releases a clutch, until a trip's pin next acts on it. Nothing moves, and a jam that
+// it causes is found by the next turn.
 pub fn Machine.set_clutch(edit self, clutch: Clutch, is_engaged: Bool) {
   claim @is_as(old self)
   claim @combination.clutches == (old @combination.clutches).with_item_at(clutch.index, is_engaged)
@@ -207,6 +217,15 @@ pub fn Machine.take_strikes(edit self) -> List<Strike> {
   claim @is_as(old self), @combination == old @combination
 
   replace(edit @struck, [])
+}
+
+// Returns the changes that trips have made since the last call, in order, including any that came
+// before a jam. Those at the same moment come in the order that their trips were added.
+pub fn Machine.take_changes(edit self) -> List<Change> {
+  claim @is_as(old self), @combination == old @combination
+  claim result == old @changes, @changes.is_empty()
+
+  replace(edit @changes, [])
 }
 
 // Returns how the shafts would start to move if the crank were turned this way, or fails with the
@@ -314,7 +333,9 @@ fn Machine.drive(edit self, ticks: Int) fails Jam {
     present = moment
     @arrive(source, present)
     while @agenda.first_until(present) is some(another) { @arrive(another, present) }
-    if present.compare(goal) < 0 { @engage(present) }
+    if not @acting.is_empty() { @work_clutches() }
+    if present.compare(goal) == 0 { break }
+    if @status is not :running { @engage(present) }
   }
 
   proof @runs_on(start, present.value(), goal.value(), ticks)
@@ -341,12 +362,51 @@ inline fn Machine.strike(edit self, bell: Size) {
   @agenda.schedule(bell, hammer.due(pins, @courses))
 }
 
+inline fn Machine.first_trip(self) -> Int { @hammers.size + @places.size }
+
+// Takes an event that may change the shafts' speeds.
+inline fn Machine.arrive(edit self, source: Size, moment: Time) {
+  proved require @status is :running | :arrived, @room == 0
+
+  if source < @first_trip() {
+    @reach_edge(source - @hammers.size, moment)
+  } else {
+    @reach_pin(source - @first_trip(), moment)
+  }
+}
+
+fn Machine.reach_pin(edit self, number: Size, moment: Time) {
+  proved require @room == 0
+
+  @acting.push(@design.trips[number].act(number, edit @trip_hammers[number], @courses, moment))
+  @watch_trip(number, moment)
+}
+
+// Lets all the pins that have arrived act together. If they change no clutch, the shafts go on as
+// they were.
+fn Machine.work_clutches(edit self) {
+  proved require @status is :running | :arrived, @room == 0
+
+  var actions = replace(edit @acting, [])
+  trips.overrule(edit actions)
+  for Action { trip, clutch, engages, crank_angle } in actions {
+    if @is_engaged(clutch) == engages { continue }
+    @status = :changed
+    @combination.clutches[clutch.index] = engages
+    @changes.push(Change {
+      trip: @design.trips[trip].name,
+      clutch,
+      is_engaged: engages,
+      crank_angle,
+    })
+  }
+}
+
 // Puts a wheel's driver on the edge that it was heading for.
-fn Machine.arrive(edit self, source: Size, moment: Time) {
+fn Machine.reach_edge(edit self, wheel: Size, moment: Time) {
   proved require @status is :running | :arrived, @room == 0
   claim @status is :arrived
 
-  wheel = source - @hammers.size
   edge = @places[wheel].next(@courses.heading(@design.intermittents[wheel].driver))
   @move_to(wheel, edge)
   @rebounds.record(wheel, edge, moment)
@@ -476,9 +536,22 @@ inline fn Machine.follow_speeds(edit self, moment: Time) {
 fn Machine.watch(edit self, source: Size, moment: Time) {
   proved require @room == 0
 
-  if source >= @hammers.size {
+  if source >= @first_trip() {
+    @watch_trip(source - @first_trip(), moment)
+  } else if source >= @hammers.size {
     @watch_wheel(source - @hammers.size)
   } else if @hammers[source].aim(@design.bells[source], @courses, moment) is some(due) {
+    @agenda.schedule(source, due)
+  } else {
+    @agenda.cancel(source)
+  }
+}
+
+fn Machine.watch_trip(edit self, number: Size, moment: Time) {
+  proved require @room == 0
+
+  source = @first_trip() + number
+  if @trip_hammers[number].aim(@design.trips[number].pins, @courses, moment) is some(due) {
     @agenda.schedule(source, due)
   } else {
     @agenda.cancel(source)
@@ -523,5 +596,5 @@ fn Machine.move_origin(edit self, origin: Fraction) {
   @now = 0
   @courses.move_origin(origin)
   @rebounds.move_origin(origin)
-  for source in 0..@hammers.size + @places.size { @watch(source, Time.at_tick(0)) }
+  for source in 0..@first_trip() + @trip_hammers.size { @watch(source, Time.at_tick(0)) }
 }

@@ -1,0 +1,46 @@
+// Trips, which let pins on a shaft work a clutch.
+
+import ./bells { Hammer, Pins }
+import ./course { Courses }
+import ./fraction { Fraction }
+import ./kit { Clutch }
+import ./time { Time }
+
+// What a trip did to its clutch. `crank_angle` is where the crank was at that very moment.
+pub data Change { trip: Text, clutch: Clutch, is_engaged: Bool, crank_angle: Fraction }
+
+// `engages` says what each of its pins does.
+internal data Trip { name: Text, clutch: Clutch, pins: Pins, engages: List<Bool> }
+
+internal fn Trip.new(
+  name: Str,
+  shaft: Size,
+  clutch: Clutch,
+  engages_at: [Fraction],
+  releases_at: [Fraction],
+) -> Trip {
+  pins = Pins(shaft, angles: engages_at + releases_at)
+  releasing = Set.of(Pins(shaft, angles: releases_at).angles)
+  Trip { name, clutch, engages: pins.angles.map(angle => not releasing.has(angle)), pins }
+}
+
+// A pin's arrival at the trip with this number.
+internal data Action { trip: Size, clutch: Clutch, engages: Bool, crank_angle: Fraction }
+
+// Takes the pin that's due now, and moves the trip's hammer on to the next.
+internal fn Trip.act(
+  self,
+  number: Size,
+  edit hammer: Hammer,
+  courses: Courses,
+  now: Time,
+) -> Action {
+  engages = @engages[hammer.pin]
+  Action { trip: number, clutch: @clutch, engages, crank_angle: hammer.strike(@pins, courses, now) }
+}
+
+// Drops each of one moment's actions that engages a clutch which another releases.
+internal fn overrule(edit actions: List<Action>) {
+  released = Set.of(actions.filter(action => not action.engages).map(action => action.clutch.index))
+  actions.retain(action => not (action.engages and released.has(action.clutch.index)))
+}
