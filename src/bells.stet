@@ -29,7 +29,7 @@ internal fn Pins.new(shaft: Size, angles: [Fraction]) -> Pins {
 // The pin that's coming up, in a certain turn of its shaft. It has to be found again after the
 // shaft has gone backward. `grid` is for the crank's angles at its strikes.
 internal type Hammer {
-  turn: Whole = whole.zero,
+  internal readonly turn: Whole = whole.zero,
   internal readonly pin: Size = 0,
   is_lost: Bool = true,
   grid: Grid = Grid(),

@@ -330,7 +330,7 @@ pub fn Kit.trip(
   require shaft.index < @shaft_count, clutch.index < @clutch_count
   claim @parts == old @parts
 
-  @trips.push(Trip(name, shaft.index, clutch, engages_at, releases_at))
+  @trips.push(Trip(name, shaft.index, clutch, engages_at, releases_at, parts_before: @parts.size))
 }
 
 fn Kit.add_gearing(edit self, name: Str, weights: [(Shaft, Int)]) {

@@ -58,6 +58,8 @@ pub type Machine {
   places: List<Place>,
   leaving: List<Size> = [],
   left: List<(Size, Phase)> = [],
+
+  // Its drivers are those of the wheels, and then the shafts of the trips.
   rebounds: Rebounds,
 
   // `acting` has the pins that have arrived at this moment, until they all have.
@@ -103,9 +105,9 @@ internal spec fn Machine.is_as(self, other: Machine) -> Bool {
 
 // Builds a machine from a copy of the kit, with every shaft at an angle of 0.
 //
-// Intermittent wheels can be made to bounce without end. So if a driver comes back to one end of
-// its teeth, ever sooner, more than `max_rebounds` times within one tick, while no driver gets
-// to a different end, that's reported as a jam.
+// Intermittent wheels and trips can be made to bounce without end. So if a shaft comes back to one
+// end of its teeth or one pin, ever sooner, more than `max_rebounds` times within one tick, while
+// none gets to a different one, that's reported as a jam.
 //
 // It keeps at most `max_solutions` solutions. A lower limit costs time, and changes no answer.
 pub fn Machine.new(
@@ -140,7 +142,7 @@ pub fn Machine.new(
     agenda: Agenda(watched.size),
     hammers: List.filled(design.bells.size, Hammer()),
     places: design.intermittents.map(wheel => wheel.arc.first_place()),
-    rebounds: Rebounds(design.intermittents.size, limit: max_rebounds),
+    rebounds: Rebounds(design.intermittents.size + design.trips.size, limit: max_rebounds),
     trip_hammers: List.filled(design.trips.size, Hammer()),
     design,
   }
@@ -333,7 +335,7 @@ fn Machine.drive(edit self, ticks: Int) fails Jam {
     present = moment
     @arrive(source, present)
     while @agenda.first_until(present) is some(another) { @arrive(another, present) }
-    if not @acting.is_empty() { @work_clutches() }
+    if not @acting.is_empty() { @work_clutches(present) }
     if present.compare(goal) == 0 { break }
     if @status is not :running { @engage(present) }
   }
@@ -378,16 +380,21 @@ inline fn Machine.arrive(edit self, source: Size, moment: Time) {
 fn Machine.reach_pin(edit self, number: Size, moment: Time) {
   proved require @room == 0
 
-  @acting.push(@design.trips[number].act(number, edit @trip_hammers[number], @courses, moment))
+  edit hammer = @trip_hammers[number]
+  @rebounds.reach(@places.size + number, :pin(hammer.turn, hammer.pin))
+  @acting.push(@design.trips[number].act(number, edit hammer, @courses, moment))
   @watch_trip(number, moment)
 }
 
 // Lets all the pins that have arrived act together. If they change no clutch, the shafts go on as
-// they were.
-fn Machine.work_clutches(edit self) {
+// they were, unless that's chatter.
+fn Machine.work_clutches(edit self, moment: Time) {
   proved require @status is :running | :arrived, @room == 0
 
   var actions = replace(edit @acting, [])
+  for action in actions { @rebounds.count(@places.size + action.trip, moment) }
+  if @rebounds.are_too_many { @status = :arrived }
+
   trips.overrule(edit actions)
   for Action { trip, clutch, engages, crank_angle } in actions {
     if @is_engaged(clutch) == engages { continue }
@@ -409,7 +416,8 @@ fn Machine.reach_edge(edit self, wheel: Size, moment: Time) {
 
   edge = @places[wheel].next(@courses.heading(@design.intermittents[wheel].driver))
   @move_to(wheel, edge)
-  @rebounds.record(wheel, edge, moment)
+  @rebounds.reach(wheel, :edge(edge))
+  @rebounds.count(wheel, moment)
   @speeds.note_arrival(wheel)
   @status = :arrived
 
@@ -472,12 +480,21 @@ inline fn Machine.fail_if_stopped(edit self, moment: Time) fails Jam {
 }
 
 fn Machine.chatter(self, moment: Time) -> Jam {
-  var parts = List<Text>()
-  for index, wheel in @design.intermittents {
-    if @rebounds.include(index, moment) { parts.push(@design.parts[wheel.fork.part].name) }
+  var named = List<(Size, Text)>()
+  for number, trip in @design.trips {
+    if @rebounds.include(@places.size + number, moment) {
+      named.push((trip.parts_before, trip.name))
+    }
   }
 
-  Jam { parts, cause: :chatter }
+  for index, wheel in @design.intermittents {
+    part = wheel.fork.part
+    if @rebounds.include(index, moment) { named.push((part, @design.parts[part].name)) }
+  }
+
+  // The sort is stable, so a trip stays ahead of the part that was added next.
+  named.sort_by(((parts_before, _)) => parts_before)
+  Jam { parts: named.map(((_, name)) => name), cause: :chatter }
 }
 
 fn Machine.stop_for(edit self, take jam: Jam, moment: Time) -> Jam {

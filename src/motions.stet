@@ -11,7 +11,7 @@ import ./whole { Positive }
 pub data Jam { parts: List<Text>, cause: JamCause = :conflict }
 
 // In a conflict, no motion suits all of the parts. In chatter, they're intermittent wheels whose
-// drivers keep bouncing off the ends of their teeth.
+// drivers keep bouncing off the ends of their teeth, and trips whose shafts do so at a pin.
 pub type JamCause = conflict | chatter
 
 pub Jam is Shown {

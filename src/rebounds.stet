@@ -4,16 +4,20 @@
 // events in it. Speeds are bounded, so then some driver comes back to one edge of its teeth sooner
 // and sooner, and in the end no driver has time to advance to another edge. Only that is counted,
 // and not a driver that's merely fast, that's rocked by another wheel or that's being wound back
-// out of a bounce.
+// out of a bounce. A trip's shaft is a driver too, and its pins are like edges.
 
 import ./arc { Place }
 import ./fraction { Fraction }
 import ./time { Time }
+import ./whole { Whole }
 
-// A driver's returns to one edge, within one tick and one spell. `count` is how many came sooner
+// An edge of a sector, or one of a trip's pins in a certain turn of its shaft.
+pub type Mark = edge(Place) | pin(Whole, Size)
+
+// A driver's returns to one mark, within one tick and one spell. `count` is how many came sooner
 // than any before, and `shortest_gap` means nothing until there has been one.
 data Run {
-  edge: Place? = none,
+  mark: Mark? = none,
   spell: Int = 0,
   last: Time = Time.at_tick(0),
   shortest_gap: Fraction = fraction.one,
@@ -21,7 +25,7 @@ data Run {
 }
 
 // Ticks are counted from when the machine was built, which was `origin` before time 0. A new spell
-// begins whenever any driver comes to an edge other than its last.
+// begins whenever any driver comes to a mark other than its last.
 pub type Rebounds {
   limit: Size,
   runs: List<Run>,
@@ -30,26 +34,28 @@ pub type Rebounds {
   pub readonly are_too_many: Bool = false,
 }
 
-pub fn Rebounds.new(wheel_count: Size, limit: Size) -> Rebounds {
-  Rebounds { limit, runs: List.filled(wheel_count, Run {}) }
+pub fn Rebounds.new(driver_count: Size, limit: Size) -> Rebounds {
+  Rebounds { limit, runs: List.filled(driver_count, Run {}) }
 }
 
-// Notes that a wheel's driver has come to an edge.
-pub inline fn Rebounds.record(edit self, wheel: Size, edge: Place, now: Time) {
-  if @runs[wheel].edge != edge {
-    @spell += 1
-    @are_too_many = false
-  }
-
-  if @runs[wheel].spell == @spell { @record_return(wheel, now) } else { @runs[wheel].count = 0 }
-  @runs[wheel].edge = edge
-  @runs[wheel].spell = @spell
-  @runs[wheel].last = now
+// Notes that a driver has come to a mark. Call `count` next.
+pub inline fn Rebounds.reach(edit self, driver: Size, take mark: Mark) {
+  if @runs[driver].mark == mark { return }
+  @runs[driver].mark = mark
+  @spell += 1
+  @are_too_many = false
 }
 
-fn Rebounds.record_return(edit self, wheel: Size, now: Time) {
-  is_same_tick = @tick_of(@runs[wheel].last) == @tick_of(now)
-  edit run = @runs[wheel]
+// Counts a driver's arrival as a bounce, if it has been there before in this spell.
+pub inline fn Rebounds.count(edit self, driver: Size, now: Time) {
+  if @runs[driver].spell == @spell { @record_return(driver, now) } else { @runs[driver].count = 0 }
+  @runs[driver].spell = @spell
+  @runs[driver].last = now
+}
+
+fn Rebounds.record_return(edit self, driver: Size, now: Time) {
+  is_same_tick = @tick_of(@runs[driver].last) == @tick_of(now)
+  edit run = @runs[driver]
   if not is_same_tick {
     run.count = 0
     return
@@ -66,15 +72,15 @@ fn Rebounds.record_return(edit self, wheel: Size, now: Time) {
 
 fn Rebounds.tick_of(self, moment: Time) -> Fraction { @origin.add(moment.ticks()).floor() }
 
-// Whether a wheel's driver has come back to an edge in this spell, and in the tick of this time.
-pub fn Rebounds.include(self, wheel: Size, now: Time) -> Bool {
-  run = @runs[wheel]
+// Whether a driver has come back to a mark in this spell, and in the tick of this time.
+pub fn Rebounds.include(self, driver: Size, now: Time) -> Bool {
+  run = @runs[driver]
   run.count > 0 and run.spell == @spell and @tick_of(run.last) == @tick_of(now)
 }
 
 pub fn Rebounds.forget(edit self) {
   for edit run in @runs {
-    run.edge = none
+    run.mark = none
     run.count = 0
   }
 
@@ -85,6 +91,6 @@ pub fn Rebounds.forget(edit self) {
 pub fn Rebounds.move_origin(edit self, origin: Fraction) {
   @origin = @origin.add(origin)
   for edit run in @runs {
-    if run.edge is not none { run.last = Time.of(run.last.ticks().sub(origin)) }
+    if run.mark is not none { run.last = Time.of(run.last.ticks().sub(origin)) }
   }
 }

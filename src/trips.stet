@@ -9,8 +9,14 @@ import ./time { Time }
 // What a trip did to its clutch. `crank_angle` is where the crank was at that very moment.
 pub data Change { trip: Text, clutch: Clutch, is_engaged: Bool, crank_angle: Fraction }
 
-// `engages` says what each of its pins does.
-internal data Trip { name: Text, clutch: Clutch, pins: Pins, engages: List<Bool> }
+// `engages` says what each of its pins does. The kit had `parts_before` parts when it was added.
+internal data Trip {
+  name: Text,
+  clutch: Clutch,
+  pins: Pins,
+  engages: List<Bool>,
+  parts_before: Size,
+}
 
 internal fn Trip.new(
   name: Str,
@@ -18,10 +24,12 @@ internal fn Trip.new(
   clutch: Clutch,
   engages_at: [Fraction],
   releases_at: [Fraction],
+  parts_before: Size,
 ) -> Trip {
   pins = Pins(shaft, angles: engages_at + releases_at)
   releasing = Set.of(Pins(shaft, angles: releases_at).angles)
-  Trip { name, clutch, engages: pins.angles.map(angle => not releasing.has(angle)), pins }
+  engages = pins.angles.map(angle => not releasing.has(angle))
+  Trip { name, clutch, pins, engages, parts_before }
 }
 
 // A pin's arrival at the trip with this number.

@@ -1,4 +1,4 @@
-import clockwork { Fraction, Jam, Kit, Machine, Sector, crank }
+import clockwork { Clutch, Fraction, Jam, Kit, Machine, Sector, Shaft, crank }
 import random
 import ./designs { dying_bounce, random_rocking }
 
@@ -64,4 +64,138 @@ test "wheels that don't steer their own drivers never chatter, however they rock
   assembled = random_rocking(edit rng).kit()
   var machine = Machine(assembled.kit, ticks_per_turn: 1, max_rebounds: 4)
   for ticks in [2, -4] { expect machine.turn(ticks) succeeds }
+}
+
+// Shafts x and y go opposite ways, and whichever comes forward to its pins reverses them both. They
+// go back at half speed, so each bounce takes half as long as the last. `between` adds more to the
+// kit, after the trips on x and before those on y.
+fn bouncing_trips(between: fn(edit Kit, Shaft, Clutch)) -> (Kit, List<Clutch>) {
+  var kit = Kit()
+  [back, x, y] = [kit.shaft(), kit.shaft(), kit.shaft()]
+  kit.mesh("back", crank.gear(20), back.gear(40))
+  (xf, yf) = (kit.clutch("xf", x, crank), kit.clutch("yf", y, crank))
+  (xb, yb) = (kit.clutch("xb", x, back), kit.clutch("yb", y, back))
+
+  (quarter, zero) = ([Fraction(1, 4)], [Fraction(0)])
+  kit.trip("x1", x, xf, releases_at: quarter)
+  kit.trip("x2", x, yb, releases_at: quarter)
+  kit.trip("x3", x, xb, engages_at: quarter)
+  kit.trip("x4", x, yf, engages_at: quarter)
+  between(edit kit, x, xf)
+  kit.trip("y1", y, xf, engages_at: zero)
+  kit.trip("y2", y, yb, engages_at: zero)
+  kit.trip("y3", y, xb, releases_at: zero)
+  kit.trip("y4", y, yf, releases_at: zero)
+  (kit, [xf, yb])
+}
+
+fn start(kit: Kit, engaged: [Clutch], max_rebounds: Size = 100) -> Machine {
+  var machine = Machine(kit, ticks_per_turn: 1, max_rebounds)
+  for clutch in engaged { machine.set_clutch(clutch, true) }
+  machine
+}
+
+fn chatter_in(edit machine: Machine) -> Text {
+  machine.turn(1) catch jam {
+    expect jam.cause == :chatter
+    return jam.parts.join(" ")
+  }
+
+  "none"
+}
+
+test "trips that bounce without end stop the crank, and their changes are kept" {
+  (kit, engaged) = bouncing_trips((edit _, _, _) => {})
+  var machine = start(kit, engaged)
+  expect chatter_in(edit machine) == "x1 x2 x3 x4 y1 y2 y3 y4"
+
+  stopped_at = machine.angle(crank)
+  expect stopped_at.compare(Fraction(499, 1000)) > 0 and stopped_at.compare(Fraction(1, 2)) < 0
+
+  changes = machine.take_changes()
+  var to_go = Fraction(1, 4)
+  for at, change in changes {
+    expect change.trip == "{if at % 8 < 4 { "x" } else { "y" }}{at % 4 + 1}"
+    expect change.crank_angle == Fraction(1, 2).sub(to_go)
+    if at % 4 == 3 { to_go = to_go.div(Fraction(2)) }
+  }
+
+  expect changes.size % 4 == 0 and changes.last()?.crank_angle == stopped_at
+  expect chatter_in(edit machine) == "x1 x2 x3 x4 y1 y2 y3 y4"
+  expect machine.angle(crank) == stopped_at and machine.take_changes().is_empty()
+}
+
+test "they have the same limit as wheels, and those that bounce together are named together" {
+  (kit, engaged) = bouncing_trips((edit _, _, _) => {})
+  (limit, names, stopped_at) = each(
+    (0, "y1 y2 y3 y4", Fraction(15, 32)),
+    (1, "x1 x2 x3 x4 y1 y2 y3 y4", Fraction(63, 128)),
+    (2, "x1 x2 x3 x4 y1 y2 y3 y4", Fraction(255, 512)),
+  )
+
+  var machine = start(kit, engaged, max_rebounds: limit)
+  expect chatter_in(edit machine) == names and machine.angle(crank) == stopped_at
+}
+
+test "chatter names wheels and trips in the order added, but no trip that only goes forward" {
+  (kit, engaged) = bouncing_trips((edit kit, x, xf) => {
+    [turned, wheel, fast] = [kit.shaft(), kit.shaft(), kit.shaft()]
+    kit.trip("idle", x, xf, releases_at: [Fraction(1, 4)])
+    kit.intermittent("index", x.gear(20), Sector { first: 5, teeth: 5 }, wheel.gear(20))
+    kit.chain("step up", crank.gear(50), fast.gear(1))
+    spin = kit.clutch("spin", fast, turned)
+    kit.trip("fast", fast, spin, engages_at: [Fraction(1, 7)], releases_at: [Fraction(6, 7)])
+  })
+
+  var machine = start(kit, engaged)
+  expect chatter_in(edit machine) == "x1 x2 x3 x4 idle index y1 y2 y3 y4"
+}
+
+test "a trip whose shaft only goes forward doesn't chatter, however often it acts" {
+  var kit = Kit()
+  [fast, figure] = [kit.shaft(), kit.shaft()]
+  kit.chain("step up", crank.gear(1000), fast.gear(1))
+  go = kit.clutch("go", fast, figure)
+  kit.trip("work", fast, go, engages_at: [Fraction(1, 4)], releases_at: [Fraction(1, 2)])
+
+  var machine = start(kit, engaged: [], max_rebounds: each(0, 100))
+  machine.turn(1)
+  expect machine.take_changes().size == 2000 and machine.angle(figure) == Fraction(250)
+}
+
+test "nor does one whose pins come ever sooner" {
+  var kit = Kit()
+  figure = kit.shaft()
+  go = kit.clutch("go", crank, figure)
+  kit.trip(
+    "work",
+    crank,
+    go,
+    engages_at: List.filled_by(200, nth => Fraction(-1, 2 * nth + 2)),
+    releases_at: List.filled_by(200, nth => Fraction(-1, 2 * nth + 3)),
+  )
+
+  var machine = start(kit, engaged: [], max_rebounds: each(0, 100))
+  machine.turn(1)
+  expect machine.take_changes().size == 400
+}
+
+// This is the creeping driver above, but its arm is rocked by clutches.
+test "a driver that trips rock as it creeps past an edge doesn't chatter" {
+  var kit = Kit()
+  [fast, mirror, arm] = [kit.shaft(), kit.shaft(), kit.shaft()]
+  kit.chain("step up", crank.gear(200), fast.gear(1))
+  kit.mesh("mirror", fast.gear(20), mirror.gear(20))
+  (up, down) = (kit.clutch("up", fast, arm), kit.clutch("down", mirror, arm))
+  kit.trip("lower", fast, down, engages_at: [Fraction(0)], releases_at: [Fraction(1, 2)])
+  kit.trip("raise", fast, up, engages_at: [Fraction(1, 2)], releases_at: [Fraction(0)])
+
+  [slow, driver, wheel] = [kit.shaft(), kit.shaft(), kit.shaft()]
+  kit.chain("creep", crank.gear(1), slow.gear(5))
+  kit.differential("sum", arm, slow, carrier: driver)
+  kit.intermittent("index", driver.gear(16), Sector { first: -1, teeth: 8 }, wheel.gear(20))
+
+  var machine = start(kit, engaged: [down], max_rebounds: 4)
+  expect machine.turn(1) succeeds
+  expect machine.angle(wheel) == Fraction(-2, 25)
 }
