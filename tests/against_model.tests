@@ -2,17 +2,24 @@ import clockwork { Fraction }
 import random
 import ./designs {
   Built, Design, random_adder, random_crowd, random_design, random_knot, random_steering,
-  random_tree,
+  random_toy, random_tree,
 }
-import ./model { Ending, Model, Motion }
+import ./model { Change, Ending, Model, Motion }
 import ./ratio { Ratio }
 
 fn plain(fraction: Fraction) -> Ratio {
   Ratio { top: fraction.numerator(), bottom: fraction.denominator() }
 }
 
-// How a run's last turn ended, and whether any began with a choice of motions or a loose shaft.
-data Run { ending: Ending = :finished, had_choice: Bool = false, had_loose: Bool = false }
+// How a run's last turn ended, whether any began with a choice of motions or a loose shaft or ended
+// in chatter, and all that trips changed.
+data Run {
+  ending: Ending = :finished,
+  had_choice: Bool = false,
+  had_loose: Bool = false,
+  had_chatter: Bool = false,
+  changes: List<Change> = [],
+}
 
 fn compare_small(seed: Int) -> Run {
   var rng = random.new(seed)
@@ -46,17 +53,25 @@ fn strikes(edit built: Built) -> List<(Int, Ratio)> {
   built.machine.take_strikes().map(strike => (Int(strike.bell.number), plain(strike.crank_angle)))
 }
 
+fn changes(edit built: Built, design: Design) -> List<Change> {
+  built.machine.take_changes().map(change => Change {
+    trip: (change.trip.to_int() else panic("a trip's name is its number")) - design.parts.size,
+    clutch: design.clutches().first_where(part => built.clutches[part] == change.clutch)
+      else panic("it's there"),
+    is_engaged: change.is_engaged,
+    crank_angle: plain(change.crank_angle),
+  })
+}
+
 fn compare_runs(design: Design, edit rng: random.Rng) -> Run {
   var built = design.build(ticks_per_turn: 5), model = Model(design), run = Run {}
   for _ in 0..6 {
-    engaged = built.shift(edit rng)
-    parts = List
-      .filled_by(design.parts.size, part => part)
-      .filter(part => design.parts[part] is not :clutch(_, _) or engaged.has(part))
+    // Trips are mostly left to work the clutches by themselves.
+    if design.trips.is_empty() or rng.below(4) == 0 { model.engaged = built.shift(edit rng) }
 
     ticks = rng.below(15) - 7
     if ticks != 0 and run.ending != :chattering {
-      motions = model.motions(parts, ticks.sign())
+      motions = model.motions(model.parts_in_play(), ticks.sign())
       motion = forecast(edit built, ticks.sign())
       expect if motion is some(chosen) { motions.has(chosen) } else { motions.is_empty() }
       run.had_choice = run.had_choice or motions.size > 1
@@ -65,28 +80,35 @@ fn compare_runs(design: Design, edit rng: random.Rng) -> Run {
 
     // Choices multiply, so the model follows a copy of the machine a tick at a time.
     start = built.angles()[0]
-    var stepped = copy built, heard = List<(Int, Ratio)>()
+    var stepped = copy built, heard = List<(Int, Ratio)>(), listed = List<Change>()
     for _ in 0..ticks.abs() {
       (ending, _) = turn(edit stepped, ticks.sign())
       reached = Model {
         design,
         angles: stepped.angles().map(plain),
+        engaged: stepped.engaged(),
         strikes: strikes(edit stepped),
+        changes: changes(edit stepped, design),
       }
 
-      expect model.could_end(parts, ticks.sign(), Ratio(1, 5), reached, ending)
+      expect model.could_end(ticks.sign(), Ratio(1, 5), reached, ending)
       heard += reached.strikes
+      listed += reached.changes
       model = reached
       if ending != :finished { break }
     }
 
     (ending, blamed) = turn(edit built, ticks)
     expect built.angles().map(plain) == model.angles and strikes(edit built) == heard
+    expect built.engaged() == model.engaged and changes(edit built, design) == listed
+    run.changes += listed
     expect (ending == :finished) == (stepped.angles()[0] == start.add(Fraction(ticks, 5)))
     if ticks != 0 { run.ending = ending }
+    if ending == :chattering { run.had_chatter = true }
     if ending != :jammed { continue }
 
     // The parts that are named jam by themselves, and would turn without any one of them.
+    parts = model.parts_in_play()
     expect blamed.all(part => parts.has(part)) and model.motions(blamed, ticks.sign()).is_empty()
     for left_out in blamed {
       expect not model.motions(blamed.filter(part => part != left_out), ticks.sign()).is_empty()
@@ -157,6 +179,29 @@ test "the random mechanisms include plenty that turn, jam, leave a choice and ha
   expect steered.count(run => run.had_loose) >= 10
 }
 
+fn compare_toy(seed: Int) -> Run {
+  var rng = random.new(seed)
+  design = random_toy(edit rng)
+  compare_runs(design, edit rng)
+}
+
+test "with trips, the clutches and their changes agree with the model too" (seed: Int) {
+  _ = compare_toy(seed)
+}
+
+test "the random toys include plenty whose trips act, act together, jam and chatter" {
+  set_time_limit(120s)
+  runs = List.filled_by(100, compare_toy).filter(run => not run.changes.is_empty())
+  expect runs.count(run => run.ending == :finished) >= 20
+  expect runs.count(run => run.ending == :jammed) >= 20
+  expect runs.count(run => run.had_chatter) >= 2
+  expect runs.count(run => {
+    (run.changes.size - 1).any_below(at => {
+      run.changes[at].crank_angle == run.changes[at + 1].crank_angle
+    })
+  }) >= 10
+}
+
 // Compares what's locked now, and returns the parts that lock each shaft.
 fn compare_locks(design: Design, built: Built, engaged: [Int]) -> List<List<Int>> {
   model = Model { design, angles: built.angles().map(plain) }
@@ -214,6 +259,16 @@ test "a shaft is locked exactly when the model can't turn it, by parts with no b
   seed: Int,
 ) {
   _ = compare_locks_in_a_run(seed)
+}
+
+test "so it is in the settings that trips leave" (seed: Int) {
+  var rng = random.new(seed)
+  design = random_toy(edit rng)
+  var built = design.build(ticks_per_turn: 12)
+  for _ in 0..3 {
+    _ = built.turn(rng.below(16) - 3)
+    _ = compare_locks(design, built, built.engaged())
+  }
 }
 
 test "the random locks include plenty that don't jam, and that have ratchets or sectors" {

@@ -19,7 +19,10 @@ pub data Index { driver: Cog, first: Int, kept: Int, wheel: Cog, is_locked: Bool
 // A bell's pins are in twelfths of a turn.
 pub data Chime { shaft: Int, pins: List<Int> }
 
-pub data Design { shaft_count: Int, parts: List<Part>, bells: List<Chime> }
+// So are a trip's. `clutch` is a part's number.
+pub data Cam { shaft: Int, clutch: Int, engages_at: List<Int> = [], releases_at: List<Int> = [] }
+
+pub data Design { shaft_count: Int, parts: List<Part>, bells: List<Chime>, trips: List<Cam> = [] }
 
 // Most shafts hang from an earlier one, so that the crank reaches them. The other parts go
 // anywhere, and make loops and jams. Its gears have from `least_teeth` to twice as many.
@@ -256,6 +259,81 @@ pub fn random_adder(edit rng: random.Rng, wheel_count: Int) -> Design {
   Design { shaft_count, parts, bells: [] }
 }
 
+// Returns a mechanism of any of several kinds, with more clutches, and trips that work them. Many
+// pins are at the same angles as each other, or as bells' pins and the ends of sectors.
+pub fn random_toy(edit rng: random.Rng) -> Design {
+  shaft_count = 3 + rng.below(5)
+  var design = match rng.below(7) {
+    0 | 1 => random_design(edit rng, shaft_count)
+    2 => random_steering(edit rng)
+    3 | 4 => random_reversing(edit rng)
+    else =>
+      random_tree(edit rng, shaft_count, least_teeth: if rng.below(4) == 0 { 1 << 40 } else { 2 })
+  }
+
+  for _ in 0..1 + rng.below(2) {
+    (from, to) = (rng.below(design.shaft_count), rng.below(2 * design.shaft_count))
+    design.parts.push(:clutch(from, min(to, design.shaft_count)))
+    if to >= design.shaft_count { design.shaft_count += 1 }
+  }
+
+  clutches = design.clutches()
+  for _ in 0..2 + rng.below(4) {
+    shaft = rng.below(design.shaft_count) * min(rng.below(3), 1)
+    (clutch, step) = (clutches[rng.below(clutches.size)], 1 + rng.below(4))
+    engages_at = List.filled_by(rng.below(4), _ => step * (rng.below(12) - 3))
+    releases_at = List.filled_by(rng.below(3), _ => step * (rng.below(12) - 3))
+    design.trips.insert(rng.below(design.trips.size + 1), Cam {
+      shaft,
+      clutch,
+      engages_at,
+      releases_at,
+    })
+  }
+
+  design
+}
+
+// Returns two shafts that trips reverse, each as it comes forward to a pin. They go back more
+// slowly or more quickly, so their bounces may die away or grow. One of them may drive a sector.
+fn random_reversing(edit rng: random.Rng) -> Design {
+  [back, x, y, wheel] = [2, 3, 4, 5]
+  var parts: List<Part> = [:clutch(x, 0), :clutch(y, back), :clutch(x, back), :clutch(y, 0)]
+  parts.push(:mesh(Cog { shaft: 0, teeth: 2 }, Cog { shaft: back, teeth: 1 + rng.below(4) }))
+  if rng.below(2) == 0 {
+    (driver, driven) = (Cog { shaft: x, teeth: 12 }, Cog { shaft: wheel, teeth: 5 })
+    parts.push(:intermittent(Index {
+      driver,
+      first: rng.below(4),
+      kept: 2,
+      wheel: driven,
+      is_locked: true,
+    }))
+  }
+
+  // The crank's trips set x going forward again in each turn, as y's do.
+  var trips = List<Cam>()
+  for (shaft, pin) in [(x, 1 + rng.below(3)), (y, 0), (0, 1)] {
+    for clutch in 0..4 {
+      trips.push(
+        if (clutch < 2) == (shaft == x) {
+          Cam { shaft, clutch, releases_at: [pin] }
+        } else {
+          Cam { shaft, clutch, engages_at: [pin] }
+        }
+      )
+    }
+  }
+
+  rng.shuffle(edit trips)
+  Design { shaft_count: 6, parts, bells: [Chime { shaft: x, pins: [1, 2] }], trips }
+}
+
+// Returns the numbers of the parts that are clutches.
+pub fn Design.clutches(self) -> List<Int> {
+  List.filled_by(@parts.size, part => part).filter(part => @parts[part] is :clutch(_, _))
+}
+
 // Adds another mechanism on the same crank and frame, and returns the new numbers of its shafts.
 pub fn Design.add_beside(edit self, other: Design) -> List<Int> {
   to = List.filled_by(other.shaft_count, shaft => if shaft < 2 {
@@ -285,7 +363,8 @@ pub fn Design.add_beside(edit self, other: Design) -> List<Int> {
 
 fn Cog.moved(self, to: [Int]) -> Cog { Cog { ..self, shaft: to[@shaft] } }
 
-// Each part is named by its number, and `clutches` goes by those numbers too.
+// Each part is named by its number, and `clutches` goes by those numbers too. The trips' numbers
+// follow on from the parts'.
 pub data Assembled { kit: Kit, shafts: List<Shaft>, clutches: Map<Int, Clutch> }
 pub data Built { machine: Machine, shafts: List<Shaft>, clutches: Map<Int, Clutch> }
 
@@ -316,16 +395,31 @@ pub fn Design.kit(self) -> Assembled {
     }
   }
 
-  for bell in @bells {
-    _ = kit.bell(shafts[bell.shaft], bell.pins.map(pin => Fraction(pin, 12)))
+  for bell in @bells { _ = kit.bell(shafts[bell.shaft], twelfths(bell.pins)) }
+  for number, trip in @trips {
+    (engages_at, releases_at) = (twelfths(trip.engages_at), twelfths(trip.releases_at))
+    kit.trip(
+      "{@parts.size + number}",
+      shafts[trip.shaft],
+      clutches[trip.clutch],
+      engages_at,
+      releases_at,
+    )
   }
 
   Assembled { kit, shafts, clutches }
 }
 
+fn twelfths(pins: [Int]) -> List<Fraction> { pins.map(pin => Fraction(pin, 12)) }
+
 fn Cog.on(self, shafts: [Shaft]) -> clockwork.Gear { shafts[@shaft].gear(@teeth) }
 
 pub fn Built.angles(self) -> List<Fraction> { @shafts.map(shaft => @machine.angle(shaft)) }
+
+// Returns the numbers of the clutches that are engaged.
+pub fn Built.engaged(self) -> List<Int> {
+  @clutches.keys().filter(number => @machine.is_engaged(@clutches[number]))
+}
 
 // Turns the crank, and returns the numbers of the parts in a jam.
 pub fn Built.turn(edit self, ticks: Int) -> List<Int>? {
@@ -338,14 +432,8 @@ pub fn Built.turn(edit self, ticks: Int) -> List<Int>? {
 
 // Sets the clutches at random, and returns the numbers of those that are engaged.
 pub fn Built.shift(edit self, edit rng: random.Rng) -> List<Int> {
-  var engaged = List<Int>()
-  for number, clutch in @clutches {
-    is_engaged = rng.below(3) > 0
-    @machine.set_clutch(clutch, is_engaged)
-    if is_engaged { engaged.push(number) }
-  }
-
-  engaged
+  for _, clutch in @clutches { @machine.set_clutch(clutch, rng.below(3) > 0) }
+  @engaged()
 }
 
 // Each sector reverses the other's driver as it engages, and each bounce is shorter than the last.

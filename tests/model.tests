@@ -1,12 +1,21 @@
 // A slow, plain version of the machine, which shares no code with it and keeps no solutions. At
-// every end of every sector it tries each way that the sectors could stand, and it adds each step
-// to every shaft's angle.
+// every end of every sector, and every trip's pin, it tries each way that the sectors could stand,
+// and it adds each step to every shaft's angle.
 
 import ./designs { Design, Index }
 import ./motion { Demands, Sum, least_motion }
 import ./ratio { Ratio }
 
-pub data Model { design: Design, angles: List<Ratio>, strikes: List<(Int, Ratio)> = [] }
+// `engaged` has clutches' numbers among the parts, in order.
+pub data Model {
+  design: Design,
+  angles: List<Ratio>,
+  engaged: List<Int> = [],
+  strikes: List<(Int, Ratio)> = [],
+  changes: List<Change> = [],
+}
+
+pub data Change { trip: Int, clutch: Int, is_engaged: Bool, crank_angle: Ratio }
 
 pub type Ending = finished | jammed | chattering
 
@@ -16,17 +25,23 @@ pub fn Model.new(take design: Design) -> Model {
   Model { angles: List.filled(design.shaft_count, Ratio(0)), design }
 }
 
-// Whether turning the crank some way in a direction, with only these parts in play, could end like
-// this. Where sectors at their edges leave a choice of motions, it follows each, a step at a time.
+pub fn Model.parts_in_play(self) -> List<Int> {
+  List
+    .filled_by(@design.parts.size, part => part)
+    .filter(part => @design.parts[part] is not :clutch(_, _) or @engaged.has(part))
+}
+
+// Whether turning the crank some way in a direction could end like this. Where sectors at their
+// edges leave a choice of motions, it follows each, a step at a time.
 pub fn Model.could_end(
   self,
-  parts: [Int],
   direction: Int,
   distance: Ratio,
   wanted: Model,
   ending: Ending,
 ) -> Bool {
-  var ways: List<(Model, Ratio)> = [(Model { ..self, strikes: [] }, distance)], next = 0
+  var ways: List<(Model, Ratio)> = [(Model { ..self, strikes: [], changes: [] }, distance)]
+  var next = 0
   while ways.get(next) is some(way) {
     (model, left) = copy way
     next += 1
@@ -36,13 +51,13 @@ pub fn Model.could_end(
       continue
     }
 
-    motions = model.motions(parts, direction)
+    motions = model.motions(model.parts_in_play(), direction)
     if model == wanted and ending == (if motions.is_empty() { :jammed } else { :chattering }) {
       return true
     }
 
     for Motion { speeds, .. } in motions {
-      step = model.distance_to_an_edge(speeds, left)
+      step = model.distance_to_a_pin(speeds, model.distance_to_an_edge(speeds, left))
       _ = ways.push_unique((model.after(speeds, step), left.minus(step)))
     }
   }
@@ -54,7 +69,53 @@ fn Model.after(self, speeds: [Ratio], step: Ratio) -> Model {
   var model = copy self
   model.ring(speeds, step)
   for shaft, speed in speeds { model.angles[shaft] = @angles[shaft].plus(speed.times(step)) }
+  model.work_clutches(speeds)
   model
+}
+
+fn Model.distance_to_a_pin(self, speeds: [Ratio], limit: Ratio) -> Ratio {
+  var least = copy limit
+  for trip in @design.trips {
+    if speeds[trip.shaft].sign() <= 0 { continue }
+    for pin in trip.engages_at + trip.releases_at {
+      turns = @angles[trip.shaft].minus(Ratio(pin, 12))
+      distance = Ratio(turns.floor() + 1).minus(turns).over(speeds[trip.shaft])
+      if distance.is_below(least) { least = distance }
+    }
+  }
+
+  least
+}
+
+// Whether a shaft has just come forward to one of these pins.
+fn Model.has_reached(self, shaft: Int, pins: [Int], speeds: [Ratio]) -> Bool {
+  speeds[shaft].sign() > 0 and pins.any(pin => {
+    turns = @angles[shaft].minus(Ratio(pin, 12))
+    turns == Ratio(turns.floor())
+  })
+}
+
+// Finds how each clutch ends up after a step at these speeds, and which trip was first to do that.
+fn Model.work_clutches(edit self, speeds: [Ratio]) {
+  var changes = List<Change>(), engaged = List<Int>()
+  for clutch in @design.clutches() {
+    engaging = @design.trips.find_where(trip => {
+      trip.clutch == clutch and @has_reached(trip.shaft, trip.engages_at, speeds)
+    })
+
+    releasing = @design.trips.find_where(trip => {
+      trip.clutch == clutch and @has_reached(trip.shaft, trip.releases_at, speeds)
+    })
+
+    is_engaged = releasing is none and (engaging is not none or @engaged.has(clutch))
+    if is_engaged { engaged.push(clutch) }
+    if is_engaged != @engaged.has(clutch) and (releasing else engaging) is some(trip) {
+      changes.push(Change { trip, clutch, is_engaged, crank_angle: @angles[0] })
+    }
+  }
+
+  @engaged = engaged
+  @changes += changes.sorted_by(change => change.trip)
 }
 
 fn Model.distance_to_an_edge(self, speeds: [Ratio], limit: Ratio) -> Ratio {
