@@ -1,8 +1,8 @@
-// Runs the machine beside its plain version, and compares angles, strikes, jams and forecasts.
+// Runs the machine beside its plain version, and compares all that a caller can see.
 
 import random
 import /bench/display { Display, Layout }
-import /tests/designs { Design, dying_bounce, random_crowd, random_design, random_tree }
+import /tests/designs { Design, dying_bounce, random_crowd, random_design, random_toy, random_tree }
 import ./fraction { Fraction }
 import ./kit { Clutch, Kit, Shaft }
 import ./machine { Machine }
@@ -35,6 +35,7 @@ fn Pair.turn(edit self, ticks: Int) -> ignorable Jam? {
   expect jam == jam_in(() => @plain.turn(ticks))
   expect @shafts.map(shaft => @tuned.angle(shaft)) == @shafts.map(shaft => @plain.angle(shaft))
   expect @tuned.take_strikes() == @plain.take_strikes()
+  expect @tuned.take_changes() == @plain.take_changes()
   jam
 }
 
@@ -97,6 +98,13 @@ test "so do mechanisms whose phases take two or three words" (seed: Int) {
   wheel_count = 32 + rng.below(40)
   design = random_crowd(edit rng, wheel_count)
   play_at_random(design, edit rng, ticks_per_turn: 7)
+}
+
+test "so do toys with trips, and their chatter" (seed: Int) {
+  var rng = random.new(seed)
+  design = random_toy(edit rng)
+  ticks_per_turn = rng.choice([1, 2, 12, 360, 1 << 62]) else panic("there are some")
+  play_at_random(design, edit rng, ticks_per_turn)
 }
 
 test "chatter stops both at the same place, again and again" {

@@ -7,6 +7,7 @@ import ./kit { Clutch, Combination, Kit, Shaft }
 import ./motions { Jam, Motion, Motions }
 import ./solver { Direction }
 import ./arc { Arc, Phase }
+import ./trips { Change, Trip }
 
 // The angle is `offset + speed * time`.
 data Course { offset: Fraction = fraction.zero, speed: Fraction = fraction.zero }
@@ -31,10 +32,13 @@ pub type PlainMachine {
   motion: Frozen<Motion>? = none,
   courses: List<Course>,
   approaches: List<Approach?>,
+
+  // These are for the wheels, and then for the trips, whose pins count as edges.
   last_edges: List<Fraction?>,
   runs: List<Run?>,
   is_chattering: Bool = false,
   struck: List<Strike> = [],
+  changes: List<Change> = [],
   time: Fraction = fraction.zero,
 }
 
@@ -45,8 +49,8 @@ pub fn PlainMachine.new(take design: Kit, ticks_per_turn: Int, max_rebounds: Siz
     combination: design.first_combination(),
     courses: List.filled(design.shaft_count, Course {}),
     approaches: List<Approach?>.filled(design.intermittents.size, none),
-    last_edges: List<Fraction?>.filled(design.intermittents.size, none),
-    runs: List<Run?>.filled(design.intermittents.size, none),
+    last_edges: List<Fraction?>.filled(design.intermittents.size + design.trips.size, none),
+    runs: List<Run?>.filled(design.intermittents.size + design.trips.size, none),
     design,
   }
 }
@@ -54,6 +58,8 @@ pub fn PlainMachine.new(take design: Kit, ticks_per_turn: Int, max_rebounds: Siz
 pub fn PlainMachine.angle(self, shaft: Shaft) -> Fraction { @courses[shaft.index].angle_at(@time) }
 
 pub fn PlainMachine.take_strikes(edit self) -> List<Strike> { replace(edit @struck, []) }
+
+pub fn PlainMachine.take_changes(edit self) -> List<Change> { replace(edit @changes, []) }
 
 pub fn PlainMachine.set_clutch(edit self, clutch: Clutch, is_engaged: Bool) {
   if @combination.clutches[clutch.index] == is_engaged { return }
@@ -85,6 +91,10 @@ pub fn PlainMachine.turn(edit self, ticks: Int) fails Jam {
       if approach?.time is some(time) and time.compare(stop) < 0 { stop = time }
     }
 
+    for trip in @design.trips {
+      if @next_pin(trip) is some(pin) and pin.time.compare(stop) < 0 { stop = pin.time }
+    }
+
     @advance(stop)
   }
 }
@@ -104,13 +114,25 @@ fn PlainMachine.next_motion(edit self) -> Frozen<Motion> fails Jam {
   if not @is_chattering { return @motions.get(@design, @combination) }
 
   var parts = List<Text>()
-  for index, wheel in @design.intermittents {
-    if @runs[index] is some(run) and run.count > 0 and run.last.floor() == @time.floor() {
-      parts.push(@design.parts[wheel.fork.part].name)
+  for place in 0..=@design.parts.size {
+    for number, trip in @design.trips {
+      if trip.parts_before == place and @is_bouncing(@approaches.size + number) {
+        parts.push(trip.name)
+      }
+    }
+
+    if @design.parts.get(place) is some(part)
+        and part.kind is :intermittent(index)
+        and @is_bouncing(index) {
+      parts.push(part.name)
     }
   }
 
   fail Jam { parts, cause: :chatter }
+}
+
+fn PlainMachine.is_bouncing(self, index: Size) -> Bool {
+  @runs[index] is some(run) and run.count > 0 and run.last.floor() == @time.floor()
 }
 
 fn PlainMachine.engage(edit self) fails Jam {
@@ -165,7 +187,8 @@ fn PlainMachine.advance(edit self, take time: Fraction) {
     approach = @approaches[index] else continue
     if approach.time == time {
       @combination.phases.set(index, approach.edge.on_arrival)
-      @record_arrival(index, approach.edge.angle, time)
+      @note_edge(index, approach.edge.angle)
+      @record_arrival(index, time)
       @approaches[index] = none
       @motion = none
     } else {
@@ -173,7 +196,49 @@ fn PlainMachine.advance(edit self, take time: Fraction) {
     }
   }
 
+  @work_clutches(time)
   @time = time
+}
+
+data Pin { angle: Fraction, time: Fraction, engages: Bool }
+
+fn PlainMachine.next_pin(self, trip: Trip) -> Pin? {
+  course = @courses[trip.pins.shaft]
+  if course.speed.sign() <= 0 { return none }
+
+  var next: Pin? = none
+  for at, mark in trip.pins.angles {
+    angle = mark.add(course.angle_at(@time).sub(mark).floor()).add(fraction.one)
+    if next is some(pin) and pin.angle.compare(angle) < 0 { continue }
+    next = Pin { angle, time: course.time_at(angle), engages: trip.engages[at] }
+  }
+
+  next
+}
+
+fn PlainMachine.work_clutches(edit self, time: Fraction) {
+  var acting = List<(Size, Trip, Bool)>()
+  for number, trip in copy @design.trips {
+    if @next_pin(trip) is some(pin) and pin.time == time {
+      @note_edge(@approaches.size + number, pin.angle)
+      acting.push((number, trip, pin.engages))
+    }
+  }
+
+  for (number, trip, is_engaged) in acting {
+    @record_arrival(@approaches.size + number, time)
+    is_released = acting.any(((_, other, engages)) => other.clutch == trip.clutch and not engages)
+    if is_engaged == is_released or is_engaged == @combination.clutches[trip.clutch.index] {
+      continue
+    }
+
+    @combination.clutches[trip.clutch.index] = is_engaged
+    crank_angle = @courses[solver.crank].angle_at(time)
+    @changes.push(Change { trip: trip.name, clutch: trip.clutch, is_engaged, crank_angle })
+    @motion = none
+  }
+
+  if @is_chattering { @motion = none }
 }
 
 fn PlainMachine.ring_until(edit self, time: Fraction) {
@@ -197,9 +262,12 @@ fn PlainMachine.ring_until(edit self, time: Fraction) {
   }
 }
 
-fn PlainMachine.record_arrival(edit self, wheel: Size, edge: Fraction, time: Fraction) {
+fn PlainMachine.note_edge(edit self, wheel: Size, edge: Fraction) {
   if @last_edges[wheel] != edge { @end_runs() }
   @last_edges[wheel] = edge
+}
+
+fn PlainMachine.record_arrival(edit self, wheel: Size, time: Fraction) {
   if edit @runs[wheel] is some(run) and run.last.floor() == time.floor() {
     gap = time.sub(run.last)
     run.last = time

@@ -1,9 +1,9 @@
 // What a machine keeps or forgets changes nothing else that a caller can see.
 
-import clockwork { Clutch, Direction, Fraction, Jam, Machine, Shaft, Strike }
+import clockwork { Change, Clutch, Direction, Fraction, Jam, Machine, Shaft, Strike }
 import random
 import /bench/display { Display }
-import ./designs { random_crowd, random_design, random_steering, random_tree }
+import ./designs { Design, random_crowd, random_design, random_steering, random_toy, random_tree }
 
 type Forecast = moves(List<Fraction>, List<Shaft>) | jams(Jam)
 
@@ -12,13 +12,13 @@ fn forecast(edit machine: Machine, shafts: [Shaft], direction: Direction) -> For
   :moves(shafts.map(shaft => motion.speed(shaft)), motion.loose_shafts())
 }
 
-data Outcome { jam: Jam?, angles: List<Fraction>, strikes: List<Strike> }
+data Outcome { jam: Jam?, angles: List<Fraction>, strikes: List<Strike>, changes: List<Change> }
 
 fn turn(edit machine: Machine, shafts: [Shaft], ticks: Int) -> Outcome {
   var found: Jam? = none
   machine.turn(ticks) catch jam { found = jam }
   angles = shafts.map(shaft => machine.angle(shaft))
-  Outcome { jam: found, angles, strikes: machine.take_strikes() }
+  Outcome { jam: found, angles, strikes: machine.take_strikes(), changes: machine.take_changes() }
 }
 
 // Two machines that get the same calls, but `busy` also forecasts after every turn.
@@ -50,6 +50,17 @@ test "a machine with room for few solutions does the same as one with room for a
     else => random_design(edit rng, shaft_count)
   }
 
+  play_twins(design, limit, edit rng)
+}
+
+test "so does one with trips" (seed: Int) {
+  var rng = random.new(seed)
+  limit = 2 + rng.below(4) * rng.below(10)
+  design = random_toy(edit rng)
+  play_twins(design, limit, edit rng)
+}
+
+fn play_twins(design: Design, limit: Size, edit rng: random.Rng) {
   built = design.kit()
   var twins = Twins {
     busy: Machine(built.kit, ticks_per_turn: 7, max_solutions: limit),

@@ -1,6 +1,6 @@
 // What a machine holds on to in a long test.
 
-import clockwork { Clutch, Kit, Machine, Sector, Shaft, crank, frame }
+import clockwork { Clutch, Fraction, Kit, Machine, Sector, Shaft, crank, frame }
 import random
 import sim
 import /bench/display { Display }
@@ -18,7 +18,7 @@ fn most_held(edit machine: Machine, rounds: Int, work: fn(edit Machine)) -> Int 
   var most = 0
   for _ in 0..rounds {
     work(edit machine)
-    _ = machine.take_strikes()
+    _ = (machine.take_strikes(), machine.take_changes())
     most = max(most, bytes_held(machine))
   }
 
@@ -103,5 +103,27 @@ test "so does any machine's, whatever is new in each combination that it comes t
   new = bytes_held(machine)
   early = most_held(edit machine, rounds: 120, (edit toy) => adder.play(edit toy, habit, edit rng))
   late = most_held(edit machine, rounds: 360, (edit toy) => adder.play(edit toy, habit, edit rng))
+  expect late - new <= (early - new) * 5 / 4
+}
+
+test "so does that of one whose trips keep coming to new settings of its clutches" {
+  var kit = Kit()
+  for nth, teeth in [23, 29, 31, 37, 41, 43, 47, 53, 59, 61, 67, 71] {
+    [cam, figure] = [kit.shaft(), kit.shaft()]
+    kit.chain("chain {nth}", crank.gear(20), cam.gear(teeth))
+    go = kit.clutch("clutch {nth}", cam, figure)
+    kit.trip("trip {nth}", cam, go, engages_at: [Fraction(1, 3)], releases_at: [Fraction(5, 6)])
+  }
+
+  var machine = Machine(kit, ticks_per_turn: 1, max_solutions: 100)
+  new = bytes_held(machine)
+  early = most_held(edit machine, rounds: 50, (edit toy) => toy.turn(1) catch _ {
+    panic("it has no loop")
+  })
+
+  late = most_held(edit machine, rounds: 150, (edit toy) => toy.turn(1) catch _ {
+    panic("it has no loop")
+  })
+
   expect late - new <= (early - new) * 5 / 4
 }

@@ -1,8 +1,8 @@
 // The rules in NOTES.md, tried on random mechanisms.
 
-import clockwork { Fraction }
+import clockwork { Fraction, Jam }
 import random
-import ./designs { Cog, Design, Index, random_crowd, random_design }
+import ./designs { Built, Cog, Design, Index, random_crowd, random_design, random_toy }
 
 fn teeth_passed(cog: Cog, angles: [Fraction]) -> Fraction {
   angles[cog.shaft].mul(Fraction(cog.teeth))
@@ -87,5 +87,61 @@ test "one call of coarse ticks does the same as many calls of fine ones" (seed: 
     expect coarse.turn(ticks) == jam
     expect coarse.angles() == fine.angles()
     expect coarse.machine.take_strikes() == fine.machine.take_strikes()
+  }
+}
+
+test "with trips, a clutch changes only as is listed, and never slips while it's engaged" (
+  seed: Int,
+) {
+  var rng = random.new(seed)
+  design = random_toy(edit rng)
+  var built = design.build(ticks_per_turn: 24)
+  _ = built.shift(edit rng)
+  for _ in 0..100 {
+    (before, engaged) = (built.angles(), built.engaged())
+    is_jammed = built.turn(rng.below(5) - 1) is not none
+    changes = built.machine.take_changes()
+    for number, clutch in built.clutches {
+      var is_engaged = engaged.has(number)
+      for change in changes.filter(change => change.clutch == clutch) {
+        expect change.is_engaged != is_engaged
+        is_engaged = change.is_engaged
+      }
+
+      expect built.machine.is_engaged(clutch) == is_engaged
+    }
+
+    // One that's released just as the turn ends has held all the way.
+    sooner = changes.filter(change => change.crank_angle != built.angles()[0])
+    held =
+      engaged.filter(number => not sooner.any(change => change.clutch == built.clutches[number]))
+    expect_no_slip(design, held, before, built.angles())
+    if is_jammed { _ = built.shift(edit rng) }
+  }
+}
+
+fn jam_in_turn(edit built: Built, ticks: Int) -> Jam? {
+  built.machine.turn(ticks) catch jam { return jam }
+  none
+}
+
+test "the size of a tick doesn't change what trips do, short of chatter" (seed: Int) {
+  var rng = random.new(seed)
+  design = random_toy(edit rng)
+  var coarse = design.build(ticks_per_turn: 2), fine = design.build(ticks_per_turn: 2 * 18)
+  for _ in 0..8 {
+    ticks = rng.below(9) - 3
+    var jam: Jam? = none
+    for _ in 0..ticks.abs() * 18 { jam = jam_in_turn(edit fine, ticks.sign()) }
+    coarse_jam = jam_in_turn(edit coarse, ticks)
+    if coarse_jam?.cause == :chatter { return }
+
+    expect coarse_jam == jam and coarse.angles() == fine.angles()
+    expect coarse.machine.take_strikes() == fine.machine.take_strikes()
+    expect coarse.machine.take_changes() == fine.machine.take_changes()
+    if jam is not none {
+      var same_rng = copy rng
+      expect coarse.shift(edit rng) == fine.shift(edit same_rng)
+    }
   }
 }
