@@ -55,7 +55,7 @@ fn Hammer.find_pin(edit self, pins: Pins, angle: Fraction) {
 }
 
 // Moves on to the pin that comes once this many have passed in the turn.
-inline fn Hammer.pass(edit self, pins: Pins, passed: Size) {
+internal inline fn Hammer.pass(edit self, pins: Pins, passed: Size) {
   if passed < pins.angles.size {
     @pin = passed
   } else {

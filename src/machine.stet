@@ -62,9 +62,7 @@ pub type Machine {
   // Its drivers are those of the wheels, and then the shafts of the trips.
   rebounds: Rebounds,
 
-  // `acting` has the pins that have arrived at this moment, until they all have.
   trip_hammers: List<Hammer>,
-  acting: List<Action> = [],
   internal readonly changes: List<Change> = [],
 }
   // Meshed gears always stand in the ratio of their teeth.
@@ -333,9 +331,13 @@ fn Machine.drive(edit self, ticks: Int) fails Jam {
     if moment.compare(present) < 0 { panic("an event is due in the past") }
     proof @runs_on(start, present.value(), moment.value(), ticks)
     present = moment
-    @arrive(source, present)
-    while @agenda.first_until(present) is some(another) { @arrive(another, present) }
-    if not @acting.is_empty() { @work_clutches(present) }
+    var due: Size? = source
+    while due is some(wheel) and wheel < @first_trip() {
+      @arrive(wheel, present)
+      due = @agenda.first_until(present)
+    }
+
+    if due is not none { @work_clutches(present) }
     if present.compare(goal) == 0 { break }
     if @status is not :running { @engage(present) }
   }
@@ -366,54 +368,59 @@ inline fn Machine.strike(edit self, bell: Size) {
 
 inline fn Machine.first_trip(self) -> Int { @hammers.size + @places.size }
 
-// Takes an event that may change the shafts' speeds.
-inline fn Machine.arrive(edit self, source: Size, moment: Time) {
-  proved require @status is :running | :arrived, @room == 0
-
-  if source < @first_trip() {
-    @reach_edge(source - @hammers.size, moment)
-  } else {
-    @reach_pin(source - @first_trip(), moment)
-  }
-}
-
-fn Machine.reach_pin(edit self, number: Size, moment: Time) {
-  proved require @room == 0
-
-  edit hammer = @trip_hammers[number]
-  @rebounds.reach(@places.size + number, :pin(hammer.turn, hammer.pin))
-  @acting.push(@design.trips[number].act(number, edit hammer, @courses, moment))
-  @watch_trip(number, moment)
-}
-
-// Lets all the pins that have arrived act together. If they change no clutch, the shafts go on as
+// Lets all the pins that arrive now act together. If they change no clutch, the shafts go on as
 // they were, unless that's chatter.
 fn Machine.work_clutches(edit self, moment: Time) {
   proved require @status is :running | :arrived, @room == 0
 
-  var actions = replace(edit @acting, [])
+  var actions = List<Action>()
+  while @agenda.first_until(moment) is some(source) {
+    actions.push(@reach_pin(source - @first_trip(), moment))
+  }
+
   for action in actions { @rebounds.count(@places.size + action.trip, moment) }
   if @rebounds.are_too_many { @status = :arrived }
 
   trips.overrule(edit actions)
-  for Action { trip, clutch, engages, crank_angle } in actions {
-    if @is_engaged(clutch) == engages { continue }
-    @status = :changed
-    @combination.clutches[clutch.index] = engages
-    @changes.push(Change {
-      trip: @design.trips[trip].name,
-      clutch,
-      is_engaged: engages,
-      crank_angle,
-    })
-  }
+  for action in actions { @act(action, moment) }
+}
+
+fn Machine.reach_pin(edit self, number: Size, moment: Time) -> Action {
+  proved require @room == 0
+
+  trip = @design.trips[number]
+  edit hammer = @trip_hammers[number]
+  action = Action { trip: number, clutch: trip.clutch, engages: trip.engages[hammer.pin] }
+  @rebounds.reach(@places.size + number, :pin(hammer.turn, hammer.pin))
+  hammer.pass(trip.pins, hammer.pin + 1)
+  @watch_trip(number, moment)
+  action
+}
+
+// Sets a trip's clutch, and lists that if it's a change.
+fn Machine.act(edit self, action: Action, moment: Time) {
+  proved require @status is not :jammed, @room == 0
+
+  trip = @design.trips[action.trip]
+  if @is_engaged(trip.clutch) == action.engages { return }
+
+  @status = :changed
+  @combination.clutches[trip.clutch.index] = action.engages
+  crank_angle = @courses.angle_at(solver.crank, moment)
+  @changes.push(Change {
+    trip: trip.name,
+    clutch: trip.clutch,
+    is_engaged: action.engages,
+    crank_angle,
+  })
 }
 
 // Puts a wheel's driver on the edge that it was heading for.
-fn Machine.reach_edge(edit self, wheel: Size, moment: Time) {
+fn Machine.arrive(edit self, source: Size, moment: Time) {
   proved require @status is :running | :arrived, @room == 0
   claim @status is :arrived
 
+  wheel = source - @hammers.size
   edge = @places[wheel].next(@courses.heading(@design.intermittents[wheel].driver))
   @move_to(wheel, edge)
   @rebounds.reach(wheel, :edge(edge))

@@ -1,10 +1,8 @@
 // Trips, which let pins on a shaft work a clutch.
 
-import ./bells { Hammer, Pins }
-import ./course { Courses }
+import ./bells { Pins }
 import ./fraction { Fraction }
 import ./kit { Clutch }
-import ./time { Time }
 
 // What a trip did to its clutch. `crank_angle` is where the crank was at that very moment.
 pub data Change { trip: Text, clutch: Clutch, is_engaged: Bool, crank_angle: Fraction }
@@ -33,19 +31,7 @@ internal fn Trip.new(
 }
 
 // A pin's arrival at the trip with this number.
-internal data Action { trip: Size, clutch: Clutch, engages: Bool, crank_angle: Fraction }
-
-// Takes the pin that's due now, and moves the trip's hammer on to the next.
-internal fn Trip.act(
-  self,
-  number: Size,
-  edit hammer: Hammer,
-  courses: Courses,
-  now: Time,
-) -> Action {
-  engages = @engages[hammer.pin]
-  Action { trip: number, clutch: @clutch, engages, crank_angle: hammer.strike(@pins, courses, now) }
-}
+internal data Action { trip: Size, clutch: Clutch, engages: Bool }
 
 // Drops each of one moment's actions that engages a clutch which another releases.
 internal fn overrule(edit actions: List<Action>) {
