@@ -103,8 +103,18 @@ test "so do mechanisms whose phases take two or three words" (seed: Int) {
 test "so do toys with trips, and their chatter" (seed: Int) {
   var rng = random.new(seed)
   design = random_toy(edit rng)
-  ticks_per_turn = rng.choice([1, 2, 12, 360, 1 << 62]) else panic("there are some")
+  ticks_per_turn = rng.choice([1, 2, 12, 360]) else panic("there are some")
   play_at_random(design, edit rng, ticks_per_turn)
+}
+
+// These don't reverse themselves. One that does can be left with a swing of a few ticks, and then a
+// turn has more changes than could ever be listed.
+test "so do branching toys with trips, when times are long" (seed: Int) {
+  var rng = random.new(seed)
+  shaft_count = 3 + rng.below(10)
+  var design = random_tree(edit rng, shaft_count, least_teeth: 8)
+  design.add_trips(edit rng)
+  play_at_random(design, edit rng, ticks_per_turn: 1 << 62)
 }
 
 test "chatter stops both at the same place, again and again" {

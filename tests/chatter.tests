@@ -180,6 +180,22 @@ test "nor does one whose pins come ever sooner" {
   expect machine.take_changes().size == 400
 }
 
+test "nor do trips that swing an arm steadily, however small the swing" {
+  var kit = Kit()
+  [back, arm, mirror] = [kit.shaft(), kit.shaft(), kit.shaft()]
+  kit.mesh("back", crank.gear(20), back.gear(20))
+  kit.mesh("mirror", arm.gear(20), mirror.gear(20))
+  (up, down) = (kit.clutch("up", crank, arm), kit.clutch("down", back, arm))
+  for (shaft, from, to) in [(arm, up, down), (mirror, down, up)] {
+    kit.trip("let go", shaft, from, releases_at: [Fraction(1, 4000)])
+    kit.trip("take up", shaft, to, engages_at: [Fraction(1, 4000)])
+  }
+
+  var machine = start(kit, engaged: [up], max_rebounds: each(1, 100))
+  machine.turn(1)
+  expect machine.take_changes().size == 4000 and machine.angle(arm) == Fraction(0)
+}
+
 // This is the creeping driver above, but its arm is rocked by clutches.
 test "a driver that trips rock as it creeps past an edge doesn't chatter" {
   var kit = Kit()

@@ -259,8 +259,7 @@ pub fn random_adder(edit rng: random.Rng, wheel_count: Int) -> Design {
   Design { shaft_count, parts, bells: [] }
 }
 
-// Returns a mechanism of any of several kinds, with more clutches, and trips that work them. Many
-// pins are at the same angles as each other, or as bells' pins and the ends of sectors.
+// Returns a mechanism of any of several kinds, with trips.
 pub fn random_toy(edit rng: random.Rng) -> Design {
   shaft_count = 3 + rng.below(5)
   var design = match rng.below(7) {
@@ -271,27 +270,27 @@ pub fn random_toy(edit rng: random.Rng) -> Design {
       random_tree(edit rng, shaft_count, least_teeth: if rng.below(4) == 0 { 1 << 40 } else { 2 })
   }
 
+  design.add_trips(edit rng)
+  design
+}
+
+// Adds more clutches, and trips that work any of them. Many pins are at the same angles as each
+// other, or as bells' pins and the ends of sectors.
+pub fn Design.add_trips(edit self, edit rng: random.Rng) {
   for _ in 0..1 + rng.below(2) {
-    (from, to) = (rng.below(design.shaft_count), rng.below(2 * design.shaft_count))
-    design.parts.push(:clutch(from, min(to, design.shaft_count)))
-    if to >= design.shaft_count { design.shaft_count += 1 }
+    (from, to) = (rng.below(@shaft_count), rng.below(2 * @shaft_count))
+    @parts.push(:clutch(from, min(to, @shaft_count)))
+    if to >= @shaft_count { @shaft_count += 1 }
   }
 
-  clutches = design.clutches()
+  clutches = @clutches()
   for _ in 0..2 + rng.below(4) {
-    shaft = rng.below(design.shaft_count) * min(rng.below(3), 1)
+    shaft = rng.below(@shaft_count) * min(rng.below(3), 1)
     (clutch, step) = (clutches[rng.below(clutches.size)], 1 + rng.below(4))
     engages_at = List.filled_by(rng.below(4), _ => step * (rng.below(12) - 3))
     releases_at = List.filled_by(rng.below(3), _ => step * (rng.below(12) - 3))
-    design.trips.insert(rng.below(design.trips.size + 1), Cam {
-      shaft,
-      clutch,
-      engages_at,
-      releases_at,
-    })
+    @trips.insert(rng.below(@trips.size + 1), Cam { shaft, clutch, engages_at, releases_at })
   }
-
-  design
 }
 
 // Returns two shafts that trips reverse, each as it comes forward to a pin. They go back more
