@@ -123,6 +123,13 @@ internal spec fn Kit.allows(self, clutches: [Bool], motion: [Rational]) -> Bool 
   }
 }
 
+// Whether they allow any motion in which the crank goes this way.
+internal spec fn Kit.can_turn(self, clutches: [Bool], sign: Int) -> Bool {
+  any motion: [Rational] {
+    @allows(clutches, motion) and value_of(crank.index, motion).sign() == sign
+  }
+}
+
 // Whether the frame is at 0 and all the gearing stands in its ratios, at these angles.
 internal spec fn Kit.is_in_step(self, angles: [Rational]) -> Bool {
   opaque
@@ -329,6 +336,7 @@ pub fn Kit.trip(
 ) {
   require shaft.index < @shaft_count, clutch.index < @clutch_count
   claim @parts == old @parts
+  claim @trips.last() is some(added) and added.name == name and added.clutch == clutch
 
   @trips.push(Trip(name, shaft.index, clutch, engages_at, releases_at, parts_before: @parts.size))
 }

@@ -19,7 +19,7 @@ import ./rebounds { Rebounds }
 import ./solver { Direction }
 import ./speeds { Speeds }
 import ./time { Time }
-import ./trips { Action, Change }
+import ./trips { Action, Change, State }
 
 // The shafts have their speeds unless a wheel has just arrived at an edge, or a clutch or the
 // direction has changed. A jam stays until the caller changes one of those.
@@ -64,6 +64,7 @@ pub type Machine {
 
   trip_hammers: List<Hammer>,
   internal readonly changes: List<Change> = [],
+  stops: ProofOnly<List<List<Rational>>> = proof_only([]),
 }
   // Meshed gears always stand in the ratio of their teeth.
   claim @design.is_in_step(@angles())
@@ -83,6 +84,17 @@ pub type Machine {
   claim @room == 0 or @agenda.is_clear_until(integer(@now + @room.abs()))
 
 internal spec fn Machine.angles(self) -> [Rational] { @courses.angles_at(integer(@now)) }
+
+internal spec fn Machine.state(self) -> State { @state_at(integer(@now)) }
+
+spec fn Machine.state_at(self, time: Rational) -> State {
+  State {
+    angles: @courses.angles_at(time),
+    clutches: @combination.clutches,
+    changes: @changes,
+    stops: @stops,
+  }
+}
 
 internal spec fn Machine.explains(self, jam: Jam) -> Bool {
   jam.cause is :chatter or jam.is_conflict_in(@design, @combination)
@@ -165,7 +177,7 @@ pub fn Machine.is_engaged(self, clutch: Clutch) -> Bool { @combination.clutches[
 // Engages or releases a clutch, until a trip's pin next acts on it. Nothing moves, and a jam that
 // it causes is found by the next turn.
 pub fn Machine.set_clutch(edit self, clutch: Clutch, is_engaged: Bool) {
-  claim @is_as(old self)
+  claim @is_as(old self), @changes == old @changes
   claim @combination.clutches == (old @combination.clutches).with_item_at(clutch.index, is_engaged)
 
   if @is_engaged(clutch) == is_engaged { return }
@@ -179,10 +191,22 @@ pub inline fn Machine.turn(edit self, ticks: Int) fails Jam {
   spec start = (old self).angles()
   spec asked = over(ticks, old @ticks_per_turn)
 
-  claim @is_built_as(old self), @combination.clutches == old @combination.clutches
+  claim @is_built_as(old self)
 
-  // No tooth or engaged clutch slips, and no ratchet runs backward.
-  claim @design.allows(@combination.clutches, between(start, @angles()))
+  // No tooth or engaged clutch slips, no ratchet runs backward, and a clutch changes only as
+  // listed.
+  claim @state().follows((old self).state(), @design)
+  claim if @design.trips.is_empty() {
+    @combination.clutches == old @combination.clutches
+      and @design.allows(@combination.clutches, between(start, @angles()))
+  } by {
+    unfold @state().follows((old self).state(), @design)
+  }
+
+  // If the crank can't start to turn, nothing happens.
+  claim if ticks != 0 and not @design.can_turn(old @combination.clutches, ticks.sign()) {
+    fails and @state() == (old self).state()
+  }
 
   // The crank goes all the way, or else it stops short. Nothing moves unless the crank does.
   claim if succeeds { @crank_since(start) == asked }
@@ -196,7 +220,7 @@ pub inline fn Machine.turn(edit self, ticks: Int) fails Jam {
   claim if fails jam { @explains(jam) }
   claim if fails jam { @is_jammed_by(jam, ticks) }
   claim if (old self).is_jammed_by(old @last_jam, ticks) {
-    fails and @last_jam == old @last_jam and @is_as(old self)
+    fails and @last_jam == old @last_jam and @state() == (old self).state()
   }
 
   proof @runs_freely(ticks)
@@ -214,7 +238,7 @@ internal spec fn Machine.is_jammed_by(self, jam: Jam, ticks: Int) -> Bool {
 // Returns the strikes since the last call, in order, including any that came before a jam. Bells
 // that are struck at the same moment come in the order of their numbers.
 pub fn Machine.take_strikes(edit self) -> List<Strike> {
-  claim @is_as(old self), @combination == old @combination
+  claim @is_as(old self), @combination == old @combination, @changes == old @changes
 
   replace(edit @struck, [])
 }
@@ -231,7 +255,7 @@ pub fn Machine.take_changes(edit self) -> List<Change> {
 // Returns how the shafts would start to move if the crank were turned this way, or fails with the
 // jam that it would meet at once. Nothing moves.
 pub fn Machine.forecast(edit self, direction: Direction) -> Motion fails Jam {
-  claim @is_as(old self), @combination == old @combination
+  claim @is_as(old self), @combination == old @combination, @changes == old @changes
 
   var combination = Combination { ..@combination, direction }
   if direction == @combination.direction {
@@ -291,15 +315,15 @@ fn Machine.start_afresh(edit self) {
 
 // Goes from one event to the next, until the ticks are used up.
 fn Machine.drive(edit self, ticks: Int) fails Jam {
-  spec start = (old self).angles()
+  spec start = (old self).state()
 
   proved require ticks != 0
-  claim @combination.direction.sign == ticks.sign(),
-    @combination.clutches == old @combination.clutches
-  claim @setting().has_turned(start, @angles(), ticks, is_finished: succeeds)
+  claim @combination.direction.sign == ticks.sign()
+  claim @setting().has_turned(start, @state(), ticks, is_finished: succeeds)
+  claim @design.can_turn(start.clutches, ticks.sign()) or (fails and @state() == start)
   claim if fails jam { @is_jammed_by(jam, ticks) }
   claim if (old self).is_jammed_by(old @last_jam, ticks) {
-    fails and @last_jam == old @last_jam and @is_as(old self)
+    fails and @last_jam == old @last_jam and @state() == (old self).state()
   }
 
   direction: Direction = if ticks > 0 { :forward } else { :backward }
@@ -314,9 +338,10 @@ fn Machine.drive(edit self, ticks: Int) fails Jam {
   var present = Time.at_tick(@now)
   proof @starts_run(ticks)
   if @status is not :running { @engage(present) }
+  proof @can_start()
 
   while @agenda.first_until(goal) is some(source) {
-    invariant @status is :running | :arrived, present.value().compare(goal.value()) <= 0
+    invariant @status is :running, present.value().compare(goal.value()) <= 0
     invariant goal.value() == integer(@now + ticks.abs()), @room == 0
 
     // The stretches between the events so far add up to a motion that the kit allows.
@@ -333,12 +358,16 @@ fn Machine.drive(edit self, ticks: Int) fails Jam {
     present = moment
     var due: Size? = source
     while due is some(wheel) and wheel < @first_trip() {
+      invariant @status is :running | :arrived, @has_run(start, until: present.value())
+
       @arrive(wheel, present)
       due = @agenda.first_until(present)
     }
 
     if due is not none { @work_clutches(present) }
+    proof rational.compares_by_difference(present.value(), goal.value())
     if present.compare(goal) == 0 { break }
+    proof @runs_on(start, present.value(), present.value(), ticks)
     if @status is not :running { @engage(present) }
   }
 
@@ -372,6 +401,8 @@ inline fn Machine.first_trip(self) -> Int { @hammers.size + @places.size }
 // they were, unless that's chatter.
 fn Machine.work_clutches(edit self, moment: Time) {
   proved require @status is :running | :arrived, @room == 0
+  claim @status is not :jammed, @combination.direction == old @combination.direction
+  claim @has_kept_runs(old self, moment.value())
 
   var actions = List<Action>()
   while @agenda.first_until(moment) is some(source) {
@@ -382,7 +413,11 @@ fn Machine.work_clutches(edit self, moment: Time) {
   if @rebounds.are_too_many { @status = :arrived }
 
   trips.overrule(edit actions)
-  for action in actions { @act(action, moment) }
+  for action in actions {
+    invariant @status is not :jammed, @has_kept_runs(old self, moment.value())
+
+    @act(action, moment)
+  }
 }
 
 fn Machine.reach_pin(edit self, number: Size, moment: Time) -> Action {
@@ -400,19 +435,25 @@ fn Machine.reach_pin(edit self, number: Size, moment: Time) -> Action {
 // Sets a trip's clutch, and lists that if it's a change.
 fn Machine.act(edit self, action: Action, moment: Time) {
   proved require @status is not :jammed, @room == 0
+  claim @status is not :jammed, @combination.direction == old @combination.direction
+  claim @has_kept_runs(old self, moment.value())
 
+  spec before = @state_at(moment.value())
   trip = @design.trips[action.trip]
   if @is_engaged(trip.clutch) == action.engages { return }
 
   @status = :changed
   @combination.clutches[trip.clutch.index] = action.engages
   crank_angle = @courses.angle_at(solver.crank, moment)
-  @changes.push(Change {
-    trip: trip.name,
-    clutch: trip.clutch,
-    is_engaged: action.engages,
-    crank_angle,
-  })
+  change = Change { trip: trip.name, clutch: trip.clutch, is_engaged: action.engages, crank_angle }
+  prove every start: State {
+    if before.follows(start, @design) { before.after(change).follows(start, @design) }
+  } by {
+    before.changes_by(start, @design, change)
+  }
+
+  @changes.push(change)
+  @stops = proof_only(@stops + [before.angles])
 }
 
 // Puts a wheel's driver on the edge that it was heading for.
@@ -444,7 +485,7 @@ fn Machine.engage(edit self, moment: Time) fails Jam {
   spec angles = (old @courses).angles_at(moment.value())
 
   proved require @status is not :running, if @status is :jammed { moment.value() == integer(@now) }
-  claim @room == 0
+  claim @room == 0, @combination.clutches == old @combination.clutches
   claim if succeeds {
     @status is :running and @now == old @now and @courses.angles_at(moment.value()) == angles
   }
@@ -551,7 +592,7 @@ inline fn Machine.follow_speeds(edit self, moment: Time) {
       @design.still_allows(@combination.clutches, before, @courses.speeds())
     }
 
-    @design.allows_when_released(@combination.clutches, @courses.speeds())
+    @design.allows_with_fewer(@combination.clutches, [], @courses.speeds())
     is_always_in_step(@design, @courses, moment.value(), integer(@now))
   }
 }

@@ -1,6 +1,6 @@
 import ./kit { crank }
 
-// Otherwise the first two rules would be about no machine at all.
+// Otherwise the rules about a part would be about no machine at all.
 test "a machine's kit begins with the parts that the kit had at each step" {
   var design = Kit()
   wheel = design.shaft()

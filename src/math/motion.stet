@@ -65,3 +65,17 @@ pub proof fn distance_grows(
     )
   }
 }
+
+pub proof fn distances_add_up(start: [Rational], stop: [Rational], to: [Rational]) {
+  spec sum = moved(between(start, stop), between(stop, to), integer(1))
+
+  require stop.size == to.size
+
+  claim between(start, to) == sum
+
+  prove every shaft in 0..to.size { between(start, to)[shaft] == sum[shaft] } by {
+    rational.steps_add_up(value_of(shaft, start), stop[shaft], to[shaft])
+    rational.commutes(to[shaft].minus(stop[shaft]), integer(1))
+    rational.identities(to[shaft].minus(stop[shaft]))
+  }
+}

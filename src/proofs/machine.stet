@@ -3,45 +3,43 @@
 part of machine
 
 // What stays the same during one call of `turn`.
-spec data Setting { design: Kit, clutches: List<Bool>, sign: Int, ticks_per_turn: Int }
+spec data Setting { design: Kit, sign: Int, ticks_per_turn: Int }
 
 spec fn Machine.setting(self) -> Setting {
-  Setting {
-    design: @design,
-    clutches: @combination.clutches,
-    sign: @combination.direction.sign,
-    ticks_per_turn: @ticks_per_turn,
-  }
+  Setting { design: @design, sign: @combination.direction.sign, ticks_per_turn: @ticks_per_turn }
 }
 
-// Whether the shafts can have gone from some angles to others in this much time.
-spec fn Setting.is_run(self, from: [Rational], to: [Rational], time: Rational) -> Bool {
+// Whether a machine can have gone from one state to another in this much time.
+spec fn Setting.is_run(self, from: State, to: State, time: Rational) -> Bool {
   opaque
 
   time.sign() >= 0
-    and (time.sign() > 0 or to == from)
-    and @design.allows(@clutches, between(from, to))
-    and value_of(solver.crank, between(from, to)) == over(@sign, @ticks_per_turn).times(time)
+    and (time.sign() > 0 or to.angles == from.angles)
+    and to.follows(from, @design)
+    and value_of(solver.crank, between(from.angles, to.angles))
+      == over(@sign, @ticks_per_turn).times(time)
 }
 
 // The same, for a run that began at the time `now`.
-spec fn Machine.has_run(self, start: [Rational], until: Rational) -> Bool {
-  @setting().is_run(start, @courses.angles_at(until), until.minus(integer(@now)))
+spec fn Machine.has_run(self, start: State, until: Rational) -> Bool {
+  @setting().is_run(start, @state_at(until), until.minus(integer(@now)))
+}
+
+// Whether it has gone on from any state that another had, by this time.
+spec fn Machine.has_kept_runs(self, other: Machine, time: Rational) -> Bool {
+  every start: State {
+    if other.state_at(time).follows(start, @design) { @state_at(time).follows(start, @design) }
+  }
 }
 
 // What `turn` claims.
-spec fn Setting.has_turned(
-  self,
-  from: [Rational],
-  to: [Rational],
-  ticks: Int,
-  is_finished: Bool,
-) -> Bool {
+spec fn Setting.has_turned(self, from: State, to: State, ticks: Int, is_finished: Bool) -> Bool {
   opaque
 
-  (turned, asked) = (value_of(solver.crank, between(from, to)), over(ticks, @ticks_per_turn))
-  @design.allows(@clutches, between(from, to))
-    and (to == from or (ticks != 0 and turned.sign() == ticks.sign()))
+  (turned, asked) =
+    (value_of(solver.crank, between(from.angles, to.angles)), over(ticks, @ticks_per_turn))
+  to.follows(from, @design)
+    and (to.angles == from.angles or (ticks != 0 and turned.sign() == ticks.sign()))
     and if is_finished { turned == asked } else { asked.compare(turned) == ticks.sign() }
 }
 
@@ -74,12 +72,12 @@ proof fn Machine.can_stop_at(self, time: Rational) {
 proof fn Machine.starts_run(self, ticks: Int) {
   spec (now, goal) = (integer(@now), integer(@now + ticks.abs()))
 
-  claim @has_run(@angles(), until: now)
-  claim @setting().has_turned(@angles(), @angles(), ticks, is_finished: ticks == 0)
+  claim @has_run(@state(), until: now)
+  claim @setting().has_turned(@state(), @state(), ticks, is_finished: ticks == 0)
   claim now.compare(goal) <= 0
 
   motion.no_time_moves_nothing(@angles(), [])
-  @design.allows_rest(@combination.clutches, between(@angles(), @angles()))
+  @state().stays(@design)
   rational.identities(now)
   rational.identities(@crank_speed())
   rational.over_equal(ticks, @ticks_per_turn, 0, 1)
@@ -87,28 +85,39 @@ proof fn Machine.starts_run(self, ticks: Int) {
   rational.compare_over(@now, 1, @now + ticks.abs(), 1)
 }
 
-// A run goes on at the present speeds.
-proof fn Machine.runs_on(self, start: [Rational], from: Rational, to: Rational, ticks: Int) {
-  spec (now, goal) = (integer(@now), integer(@now + ticks.abs()))
-  spec angles = @courses.angles_at(to)
+// The speeds that the shafts have are a way to turn the crank.
+proof fn Machine.can_start(self) {
+  require @status is :running
+  claim @design.can_turn(@combination.clutches, @combination.direction.sign)
 
-  require @status is :running | :arrived, ticks.sign() == @combination.direction.sign
+  rational.sign_over(@combination.direction.sign, @ticks_per_turn)
+  prove value_of(solver.crank, @courses.speeds()).sign() == @combination.direction.sign
+}
+
+// A run goes on at the present speeds.
+proof fn Machine.runs_on(self, start: State, from: Rational, to: Rational, ticks: Int) {
+  spec (now, goal) = (integer(@now), integer(@now + ticks.abs()))
+
+  require @status is :running or to == from, ticks.sign() == @combination.direction.sign
   require @has_run(start, until: from), to.compare(from) >= 0
 
   claim @has_run(start, until: to)
   claim if to.compare(goal) < 0 {
-    @setting().has_turned(start, angles, ticks, is_finished: false)
+    @setting().has_turned(start, @state_at(to), ticks, is_finished: false)
   }
 
   claim if to == goal {
-    @setting().has_turned(start, angles, ticks, is_finished: true)
+    @setting().has_turned(start, @state_at(to), ticks, is_finished: true)
   }
 
   (before, time) = (@courses.angles_at(from), to.minus(from))
   rational.compares_by_difference(to, from)
   @courses.angles_follow_speeds(from, to)
-  motion.distance_grows(start, before, @courses.speeds(), time)
-  @design.allows_more(@combination.clutches, between(start, before), @courses.speeds(), time)
+  motion.distance_grows(start.angles, before, @courses.speeds(), time)
+  if to != from {
+    @state_at(from).goes_on(start, @design, @courses.speeds(), time)
+  }
+
   rational.steps_add_up(now, from, to)
   rational.signs(from.minus(now), time)
   rational.distributes(from.minus(now), time, @crank_speed())
@@ -142,11 +151,13 @@ proof fn Machine.runs_freely(self, ticks: Int) {
   spec (now, goal) = (integer(@now), integer(@now + ticks.abs()))
 
   claim if min(@room, 0) <= ticks <= max(@room, 0) {
-    @setting().has_turned(@angles(), @courses.angles_at(goal), ticks, is_finished: true)
+    @setting().has_turned(@state(), @state_at(goal), ticks, is_finished: true)
+      and (ticks == 0 or @design.can_turn(@combination.clutches, ticks.sign()))
   }
 
   @starts_run(ticks)
   if ticks != 0 and min(@room, 0) <= ticks <= max(@room, 0) {
-    @runs_on(@angles(), now, goal, ticks)
+    @can_start()
+    @runs_on(@state(), now, goal, ticks)
   }
 }
