@@ -199,8 +199,6 @@ pub inline fn Machine.turn(edit self, ticks: Int) fails Jam {
   claim if @design.trips.is_empty() {
     @combination.clutches == old @combination.clutches
       and @design.allows(@combination.clutches, between(start, @angles()))
-  } by {
-    unfold @state().follows((old self).state(), @design)
   }
 
   // If the crank can't start to turn, nothing happens.
@@ -413,11 +411,7 @@ fn Machine.work_clutches(edit self, moment: Time) {
   if @rebounds.are_too_many { @status = :arrived }
 
   trips.overrule(edit actions)
-  for action in actions {
-    invariant @status is not :jammed, @has_kept_runs(old self, moment.value())
-
-    @act(action, moment)
-  }
+  for action in actions { @act(action, moment) }
 }
 
 fn Machine.reach_pin(edit self, number: Size, moment: Time) -> Action {
@@ -592,7 +586,7 @@ inline fn Machine.follow_speeds(edit self, moment: Time) {
       @design.still_allows(@combination.clutches, before, @courses.speeds())
     }
 
-    @design.allows_with_fewer(@combination.clutches, [], @courses.speeds())
+    @design.allows_when_released(@combination.clutches, @courses.speeds())
     is_always_in_step(@design, @courses, moment.value(), integer(@now))
   }
 }

@@ -75,7 +75,6 @@ pub proof fn distances_add_up(start: [Rational], stop: [Rational], to: [Rational
 
   prove every shaft in 0..to.size { between(start, to)[shaft] == sum[shaft] } by {
     rational.steps_add_up(value_of(shaft, start), stop[shaft], to[shaft])
-    rational.commutes(to[shaft].minus(stop[shaft]), integer(1))
     rational.identities(to[shaft].minus(stop[shaft]))
   }
 }

@@ -138,13 +138,9 @@ internal proof fn Kit.allows_rest(self, clutches: [Bool], motion: [Rational]) {
   }
 }
 
-internal proof fn Kit.allows_with_fewer(self, clutches: [Bool], fewer: [Bool], motion: [Rational]) {
+internal proof fn Kit.allows_when_released(self, clutches: [Bool], motion: [Rational]) {
   require @allows(clutches, motion)
-  require every index, is_engaged in fewer {
-    if is_engaged { clutches.get(index) == true }
-  }
-
-  claim @allows(fewer, motion)
+  claim @allows([], motion)
 }
 
 // Whether a shaft isn't the frame, and each part that's on it permits a motion.

@@ -89,9 +89,6 @@ proof fn Machine.starts_run(self, ticks: Int) {
 proof fn Machine.can_start(self) {
   require @status is :running
   claim @design.can_turn(@combination.clutches, @combination.direction.sign)
-
-  rational.sign_over(@combination.direction.sign, @ticks_per_turn)
-  prove value_of(solver.crank, @courses.speeds()).sign() == @combination.direction.sign
 }
 
 // A run goes on at the present speeds.
@@ -156,8 +153,5 @@ proof fn Machine.runs_freely(self, ticks: Int) {
   }
 
   @starts_run(ticks)
-  if ticks != 0 and min(@room, 0) <= ticks <= max(@room, 0) {
-    @can_start()
-    @runs_on(@state(), now, goal, ticks)
-  }
+  if ticks != 0 and min(@room, 0) <= ticks <= max(@room, 0) { @runs_on(@state(), now, goal, ticks) }
 }

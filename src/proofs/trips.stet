@@ -74,16 +74,11 @@ internal proof fn State.holds(self, start: State, design: Kit, held: [Bool]) {
     if is_held { @clutches.get(index) == true }
   }
 
-  unfold @follows(start, design)
-  if @changes.size <= start.changes.size {
-    design.allows_with_fewer(@clutches, held, between(start.angles, @angles))
-    return
-  }
+  if @changes.size <= start.changes.size { return }
 
   before = @before() else return
   before.holds(start, design, held)
   (so_far, rest) = (between(start.angles, before.angles), between(before.angles, @angles))
-  design.allows_with_fewer(@clutches, held, rest)
   design.allows_more(held, so_far, rest, rational.integer(1))
   motion.distances_add_up(start.angles, before.angles, @angles)
 }
