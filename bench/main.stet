@@ -116,9 +116,39 @@ fn time_music_box() {
   })
 }
 
+// Each figure is started by a cam of its own, and stops itself after one turn.
+fn time_trips(figure_count: Int, turns: Int) {
+  var kit = Kit(), figures = List<Shaft>()
+  fast = kit.shaft()
+  kit.chain("step up", crank.gear(70), fast.gear(30))
+  for nth in 0..figure_count {
+    [cam, figure] = [kit.shaft(), kit.shaft()]
+    kit.chain("step down {nth}", crank.gear(10), cam.gear(40))
+    go = kit.clutch("go {nth}", fast, figure)
+    kit.trip("start {nth}", cam, go, engages_at: [Fraction(nth + 1, 2 * figure_count)])
+    kit.trip("stop {nth}", figure, go, releases_at: [Fraction(0)])
+    figures.push(figure)
+  }
+
+  var machine = Machine(kit, ticks_per_turn: 360)
+  time("a change by a trip, among {2 * figure_count} trips", figure_count * turns / 2, () => {
+    var changes = 0
+    for _ in 0..turns {
+      machine.turn(360)
+      changes += machine.take_changes().size
+    }
+
+    changes == figure_count * turns / 2
+      and figures.all(figure => machine.angle(figure) == Fraction(turns, 4))
+  })
+}
+
 fn main() {
   time_long_train()
   time_ratchets()
   time_counter()
   time_music_box()
+  time_trips(figure_count: 1, turns: 1_000_000)
+  time_trips(figure_count: 70, turns: 4000)
+  time_trips(figure_count: 1000, turns: 4)
 }
