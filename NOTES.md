@@ -43,7 +43,8 @@ and trips that bounce, in the order they were added. Without that limit, a call 
 - More than `max_rebounds` bounces that come ever sooner within one tick are chatter, even if they
   would have ended.
 - A trip bounces when its shaft goes back and then comes to the same pin again, whether or not that
-  changes its clutch. So one whose shaft only goes forward never does.
+  changes its clutch. So one whose shaft only goes forward never does. A return that takes as long
+  as each of its earlier ones in the tick is a steady swing, and starts every count again.
 - A shaft or clutch from another kit is taken for this kit's one with the same number.
 - A locked train is a jam only when the crank needs it to move. Until then it stands still, the
   crank turns, and `locked_shafts()` is what reports it.

@@ -420,7 +420,7 @@ fn Machine.reach_pin(edit self, number: Size, moment: Time) -> Action {
   trip = @design.trips[number]
   edit hammer = @trip_hammers[number]
   action = Action { trip: number, clutch: trip.clutch, engages: trip.engages[hammer.pin] }
-  @rebounds.reach(@places.size + number, :pin(hammer.turn, hammer.pin))
+  @rebounds.reach_pin(@places.size + number, :pin(hammer.turn, hammer.pin), moment)
   hammer.pass(trip.pins, hammer.pin + 1)
   @watch_trip(number, moment)
   action

@@ -36,6 +36,9 @@ pub type PlainMachine {
   // These are for the wheels, and then for the trips, whose pins count as edges.
   last_edges: List<Fraction?>,
   runs: List<Run?>,
+
+  // The times of each trip's arrivals at its latest pin, in the latest tick.
+  arrivals: List<List<Fraction>>,
   is_chattering: Bool = false,
   struck: List<Strike> = [],
   changes: List<Change> = [],
@@ -51,6 +54,7 @@ pub fn PlainMachine.new(take design: Kit, ticks_per_turn: Int, max_rebounds: Siz
     approaches: List<Approach?>.filled(design.intermittents.size, none),
     last_edges: List<Fraction?>.filled(design.intermittents.size + design.trips.size, none),
     runs: List<Run?>.filled(design.intermittents.size + design.trips.size, none),
+    arrivals: List.filled(design.trips.size, List<Fraction>()),
     design,
   }
 }
@@ -216,10 +220,23 @@ fn PlainMachine.next_pin(self, trip: Trip) -> Pin? {
   next
 }
 
+// Records an arrival, and returns whether it's a return that took as long as each of those before.
+fn PlainMachine.is_steady_swing(edit self, trip: Size, pin: Pin) -> Bool {
+  edit times = @arrivals[trip]
+  if @last_edges[@approaches.size + trip] != pin.angle { times.clear() }
+  times.retain(time => time.floor() == pin.time.floor())
+  times.push(pin.time)
+
+  var gaps = List.filled_by(times.size - 1, at => times[at + 1].sub(times[at]))
+  latest = gaps.pop() else return false
+  not gaps.is_empty() and gaps.all(gap => gap.compare(latest) <= 0)
+}
+
 fn PlainMachine.work_clutches(edit self, time: Fraction) {
   var acting = List<(Size, Trip, Bool)>()
   for number, trip in copy @design.trips {
     if @next_pin(trip) is some(pin) and pin.time == time {
+      if @is_steady_swing(number, pin) { @end_runs() }
       @note_edge(@approaches.size + number, pin.angle)
       acting.push((number, trip, pin.engages))
     }

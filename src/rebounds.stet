@@ -15,17 +15,19 @@ import ./whole { Whole }
 pub type Mark = edge(Place) | pin(Whole, Size)
 
 // A driver's returns to one mark, within one tick and one spell. `count` is how many came sooner
-// than any before, and `shortest_gap` means nothing until there has been one.
+// than any before, and `shortest_gap` means nothing until there has been one. Only a trip has a
+// `longest_gap`, which lasts from one spell to the next.
 data Run {
   mark: Mark? = none,
   spell: Int = 0,
   last: Time = Time.at_tick(0),
   shortest_gap: Fraction = fraction.one,
+  longest_gap: Fraction? = none,
   count: Int = 0,
 }
 
 // Ticks are counted from when the machine was built, which was `origin` before time 0. A new spell
-// begins whenever any driver comes to a mark other than its last.
+// begins whenever any driver comes to a mark other than its last, or a trip makes a steady swing.
 pub type Rebounds {
   limit: Size,
   runs: List<Run>,
@@ -42,6 +44,30 @@ pub fn Rebounds.new(driver_count: Size, limit: Size) -> Rebounds {
 pub inline fn Rebounds.reach(edit self, driver: Size, take mark: Mark) {
   if @runs[driver].mark == mark { return }
   @runs[driver].mark = mark
+  @begin_spell()
+}
+
+// The same, for a trip. Two trips can swing an arm for ever with one pin each. A swing that takes
+// as long as any before it in the tick is an advance, since a tick has room for only so many of
+// those.
+pub fn Rebounds.reach_pin(edit self, driver: Size, take mark: Mark, now: Time) {
+  last = @runs[driver].last
+  if @runs[driver].mark != mark or @tick_of(last) != @tick_of(now) {
+    @runs[driver].longest_gap = none
+    @reach(driver, mark)
+    return
+  }
+
+  gap = now.ticks().sub(last.ticks())
+  if @runs[driver].longest_gap is some(longest) {
+    if gap.compare(longest) < 0 { return }
+    @begin_spell()
+  }
+
+  @runs[driver].longest_gap = gap
+}
+
+inline fn Rebounds.begin_spell(edit self) {
   @spell += 1
   @are_too_many = false
 }

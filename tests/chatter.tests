@@ -180,20 +180,46 @@ test "nor does one whose pins come ever sooner" {
   expect machine.take_changes().size == 400
 }
 
-test "nor do trips that swing an arm steadily, however small the swing" {
-  var kit = Kit()
+// Adds an arm that reverses itself this far either side of 0. Returns the clutch that starts it.
+fn add_swinging_arm(edit kit: Kit, reach: Fraction) -> (Shaft, Clutch) {
   [back, arm, mirror] = [kit.shaft(), kit.shaft(), kit.shaft()]
   kit.mesh("back", crank.gear(20), back.gear(20))
   kit.mesh("mirror", arm.gear(20), mirror.gear(20))
   (up, down) = (kit.clutch("up", crank, arm), kit.clutch("down", back, arm))
   for (shaft, from, to) in [(arm, up, down), (mirror, down, up)] {
-    kit.trip("let go", shaft, from, releases_at: [Fraction(1, 4000)])
-    kit.trip("take up", shaft, to, engages_at: [Fraction(1, 4000)])
+    kit.trip("let go", shaft, from, releases_at: [reach])
+    kit.trip("take up", shaft, to, engages_at: [reach])
   }
 
+  (arm, up)
+}
+
+test "nor do trips that swing an arm steadily, however small the swing" {
+  var kit = Kit()
+  (arm, up) = add_swinging_arm(edit kit, reach: Fraction(1, 4000))
   var machine = start(kit, engaged: [up], max_rebounds: each(1, 100))
   machine.turn(1)
   expect machine.take_changes().size == 4000 and machine.angle(arm) == Fraction(0)
+}
+
+test "nor does a driver that such an arm rocks as it creeps past an edge" {
+  var kit = Kit()
+  (arm, up) = add_swinging_arm(edit kit, reach: Fraction(1, 800))
+  [slow, driver, wheel] = [kit.shaft(), kit.shaft(), kit.shaft()]
+  kit.chain("creep", crank.gear(1), slow.gear(1000))
+  kit.differential("sum", arm, slow, carrier: driver)
+  kit.intermittent("index", driver.gear(3200), Sector { first: -1, teeth: 8 }, wheel.gear(20))
+
+  var machine = start(kit, engaged: [up], max_rebounds: each(4, 100))
+  expect machine.turn(1) succeeds
+  expect machine.angle(wheel) == Fraction(-2, 25)
+}
+
+test "an arm that swings steadily doesn't hide chatter, and isn't named in it" {
+  var kit = dying_bounce()
+  (_, up) = add_swinging_arm(edit kit, reach: Fraction(1, 997))
+  var machine = start(kit, engaged: [up])
+  expect chatter_in(edit machine) == "sector 0 sector 1"
 }
 
 // This is the creeping driver above, but its arm is rocked by clutches.
