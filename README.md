@@ -1,7 +1,7 @@
 # clockwork
 A Stet package for testing a mechanism before its gears are cut. Connect shafts, gears,
-differentials, clutches, ratchets and intermittent wheels, and turn the crank. You get each shaft's
-angle as an exact fraction, the bell strikes, and the parts involved in any jam.
+differentials, clutches, ratchets, intermittent wheels and trips, and turn the crank. You get each
+shaft's angle as an exact fraction, the bell strikes, and the parts involved in any jam.
 
 Add it to a project with `stet add PATH shop/clockwork`, where PATH is this folder.
 
@@ -51,6 +51,7 @@ A part's name is how a jam refers to it.
 | `ratchet(name, driver, wheel)` | A wheel that never goes back, and never lags its driver. With the frame as driver, it's a backstop. |
 | `intermittent(name, driver, sector, wheel, dwell)` | A mesh whose driver keeps only a `Sector { first, teeth }`. In between, the wheel is `:locked` (the default) or `:free`. |
 | `bell(shaft, pins)` | A bell that's struck as the shaft comes forward to each pin's angle. |
+| `trip(name, shaft, clutch, engages_at, releases_at)` | Pins on a shaft that work a clutch or a brake. Either list of angles may be left out. See Trips, below. |
 
 **Use a shaft or a clutch only with the kit that made it, and that kit's machines.** One from
 another kit is silently taken for this kit's one with the same number, so you'd get answers about
@@ -64,16 +65,19 @@ the wrong part. The call panics only if this kit has none with that number.
 | `set_clutch(clutch, is_engaged)` | Engages or releases a clutch. `is_engaged(clutch)` reads it. |
 | `angle(shaft)` | Returns the net turns so far. Its `fractional_part()` is where the shaft points, and `to_float()` is for drawing. |
 | `take_strikes()` | Returns the strikes since the last call, in order, each with the crank's exact angle. They're kept until you take them. |
+| `take_changes()` | The same, for what trips have done. Each `Change` has the `trip`'s name, the `clutch`, whether it `is_engaged` now, and the `crank_angle`. |
 | `forecast(direction)` | Returns each shaft's `speed` and the `loose_shafts()`, or fails with the jam that would come at once. Nothing moves. |
 | `locked_shafts()` | Returns the shafts that can turn neither way now, whatever the crank does, in the order they were made. Nothing changes. |
 | `locking_parts(shaft)` | Returns the names of parts that lock a shaft by themselves, and wouldn't without any one of them, in the order they were added. It's empty if the shaft isn't locked. |
 | `solutions_kept()` | Counts the solutions that the machine holds now, which is at most 10,000 unless you choose another limit. See Memory, below. |
 
 A jam's `cause` is nearly always `:conflict`. Then its `parts` can't turn together, and could
-without any one of them. Release a clutch or reverse the crank to go on. Intermittent wheels that
-steer each other can also bounce ever faster without end. That's reported as `:chatter`, after 100
-such bounces in one tick, or the `max_rebounds` that you give the machine. The count starts again
-whenever any driver gets from one end of its sector to the other.
+without any one of them. Release a clutch or reverse the crank to go on. Intermittent wheels and
+trips that steer each other can also bounce ever faster without end. That's reported as `:chatter`,
+after 100 such bounces in one tick, or the `max_rebounds` that you give the machine. It names the
+wheels and trips that bounce, in the order they were added. The count starts again whenever any
+driver gets from one end of its sector to the other, or a trip's shaft gets to another pin or makes
+a steady swing. A trip whose shaft only goes forward never chatters.
 
 If the parts don't fix a shaft's speed, as with a differential's two bare outputs, the motion is
 shared as if every shaft had the same light drag. A real toy's friction will differ, so check that
@@ -96,12 +100,53 @@ does an intermittent wheel whose driver is in mesh and not on an edge. A brake a
 hold on purpose, and don't count. The crank can be locked too, and the frame is never listed. If
 several sets of parts lock a shaft, `locking_parts` gives one of them.
 
+## Trips
+Trips let a toy work its own clutches. Here a cam starts a figure in every fourth turn of the crank,
+and the figure stops itself after exactly one turn of its own.
+
+```stet
+import shop/clockwork { Fraction, Kit, Machine, crank }
+
+fn main() {
+  var kit = Kit()
+  [fast, figure, cam] = [kit.shaft(), kit.shaft(), kit.shaft()]
+  kit.chain("step up", crank.gear(70), fast.gear(30))
+  kit.chain("step down", crank.gear(10), cam.gear(40))
+  go = kit.clutch("go", fast, figure)
+  kit.trip("start", cam, go, engages_at: [Fraction(1, 8)])
+  kit.trip("stop", figure, go, releases_at: [Fraction(0)])
+
+  var toy = Machine(kit, ticks_per_turn: 12)
+  toy.turn(8 * 12)
+  for change in toy.take_changes() { Console.print("{change.trip} at {change.crank_angle}") }
+  Console.print("the figure has made {toy.angle(figure)} turns")
+}
+```
+```text
+start at 1/2
+stop at 13/14
+start at 9/2
+stop at 69/14
+the figure has made 2 turns
+```
+- A pin acts just when a bell's would strike, as its shaft arrives going forward, even within a
+  tick. So one at 0 first acts after a whole turn. Going backward neither works it nor undoes it.
+- If a turn ends on a pin, the pin has acted, and forecasts and locks go by the new setting.
+- All the pins, strikes and ends of sectors at one moment happen together, so changing over between
+  two gears doesn't jam. A clutch that's both engaged and released then ends up released.
+- You can still set any clutch, and that stands until the next pin acts on it.
+- If the new setting can't turn, the crank stops exactly there, and the clutch stays as the pin left
+  it. A conflict or a lock names the clutch, and not the trip.
+- `take_changes()` leaves out a pin that changed nothing, and what you set yourself. Changes at one
+  moment come in the order their trips were added, and of several that are the same, only the first.
+
 ## Speed
 A mechanism is split into stages, such as a scene's gear train or one intermittent wheel. Each stage
 is solved by fraction-free elimination, once for each combination of its own parts and its inputs'
-speeds, and that's kept. An ordinary tick, in which nothing engages and no bell strikes, only adds
-to two counters, and any number of them can be taken at once. An event touches only the shafts whose
-speeds it changes, and checks the parts that are on them. Numbers grow as large as they need to.
+speeds, and that's kept. An ordinary tick, in which nothing engages and no pin arrives, only adds
+to two counters, and any number of them can be taken at once. A wheel's event touches only the
+shafts whose speeds it changes, and checks the parts that are on them. A change of clutch looks up
+every stage, and checks every part. Numbers grow as large as they need to.
 
 bench/window.stet runs a shop-window display of 145 shafts for 4,000 turns, a tick at a time, and
 draws one turn in ten. That's 21 million angles, 220,000 strikes and 330,000 combinations, and takes
@@ -113,6 +158,9 @@ about 0.3 s and 1 MB on one core of a server. These times are from bench/main.st
 | A tick, and reading an angle | 6 ns |
 | A strike, among 72 bells | 55 ns |
 | A turn of a ten-digit counter, with its carries | 0.4 µs |
+| A change by a trip, in the toy above | 0.4 µs |
+| The same among 70 such figures, in a setting that has come before | 2 µs |
+| The same among 1,000, in a new setting | 0.25 ms |
 | Solving a train of 1,000 meshes, or finding its jam | 2 to 4 ms |
 | Forecasting 100 ratchets in a row | 10 ms |
 | Finding a jam that involves all 100 | 0.3 s |
@@ -131,6 +179,8 @@ Some things are slower:
   whole mechanism is solved for each new combination. With ten drivers stalled, that's 4 ms.
 - Finding a jam among wheels that are on edges, and that differentials add up, takes 0.1 s for 24
   and up to 2 s for 48. It's a search, so no bound is promised.
+- Trips that swing a shaft steadily aren't chatter, however small the swing, so each of their
+  changes is made and listed. Halving the swing doubles the time and the list.
 - Numbers beyond 64 bits cost more. With a brake on every figure, the display takes 2 s. If its
   differentials drag scenes that are switched off, the fractions keep growing, and 200 turns take
   5 s.
@@ -142,9 +192,10 @@ are for stages. When either share is full, the machine forgets it all, and solve
 needs. It also forgets the stages after some 8,000 different settings of the clutches, or as many
 new motions that had to be solved whole. Forgetting costs time, and changes no answer.
 
-So memory levels off, apart from numbers that grow longer and strikes that you haven't taken. Where
-it does depends on the size of the mechanism. The display needs under 500 solutions, and takes 2 MB
-for 120,000 turns. With a forecast at every tick, it takes 8 MB for 1,000.
+So memory levels off, apart from numbers that grow longer, and strikes and changes that you haven't
+taken. Where it does depends on the size of the mechanism. The display needs under 500 solutions,
+and takes 2 MB for 120,000 turns. With a forecast at every tick, it takes 8 MB for 1,000. Trips that
+keep coming to new settings take 8 MB with 70 clutches, and 80 MB with 1,000.
 
 ## What's proved, checked and tested
 Every proof here is about the calls that return or report a jam. That a call doesn't panic or run
@@ -154,7 +205,7 @@ forever is only tested.
 The search for the shafts' speeds isn't proved. Its answer is checked, and a failed check panics.
 - Whenever speeds change, src/gauge.stet checks them against the kit's own parts: all of them after
   a change of clutch or direction, and otherwise those on the shafts that changed.
-- A driver may not reach the end of its sector at a time that has already passed.
+- A driver may not reach the end of its sector, nor a trip its pin, at a time that has passed.
 - A conflict is confirmed by finding forces in its parts that hold the crank, and that cancel. So
   are the parts that lock a shaft, and ratchets that are said to hold each other still.
 
@@ -163,10 +214,10 @@ size. src/rules.stet states the first three in terms of a caller's calls.
 1. Meshed gears always stand in exactly the ratio of their teeth. So do chains, and a differential's
    carrier stands at the mean of its sides. The frame stays at 0.
 2. From before a `turn` to after it, a ratchet's wheel hasn't gone back or lost ground to its
-   driver, and the two shafts of an engaged clutch have gone equally far. That includes a turn that
-   jams.
+   driver. The two shafts of a clutch go equally far for as long as it's engaged, whoever engaged
+   it, even if that's for part of a tick. That includes a turn that jams.
 3. If the gearing, ratchets and engaged clutches allow no motion that turns the crank that way,
-   `turn` reports a jam, and no shaft moves.
+   `turn` reports a jam, no shaft moves, and no clutch changes.
 4. When `turn` reports a `:conflict`, the parts that it names allow no motion that turns the crank
    that way. This takes the machine's word for which sectors are in mesh or on an edge.
 5. A `turn` that succeeds moves the crank by exactly its ticks. One that jams stops short of that,
@@ -174,6 +225,9 @@ size. src/rules.stet states the first three in terms of a caller's calls.
    moves unless the crank does, and no other call moves anything.
 6. A shaft that's listed as locked can turn neither way, and the parts that `locking_parts` names
    lock it by themselves. This takes the machine's word for which parts count.
+7. The changes that a `turn` lists are all that it did to the clutches, in order, with none lost or
+   doubled. Each has the crank's angle at that moment, and names a trip that works that clutch. That
+   pins make the right changes at the right moments is only tested.
 
 The first three rules leave out intermittent wheels. The gauge checks their speeds too, against the
 machine's own record of which are in mesh, but nothing is proved from that.
@@ -192,8 +246,9 @@ machine's own record of which are in mesh, but nothing is proved from that.
 
 ### Only tested
 - That the right events are on the agenda. So it's only tested that sectors take up and let go at
-  their teeth, that bells strike once for each pin and in order, and that the size of a tick changes
-  nothing.
+  their teeth, that bells strike and trips act once for each pin and in order, and that the size of
+  a tick changes nothing.
+- What pins do when they arrive together, which trip is listed, and what chatter names.
 - That the speeds are those of least drag, and which way a driver goes from an edge.
 - That a jam names no bystander.
 - That a train which can turn does. The proofs allow any `turn` to report chatter.
@@ -206,11 +261,12 @@ machine's own record of which are in mesh, but nothing is proved from that.
 tests/ has examples, and tries random mechanisms against the rules in NOTES.md, with up to 70 or so
 intermittent wheels. It also compares their angles, strikes, jams, forecasts and loose shafts with a
 model that shares no code with the package, on up to 40 shafts and on gears of up to 2^41 teeth.
-Locked shafts and their parts are compared with it on up to 9 shafts. Where sectors leave a choice
-of motions, the model accepts any of them, and tests/edges.tests checks that a driver doesn't stall
-when nothing holds it. Loose shafts are checked by adding friction to each shaft in turn.
-src/against_plain.tests compares angles, strikes, jams and forecasts with a plain machine, which
-solves everything at once, forgets nothing and works only in fractions, but shares the solver.
-tests/forgetting.tests runs machines with room for as few as two solutions, and tests/memory.tests
-measures what a machine holds. test/window.sh runs the whole display, and slow/memory.sh, which is
-run by hand, measures its two long shows.
+Locked shafts and their parts are compared with it on up to 9 shafts, and so is all of that for toys
+with trips, along with their changes. Where sectors leave a choice of motions, the model accepts any
+of them, and tests/edges.tests checks that a driver doesn't stall when nothing holds it. Loose
+shafts are checked by adding friction to each shaft in turn. src/against_plain.tests compares
+angles, strikes, changes, jams and forecasts with a plain machine, which solves everything at once,
+forgets nothing and works only in fractions, but shares the solver. tests/forgetting.tests runs
+machines with room for as few as two solutions, and tests/memory.tests measures what a machine
+holds. test/window.sh runs the whole display, and slow/memory.sh, which is run by hand, measures its
+two long shows.
