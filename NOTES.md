@@ -1,7 +1,11 @@
 # Notes
 
 ## Open questions
-None.
+- Should the maker be able to lift a pawl or a locking rim, or slip a tooth, to set a shaft by hand?
+  The ticket has only the hammers and trips held clear, and doesn't say when a setting is refused.
+  For now rules 1, 2, 5 and 13 hold for the hand too: what's joined to the shaft turns with it, and
+  if that can't be, the setting is refused. So a ratchet's wheel can never be set back, even before
+  the first turn, and a shaft that's geared to the crank can't be set at all.
 
 ## Rules that must always hold
 1. After any number of turns, meshed gears stand in exactly the ratio of their teeth.
@@ -10,7 +14,8 @@ None.
    reported.
 4. The parts that a jam names conflict by themselves, and none of them is a bystander.
 5. An intermittent wheel takes up and lets go exactly at its teeth, even in the middle of a tick.
-6. A bell strikes once for each pin that passes, in order. No strike is lost or doubled.
+6. A bell strikes once for each pin that the crank brings past it, in order. No strike is lost or
+   doubled.
 7. The size of a tick, and how ticks are split between calls, never changes what happens.
 8. A machine never holds more than `max_solutions` solutions. Its memory levels off, apart from
    numbers that grow longer, and strikes and changes that haven't been taken.
@@ -18,11 +23,13 @@ None.
    forecast.
 10. A shaft is listed as locked exactly when the parts that count allow it no motion. The parts
     named for it lock it by themselves, and none of them is a bystander. Asking changes nothing.
-11. A trip's pin acts exactly at its angle, once each time that its shaft arrives going forward.
-    The listed changes are all that trips did, in order, with none lost or doubled.
+11. A trip's pin acts exactly at its angle, once each time that the crank brings its shaft forward
+    to it. The listed changes are all that trips did, in order, with none lost or doubled.
 12. All that arrives at one moment happens together, before the machine decides how to go on: pins,
     strikes and the ends of sectors. If pins both engage and release a clutch, it ends up released.
 13. A clutch never slips while it's engaged, whoever engaged it.
+14. A shaft that has been set by hand is at exactly the angle asked for, and the crank hasn't moved.
+15. Setting a shaft strikes no bell and works no trip. A refusal changes nothing.
 
 Chatter is the one exception to rules 3, 4 and 7. It's counted by the tick, and it names the wheels
 and trips that bounce, in the order they were added. Without that limit, a call could run forever.
@@ -61,6 +68,13 @@ and trips that bounce, in the order they were added. Without that limit, a call 
 - A pin strikes or acts on arrival, so one at angle 0 first does after a whole turn. Pins of one
   bell or trip at the same angle are one pin, and a trip's releases if any of them does. Bells that
   strike together come in the order they were added.
+- A shaft that's set by hand goes straight from its old angle to the new one, through every whole
+  turn between them. The other shafts move as if it were the crank, and the crank were the frame.
+- Setting a shaft to the angle that it has does nothing, and is refused only for the crank and the
+  frame. Any other setting that succeeds has the next turn look for its jam afresh.
+- For chatter, a whole setting by hand counts as one tick. The count then starts again.
+- While a shaft is being set, a second machine works out the motion, with its own `max_solutions`.
+  It's dropped when the call ends.
 - A caller's mistake panics: a shaft or clutch that the kit doesn't have, a gear with no teeth, a
   sector with all of them, fewer than one tick to a turn, room for fewer than two solutions, a
   denominator that isn't positive, or a division by zero.
