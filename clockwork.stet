@@ -35,5 +35,6 @@ pub type Direction = solver.Direction
 pub type Motion = motions.Motion
 pub type Jam = motions.Jam
 pub type JamCause = motions.JamCause
+pub type Refusal = machine.Refusal
 pub type Strike = bells.Strike
 pub type Change = trips.Change

@@ -13,6 +13,11 @@ pub fn Arc.new(start: Fraction, span: Fraction) -> Arc {
   Arc { start: start.fractional_part(), end: start.fractional_part().add(span) }
 }
 
+fn Arc.span(self) -> Fraction { @end.sub(@start) }
+
+// Returns the same teeth, for a driver whose angles are counted from this one.
+pub fn Arc.from(self, angle: Fraction) -> Arc { Arc(start: @start.sub(angle), span: @span()) }
+
 // Where a driver is, as the number of phases since the start of the teeth in its first turn. So
 // the even places are edges.
 pub type Place { count: Int }
@@ -20,8 +25,14 @@ pub type Place { count: Int }
 pub Place is Equal
 
 // Returns the place of a driver whose angle is 0.
-pub fn Arc.first_place(self) -> Place {
-  Place { count: if @start.sign() == 0 { 0 } else { -2 - @end.compare(fraction.one) } }
+pub fn Arc.first_place(self) -> Place { @place_at(fraction.zero) }
+
+pub fn Arc.place_at(self, angle: Fraction) -> Place {
+  turns = angle.sub(@start)
+  turn = turns.floor().to_int() else panic("a driver passes its edges one at a time")
+  past_start = turns.fractional_part()
+  phase = if past_start.sign() == 0 { 0 } else { 2 + past_start.compare(@span()) }
+  Place { count: 4 * turn + phase }
 }
 
 pub inline fn Place.phase(self) -> Phase { Phase.all[@count & 3] }

@@ -16,6 +16,7 @@ test "the next edge is the one that small steps come to" {
   for heading in [each(-1, 1), each(-1, 1)] {
     for _ in 0..each(36..=39) {
       expect place.phase() == phase_at(start, span, angle)
+      expect place == arc.place_at(angle)
       edge = place.next_edge(heading)
       if place.is_edge() { place = place.next(heading) }
 

@@ -428,6 +428,16 @@ pub fn Courses.move_origin(edit self, origin: Fraction) {
   }
 }
 
+// Moves each shaft on by a distance, and leaves its speed as it is.
+pub fn Courses.shift(edit self, distances: [Fraction]) {
+  for shaft, distance in distances {
+    if distance.sign() == 0 { continue }
+
+    speed = Speed { value: @speed(shaft), factors: @dials[shaft].factors }
+    @set(shaft, @offset(shaft).add(distance), speed)
+  }
+}
+
 fn Courses.set(edit self, shaft: Size, take offset: Fraction, speed: Speed) {
   spec path = Path { offset: (old offset).value(), speed: speed.value.value() }
 

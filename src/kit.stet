@@ -396,6 +396,44 @@ fn Kit.row(self, weights: [(Shaft, Int)]) -> Row {
   Row(turning.map(((shaft, n)) => Term { unknown: shaft.index, coefficient: Whole.small(n) }))
 }
 
+// Returns the kit as a hand finds it, with the shafts at these angles, which become its zeros. What
+// was on the crank is on the frame. The new crank stands for the hand, and in one turn it takes the
+// shaft through the distance, by one more part. There are no bells or trips.
+internal fn Kit.for_hand(self, shaft: Shaft, distance: Fraction, angles: [Fraction]) -> Kit {
+  var held = Kit {
+    shaft_count: @shaft_count,
+    parts: @parts.map(part => part.with_crank_held()),
+    parts_on: [[]] + @parts_on[1..],
+    clutch_count: @clutch_count,
+    intermittents: @intermittents.map(wheel => Intermittent {
+      driver: frame_for_crank(wheel.driver),
+      arc: wheel.arc.from(angles[wheel.driver]),
+      fork: wheel.fork.rewritten(row => row.without(crank.index)),
+    }),
+  }
+
+  row = Row([
+    Term { unknown: shaft.index, coefficient: distance.bottom() },
+    Term { unknown: crank.index, coefficient: distance.top().neg() },
+  ])
+
+  held.add_part("hand", :gearing, [Link { part: @parts.size, row }], [row])
+  held
+}
+
+fn Part.with_crank_held(self) -> Part {
+  Part {
+    name: @name,
+    kind: if @kind is :ratchet(wheel) { :ratchet(frame_for_crank(wheel)) } else { @kind },
+    links: solver.rewrite_links(@links, row => row.without(crank.index)),
+    shafts: @shafts.filter(shaft => shaft != crank.index),
+  }
+}
+
+fn frame_for_crank(shaft: Size) -> Size {
+  if shaft == crank.index { frame.index } else { shaft }
+}
+
 internal fn Kit.all_parts(self) -> List<Size> { List.filled_by(@parts.size, part => part) }
 
 // Whether a part has a speed for this shaft of its own, whatever the speeds of its others are.

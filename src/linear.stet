@@ -87,6 +87,11 @@ pub fn Row.times(self, factor: Whole) -> Row {
   Row { terms: @terms.map(term => Term { ..term, coefficient: term.coefficient.mul(factor) }) }
 }
 
+// Returns what's left of the row if one unknown is zero.
+pub fn Row.without(self, unknown: Size) -> Row {
+  Row { terms: @terms.filter(term => term.unknown != unknown) }
+}
+
 // Returns the row with each unknown replaced by the sum that `definitions` has for it.
 pub fn Row.substitute(self, definitions: [Row]) -> Row {
   Row(@terms.flat_map(term => definitions[term.unknown].times(term.coefficient).terms))

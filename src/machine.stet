@@ -3,7 +3,7 @@
 // Between one event and the next, every shaft has a steady speed, so its angle follows from the
 // time. An ordinary tick only counts, and an event touches only the shafts whose speeds it changes.
 
-part proofs/machine
+part hand, proofs/machine
 
 import ./agenda { Agenda }
 import ./arc { Phase, Place }

@@ -29,7 +29,7 @@ data Run {
 // Ticks are counted from when the machine was built, which was `origin` before time 0. A new spell
 // begins whenever any driver comes to a mark other than its last, or a trip makes a steady swing.
 pub type Rebounds {
-  limit: Size,
+  pub readonly limit: Size,
   runs: List<Run>,
   origin: Fraction = fraction.zero,
   spell: Int = 0,

@@ -195,16 +195,20 @@ pub fn Problem.rewritten(self, shaft_count: Size, rewrite: fn(Row) -> Row) -> Pr
     shaft_count,
     direction: :forward,
     links: rewrite_links(@links, rewrite),
-    forks: @forks.map(fork => Fork {
-      part: fork.part,
-      inward: rewrite(fork.inward),
-      meshed: rewrite_links(fork.meshed, rewrite),
-      clear: rewrite_links(fork.clear, rewrite),
-    }),
+    forks: @forks.map(fork => fork.rewritten(rewrite)),
   }
 }
 
-fn rewrite_links(links: [Link], rewrite: fn(Row) -> Row) -> List<Link> {
+pub fn Fork.rewritten(self, rewrite: fn(Row) -> Row) -> Fork {
+  Fork {
+    part: @part,
+    inward: rewrite(@inward),
+    meshed: rewrite_links(@meshed, rewrite),
+    clear: rewrite_links(@clear, rewrite),
+  }
+}
+
+pub fn rewrite_links(links: [Link], rewrite: fn(Row) -> Row) -> List<Link> {
   links.map(link => Link { part: link.part, row: rewrite(link.row), is_pawl: link.is_pawl })
 }
 
