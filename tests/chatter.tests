@@ -1,6 +1,6 @@
 import clockwork { Clutch, Fraction, Jam, Kit, Machine, Sector, Shaft, crank }
 import random
-import ./designs { dying_bounce, random_rocking }
+import ./designs { add_dying_bounce, dying_bounce, random_rocking }
 
 test "wheels that bounce without end stop the crank, until it's reversed" {
   var machine = Machine(dying_bounce(), ticks_per_turn: 10)
@@ -240,4 +240,21 @@ test "a driver that trips rock as it creeps past an edge doesn't chatter" {
   var machine = start(kit, engaged: [down], max_rebounds: 4)
   expect machine.turn(1) succeeds
   expect machine.angle(wheel) == Fraction(-2, 25)
+}
+
+test "wheels that bounce without end refuse a setting by hand, by the machine's own limit" {
+  var kit = Kit()
+  knob = kit.shaft()
+  add_dying_bounce(edit kit, input: knob)
+
+  // The crank would get this far before its fifth bounce was too many.
+  var cranked = Machine(dying_bounce(), ticks_per_turn: 1, max_rebounds: 5)
+  expect cranked.turn(1) fails Jam { cause: :chatter, .. }
+  reach = cranked.angle(crank)
+
+  var machine = Machine(kit, ticks_per_turn: 10), touchy = Machine(kit, 10, max_rebounds: 2)
+  expect machine.set_angle(knob, Fraction(1)) fails :chatter(["sector 0", "sector 1"])
+  expect touchy.set_angle(knob, reach) fails :chatter(["sector 0", "sector 1"])
+  expect machine.angle(knob) == Fraction(0)
+  machine.set_angle(knob, reach)
 }

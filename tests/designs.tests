@@ -439,15 +439,18 @@ pub fn Built.shift(edit self, edit rng: random.Rng) -> List<Int> {
 // The bounces add up to less than a turn of the crank.
 pub fn dying_bounce() -> Kit {
   var kit = Kit()
+  add_dying_bounce(edit kit, input: crank)
+  kit
+}
+
+pub fn add_dying_bounce(edit kit: Kit, input: Shaft) {
   drivers = [kit.shaft(), kit.shaft()]
   for side, (first, teeth) in [(1, 300), (-10, 2000)] {
     wheel = kit.shaft()
     spare = kit.shaft()
-    kit.differential("drag {side}", wheel, spare, carrier: crank)
-    kit.differential("feed {side}", drivers[1 - side], crank, carrier: wheel)
+    kit.differential("drag {side}", wheel, spare, carrier: input)
+    kit.differential("feed {side}", drivers[1 - side], input, carrier: wheel)
     sector = Sector { first, teeth: 10 }
     kit.intermittent("sector {side}", drivers[side].gear(20), sector, wheel.gear(teeth), :free)
   }
-
-  kit
 }

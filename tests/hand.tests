@@ -1,6 +1,6 @@
 // Setting a shaft by hand.
 
-import clockwork { Clutch, Fraction, Kit, Machine, Refusal, Sector, Shaft, crank, frame }
+import clockwork { Clutch, Fraction, Jam, Kit, Machine, Refusal, Sector, Shaft, crank, frame }
 
 // A machine in which the clutch `go` joins the crank to a figure.
 data Toy { machine: Machine, figure: Shaft, go: Clutch }
@@ -97,13 +97,19 @@ test "a figure that stops itself goes by its new angle, and changes are kept" {
   expect changes(edit machine) == "start at 1/2, stop at 5/7, start at 9/2, stop at 69/14"
 }
 
-test "a sector goes by its driver's new angle" {
+// The teeth are in mesh from 1/2 to 3/4 of each of the figure's turns.
+fn indexing_toy() -> (Toy, Shaft) {
   var wheel = frame
-  var toy = Toy(ticks_per_turn: 4, (kit, figure, _) => {
+  toy = Toy(ticks_per_turn: 4, (kit, figure, _) => {
     wheel = kit.shaft()
     kit.intermittent("index", figure.gear(20), Sector { first: 10, teeth: 5 }, wheel.gear(20))
   })
 
+  (toy, wheel)
+}
+
+test "a sector goes by its driver's new angle" {
+  var (toy, wheel) = indexing_toy()
   toy.set(Fraction(1, 4))
   toy.run(1)
   expect toy.machine.angle(wheel) == Fraction(0)
@@ -129,4 +135,145 @@ test "a refusal says why" {
   toy.machine.set_clutch(toy.go, true)
   toy.set(Fraction(1, 2)) catch refusal { reason = "{refusal}" }
   expect reason == "while the crank is held, the shaft is stopped by go"
+}
+
+test "gears and engaged clutches take their shafts along, and those ring no bell either" {
+  var kit = Kit()
+  [figure, head, hat, cloak] = [kit.shaft(), kit.shaft(), kit.shaft(), kit.shaft()]
+  kit.mesh("neck", figure.gear(12), head.gear(30))
+  pin = kit.clutch("pin", head, hat)
+  clasp = kit.clutch("clasp", head, cloak)
+  _ = kit.bell(hat, [Fraction(1, 2)])
+  kit.trip("unpin", hat, pin, releases_at: [Fraction(1, 4)])
+
+  var machine = Machine(kit, ticks_per_turn: 4)
+  machine.set_clutch(pin, true)
+  machine.set_angle(figure, Fraction(-5, 3))
+  expect [head, hat, cloak].map(shaft => machine.angle(shaft))
+    == [Fraction(2, 3), Fraction(2, 3), Fraction(0)]
+  expect machine.is_engaged(pin) and not machine.is_engaged(clasp)
+  expect strikes(edit machine) == "" and changes(edit machine) == ""
+}
+
+test "a shaft is refused if the crank, a brake or a lock holds it, unless it's there already" {
+  var kit = Kit()
+  [idler, geared, braked, locked] = [kit.shaft(), kit.shaft(), kit.shaft(), kit.shaft()]
+  kit.mesh("first", crank.gear(10), idler.gear(20))
+  brake = kit.clutch("brake", braked, frame)
+  kit.mesh("second", idler.gear(10), geared.gear(20))
+  kit.mesh("rack", locked.gear(10), frame.gear(20))
+
+  var machine = Machine(kit, ticks_per_turn: 4)
+  machine.set_clutch(brake, true)
+  machine.turn(4)
+  expect machine.set_angle(geared, Fraction(5, 4)) fails :conflict(["first", "second"])
+  expect machine.set_angle(braked, Fraction(1)) fails :conflict(["brake"])
+  expect machine.set_angle(locked, Fraction(1)) fails :conflict(["rack"])
+  machine.set_angle(geared, Fraction(1, 4))
+  machine.set_angle(braked, Fraction(0))
+}
+
+test "a ratchet's wheel can be set forward but not back, and its driver pushes it" {
+  var kit = Kit()
+  [driver, wheel] = [kit.shaft(), kit.shaft()]
+  kit.ratchet("click", driver, wheel)
+
+  var machine = Machine(kit, ticks_per_turn: 4)
+  machine.set_angle(wheel, Fraction(1, 3))
+  expect machine.set_angle(wheel, Fraction(1, 4)) fails :conflict(["click"])
+  expect machine.angle(driver) == Fraction(0)
+
+  machine.set_angle(driver, Fraction(-1))
+  expect machine.angle(wheel) == Fraction(1, 3)
+  machine.set_angle(driver, Fraction(1))
+  expect machine.angle(wheel) == Fraction(7, 3)
+}
+
+test "one side of a differential on the crank turns the other side back" {
+  var kit = Kit()
+  [left, right] = [kit.shaft(), kit.shaft()]
+  kit.differential("split", left, right, carrier: crank)
+
+  var machine = Machine(kit, ticks_per_turn: 4)
+  machine.turn(1)
+  machine.set_angle(left, Fraction(2))
+  expect machine.angle(right) == Fraction(-3, 2)
+
+  // The machine was coasting, and it goes on at the same speeds.
+  machine.turn(1)
+  expect machine.angle(left) == Fraction(9, 4) and machine.angle(right) == Fraction(-5, 4)
+}
+
+test "a sector steps its wheel for all the teeth that pass, either way" {
+  var (toy, wheel) = indexing_toy()
+  toy.set(Fraction(21, 8))
+  expect toy.machine.angle(wheel) == Fraction(-5, 8)
+  toy.run(1)
+  expect toy.machine.angle(wheel) == Fraction(-3, 4)
+  toy.set(Fraction(-1))
+  expect toy.machine.angle(wheel) == Fraction(1, 4)
+}
+
+test "a wheel can be set as far as its teeth go, and its rim refuses the whole of any more" {
+  var (toy, wheel) = indexing_toy()
+  expect toy.machine.set_angle(wheel, Fraction(-1, 8)) fails :conflict(["index"])
+
+  toy.set(Fraction(5, 8))
+  expect toy.machine.set_angle(wheel, Fraction(-1, 2)) fails :conflict(["index"])
+  expect toy.angle() == Fraction(5, 8) and toy.machine.angle(wheel) == Fraction(-1, 8)
+
+  toy.machine.set_angle(wheel, Fraction(-1, 4))
+  expect toy.angle() == Fraction(3, 4)
+}
+
+test "a setting can clear a jam or make one, and a refusal leaves it as it was" {
+  // The crank turns the wheel through a ratchet, but only while the cam's rim isn't locking it.
+  var kit = Kit()
+  [cam, wheel] = [kit.shaft(), kit.shaft()]
+  kit.ratchet("push", crank, wheel)
+  kit.intermittent("index", cam.gear(4), Sector { first: 1, teeth: 2 }, wheel.gear(4))
+
+  var machine = Machine(kit, ticks_per_turn: 4)
+  expect machine.turn(1) fails Jam { parts: ["push", "index"], cause: :conflict }
+  expect machine.set_angle(cam, Fraction(1)) fails :conflict(["push", "index"])
+  expect machine.turn(1) fails Jam { parts: ["push", "index"], cause: :conflict }
+
+  machine.set_angle(cam, Fraction(-1, 3))
+  expect machine.forecast(:forward).speed(cam) == Fraction(-1)
+  machine.turn(1)
+  expect machine.angle(cam) == Fraction(-7, 12)
+
+  machine.set_angle(cam, Fraction(-1))
+  expect machine.forecast(:forward) fails Jam { parts: ["push", "index"], cause: :conflict }
+  expect machine.turn(1) fails Jam { parts: ["push", "index"], cause: :conflict }
+}
+
+test "locks go by the new angle" {
+  var kit = Kit()
+  [cam, wheel] = [kit.shaft(), kit.shaft()]
+  kit.intermittent("index", cam.gear(4), Sector { first: 1, teeth: 2 }, wheel.gear(4))
+  grip = kit.clutch("grip", cam, wheel)
+
+  var machine = Machine(kit, ticks_per_turn: 4)
+  machine.set_angle(cam, Fraction(1, 2))
+  machine.set_clutch(grip, true)
+  expect machine.locked_shafts() == [cam, wheel]
+
+  machine.set_clutch(grip, false)
+  machine.set_angle(cam, Fraction(1))
+  machine.set_clutch(grip, true)
+  expect machine.locked_shafts().is_empty()
+}
+
+test "an angle may be far away, or longer than an Int, and so may the time so far" {
+  var toy = Toy.with_bell()
+  toy.machine.turn(1 << 62)
+  far = Fraction(Int.max_value()).mul(Fraction(Int.max_value()))
+  angle = far.mul(Fraction(each(-1, 1))).add(Fraction(1).div(far))
+  toy.set(angle)
+  expect toy.angle() == angle
+
+  toy.run(1)
+  expect toy.machine.take_strikes().map(strike => strike.crank_angle)
+    == [Fraction(1 << 60).add(Fraction(1, 4)).sub(Fraction(1).div(far))]
 }
