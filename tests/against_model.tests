@@ -12,14 +12,18 @@ fn plain(fraction: Fraction) -> Ratio {
 }
 
 // How a run's last turn ended, whether any began with a choice of motions or a loose shaft or ended
-// in chatter, and all that trips changed.
+// in chatter, all that trips changed, and what came of each setting by hand.
 data Run {
   ending: Ending = :finished,
   had_choice: Bool = false,
   had_loose: Bool = false,
   had_chatter: Bool = false,
   changes: List<Change> = [],
+  settings: List<Setting> = [],
 }
+
+// A setting moves some number of shafts, or it's refused at the start or on the way.
+type Setting = moved(Int) | held | stopped | chattered
 
 fn compare_small(seed: Int) -> Run {
   var rng = random.new(seed)
@@ -63,11 +67,48 @@ fn changes(edit built: Built, design: Design) -> List<Change> {
   })
 }
 
-fn compare_runs(design: Design, edit rng: random.Rng) -> Run {
+// Sets any shaft but the crank and the frame, and brings the model to the same angles.
+fn compare_setting(edit built: Built, edit model: Model, edit rng: random.Rng) -> Setting {
+  shaft = 2 + rng.below(built.shafts.size - 2)
+  (sign, size) = (2 * rng.below(2) - 1, Fraction(1 + rng.below(4), 7 + 5 * rng.below(2)))
+  refusal = built.set(shaft, built.angles()[shaft].add(size.mul(Fraction(sign))))
+  expect strikes(edit built).is_empty() and built.machine.take_changes().is_empty()
+  expect built.engaged() == model.engaged
+
+  (before, start) = (model.angles, model.in_hand(shaft))
+  model.angles = built.angles().map(plain)
+  if refusal is none {
+    wanted = model.in_hand(shaft)
+    expect start.could_end(sign, plain(size), :finished, end => end == wanted)
+    return :moved(List.filled_by(before.size, at => Int(before[at] != model.angles[at])).sum())
+  }
+
+  expect model.angles == before
+  some(:conflict(names)) = refusal else return :chattered
+
+  // With the crank held, the named parts stop it somewhere, and wouldn't without any one of them.
+  blamed = names.map(name => name.to_int() else panic("a part's name is its number"))
+  holder = start.design.parts.size - 1
+  expect blamed == model.parts_in_play().filter(part => blamed.has(part))
+  expect start.could_end(sign, plain(size), :jammed, end => {
+    end.motions(blamed + [holder], sign).is_empty() and blamed.all(left_out => {
+      not end.motions(blamed.filter(part => part != left_out) + [holder], sign).is_empty()
+    })
+  })
+
+  if start.motions(start.parts_in_play(), sign).is_empty() { :held } else { :stopped }
+}
+
+fn compare_runs(design: Design, edit rng: random.Rng, settings_per_turn: Int = 0) -> Run {
   var built = design.build(ticks_per_turn: 5), model = Model(design), run = Run {}
   for _ in 0..6 {
     // Trips are mostly left to work the clutches by themselves.
     if design.trips.is_empty() or rng.below(4) == 0 { model.engaged = built.shift(edit rng) }
+
+    for _ in 0..settings_per_turn {
+      run.settings.push(compare_setting(edit built, edit model, edit rng))
+      if run.settings.last() is some(:moved(_)) { run.ending = :finished }
+    }
 
     ticks = rng.below(15) - 7
     if ticks != 0 and run.ending != :chattering {
@@ -91,7 +132,7 @@ fn compare_runs(design: Design, edit rng: random.Rng) -> Run {
         changes: changes(edit stepped, design),
       }
 
-      expect model.could_end(ticks.sign(), Ratio(1, 5), reached, ending)
+      expect model.could_end(ticks.sign(), Ratio(1, 5), ending, end => end == reached)
       heard += reached.strikes
       listed += reached.changes
       model = reached
@@ -202,6 +243,32 @@ test "the random toys include plenty whose trips act, act together, jam and chat
   }) >= 10
 }
 
+fn compare_posed(seed: Int) -> Run {
+  var rng = random.new(seed)
+  (shaft_count, least_teeth) = (4 + rng.below(5), any_least_teeth(edit rng))
+  design = match rng.below(4) {
+    0 => random_toy(edit rng)
+    1 => random_tree(edit rng, shaft_count, least_teeth)
+    2 => random_knot(edit rng, shaft_count, least_teeth)
+    else => random_design(edit rng, shaft_count, least_teeth)
+  }
+
+  compare_runs(design, edit rng, settings_per_turn: 2)
+}
+
+test "settings by hand, their refusals and the turns after them agree with the model" (seed: Int) {
+  _ = compare_posed(seed)
+}
+
+test "the random settings include plenty that take others along, are held and stop on the way" {
+  set_time_limit(120s)
+  settings = List.filled_by(100, compare_posed).flat_map(run => run.settings)
+  expect settings.count(setting => setting is :moved(count) and count > 1) >= 100
+  expect settings.count(setting => setting == :held) >= 100
+  expect settings.count(setting => setting == :stopped) >= 3
+  expect settings.count(setting => setting == :chattered) <= 3
+}
+
 // Compares what's locked now, and returns the parts that lock each shaft.
 fn compare_locks(design: Design, built: Built, engaged: [Int]) -> List<List<Int>> {
   model = Model { design, angles: built.angles().map(plain) }
@@ -268,6 +335,18 @@ test "so it is in the settings that trips leave" (seed: Int) {
   for _ in 0..3 {
     _ = built.turn(rng.below(16) - 3)
     _ = compare_locks(design, built, built.engaged())
+  }
+}
+
+test "so it is at the angles that a hand leaves" (seed: Int) {
+  var rng = random.new(seed)
+  shaft_count = 4 + rng.below(6)
+  design = random_knot(edit rng, shaft_count, least_teeth: 2)
+  var built = design.build(ticks_per_turn: 12)
+  for _ in 0..3 {
+    _ = built.set(2 + rng.below(shaft_count - 2), Fraction(rng.below(49) - 24, 12))
+    engaged = built.shift(edit rng)
+    _ = compare_locks(design, built, engaged)
   }
 }
 

@@ -1,6 +1,6 @@
 // Random mechanisms as plain data, and how to build one with the package.
 
-import clockwork { Clutch, Fraction, Kit, Machine, Sector, Shaft, crank }
+import clockwork { Clutch, Fraction, Kit, Machine, Refusal, Sector, Shaft, crank }
 import random
 
 // Shaft 0 is the crank, and shaft 1 is the frame.
@@ -342,22 +342,20 @@ pub fn Design.add_beside(edit self, other: Design) -> List<Int> {
   })
 
   @shaft_count += other.shaft_count - 2
-  for part in other.parts {
-    @parts.push(match part {
-      :mesh(a, b) => :mesh(a.moved(to), b.moved(to))
-      :chain(a, b) => :chain(a.moved(to), b.moved(to))
-      :planetary(sun, ring, carrier) => :planetary(sun.moved(to), ring.moved(to), to[carrier])
-      :clutch(a, b) => :clutch(to[a], to[b])
-      :ratchet(driver, wheel) => :ratchet(to[driver], to[wheel])
-      :intermittent(index) => :intermittent(Index {
-        ..index,
-        driver: index.driver.moved(to),
-        wheel: index.wheel.moved(to),
-      })
-    })
-  }
-
+  @parts += other.parts.map(part => part.moved(to))
   to
+}
+
+pub fn Part.moved(self, to: [Int]) -> Part {
+  match self {
+    :mesh(a, b) => :mesh(a.moved(to), b.moved(to))
+    :chain(a, b) => :chain(a.moved(to), b.moved(to))
+    :planetary(sun, ring, carrier) => :planetary(sun.moved(to), ring.moved(to), to[carrier])
+    :clutch(a, b) => :clutch(to[a], to[b])
+    :ratchet(driver, wheel) => :ratchet(to[driver], to[wheel])
+    :intermittent(index) =>
+      :intermittent(Index { ..index, driver: index.driver.moved(to), wheel: index.wheel.moved(to) })
+  }
 }
 
 fn Cog.moved(self, to: [Int]) -> Cog { Cog { ..self, shaft: to[@shaft] } }
@@ -426,6 +424,11 @@ pub fn Built.turn(edit self, ticks: Int) -> List<Int>? {
     return jam.parts.map(name => name.to_int() else panic("a part's name is its number"))
   }
 
+  none
+}
+
+pub fn Built.set(edit self, shaft: Int, angle: Fraction) -> Refusal? {
+  @machine.set_angle(@shafts[shaft], angle) catch refusal { return refusal }
   none
 }
 

@@ -2,7 +2,7 @@
 // every end of every sector, and every trip's pin, it tries each way that the sectors could stand,
 // and it adds each step to every shaft's angle.
 
-import ./designs { Design, Index }
+import ./designs { Cog, Design, Index }
 import ./motion { Demands, Sum, least_motion }
 import ./ratio { Ratio }
 
@@ -37,8 +37,8 @@ pub fn Model.could_end(
   self,
   direction: Int,
   distance: Ratio,
-  wanted: Model,
   ending: Ending,
+  is_wanted: fn(Model) -> Bool,
 ) -> Bool {
   var ways: List<(Model, Ratio)> = [(Model { ..self, strikes: [], changes: [] }, distance)]
   var next = 0
@@ -47,12 +47,12 @@ pub fn Model.could_end(
     next += 1
     expect next < 1000
     if left.sign() == 0 {
-      if model == wanted and ending == :finished { return true }
+      if ending == :finished and is_wanted(model) { return true }
       continue
     }
 
     motions = model.motions(model.parts_in_play(), direction)
-    if model == wanted and ending == (if motions.is_empty() { :jammed } else { :chattering }) {
+    if ending == (if motions.is_empty() { :jammed } else { :chattering }) and is_wanted(model) {
       return true
     }
 
@@ -63,6 +63,19 @@ pub fn Model.could_end(
   }
 
   false
+}
+
+// Returns it as a hand on one shaft finds it. That shaft and the crank change numbers, a last part
+// holds the crank, and the hammers and trips are clear.
+pub fn Model.in_hand(self, shaft: Int) -> Model {
+  var to = List.filled_by(@design.shaft_count, number => number), angles = copy @angles
+  to.swap(0, shaft)
+  angles.swap(0, shaft)
+
+  var parts = @design.parts.map(part => part.moved(to))
+  parts.push(:mesh(Cog { shaft, teeth: 1 }, Cog { shaft: 1, teeth: 1 }))
+  design = Design { shaft_count: @design.shaft_count, parts, bells: [] }
+  Model { design, angles, engaged: @engaged }
 }
 
 fn Model.after(self, speeds: [Ratio], step: Ratio) -> Model {
