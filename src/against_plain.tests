@@ -39,6 +39,12 @@ fn Pair.turn(edit self, ticks: Int) -> ignorable Jam? {
   jam
 }
 
+// A refusal isn't passed on, so the two part ways if it changed anything.
+fn Pair.set_angle(edit self, shaft: Shaft, angle: Fraction) {
+  @tuned.set_angle(shaft, angle) catch _ { return }
+  if angle != @plain.angle(shaft) { @plain.stand_at(@shafts.map(other => @tuned.angle(other))) }
+}
+
 type Forecast = moves(List<Fraction>, List<Shaft>) | jams(Jam)
 
 fn forecast_of(shafts: [Shaft], work: fn() -> Motion fails Jam) -> Forecast {
@@ -52,12 +58,23 @@ fn Pair.forecast(edit self, direction: Direction) {
   expect tuned == forecast_of(shafts, () => @plain.forecast(direction))
 }
 
-fn play_at_random(design: Design, edit rng: random.Rng, ticks_per_turn: Int) {
+fn play_at_random(
+  design: Design,
+  edit rng: random.Rng,
+  ticks_per_turn: Int,
+  uses_hand: Bool = false,
+) {
   built = design.kit()
   clutches = built.clutches.values()
   var pair = Pair(built.kit, ticks_per_turn, max_rebounds: rng.below(4))
   for clutch in clutches { pair.set_clutch(clutch, rng.below(3) > 0) }
   for _ in 0..30 {
+    if uses_hand and rng.below(2) == 0 {
+      shaft = pair.shafts[rng.below(pair.shafts.size)]
+      turns = pair.tuned.angle(shaft).floor()
+      pair.set_angle(shaft, turns.add(Fraction(rng.below(36) - 12, 12)))
+    }
+
     match rng.below(8) {
       0 => if rng.choice(clutches) is some(clutch) {
         pair.set_clutch(clutch, not pair.tuned.is_engaged(clutch))
@@ -115,6 +132,19 @@ test "so do branching toys with trips, when times are long" (seed: Int) {
   var design = random_tree(edit rng, shaft_count, least_teeth: 8)
   design.add_trips(edit rng)
   play_at_random(design, edit rng, ticks_per_turn: 1 << 62)
+}
+
+test "so do toys that are set by hand between their turns, often onto pins and edges" (seed: Int) {
+  var rng = random.new(seed)
+  shaft_count = 3 + rng.below(10)
+  design = match rng.below(3) {
+    0 => random_toy(edit rng)
+    1 => random_tree(edit rng, shaft_count, least_teeth: 2)
+    else => random_design(edit rng, shaft_count)
+  }
+
+  ticks_per_turn = rng.choice([1, 2, 12, 360]) else panic("there are some")
+  play_at_random(design, edit rng, ticks_per_turn, uses_hand: true)
 }
 
 test "chatter stops both at the same place, again and again" {

@@ -71,6 +71,23 @@ pub fn PlainMachine.set_clutch(edit self, clutch: Clutch, is_engaged: Bool) {
   @start_afresh()
 }
 
+// Takes the angles that a hand has left. It doesn't work them out.
+pub fn PlainMachine.stand_at(edit self, angles: [Fraction]) {
+  @courses = angles.map(offset => Course { offset })
+  for index, wheel in @design.intermittents {
+    angle = angles[wheel.driver]
+    ahead = next_edge(wheel.arc, angle, is_forward: true)
+    behind = next_edge(wheel.arc, ahead.angle, is_forward: false)
+    @combination.phases.set(
+      index,
+      if behind.angle == angle { behind.on_arrival } else { ahead.on_the_way },
+    )
+    @approaches[index] = none
+  }
+
+  @start_afresh()
+}
+
 pub fn PlainMachine.forecast(edit self, direction: Direction) -> Motion fails Jam {
   if direction != @combination.direction {
     return @motions.get(@design, Combination { ..@combination, direction }).value

@@ -1,6 +1,6 @@
 // What a machine keeps or forgets changes nothing else that a caller can see.
 
-import clockwork { Change, Clutch, Direction, Fraction, Jam, Machine, Shaft, Strike }
+import clockwork { Change, Clutch, Direction, Fraction, Jam, Machine, Refusal, Shaft, Strike }
 import random
 import /bench/display { Display }
 import ./designs { Design, random_crowd, random_design, random_steering, random_toy, random_tree }
@@ -27,6 +27,15 @@ data Twins { busy: Machine, quiet: Machine, shafts: List<Shaft>, limit: Size }
 fn Twins.set_clutch(edit self, clutch: Clutch, is_engaged: Bool) {
   @busy.set_clutch(clutch, is_engaged)
   @quiet.set_clutch(clutch, is_engaged)
+}
+
+fn refusal_of(edit machine: Machine, shaft: Shaft, angle: Fraction) -> Refusal? {
+  machine.set_angle(shaft, angle) catch refusal { return refusal }
+  none
+}
+
+fn Twins.set_angle(edit self, shaft: Shaft, angle: Fraction) {
+  expect refusal_of(edit @busy, shaft, angle) == refusal_of(edit @quiet, shaft, angle)
 }
 
 // Returns whether they jammed.
@@ -60,7 +69,14 @@ test "so does one with trips" (seed: Int) {
   play_twins(design, limit, edit rng)
 }
 
-fn play_twins(design: Design, limit: Size, edit rng: random.Rng) {
+test "so does one that's set by hand" (seed: Int) {
+  var rng = random.new(seed)
+  limit = 2 + rng.below(4) * rng.below(10)
+  design = random_toy(edit rng)
+  play_twins(design, limit, edit rng, uses_hand: true)
+}
+
+fn play_twins(design: Design, limit: Size, edit rng: random.Rng, uses_hand: Bool = false) {
   built = design.kit()
   var twins = Twins {
     busy: Machine(built.kit, ticks_per_turn: 7, max_solutions: limit),
@@ -72,6 +88,11 @@ fn play_twins(design: Design, limit: Size, edit rng: random.Rng) {
   for _ in 0..20 {
     if rng.choice(built.clutches.values()) is some(clutch) {
       twins.set_clutch(clutch, rng.below(3) > 0)
+    }
+
+    if uses_hand {
+      shaft = built.shafts[rng.below(built.shafts.size)]
+      twins.set_angle(shaft, Fraction(rng.below(36) - 12, 12))
     }
 
     twins.turn(rng.below(10) - 3)

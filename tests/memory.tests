@@ -127,3 +127,25 @@ test "so does that of one whose trips keep coming to new settings of its clutche
 
   expect late - new <= (early - new) * 5 / 4
 }
+
+test "so does that of one that's set by hand again and again, and never turned" {
+  var kit = Kit()
+  [figure, wheel] = [kit.shaft(), kit.shaft()]
+  go = kit.clutch("go", crank, figure)
+  kit.intermittent("index", figure.gear(4), Sector { first: 0, teeth: 1 }, wheel.gear(4))
+
+  // The figure was last moving, and each setting leaves it on an edge.
+  var machine = Machine(kit, ticks_per_turn: 4)
+  machine.set_clutch(go, true)
+  machine.turn(2)
+  machine.set_clutch(go, false)
+
+  early = most_held(edit machine, rounds: 5, toy => set_out_and_back(edit toy, figure))
+  expect most_held(edit machine, rounds: 100, toy => set_out_and_back(edit toy, figure)) <= early
+}
+
+fn set_out_and_back(edit machine: Machine, shaft: Shaft) {
+  for turns in [1, 0] {
+    machine.set_angle(shaft, Fraction(turns)) catch _ { panic("nothing holds it") }
+  }
+}

@@ -2,7 +2,7 @@
 
 import clockwork { Fraction, Jam }
 import random
-import ./designs { Built, Cog, Design, Index, random_crowd, random_design, random_toy }
+import ./designs { Built, Cog, Design, Index, random_crowd, random_design, random_toy, random_tree }
 
 fn teeth_passed(cog: Cog, angles: [Fraction]) -> Fraction {
   angles[cog.shaft].mul(Fraction(cog.teeth))
@@ -143,5 +143,39 @@ test "the size of a tick doesn't change what trips do, short of chatter" (seed: 
       var same_rng = copy rng
       expect coarse.shift(edit rng) == fine.shift(edit same_rng)
     }
+  }
+}
+
+fn any_design(edit rng: random.Rng) -> Design {
+  shaft_count = 3 + rng.below(8)
+  match rng.below(4) {
+    0 => random_toy(edit rng)
+    1 => random_tree(edit rng, shaft_count, least_teeth: 8)
+    2 => random_crowd(edit rng, wheel_count: 34)
+    else => random_design(edit rng, shaft_count)
+  }
+}
+
+test "a setting by hand is exact, slips nothing, and leaves the strikes and changes" (seed: Int) {
+  var rng = random.new(seed)
+  design = any_design(edit rng)
+  var built = design.build(ticks_per_turn: 5)
+  for _ in 0..8 {
+    _ = built.turn(rng.below(9) - 2)
+    engaged = built.shift(edit rng)
+    var before = copy built
+    (shaft, angle) = (rng.below(design.shaft_count), Fraction(rng.below(73) - 24, 12))
+    if built.set(shaft, angle) is none {
+      expect shaft >= 2 and built.angles()[shaft] == angle
+    } else {
+      expect built.angles() == before.angles()
+    }
+
+    expect built.angles()[0] == before.angles()[0] and built.engaged() == engaged
+    expect_no_slip(design, engaged, before.angles(), built.angles())
+
+    var after = copy built.machine
+    expect after.take_strikes() == before.machine.take_strikes()
+    expect after.take_changes() == before.machine.take_changes()
   }
 }
