@@ -10,9 +10,9 @@ fn time<E>(title: Str, items: Int, work: fn() -> Bool fails E) fails E {
   Console.print("{nanoseconds.to_fixed(1).pad_start(14)} ns  {title}")
 }
 
-// Adds a train that steps down and up in turn, and returns its last shaft, which follows the crank.
-fn add_train(edit kit: Kit, pairs: Int) -> Shaft {
-  var last = crank
+// Adds a train that steps down and up in turn, and returns its last shaft, which follows the first.
+fn add_train(edit kit: Kit, pairs: Int, from: Shaft = crank) -> Shaft {
+  var last = from
   for pair in 0..pairs {
     idler = kit.shaft()
     next = kit.shaft()
@@ -143,6 +143,20 @@ fn time_trips(figure_count: Int, turns: Int) {
   })
 }
 
+// A figure that's off the crank has a train of its own, and a sector at the end of that.
+fn time_settings(pairs: Int, count: Int, turns: Int) {
+  var kit = Kit()
+  [figure, wheel] = [kit.shaft(), kit.shaft()]
+  last = add_train(edit kit, pairs, from: figure)
+  kit.intermittent("index", last.gear(20), Sector { first: 10, teeth: 5 }, wheel.gear(20))
+
+  var machine = Machine(kit, ticks_per_turn: 360)
+  time("setting a figure of {2 * pairs} meshes on by {turns} turns of a sector", count, () => {
+    for nth in 1..=count { machine.set_angle(figure, Fraction(nth * turns)) }
+    machine.angle(wheel) == Fraction(-count * turns, 4)
+  })
+}
+
 fn main() {
   time_long_train()
   time_ratchets()
@@ -151,4 +165,7 @@ fn main() {
   time_trips(figure_count: 1, turns: 1_000_000)
   time_trips(figure_count: 70, turns: 4000)
   time_trips(figure_count: 1000, turns: 4)
+  time_settings(pairs: 1, count: 10_000, turns: 1)
+  time_settings(pairs: 500, count: 100, turns: 1)
+  time_settings(pairs: 1, count: 1, turns: 10_000_000)
 }
