@@ -428,11 +428,33 @@ pub fn Courses.move_origin(edit self, origin: Fraction) {
   }
 }
 
+spec fn Path.shifted(self, distance: Rational) -> Path {
+  Path { offset: @offset.plus(distance), speed: @speed }
+}
+
 // Moves each shaft on by a distance, and leaves its speed as it is.
 pub fn Courses.shift(edit self, distances: [Fraction]) {
+  spec before = (old self).paths()
+
+  proved require distances.size == @paths().size
+  claim @speeds() == (old self).speeds()
+  claim every time: Rational {
+    @angles_at(time) == moved((old self).angles_at(time), fraction.values(distances), integer(1))
+  } by {
+    @has_shifted(old self, fraction.values(distances), time)
+  }
+
   for shaft, distance in distances {
+    invariant @paths().size == before.size
+    invariant every other, path in before {
+      @paths()[other] == if other < shaft { path.shifted(distances[other].value()) } else { path }
+    }
+
+    proof rational.identities(before[shaft].offset)
+    proof rational.identities(distance.value())
     if distance.sign() == 0 { continue }
 
+    proof read_dial(@dials[shaft], @courses[shaft])
     speed = Speed { value: @speed(shaft), factors: @dials[shaft].factors }
     @set(shaft, @offset(shaft).add(distance), speed)
   }

@@ -71,6 +71,15 @@ pub const one = Fraction(1)
 
 internal spec fn Fraction.value(self) -> Rational { over(@top().value(), @bottom().value()) }
 
+internal spec fn values(fractions: [Fraction]) -> [Rational] {
+  opaque
+
+  claim result.size == fractions.size
+  claim every at in 0..result.size { result[at] == fractions[at].value() }
+
+  fractions.map(number => number.value())
+}
+
 // Whether this is exactly top / bottom.
 spec fn Fraction.equals(self, top: Int, bottom: Int) -> Bool {
   @top().value() * bottom == top * @bottom().value()

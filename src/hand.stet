@@ -24,17 +24,52 @@ pub Refusal is Shown {
 // crank and the clutches stay as they are, no bell strikes and no trip acts. If it can't get all
 // the way there, the call fails, and nothing changes.
 pub fn Machine.set_angle(edit self, shaft: Shaft, angle: Fraction) fails Refusal {
-  require shaft.index < @design.shaft_count
+  spec start = (old self).angles()
 
+  require shaft.index < @design.shaft_count
+  claim @is_built_as(old self)
+
+  // The shaft gets exactly there, and the crank doesn't move.
+  claim if succeeds { shaft.turns(@angles()) == angle.value() }
+  claim kit.crank.turns(@angles()) == kit.crank.turns(start)
+
+  // No tooth or engaged clutch slips, and no ratchet runs backward.
+  claim @design.allows(@combination.clutches, between(start, @angles()))
+
+  // No bell strikes, and no trip acts.
+  claim @struck == old @struck, @changes == old @changes
+  claim @combination.clutches == old @combination.clutches
+
+  claim if fails { identical(self, old self) }
+  claim if shaft == kit.crank or shaft == kit.frame { fails }
+
+  proof motion.no_time_moves_nothing(start, [])
+  proof @design.allows_rest(@combination.clutches, between(start, start))
   if shaft == kit.crank { fail :is_crank }
   if shaft == kit.frame { fail :is_frame }
 
   distance = angle.sub(@angle(shaft))
-  if distance.sign() != 0 { @shift(@distances_by_hand(shaft, distance)) }
+  proof rational.compares_by_difference(angle.value(), shaft.turns(start))
+  if distance.sign() == 0 { return }
+
+  distances = @distances_by_hand(shaft, distance)
+  proof motion.distances_are_kept(start, fraction.values(distances))
+  proof rational.identities(kit.crank.turns(start))
+  proof rational.minus_undoes_plus(angle.value(), shaft.turns(start))
+  proof rational.commutes(distance.value(), shaft.turns(start))
+  @shift(distances)
 }
 
 // Returns how far each shaft would go if this one were turned by hand.
 fn Machine.distances_by_hand(self, shaft: Shaft, distance: Fraction) -> List<Fraction> {
+  proved require shaft != kit.crank, shaft.index < @design.shaft_count
+  claim if succeeds {
+    result.size == @design.shaft_count
+      and @design.allows(@combination.clutches, fraction.values(result))
+      and result[solver.crank].value() == rational.zero()
+      and result[shaft.index].value() == distance.value()
+  }
+
   angles = List.filled_by(@design.shaft_count, index => @angle(Shaft { index }))
   var trial = Machine(
     @design.for_hand(shaft, distance, angles),
@@ -44,6 +79,7 @@ fn Machine.distances_by_hand(self, shaft: Shaft, distance: Fraction) -> List<Fra
   )
 
   trial.combination.clutches = @combination.clutches
+  spec start = trial.angles()
   trial.turn(1) catch jam {
     // Every conflict has the hand in it, and that was the last part to be added.
     fail match jam.cause {
@@ -54,11 +90,24 @@ fn Machine.distances_by_hand(self, shaft: Shaft, distance: Fraction) -> List<Fra
 
   var distances = List.filled_by(@design.shaft_count, index => trial.angle(Shaft { index }))
   distances[solver.crank] = fraction.zero
+  prove every index, turns in trial.angles() { between(start, trial.angles())[index] == turns } by {
+    rational.identities(turns)
+  }
+
+  prove between(start, trial.angles()) == trial.angles()
+  prove fraction.values(distances) == motion.holding(solver.crank, trial.angles())
   distances
 }
 
 // Moves the shafts at once, and finds the pins and edges that are ahead of them from there.
 fn Machine.shift(edit self, distances: [Fraction]) {
+  proved require distances.size == @design.shaft_count
+  proved require @design.allows(@combination.clutches, fraction.values(distances))
+  claim @angles() == moved((old self).angles(), fraction.values(distances), integer(1))
+  claim @combination.clutches == old @combination.clutches
+
+  proof @design.allows_when_released(@combination.clutches, fraction.values(distances))
+  proof @design.stays_in_step(@angles(), fraction.values(distances), integer(1))
   @start_afresh()
   @courses.shift(distances)
   for wheel in 0..@places.size {

@@ -9,7 +9,7 @@ import ./arc { Arc }
 import ./bells { Bell, Pins }
 import ./fraction { Fraction }
 import ./linear { Row, Term }
-import ./math/motion { is_still, moved, value_of }
+import ./math/motion { holding, is_still, moved, value_of }
 import ./math/rational { Rational, integer }
 import ./phases { Phases }
 import ./solver { Direction, Fork, Link, Problem }
@@ -400,6 +400,19 @@ fn Kit.row(self, weights: [(Shaft, Int)]) -> Row {
 // was on the crank is on the frame. The new crank stands for the hand, and in one turn it takes the
 // shaft through the distance, by one more part. There are no bells or trips.
 internal fn Kit.for_hand(self, shaft: Shaft, distance: Fraction, angles: [Fraction]) -> Kit {
+  claim result.shaft_count == @shaft_count, result.trips.is_empty()
+  claim every clutches: [Bool], motion: [Rational] {
+    if result.allows(clutches, motion) { @allows(clutches, holding(crank.index, motion)) }
+  }
+
+  claim every clutches: [Bool], motion: [Rational] {
+    if result.allows(clutches, motion) and value_of(crank.index, motion) == integer(1) {
+      value_of(shaft.index, motion) == distance.value()
+    }
+  } by {
+    hand_weighs(shaft, distance, motion)
+  }
+
   var held = Kit {
     shaft_count: @shaft_count,
     parts: @parts.map(part => part.with_crank_held()),
@@ -422,6 +435,10 @@ internal fn Kit.for_hand(self, shaft: Shaft, distance: Fraction, angles: [Fracti
 }
 
 fn Part.with_crank_held(self) -> Part {
+  claim every motion: [Rational] {
+    if result.permits(motion) { @permits(holding(crank.index, motion)) }
+  }
+
   Part {
     name: @name,
     kind: if @kind is :ratchet(wheel) { :ratchet(frame_for_crank(wheel)) } else { @kind },

@@ -6,7 +6,7 @@
 
 part proofs/linear
 
-import ./math/motion { is_still, moved, value_of }
+import ./math/motion { holding, is_still, moved, value_of }
 import ./math/rational { Rational, integer }
 import ./whole { Whole }
 
@@ -89,6 +89,13 @@ pub fn Row.times(self, factor: Whole) -> Row {
 
 // Returns what's left of the row if one unknown is zero.
 pub fn Row.without(self, unknown: Size) -> Row {
+  claim every term in result.terms { @terms.has(term) and term.unknown != unknown }
+  claim every values: [Rational] {
+    total(result.terms, values) == total(@terms, holding(unknown, values))
+  } by {
+    held_term_is_ignored(@terms, unknown, values)
+  }
+
   Row { terms: @terms.filter(term => term.unknown != unknown) }
 }
 

@@ -55,6 +55,33 @@ pub fn ratchets_hold(
   gone.sign() >= 0 and gone.compare(driven) >= 0
 }
 
+// Nor does it when any shaft is set by hand, or is refused.
+pub fn ratchets_hold_by_hand(
+  take design: Kit,
+  name: Str,
+  driver: Shaft,
+  wheel: Shaft,
+  edit toy: Machine,
+  shaft: Shaft,
+  angle: Fraction,
+) -> Bool {
+  claim result
+
+  design.ratchet(name, driver, wheel)
+  if not toy.design.parts.starts_with(design.parts) { return true }
+
+  spec start = toy.angles()
+  (driver_start, wheel_start) = (toy.angle(driver), toy.angle(wheel))
+  toy.set_angle(shaft, angle) catch _ {}
+  (driven, gone) = (toy.angle(driver).sub(driver_start), toy.angle(wheel).sub(wheel_start))
+  proof {
+    prove design.newest().permits(between(start, toy.angles()))
+    rational.identities(rational.zero())
+  }
+
+  gone.sign() >= 0 and gone.compare(driven) >= 0
+}
+
 // A clutch that's engaged, whether by the caller or by a trip, stays so and doesn't slip in any
 // turn that lists no change to it.
 pub fn clutches_hold(

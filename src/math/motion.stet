@@ -25,6 +25,11 @@ pub spec fn between(from: [Rational], to: [Rational]) -> [Rational] {
   range_list(0, to.size).map(shaft => value_of(shaft, to).minus(value_of(shaft, from)))
 }
 
+// Returns the same motion, but with one shaft still.
+pub spec fn holding(shaft: Int, values: [Rational]) -> [Rational] {
+  if 0 <= shaft < values.size { values.with_item_at(shaft, rational.zero()) } else { values }
+}
+
 // A shaft that isn't in the list counts as zero.
 pub spec fn value_of(shaft: Int, values: [Rational]) -> Rational {
   if 0 <= shaft < values.size { values[shaft] } else { rational.zero() }
@@ -76,5 +81,23 @@ pub proof fn distances_add_up(start: [Rational], stop: [Rational], to: [Rational
   prove every shaft in 0..to.size { between(start, to)[shaft] == sum[shaft] } by {
     rational.steps_add_up(value_of(shaft, start), stop[shaft], to[shaft])
     rational.identities(to[shaft].minus(stop[shaft]))
+  }
+}
+
+pub proof fn distances_are_kept(from: [Rational], distances: [Rational]) {
+  spec to = moved(from, distances, integer(1))
+
+  require from.size == distances.size
+
+  claim between(from, to) == distances
+  claim every shaft in 0..from.size { to[shaft] == from[shaft].plus(distances[shaft]) }
+
+  prove every shaft in 0..from.size {
+    between(from, to)[shaft] == distances[shaft] and to[shaft] == from[shaft].plus(distances[shaft])
+  } by {
+    rational.commutes(distances[shaft], integer(1))
+    rational.identities(distances[shaft])
+    rational.commutes(from[shaft], distances[shaft])
+    rational.minus_undoes_plus(distances[shaft], from[shaft])
   }
 }

@@ -176,3 +176,17 @@ pub proof fn Courses.angles_follow_speeds(self, from: Rational, to: Rational) {
     rational.minus_undoes_plus(to, from)
   }
 }
+
+proof fn Courses.has_shifted(self, before: Courses, distances: [Rational], time: Rational) {
+  spec later = moved(before.angles_at(time), distances, integer(1))
+
+  require @paths().size == before.paths().size, distances.size == @paths().size
+  require every shaft, path in before.paths() { @paths()[shaft] == path.shifted(distances[shaft]) }
+
+  claim @angles_at(time) == later
+
+  motion.distances_are_kept(before.angles_at(time), distances)
+  prove every shaft, path in before.paths() { @paths()[shaft].at(time) == later[shaft] } by {
+    rational.swaps(path.offset, distances[shaft], path.speed.times(time))
+  }
+}

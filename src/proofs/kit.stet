@@ -75,6 +75,27 @@ proof fn planetary_weighs(sun: Gear, ring: Gear, carrier: Shaft, motion: [Ration
   rational.compares_by_difference(sides, carried)
 }
 
+proof fn hand_weighs(shaft: Shaft, distance: Fraction, motion: [Rational]) {
+  spec terms = [
+    Term { unknown: shaft.index, coefficient: distance.bottom() },
+    Term { unknown: crank.index, coefficient: distance.top().neg() },
+  ]
+
+  claim if value_of(crank.index, motion) == integer(1) and linear.total(terms, motion).sign() == 0 {
+    value_of(shaft.index, motion) == distance.value()
+  }
+
+  (top, bottom, x) =
+    (distance.top().value(), distance.bottom().value(), value_of(shaft.index, motion))
+  rational.over_itself(x)
+  rational.times_over(bottom, 1, x.top, x.bottom)
+  rational.times_over(-top, 1, 1, 1)
+  rational.identities(terms[0].worth(motion))
+  rational.plus_over(bottom * x.top, x.bottom, -top, 1)
+  rational.sign_over(bottom * x.top - top * x.bottom, x.bottom)
+  rational.over_equal(x.top, x.bottom, top, bottom)
+}
+
 // A rigid link permits going backward in time too.
 proof fn part_permits_more(part: Part, from: [Rational], speeds: [Rational], time: Rational) {
   require from.size == speeds.size

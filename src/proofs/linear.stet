@@ -59,6 +59,16 @@ proof fn zeros_are_ignored(terms: [Term], values: [Rational]) {
   rational.identities(total(terms[..terms.size - 1], values))
 }
 
+proof fn held_term_is_ignored(terms: [Term], unknown: Size, values: [Rational]) {
+  claim total(terms.filter(term => term.unknown != unknown), values)
+    == total(terms, holding(unknown, values))
+
+  last = terms.last() else return
+  held_term_is_ignored(terms[..terms.size - 1], unknown, values)
+  rational.identities(integer(last.coefficient.value()))
+  rational.identities(total(terms[..terms.size - 1], holding(unknown, values)))
+}
+
 pub proof fn total_moves(terms: [Term], from: [Rational], speeds: [Rational], time: Rational) {
   require from.size == speeds.size
   claim total(terms, moved(from, speeds, time))
