@@ -445,7 +445,6 @@ pub fn Courses.shift(edit self, distances: [Fraction]) {
   }
 
   for shaft, distance in distances {
-    invariant @paths().size == before.size
     invariant every other, path in before {
       @paths()[other] == if other < shaft { path.shifted(distances[other].value()) } else { path }
     }

@@ -106,7 +106,6 @@ fn Machine.shift(edit self, distances: [Fraction]) {
   claim @angles() == moved((old self).angles(), fraction.values(distances), integer(1))
   claim @combination.clutches == old @combination.clutches
 
-  proof @design.allows_when_released(@combination.clutches, fraction.values(distances))
   proof @design.stays_in_step(@angles(), fraction.values(distances), integer(1))
   @start_afresh()
   @courses.shift(distances)

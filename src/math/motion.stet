@@ -97,7 +97,6 @@ pub proof fn distances_are_kept(from: [Rational], distances: [Rational]) {
   } by {
     rational.commutes(distances[shaft], integer(1))
     rational.identities(distances[shaft])
-    rational.commutes(from[shaft], distances[shaft])
     rational.minus_undoes_plus(distances[shaft], from[shaft])
   }
 }
