@@ -63,6 +63,7 @@ the wrong part. The call panics only if this kit has none with that number.
 | `Machine(kit, ticks_per_turn)` | Builds a machine from a copy of the kit. |
 | `turn(ticks)` | Turns the crank, backward if `ticks` is negative. At a jam it stops on the spot, even within a tick, and fails with a `Jam`. |
 | `set_clutch(clutch, is_engaged)` | Engages or releases a clutch. `is_engaged(clutch)` reads it. |
+| `set_angle(shaft, angle)` | Turns a shaft by hand to an angle, or fails with a `Refusal`. See Setting a shaft by hand, below. |
 | `angle(shaft)` | Returns the net turns so far. Its `fractional_part()` is where the shaft points, and `to_float()` is for drawing. |
 | `take_strikes()` | Returns the strikes since the last call, in order, each with the crank's exact angle. They're kept until you take them. |
 | `take_changes()` | The same, for what trips have done. Each `Change` has the `trip`'s name, the `clutch`, whether it `is_engaged` now, and the `crank_angle`. |
@@ -140,6 +141,52 @@ the figure has made 2 turns
 - `take_changes()` leaves out a pin that changed nothing, and what you set yourself. Changes at one
   moment come in the order their trips were added, and of several that are the same, only the first.
 
+## Setting a shaft by hand
+`set_angle` puts a figure in its pose, before the first turn or between any two. The angle is in net
+turns, as `angle` gives it, so it may be negative or more than a turn, and needn't fall on a tick.
+
+```stet
+import shop/clockwork { Fraction, Kit, Machine, crank }
+
+fn main() {
+  var kit = Kit()
+  [figure, head] = [kit.shaft(), kit.shaft()]
+  go = kit.clutch("go", crank, figure)
+  kit.mesh("neck", figure.gear(10), head.gear(20))
+
+  var toy = Machine(kit, ticks_per_turn: 4)
+  toy.set_angle(figure, Fraction(1, 3))
+  Console.print("the figure is at {toy.angle(figure)}, and its head at {toy.angle(head)}")
+
+  toy.set_clutch(go, true)
+  toy.set_angle(head, Fraction(0)) catch refusal { Console.print("{refusal}") }
+}
+```
+```text
+the figure is at 1/3, and its head at -1/6
+while the crank is held, the shaft is stopped by go, neck
+```
+- The crank stays where it is, and every clutch stays as it was.
+- **What's joined to the shaft moves with it,** as if it were the crank. Gears and engaged clutches
+  take their shafts along, a ratchet's driver pushes its wheel, and a sector steps its wheel for all
+  the teeth that pass. So setting one shaft can move another that you've already set. Where the
+  parts leave a choice, the motion is that of least drag.
+- No bell strikes and no trip acts, on any shaft. A pin that a shaft ends on next acts when the
+  shaft comes forward to it again. Strikes and changes that you haven't taken are kept.
+- From then on, bells, trips, sectors, forecasts, locks and jams all go by the new angles.
+
+If the shaft can't get all the way there, the call fails with a `Refusal`, and nothing changes.
+
+| Refusal | Why |
+|-|-|
+| `:is_crank`, `:is_frame` | These can never be set, even to the angles that they have. |
+| `:conflict(parts)` | With the crank held, these parts stop the shaft, at the start or on the way, and wouldn't without any one of them. They're named in the order they were added. |
+| `:chatter(parts)` | These intermittent wheels bounce more than `max_rebounds` times. The whole setting counts as one tick. |
+
+The hand lifts no pawl or rim. So a ratchet's wheel can be set forward but never back, and a wheel
+that its rim is locking is posed by setting its driver. Release any brake on a figure first, and any
+clutch that ties it to the crank. A shaft that's geared to the crank alone can't be moved.
+
 ## Speed
 A mechanism is split into stages, such as a scene's gear train or one intermittent wheel. Each stage
 is solved by fraction-free elimination, once for each combination of its own parts and its inputs'
@@ -161,6 +208,7 @@ about 0.3 s and 1 MB on one core of a server. These times are from bench/main.st
 | A change by a trip, in the toy above | 0.4 µs |
 | The same among 70 such figures, in a setting that has come before | 2 µs |
 | The same among 1,000, in a new setting | 0.25 ms |
+| Setting a figure of 2 meshes by hand, or of 1,000 | 25 µs, or 3 ms |
 | Solving a train of 1,000 meshes, or finding its jam | 2 to 4 ms |
 | Forecasting 100 ratchets in a row | 10 ms |
 | Finding a jam that involves all 100 | 0.3 s |
@@ -181,6 +229,10 @@ Some things are slower:
   and up to 2 s for 48. It's a search, so no bound is promised.
 - Trips that swing a shaft steadily aren't chatter, however small the swing, so each of their
   changes is made and listed. Halving the swing doubles the time and the list.
+- `set_angle` keeps no solutions, and goes through every edge that a sector passes, so 10 million
+  turns of one take 5 s. With no sector, any distance is as quick. A wheel that's made to drive its
+  own sector puts all that's behind it in one stage, and one that ran the whole display took 3 s.
+  Naming the parts in a refusal takes as long as for a jam.
 - Numbers beyond 64 bits cost more. With a brake on every figure, the display takes 2 s. If its
   differentials drag scenes that are switched off, the fractions keep growing, and 200 turns take
   5 s.
@@ -192,14 +244,16 @@ are for stages. When either share is full, the machine forgets it all, and solve
 needs. It also forgets the stages after some 8,000 different settings of the clutches, or as many
 new motions that had to be solved whole. Forgetting costs time, and changes no answer.
 
+While `set_angle` runs, it also has a copy of the kit, and up to `max_solutions` more of its own.
+
 So memory levels off, apart from numbers that grow longer, and strikes and changes that you haven't
 taken. Where it does depends on the size of the mechanism. The display needs under 500 solutions,
 and takes 2 MB for 120,000 turns. With a forecast at every tick, it takes 8 MB for 1,000. Trips that
 keep coming to new settings take 8 MB with 70 clutches, and 80 MB with 1,000.
 
 ## What's proved, checked and tested
-Every proof here is about the calls that return or report a jam. That a call doesn't panic or run
-forever is only tested.
+Every proof here is about the calls that return, or report a jam or a refusal. That a call doesn't
+panic or run forever is only tested.
 
 ### Checked on every call, and proved from there
 The search for the shafts' speeds isn't proved. Its answer is checked, and a failed check panics.
@@ -222,15 +276,19 @@ size. src/rules.stet states the first three in terms of a caller's calls.
    that way. This takes the machine's word for which sectors are in mesh or on an edge.
 5. A `turn` that succeeds moves the crank by exactly its ticks. One that jams stops short of that,
    and the same jam comes back, with nothing moving, if the next call turns the same way. No shaft
-   moves unless the crank does, and no other call moves anything.
+   moves unless the crank does, and no other call but `set_angle` moves anything.
 6. A shaft that's listed as locked can turn neither way, and the parts that `locking_parts` names
    lock it by themselves. This takes the machine's word for which parts count.
 7. The changes that a `turn` lists are all that it did to the clutches, in order, with none lost or
    doubled. Each has the crank's angle at that moment, and names a trip that works that clutch. That
    pins make the right changes at the right moments is only tested.
+8. After a `set_angle` that succeeds, the shaft is at exactly the angle asked for. The call doesn't
+   move the crank, change a clutch, or add or drop a strike or a change. From before it to after it,
+   no engaged clutch has slipped, and no ratchet's wheel has gone back or lost ground to its driver.
+   The crank and the frame are always refused, and a refusal changes nothing.
 
-The first three rules leave out intermittent wheels. The gauge checks their speeds too, against the
-machine's own record of which are in mesh, but nothing is proved from that.
+The first three rules and the last leave out intermittent wheels. The gauge checks their speeds too,
+against the machine's own record of which are in mesh, but nothing is proved from that.
 
 ### Proved outright
 - The equations that the kit makes for each part say what that part is described as doing.
@@ -252,6 +310,9 @@ machine's own record of which are in mesh, but nothing is proved from that.
 - That the speeds are those of least drag, and which way a driver goes from an edge.
 - That a jam names no bystander.
 - That a train which can turn does. The proofs allow any `turn` to report chatter.
+- That a shaft which can be set by hand is. The proofs allow any setting to be refused.
+- Which parts a refusal names, how sectors step under the hand, and that pins and sectors go by the
+  new angles afterward.
 - Forecasts, loose shafts and `to_float`. A forecast's speeds are checked against the equations that
   were solved.
 - That every locked shaft is listed and has parts named for it, that those have no bystander and
@@ -262,11 +323,11 @@ tests/ has examples, and tries random mechanisms against the rules in NOTES.md, 
 intermittent wheels. It also compares their angles, strikes, jams, forecasts and loose shafts with a
 model that shares no code with the package, on up to 40 shafts and on gears of up to 2^41 teeth.
 Locked shafts and their parts are compared with it on up to 9 shafts, and so is all of that for toys
-with trips, along with their changes. Where sectors leave a choice of motions, the model accepts any
-of them, and tests/edges.tests checks that a driver doesn't stall when nothing holds it. Loose
-shafts are checked by adding friction to each shaft in turn. src/against_plain.tests compares
-angles, strikes, changes, jams and forecasts with a plain machine, which solves everything at once,
-forgets nothing and works only in fractions, but shares the solver. tests/forgetting.tests runs
-machines with room for as few as two solutions, and tests/memory.tests measures what a machine
-holds. test/window.sh runs the whole display, and slow/memory.sh, which is run by hand, measures its
-two long shows.
+with trips, along with their changes, and for small toys that are set by hand. Where sectors leave a
+choice of motions, the model accepts any of them, and tests/edges.tests checks that a driver doesn't
+stall when nothing holds it. Loose shafts are checked by adding friction to each shaft in turn.
+src/against_plain.tests compares angles, strikes, changes, jams and forecasts with a plain machine,
+which solves everything at once, forgets nothing and works only in fractions, but shares the solver,
+and is told the angles that a hand leaves. tests/forgetting.tests runs machines with room for as few
+as two solutions, and tests/memory.tests measures what a machine holds. test/window.sh runs the
+whole display, and slow/memory.sh, which is run by hand, measures its two long shows.

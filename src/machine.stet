@@ -21,8 +21,8 @@ import ./speeds { Speeds }
 import ./time { Time }
 import ./trips { Action, Change, State }
 
-// The shafts have their speeds unless a wheel has just arrived at an edge, or a clutch or the
-// direction has changed. A jam stays until the caller changes one of those.
+// The shafts have their speeds unless a wheel has just arrived at an edge, or a clutch, the
+// direction or an angle has been changed. A jam stays until the caller changes one of those.
 type Status = running | arrived | changed | jammed
 
 pub type Machine {
