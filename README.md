@@ -253,7 +253,7 @@ keep coming to new settings take 8 MB with 70 clutches, and 80 MB with 1,000.
 
 ## What's proved, checked and tested
 Every proof here is about the calls that return, or report a jam or a refusal. That a call doesn't
-panic or run forever is only tested.
+panic or run forever is only tested, and nothing is proved about how long it takes.
 
 ### Checked on every call, and proved from there
 The search for the shafts' speeds isn't proved. Its answer is checked, and a failed check panics.
@@ -267,52 +267,57 @@ It's proved that these checks are enough for the rules below, for any kit and an
 size. src/rules.stet states the first three in terms of a caller's calls.
 1. Meshed gears always stand in exactly the ratio of their teeth. So do chains, and a differential's
    carrier stands at the mean of its sides. The frame stays at 0.
-2. From before a `turn` to after it, a ratchet's wheel hasn't gone back or lost ground to its
-   driver. The two shafts of a clutch go equally far for as long as it's engaged, whoever engaged
-   it, even if that's for part of a tick. That includes a turn that jams.
+2. After a `turn` or a `set_angle`, even one that fails, a ratchet's wheel hasn't gone back or lost
+   ground to its driver. The two shafts of a clutch go equally far for as long as it's engaged,
+   whoever engaged it, even if that's for part of a tick.
 3. If the gearing, ratchets and engaged clutches allow no motion that turns the crank that way,
    `turn` reports a jam, no shaft moves, and no clutch changes.
 4. When `turn` reports a `:conflict`, the parts that it names allow no motion that turns the crank
-   that way. This takes the machine's word for which sectors are in mesh or on an edge.
+   that way.
 5. A `turn` that succeeds moves the crank by exactly its ticks. One that jams stops short of that,
-   and the same jam comes back, with nothing moving, if the next call turns the same way. No shaft
-   moves unless the crank does, and no other call but `set_angle` moves anything.
+   and the same jam comes back, with nothing moving, if the next call turns the same way. Apart from
+   `set_angle`, nothing moves a shaft unless the crank turns.
 6. A shaft that's listed as locked can turn neither way, and the parts that `locking_parts` names
-   lock it by themselves. This takes the machine's word for which parts count.
+   lock it by themselves. That brakes and rims are left out of a lock is only tested.
 7. The changes that a `turn` lists are all that it did to the clutches, in order, with none lost or
    doubled. Each has the crank's angle at that moment, and names a trip that works that clutch. That
    pins make the right changes at the right moments is only tested.
 8. After a `set_angle` that succeeds, the shaft is at exactly the angle asked for. The call doesn't
-   move the crank, change a clutch, or add or drop a strike or a change. From before it to after it,
-   no engaged clutch has slipped, and no ratchet's wheel has gone back or lost ground to its driver.
-   The crank and the frame are always refused, and a refusal changes nothing.
+   move the crank, change a clutch, or add or drop a strike or a change. Setting the crank or the
+   frame is always refused, and a refusal changes nothing.
 
-The first three rules and the last leave out intermittent wheels. The gauge checks their speeds too,
-against the machine's own record of which are in mesh, but nothing is proved from that.
+**How an intermittent wheel moves isn't proved,** whether the crank or the hand turns it. The rules
+above hold in a kit that has such wheels, but none of them says that a wheel keeps in step with its
+sector, or that its rim holds it. The wheel's speed is checked against the machine's own record of
+which sectors are in mesh or on an edge, and rules 4 and 6 trust that record. The record is only
+tested.
 
 ### Proved outright
-- The equations that the kit makes for each part say what that part is described as doing.
+- The equations that the kit makes for each part tie its shafts' speeds together as described. Where
+  a sector's teeth and a bell's or a trip's pins are placed is only tested.
 - Adding, subtracting, multiplying, dividing and comparing fractions give exact answers at any size,
   and so do `floor` and `fractional_part`. Fractions are in their lowest terms, so `==` compares
   values. For long numbers, all that relies on a check in each call that canceling leaves no
   remainder.
-- The running machine's own integers give the exact angle for a speed and a time, and the exact time
-  for an angle. A change of speed leaves the angle as it was, and times are compared exactly.
-- The agenda's first event is its earliest, and ordinary ticks stop short of it. The code that
-  counts them doesn't allocate.
-- `solutions_kept()` never passes `max_solutions`.
+- Nothing is rounded as the machine runs. A shaft's angle at a given time is exact, and so is the
+  time when it gets to a given angle. A change of speed leaves the angle as it was, and times are
+  compared exactly.
+- Of the strikes, trips' pins and ends of sectors that the machine has scheduled, it finds the
+  earliest, and ordinary ticks stop short of that. Counting those ticks allocates no memory.
+- The number that `solutions_kept()` returns never passes `max_solutions`. That it counts all the
+  solutions that the machine holds is only tested.
 
 ### Only tested
-- That the right events are on the agenda. So it's only tested that sectors take up and let go at
-  their teeth, that bells strike and trips act once for each pin and in order, and that the size of
-  a tick changes nothing.
+- That the right events are scheduled. So it's only tested that sectors take up and let go at their
+  teeth, that bells strike and trips act once for each pin and in order, that a strike has the right
+  angle and is kept until it's taken, and that the size of a tick changes nothing.
 - What pins do when they arrive together, which trip is listed, and what chatter names.
 - That the speeds are those of least drag, and which way a driver goes from an edge.
 - That a jam names no bystander.
 - That a train which can turn does. The proofs allow any `turn` to report chatter.
 - That a shaft which can be set by hand is. The proofs allow any setting to be refused.
-- Which parts a refusal names, how sectors step under the hand, and that pins and sectors go by the
-  new angles afterward.
+- Which parts a refusal names, that the other shafts move with the least drag under the hand, and
+  that pins and sectors go by the new angles afterward.
 - Forecasts, loose shafts and `to_float`. A forecast's speeds are checked against the equations that
   were solved.
 - That every locked shaft is listed and has parts named for it, that those have no bystander and
