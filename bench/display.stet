@@ -12,13 +12,24 @@ const figure_count = 30
 // are in different scenes, so that a differential drags a scene that's switched off.
 pub type Layout = usual | braked | dragged
 
-pub data Display { kit: Kit, shafts: List<Shaft>, scenes: List<Clutch>, brakes: List<Clutch> }
+// What comes between the crank and the main ratchet. Each gearbox is 1 to 1 overall, and has its
+// ring held by a band, meshed with its arm or clutched to its arm.
+pub type Drive = plain | banded_gearbox | meshed_gearbox | clutched_gearbox
 
-pub fn Display.new(seed: Int, layout: Layout = :usual) -> Display {
+// The drive's shafts aren't among the `shafts`, which are those that are drawn.
+pub data Display {
+  kit: Kit,
+  shafts: List<Shaft>,
+  scenes: List<Clutch>,
+  brakes: List<Clutch>,
+  gear: Clutch? = none,
+}
+
+pub fn Display.new(seed: Int, layout: Layout = :usual, drive: Drive = :plain) -> Display {
   var rng = random.new(seed)
   var display = Display { kit: Kit(), shafts: [crank], scenes: [], brakes: [] }
   main_shaft = display.add_shaft()
-  display.kit.ratchet("main ratchet", driver: crank, wheel: main_shaft)
+  display.add_drive(drive, main_shaft)
 
   var scene_shafts = List<Shaft>()
   for scene in 0..scene_count {
@@ -54,6 +65,41 @@ fn Display.add_shaft(edit self) -> Shaft {
   shaft = @kit.shaft()
   @shafts.push(shaft)
   shaft
+}
+
+fn Display.add_drive(edit self, drive: Drive, main_shaft: Shaft) {
+  driver = match drive {
+    :plain => crank
+    :banded_gearbox => {
+      (ring, arm) = @add_gearbox(ring_teeth: 40)
+      @gear = @kit.clutch("band", ring, frame)
+      @step_up(arm)
+    }
+    :meshed_gearbox => {
+      (ring, arm) = @add_gearbox(ring_teeth: 30)
+      @kit.mesh("back", arm.gear(10), ring.gear(30))
+      @step_up(arm)
+    }
+    :clutched_gearbox => {
+      (ring, arm) = @add_gearbox(ring_teeth: 40)
+      @gear = @kit.clutch("direct", ring, arm)
+      arm
+    }
+  }
+
+  @kit.ratchet("main ratchet", driver, wheel: main_shaft)
+}
+
+fn Display.add_gearbox(edit self, ring_teeth: Int) -> (Shaft, Shaft) {
+  [ring, arm] = [@kit.shaft(), @kit.shaft()]
+  @kit.planetary("gearbox", crank.gear(20), ring.gear(ring_teeth), arm)
+  (ring, arm)
+}
+
+fn Display.step_up(edit self, arm: Shaft) -> Shaft {
+  output = @kit.shaft()
+  @kit.chain("step up", arm.gear(60), output.gear(20))
+  output
 }
 
 // Adds three meshes, and then an intermittent wheel with a bell. Returns that wheel.
@@ -92,5 +138,6 @@ pub fn Display.cue(self, edit rng: random.Rng, turn: Int) -> Cue {
 pub fn Display.start(self) -> Machine {
   var machine = Machine(@kit, ticks_per_turn)
   for scene in @scenes { machine.set_clutch(scene, true) }
+  if @gear is some(gear) { machine.set_clutch(gear, true) }
   machine
 }

@@ -1,12 +1,12 @@
 // Runs the shop-window display, and prints a summary of all that its caller saw.
 //
-// Usage: window [TURNS [LAYOUT [SEED [forecast]]]]
+// Usage: window [TURNS [LAYOUT [SEED [forecast | DRIVE]]]]
 //
 // With `forecast`, it also forecasts after every tick, and prints a summary of those first.
 
 import clockwork { Machine }
 import random
-import ./display { Display, Layout }
+import ./display { Display, Drive, Layout }
 
 data Summary { strikes: Int = 0, jams: Int = 0, heard: F64 = 0.0, drawn: F64 = 0.0 }
 
@@ -46,9 +46,12 @@ fn main() {
   turns = args.get(0)?.to_int() else 4000
   layout = Layout.from_name(args.get(1)?.text() else "usual") else panic("there's no such layout")
   seed = args.get(2)?.to_int() else 1
-  is_forecast = args.get(3)?.text() == "forecast"
+  option = args.get(3)?.text() else "plain"
+  is_forecast = option == "forecast"
+  drive =
+    Drive.from_name(if is_forecast { "plain" } else { option }) else panic("there's no such drive")
 
-  window = Display(seed, layout)
+  window = Display(seed, layout, drive)
   var machine = window.start(), rng = random.new(seed), summary = Summary {}
   var forecasts = Forecasts {}
   for turn in 0..turns {

@@ -59,3 +59,28 @@ test "braking one side of a differential doubles the other, and braking both jam
   cart.set_clutch(right_brake, true)
   expect cart.turn(1) fails Jam { parts: ["axle", "left brake", "right brake"], cause: :conflict }
 }
+
+test "a gearbox has a low gear, a direct one and a neutral, and jams in two at once" {
+  var kit = Kit()
+  [ring, arm] = [kit.shaft(), kit.shaft()]
+  kit.planetary("gearbox", crank.gear(20), ring.gear(40), arm)
+  (band, direct) = (kit.clutch("band", ring, frame), kit.clutch("direct", ring, arm))
+
+  var machine = Machine(kit, ticks_per_turn: 360)
+  machine.set_clutch(band, true)
+  machine.turn(360)
+  expect machine.angle(arm) == Fraction(1, 3) and machine.angle(ring) == Fraction(0)
+
+  machine.set_clutch(band, false)
+  machine.set_clutch(direct, true)
+  machine.turn(360)
+  expect machine.angle(arm) == Fraction(4, 3) and machine.angle(ring) == Fraction(1)
+
+  machine.set_clutch(band, true)
+  expect machine.turn(1) fails Jam { parts: ["gearbox", "band", "direct"], cause: :conflict }
+
+  for clutch in [band, direct] { machine.set_clutch(clutch, false) }
+  motion = machine.forecast(:forward)
+  expect motion.speed(arm) == Fraction(3, 13) and motion.speed(ring) == Fraction(-2, 13)
+  expect motion.loose_shafts() == [ring, arm]
+}
