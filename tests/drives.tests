@@ -1,0 +1,123 @@
+// What a scene costs doesn't depend on how it's driven. Nearly all of a slow machine's time goes on
+// solving, so these count its solutions.
+
+import clockwork { Clutch, Fraction, Kit, Machine, Sector, Shaft, crank, frame }
+import random
+import ./designs { Cog, Design, Part }
+
+// A kit, and the clutches that are engaged from the start.
+data Rig { kit: Kit, engaged: List<Clutch> = [] }
+
+fn Rig.start(self) -> Machine {
+  var machine = Machine(@kit, ticks_per_turn: 1)
+  for clutch in @engaged { machine.set_clutch(clutch, true) }
+  machine
+}
+
+// Adds a shaft that turns once while this one goes through the angle.
+fn Rig.gear_down(edit self, shaft: Shaft, angle: Fraction) -> Shaft {
+  top = angle.numerator().to_int() else panic("the gears are small")
+  bottom = angle.denominator().to_int() else panic("the gears are small")
+  output = @kit.shaft()
+  (from, to) = (shaft.gear(bottom), output.gear(top.abs()))
+  if top > 0 { @kit.chain("to speed", from, to) } else { @kit.mesh("to speed", from, to) }
+  output
+}
+
+data Show { angles: List<Fraction>, solutions: Int }
+
+// Hangs ten wheels from a shaft, and turns the crank each way. A wheel that's out of use has a
+// brake to `casing`, which is a shaft that stands still.
+fn Rig.show(take self, main_shaft: Shaft, casing: Shaft = frame) -> Show {
+  var wheels = List<Shaft>()
+  for teeth in [23, 29, 31, 37, 41, 43, 47, 53, 59, 61] {
+    [cam, wheel] = [@kit.shaft(), @kit.shaft()]
+    @kit.chain("chain", main_shaft.gear(40), cam.gear(teeth))
+    @kit.intermittent("index", cam.gear(4), Sector { first: 1, teeth: 2 }, wheel.gear(4))
+    wheels.push(wheel)
+  }
+
+  unused = @kit.shaft()
+  @kit.ratchet("slipping", wheels[0], unused)
+  @engaged.push(@kit.clutch("brake", unused, casing))
+
+  var machine = @start()
+  for ticks in [6, -3] { machine.turn(ticks) }
+  Show { angles: wheels.map(wheel => machine.angle(wheel)), solutions: machine.solutions_kept() }
+}
+
+fn Rig.show_by_ratchet(take self, driver: Shaft, casing: Shaft) -> Show {
+  main_shaft = @kit.shaft()
+  @kit.ratchet("main ratchet", driver, main_shaft)
+  @show(main_shaft, casing)
+}
+
+// Returns planetaries that are tied to each other and to the frame in any way. Some of their shafts
+// may be left loose, and they may jam.
+fn random_gearbox(edit rng: random.Rng) -> Design {
+  var parts = List<Part>(), shaft_count = 2
+  for _ in 0..1 + rng.below(3) {
+    from = rng.below(shaft_count)
+    var ends = [if from == 1 { 0 } else { from }, shaft_count, shaft_count + 1]
+    rng.shuffle(edit ends)
+    cogs = ends.map(shaft => Cog { shaft, teeth: 1 + rng.below(4) })
+    planetary: Part = :planetary(cogs[0], cogs[1], ends[2])
+    parts.push(planetary)
+    shaft_count += 2
+
+    // A twin on the same two shafts has a third that's fixed, even if those two are loose.
+    if rng.below(4) == 0 {
+      to = List.filled_by(shaft_count, shaft => if shaft < shaft_count - 2 {
+        shaft_count
+      } else {
+        shaft
+      })
+
+      parts.push(planetary.moved(to))
+      shaft_count += 1
+    }
+  }
+
+  for _ in 0..rng.below(4) {
+    a = Cog { shaft: 2 + rng.below(shaft_count - 2), teeth: 1 + rng.below(4) }
+    b = Cog { shaft: 2 + rng.below(shaft_count - 2), teeth: 1 + rng.below(4) }
+    parts.push(match rng.below(3) {
+      0 => :clutch(a.shaft, 1)
+      1 => :clutch(a.shaft, b.shaft)
+      else => :mesh(a, b)
+    })
+  }
+
+  rng.shuffle(edit parts)
+  Design { shaft_count, parts, bells: [] }
+}
+
+test "any shaft whose speed a gearbox fixes drives a scene as cheaply as the crank" (seed: Int) {
+  var rng = random.new(seed)
+  gearbox = random_gearbox(edit rng).kit()
+  rig = Rig { kit: gearbox.kit, engaged: gearbox.clutches.values() }
+  var machine = rig.start()
+  motion = machine.forecast(:forward) catch _ { return }
+  fixed = gearbox.shafts[2..].filter(shaft => {
+    motion.speed(shaft).sign() != 0 and not motion.loose_shafts().has(shaft)
+  })
+
+  shaft = rng.choice(fixed) else return
+  var geared = copy rig
+  output = geared.gear_down(shaft, motion.speed(shaft))
+  expect_as_cheap(geared.show_by_ratchet(output, frame), rig.show_by_ratchet(crank, frame))
+}
+
+test "a ring that a band holds is as cheap as the frame, for whatever else is on it" {
+  var rig = Rig { kit: Kit() }
+  [ring, arm] = [rig.kit.shaft(), rig.kit.shaft()]
+  rig.kit.planetary("gearbox", crank.gear(20), ring.gear(40), arm)
+  rig.engaged.push(rig.kit.clutch("band", ring, frame))
+  output = rig.gear_down(arm, Fraction(1, 3))
+  expect_as_cheap(rig.show_by_ratchet(output, casing: ring), rig.show_by_ratchet(crank, frame))
+}
+
+fn expect_as_cheap(show: Show, usual: Show) {
+  expect show.angles == usual.angles
+  expect show.solutions <= 2 * usual.solutions
+}
