@@ -193,7 +193,8 @@ is solved by fraction-free elimination, once for each combination of its own par
 speeds, and that's kept. An ordinary tick, in which nothing engages and no pin arrives, only adds
 to two counters, and any number of them can be taken at once. A wheel's event touches only the
 shafts whose speeds it changes, and checks the parts that are on them. A change of clutch looks up
-every stage, and checks every part. Numbers grow as large as they need to.
+every stage, and checks every part. Numbers grow as large as they need to. Wherever gearing and
+engaged clutches fix a shaft's speed, as in a gearbox, what it drives is as quick as on the crank.
 
 bench/window.stet runs a shop-window display of 145 shafts for 4,000 turns, a tick at a time, and
 draws one turn in ten. That's 21 million angles, 220,000 strikes and 330,000 combinations, and takes
@@ -223,6 +224,9 @@ Some things are slower:
 - Shafts that are driven in several places and have some freedom are one stage, however many they
   are. If a differential ties the display back to its crank, around the main ratchet, each new
   combination takes about 1 ms.
+- **A gearbox in neutral is such a stage, with all that it drives.** Behind a planetary whose ring
+  is left free, the display's show takes minutes. To stop a scene, release a clutch after the
+  gearbox instead.
 - While a wheel in such a stage stands on an edge, and any wheel in an earlier stage does too, the
   whole mechanism is solved for each new combination. With ten drivers stalled, that's 4 ms.
 - Finding a jam among wheels that are on edges, and that differentials add up, takes 0.1 s for 24

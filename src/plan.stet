@@ -5,18 +5,23 @@
 // parts and on earlier stages. The speeds are the same as if everything were solved at once,
 // because a stage starts from one of these:
 // - A shaft that a rigid part drives from earlier ones. It has no choice of speed.
+// - Shafts that several rigid parts fix between them, as in a gearbox. Nor have they.
 // - A gate, which is the only way in to a group of shafts, as the wheel of a main ratchet is.
 //   Everything behind it moves in proportion, so the least drag there is at the gate's least speed.
 // - A tangle, which is a whole group of shafts that's driven in several places. It's solved as one.
-// Shafts that nothing joins to the crank are in no stage, and stand still.
+// Shafts that nothing joins to the crank are in no stage, and stand still. So do those that are
+// found to be held, as by a brake. Like the frame, they're no way in to a group.
 
 import ./kit { Kit }
+import ./linear { Row, System, Term }
 import ./solver
 
 // `parts` are those whose last shafts are among the `members`, and `inputs` are their other shafts.
-// `wheels` numbers the intermittent ones.
+// `wheels` numbers the intermittent ones. Gearing that fixes the members by way of later shafts is
+// among the parts too, and those shafts are the `helpers`.
 internal data Stage {
   members: List<Size>,
+  helpers: List<Size>,
   parts: List<Size>,
   inputs: List<Size>,
   wheels: List<Size>,
@@ -29,16 +34,21 @@ internal fn stages(design: Kit, clutches: [Bool]) -> List<Stage> {
   var planner = Planner {
     design,
     clutches,
-    stage_of: List<Size?>.filled(design.shaft_count, none),
+    standings: List.filled(design.shaft_count, Standing.open),
     open_shafts: design.parts.map(part => part.shafts.size),
-    visited_for: List.filled(design.shaft_count, 0),
+    visited_by: List.filled(design.shaft_count, 0),
+    use_counts: List.filled(design.shaft_count, 0),
   }
 
   planner.add_stage([solver.crank])
   loop {
     planner.add_driven_shafts()
-    part = planner.reached.pop() else return planner.stages
-    if planner.open_shaft(part) is some(shaft) { planner.add_group(shaft) }
+    part = planner.reached.last() else return planner.stages
+    if planner.open_shaft(part) is some(shaft) {
+      planner.enter_group(shaft)
+    } else {
+      _ = planner.reached.pop()
+    }
   }
 }
 
@@ -48,12 +58,13 @@ internal fn tangled_shafts(design: Kit, clutches: [Bool]) -> List<Size> {
   tangles.flat_map(stage => stage.members).sorted()
 }
 
-// A shaft is open until it's in a stage.
+type Standing = open | held | in_stage(Size)
+
 type Planner {
   design: read Kit,
   clutches: [Bool],
   stages: List<Stage> = [],
-  stage_of: List<Size?>,
+  standings: List<Standing>,
 
   // How many of each part's shafts are open.
   open_shafts: List<Int>,
@@ -62,15 +73,29 @@ type Planner {
   reached: List<Size> = [],
   nearly_closed: List<Size> = [],
 
-  // For each shaft, the stage for which a search last visited it.
-  visited_for: List<Int>,
+  // For each shaft, the number of the last search that visited it.
+  searches: Int = 0,
+  visited_by: List<Int>,
+
+  // A count for each shaft, which is 0 outside `without_dead_ends`.
+  use_counts: List<Int>,
 }
 
 fn Planner.is_in_play(self, part: Size) -> Bool { @design.parts[part].is_in_play(@clutches) }
 
+fn Planner.is_rigid(self, part: Size) -> Bool {
+  @design.parts[part].kind is :gearing | :clutch(_) and @is_in_play(part)
+}
+
+fn Planner.is_way_in(self, part: Size) -> Bool {
+  @is_in_play(part) and @design.parts[part].shafts.any(shaft => @standings[shaft] is :in_stage(_))
+}
+
+fn Planner.is_open(self, shaft: Size) -> Bool { @standings[shaft] is :open }
+
 fn Planner.open_shaft(self, part: Size) -> Size? {
   for shaft in @design.parts[part].shafts {
-    if @stage_of[shaft] is none { return shaft }
+    if @is_open(shaft) { return shaft }
   }
 
   none
@@ -94,44 +119,193 @@ fn Planner.fixes(self, part: Size, shaft: Size) -> Bool {
   }
 }
 
-// Adds the gate of the group of open shafts that this one is in, or else all of them as a tangle.
-fn Planner.add_group(edit self, first: Size) {
+// Closes some of the group of open shafts that this one is in. A tangle is the last resort.
+fn Planner.enter_group(edit self, first: Size) {
+  group = @joined_to(first, _ => true)
+  entrances = group.filter(shaft => @design.parts_on[shaft].any(part => @is_way_in(part)))
+  if entrances.size == 1 and not @is_steered(first) {
+    @add_stage([first])
+    return
+  }
+
+  // The first try has few parts, and finds a usual gearbox. The second keeps the differentials,
+  // since the mean of two shafts can be fixed while both are loose.
+  rigid = @rigid_parts_on(group)
+  if @close_by(@without_dead_ends(rigid, max_open_shafts: 3)) { return }
+  if @close_by(@without_dead_ends(rigid, max_open_shafts: 2)) { return }
+
+  @add_stage(group, is_tangle: true)
+}
+
+// Closes some shafts that these rigid parts hold or fix, or returns false if there are none.
+fn Planner.close_by(edit self, gearing: [Size]) -> Bool {
+  held = stopped_shafts(@design, gearing, shaft => @standings[shaft] is :held)
+    .filter(shaft => @is_open(shaft))
+  if not held.is_empty() {
+    @hold(held)
+    return true
+  }
+
+  fixed = stopped_shafts(@design, gearing, shaft => not @is_open(shaft))
+  if fixed.is_empty() { return false }
+
+  @add_train(fixed, gearing)
+  true
+}
+
+// Returns this shaft, and the open ones that are joined to it by the parts that count.
+fn Planner.joined_to(edit self, first: Size, counts: fn(Size) -> Bool) -> List<Size> {
   design = @design
-  var group: List<Size> = [first], has_other_way_in = false, next = 0
-  @visited_for[first] = @stages.size
+  var group: List<Size> = [first], next = 0
+  @searches += 1
+  @visited_by[first] = @searches
   while next < group.size {
     shaft = group[next]
     next += 1
     for part in design.parts_on[shaft] {
-      if not @is_in_play(part) { continue }
+      if not @is_in_play(part) or not counts(part) { continue }
 
-      shafts = design.parts[part].shafts
-      is_way_in = @open_shafts[part] < shafts.size
-      if is_way_in and (shaft != first or @is_steered_by(part, shaft)) { has_other_way_in = true }
-      for other in shafts {
-        if @stage_of[other] is none and @visited_for[other] != @stages.size {
-          @visited_for[other] = @stages.size
+      for other in design.parts[part].shafts {
+        if @is_open(other) and @visited_by[other] != @searches {
+          @visited_by[other] = @searches
           group.push(other)
         }
       }
     }
   }
 
-  if has_other_way_in { @add_stage(group, is_tangle: true) } else { @add_stage([first]) }
+  group
+}
+
+fn Planner.rigid_parts_on(self, group: [Size]) -> List<Size> {
+  var parts = List<Size>()
+  for shaft in group {
+    for part in @design.parts_on[shaft] {
+      if @is_rigid(part) and @open_shaft(part) == shaft { parts.push(part) }
+    }
+  }
+
+  parts
+}
+
+// Drops each part, up to a size, that has one of its open shafts to itself, and so says nothing
+// about the others. That's nearly all of a toy's gearing, so there's little left to eliminate.
+fn Planner.without_dead_ends(
+  edit self,
+  take parts: List<Size>,
+  max_open_shafts: Int,
+) -> List<Size> {
+  for part in parts { @count_uses(part, 1) }
+
+  // Each pass goes the other way, so that a long train is dropped at once from either end.
+  loop {
+    var left = List<Size>(), count = parts.size
+    while parts.pop() is some(part) {
+      if 2 <= @open_shafts[part] <= max_open_shafts and @has_own_shaft(part) {
+        @count_uses(part, -1)
+      } else {
+        left.push(part)
+      }
+    }
+
+    parts = left
+    if parts.size == count { break }
+  }
+
+  for part in parts { @count_uses(part, -1) }
+  parts
+}
+
+fn Planner.count_uses(edit self, part: Size, change: Int) {
+  design = @design
+  for shaft in design.parts[part].shafts { @use_counts[shaft] += change }
+}
+
+fn Planner.has_own_shaft(self, part: Size) -> Bool {
+  @design.parts[part].shafts.any(shaft => @is_open(shaft) and @use_counts[shaft] == 1)
+}
+
+// Returns the other shafts that some rigid parts keep still while certain ones are, in order.
+fn stopped_shafts(design: Kit, parts: [Size], is_still: fn(Size) -> Bool) -> List<Size> {
+  var shafts =
+    parts.flat_map(part => design.parts[part].shafts).filter(shaft => not is_still(shaft))
+  if shafts.is_empty() { return [] }
+
+  sort_and_dedup(edit shafts)
+  var system = System(shafts.size, input: 0)
+  for part in parts {
+    for link in design.parts[part].links {
+      system.add(Row(link.row.terms.filter_map(term => {
+        position_in(shafts, term.unknown).map(unknown => Term { ..term, unknown })
+      })))
+    }
+  }
+
+  var stopped = List<Size>()
+  for unknown, shaft in shafts {
+    if system.is_zero(unknown) { stopped.push(shaft) }
+  }
+
+  stopped
+}
+
+// Sets aside these shafts, and all that they hold. Parts that push on them get a stage with no
+// members, which finds any jam.
+fn Planner.hold(edit self, take shafts: List<Size>) {
+  design = @design
+  for shaft in shafts { @standings[shaft] = :held }
+
+  var pushing = List<Size>()
+  while shafts.pop() is some(shaft) {
+    for part in design.parts_on[shaft] {
+      if not @is_in_play(part) { continue }
+
+      @open_shafts[part] -= 1
+      if @is_way_in(part) {
+        if @open_shafts[part] == 0 { pushing.push(part) }
+        if @open_shafts[part] == 1 { @nearly_closed.push(part) }
+      } else if @is_rigid(part) and @open_shafts[part] == 1 and @open_shaft(part) is some(next) {
+        @standings[next] = :held
+        shafts.push(next)
+      }
+    }
+  }
+
+  if not pushing.is_empty() { @stages.push(@describe([], pushing, is_tangle: false)) }
+}
+
+// Adds a stage for one train of the gearing that fixes these shafts. Any other train is left for a
+// stage of its own, so that their inputs don't make combinations.
+fn Planner.add_train(edit self, fixed: [Size], gearing: [Size]) {
+  parts = Set.of(gearing)
+  train = @joined_to(fixed[0], part => parts.has(part))
+  @add_stage(
+    train.filter(shaft => position_in(fixed, shaft) is not none),
+    parts: @rigid_parts_on(train).filter(part => parts.has(part)),
+  )
 }
 
 // A sector's driver may have a choice of ways to go, so it can't be a gate.
-fn Planner.is_steered_by(self, part: Size, shaft: Size) -> Bool {
-  @design.parts[part].kind is :intermittent(index) and @design.intermittents[index].driver == shaft
+fn Planner.is_steered(self, shaft: Size) -> Bool {
+  @design.parts_on[shaft].any(part => {
+    @design.parts[part].kind is :intermittent(index)
+      and @design.intermittents[index].driver == shaft
+      and @is_way_in(part)
+  })
 }
 
 // Adds a stage of these shafts, and of all that are geared to them alone.
-fn Planner.add_stage(edit self, take members: List<Size>, is_tangle: Bool = false) {
+fn Planner.add_stage(
+  edit self,
+  take members: List<Size>,
+  take parts: List<Size> = [],
+  is_tangle: Bool = false,
+) {
   design = @design
   stage = @stages.size
-  for shaft in members { @stage_of[shaft] = stage }
+  for shaft in members { @standings[shaft] = :in_stage(stage) }
 
-  var parts = List<Size>(), next = 0
+  var next = 0
   while next < members.size {
     shaft = members[next]
     next += 1
@@ -142,7 +316,7 @@ fn Planner.add_stage(edit self, take members: List<Size>, is_tangle: Bool = fals
       if @open_shafts[part] == 0 {
         parts.push(part)
       } else if @is_geared_to(part, stage) and @open_shaft(part) is some(follower) {
-        @stage_of[follower] = stage
+        @standings[follower] = :in_stage(stage)
         members.push(follower)
       } else {
         @reached.push(part)
@@ -152,36 +326,44 @@ fn Planner.add_stage(edit self, take members: List<Size>, is_tangle: Bool = fals
   }
 
   members.retain(shaft => shaft != solver.crank)
-  @stages.push(describe(design, members, parts, is_tangle))
+  @stages.push(@describe(members, parts, is_tangle))
 }
 
 // Whether a part is gearing that has one open shaft, and all its others in this stage.
 fn Planner.is_geared_to(self, part: Size, stage: Size) -> Bool {
   @design.parts[part].kind is :gearing
     and @open_shafts[part] == 1
-    and @design.parts[part].shafts.all(shaft => (@stage_of[shaft] else stage) == stage)
+    and @design.parts[part].shafts.all(
+      shaft => @is_open(shaft) or @standings[shaft] == :in_stage(stage)
+    )
 }
 
-fn describe(
-  design: Kit,
+fn Planner.describe(
+  self,
   take members: List<Size>,
   take parts: List<Size>,
   is_tangle: Bool,
 ) -> Stage {
   members.sort()
-  parts.sort()
-  var inputs = List<Size>(), wheels = List<Size>()
+  sort_and_dedup(edit parts)
+  var helpers = List<Size>(), inputs = List<Size>(), wheels = List<Size>()
   for part in parts {
-    for shaft in design.parts[part].shafts {
-      if position_in(members, shaft) is none { inputs.push(shaft) }
+    for shaft in @design.parts[part].shafts {
+      if position_in(members, shaft) is not none { continue }
+      if @is_open(shaft) { helpers.push(shaft) } else { inputs.push(shaft) }
     }
 
-    if design.parts[part].kind is :intermittent(index) { wheels.push(index) }
+    if @design.parts[part].kind is :intermittent(index) { wheels.push(index) }
   }
 
-  inputs.sort()
-  inputs.dedup()
-  Stage { members, parts, inputs, wheels, is_tangle }
+  sort_and_dedup(edit helpers)
+  sort_and_dedup(edit inputs)
+  Stage { members, helpers, parts, inputs, wheels, is_tangle }
+}
+
+fn sort_and_dedup(edit numbers: List<Size>) {
+  numbers.sort()
+  numbers.dedup()
 }
 
 // Finds a shaft in a sorted list.

@@ -29,3 +29,15 @@ test "a ratchet's wheel that a differential can drag ahead is in a tangle" {
 
   expect outline(design, []) == ["[3] from [0]", "[2, 4] from [0, 3] in a tangle"]
 }
+
+test "a gearbox is a tangle only in neutral, and a ring that's held is in no stage" {
+  var design = Kit()
+  [ring, arm, drive] = [design.shaft(), design.shaft(), design.shaft()]
+  design.planetary("gearbox", crank.gear(20), ring.gear(40), arm)
+  _ = (design.clutch("band", ring, frame), design.clutch("direct", ring, arm))
+  design.ratchet("click", arm, drive)
+
+  expect outline(design, [true, false]) == ["[] from []", "[3] from [0, 2]", "[4] from [3]"]
+  expect outline(design, [false, true]) == ["[] from []", "[2, 3] from [0]", "[4] from [3]"]
+  expect outline(design, [false, false]) == ["[] from []", "[2, 3, 4] from [0] in a tangle"]
+}

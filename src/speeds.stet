@@ -83,19 +83,26 @@ fn Speeds.plan_for(edit self, design: Kit, clutches: List<Bool>) {
 
 fn Speeds.make_plan(edit self, design: Kit, clutches: [Bool]) -> Plan {
   stages = plan.stages(design, clutches)
-  var place_of = List.filled(design.parts.size, u32(0))
+  var place_of = List.filled(design.shaft_count, u32(0)), reads = List<(u32, u32)>()
+  var wheel_places = List.filled(design.intermittents.size, u32(0))
   for place, stage in stages {
-    for part in stage.parts { place_of[part] = u32(place) }
+    for shaft in stage.members { place_of[shaft] = u32(place) }
+    for wheel in stage.wheels { wheel_places[wheel] = u32(place) }
+
+    // Only a restart changes the first stage's speeds, or those of shafts that are in none.
+    for shaft in stage.inputs {
+      if place_of[shaft] > 0 { reads.push((place_of[shaft], u32(place))) }
+    }
   }
 
+  reads.sort_by_int(((source, _)) => source)
   var steps = List<Step>(), readers = List<u32>()
   steps.reserve_exact(stages.size)
+  readers.reserve_exact(reads.size)
   for place, stage in stages {
     first_reader = u32(readers.size)
-    for shaft in stage.members {
-      for part in design.parts_on[shaft] {
-        if place_of[part] > place { readers.push(place_of[part]) }
-      }
+    while reads.get(readers.size) is some((source, reader)) and source == place {
+      readers.push(reader)
     }
 
     @stages.add(stage)
@@ -104,12 +111,7 @@ fn Speeds.make_plan(edit self, design: Kit, clutches: [Bool]) -> Plan {
     steps.push(Step { stage: number, root, first_reader, readers_end: u32(readers.size) })
   }
 
-  readers.shrink_to_fit()
-  Plan {
-    steps,
-    readers,
-    wheel_places: design.intermittents.map(wheel => place_of[wheel.fork.part]),
-  }
+  Plan { steps, readers, wheel_places }
 }
 
 // Drops all that's kept, apart from the speeds that shafts have. The plan is made again with the
@@ -285,18 +287,21 @@ fn Speeds.keep_solution(edit self, design: Kit, combination: Combination, stage:
 // Solves a stage as a small machine of its own, whose crank stands for a speed of 1.
 fn Speeds.solve(self, design: Kit, combination: Combination, stage: Stage) -> List<Fraction>? {
   problem = design.problem(combination, stage.parts)
-    .rewritten(shaft_count: 1 + stage.members.size, row => @within(stage, row))
+    .rewritten(shaft_count: 1 + stage.members.size + stage.helpers.size, row => @within(stage, row))
 
   speeds = try problem.speeds()
-  speeds[1..].map(speed => fraction.ratio(speed, speeds[solver.crank]))
+  speeds[1..1 + stage.members.size].map(speed => fraction.ratio(speed, speeds[solver.crank]))
 }
 
-// Returns a row with a stage's members numbered from 1, and its inputs as a multiple of the crank.
+// Returns a row with a stage's members and then its helpers numbered from 1, and its inputs as a
+// multiple of the crank.
 fn Speeds.within(self, stage: Stage, row: Row) -> Row {
   var terms = List<Term>(), known = fraction.zero
   for term in row.terms {
     if plan.position_in(stage.members, term.unknown) is some(member) {
       terms.push(Term { ..term, unknown: 1 + member })
+    } else if plan.position_in(stage.helpers, term.unknown) is some(helper) {
+      terms.push(Term { ..term, unknown: 1 + stage.members.size + helper })
     } else {
       weight = fraction.ratio(term.coefficient, whole.one)
       known = known.add(weight.mul(@speed_of(term.unknown).value))

@@ -93,6 +93,12 @@ fn random_gearbox(edit rng: random.Rng) -> Design {
 }
 
 test "any shaft whose speed a gearbox fixes drives a scene as cheaply as the crank" (seed: Int) {
+  try_gearbox(seed)
+}
+
+test "so does one that's the mean of two loose shafts" { try_gearbox(seed: 35150010253286) }
+
+fn try_gearbox(seed: Int) {
   var rng = random.new(seed)
   gearbox = random_gearbox(edit rng).kit()
   rig = Rig { kit: gearbox.kit, engaged: gearbox.clutches.values() }
