@@ -160,6 +160,26 @@ pub fn random_steering(edit rng: random.Rng) -> Design {
   Design { shaft_count: 6, parts, bells: [Chime { shaft: 2, pins: [0, 1, 7] }] }
 }
 
+// Returns a differential on the crank, and free wheels among its shafts that start on an edge.
+// Often one driver stalls while another leaves, and then picking again would give a different
+// motion.
+pub fn random_wavering(edit rng: random.Rng) -> Design {
+  var ends = [0, 2, 3]
+  rng.shuffle(edit ends)
+  cogs = ends.map(shaft => Cog { shaft, teeth: 1 + rng.below(2) })
+  var parts: List<Part> = [:planetary(cogs[0], cogs[1], ends[2])]
+  for _ in 0..2 + rng.below(2) {
+    rng.shuffle(edit ends)
+    (driver, wheel) =
+      (Cog { shaft: ends[0], teeth: 4 }, Cog { shaft: ends[1], teeth: 1 + rng.below(9) })
+    kept = 1 + rng.below(3)
+    first = -kept * rng.below(2)
+    parts.push(:intermittent(Index { driver, first, kept, wheel, is_locked: false }))
+  }
+
+  Design { shaft_count: 4, parts, bells: [] }
+}
+
 // Returns differentials that tie shafts 2 and 3 loosely to each other and to the crank. They may be
 // fed through a wheel that's on an edge, and a wheel whose idle driver is on one may lock a shaft.
 pub fn random_web(edit rng: random.Rng) -> Design {
@@ -342,6 +362,10 @@ pub fn Design.add_beside(edit self, other: Design) -> List<Int> {
   })
 
   @shaft_count += other.shaft_count - 2
+  for trip in other.trips {
+    @trips.push(Cam { ..trip, shaft: to[trip.shaft], clutch: @parts.size + trip.clutch })
+  }
+
   @parts += other.parts.map(part => part.moved(to))
   to
 }

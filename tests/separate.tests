@@ -1,6 +1,8 @@
 // Groups of shafts that are joined only through the crank and the frame leave each other alone.
 
-import clockwork { Fraction, Kit, Machine, Sector, Shaft, crank, frame }
+import clockwork { Direction, Fraction, Kit, Machine, Sector, Shaft, crank, frame }
+import random
+import ./designs { Built, Design, random_steering, random_toy, random_tree, random_wavering }
 
 // A scene that has two motions once its carrier has left an edge. It keeps to the first unless it's
 // made to pick again, and the second jams. `spare` is joined to nothing.
@@ -56,4 +58,75 @@ test "so it does when another group won't let the crank go back" {
   scene.kit.chain("chain", crank.gear(20), scene.spare.gear(20))
   scene.kit.ratchet("backstop", frame, scene.spare)
   scene.expect_undisturbed((edit machine) => { expect machine.turn(-1) fails })
+}
+
+fn any_group(edit rng: random.Rng) -> Design {
+  match rng.below(4) {
+    0 => random_toy(edit rng)
+    1 => random_steering(edit rng)
+    2 => random_tree(edit rng, shaft_count: 5, least_teeth: 4)
+    else => random_wavering(edit rng)
+  }
+}
+
+fn speeds(edit built: Built, shafts: [Int], direction: Direction) -> List<Fraction>? {
+  motion = built.machine.forecast(direction) catch _ { return none }
+  shafts.map(shaft => motion.speed(built.shafts[shaft]))
+}
+
+fn is_chattering(edit machine: Machine) -> Bool {
+  for direction in Direction.all {
+    _ = machine.forecast(direction) catch jam {
+      if jam.cause == :chatter { return true }
+    }
+  }
+
+  false
+}
+
+// Runs a group alone and beside another, whose shafts are posed and whose clutches are changed.
+fn expect_as_alone(group: Design, edit rng: random.Rng) {
+  other = any_group(edit rng)
+  var design = copy other
+  shafts = design.add_beside(group)
+  own_shafts = List.filled_by(group.shaft_count, shaft => shaft)
+  var alone = group.build(ticks_per_turn: 24), both = design.build(ticks_per_turn: 24)
+  for _ in 0..12 {
+    // If only the other group stops the crank from starting, it's as if it hadn't been tried.
+    (ticks, before) = (rng.below(7) - 2, copy alone)
+    _ = (alone.turn(ticks), both.turn(ticks))
+    if both.angles()[0] != alone.angles()[0] { alone = before }
+    if both.angles()[0] != alone.angles()[0] { return }
+    expect shafts.map(shaft => both.angles()[shaft]) == alone.angles()
+
+    // The groups share the count of bounces, which a change to either one starts again.
+    if is_chattering(edit alone.machine) { return }
+
+    if rng.below(3) == 0 {
+      _ = both.set(rng.below(other.shaft_count), Fraction(rng.below(12), 12))
+    }
+
+    if rng.below(3) == 0 and rng.choice(other.clutches()) is some(number) {
+      both.machine.set_clutch(both.clutches[number], rng.below(2) == 0)
+    }
+
+    direction = Direction.all[rng.below(2)]
+    if speeds(edit both, shafts, direction) is some(beside) {
+      expect speeds(edit alone, own_shafts, direction) == beside
+    }
+  }
+}
+
+test "while the crank turns, any group moves and is forecast as it would be alone" (seed: Int) {
+  var rng = random.new(seed)
+  group = any_group(edit rng)
+  expect_as_alone(group, edit rng)
+}
+
+test "so is one that often has a choice of motions" (seed: Int) {
+  var rng = random.new(seed)
+  for _ in 0..20 {
+    group = random_wavering(edit rng)
+    expect_as_alone(group, edit rng)
+  }
 }
