@@ -30,6 +30,8 @@
 13. A clutch never slips while it's engaged, whoever engaged it.
 14. A shaft that has been set by hand is at exactly the angle asked for, and the crank hasn't moved.
 15. Setting a shaft strikes no bell and works no trip. A refusal changes nothing.
+16. For as long as the crank turns, a separate group moves exactly as it would alone. Groups are
+    separate when no part or trip joins them, other than through the crank or the frame.
 
 Chatter is the one exception to rules 3, 4 and 7. It's counted by the tick, and it names the wheels
 and trips that bounce, in the order they were added. Without that limit, a call could run forever.
@@ -44,9 +46,10 @@ and trips that bounce, in the order they were added. Without that limit, a call 
   any angle, and a ratchet's teeth are taken to be too fine to matter.
 - An intermittent wheel is a sector gear, which steps at a steady speed. It stands in for a Geneva
   drive with the same step and dwell, and rests at the same angles.
-- Where several wheels on edges leave more than one way to move, the machine picks one and doesn't
-  report the choice. Its pick can depend on the order that the parts were added in, needn't have the
-  least drag, and may show no loose shaft.
+- The machine's pick among several motions can depend on the order that a group's parts were added
+  in, and needn't have the least drag.
+- A part that's on nothing but the crank and the frame, such as a brake on the crank, is in no group.
+  Working it makes none pick afresh, and trips that work it aren't joined by it.
 - More than `max_rebounds` bounces that come ever sooner within one tick are chatter, even if they
   would have ended.
 - A trip bounces when its shaft goes back and then comes to the same pin again, whether or not that

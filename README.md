@@ -83,8 +83,8 @@ a steady swing. A trip whose shaft only goes forward never chatters.
 If the parts don't fix a shaft's speed, as with a differential's two bare outputs, the motion is
 shared as if every shaft had the same light drag. A real toy's friction will differ, so check that
 `loose_shafts()` is empty. It lists the shafts that more friction would slow down. It doesn't show
-where several wheels on the edges of their teeth leave a choice of motions, and the machine picks
-one. There's no inertia, backlash or load.
+where the machine has picked one of several motions. See Choices of motion, below. There's no
+inertia, backlash or load.
 
 **Teeth that would clash aren't found.** A sector picks its wheel up at whatever angle it was left,
 a clutch grips at any angle, and a ratchet's teeth are taken to be too fine to matter. So check for
@@ -100,6 +100,22 @@ Meshes, chains, differentials, planetaries, ratchets and engaged clutches count 
 does an intermittent wheel whose driver is in mesh and not on an edge. A brake and a locking rim
 hold on purpose, and don't count. The crank can be locked too, and the frame is never listed. If
 several sets of parts lock a shaft, `locking_parts` gives one of them.
+
+## Choices of motion
+While a driver stands on an edge of its teeth, the parts may allow several motions. The machine
+picks one and doesn't report the choice, and a real toy may make another. **Even one wheel on an
+edge can hide a choice,** with no shaft listed as loose or locked.
+
+Two groups of shafts are separate when no part or trip joins them, other than through the crank or
+the frame. A clutch joins its shafts even while it's released. For as long as the crank turns, a
+group moves, and is forecast, exactly as it would be alone. Groups share only jams, which stop the
+crank for all, and the count of bounces.
+
+A group picks afresh, and so may change to another of its motions, only when:
+- The driver of one of its intermittent wheels comes to an edge.
+- One of its clutches is engaged or released, by you or by a trip, even if that's undone at once.
+- One of its shafts is moved by hand.
+- The crank reverses, or this group jams an attempt to reverse it.
 
 ## Trips
 Trips let a toy work its own clutches. Here a cam starts a figure in every fourth turn of the crank,

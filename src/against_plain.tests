@@ -2,7 +2,9 @@
 
 import random
 import /bench/display { Display, Layout }
-import /tests/designs { Design, dying_bounce, random_crowd, random_design, random_toy, random_tree }
+import /tests/designs {
+  Design, dying_bounce, random_crowd, random_design, random_toy, random_tree, random_wavering,
+}
 import ./fraction { Fraction }
 import ./kit { Clutch, Kit, Shaft }
 import ./machine { Machine }
@@ -42,19 +44,25 @@ fn Pair.turn(edit self, ticks: Int) -> ignorable Jam? {
 // A refusal isn't passed on, so the two part ways if it changed anything.
 fn Pair.set_angle(edit self, shaft: Shaft, angle: Fraction) {
   @tuned.set_angle(shaft, angle) catch _ { return }
-  if angle != @plain.angle(shaft) { @plain.stand_at(@shafts.map(other => @tuned.angle(other))) }
+  if angle != @plain.angle(shaft) {
+    @plain.stand_at(shaft, @shafts.map(other => @tuned.angle(other)))
+  }
 }
 
 type Forecast = moves(List<Fraction>, List<Shaft>) | jams(Jam)
 
-fn forecast_of(shafts: [Shaft], work: fn() -> Motion fails Jam) -> Forecast {
-  motion = work() catch jam { return :jams(jam) }
-  :moves(shafts.map(shaft => motion.speed(shaft)), motion.loose_shafts())
+// The work returns the motion that each shaft follows.
+fn forecast_of(shafts: [Shaft], work: fn() -> List<Frozen<Motion>> fails Jam) -> Forecast {
+  followed = work() catch jam { return :jams(jam) }
+  :moves(
+    shafts.map(shaft => followed[shaft.index].speed(shaft)),
+    shafts.filter(shaft => followed[shaft.index].loose_shafts().has(shaft)),
+  )
 }
 
 fn Pair.forecast(edit self, direction: Direction) {
   shafts = copy @shafts
-  tuned = forecast_of(shafts, () => @tuned.forecast(direction))
+  tuned = forecast_of(shafts, () => List.filled(shafts.size, Frozen.of(@tuned.forecast(direction))))
   expect tuned == forecast_of(shafts, () => @plain.forecast(direction))
 }
 
@@ -145,6 +153,16 @@ test "so do toys that are set by hand between their turns, often onto pins and e
 
   ticks_per_turn = rng.choice([1, 2, 12, 360]) else panic("there are some")
   play_at_random(design, edit rng, ticks_per_turn, uses_hand: true)
+}
+
+test "so do separate groups that each have a choice of motions" (seed: Int) {
+  var rng = random.new(seed)
+  for _ in 0..10 {
+    var design = random_wavering(edit rng)
+    _ = design.add_beside(random_wavering(edit rng))
+    if rng.below(2) == 0 { design.add_trips(edit rng) }
+    play_at_random(design, edit rng, ticks_per_turn: 24, uses_hand: true)
+  }
 }
 
 test "chatter stops both at the same place, again and again" {

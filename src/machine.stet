@@ -6,7 +6,7 @@
 part hand, proofs/machine
 
 import ./agenda { Agenda }
-import ./arc { Phase, Place }
+import ./arc { Place }
 import ./bells { Bell, Hammer, Strike }
 import ./course { Courses }
 import ./fraction { Fraction }
@@ -15,6 +15,7 @@ import ./kit { Clutch, Combination, Kit, Shaft }
 import ./math/motion { between, moved, value_of }
 import ./math/rational { Rational, integer, over }
 import ./motions { Jam, Motion, Motions }
+import ./picks { Picks }
 import ./rebounds { Rebounds }
 import ./solver { Direction }
 import ./speeds { Speeds }
@@ -37,6 +38,7 @@ pub type Machine {
   last_jam: Jam = Jam { parts: [] },
   motions: Motions,
   speeds: Speeds,
+  picks: Picks,
   courses: Courses,
   ticks_per_turn: Int where it >= 1,
   max_solutions: Size,
@@ -53,11 +55,9 @@ pub type Machine {
   hammers: List<Hammer>,
   struck: List<Strike> = [],
 
-  // Where each wheel's driver is. `leaving` has the wheels that may be about to move off an edge,
-  // and `left` has those that did when the shafts were last given their speeds.
+  // Where each wheel's driver is. `leaving` has the wheels that may be about to move off an edge.
   places: List<Place>,
   leaving: List<Size> = [],
-  left: List<(Size, Phase)> = [],
 
   // Its drivers are those of the wheels, and then the shafts of the trips.
   rebounds: Rebounds,
@@ -139,12 +139,19 @@ pub fn Machine.new(
   // Solutions of the whole machine are far larger than those of a stage, so they get a fifth.
   max_whole = max_solutions.ceil_div(5)
 
+  no_picks = Picks(design)
   courses = Courses.at_rest(design.shaft_count)
   proof starts_in_step(design, courses)
   Machine {
     combination: design.first_combination(),
     motions: Motions(ticks_per_turn, limit: max_whole, design: proof_only(design)),
-    speeds: Speeds(design.shaft_count, ticks_per_turn, limit: max_solutions - max_whole),
+    speeds: Speeds(
+      design.shaft_count,
+      no_picks.groups.of_wheel,
+      ticks_per_turn,
+      limit: max_solutions - max_whole,
+    ),
+    picks: no_picks,
     courses,
     ticks_per_turn,
     max_solutions,
@@ -182,6 +189,7 @@ pub fn Machine.set_clutch(edit self, clutch: Clutch, is_engaged: Bool) {
 
   if @is_engaged(clutch) == is_engaged { return }
   @start_afresh()
+  @picks.drop(@picks.groups.of_clutch[clutch.index])
   @combination.clutches[clutch.index] = is_engaged
 }
 
@@ -255,17 +263,15 @@ pub fn Machine.take_changes(edit self) -> List<Change> {
 pub fn Machine.forecast(edit self, direction: Direction) -> Motion fails Jam {
   claim @is_as(old self), @combination == old @combination, @changes == old @changes
 
-  var combination = Combination { ..@combination, direction }
-  if direction == @combination.direction {
-    @fail_if_stopped(Time.of(Fraction(@now)))
+  combination = Combination { ..@combination, direction }
+  if direction == @combination.direction { @fail_if_stopped(Time.of(Fraction(@now))) }
 
-    // The shafts keep the motion that they were given until the next event.
-    if @status is :running {
-      for (wheel, edge) in @left { combination.phases.set(wheel, edge) }
-    }
+  picked = @motions.get(@design, @picks.as_picked(combination)) catch _ {
+    // Of several conflicts, this names the one that a turn would.
+    fail @motions.jam(@design, combination)
   }
 
-  @motions.get(@design, combination).value
+  picked.value
 }
 
 // Returns the shafts that can turn neither way, whatever the crank does, in the order that they
@@ -437,6 +443,7 @@ fn Machine.act(edit self, action: Action, moment: Time) {
   if @is_engaged(trip.clutch) == action.engages { return }
 
   @status = :changed
+  @picks.drop(@picks.groups.of_clutch[trip.clutch.index])
   @combination.clutches[trip.clutch.index] = action.engages
   crank_angle = @courses.angle_at(solver.crank, moment)
   change = Change { trip: trip.name, clutch: trip.clutch, is_engaged: action.engages, crank_angle }
@@ -461,6 +468,7 @@ fn Machine.arrive(edit self, source: Size, moment: Time) {
   @rebounds.reach(wheel, :edge(edge))
   @rebounds.count(wheel, moment)
   @speeds.note_arrival(wheel)
+  @picks.drop(@picks.groups.of_wheel[wheel])
   @status = :arrived
 
   // The driver usually goes on as it was. If it doesn't, this is done again.
@@ -491,8 +499,8 @@ fn Machine.engage(edit self, moment: Time) fails Jam {
   claim if old @status is :jammed { fails and @last_jam == old @last_jam }
 
   @fail_if_stopped(moment)
-  if @status is :changed { @speeds.restart(@design, @combination) }
-  if not @speeds.update(@design, @combination, edit @motions) {
+  if not @find_speeds() {
+    @picks.note_jam(@design, @combination)
     jam = @motions.jam(@design, @combination)
     fail @stop_for(jam, moment)
   }
@@ -503,17 +511,28 @@ fn Machine.engage(edit self, moment: Time) fails Jam {
     for index in 0..@watchers[shaft].size { @watch(@watchers[shaft][index], moment) }
   }
 
-  @left.clear()
+  @picks.note_start(@combination.direction)
   while @leaving.pop() is some(wheel) {
     place = @places[wheel]
     heading = @courses.heading(@design.intermittents[wheel].driver)
     if place.is_edge() and heading != 0 {
-      @left.push((wheel, place.phase()))
+      @picks.note_departure(wheel, place.phase())
       @move_to(wheel, place.next(heading))
     }
   }
 
+  // Any other group would only be slower to solve with its drivers put back on their edges.
+  @picks.retain(group => @speeds.may_have_choice(group, @combination))
   @status = :running
+}
+
+// Returns false if the train jams. An arrival has only its own group's stages looked up.
+inline fn Machine.find_speeds(edit self) -> Bool {
+  if @status is not :changed { return @speeds.update(@design, @combination, edit @motions) }
+
+  combination = @picks.as_picked(@combination)
+  @speeds.restart(@design, combination)
+  @speeds.update(@design, combination, edit @motions)
 }
 
 inline fn Machine.fail_if_stopped(edit self, moment: Time) fails Jam {

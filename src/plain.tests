@@ -29,7 +29,14 @@ pub type PlainMachine {
   max_rebounds: Size,
   motions: Motions,
   combination: Combination,
-  motion: Frozen<Motion>? = none,
+  is_running: Bool = false,
+
+  // For each shaft, the least shaft in its group, and the motion that the group picked when the
+  // crank was last moving `picked_way`.
+  groups: List<Size>,
+  picks: List<Frozen<Motion>?>,
+  picked_way: Direction = :forward,
+
   courses: List<Course>,
   approaches: List<Approach?>,
 
@@ -50,12 +57,39 @@ pub fn PlainMachine.new(take design: Kit, ticks_per_turn: Int, max_rebounds: Siz
     max_rebounds,
     motions: Motions(ticks_per_turn, limit: Int.max_value(), design: proof_only(design)),
     combination: design.first_combination(),
+    groups: groups_of(design),
+    picks: List<Frozen<Motion>?>.filled(design.shaft_count, none),
     courses: List.filled(design.shaft_count, Course {}),
     approaches: List<Approach?>.filled(design.intermittents.size, none),
     last_edges: List<Fraction?>.filled(design.intermittents.size + design.trips.size, none),
     runs: List<Run?>.filled(design.intermittents.size + design.trips.size, none),
     arrivals: List.filled(design.trips.size, List<Fraction>()),
     design,
+  }
+}
+
+fn shafts_of(design: Kit, clutch: Clutch) -> List<Size> {
+  design.parts.filter(part => part.kind == :clutch(clutch.index))[0].shafts
+}
+
+fn groups_of(design: Kit) -> List<Size> {
+  var groups = List<Size>.filled_by(design.shaft_count, shaft => shaft)
+  joints = design.parts.map(part => part.shafts)
+    + design.trips.map(trip => shafts_of(design, trip.clutch) + [trip.pins.shaft])
+  for shafts in joints {
+    merged = shafts.filter(shaft => shaft >= 2).map(shaft => groups[shaft])
+    least = merged.min() else continue
+    groups = groups.map(group => if merged.has(group) { least } else { group })
+  }
+
+  groups
+}
+
+// Has the groups that these shafts are in pick their motions afresh.
+fn PlainMachine.disturb(edit self, shafts: [Size]) {
+  @is_running = false
+  for other, group in @groups {
+    if shafts.any(shaft => @groups[shaft] == group) { @picks[other] = none }
   }
 }
 
@@ -68,11 +102,13 @@ pub fn PlainMachine.take_changes(edit self) -> List<Change> { replace(edit @chan
 pub fn PlainMachine.set_clutch(edit self, clutch: Clutch, is_engaged: Bool) {
   if @combination.clutches[clutch.index] == is_engaged { return }
   @combination.clutches[clutch.index] = is_engaged
+  @disturb(shafts_of(@design, clutch))
   @start_afresh()
 }
 
-// Takes the angles that a hand has left. It doesn't work them out.
-pub fn PlainMachine.stand_at(edit self, angles: [Fraction]) {
+// Takes the angles that a hand on one shaft has left. It doesn't work them out.
+pub fn PlainMachine.stand_at(edit self, shaft: Shaft, angles: [Fraction]) {
+  @disturb([shaft.index])
   @courses = angles.map(offset => Course { offset })
   for index, wheel in @design.intermittents {
     angle = angles[wheel.driver]
@@ -88,12 +124,12 @@ pub fn PlainMachine.stand_at(edit self, angles: [Fraction]) {
   @start_afresh()
 }
 
-pub fn PlainMachine.forecast(edit self, direction: Direction) -> Motion fails Jam {
-  if direction != @combination.direction {
-    return @motions.get(@design, Combination { ..@combination, direction }).value
-  }
+// Returns the motion that each shaft follows.
+pub fn PlainMachine.forecast(edit self, direction: Direction) -> List<Frozen<Motion>> fails Jam {
+  if direction == @combination.direction and @is_chattering { fail @chatter() }
 
-  (@motion else @next_motion()).value
+  fresh = @motions.get(@design, Combination { ..@combination, direction })
+  @picks.map(pick => if direction == @picked_way { pick else fresh } else { fresh })
 }
 
 pub fn PlainMachine.turn(edit self, ticks: Int) fails Jam {
@@ -106,7 +142,7 @@ pub fn PlainMachine.turn(edit self, ticks: Int) fails Jam {
 
   goal = @time.add(Fraction(ticks).mul(Fraction(direction.sign)))
   while @time != goal {
-    if @motion is none { @engage() }
+    if not @is_running { @engage() }
     var stop = copy goal
     for approach in @approaches {
       if approach?.time is some(time) and time.compare(stop) < 0 { stop = time }
@@ -121,7 +157,7 @@ pub fn PlainMachine.turn(edit self, ticks: Int) fails Jam {
 }
 
 fn PlainMachine.start_afresh(edit self) {
-  @motion = none
+  @is_running = false
   for edit edge in @last_edges { edge = none }
   @end_runs()
 }
@@ -131,9 +167,7 @@ fn PlainMachine.end_runs(edit self) {
   @is_chattering = false
 }
 
-fn PlainMachine.next_motion(edit self) -> Frozen<Motion> fails Jam {
-  if not @is_chattering { return @motions.get(@design, @combination) }
-
+fn PlainMachine.chatter(self) -> Jam {
   var parts = List<Text>()
   for place in 0..=@design.parts.size {
     for number, trip in @design.trips {
@@ -149,20 +183,36 @@ fn PlainMachine.next_motion(edit self) -> Frozen<Motion> fails Jam {
     }
   }
 
-  fail Jam { parts, cause: :chatter }
+  Jam { parts, cause: :chatter }
 }
 
 fn PlainMachine.is_bouncing(self, index: Size) -> Bool {
   @runs[index] is some(run) and run.count > 0 and run.last.floor() == @time.floor()
 }
 
+fn PlainMachine.disturb_jammed_groups(edit self) {
+  for group in Set.of(@groups[2..]) {
+    parts = @design.all_parts().filter(part => {
+      @design.parts[part].shafts.any(shaft => @groups[shaft] == group)
+    })
+
+    if @design.problem(@combination, parts).speeds() is none { @disturb([group]) }
+  }
+}
+
 fn PlainMachine.engage(edit self) fails Jam {
-  motion = @next_motion()
-  for index, wheel in @design.intermittents {
-    if motion.speeds[wheel.driver] != @courses[wheel.driver].speed { @approaches[index] = none }
+  picks = @forecast(@combination.direction) catch jam {
+    @disturb_jammed_groups()
+    fail jam
   }
 
-  for index, speed in motion.speeds {
+  speeds = List.filled_by(picks.size, shaft => picks[shaft].speeds[shaft])
+  for index, wheel in @design.intermittents {
+    if speeds[wheel.driver] != @courses[wheel.driver].speed { @approaches[index] = none }
+  }
+
+  for index, speed in speeds {
+    @picks[index] = picks[index]
     edit course = @courses[index]
     course.offset = course.offset.add(course.speed.sub(speed).mul(@time))
     course.speed = speed
@@ -176,7 +226,8 @@ fn PlainMachine.engage(edit self) fails Jam {
     }
   }
 
-  @motion = motion
+  @picked_way = @combination.direction
+  @is_running = true
 }
 
 // Returns the first edge that a driver comes to, not counting one that it's on.
@@ -211,7 +262,7 @@ fn PlainMachine.advance(edit self, take time: Fraction) {
       @note_edge(index, approach.edge.angle)
       @record_arrival(index, time)
       @approaches[index] = none
-      @motion = none
+      @disturb(@design.parts[@design.intermittents[index].fork.part].shafts)
     } else {
       @combination.phases.set(index, approach.edge.on_the_way)
     }
@@ -269,10 +320,10 @@ fn PlainMachine.work_clutches(edit self, time: Fraction) {
     @combination.clutches[trip.clutch.index] = is_engaged
     crank_angle = @courses[solver.crank].angle_at(time)
     @changes.push(Change { trip: trip.name, clutch: trip.clutch, is_engaged, crank_angle })
-    @motion = none
+    @disturb(shafts_of(@design, trip.clutch))
   }
 
-  if @is_chattering { @motion = none }
+  if @is_chattering { @is_running = false }
 }
 
 fn PlainMachine.ring_until(edit self, time: Fraction) {

@@ -29,6 +29,9 @@ data Plan { steps: List<Step> = [], readers: List<u32> = [], wheel_places: List<
 // If a stage turns, its members' speeds start at this position in `solved_speeds`.
 type Solution = unsolved | jams | turns(u32)
 
+// The place of a tangle that had a wheel on an edge when it was last looked up.
+data Undecided { group: Size, place: Size }
+
 internal type Speeds {
   // Each shaft's speed, the one that the caller last saw, and the shafts for which those may
   // differ.
@@ -45,9 +48,10 @@ internal type Speeds {
   plan: Frozen<Plan> = Frozen.of(Plan {}),
 
   // A bit for each place in the plan that has to be looked up again, and the places that will have
-  // to be at the next event.
+  // to be at their groups' next events.
   stale: List<u64> = [],
-  undecided: List<Size> = [],
+  undecided: List<Undecided> = [],
+  wheel_groups: List<Size>,
 
   // A solution's node is for its stage, and then its inputs' speeds and its wheels' phases.
   nodes: Trie = Trie(),
@@ -62,9 +66,14 @@ internal type Speeds {
 }
   claim @size <= @load, @size <= @limit
 
-internal fn Speeds.new(shaft_count: Size, ticks_per_turn: Positive, limit: Positive) -> Speeds {
+internal fn Speeds.new(
+  shaft_count: Size,
+  take wheel_groups: List<Size>,
+  ticks_per_turn: Positive,
+  limit: Positive,
+) -> Speeds {
   at_rest = List.filled(shaft_count, still)
-  Speeds { of_shaft: at_rest, seen: at_rest, ticks_per_turn, limit }
+  Speeds { of_shaft: at_rest, seen: at_rest, wheel_groups, ticks_per_turn, limit }
 }
 
 internal inline fn Speeds.speed_of(self, shaft: Size) -> read Speed {
@@ -164,6 +173,18 @@ internal inline fn Speeds.take_changed_shaft(edit self) -> Size? {
 // Notes that an intermittent wheel's driver has come to an edge of its teeth.
 internal inline fn Speeds.note_arrival(edit self, wheel: Size) {
   @make_stale(@plan.wheel_places[wheel])
+  for at in reverse 0..@undecided.size {
+    if @undecided[at].group != @wheel_groups[wheel] { continue }
+    tangle = @undecided.swap_remove(at)
+    @make_stale(tangle.place)
+  }
+}
+
+// Whether a group may have more than one motion, because a wheel in a tangle is still on an edge.
+internal inline fn Speeds.may_have_choice(self, group: Size, combination: Combination) -> Bool {
+  @undecided.any(
+    tangle => tangle.group == group and @is_on_an_edge(tangle.place, group, combination)
+  )
 }
 
 // Brings the speeds up to date. If the train jams, it returns false, and they mean nothing until
@@ -176,8 +197,6 @@ internal fn Speeds.update(
 ) -> Bool {
   proved require identical(design, motions.design)
   claim identical(design, motions.design)
-
-  while @undecided.pop() is some(place) { @make_stale(place) }
 
   for word in 0..@stale.size {
     while @stale[word] != 0 {
@@ -204,11 +223,14 @@ inline fn Speeds.update_place(
 
   step = @plan.steps[place]
   stage = @stages.key_at(step.stage)
-  if stage.is_tangle and @is_on_an_edge(place, combination) {
+  if stage.is_tangle
+      and stage.wheels.first().map(wheel => @wheel_groups[wheel]) is some(group)
+      and @is_on_an_edge(place, group, combination) {
     // Which way a tangle goes from an edge depends on the order in which the solver comes to the
-    // edges. So that's asked again at each event, and of the whole machine if others feed it.
-    @undecided.push(place)
-    if place.any_below(earlier => @is_on_an_edge(earlier, combination)) {
+    // edges. So that's asked again at each event in its group, and of the whole machine if others
+    // may feed it. The solver's pick for one group never depends on another.
+    @undecided.push(Undecided { group, place })
+    if place.any_below(earlier => @is_on_an_edge(earlier, group, combination)) {
       return @copy_whole_solution(design, combination, step.stage, edit motions)
     }
   }
@@ -237,9 +259,12 @@ inline fn Speeds.update_place(
   true
 }
 
-fn Speeds.is_on_an_edge(self, place: Size, combination: Combination) -> Bool {
+// Whether a stage has one of a group's wheels on an edge.
+fn Speeds.is_on_an_edge(self, place: Size, group: Size, combination: Combination) -> Bool {
   wheels = @stages.key_at(@plan.steps[place].stage).wheels
-  wheels.any(wheel => combination.phases.get(wheel) is :at_start | :at_end)
+  wheels.any(wheel => {
+    @wheel_groups[wheel] == group and combination.phases.get(wheel) is :at_start | :at_end
+  })
 }
 
 // Takes a tangle's speeds from a solution of the whole machine. No later stage reads them.
