@@ -1,6 +1,6 @@
 import clockwork { Clutch, Fraction, Jam, Kit, Machine, Sector, Shaft, crank }
 import random
-import ./designs { add_dying_bounce, dying_bounce, random_rocking }
+import ./designs { add_dying_bounce, dying_bounce, random_rocking, tiny_swing }
 
 test "wheels that bounce without end stop the crank, until it's reversed" {
   var machine = Machine(dying_bounce(), ticks_per_turn: 10)
@@ -257,4 +257,11 @@ test "wheels that bounce without end refuse a setting by hand, by the machine's 
   expect touchy.set_angle(knob, reach) fails :chatter(["sector 0", "sector 1"])
   expect machine.angle(knob) == Fraction(0)
   machine.set_angle(knob, reach)
+}
+
+test "backing out of chatter into a tiny steady swing is chatter too" {
+  var machine = Machine(tiny_swing(), ticks_per_turn: 360)
+  expect machine.turn(1440) fails Jam { parts: ["c", "e"], cause: :chatter }
+  for _ in 0..924 { machine.turn(-1) }
+  for _ in 924..1080 { expect machine.turn(-1) fails Jam { cause: :chatter, .. } }
 }

@@ -481,3 +481,20 @@ pub fn add_dying_bounce(edit kit: Kit, input: Shaft) {
     kit.intermittent("sector {side}", drivers[side].gear(20), sector, wheel.gear(teeth), :free)
   }
 }
+
+// Returns a web of free wheels that chatters within four turns of the crank. If that's then turned
+// back, it comes to a steady swing that's as tiny as the last bounce was.
+pub fn tiny_swing() -> Kit {
+  var kit = Kit()
+  s = List.filled_by(10, _ => kit.shaft())
+  kit.planetary("p", crank.gear(10), s[1].gear(20), s[0])
+  for (left, right, carrier) in [(3, 2, 1), (5, 3, 4), (2, 6, 7), (8, 1, 0), (9, 5, 8)] {
+    kit.differential("d{carrier}", s[left], s[right], s[carrier])
+  }
+
+  kit.intermittent("a", s[7].gear(20), Sector { first: 1, teeth: 14 }, s[9].gear(20), :free)
+  kit.intermittent("b", s[4].gear(20), Sector { first: 18, teeth: 15 }, s[8].gear(10), :free)
+  kit.intermittent("c", s[7].gear(30), Sector { first: 19, teeth: 8 }, s[3].gear(40), :free)
+  kit.intermittent("e", s[0].gear(10), Sector { first: 1, teeth: 3 }, s[4].gear(40), :free)
+  kit
+}
