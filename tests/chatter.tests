@@ -1,6 +1,6 @@
 import clockwork { Clutch, Fraction, Jam, Kit, Machine, Sector, Shaft, crank }
 import random
-import ./designs { add_dying_bounce, dying_bounce, random_rocking, tiny_swing }
+import ./designs { add_dying_bounce, add_swinging_wheels, dying_bounce, random_rocking, tiny_swing }
 
 test "wheels that bounce without end stop the crank, until it's reversed" {
   var machine = Machine(dying_bounce(), ticks_per_turn: 10)
@@ -264,4 +264,32 @@ test "backing out of chatter into a tiny steady swing is chatter too" {
   expect machine.turn(1440) fails Jam { parts: ["c", "e"], cause: :chatter }
   for _ in 0..924 { machine.turn(-1) }
   for _ in 924..1080 { expect machine.turn(-1) fails Jam { cause: :chatter, .. } }
+}
+
+test "any wheels that keep bouncing are chatter, by crank or hand, whatever trips look on" (
+  seed: Int,
+) {
+  var rng = random.new(seed), kit = Kit(), engaged = List<Clutch>()
+  input = if rng.below(3) == 0 { kit.shaft() } else { crank }
+  gearing = (2 * rng.below(2) - 1) * (100 + rng.below(100))
+  driver = add_swinging_wheels(edit kit, input, teeth: 1 << (34 + rng.below(6)), gearing)
+  if rng.below(2) == 0 {
+    [mirror, figure] = [kit.shaft(), kit.shaft()]
+    kit.mesh("mirror", driver.gear(1), mirror.gear(100))
+    go = kit.clutch("go", crank, figure)
+    kit.trip("start", driver, go, engages_at: [Fraction(0)])
+    kit.trip("stop", mirror, go, releases_at: [Fraction(0)])
+  }
+
+  if rng.below(2) == 0 {
+    (_, up) = add_swinging_arm(edit kit, reach: Fraction(1, 1 << 33))
+    engaged.push(up)
+  }
+
+  var machine = start(kit, engaged)
+  if input == crank {
+    expect chatter_in(edit machine).starts_with("sector 0 sector 1")
+  } else {
+    expect machine.set_angle(input, Fraction(1)) fails :chatter(["sector 0", "sector 1"])
+  }
 }

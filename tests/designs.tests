@@ -498,3 +498,22 @@ pub fn tiny_swing() -> Kit {
   kit.intermittent("e", s[0].gear(10), Sector { first: 1, teeth: 3 }, s[4].gear(40), :free)
   kit
 }
+
+// Adds two sectors that reverse each other's drivers, which swing steadily across their edges by
+// about 1 / `teeth` of a turn. `gearing` is how many times slower the wheels are, and its sign is
+// which way they push. Returns the second driver, whose edge is at 0.
+pub fn add_swinging_wheels(edit kit: Kit, input: Shaft, teeth: Int, gearing: Int) -> Shaft {
+  drivers = [kit.shaft(), kit.shaft()]
+  for side, first in [1, -teeth / 2] {
+    [wheel, fed, spare] = [kit.shaft(), kit.shaft(), kit.shaft()]
+    kit.differential("drag", fed, spare, carrier: input)
+    kit.differential("feed", drivers[1 - side], input, carrier: fed)
+    (a, b) = (wheel.gear(1), fed.gear(1))
+    if gearing > 0 { kit.chain("link", a, b) } else { kit.mesh("link", a, b) }
+
+    (sector, driven) = (Sector { first, teeth: teeth / 2 }, wheel.gear(teeth * gearing.abs()))
+    kit.intermittent("sector {side}", drivers[side].gear(teeth), sector, driven, :free)
+  }
+
+  drivers[1]
+}
