@@ -32,6 +32,7 @@
 15. Setting a shaft strikes no bell and works no trip. A refusal changes nothing.
 16. For as long as the crank turns, a separate group moves exactly as it would alone. Groups are
     separate when no part or trip joins them, other than through the crank or the frame.
+17. Intermittent wheels that keep bouncing are reported as chatter, and never hang a tick.
 
 Chatter is the one exception to rules 3, 4 and 7. It's counted by the tick, and it names the wheels
 and trips that bounce, in the order they were added. Without that limit, a call could run forever.
@@ -51,10 +52,11 @@ and trips that bounce, in the order they were added. Without that limit, a call 
 - A part that's on nothing but the crank and the frame, such as a brake on the crank, is in no group.
   Working it makes none pick afresh, and trips that work it aren't joined by it.
 - More than `max_rebounds` bounces that come ever sooner within one tick are chatter, even if they
-  would have ended.
+  would have ended. So are more than `max_rebounds` + 1,000 returns of a wheel's driver to one edge.
 - A trip bounces when its shaft goes back and then comes to the same pin again, whether or not that
   changes its clutch. So one whose shaft only goes forward never does. A return that takes as long
-  as each of its earlier ones in the tick is a steady swing, and starts every count again.
+  as each of its earlier ones in the tick is a steady swing, and starts every count of ever sooner
+  bounces again. It hides no wheel's returns, unless the trip starts, stops or reverses that driver.
 - A shaft or clutch from another kit is taken for this kit's one with the same number.
 - A locked train is a jam only when the crank needs it to move. Until then it stands still, the
   crank turns, and `locked_shafts()` is what reports it.

@@ -80,6 +80,11 @@ wheels and trips that bounce, in the order they were added. The count starts aga
 driver gets from one end of its sector to the other, or a trip's shaft gets to another pin or makes
 a steady swing. A trip whose shaft only goes forward never chatters.
 
+Wheels that keep bouncing are chatter even if the bounces come no sooner. **A driver may come back
+to the same edge `max_rebounds` + 1,000 times in one tick,** which is 1,100 unless you change it.
+That count starts again whenever any driver gets from one end of its sector to the other. It also
+does for a driver that a trip starts, stops or reverses, so a trip's steady swing has no limit.
+
 If the parts don't fix a shaft's speed, as with a differential's two bare outputs, the motion is
 shared as if every shaft had the same light drag. A real toy's friction will differ, so check that
 `loose_shafts()` is empty. It lists the shafts that more friction would slow down. It doesn't show
@@ -197,7 +202,7 @@ If the shaft can't get all the way there, the call fails with a `Refusal`, and n
 |-|-|
 | `:is_crank`, `:is_frame` | These can never be set, even to the angles that they have. |
 | `:conflict(parts)` | With the crank held, these parts stop the shaft, at the start or on the way, and wouldn't without any one of them. They're named in the order they were added. |
-| `:chatter(parts)` | These intermittent wheels bounce more than `max_rebounds` times. The whole setting counts as one tick. |
+| `:chatter(parts)` | These intermittent wheels bounce too often, by the same limits as for the crank. The whole setting counts as one tick. |
 
 The hand lifts no pawl or rim. So a ratchet's wheel can be set forward but never back, and a wheel
 that its rim is locking is posed by setting its driver. Release any brake on a figure first, and any
@@ -249,6 +254,9 @@ Some things are slower:
   and up to 2 s for 48. It's a search, so no bound is promised.
 - Trips that swing a shaft steadily aren't chatter, however small the swing, so each of their
   changes is made and listed. Halving the swing doubles the time and the list.
+- Tiny swings of wheels are slow even when they're below the limit for chatter, since each is
+  followed exactly. There can be 1,100 in every tick, which take from 5 ms to many seconds as their
+  numbers grow longer.
 - `set_angle` keeps no solutions, and goes through every edge that a sector passes, so 10 million
   turns of one take 5 s. With no sector, any distance is as quick. A wheel that's made to drive its
   own sector puts all that's behind it in one stage, and one that ran the whole display took 3 s.

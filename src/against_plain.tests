@@ -3,7 +3,8 @@
 import random
 import /bench/display { Display, Layout }
 import /tests/designs {
-  Design, dying_bounce, random_crowd, random_design, random_toy, random_tree, random_wavering,
+  Design, add_swinging_wheels, dying_bounce, random_crowd, random_design, random_toy, random_tree,
+  random_wavering,
 }
 import ./fraction { Fraction }
 import ./kit { Clutch, Kit, Shaft }
@@ -174,6 +175,15 @@ test "chatter stops both at the same place, again and again" {
     pair.forecast(:backward)
     pair.turn(-1)
   }
+}
+
+test "so does a steady swing that's too small" {
+  var design = Kit()
+  _ = add_swinging_wheels(edit design, kit.crank, teeth: 1 << 20, gearing: 100)
+  var pair = Pair(design, ticks_per_turn: 10, max_rebounds: each(5, 100))
+  expect pair.turn(1)?.cause == :chatter
+  pair.forecast(:forward)
+  pair.turn(-1)
 }
 
 test "the shop-window display does the same in both, through a jam and a reversal" {

@@ -117,7 +117,8 @@ internal spec fn Machine.is_as(self, other: Machine) -> Bool {
 //
 // Intermittent wheels and trips can be made to bounce without end. So if a shaft comes back to one
 // end of its teeth or one pin, ever sooner, more than `max_rebounds` times within one tick, while
-// none gets to a different one, that's reported as a jam.
+// none gets to a different one, that's reported as a jam. So is a wheel's driver that comes back
+// 1,000 times more than that, even if it's no sooner.
 //
 // It keeps at most `max_solutions` solutions. A lower limit costs time, and changes no answer.
 pub fn Machine.new(
@@ -414,7 +415,7 @@ fn Machine.work_clutches(edit self, moment: Time) {
   }
 
   for action in actions { @rebounds.count(@places.size + action.trip, moment) }
-  if @rebounds.are_too_many { @status = :arrived }
+  if @rebounds.are_too_many() { @status = :arrived }
 
   trips.overrule(edit actions)
   for action in actions { @act(action, moment) }
@@ -465,7 +466,7 @@ fn Machine.arrive(edit self, source: Size, moment: Time) {
   wheel = source - @hammers.size
   edge = @places[wheel].next(@courses.heading(@design.intermittents[wheel].driver))
   @move_to(wheel, edge)
-  @rebounds.reach(wheel, :edge(edge))
+  @rebounds.reach_edge(wheel, edge)
   @rebounds.count(wheel, moment)
   @speeds.note_arrival(wheel)
   @picks.drop(@picks.groups.of_wheel[wheel])
@@ -505,6 +506,7 @@ fn Machine.engage(edit self, moment: Time) fails Jam {
     fail @stop_for(jam, moment)
   }
 
+  if @status is :changed { @excuse_swings() }
   @follow_speeds(moment)
   for at in 0..@turned.size {
     shaft = @turned[at]
@@ -535,9 +537,17 @@ inline fn Machine.find_speeds(edit self) -> Bool {
   @speeds.update(@design, combination, edit @motions)
 }
 
+// A driver isn't bouncing if it's a change of clutch that starts, stops or reverses it.
+fn Machine.excuse_swings(edit self) {
+  for wheel in 0..@places.size {
+    driver = @design.intermittents[wheel].driver
+    if @speeds.speed_of(driver).value.sign() != @courses.heading(driver) { @rebounds.excuse(wheel) }
+  }
+}
+
 inline fn Machine.fail_if_stopped(edit self, moment: Time) fails Jam {
   if @status is :jammed { fail @last_jam }
-  if @rebounds.are_too_many { fail @stop_for(@chatter(moment), moment) }
+  if @rebounds.are_too_many() { fail @stop_for(@chatter(moment), moment) }
 }
 
 fn Machine.chatter(self, moment: Time) -> Jam {

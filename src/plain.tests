@@ -30,6 +30,7 @@ pub type PlainMachine {
   motions: Motions,
   combination: Combination,
   is_running: Bool = false,
+  has_tripped: Bool = false,
 
   // For each shaft, the least shaft in its group, and the motion that the group picked when the
   // crank was last moving `picked_way`.
@@ -46,7 +47,11 @@ pub type PlainMachine {
 
   // The times of each trip's arrivals at its latest pin, in the latest tick.
   arrivals: List<List<Fraction>>,
-  is_chattering: Bool = false,
+  are_ever_sooner: Bool = false,
+
+  // The tick of each wheel's last arrival, and its returns in that tick, since any driver got to
+  // another edge.
+  returns: Map<Size, (Fraction, Int)> = Map(),
   struck: List<Strike> = [],
   changes: List<Change> = [],
   time: Fraction = fraction.zero,
@@ -126,7 +131,7 @@ pub fn PlainMachine.stand_at(edit self, shaft: Shaft, angles: [Fraction]) {
 
 // Returns the motion that each shaft follows.
 pub fn PlainMachine.forecast(edit self, direction: Direction) -> List<Frozen<Motion>> fails Jam {
-  if direction == @combination.direction and @is_chattering { fail @chatter() }
+  if direction == @combination.direction and @is_chattering() { fail @chatter() }
 
   fresh = @motions.get(@design, Combination { ..@combination, direction })
   @picks.map(pick => if direction == @picked_way { pick else fresh } else { fresh })
@@ -159,12 +164,19 @@ pub fn PlainMachine.turn(edit self, ticks: Int) fails Jam {
 fn PlainMachine.start_afresh(edit self) {
   @is_running = false
   for edit edge in @last_edges { edge = none }
+  @returns.clear()
   @end_runs()
 }
 
 fn PlainMachine.end_runs(edit self) {
   for edit run in @runs { run = none }
-  @is_chattering = false
+  @are_ever_sooner = false
+}
+
+fn PlainMachine.is_chattering(self) -> Bool { @are_ever_sooner or @is_endless() }
+
+fn PlainMachine.is_endless(self) -> Bool {
+  @returns.any((_, (_, count)) => count > @max_rebounds + 1000)
 }
 
 fn PlainMachine.chatter(self) -> Jam {
@@ -187,6 +199,10 @@ fn PlainMachine.chatter(self) -> Jam {
 }
 
 fn PlainMachine.is_bouncing(self, index: Size) -> Bool {
+  if @is_endless() and @returns.get(index) is some((tick, count)) {
+    return count > 0 and tick == @time.floor()
+  }
+
   @runs[index] is some(run) and run.count > 0 and run.last.floor() == @time.floor()
 }
 
@@ -209,6 +225,9 @@ fn PlainMachine.engage(edit self) fails Jam {
   speeds = List.filled_by(picks.size, shaft => picks[shaft].speeds[shaft])
   for index, wheel in @design.intermittents {
     if speeds[wheel.driver] != @courses[wheel.driver].speed { @approaches[index] = none }
+
+    is_turned = speeds[wheel.driver].sign() != @courses[wheel.driver].speed.sign()
+    if @has_tripped and is_turned and @returns.has(index) { @returns[index].1 = 0 }
   }
 
   for index, speed in speeds {
@@ -228,6 +247,7 @@ fn PlainMachine.engage(edit self) fails Jam {
 
   @picked_way = @combination.direction
   @is_running = true
+  @has_tripped = false
 }
 
 // Returns the first edge that a driver comes to, not counting one that it's on.
@@ -259,6 +279,7 @@ fn PlainMachine.advance(edit self, take time: Fraction) {
     approach = @approaches[index] else continue
     if approach.time == time {
       @combination.phases.set(index, approach.edge.on_arrival)
+      @count_return(index, approach.edge.angle, time.floor())
       @note_edge(index, approach.edge.angle)
       @record_arrival(index, time)
       @approaches[index] = none
@@ -320,10 +341,11 @@ fn PlainMachine.work_clutches(edit self, time: Fraction) {
     @combination.clutches[trip.clutch.index] = is_engaged
     crank_angle = @courses[solver.crank].angle_at(time)
     @changes.push(Change { trip: trip.name, clutch: trip.clutch, is_engaged, crank_angle })
+    @has_tripped = true
     @disturb(shafts_of(@design, trip.clutch))
   }
 
-  if @is_chattering { @is_running = false }
+  if @is_chattering() { @is_running = false }
 }
 
 fn PlainMachine.ring_until(edit self, time: Fraction) {
@@ -347,6 +369,12 @@ fn PlainMachine.ring_until(edit self, time: Fraction) {
   }
 }
 
+fn PlainMachine.count_return(edit self, wheel: Size, edge: Fraction, tick: Fraction) {
+  if @last_edges[wheel] != edge { @returns.clear() }
+  count = if @returns.get(wheel) is some((last, before)) and last == tick { before + 1 } else { 0 }
+  @returns[wheel] = (tick, count)
+}
+
 fn PlainMachine.note_edge(edit self, wheel: Size, edge: Fraction) {
   if @last_edges[wheel] != edge { @end_runs() }
   @last_edges[wheel] = edge
@@ -361,7 +389,7 @@ fn PlainMachine.record_arrival(edit self, wheel: Size, time: Fraction) {
       run.count += 1
     }
 
-    if run.count > @max_rebounds { @is_chattering = true }
+    if run.count > @max_rebounds { @are_ever_sooner = true }
   } else {
     @runs[wheel] = Run { last: time }
   }

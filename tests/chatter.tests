@@ -272,12 +272,14 @@ test "any wheels that keep bouncing are chatter, by crank or hand, whatever trip
   var rng = random.new(seed), kit = Kit(), engaged = List<Clutch>()
   input = if rng.below(3) == 0 { kit.shaft() } else { crank }
   gearing = (2 * rng.below(2) - 1) * (100 + rng.below(100))
-  driver = add_swinging_wheels(edit kit, input, teeth: 1 << (34 + rng.below(6)), gearing)
+  drivers = add_swinging_wheels(edit kit, input, teeth: 1 << (34 + rng.below(6)), gearing)
   if rng.below(2) == 0 {
-    [mirror, figure] = [kit.shaft(), kit.shaft()]
-    kit.mesh("mirror", driver.gear(1), mirror.gear(100))
+    // With the same drag on both drivers, the swing stays steady, and its numbers stay short.
+    [twin, mirror, figure] = [kit.shaft(), kit.shaft(), kit.shaft()]
+    kit.mesh("twin", drivers[0].gear(1), twin.gear(100))
+    kit.mesh("mirror", drivers[1].gear(1), mirror.gear(100))
     go = kit.clutch("go", crank, figure)
-    kit.trip("start", driver, go, engages_at: [Fraction(0)])
+    kit.trip("start", drivers[1], go, engages_at: [Fraction(0)])
     kit.trip("stop", mirror, go, releases_at: [Fraction(0)])
   }
 
@@ -292,4 +294,38 @@ test "any wheels that keep bouncing are chatter, by crank or hand, whatever trip
   } else {
     expect machine.set_angle(input, Fraction(1)) fails :chatter(["sector 0", "sector 1"])
   }
+}
+
+test "so are wheels whose bounces come ever later, and whose numbers grow with each" {
+  set_time_limit(5m)
+  var kit = Kit()
+  drivers = add_swinging_wheels(edit kit, crank, teeth: 1 << 34, gearing: -10)
+  fan = kit.shaft()
+  kit.mesh("fan", drivers[1].gear(1), fan.gear(10))
+
+  var machine = start(kit, engaged: [])
+  expect chatter_in(edit machine) == "sector 0 sector 1"
+}
+
+// These drivers come back to their edges between 1,000 and 1,100 times in a turn.
+test "a steady swing may have 1,000 more returns in a tick than max_rebounds" {
+  var kit = Kit()
+  _ = add_swinging_wheels(edit kit, crank, teeth: 4800, gearing: 100)
+  var usual = Machine(kit, ticks_per_turn: 1), fine = Machine(kit, 2, max_rebounds: 5)
+  expect usual.turn(2) succeeds
+  expect fine.turn(4) succeeds
+
+  var touchy = Machine(kit, ticks_per_turn: 1, max_rebounds: 5)
+  expect chatter_in(edit touchy) == "sector 0 sector 1"
+}
+
+test "a driver that trips swing across an edge has no limit" {
+  var kit = Kit()
+  (arm, up) = add_swinging_arm(edit kit, reach: Fraction(1, 8000))
+  wheel = kit.shaft()
+  kit.intermittent("index", arm.gear(20), Sector { first: 0, teeth: 5 }, wheel.gear(20))
+
+  var machine = start(kit, engaged: [up])
+  expect machine.turn(1) succeeds
+  expect machine.take_changes().size == 8000 and machine.angle(wheel) == Fraction(0)
 }

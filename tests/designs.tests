@@ -501,8 +501,8 @@ pub fn tiny_swing() -> Kit {
 
 // Adds two sectors that reverse each other's drivers, which swing steadily across their edges by
 // about 1 / `teeth` of a turn. `gearing` is how many times slower the wheels are, and its sign is
-// which way they push. Returns the second driver, whose edge is at 0.
-pub fn add_swinging_wheels(edit kit: Kit, input: Shaft, teeth: Int, gearing: Int) -> Shaft {
+// which way they push. Returns the drivers. The second one's edge is at 0.
+pub fn add_swinging_wheels(edit kit: Kit, input: Shaft, teeth: Int, gearing: Int) -> [Shaft; 2] {
   drivers = [kit.shaft(), kit.shaft()]
   for side, first in [1, -teeth / 2] {
     [wheel, fed, spare] = [kit.shaft(), kit.shaft(), kit.shaft()]
@@ -515,5 +515,5 @@ pub fn add_swinging_wheels(edit kit: Kit, input: Shaft, teeth: Int, gearing: Int
     kit.intermittent("sector {side}", drivers[side].gear(teeth), sector, driven, :free)
   }
 
-  drivers[1]
+  drivers
 }
