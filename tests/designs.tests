@@ -279,6 +279,51 @@ pub fn random_adder(edit rng: random.Rng, wheel_count: Int) -> Design {
   Design { shaft_count, parts, bells: [] }
 }
 
+// Returns a tree of locking wheels that drive their own sectors from an edge, and each shaft's speed
+// as the crank goes forward. Some hang from a differential whose other side is a wheel that can't
+// give way, which may be added long after. So a wrong guess at one edge shows only at another.
+pub fn random_pickups(edit rng: random.Rng, count: Int) -> (Design, List<Int>) {
+  var parts = List<Part>(), stops = List<Part>(), speeds: List<Int> = [1, 0], ends: List<Int> = [0]
+  (shape, odds) = (rng.below(3), rng.below(3))
+  for _ in 0..count {
+    from = ends[[0, ends.size - 1, rng.below(ends.size)][shape]]
+    (way, wheel, driver) = (speeds[from], speeds.size, speeds.size + 1)
+    speeds += [way, -way]
+    parts.push(one_way_wheel(driver, wheel, way))
+    ends.push(driver)
+    if rng.below(2) >= odds {
+      parts.push(:chain(Cog { shaft: from, teeth: 1 }, Cog { shaft: wheel, teeth: 1 }))
+      continue
+    }
+
+    [sun, stop, idle] = [speeds.size, speeds.size + 1, speeds.size + 2]
+    speeds += [2 * way, 0, 0]
+    parts.push(:chain(Cog { shaft: from, teeth: 2 }, Cog { shaft: sun, teeth: 1 }))
+    parts.push(:planetary(Cog { shaft: sun, teeth: 1 }, Cog { shaft: stop, teeth: 1 }, wheel))
+    stops.push(one_way_wheel(idle, stop, way))
+  }
+
+  parts += stops.reversed()
+  match rng.below(3) {
+    0 => parts.reverse()
+    1 => rng.shuffle(edit parts)
+    else => {}
+  }
+
+  (Design { shaft_count: speeds.size, parts, bells: [] }, speeds)
+}
+
+// Returns a locking wheel whose driver is on an edge, so that it can turn only this way.
+fn one_way_wheel(driver: Int, wheel: Int, way: Int) -> Part {
+  :intermittent(Index {
+    driver: Cog { shaft: driver, teeth: 4 },
+    first: if way > 0 { -1 } else { 0 },
+    kept: 1,
+    wheel: Cog { shaft: wheel, teeth: 4 },
+    is_locked: true,
+  })
+}
+
 // Returns a mechanism of any of several kinds, with trips.
 pub fn random_toy(edit rng: random.Rng) -> Design {
   shaft_count = 3 + rng.below(5)

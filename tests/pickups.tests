@@ -2,6 +2,8 @@
 // Doubling the work for each wheel would never end, so the time limit is part of each test.
 
 import clockwork { Fraction, Kit, Machine, Sector, Shaft, crank }
+import random
+import ./designs { random_pickups }
 
 data Counter { digits: List<Shaft>, pinions: List<Shaft> = [] }
 
@@ -64,4 +66,14 @@ test "a bar picks up all its cams, by hand or by the crank" {
   cranked.turn(-45)
   expect cranked.angle(bar) == Fraction(-1, 8)
   expect cams.all(cam => cranked.angle(cam) == Fraction(1, 8))
+}
+
+test "any tree of such wheels makes its one motion, in whatever order it was built" (seed: Int) {
+  var rng = random.new(seed)
+  (design, speeds) = random_pickups(edit rng, count: 32)
+  var built = design.build(ticks_per_turn: 360)
+  motion = built.machine.forecast(:forward)
+  expect built.shafts.map(shaft => motion.speed(shaft)) == speeds.map(speed => Fraction(speed))
+  built.machine.turn(1)
+  expect built.angles() == speeds.map(speed => Fraction(speed, 360))
 }
