@@ -231,6 +231,7 @@ about 0.3 s and 1 MB on one core of a server. These times are from bench/main.st
 | The same among 70 such figures, in a setting that has come before | 2 µs |
 | The same among 1,000, in a new setting | 0.25 ms |
 | Setting a figure of 2 meshes by hand, or of 1,000 | 25 µs, or 3 ms |
+| Setting back a counter of 40 digits by its top one | 3 ms |
 | Solving a train of 1,000 meshes, or finding its jam | 2 to 4 ms |
 | Forecasting 100 ratchets in a row | 10 ms |
 | Finding a jam that involves all 100 | 0.3 s |
@@ -251,7 +252,8 @@ Some things are slower:
 - While a wheel in such a stage stands on an edge, and any wheel in an earlier stage does too, the
   whole mechanism is solved for each new combination. With ten drivers stalled, that's 4 ms.
 - Finding a jam among wheels that are on edges, and that differentials add up, takes 0.1 s for 24
-  and up to 2 s for 48. It's a search, so no bound is promised.
+  and up to 2 s for 48. It's a search, so no bound is promised, and nor is one for finding a motion
+  where many wheels on edges leave a choice.
 - Trips that swing a shaft steadily aren't chatter, however small the swing, so each of their
   changes is made and listed. Halving the swing doubles the time and the list.
 - Tiny swings of wheels are slow even when they're below the limit for chatter, since each is

@@ -157,6 +157,26 @@ fn time_settings(pairs: Int, count: Int, turns: Int) {
   })
 }
 
+// Every digit stands on an edge, and is driven by its own carry.
+fn time_setting_back() {
+  var kit = Kit()
+  lowest = kit.shaft()
+  var top = lowest
+  for place in 1..40 {
+    [pinion, digit] = [kit.shaft(), kit.shaft()]
+    carry = Sector { first: 18, teeth: 2 }
+    kit.intermittent("carry {place}", top.gear(20), carry, pinion.gear(20))
+    kit.mesh("mesh {place}", pinion.gear(20), digit.gear(20))
+    top = digit
+  }
+
+  var machine = Machine(kit, ticks_per_turn: 360)
+  time("setting back a counter of 40 digits by its top one", 1, () => {
+    machine.set_angle(top, Fraction(-1, 10))
+    machine.angle(lowest) == Fraction(-1, 10)
+  })
+}
+
 fn main() {
   time_long_train()
   time_ratchets()
@@ -168,4 +188,5 @@ fn main() {
   time_settings(pairs: 1, count: 10_000, turns: 1)
   time_settings(pairs: 500, count: 100, turns: 1)
   time_settings(pairs: 1, count: 1, turns: 10_000_000)
+  time_setting_back()
 }

@@ -285,6 +285,8 @@ spec fn Hold.is_among(self, links: [Link], forks: [Fork]) -> Bool {
 
 fn Hold.loads_on(self, side: [Link]) -> List<Load> { @loads.filter(load => side.has(load.link)) }
 
+fn Hold.is_borne_by(self, links: [Link]) -> Bool { @loads.all(load => links.has(load.link)) }
+
 fn Hold.apart_from(self, side: [Link]) -> Hold {
   Hold { ..self, loads: @loads.filter(load => not side.has(load.link)) }
 }
@@ -331,39 +333,102 @@ fn push_on(shaft: Size, direction: Direction) -> Row {
 
 // Solves for these links, and takes a side at each fork that the answer would break. It backs up if
 // the goal is held on that side, so it only gives up if it's held on every way through the forks.
-// allow(may-not-terminate): each level settles one more fork, which then stays settled.
 fn Problem.search(self, links: [Link], goal: Row) -> Finding {
   claim if result is :held(hold) { hold.stops(goal) and hold.is_among(links, @forks) }
 
+  var steps_left = Int.max_value()
+  @search_within(links, goal, edit steps_left)
+}
+
+// The same, but if it runs out of steps, it returns speeds that may break a fork.
+// allow(may-not-terminate): it only calls `explore`.
+fn Problem.search_within(self, links: [Link], goal: Row, edit steps_left: Int) -> Finding {
+  claim if result is :held(hold) { hold.stops(goal) and hold.is_among(links, @forks) }
+
+  var last_holds = List<Hold?>.filled(@forks.size, none)
+  @explore(links, goal, edit last_holds, edit steps_left)
+}
+
+spec fn Problem.all_stop(self, holds: [Hold?], goal: Row) -> Bool {
+  every known in holds {
+    if known is some(hold) {
+      hold.stops(goal) and every fork in hold.forks { @forks.has(fork) }
+    }
+  }
+}
+
+// `last_holds` has what last held the goal on the first side of each fork. Backing up past a fork
+// would otherwise forget that its first side is wrong, and each such fork would double the work.
+// allow(may-not-terminate): each level settles one more fork, which then stays settled.
+fn Problem.explore(
+  self,
+  links: [Link],
+  goal: Row,
+  edit last_holds: List<Hold?>,
+  edit steps_left: Int,
+) -> Finding {
+  proved require @all_stop(last_holds, goal)
+  claim @all_stop(last_holds, goal)
+  claim if result is :held(hold) { hold.stops(goal) and hold.is_among(links, @forks) }
+
+  steps_left -= 1
   finding = @settle(links, goal)
   :moves(speeds) = finding else return finding
-  fork = @forks.first_where(each_fork => not each_fork.allows(speeds)) else return finding
+  at = @forks.find_where(each_fork => not each_fork.allows(speeds)) else return finding
+  if steps_left <= 0 { return finding }
 
+  fork = @forks[at]
   sides = fork.sides(speeds)
-  attempt = @search(links + sides[0], goal)
+  (first_links, steps_before) = (links + sides[0], steps_left)
+  attempt: Finding = if last_holds[at] is some(known) and known.is_borne_by(first_links) {
+    :held(known)
+  } else {
+    @explore(first_links, goal, edit last_holds, edit steps_left)
+  }
+
   :held(first) = attempt else return attempt
 
   // A hold that doesn't involve this fork would be there on its other side too.
   needed = first.loads_on(sides[0])
   if needed.is_empty() { return attempt }
 
+  last_holds[at] = first
+
   // So would one that needs only loads which the other side can bear as well. Without this, every
-  // wheel that's held whichever way its driver goes would double the work.
+  // wheel that's held whichever way its driver goes would double the work. But asking takes a
+  // search too, which is wasted if the other side moves. So it gets only the steps that the first
+  // side took.
   blamed = first.apart_from(sides[0]).joined(Hold { forks: [fork] })
   other_links = links + sides[1]
-  if @settle(other_links, goal) is :moves(_) and @bear(other_links, needed) is some(second) {
-    return :held(blamed.joined(second.apart_from(sides[1])))
+  var allowance = min(steps_before - steps_left, steps_left)
+  if allowance > 1 and @settle(other_links, goal) is :moves(_) {
+    steps_left -= allowance
+    bearers = @bear(other_links, needed, edit allowance)
+    steps_left += allowance
+    if bearers is some(second) { return :held(blamed.joined(second.apart_from(sides[1]))) }
   }
 
-  retry = @search(other_links, goal)
+  retry = @explore(other_links, goal, edit last_holds, edit steps_left)
   :held(second) = retry else return retry
   if second.loads_on(sides[1]).is_empty() { return retry }
-  :held(blamed.joined(second.apart_from(sides[1])))
+
+  both = blamed.joined(second.apart_from(sides[1]))
+  prove every motion: [Rational] {
+    if both.permits(motion) and all_permit(sides[0], motion) { first.permits(motion) }
+  }
+
+  prove every motion: [Rational] {
+    if both.permits(motion) and all_permit(sides[1], motion) { second.permits(motion) }
+  }
+
+  prove both.forks.has(fork)
+  :held(both)
 }
 
-// Returns how these links could bear some other links' loads in their place, if they can.
-// allow(may-not-terminate): it's called with one more fork settled, as `search` is.
-fn Problem.bear(self, links: [Link], loads: [Load]) -> Hold? {
+// Returns how these links could bear some other links' loads in their place, if it finds that
+// they can.
+// allow(may-not-terminate): it's called with one more fork settled, as `explore` is.
+fn Problem.bear(self, links: [Link], loads: [Load], edit steps_left: Int) -> Hold? {
   claim if result is some(hold) {
     hold.is_among(links, @forks) and every motion: [Rational] {
       if hold.permits(motion) {
@@ -380,7 +445,7 @@ fn Problem.bear(self, links: [Link], loads: [Load]) -> Hold? {
       }
     }
 
-    :held(hold) = @search(links, goal: load.strain()) else return none
+    :held(hold) = @search_within(links, load.strain(), edit steps_left) else return none
     all = all.joined(hold)
   }
 

@@ -279,9 +279,10 @@ pub fn random_adder(edit rng: random.Rng, wheel_count: Int) -> Design {
   Design { shaft_count, parts, bells: [] }
 }
 
-// Returns a tree of locking wheels that drive their own sectors from an edge, and each shaft's speed
-// as the crank goes forward. Some hang from a differential whose other side is a wheel that can't
-// give way, which may be added long after. So a wrong guess at one edge shows only at another.
+// Returns a tree of locking wheels that drive their own sectors from an edge, and each shaft's
+// speed as the crank goes forward. Some hang from a differential whose other side is a wheel that
+// can't give way, which may be added long after. So a wrong guess at one edge shows only at
+// another.
 pub fn random_pickups(edit rng: random.Rng, count: Int) -> (Design, List<Int>) {
   var parts = List<Part>(), stops = List<Part>(), speeds: List<Int> = [1, 0], ends: List<Int> = [0]
   (shape, odds) = (rng.below(3), rng.below(3))
