@@ -13,8 +13,15 @@ const figure_count = 30
 pub type Layout = usual | braked | dragged
 
 // What comes between the crank and the main ratchet. Each gearbox is 1 to 1 overall, and has its
-// ring held by a band, meshed with its arm or clutched to its arm.
-pub type Drive = plain | banded_gearbox | meshed_gearbox | clutched_gearbox
+// ring held by a band, meshed with its arm or clutched to its arm. A winder has a second ratchet
+// for when the crank goes back, whose wheel is the main shaft or is chained to it.
+pub type Drive =
+  | plain
+  | banded_gearbox
+  | meshed_gearbox
+  | clutched_gearbox
+  | winder
+  | chained_winder
 
 // The drive's shafts aren't among the `shafts`, which are those that are drawn.
 pub data Display {
@@ -85,6 +92,16 @@ fn Display.add_drive(edit self, drive: Drive, main_shaft: Shaft) {
       @gear = @kit.clutch("direct", ring, arm)
       arm
     }
+    :winder => {
+      @add_second_ratchet(main_shaft)
+      crank
+    }
+    :chained_winder => {
+      wheel = @kit.shaft()
+      @add_second_ratchet(wheel)
+      @kit.chain("winder chain", wheel.gear(20), main_shaft.gear(20))
+      crank
+    }
   }
 
   @kit.ratchet("main ratchet", driver, wheel: main_shaft)
@@ -100,6 +117,12 @@ fn Display.step_up(edit self, arm: Shaft) -> Shaft {
   output = @kit.shaft()
   @kit.chain("step up", arm.gear(60), output.gear(20))
   output
+}
+
+fn Display.add_second_ratchet(edit self, wheel: Shaft) {
+  back = @kit.shaft()
+  @kit.mesh("back", crank.gear(20), back.gear(20))
+  @kit.ratchet("second ratchet", back, wheel)
 }
 
 // Adds three meshes, and then an intermittent wheel with a bell. Returns that wheel.

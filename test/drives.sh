@@ -19,3 +19,8 @@ for drive in banded_gearbox meshed_gearbox clutched_gearbox; do
   show $drive
   diff tmp/drives-plain tmp/drives-$drive
 done
+
+show winder
+grep -q 'strikes: 224799, jams: 74,' tmp/drives-winder
+show chained_winder
+diff tmp/drives-winder tmp/drives-chained_winder
