@@ -127,3 +127,55 @@ fn expect_as_cheap(show: Show, usual: Show) {
   expect show.angles == usual.angles
   expect show.solutions <= 2 * usual.solutions
 }
+
+// Adds a shaft that turns just as this one does, by one of several kinds of gearing.
+fn Rig.add_follower(edit self, edit rng: random.Rng, shaft: Shaft) -> Shaft {
+  [follower, other] = [@kit.shaft(), @kit.shaft()]
+  match rng.below(4) {
+    0 => @engaged.push(@kit.clutch("clutch", shaft, follower))
+    1 => {
+      @kit.mesh("down", shaft.gear(10), other.gear(30))
+      @kit.mesh("up", other.gear(30), follower.gear(10))
+    }
+    2 => {
+      @kit.planetary("gearbox", shaft.gear(20), other.gear(40), follower)
+      @engaged.push(@kit.clutch("direct", other, follower))
+    }
+    else => {
+      @kit.planetary("gearbox", shaft.gear(20), other.gear(40), follower)
+      @engaged.push(@kit.clutch("band", other, frame))
+      return @gear_down(follower, Fraction(1, 3))
+    }
+  }
+
+  follower
+}
+
+// Drives each of these wheels by a ratchet, the first as the crank goes forward, the next as it
+// goes back, and so on, each more slowly than the last.
+fn Rig.wound_by(take self, wheels: [Shaft]) -> Rig {
+  for nth, wheel in wheels {
+    driver = @gear_down(crank, Fraction(if nth % 2 == 0 { nth + 1 } else { -nth - 1 }))
+    @kit.ratchet("ratchet", driver, wheel)
+  }
+
+  self
+}
+
+test "shafts that are geared together are as cheap as one, whichever the ratchets drive" (
+  seed: Int,
+) {
+  var rng = random.new(seed), rig = Rig { kit: Kit() }
+  var shafts: List<Shaft> = [rig.kit.shaft()]
+  for _ in 0..1 + rng.below(4) {
+    from = shafts[rng.below(shafts.size)]
+    shafts.push(rig.add_follower(edit rng, from))
+  }
+
+  wheels = List.filled_by(2 + rng.below(2), _ => shafts[rng.below(shafts.size)])
+  main_shaft = shafts[rng.below(shafts.size)]
+  expect_as_cheap(
+    rig.wound_by(wheels).show(main_shaft),
+    rig.wound_by(List.filled(wheels.size, main_shaft)).show(main_shaft),
+  )
+}
