@@ -216,6 +216,7 @@ to two counters, and any number of them can be taken at once. A wheel's event to
 shafts whose speeds it changes, and checks the parts that are on them. A change of clutch looks up
 every stage, and checks every part. Numbers grow as large as they need to. Wherever gearing and
 engaged clutches fix a shaft's speed, as in a gearbox, what it drives is as quick as on the crank.
+Shafts that are geared together are as quick as one, whichever of them ratchets drive.
 
 bench/window.stet runs a shop-window display of 145 shafts for 4,000 turns, a tick at a time, and
 draws one turn in ten. That's 21 million angles, 220,000 strikes and 330,000 combinations, and takes
@@ -243,9 +244,9 @@ Some things are slower:
 - `locked_shafts` keeps nothing, and takes about 0.3 ms for the display each time. `locking_parts`
   takes 5 ms for a ring of 1,000 meshes. With a ratchet in the lock it tries without each part,
   which takes 1 s for 1,000 meshes, 0.4 s for 100 ratchets and 11 s for 300.
-- Shafts that are driven in several places and have some freedom are one stage, however many they
-  are. If a differential ties the display back to its crank, around the main ratchet, each new
-  combination takes about 1 ms.
+- Shafts that have some freedom, and are driven in several places that aren't geared together, are
+  one stage, however many they are. If a differential ties the display back to its crank, around the
+  main ratchet, each new combination takes about 1 ms.
 - **A gearbox in neutral is such a stage, with all that it drives.** Behind a planetary whose ring
   is left free, the display's show takes minutes. To stop a scene, release a clutch after the
   gearbox instead.

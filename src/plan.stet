@@ -8,6 +8,7 @@
 // - Shafts that several rigid parts fix between them, as in a gearbox. Nor have they.
 // - A gate, which is the only way in to a group of shafts, as the wheel of a main ratchet is.
 //   Everything behind it moves in proportion, so the least drag there is at the gate's least speed.
+//   Several shafts that are geared together make one gate, as the wheels of a two-way winder do.
 // - A tangle, which is a whole group of shafts that's driven in several places. It's solved as one.
 // Shafts that nothing joins to the crank are in no stage, and stand still. So do those that are
 // found to be held, as by a brake. Like the frame, they're no way in to a group.
@@ -123,7 +124,8 @@ fn Planner.fixes(self, part: Size, shaft: Size) -> Bool {
 fn Planner.enter_group(edit self, first: Size) {
   group = @joined_to(first, _ => true)
   entrances = group.filter(shaft => @design.parts_on[shaft].any(part => @is_way_in(part)))
-  if entrances.size == 1 and not @is_steered(first) {
+  may_be_gate = not entrances.any(shaft => @is_steered(shaft))
+  if may_be_gate and entrances.size == 1 {
     @add_stage([first])
     return
   }
@@ -133,6 +135,7 @@ fn Planner.enter_group(edit self, first: Size) {
   rigid = @rigid_parts_on(group)
   if @close_by(@without_dead_ends(rigid, max_open_shafts: 3)) { return }
   if @close_by(@without_dead_ends(rigid, max_open_shafts: 2)) { return }
+  if may_be_gate and @add_geared_gate(entrances, rigid) { return }
 
   @add_stage(group, is_tangle: true)
 }
@@ -150,6 +153,21 @@ fn Planner.close_by(edit self, gearing: [Size]) -> Bool {
   if fixed.is_empty() { return false }
 
   @add_train(fixed, gearing)
+  true
+}
+
+// Adds a group's entrances as one gate, or returns false if its rigid parts don't keep them in
+// proportion. One that's a way in would add its input's speed to theirs.
+fn Planner.add_geared_gate(edit self, entrances: [Size], rigid: [Size]) -> Bool {
+  if rigid.any(part => @is_way_in(part)) { return false }
+
+  gearing = @without_dead_ends(rigid, max_open_shafts: 3, needed: entrances)
+  first = entrances[0]
+  geared =
+    stopped_shafts(@design, gearing, shaft => shaft == first or not @is_open(shaft)) + [first]
+  if not entrances.all(shaft => geared.has(shaft)) { return false }
+
+  @add_train(geared.sorted(), gearing)
   true
 }
 
@@ -189,12 +207,15 @@ fn Planner.rigid_parts_on(self, group: [Size]) -> List<Size> {
 }
 
 // Drops each part, up to a size, that has one of its open shafts to itself, and so says nothing
-// about the others. That's nearly all of a toy's gearing, so there's little left to eliminate.
+// about the others, unless that shaft is needed. That's nearly all of a toy's gearing, so there's
+// little left to eliminate.
 fn Planner.without_dead_ends(
   edit self,
   take parts: List<Size>,
   max_open_shafts: Int,
+  needed: [Size] = [],
 ) -> List<Size> {
+  for shaft in needed { @use_counts[shaft] += 1 }
   for part in parts { @count_uses(part, 1) }
 
   // Each pass goes the other way, so that a long train is dropped at once from either end.
@@ -213,6 +234,7 @@ fn Planner.without_dead_ends(
   }
 
   for part in parts { @count_uses(part, -1) }
+  for shaft in needed { @use_counts[shaft] -= 1 }
   parts
 }
 

@@ -41,3 +41,14 @@ test "a gearbox is a tangle only in neutral, and a ring that's held is in no sta
   expect outline(design, [false, true]) == ["[] from []", "[2, 3] from [0]", "[4] from [3]"]
   expect outline(design, [false, false]) == ["[] from []", "[2, 3, 4] from [0] in a tangle"]
 }
+
+test "the wheels of a two-way winder are one gate while they're clutched together" {
+  var design = Kit()
+  [back, ahead, astern, idler] = [design.shaft(), design.shaft(), design.shaft(), design.shaft()]
+  design.mesh("back", crank.gear(20), back.gear(20))
+  design.ratchet("ahead", crank, ahead)
+  design.ratchet("astern", back, astern)
+  _ = (design.clutch("both ways", ahead, astern), design.clutch("scene", ahead, idler))
+
+  expect outline(design, [true, true]) == ["[2] from [0]", "[3, 4] from [0, 2]", "[5] from [3]"]
+}
