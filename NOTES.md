@@ -1,11 +1,7 @@
 # Notes
 
 ## Open questions
-- Should the maker be able to lift a pawl or a locking rim, or slip a tooth, to set a shaft by hand?
-  The ticket has only the hammers and trips held clear, and doesn't say when a setting is refused.
-  For now rules 1, 2, 5 and 13 hold for the hand too: what's joined to the shaft turns with it, and
-  if that can't be, the setting is refused. So a ratchet's wheel can never be set back, even before
-  the first turn, and a shaft that's geared to the crank can't be set at all.
+None.
 
 ## Rules that must always hold
 1. After any number of turns, meshed gears stand in exactly the ratio of their teeth.
@@ -17,8 +13,9 @@
 6. A bell strikes once for each pin that the crank brings past it, in order. No strike is lost or
    doubled.
 7. The size of a tick, and how ticks are split between calls, never changes what happens.
-8. A machine never holds more than `max_solutions` solutions. Its memory levels off, apart from
-   numbers that grow longer, and strikes and changes that haven't been taken.
+8. A machine never holds more than `max_solutions` solutions, and as many again while a shaft is
+   being set by hand. Its memory levels off, apart from numbers that grow longer, and strikes and
+   changes that haven't been taken.
 9. What a machine keeps or forgets never changes an angle, a strike, a trip's change, a jam or a
    forecast.
 10. A shaft is listed as locked exactly when the parts that count allow it no motion. The parts
@@ -29,7 +26,8 @@
     strikes and the ends of sectors. If pins both engage and release a clutch, it ends up released.
 13. A clutch never slips while it's engaged, whoever engaged it.
 14. A shaft that has been set by hand is at exactly the angle asked for, and the crank hasn't moved.
-15. Setting a shaft strikes no bell and works no trip. A refusal changes nothing.
+15. Setting a shaft strikes no bell and works no trip. The hand lifts no pawl or rim, and slips no
+    tooth. A refusal changes nothing.
 16. For as long as the crank turns, a separate group moves exactly as it would alone. Groups are
     separate when no part or trip joins them, other than through the crank or the frame.
 17. Intermittent wheels that keep bouncing are reported as chatter, and never hang a tick.
@@ -78,8 +76,6 @@ and trips that bounce, in the order they were added. Without that limit, a call 
 - Setting a shaft to the angle that it has does nothing, and is refused only for the crank and the
   frame. Any other setting that succeeds has the next turn look for its jam afresh.
 - For chatter, a whole setting by hand counts as one tick. The count then starts again.
-- While a shaft is being set, a second machine works out the motion, with its own `max_solutions`.
-  It's dropped when the call ends.
 - A caller's mistake panics: a shaft or clutch that the kit doesn't have, a gear with no teeth, a
   sector with all of them, fewer than one tick to a turn, room for fewer than two solutions, a
   denominator that isn't positive, or a division by zero.
