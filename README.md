@@ -344,6 +344,7 @@ tested.
   angle and is kept until it's taken, and that the size of a tick changes nothing.
 - What pins do when they arrive together, which trip is listed, and what chatter names.
 - That the speeds are those of least drag, and which way a driver goes from an edge.
+- That a separate group moves as it would alone, and that wheels which keep bouncing are reported.
 - That a jam names no bystander.
 - That a train which can turn does. The proofs allow any `turn` to report chatter.
 - That a shaft which can be set by hand is. The proofs allow any setting to be refused.
@@ -365,5 +366,7 @@ stall when nothing holds it. Loose shafts are checked by adding friction to each
 src/against_plain.tests compares angles, strikes, changes, jams and forecasts with a plain machine,
 which solves everything at once, forgets nothing and works only in fractions, but shares the solver,
 and is told the angles that a hand leaves. tests/forgetting.tests runs machines with room for as few
-as two solutions, and tests/memory.tests measures what a machine holds. test/window.sh runs the
-whole display, and slow/memory.sh, which is run by hand, measures its two long shows.
+as two solutions, and tests/memory.tests measures what a machine holds. tests/separate.tests runs
+groups alone and side by side, and tests/drives.tests counts the solutions that a scene needs behind
+random gearboxes and winders. test/window.sh runs the whole display, and test/drives.sh runs it
+through gearboxes and winders. slow/memory.sh, which is run by hand, measures its two long shows.

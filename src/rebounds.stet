@@ -71,10 +71,6 @@ pub inline fn Rebounds.reach_edge(edit self, driver: Size, edge: Place) {
   @are_endless = false
 }
 
-// Notes that a trip has started, stopped or reversed a wheel's driver, whose swing is then the
-// trip's.
-pub fn Rebounds.excuse(edit self, driver: Size) { @runs[driver].returns = 0 }
-
 // The same, for a trip. Two trips can swing an arm for ever with one pin each. A swing that takes
 // as long as any before it in the tick is an advance, since a tick has room for only so many of
 // those.
@@ -94,6 +90,10 @@ pub fn Rebounds.reach_pin(edit self, driver: Size, take mark: Mark, now: Time) {
 
   @runs[driver].longest_gap = gap
 }
+
+// Notes that a trip has started, stopped or reversed a wheel's driver, whose swing is then the
+// trip's.
+pub fn Rebounds.excuse(edit self, driver: Size) { @runs[driver].returns = 0 }
 
 inline fn Rebounds.begin_spell(edit self) {
   @spell += 1

@@ -412,6 +412,7 @@ fn Problem.explore(
   :held(second) = retry else return retry
   if second.loads_on(sides[1]).is_empty() { return retry }
 
+  // A motion that the fork permits is on one of its sides, and that side's hold stops it.
   both = blamed.joined(second.apart_from(sides[1]))
   prove every motion: [Rational] {
     if both.permits(motion) and all_permit(sides[0], motion) { first.permits(motion) }
