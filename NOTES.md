@@ -47,10 +47,10 @@ and trips that bounce, in the order they were added. Without that limit, a call 
   drive with the same step and dwell, and rests at the same angles.
 - The machine's pick among several motions can depend on the order that a group's parts were added
   in, and needn't have the least drag.
-- A part that's on nothing but the crank and the frame, such as a brake on the crank, is in no group.
-  Working it makes none pick afresh, and trips that work it aren't joined by it.
+- A part that's on nothing but the crank and the frame, such as a brake on the crank, is in no
+  group. Working it makes none pick afresh, and trips that work it aren't joined by it.
 - More than `max_rebounds` bounces that come ever sooner within one tick are chatter, even if they
-  would have ended. So are more than `max_rebounds` + 1,000 returns of a wheel's driver to one edge.
+  would have ended. So are too many steady ones, by the limit in README.md.
 - A trip bounces when its shaft goes back and then comes to the same pin again, whether or not that
   changes its clutch. So one whose shaft only goes forward never does. A return that takes as long
   as each of its earlier ones in the tick is a steady swing, and starts every count of ever sooner

@@ -81,7 +81,7 @@ driver gets from one end of its sector to the other, or a trip's shaft gets to a
 a steady swing. A trip whose shaft only goes forward never chatters.
 
 Wheels that keep bouncing are chatter even if the bounces come no sooner. **A driver may come back
-to the same edge `max_rebounds` + 1,000 times in one tick,** which is 1,100 unless you change it.
+to the same edge 1,000 times in one tick,** or ten times `max_rebounds` if that's more.
 That count starts again whenever any driver gets from one end of its sector to the other. It also
 does for a driver that a trip starts, stops or reverses, so a trip's steady swing has no limit.
 
@@ -258,7 +258,7 @@ Some things are slower:
 - Trips that swing a shaft steadily aren't chatter, however small the swing, so each of their
   changes is made and listed. Halving the swing doubles the time and the list.
 - Tiny swings of wheels are slow even when they're below the limit for chatter, since each is
-  followed exactly. There can be 1,100 in every tick, which take from 5 ms to many seconds as their
+  followed exactly. There can be 1,000 in every tick, which take from 5 ms to many seconds as their
   numbers grow longer.
 - `set_angle` keeps no solutions, and goes through every edge that a sector passes, so 10 million
   turns of one take 5 s. With no sector, any distance is as quick. A wheel that's made to drive its

@@ -118,7 +118,7 @@ internal spec fn Machine.is_as(self, other: Machine) -> Bool {
 // Intermittent wheels and trips can be made to bounce without end. So if a shaft comes back to one
 // end of its teeth or one pin, ever sooner, more than `max_rebounds` times within one tick, while
 // none gets to a different one, that's reported as a jam. So is a wheel's driver that comes back
-// over `max_rebounds` + 1,000 times, even if it's no sooner.
+// over 1,000 times, or ten times `max_rebounds` if that's more, even if it's no sooner.
 //
 // It keeps at most `max_solutions` solutions. A lower limit costs time, and changes no answer.
 pub fn Machine.new(

@@ -176,7 +176,7 @@ fn PlainMachine.end_runs(edit self) {
 fn PlainMachine.is_chattering(self) -> Bool { @are_ever_sooner or @is_endless() }
 
 fn PlainMachine.is_endless(self) -> Bool {
-  @returns.any((_, (_, count)) => count > @max_rebounds + 1000)
+  @returns.any((_, (_, count)) => count > 1000 and count > 10 * @max_rebounds)
 }
 
 fn PlainMachine.chatter(self) -> Jam {

@@ -15,10 +15,6 @@ import ./fraction { Fraction }
 import ./time { Time }
 import ./whole { Whole }
 
-// How many more returns than the limit a wheel may make, if they come no sooner. Backing out of
-// chatter takes about as many as led into it.
-const spare_returns = 1000
-
 // An edge of a sector, or one of a trip's pins in a certain turn of its shaft.
 pub type Mark = edge(Place) | pin(Whole, Size)
 
@@ -117,7 +113,7 @@ pub inline fn Rebounds.count(edit self, driver: Size, now: Time) {
 fn Rebounds.record_return(edit self, driver: Size, now: Time) {
   edit run = @runs[driver]
   if run.mark is some(:edge(_)) { run.returns += 1 }
-  if run.returns > @limit + spare_returns { @are_endless = true }
+  if run.returns > max_returns(@limit) { @are_endless = true }
   if run.spell != @spell {
     run.count = 0
     return
@@ -131,6 +127,10 @@ fn Rebounds.record_return(edit self, driver: Size, now: Time) {
 
   if run.count > @limit { @are_ever_sooner = true }
 }
+
+// How often a wheel may return, even if it's no sooner. Backing out of chatter takes as many
+// returns as led into it, and that may be several for each that came sooner.
+fn max_returns(limit: Size) -> Int { max(10 * limit, 1000) }
 
 fn Rebounds.tick_of(self, moment: Time) -> Fraction { @origin.add(moment.ticks()).floor() }
 

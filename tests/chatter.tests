@@ -307,16 +307,19 @@ test "so are wheels whose bounces come ever later, and whose numbers grow with e
   expect chatter_in(edit machine) == "sector 0 sector 1"
 }
 
-// These drivers come back to their edges between 1,000 and 1,100 times in a turn.
-test "a steady swing may have 1,000 more returns in a tick than max_rebounds" {
-  var kit = Kit()
-  _ = add_swinging_wheels(edit kit, crank, teeth: 4800, gearing: 100)
-  var usual = Machine(kit, ticks_per_turn: 1), fine = Machine(kit, 2, max_rebounds: 5)
-  expect usual.turn(2) succeeds
-  expect fine.turn(4) succeeds
+// These drivers come back to their edges about once in a turn for every 4.6 teeth.
+test "a steady swing may return 1,000 times in a tick, or ten times max_rebounds" {
+  (max_rebounds, thousands) = each((5, 1), (100, 1), (1200, 12))
+  var wider = Kit(), narrower = Kit()
+  _ = add_swinging_wheels(edit wider, crank, teeth: 4400 * thousands, gearing: 100)
+  _ = add_swinging_wheels(edit narrower, crank, teeth: 4800 * thousands, gearing: 100)
 
-  var touchy = Machine(kit, ticks_per_turn: 1, max_rebounds: 5)
-  expect chatter_in(edit touchy) == "sector 0 sector 1"
+  var under = start(wider, engaged: [], max_rebounds), over = start(narrower, [], max_rebounds)
+  expect under.turn(2) succeeds
+  expect chatter_in(edit over) == "sector 0 sector 1"
+
+  var fine = Machine(narrower, ticks_per_turn: 2, max_rebounds)
+  expect fine.turn(4) succeeds
 }
 
 test "a driver that trips swing across an edge has no limit" {
