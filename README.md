@@ -250,8 +250,9 @@ Some things are slower:
 - **A gearbox in neutral is such a stage, with all that it drives.** Behind a planetary whose ring
   is left free, the display's show takes minutes. To stop a scene, release a clutch after the
   gearbox instead.
-- While a wheel in such a stage stands on an edge, and any wheel in an earlier stage does too, the
-  whole mechanism is solved for each new combination. With ten drivers stalled, that's 4 ms.
+- While a wheel in such a stage stands on an edge, and so does one of its group's in an earlier
+  stage, the whole mechanism is solved at that group's events. With ten drivers stalled, each new
+  combination takes 4 ms.
 - Finding a jam among wheels that are on edges, and that differentials add up, takes 0.1 s for 24
   and up to 2 s for 48. It's a search, so no bound is promised, and nor is one for finding a motion
   where many wheels on edges leave a choice.
