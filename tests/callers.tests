@@ -1,6 +1,6 @@
 // What a caller can do with the package's types, which a change of their insides could take away.
 
-import clockwork { Fraction, Kit, Machine, crank }
+import clockwork { Fraction, Jam, Kit, Machine, crank }
 
 test "an angle is a key, however it was arrived at" {
   var kit = Kit()
@@ -27,4 +27,20 @@ test "a copy of a machine goes its own way" {
   machine.turn(-2)
   expect twin.angle(crank) == Fraction(1, 2) and twin.take_strikes().size == 1
   expect machine.angle(crank) == Fraction(-1, 4) and machine.take_strikes().is_empty()
+}
+
+test "a machine has its own copy of the kit, and takes another kit's shaft by its number" {
+  var kit = Kit()
+  wheel = kit.shaft()
+  kit.mesh("m", wheel.gear(20), crank.gear(10))
+  var first = Machine(kit, ticks_per_turn: 360)
+
+  kit.chain("c", crank.gear(10), wheel.gear(20))
+  var second = Machine(kit, ticks_per_turn: 360)
+  expect second.turn(360) fails Jam { parts: ["m", "c"], cause: :conflict }
+  expect first.turn(360) succeeds
+  expect first.angle(wheel) == Fraction(-1, 2)
+
+  var other_kit = Kit()
+  expect first.angle(other_kit.shaft()) == Fraction(-1, 2)
 }

@@ -1,4 +1,4 @@
-import clockwork { Clutch, Fraction, Jam, Kit, Machine, Sector, Shaft, crank }
+import clockwork { Clutch, Fraction, Jam, Kit, Machine, Refusal, Sector, Shaft, crank }
 import random
 import ./designs { add_dying_bounce, add_swinging_wheels, dying_bounce, random_rocking, tiny_swing }
 
@@ -331,4 +331,10 @@ test "a driver that trips swing across an edge has no limit" {
   var machine = start(kit, engaged: [up])
   expect machine.turn(1) succeeds
   expect machine.take_changes().size == 8000 and machine.angle(wheel) == Fraction(0)
+}
+
+test "a jam and a refusal for chatter print the parts and the limit" {
+  (jam, refusal) = (Jam { parts: ["c", "e"], cause: :chatter }, Refusal.chatter(["c", "e"]))
+  expect "{jam}" == "the crank is stopped by chatter in c, e (over max_rebounds in one tick)"
+  expect "{refusal}" == "the shaft is stopped by chatter in c, e (over max_rebounds)"
 }

@@ -204,6 +204,18 @@ test "one side of a differential on the crank turns the other side back" {
   expect machine.angle(left) == Fraction(9, 4) and machine.angle(right) == Fraction(-5, 4)
 }
 
+test "setting one side of a free differential moves the other, even if that was set before" {
+  var kit = Kit()
+  [left, right, carrier] = [kit.shaft(), kit.shaft(), kit.shaft()]
+  kit.differential("sum", left, right, carrier)
+
+  var machine = Machine(kit, ticks_per_turn: 360)
+  machine.set_angle(left, Fraction(1, 2))
+  expect machine.angle(right) == Fraction(-1, 10) and machine.angle(carrier) == Fraction(1, 5)
+  machine.set_angle(right, Fraction(1, 2))
+  expect machine.angle(left) == Fraction(19, 50) and machine.angle(carrier) == Fraction(11, 25)
+}
+
 test "a sector steps its wheel for all the teeth that pass, either way" {
   var (toy, wheel) = indexing_toy()
   toy.set(Fraction(21, 8))

@@ -78,6 +78,20 @@ test "teeth that meet a braked wheel stop the crank exactly there, and it can ba
   expect machine.angle(wheel) == Fraction(-1, 6)
 }
 
+test "turning exactly up to a jam succeeds, and only going past it fails" {
+  var kit = Kit()
+  wheel = kit.shaft()
+  kit.intermittent("index", crank.gear(20), Sector { first: 5, teeth: 5 }, wheel.gear(20))
+  brake = kit.clutch("brake", wheel, frame)
+
+  var machine = Machine(kit, ticks_per_turn: 360)
+  machine.set_clutch(brake, true)
+  for ticks in [90, 0] { expect machine.turn(ticks) succeeds }
+  expect machine.forecast(:forward) fails Jam { parts: ["index", "brake"], cause: :conflict }
+  expect machine.turn(1) fails Jam { parts: ["index", "brake"], cause: :conflict }
+  expect machine.angle(crank) == Fraction(1, 4)
+}
+
 test "a locked wheel can't be turned by another part" {
   var kit = Kit()
   wheel = kit.shaft()

@@ -1,6 +1,6 @@
 // Groups of shafts that are joined only through the crank and the frame leave each other alone.
 
-import clockwork { Direction, Fraction, Kit, Machine, Sector, Shaft, crank, frame }
+import clockwork { Direction, Fraction, Jam, Kit, Machine, Sector, Shaft, crank, frame }
 import random
 import ./designs { Built, Design, random_steering, random_toy, random_tree, random_wavering }
 
@@ -58,6 +58,31 @@ test "so it does when another group won't let the crank go back" {
   scene.kit.chain("chain", crank.gear(20), scene.spare.gear(20))
   scene.kit.ratchet("backstop", frame, scene.spare)
   scene.expect_undisturbed((edit machine) => { expect machine.turn(-1) fails })
+}
+
+test "a group picks afresh when its clutch is engaged and released, or its shaft is posed" {
+  var scene = Scene()
+  link = scene.kit.clutch("link", scene.side, scene.spare)
+  var machine = Machine(scene.kit, ticks_per_turn: 360)
+  machine.turn(18)
+  if each(true, false) {
+    for is_engaged in [true, false] { machine.set_clutch(link, is_engaged) }
+  } else {
+    machine.set_angle(scene.spare, Fraction(1, 4))
+  }
+
+  expect machine.turn(342) fails Jam { parts: ["sum", "a", "b"], cause: :conflict }
+  expect [crank, scene.side, scene.carrier].map(shaft => machine.angle(shaft))
+    == [Fraction(1, 10), Fraction(-1, 10), Fraction(0)]
+}
+
+test "a group keeps its pick when its clutch and its shaft are set as they already are" {
+  var scene = Scene()
+  link = scene.kit.clutch("link", scene.side, scene.spare)
+  scene.expect_undisturbed((edit machine) => {
+    machine.set_clutch(link, false)
+    machine.set_angle(scene.spare, Fraction(0))
+  })
 }
 
 fn any_group(edit rng: random.Rng) -> Design {

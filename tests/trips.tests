@@ -181,3 +181,24 @@ test "a trip can lock its own shaft while the crank turns on, and a bell there s
   expect machine.angle(left) == Fraction(1, 3) and machine.angle(right) == Fraction(5, 3)
   expect changes(edit machine) == "" and strikes(edit machine).is_empty()
 }
+
+test "trips shift a planetary gearbox that steps a dial, whatever the tick or room for solutions" {
+  var kit = Kit()
+  [ring, arm, dial] = [kit.shaft(), kit.shaft(), kit.shaft()]
+  kit.planetary("gearbox", crank.gear(20), ring.gear(40), arm)
+  (band, direct) = (kit.clutch("band", ring, frame), kit.clutch("direct", ring, arm))
+  kit.intermittent("index", arm.gear(20), Sector { first: 18, teeth: 2 }, dial.gear(20))
+  kit.trip("low", crank, band, engages_at: [Fraction(0)], releases_at: [Fraction(1, 2)])
+  kit.trip("high", crank, direct, engages_at: [Fraction(1, 2)], releases_at: [Fraction(0)])
+  _ = (kit.bell(arm, [Fraction(0)]), kit.bell(ring, [Fraction(1, 2)]))
+
+  ticks_per_turn = each(360, 1)
+  var machine = Machine(kit, ticks_per_turn, max_solutions: each(10_000, 2))
+  machine.set_clutch(band, true)
+  expect machine.turn(3 * ticks_per_turn) succeeds
+  expect [ring, arm, dial].map(shaft => machine.angle(shaft))
+    == [Fraction(3, 2), Fraction(2), Fraction(-1, 5)]
+  expect machine.take_changes().size == 12
+  expect machine.take_strikes().map(strike => "{strike.bell.number} at {strike.crank_angle}")
+    == ["1 at 1", "0 at 5/3", "0 at 3", "1 at 3"]
+}
