@@ -26,11 +26,13 @@ internal fn Pins.new(shaft: Size, angles: [Fraction]) -> Pins {
   Pins { shaft, angles: in_one_turn }
 }
 
-// The pin that's coming up, in a certain turn of its shaft. It has to be found again after the
-// shaft has gone backward. `grid` is for the crank's angles at its strikes.
+// One of a shaft's pins, in a certain turn of that shaft.
+internal data Pin { turn: Whole, index: Size }
+
+// `next` is the pin that's coming up, which has to be found again after the shaft has gone
+// backward. `grid` is for the crank's angles at its strikes.
 internal type Hammer {
-  internal readonly turn: Whole = whole.zero,
-  internal readonly pin: Size = 0,
+  internal readonly next: Pin = Pin { turn: whole.zero, index: 0 },
   is_lost: Bool = true,
   grid: Grid = Grid(),
 }
@@ -49,7 +51,7 @@ internal inline fn Hammer.aim(edit self, pins: Pins, courses: Courses, now: Time
 
 fn Hammer.find_pin(edit self, pins: Pins, angle: Fraction) {
   within_turn = angle.fractional_part()
-  @turn = angle.floor().top()
+  @next.turn = angle.floor().top()
   @pass(pins, pins.angles.partition_point(pin => pin.compare(within_turn) <= 0))
   @is_lost = false
 }
@@ -57,19 +59,19 @@ fn Hammer.find_pin(edit self, pins: Pins, angle: Fraction) {
 // Moves on to the pin that comes once this many have passed in the turn.
 internal inline fn Hammer.pass(edit self, pins: Pins, passed: Size) {
   if passed < pins.angles.size {
-    @pin = passed
+    @next.index = passed
   } else {
-    @pin = 0
-    @turn = @turn.add(whole.one)
+    @next.index = 0
+    @next.turn = @next.turn.add(whole.one)
   }
 }
 
 internal inline fn Hammer.due(self, pins: Pins, courses: Courses) -> Time {
-  courses.time_at(pins.shaft, @turn, pins.angles[@pin])
+  courses.time_at(pins.shaft, @next.turn, pins.angles[@next.index])
 }
 
 // Makes the strike that's due now, and moves on to the next pin. Returns the crank's angle.
 internal inline fn Hammer.strike(edit self, pins: Pins, courses: Courses, now: Time) -> Fraction {
-  @pass(pins, @pin + 1)
+  @pass(pins, @next.index + 1)
   courses.angle_on(edit @grid, solver.crank, now)
 }

@@ -59,7 +59,6 @@ pub type Machine {
   places: List<Place>,
   leaving: List<Size> = [],
 
-  // Its drivers are those of the wheels, and then the shafts of the trips.
   rebounds: Rebounds,
 
   trip_hammers: List<Hammer>,
@@ -160,7 +159,7 @@ pub fn Machine.new(
     agenda: Agenda(watched.size),
     hammers: List.filled(design.bells.size, Hammer()),
     places: design.intermittents.map(wheel => wheel.arc.first_place()),
-    rebounds: Rebounds(design.intermittents.size + design.trips.size, limit: max_rebounds),
+    rebounds: Rebounds(design.intermittents.size, design.trips.size, limit: max_rebounds),
     trip_hammers: List.filled(design.trips.size, Hammer()),
     design,
   }
@@ -414,7 +413,7 @@ fn Machine.work_clutches(edit self, moment: Time) {
     actions.push(@reach_pin(source - @first_trip(), moment))
   }
 
-  for action in actions { @rebounds.count(@places.size + action.trip, moment) }
+  @rebounds.note_pins(actions, moment)
   if @rebounds.are_too_many() { @status = :arrived }
 
   trips.overrule(edit actions)
@@ -426,9 +425,9 @@ fn Machine.reach_pin(edit self, number: Size, moment: Time) -> Action {
 
   trip = @design.trips[number]
   edit hammer = @trip_hammers[number]
-  action = Action { trip: number, clutch: trip.clutch, engages: trip.engages[hammer.pin] }
-  @rebounds.reach_pin(@places.size + number, :pin(hammer.turn, hammer.pin), moment)
-  hammer.pass(trip.pins, hammer.pin + 1)
+  pin = copy hammer.next
+  hammer.pass(trip.pins, pin.index + 1)
+  action = Action { trip: number, clutch: trip.clutch, engages: trip.engages[pin.index], pin }
   @watch_trip(number, moment)
   action
 }
@@ -466,8 +465,7 @@ fn Machine.arrive(edit self, source: Size, moment: Time) {
   wheel = source - @hammers.size
   edge = @places[wheel].next(@courses.heading(@design.intermittents[wheel].driver))
   @move_to(wheel, edge)
-  @rebounds.reach_edge(wheel, edge)
-  @rebounds.count(wheel, moment)
+  @rebounds.note_edge(wheel, edge, moment)
   @speeds.note_arrival(wheel)
   @picks.drop(@picks.groups.of_wheel[wheel])
   @status = :arrived
@@ -553,14 +551,12 @@ inline fn Machine.fail_if_stopped(edit self, moment: Time) fails Jam {
 fn Machine.chatter(self, moment: Time) -> Jam {
   var named = List<(Size, Text)>()
   for number, trip in @design.trips {
-    if @rebounds.include(@places.size + number, moment) {
-      named.push((trip.parts_before, trip.name))
-    }
+    if @rebounds.is_trip_chattering(number, moment) { named.push((trip.parts_before, trip.name)) }
   }
 
   for index, wheel in @design.intermittents {
     part = wheel.fork.part
-    if @rebounds.include(index, moment) { named.push((part, @design.parts[part].name)) }
+    if @rebounds.is_wheel_chattering(index, moment) { named.push((part, @design.parts[part].name)) }
   }
 
   // The sort is stable, so a trip stays ahead of the part that was added next.

@@ -1,161 +1,201 @@
-// Notices a mechanism that chatters.
+// Notices a mechanism that chatters, which would give a tick no end of events.
 //
-// Sectors that steer each other's drivers can bounce ever faster, so that a tick has no end of
-// events in it. Speeds are bounded, so then some driver comes back to one edge of its teeth sooner
-// and sooner, and in the end no driver has time to advance to another edge. Only that counts
-// toward the limit, and not a driver that's merely fast, that's rocked by another wheel or that's
-// being wound back out of a bounce. A trip's shaft is a driver too, and its pins are like edges.
-//
-// Wheels can also swing steadily, by so little that the tick would never end in practice. So all of
-// their returns are counted too, against a higher limit. Trips may be worked by such a swing, and
-// so their pins don't start that count again.
+// A wheel's driver returns when it comes to the same edge twice running within one tick, and so
+// does a trip's shaft at a pin. A return's gap is the time since the arrival before it. There are
+// three rules about returns, each with a type of its own: `Bounces`, `Swing` and `Returns`.
 
 import ./arc { Place }
+import ./bells { Pin }
 import ./fraction { Fraction }
 import ./time { Time }
-import ./whole { Whole }
+import ./trips { Action }
 
-// An edge of a sector, or one of a trip's pins in a certain turn of its shaft.
-pub type Mark = edge(Place) | pin(Whole, Size)
+// Wheels and trips that steer each other can bounce ever faster. Speeds are bounded, so then some
+// shaft returns sooner and sooner, and in the end none has time to get to another edge or pin.
+//
+// So this counts a shaft's returns that come sooner than any before them, within one spell. A spell
+// ends when any shaft gets to another edge or pin, or a trip swings steadily. That leaves out a
+// shaft that's merely fast, that's rocked by another or that's being wound back out of a bounce.
+type Bounces { spell: Int = 0, count: Int = 0, shortest_gap: Fraction? = none }
 
-// A driver's returns to one mark, within one tick and one spell. `count` is how many came sooner
-// than any before, and `shortest_gap` means nothing until there has been one. Only a trip has a
-// `longest_gap`, which lasts from one spell to the next. So does `returns`, which only a wheel has.
-data Run {
-  mark: Mark? = none,
-  spell: Int = 0,
-  last: Time = Time.at_tick(0),
-  shortest_gap: Fraction = fraction.one,
-  longest_gap: Fraction? = none,
-  count: Int = 0,
-  returns: Int = 0,
+inline fn Bounces.note(edit self, spell: Int, gap: Fraction?) {
+  if spell == @spell and gap is some(latest) {
+    if @shortest_gap is some(shortest) and latest.compare(shortest) >= 0 { return }
+    @shortest_gap = latest
+    @count += 1
+  } else {
+    self = Bounces { spell }
+  }
 }
 
-// Ticks are counted from when the machine was built, which was `origin` before time 0. A new spell
-// begins whenever any driver comes to a mark other than its last, or a trip makes a steady swing.
-pub type Rebounds {
-  pub readonly limit: Size,
-  runs: List<Run>,
+fn Bounces.has_any_in(self, spell: Int) -> Bool { @spell == spell and @count > 0 }
+
+// Two trips can swing an arm for ever with one pin each, and that isn't chatter. A trip's return is
+// a steady swing if it takes as long as each one before it, since a tick has room for only so many
+// of those.
+type Swing { longest_gap: Fraction? = none }
+
+// Returns whether the arrival is a steady swing.
+inline fn Swing.note(edit self, gap: Fraction?) -> Bool {
+  if gap is some(latest) and @longest_gap is some(longest) {
+    if latest.compare(longest) < 0 { return false }
+    @longest_gap = latest
+    return true
+  }
+
+  @longest_gap = gap
+  false
+}
+
+// Wheels can swing steadily too, by so little that the tick would never end in practice.
+//
+// So this counts all of a driver's returns, within one crossing. That lasts until any wheel's
+// driver gets to another edge. Pins don't end it, since such a swing may be what works them.
+type Returns { crossing: Int = 0, count: Int = 0 }
+
+fn Returns.has_any_in(self, crossing: Int) -> Bool { @crossing == crossing and @count > 0 }
+
+// Backing out of chatter takes as many returns as led into it, and that may be several for each
+// bounce.
+fn max_returns(max_bounces: Size) -> Int { max(10 * max_bounces, 1000) }
+
+// The edge that a wheel's driver last came to, when that was, and the rules that apply to it.
+type WheelHistory {
+  edge: Place? = none,
+  time: Time = Time.at_tick(0),
+  bounces: Bounces = Bounces {},
+  returns: Returns = Returns {},
+}
+
+// The same for a trip, with the gap of its last arrival if that was a return.
+type TripHistory {
+  pin: Pin? = none,
+  time: Time = Time.at_tick(0),
+  gap: Fraction? = none,
+  bounces: Bounces = Bounces {},
+  swing: Swing = Swing {},
+}
+
+internal type Rebounds {
+  internal readonly limit: Size,
+  wheels: List<WheelHistory>,
+  trips: List<TripHistory>,
+
+  // Ticks are counted from when the machine was built, which was this long before time 0.
   origin: Fraction = fraction.zero,
+
+  // The number of the present spell, and whether any shaft has too many `Bounces` in it.
   spell: Int = 0,
-  are_ever_sooner: Bool = false,
+  has_too_many_bounces: Bool = false,
 
-  // The spell that began when a wheel's driver last got to another edge, and whether any has
-  // returned too often since then.
-  last_crossing: Int = 0,
-  are_endless: Bool = false,
+  // The number of the present crossing, and whether any driver has too many `Returns` in it.
+  crossing: Int = 0,
+  has_too_many_returns: Bool = false,
 }
 
-pub fn Rebounds.new(driver_count: Size, limit: Size) -> Rebounds {
-  Rebounds { limit, runs: List.filled(driver_count, Run {}) }
+internal fn Rebounds.new(wheel_count: Size, trip_count: Size, limit: Size) -> Rebounds {
+  Rebounds {
+    limit,
+    wheels: List.filled(wheel_count, WheelHistory {}),
+    trips: List.filled(trip_count, TripHistory {}),
+  }
 }
 
-pub inline fn Rebounds.are_too_many(self) -> Bool { @are_ever_sooner or @are_endless }
-
-// Returns whether the mark is a new one for the driver.
-inline fn Rebounds.reach(edit self, driver: Size, take mark: Mark) -> ignorable Bool {
-  if @runs[driver].mark == mark { return false }
-  @runs[driver].mark = mark
-  @begin_spell()
-  true
+internal inline fn Rebounds.are_too_many(self) -> Bool {
+  @has_too_many_bounces or @has_too_many_returns
 }
 
-// Notes that a wheel's driver has come to an edge. Call `count` next.
-pub inline fn Rebounds.reach_edge(edit self, driver: Size, edge: Place) {
-  if not @reach(driver, :edge(edge)) { return }
-  @last_crossing = @spell
-  @are_endless = false
-}
+// Notes that a wheel's driver has come to an edge.
+internal inline fn Rebounds.note_edge(edit self, wheel: Size, edge: Place, now: Time) {
+  if @wheels[wheel].edge != edge { @begin_crossing() }
 
-// The same, for a trip. Two trips can swing an arm for ever with one pin each. A swing that takes
-// as long as any before it in the tick is an advance, since a tick has room for only so many of
-// those.
-pub fn Rebounds.reach_pin(edit self, driver: Size, take mark: Mark, now: Time) {
-  last = @runs[driver].last
-  if @runs[driver].mark != mark or @tick_of(last) != @tick_of(now) {
-    @runs[driver].longest_gap = none
-    @reach(driver, mark)
-    return
+  // A gap is slow to work out, and neither rule looks back to an earlier crossing.
+  edit history = @wheels[wheel]
+  is_recent = history.returns.crossing == @crossing
+  if is_recent and gap_between(@origin, history.time, now) is some(gap) {
+    history.bounces.note(@spell, gap)
+    history.returns.count += 1
+    if history.bounces.count > @limit { @has_too_many_bounces = true }
+    if history.returns.count > max_returns(@limit) { @has_too_many_returns = true }
+  } else {
+    history.bounces = Bounces { spell: @spell }
+    history.returns = Returns { crossing: @crossing }
   }
 
-  gap = now.ticks().sub(last.ticks())
-  if @runs[driver].longest_gap is some(longest) {
-    if gap.compare(longest) < 0 { return }
-    @begin_spell()
+  history.edge = edge
+  history.time = now
+}
+
+// Notes all the pins that arrive at one moment.
+internal inline fn Rebounds.note_pins(edit self, actions: [Action], now: Time) {
+  for action in actions {
+    edit history = @trips[action.trip]
+    is_same_pin = history.pin == action.pin
+    history.gap = if is_same_pin { gap_between(@origin, history.time, now) } else { none }
+    history.pin = action.pin
+    history.time = now
+    is_steady = history.swing.note(history.gap)
+    if is_steady or not is_same_pin { @begin_spell() }
   }
 
-  @runs[driver].longest_gap = gap
+  // They arrive together, so they're all counted in a spell that any of them has begun.
+  for action in actions {
+    edit history = @trips[action.trip]
+    history.bounces.note(@spell, history.gap)
+    if history.bounces.count > @limit { @has_too_many_bounces = true }
+  }
 }
 
 // Notes that a trip has started, stopped or reversed a wheel's driver, whose swing is then the
 // trip's.
-pub fn Rebounds.excuse(edit self, driver: Size) { @runs[driver].returns = 0 }
+internal fn Rebounds.excuse(edit self, wheel: Size) { @wheels[wheel].returns.count = 0 }
+
+// Starts every count again, and has no shaft's next arrival be a return.
+internal fn Rebounds.forget(edit self) {
+  @begin_crossing()
+  for edit history in @wheels { history.edge = none }
+  for edit history in @trips { history.pin = none }
+}
 
 inline fn Rebounds.begin_spell(edit self) {
   @spell += 1
-  @are_ever_sooner = false
+  @has_too_many_bounces = false
 }
 
-// Counts a driver's arrival as a bounce, if it has been there before with no advance in between.
-pub inline fn Rebounds.count(edit self, driver: Size, now: Time) {
-  since = if @runs[driver].mark is some(:edge(_)) { @last_crossing } else { @spell }
-  if @runs[driver].spell >= since and @tick_of(@runs[driver].last) == @tick_of(now) {
-    @record_return(driver, now)
-  } else {
-    @runs[driver].count = 0
-    @runs[driver].returns = 0
-  }
-
-  @runs[driver].spell = @spell
-  @runs[driver].last = now
+inline fn Rebounds.begin_crossing(edit self) {
+  @begin_spell()
+  @crossing += 1
+  @has_too_many_returns = false
 }
 
-fn Rebounds.record_return(edit self, driver: Size, now: Time) {
-  edit run = @runs[driver]
-  if run.mark is some(:edge(_)) { run.returns += 1 }
-  if run.returns > max_returns(@limit) { @are_endless = true }
-  if run.spell != @spell {
-    run.count = 0
-    return
-  }
-
-  gap = now.ticks().sub(run.last.ticks())
-  if run.count == 0 or gap.compare(run.shortest_gap) < 0 {
-    run.shortest_gap = gap
-    run.count += 1
-  }
-
-  if run.count > @limit { @are_ever_sooner = true }
+// Whether a wheel is to be named in the chatter that there is now.
+internal fn Rebounds.is_wheel_chattering(self, wheel: Size, now: Time) -> Bool {
+  history = @wheels[wheel]
+  has_returned = history.bounces.has_any_in(@spell)
+    or (@has_too_many_returns and history.returns.has_any_in(@crossing))
+  has_returned and gap_between(@origin, history.time, now) is not none
 }
 
-// How often a wheel may return, even if it's no sooner. Backing out of chatter takes as many
-// returns as led into it, and that may be several for each that came sooner.
-fn max_returns(limit: Size) -> Int { max(10 * limit, 1000) }
-
-fn Rebounds.tick_of(self, moment: Time) -> Fraction { @origin.add(moment.ticks()).floor() }
-
-// Whether a driver has come back to a mark in this chatter, and in the tick of this time.
-pub fn Rebounds.include(self, driver: Size, now: Time) -> Bool {
-  run = @runs[driver]
-  has_returned = (run.count > 0 and run.spell == @spell)
-    or (@are_endless and run.returns > 0 and run.spell >= @last_crossing)
-  has_returned and @tick_of(run.last) == @tick_of(now)
+// Whether a trip is to be named in the chatter that there is now.
+internal fn Rebounds.is_trip_chattering(self, trip: Size, now: Time) -> Bool {
+  history = @trips[trip]
+  history.bounces.has_any_in(@spell) and gap_between(@origin, history.time, now) is not none
 }
 
-pub fn Rebounds.forget(edit self) {
-  for edit run in @runs {
-    run.mark = none
-    run.count = 0
-  }
-
-  @are_ever_sooner = false
-  @are_endless = false
+// Returns how long it is from one time to another, or none if they're in different ticks.
+fn gap_between(origin: Fraction, earlier: Time, later: Time) -> Fraction? {
+  (from, to) = (earlier.ticks(), later.ticks())
+  if origin.add(from).floor() == origin.add(to).floor() { to.sub(from) } else { none }
 }
 
 // Makes this time the new time 0.
-pub fn Rebounds.move_origin(edit self, origin: Fraction) {
+internal fn Rebounds.move_origin(edit self, origin: Fraction) {
   @origin = @origin.add(origin)
-  for edit run in @runs {
-    if run.mark is not none { run.last = Time.of(run.last.ticks().sub(origin)) }
+  for edit history in @wheels {
+    if history.edge is not none { history.time = Time.of(history.time.ticks().sub(origin)) }
+  }
+
+  for edit history in @trips {
+    if history.pin is not none { history.time = Time.of(history.time.ticks().sub(origin)) }
   }
 }

@@ -2,7 +2,7 @@
 
 part proofs/trips
 
-import ./bells { Pins }
+import ./bells { Pin, Pins }
 import ./fraction { Fraction }
 import ./kit { Clutch, Kit }
 import ./math/motion { between, moved, value_of }
@@ -36,7 +36,7 @@ internal fn Trip.new(
 }
 
 // A pin's arrival at the trip with this number.
-internal data Action { trip: Size, clutch: Clutch, engages: Bool }
+internal data Action { trip: Size, pin: Pin, clutch: Clutch, engages: Bool }
 
 // Drops each of one moment's actions that engages a clutch which another releases.
 internal fn overrule(edit actions: List<Action>) {
