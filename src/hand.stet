@@ -116,7 +116,7 @@ fn Machine.shift(edit self, distances: [Fraction]) {
   }
 
   @leaving.clear()
-  @hammers.fill(Hammer())
+  @bell_hammers.fill(Hammer())
   @trip_hammers.fill(Hammer())
   @move_origin(Fraction(@now))
 }

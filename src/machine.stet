@@ -5,10 +5,10 @@
 
 part hand, proofs/machine
 
-import ./agenda { Agenda }
 import ./arc { Place }
 import ./bells { Bell, Hammer, Strike }
 import ./course { Courses }
+import ./events { Events, Source }
 import ./fraction { Fraction }
 import ./gauge
 import ./kit { Clutch, Combination, Kit, Shaft }
@@ -40,30 +40,27 @@ pub type Machine {
   speeds: Speeds,
   picks: Picks,
   courses: Courses,
+  events: Events,
+  rebounds: Rebounds,
   ticks_per_turn: Int where it >= 1,
   max_solutions: Size,
 
-  // For each shaft, the sources of events that depend on it.
-  watchers: List<List<Size>>,
-
   // The shafts that were put on new courses at the last event.
   turned: List<Size> = [],
-
-  // Its sources are the bells, the intermittent wheels and then the trips, so that at any one
-  // moment the strikes come first.
-  agenda: Agenda,
-  hammers: List<Hammer>,
-  struck: List<Strike> = [],
 
   // Where each wheel's driver is. `leaving` has the wheels that may be about to move off an edge.
   places: List<Place>,
   leaving: List<Size> = [],
 
-  rebounds: Rebounds,
+  bell_hammers: List<Hammer>,
+  struck: List<Strike> = [],
 
   trip_hammers: List<Hammer>,
   internal readonly changes: List<Change> = [],
-  stops: ProofOnly<List<List<Rational>>> = proof_only([]),
+
+  // Where all the shafts stood each time that a trip changed a clutch. The proofs cut a turn at
+  // these, to show that no clutch slips while it's engaged, even for part of a tick.
+  angles_at_changes: ProofOnly<List<List<Rational>>> = proof_only([]),
 }
   // Meshed gears always stand in the ratio of their teeth.
   claim @design.is_in_step(@angles())
@@ -80,7 +77,7 @@ pub type Machine {
   claim @speeds.limit + @motions.limit == @max_solutions
 
   // Coasting stops short of the next event.
-  claim @room == 0 or @agenda.is_clear_until(integer(@now + @room.abs()))
+  claim @room == 0 or @events.agenda.is_clear_until(integer(@now + @room.abs()))
 
 internal spec fn Machine.angles(self) -> [Rational] { @courses.angles_at(integer(@now)) }
 
@@ -91,7 +88,7 @@ spec fn Machine.state_at(self, time: Rational) -> State {
     angles: @courses.angles_at(time),
     clutches: @combination.clutches,
     changes: @changes,
-    stops: @stops,
+    angles_at_changes: @angles_at_changes,
   }
 }
 
@@ -130,12 +127,6 @@ pub fn Machine.new(
   claim identical(result.design, old design), motion.is_still(result.angles())
   claim result.ticks_per_turn == ticks_per_turn, result.max_solutions == max_solutions
 
-  watched = design.bells.map(pins => pins.shaft)
-    + design.intermittents.map(wheel => wheel.driver)
-    + design.trips.map(trip => trip.pins.shaft)
-  var watchers = List.filled(design.shaft_count, List<Size>())
-  for source, shaft in watched { watchers[shaft].push(source) }
-
   // Solutions of the whole machine are far larger than those of a stage, so they get a fifth.
   max_whole = max_solutions.ceil_div(5)
 
@@ -155,9 +146,8 @@ pub fn Machine.new(
     courses,
     ticks_per_turn,
     max_solutions,
-    watchers,
-    agenda: Agenda(watched.size),
-    hammers: List.filled(design.bells.size, Hammer()),
+    events: Events(design),
+    bell_hammers: List.filled(design.bells.size, Hammer()),
     places: design.intermittents.map(wheel => wheel.arc.first_place()),
     rebounds: Rebounds(design.intermittents.size, design.trips.size, limit: max_rebounds),
     trip_hammers: List.filled(design.trips.size, Hammer()),
@@ -300,11 +290,11 @@ pub fn Machine.locking_parts(self, shaft: Shaft) -> List<Text> {
 inline fn Machine.coast(edit self, ticks: Int) -> Bool {
   claim never allocates
   claim if result { @now == old @now + ticks.abs() } else { identical(self, old self) }
-  claim if result and ticks != 0 { @agenda.is_clear_until(integer(@now)) }
+  claim if result and ticks != 0 { @events.agenda.is_clear_until(integer(@now)) }
 
   if not min(@room, 0) <= ticks <= max(@room, 0) { return false }
   proof @can_stop_at(integer(@now + ticks.abs()))
-  proof @agenda.is_clear_sooner(@now + ticks.abs(), @now + @room.abs())
+  proof @events.agenda.is_clear_sooner(@now + ticks.abs(), @now + @room.abs())
   @room -= ticks
   @now += ticks.abs()
   true
@@ -344,28 +334,28 @@ fn Machine.drive(edit self, ticks: Int) fails Jam {
   if @status is not :running { @engage(present) }
   proof @can_start()
 
-  while @agenda.first_until(goal) is some(source) {
+  while @events.first_until(goal) is some(source) {
     invariant @status is :running, present.value().compare(goal.value()) <= 0
     invariant goal.value() == integer(@now + ticks.abs()), @room == 0
 
     // The stretches between the events so far add up to a motion that the kit allows.
     invariant @has_run(start, until: present.value())
 
-    if source < @hammers.size {
-      @strike(source)
+    if source is :bell(bell) {
+      @strike(bell)
       continue
     }
 
-    moment = copy @agenda.time_of(source)
+    moment = copy @events.time_of(source)
     if moment.compare(present) < 0 { panic("an event is due in the past") }
     proof @runs_on(start, present.value(), moment.value(), ticks)
     present = moment
-    var due: Size? = source
-    while due is some(wheel) and wheel < @first_trip() {
+    var due: Source? = source
+    while due is some(:wheel(wheel)) {
       invariant @status is :running | :arrived, @has_run(start, until: present.value())
 
       @arrive(wheel, present)
-      due = @agenda.first_until(present)
+      due = @events.first_until(present)
     }
 
     if due is not none { @work_clutches(present) }
@@ -385,7 +375,7 @@ inline fn Machine.make_room(edit self) {
   proved require @status is :running
   claim @angles() == (old self).angles()
 
-  last = @agenda.last_clear_tick()
+  last = @events.agenda.last_clear_tick()
   @room = if last > @now { (last - @now) * @combination.direction.sign } else { 0 }
 }
 
@@ -393,13 +383,11 @@ inline fn Machine.strike(edit self, bell: Size) {
   proved require @room == 0
 
   pins = @design.bells[bell]
-  edit hammer = @hammers[bell]
-  crank_angle = hammer.strike(pins, @courses, @agenda.time_of(bell))
+  edit hammer = @bell_hammers[bell]
+  crank_angle = hammer.strike(pins, @courses, @events.time_of(:bell(bell)))
   @struck.push(Strike { bell: Bell(bell), crank_angle })
-  @agenda.schedule(bell, hammer.due(pins, @courses))
+  @events.schedule(:bell(bell), hammer.due(pins, @courses))
 }
-
-inline fn Machine.first_trip(self) -> Int { @hammers.size + @places.size }
 
 // Lets all the pins that arrive now act together. If they change no clutch, the shafts go on as
 // they were, unless that's chatter.
@@ -409,9 +397,7 @@ fn Machine.work_clutches(edit self, moment: Time) {
   claim @has_kept_runs(old self, moment.value())
 
   var actions = List<Action>()
-  while @agenda.first_until(moment) is some(source) {
-    actions.push(@reach_pin(source - @first_trip(), moment))
-  }
+  while @events.first_until(moment) is some(:trip(trip)) { actions.push(@reach_pin(trip, moment)) }
 
   @rebounds.note_pins(actions, moment)
   if @rebounds.are_too_many() { @status = :arrived }
@@ -420,7 +406,7 @@ fn Machine.work_clutches(edit self, moment: Time) {
   for action in actions { @act(action, moment) }
 }
 
-fn Machine.reach_pin(edit self, number: Size, moment: Time) -> Action {
+inline fn Machine.reach_pin(edit self, number: Size, moment: Time) -> Action {
   proved require @room == 0
 
   trip = @design.trips[number]
@@ -428,7 +414,7 @@ fn Machine.reach_pin(edit self, number: Size, moment: Time) -> Action {
   pin = copy hammer.next
   hammer.pass(trip.pins, pin.index + 1)
   action = Action { trip: number, clutch: trip.clutch, engages: trip.engages[pin.index], pin }
-  @watch_trip(number, moment)
+  @watch(:trip(number), moment)
   action
 }
 
@@ -454,15 +440,14 @@ fn Machine.act(edit self, action: Action, moment: Time) {
   }
 
   @changes.push(change)
-  @stops = proof_only(@stops + [before.angles])
+  @angles_at_changes = proof_only(@angles_at_changes + [before.angles])
 }
 
 // Puts a wheel's driver on the edge that it was heading for.
-fn Machine.arrive(edit self, source: Size, moment: Time) {
+fn Machine.arrive(edit self, wheel: Size, moment: Time) {
   proved require @status is :running | :arrived, @room == 0
   claim @status is :arrived
 
-  wheel = source - @hammers.size
   edge = @places[wheel].next(@courses.heading(@design.intermittents[wheel].driver))
   @move_to(wheel, edge)
   @rebounds.note_edge(wheel, edge, moment)
@@ -471,7 +456,7 @@ fn Machine.arrive(edit self, source: Size, moment: Time) {
   @status = :arrived
 
   // The driver usually goes on as it was. If it doesn't, this is done again.
-  @watch_wheel(wheel)
+  @watch(:wheel(wheel), moment)
 }
 
 inline fn Machine.move_to(edit self, wheel: Size, place: Place) {
@@ -506,10 +491,7 @@ fn Machine.engage(edit self, moment: Time) fails Jam {
 
   if @status is :changed { @excuse_swings() }
   @follow_speeds(moment)
-  for at in 0..@turned.size {
-    shaft = @turned[at]
-    for index in 0..@watchers[shaft].size { @watch(@watchers[shaft][index], moment) }
-  }
+  for at in 0..@turned.size { @watch_shaft(@turned[at], moment) }
 
   @picks.note_start(@combination.direction)
   while @leaving.pop() is some(wheel) {
@@ -616,48 +598,36 @@ inline fn Machine.follow_speeds(edit self, moment: Time) {
   }
 }
 
-// Puts a source's next event on the agenda.
-fn Machine.watch(edit self, source: Size, moment: Time) {
+// Schedules the next event of each source on a shaft.
+inline fn Machine.watch_shaft(edit self, shaft: Size, moment: Time) {
   proved require @room == 0
 
-  if source >= @first_trip() {
-    @watch_trip(source - @first_trip(), moment)
-  } else if source >= @hammers.size {
-    @watch_wheel(source - @hammers.size)
-  } else if @hammers[source].aim(@design.bells[source], @courses, moment) is some(due) {
-    @agenda.schedule(source, due)
-  } else {
-    @agenda.cancel(source)
-  }
+  for at in 0..@events.sources_on[shaft].size { @watch(@events.sources_on[shaft][at], moment) }
 }
 
-fn Machine.watch_trip(edit self, number: Size, moment: Time) {
+// Schedules a source's next event.
+inline fn Machine.watch(edit self, source: Source, moment: Time) {
   proved require @room == 0
 
-  source = @first_trip() + number
-  if @trip_hammers[number].aim(@design.trips[number].pins, @courses, moment) is some(due) {
-    @agenda.schedule(source, due)
-  } else {
-    @agenda.cancel(source)
+  due = match source {
+    :bell(bell) => @bell_hammers[bell].aim(@design.bells[bell], @courses, moment)
+    :wheel(wheel) => @aim_wheel(wheel)
+    :trip(trip) => @trip_hammers[trip].aim(@design.trips[trip].pins, @courses, moment)
   }
+
+  @events.schedule(source, due)
 }
 
-fn Machine.watch_wheel(edit self, wheel: Size) {
-  proved require @room == 0
-
-  source = @hammers.size + wheel
+// Returns when a wheel's driver will come to its next edge, and notes if it's about to leave one.
+inline fn Machine.aim_wheel(edit self, wheel: Size) -> Time? {
   intermittent = @design.intermittents[wheel]
   heading = @courses.heading(intermittent.driver)
-  if heading == 0 {
-    @agenda.cancel(source)
-    return
-  }
+  if heading == 0 { return none }
 
   place = @places[wheel]
   if place.is_edge() { @leaving.push(wheel) }
   edge = place.next_edge(heading)
-  due = @courses.time_at(intermittent.driver, :small(edge.turn()), intermittent.arc.mark(edge))
-  @agenda.schedule(source, due)
+  @courses.time_at(intermittent.driver, :small(edge.turn()), intermittent.arc.mark(edge))
 }
 
 // Makes this the present time.
@@ -680,5 +650,5 @@ fn Machine.move_origin(edit self, origin: Fraction) {
   @now = 0
   @courses.move_origin(origin)
   @rebounds.move_origin(origin)
-  for source in 0..@first_trip() + @trip_hammers.size { @watch(source, Time.at_tick(0)) }
+  for shaft in 0..@design.shaft_count { @watch_shaft(shaft, Time.at_tick(0)) }
 }

@@ -40,6 +40,8 @@ internal data Action { trip: Size, pin: Pin, clutch: Clutch, engages: Bool }
 
 // Drops each of one moment's actions that engages a clutch which another releases.
 internal fn overrule(edit actions: List<Action>) {
+  if actions.size < 2 { return }
+
   released = Set.of(actions.filter(action => not action.engages).map(action => action.clutch.index))
   actions.retain(action => not (action.engages and released.has(action.clutch.index)))
 }
@@ -49,7 +51,7 @@ internal spec data State {
   angles: List<Rational>,
   clutches: List<Bool>,
   changes: List<Change>,
-  stops: List<List<Rational>>,
+  angles_at_changes: List<List<Rational>>,
 }
 
 // Whether a machine can have come to this state from another. The changes that have been added are
@@ -76,14 +78,14 @@ internal spec fn State.follows(self, start: State, design: Kit) -> Bool {
 
 // The state just before the last change, or none if that change isn't how its clutch was left.
 spec fn State.before(self) -> State? {
-  (change, stop) = (try @changes.last(), try @stops.last())
+  (change, angles) = (try @changes.last(), try @angles_at_changes.last())
   if @clutches.get(change.clutch.index) != change.is_engaged { return none }
 
   State {
-    angles: stop,
+    angles,
     clutches: @clutches.with_item_at(change.clutch.index, not change.is_engaged),
     changes: @changes[..@changes.size - 1],
-    stops: @stops[..@stops.size - 1],
+    angles_at_changes: @angles_at_changes[..@angles_at_changes.size - 1],
   }
 }
 

@@ -25,7 +25,12 @@ internal proof fn State.goes_on(
 
   claim later.follows(start, design)
 
-  from = if @changes.size > start.changes.size { @stops.last() else [] } else { start.angles }
+  from = if @changes.size > start.changes.size {
+    @angles_at_changes.last() else []
+  } else {
+    start.angles
+  }
+
   motion.distance_grows(from, @angles, speeds, time)
   design.allows_more(@clutches, between(from, @angles), speeds, time)
 }
@@ -40,7 +45,7 @@ internal spec fn State.after(self, change: Change) -> State {
       @clutches
     },
     changes: @changes + [change],
-    stops: @stops + [@angles],
+    angles_at_changes: @angles_at_changes + [@angles],
   }
 }
 
