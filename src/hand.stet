@@ -58,7 +58,7 @@ pub fn Machine.set_angle(edit self, shaft: Shaft, angle: Fraction) fails Refusal
   proof rational.minus_undoes_plus(angle.value(), shaft.turns(start))
   proof rational.commutes(distance.value(), shaft.turns(start))
   @shift(distances)
-  @picks.drop(@picks.groups.of_shaft[shaft.index])
+  @picks.note_hand(shaft)
 }
 
 // Returns how far each shaft would go if this one were turned by hand.

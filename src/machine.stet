@@ -130,19 +130,13 @@ pub fn Machine.new(
   // Solutions of the whole machine are far larger than those of a stage, so they get a fifth.
   max_whole = max_solutions.ceil_div(5)
 
-  no_picks = Picks(design)
   courses = Courses.at_rest(design.shaft_count)
   proof starts_in_step(design, courses)
   Machine {
     combination: design.first_combination(),
     motions: Motions(ticks_per_turn, limit: max_whole, design: proof_only(design)),
-    speeds: Speeds(
-      design.shaft_count,
-      no_picks.groups.of_wheel,
-      ticks_per_turn,
-      limit: max_solutions - max_whole,
-    ),
-    picks: no_picks,
+    speeds: Speeds(design.shaft_count, ticks_per_turn, limit: max_solutions - max_whole),
+    picks: Picks(design),
     courses,
     ticks_per_turn,
     max_solutions,
@@ -179,7 +173,7 @@ pub fn Machine.set_clutch(edit self, clutch: Clutch, is_engaged: Bool) {
 
   if @is_engaged(clutch) == is_engaged { return }
   @start_afresh()
-  @picks.drop(@picks.groups.of_clutch[clutch.index])
+  @picks.note_clutch(clutch)
   @combination.clutches[clutch.index] = is_engaged
 }
 
@@ -429,7 +423,7 @@ fn Machine.act(edit self, action: Action, moment: Time) {
   if @is_engaged(trip.clutch) == action.engages { return }
 
   @status = :changed
-  @picks.drop(@picks.groups.of_clutch[trip.clutch.index])
+  @picks.note_clutch(trip.clutch)
   @combination.clutches[trip.clutch.index] = action.engages
   crank_angle = @courses.angle_at(solver.crank, moment)
   change = Change { trip: trip.name, clutch: trip.clutch, is_engaged: action.engages, crank_angle }
@@ -451,8 +445,7 @@ fn Machine.arrive(edit self, wheel: Size, moment: Time) {
   edge = @places[wheel].next(@courses.heading(@design.intermittents[wheel].driver))
   @move_to(wheel, edge)
   @rebounds.note_edge(wheel, edge, moment)
-  @speeds.note_arrival(wheel)
-  @picks.drop(@picks.groups.of_wheel[wheel])
+  @picks.note_arrival(wheel, edit @speeds)
   @status = :arrived
 
   // The driver usually goes on as it was. If it doesn't, this is done again.
@@ -484,7 +477,6 @@ fn Machine.engage(edit self, moment: Time) fails Jam {
 
   @fail_if_stopped(moment)
   if not @find_speeds() {
-    @picks.note_jam(@design, @combination)
     jam = @motions.jam(@design, @combination)
     fail @stop_for(jam, moment)
   }
@@ -493,7 +485,6 @@ fn Machine.engage(edit self, moment: Time) fails Jam {
   @follow_speeds(moment)
   for at in 0..@turned.size { @watch_shaft(@turned[at], moment) }
 
-  @picks.note_start(@combination.direction)
   while @leaving.pop() is some(wheel) {
     place = @places[wheel]
     heading = @courses.heading(@design.intermittents[wheel].driver)
@@ -503,18 +494,17 @@ fn Machine.engage(edit self, moment: Time) fails Jam {
     }
   }
 
-  // A group with no choice would only be slower to solve with its drivers put back on their edges.
-  @picks.retain(group => @speeds.may_have_choice(group, @combination))
+  @picks.keep_where_stalled(@speeds, @combination)
   @status = :running
 }
 
 // Returns false if the train jams. An arrival has only its own group's stages looked up.
 inline fn Machine.find_speeds(edit self) -> Bool {
-  if @status is not :changed { return @speeds.update(@design, @combination, edit @motions) }
-
-  combination = @picks.as_picked(@combination)
-  @speeds.restart(@design, combination)
-  @speeds.update(@design, combination, edit @motions)
+  if @status is :changed {
+    @picks.find_all_speeds(edit @speeds, @design, @combination, edit @motions)
+  } else {
+    @picks.update_speeds(edit @speeds, @design, @combination, edit @motions)
+  }
 }
 
 // A driver isn't bouncing if it's a change of clutch that starts, stops or reverses it.

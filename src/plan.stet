@@ -6,12 +6,16 @@
 // because a stage starts from one of these:
 // - A shaft that a rigid part drives from earlier ones. It has no choice of speed.
 // - Shafts that several rigid parts fix between them, as in a gearbox. Nor have they.
-// - A gate, which is the only way in to a group of shafts, as the wheel of a main ratchet is.
+// - A gate, which is the only way in to a cluster, as the wheel of a main ratchet is.
 //   Everything behind it moves in proportion, so the least drag there is at the gate's least speed.
 //   Several shafts that are geared together make one gate, as the wheels of a two-way winder do.
-// - A tangle, which is a whole group of shafts that's driven in several places. It's solved as one.
+// - A tangle, which is a whole cluster that's driven in several places. It's solved as one.
+//
+// A shaft is open until it's put in a stage or found to be held. A cluster is all the open shafts
+// that are joined to each other by parts in play, so clusters break up as the plan is made.
+//
 // Shafts that nothing joins to the crank are in no stage, and stand still. So do those that are
-// found to be held, as by a brake. Like the frame, they're no way in to a group.
+// found to be held, as by a brake. Like the frame, they're no way in to a cluster.
 
 import ./kit { Kit }
 import ./linear { Row, System, Term }
@@ -46,7 +50,7 @@ internal fn stages(design: Kit, clutches: [Bool]) -> List<Stage> {
     planner.add_driven_shafts()
     part = planner.reached.last() else return planner.stages
     if planner.open_shaft(part) is some(shaft) {
-      planner.enter_group(shaft)
+      planner.enter_cluster(shaft)
     } else {
       _ = planner.reached.pop()
     }
@@ -120,10 +124,10 @@ fn Planner.fixes(self, part: Size, shaft: Size) -> Bool {
   }
 }
 
-// Closes some of the group of open shafts that this one is in. A tangle is the last resort.
-fn Planner.enter_group(edit self, first: Size) {
-  group = @joined_to(first, _ => true)
-  entrances = group.filter(shaft => @design.parts_on[shaft].any(part => @is_way_in(part)))
+// Closes some of the cluster of open shafts that this one is in. A tangle is the last resort.
+fn Planner.enter_cluster(edit self, first: Size) {
+  cluster = @joined_to(first, _ => true)
+  entrances = cluster.filter(shaft => @design.parts_on[shaft].any(part => @is_way_in(part)))
   may_be_gate = not entrances.any(shaft => @is_steered(shaft))
   if may_be_gate and entrances.size == 1 {
     @add_stage([first])
@@ -132,12 +136,12 @@ fn Planner.enter_group(edit self, first: Size) {
 
   // The first try has few parts, and finds a usual gearbox. The second keeps the differentials,
   // since the mean of two shafts can be fixed while both are loose.
-  rigid = @rigid_parts_on(group)
+  rigid = @rigid_parts_on(cluster)
   if @close_by(@without_dead_ends(rigid, max_open_shafts: 3)) { return }
   if @close_by(@without_dead_ends(rigid, max_open_shafts: 2)) { return }
   if may_be_gate and @add_geared_gate(entrances, rigid) { return }
 
-  @add_stage(group, is_tangle: true)
+  @add_stage(cluster, is_tangle: true)
 }
 
 // Closes some shafts that these rigid parts hold or fix, or returns false if there are none.
@@ -156,7 +160,7 @@ fn Planner.close_by(edit self, gearing: [Size]) -> Bool {
   true
 }
 
-// Adds a group's entrances as one gate, or returns false if its rigid parts don't keep them in
+// Adds a cluster's entrances as one gate, or returns false if its rigid parts don't keep them in
 // proportion. One that's a way in would add its input's speed to theirs.
 fn Planner.add_geared_gate(edit self, entrances: [Size], rigid: [Size]) -> Bool {
   if rigid.any(part => @is_way_in(part)) { return false }
@@ -174,11 +178,11 @@ fn Planner.add_geared_gate(edit self, entrances: [Size], rigid: [Size]) -> Bool 
 // Returns this shaft, and the open ones that are joined to it by the parts that count.
 fn Planner.joined_to(edit self, first: Size, counts: fn(Size) -> Bool) -> List<Size> {
   design = @design
-  var group: List<Size> = [first], next = 0
+  var cluster: List<Size> = [first], next = 0
   @searches += 1
   @visited_by[first] = @searches
-  while next < group.size {
-    shaft = group[next]
+  while next < cluster.size {
+    shaft = cluster[next]
     next += 1
     for part in design.parts_on[shaft] {
       if not @is_in_play(part) or not counts(part) { continue }
@@ -186,18 +190,18 @@ fn Planner.joined_to(edit self, first: Size, counts: fn(Size) -> Bool) -> List<S
       for other in design.parts[part].shafts {
         if @is_open(other) and @visited_by[other] != @searches {
           @visited_by[other] = @searches
-          group.push(other)
+          cluster.push(other)
         }
       }
     }
   }
 
-  group
+  cluster
 }
 
-fn Planner.rigid_parts_on(self, group: [Size]) -> List<Size> {
+fn Planner.rigid_parts_on(self, cluster: [Size]) -> List<Size> {
   var parts = List<Size>()
-  for shaft in group {
+  for shaft in cluster {
     for part in @design.parts_on[shaft] {
       if @is_rigid(part) and @open_shaft(part) == shaft { parts.push(part) }
     }

@@ -29,9 +29,6 @@ data Plan { steps: List<Step> = [], readers: List<u32> = [], wheel_places: List<
 // If a stage turns, its members' speeds start at this position in `solved_speeds`.
 type Solution = unsolved | jams | turns(u32)
 
-// The place of a tangle that had a wheel on an edge when it was last looked up.
-data Undecided { group: Size, place: Size }
-
 internal type Speeds {
   // Each shaft's speed, the one that the caller last saw, and the shafts for which those may
   // differ.
@@ -47,11 +44,8 @@ internal type Speeds {
   plans: Map<List<Bool>, Frozen<Plan>> = Map(),
   plan: Frozen<Plan> = Frozen.of(Plan {}),
 
-  // A bit for each place in the plan that has to be looked up again, and the places that will have
-  // to be at their groups' next events.
+  // A bit for each place in the plan that has to be looked up again.
   stale: List<u64> = [],
-  undecided: List<Undecided> = [],
-  wheel_groups: List<Size>,
 
   // A solution's node is for its stage, and then its inputs' speeds and its wheels' phases.
   nodes: Trie = Trie(),
@@ -66,18 +60,22 @@ internal type Speeds {
 }
   claim @size <= @load, @size <= @limit
 
-internal fn Speeds.new(
-  shaft_count: Size,
-  take wheel_groups: List<Size>,
-  ticks_per_turn: Positive,
-  limit: Positive,
-) -> Speeds {
+internal fn Speeds.new(shaft_count: Size, ticks_per_turn: Positive, limit: Positive) -> Speeds {
   at_rest = List.filled(shaft_count, still)
-  Speeds { of_shaft: at_rest, seen: at_rest, wheel_groups, ticks_per_turn, limit }
+  Speeds { of_shaft: at_rest, seen: at_rest, ticks_per_turn, limit }
 }
 
 internal inline fn Speeds.speed_of(self, shaft: Size) -> read Speed {
   @values.key_at(@of_shaft[shaft])
+}
+
+// Returns the place in the plan of an intermittent wheel's stage.
+internal inline fn Speeds.place_of(self, wheel: Size) -> Size { @plan.wheel_places[wheel] }
+
+internal inline fn Speeds.wheels_at(self, place: Size) -> [Size] { @stage_at(place).wheels }
+
+inline fn Speeds.stage_at(self, place: Size) -> read Stage {
+  @stages.key_at(@plan.steps[place].stage)
 }
 
 // Takes up the plan for a setting of the clutches.
@@ -151,13 +149,15 @@ internal fn Speeds.restart(edit self, design: Kit, combination: Combination) {
   @of_shaft[solver.crank] = @number(Fraction(combination.direction.sign, @ticks_per_turn))
   @changed.clear()
   for shaft in 0..@of_shaft.size { @changed.push(shaft) }
-  @undecided.clear()
   @stale.clear()
   @stale.grow_to(@plan.steps.size.ceil_div(64), 0)
   for place in 0..@plan.steps.size { @make_stale(place) }
 }
 
-inline fn Speeds.make_stale(edit self, place: Size) { @stale[place / 64] |= u64(1) << (place % 64) }
+// Has the next update look up the stage at a place in the plan.
+internal inline fn Speeds.make_stale(edit self, place: Size) {
+  @stale[place / 64] |= u64(1) << (place % 64)
+}
 
 // Returns a shaft whose speed isn't the one that it had when it was last returned.
 internal inline fn Speeds.take_changed_shaft(edit self) -> Size? {
@@ -170,30 +170,15 @@ internal inline fn Speeds.take_changed_shaft(edit self) -> Size? {
   none
 }
 
-// Notes that an intermittent wheel's driver has come to an edge of its teeth.
-internal inline fn Speeds.note_arrival(edit self, wheel: Size) {
-  @make_stale(@plan.wheel_places[wheel])
-  for at in reverse 0..@undecided.size {
-    if @undecided[at].group != @wheel_groups[wheel] { continue }
-    tangle = @undecided.swap_remove(at)
-    @make_stale(tangle.place)
-  }
-}
-
-// Whether a group may have more than one motion, because a wheel in a tangle is still on an edge.
-internal inline fn Speeds.may_have_choice(self, group: Size, combination: Combination) -> Bool {
-  @undecided.any(
-    tangle => tangle.group == group and @is_on_an_edge(tangle.place, group, combination)
-  )
-}
-
 // Brings the speeds up to date. If the train jams, it returns false, and they mean nothing until
-// the next restart.
-internal fn Speeds.update(
+// the next restart. `needs_whole` is given the place of each stale tangle, and says whether that
+// has to be solved along with the whole machine.
+internal inline fn Speeds.update(
   edit self,
   design: Kit,
   combination: Combination,
   edit motions: Motions,
+  needs_whole: fn(Speeds, Size) -> Bool,
 ) -> Bool {
   proved require identical(design, motions.design)
   claim identical(design, motions.design)
@@ -202,39 +187,25 @@ internal fn Speeds.update(
     while @stale[word] != 0 {
       place = word * 64 + @stale[word].trailing_zeros()
       @stale[word] &= @stale[word] - 1
-      if not @update_place(design, combination, place, edit motions) { return false }
+      if @load >= @limit { @forget(design, combination.clutches) }
+
+      can_turn = if @stage_at(place).is_tangle and needs_whole(self, place) {
+        @copy_whole_solution(design, combination, place, edit motions)
+      } else {
+        @look_up(design, combination, place)
+      }
+
+      if not can_turn { return false }
     }
   }
 
   true
 }
 
-inline fn Speeds.update_place(
-  edit self,
-  design: Kit,
-  combination: Combination,
-  place: Size,
-  edit motions: Motions,
-) -> Bool {
-  proved require identical(design, motions.design)
-  claim identical(design, motions.design)
-
-  if @load >= @limit { @forget(design, combination.clutches) }
-
+// Takes a stage's speeds from its own solution, and makes its readers stale if they've changed.
+inline fn Speeds.look_up(edit self, design: Kit, combination: Combination, place: Size) -> Bool {
   step = @plan.steps[place]
   stage = @stages.key_at(step.stage)
-  if stage.is_tangle
-      and stage.wheels.first().map(wheel => @wheel_groups[wheel]) is some(group)
-      and @is_on_an_edge(place, group, combination) {
-    // Which way a tangle goes from an edge depends on the order in which the solver comes to the
-    // edges. So that's asked again at each event in its group, and of the whole machine if others
-    // may feed it. The solver's pick for one group never depends on another.
-    @undecided.push(Undecided { group, place })
-    if place.any_below(earlier => @is_on_an_edge(earlier, group, combination)) {
-      return @copy_whole_solution(design, combination, step.stage, edit motions)
-    }
-  }
-
   var node = step.root
   for shaft in stage.inputs { node = @nodes.step(node, @of_shaft[shaft]) }
   for wheel in stage.wheels { node = @nodes.step(node, combination.phases.code(wheel)) }
@@ -259,20 +230,12 @@ inline fn Speeds.update_place(
   true
 }
 
-// Whether a stage has one of a group's wheels on an edge.
-fn Speeds.is_on_an_edge(self, place: Size, group: Size, combination: Combination) -> Bool {
-  wheels = @stages.key_at(@plan.steps[place].stage).wheels
-  wheels.any(wheel => {
-    @wheel_groups[wheel] == group and combination.phases.get(wheel) is :at_start | :at_end
-  })
-}
-
 // Takes a tangle's speeds from a solution of the whole machine. No later stage reads them.
 fn Speeds.copy_whole_solution(
   edit self,
   design: Kit,
   combination: Combination,
-  tangle: u32,
+  place: Size,
   edit motions: Motions,
 ) -> Bool {
   proved require identical(design, motions.design)
@@ -280,7 +243,7 @@ fn Speeds.copy_whole_solution(
 
   motion = motions.get(design, combination) catch _ { return false }
   known = @values.size
-  for shaft in copy @stages.key_at(tangle).members {
+  for shaft in copy @stage_at(place).members {
     @of_shaft[shaft] = @number(motion.speeds[shaft])
     @changed.push(shaft)
   }
