@@ -173,8 +173,7 @@ pub fn Machine.set_clutch(edit self, clutch: Clutch, is_engaged: Bool) {
 
   if @is_engaged(clutch) == is_engaged { return }
   @start_afresh()
-  @picks.note_clutch(clutch)
-  @combination.clutches[clutch.index] = is_engaged
+  @change_clutch(clutch, is_engaged)
 }
 
 // Turns the crank by a number of ticks, or backward if that's negative. If the train jams, even in
@@ -301,6 +300,15 @@ fn Machine.start_afresh(edit self) {
   @rebounds.forget()
 }
 
+// Engages or releases a clutch, for the caller or for a trip.
+inline fn Machine.change_clutch(edit self, clutch: Clutch, is_engaged: Bool) {
+  proved require @room == 0
+
+  @status = :changed
+  @picks.note_clutch(clutch)
+  @combination.clutches[clutch.index] = is_engaged
+}
+
 // Goes from one event to the next, until the ticks are used up.
 fn Machine.drive(edit self, ticks: Int) fails Jam {
   spec start = (old self).state()
@@ -325,7 +333,7 @@ fn Machine.drive(edit self, ticks: Int) fails Jam {
   goal = time.after(@now, ticks)
   var present = Time.at_tick(@now)
   proof @starts_run(ticks)
-  if @status is not :running { @engage(present) }
+  if @status is not :running { @resume(present) }
   proof @can_start()
 
   while @events.first_until(goal) is some(source) {
@@ -356,7 +364,7 @@ fn Machine.drive(edit self, ticks: Int) fails Jam {
     proof rational.compares_by_difference(present.value(), goal.value())
     if present.compare(goal) == 0 { break }
     proof @runs_on(start, present.value(), present.value(), ticks)
-    if @status is not :running { @engage(present) }
+    if @status is not :running { @resume(present) }
   }
 
   proof @runs_on(start, present.value(), goal.value(), ticks)
@@ -422,9 +430,7 @@ fn Machine.act(edit self, action: Action, moment: Time) {
   trip = @design.trips[action.trip]
   if @is_engaged(trip.clutch) == action.engages { return }
 
-  @status = :changed
-  @picks.note_clutch(trip.clutch)
-  @combination.clutches[trip.clutch.index] = action.engages
+  @change_clutch(trip.clutch, action.engages)
   crank_angle = @courses.angle_at(solver.crank, moment)
   change = Change { trip: trip.name, clutch: trip.clutch, is_engaged: action.engages, crank_angle }
   prove every start: State {
@@ -459,8 +465,8 @@ inline fn Machine.move_to(edit self, wheel: Size, place: Place) {
   @combination.phases.set(wheel, place.phase())
 }
 
-// Gives each shaft its speed for the present combination, or stops here if there's a jam.
-fn Machine.engage(edit self, moment: Time) fails Jam {
+// Sets the shafts going again after an event or a change, or stops here if there's a jam.
+fn Machine.resume(edit self, moment: Time) fails Jam {
   spec angles = (old @courses).angles_at(moment.value())
 
   proved require @status is not :running, if @status is :jammed { moment.value() == integer(@now) }
@@ -476,14 +482,32 @@ fn Machine.engage(edit self, moment: Time) fails Jam {
   claim if old @status is :jammed { fails and @last_jam == old @last_jam }
 
   @fail_if_stopped(moment)
-  if not @find_speeds() {
+  @find_speeds(moment)
+  if @status is :changed { @excuse_swings() }
+  @follow_speeds(moment)
+  @watch_turned(moment)
+  @leave_edges()
+  @status = :running
+}
+
+// Finds the speeds for the present combination, or stops here if its parts conflict. An arrival has
+// only its own group's stages looked up.
+inline fn Machine.find_speeds(edit self, moment: Time) fails Jam {
+  can_turn = if @status is :changed {
+    @picks.find_all_speeds(edit @speeds, @design, @combination, edit @motions)
+  } else {
+    @picks.update_speeds(edit @speeds, @design, @combination, edit @motions)
+  }
+
+  if not can_turn {
     jam = @motions.jam(@design, @combination)
     fail @stop_for(jam, moment)
   }
+}
 
-  if @status is :changed { @excuse_swings() }
-  @follow_speeds(moment)
-  for at in 0..@turned.size { @watch_shaft(@turned[at], moment) }
+// Moves each driver that's on an edge off it, unless that driver has stalled.
+inline fn Machine.leave_edges(edit self) {
+  proved require @status is not :jammed
 
   while @leaving.pop() is some(wheel) {
     place = @places[wheel]
@@ -495,16 +519,6 @@ fn Machine.engage(edit self, moment: Time) fails Jam {
   }
 
   @picks.keep_where_stalled(@speeds, @combination)
-  @status = :running
-}
-
-// Returns false if the train jams. An arrival has only its own group's stages looked up.
-inline fn Machine.find_speeds(edit self) -> Bool {
-  if @status is :changed {
-    @picks.find_all_speeds(edit @speeds, @design, @combination, edit @motions)
-  } else {
-    @picks.update_speeds(edit @speeds, @design, @combination, edit @motions)
-  }
 }
 
 // A driver isn't bouncing if it's a change of clutch that starts, stops or reverses it.
@@ -586,6 +600,13 @@ inline fn Machine.follow_speeds(edit self, moment: Time) {
     @design.allows_when_released(@combination.clutches, @courses.speeds())
     is_always_in_step(@design, @courses, moment.value(), integer(@now))
   }
+}
+
+// Schedules again the events that depend on the shafts which have been put on new courses.
+inline fn Machine.watch_turned(edit self, moment: Time) {
+  proved require @room == 0
+
+  for at in 0..@turned.size { @watch_shaft(@turned[at], moment) }
 }
 
 // Schedules the next event of each source on a shaft.
