@@ -204,6 +204,8 @@ internal inline fn Speeds.update(
 
 // Takes a stage's speeds from its own solution, and makes its readers stale if they've changed.
 inline fn Speeds.look_up(edit self, design: Kit, combination: Combination, place: Size) -> Bool {
+  proved require @load < @limit
+
   step = @plan.steps[place]
   stage = @stages.key_at(step.stage)
   var node = step.root
