@@ -79,16 +79,9 @@ pub fn Problem.locking_parts(self, shaft: Size) -> List<Size>? {
   suspects = @with_only(parts)
 
   // Without pawls, the same links hold it both ways, and no fewer could.
-  if not suspects.links.any(link => link.is_pawl) { return suspects.hold_both_ways(shaft) }
+  if not suspects.has_pawls() { return suspects.hold_both_ways(shaft) }
 
-  var needed = copy parts
-  for suspect in parts {
-    if not needed.has(suspect) { continue }
-    others = suspects.with_only(needed.filter(part => part != suspect))
-    if others.hold_both_ways(shaft) is some(fewer) { needed = fewer }
-  }
-
-  needed
+  without_bystanders(parts, others => suspects.with_only(others).hold_both_ways(shaft))
 }
 
 // Returns the parts that bear a load when a shaft is pushed each way, or none if it gives.

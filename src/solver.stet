@@ -5,7 +5,7 @@
 // crank's speed comes out as zero, the links are holding it, and those that bear a force are the
 // ones in conflict. Only the ratios of speeds matter here, so all the numbers are whole.
 
-part locks, proofs/solver
+part locks, search, proofs/solver
 
 import ./linear { Row, System, Term, total }
 import ./math/motion { value_of }
@@ -121,26 +121,27 @@ pub fn Problem.solve(self) -> Answer {
   claim if result is :turns(speeds) { @allows(speeds) }
   claim if result is :jams(parts) { @is_conflict(parts) }
 
-  answer = @checked_search()
-  if answer is :jams(parts) { :jams(@without_bystanders(parts)) } else { answer }
+  match @search(@links, @crank_goal()) {
+    :moves(found) => :turns(@final_speeds(found))
+    :held(hold) => :jams(@least_conflict(hold.parts()))
+  }
 }
 
 // Solves it without the work of naming the parts in a jam.
 pub fn Problem.speeds(self) -> List<Whole>? {
   claim if result is some(speeds) { @allows(speeds) }
 
-  if @checked_search() is :turns(speeds) { speeds } else { none }
+  :moves(found) = @search(@links, @crank_goal()) else return none
+  @final_speeds(found)
 }
 
-fn Problem.checked_search(self) -> Answer {
-  claim if result is :turns(speeds) { @allows(speeds) }
-  claim if result is :jams(parts) { @is_conflict(parts) }
+// Frees any shaft that a search has stalled for no reason, and checks the result.
+fn Problem.final_speeds(self, take found: List<Whole>) -> List<Whole> {
+  claim @allows(result)
 
-  answer = @push_crank()
-  :turns(found) = answer else return answer
   speeds = @without_false_stalls(found)
   if not @allows(speeds) { panic("a solution breaks one of its links") }
-  :turns(speeds)
+  speeds
 }
 
 // The search guesses a fork's side from speeds that break that fork, and perhaps others. A wrong
@@ -307,17 +308,8 @@ fn Hold.parts(self) -> List<Size> {
   in_order(@loads.map(load => load.link.part) + @forks.map(fork => fork.part))
 }
 
-// A search pushes on a sum of speeds, which is its goal, and tries to make that positive.
+// What comes of pushing on a goal, which is a sum of speeds, to make it positive.
 type Finding = moves(List<Whole>) | held(Hold)
-
-fn Problem.push_crank(self) -> Answer {
-  claim if result is :jams(parts) { @is_conflict(parts) }
-
-  match @search(@links, goal: @crank_goal()) {
-    :moves(speeds) => :turns(speeds)
-    :held(hold) => :jams(hold.parts())
-  }
-}
 
 fn Problem.crank_goal(self) -> Row { push_on(crank, @direction) }
 
@@ -329,128 +321,6 @@ fn push_on(shaft: Size, direction: Direction) -> Row {
   }
 
   Row([Term { unknown: shaft, coefficient: :small(direction.sign) }])
-}
-
-// Solves for these links, and takes a side at each fork that the answer would break. It backs up if
-// the goal is held on that side, so it only gives up if it's held on every way through the forks.
-fn Problem.search(self, links: [Link], goal: Row) -> Finding {
-  claim if result is :held(hold) { hold.stops(goal) and hold.is_among(links, @forks) }
-
-  var steps_left = Int.max_value()
-  @search_within(links, goal, edit steps_left)
-}
-
-// The same, but if it runs out of steps, it returns speeds that may break a fork.
-// allow(may-not-terminate): it only calls `explore`.
-fn Problem.search_within(self, links: [Link], goal: Row, edit steps_left: Int) -> Finding {
-  claim if result is :held(hold) { hold.stops(goal) and hold.is_among(links, @forks) }
-
-  var last_holds = List<Hold?>.filled(@forks.size, none)
-  @explore(links, goal, edit last_holds, edit steps_left)
-}
-
-spec fn Problem.all_stop(self, holds: [Hold?], goal: Row) -> Bool {
-  every known in holds {
-    if known is some(hold) {
-      hold.stops(goal) and every fork in hold.forks { @forks.has(fork) }
-    }
-  }
-}
-
-// `last_holds` has what last held the goal on the first side of each fork. Backing up past a fork
-// would otherwise forget that its first side is wrong, and each such fork would double the work.
-// allow(may-not-terminate): each level settles one more fork, which then stays settled.
-fn Problem.explore(
-  self,
-  links: [Link],
-  goal: Row,
-  edit last_holds: List<Hold?>,
-  edit steps_left: Int,
-) -> Finding {
-  proved require @all_stop(last_holds, goal)
-  claim @all_stop(last_holds, goal)
-  claim if result is :held(hold) { hold.stops(goal) and hold.is_among(links, @forks) }
-
-  steps_left -= 1
-  finding = @settle(links, goal)
-  :moves(speeds) = finding else return finding
-  at = @forks.find_where(each_fork => not each_fork.allows(speeds)) else return finding
-  if steps_left <= 0 { return finding }
-
-  fork = @forks[at]
-  sides = fork.sides(speeds)
-  (first_links, steps_before) = (links + sides[0], steps_left)
-  attempt: Finding = if last_holds[at] is some(known) and known.is_borne_by(first_links) {
-    :held(known)
-  } else {
-    @explore(first_links, goal, edit last_holds, edit steps_left)
-  }
-
-  :held(first) = attempt else return attempt
-
-  // A hold that doesn't involve this fork would be there on its other side too.
-  needed = first.loads_on(sides[0])
-  if needed.is_empty() { return attempt }
-
-  last_holds[at] = first
-
-  // So would one that needs only loads which the other side can bear as well. Without this, every
-  // wheel that's held whichever way its driver goes would double the work. But asking takes a
-  // search too, which is wasted if the other side moves. So it gets only the steps that the first
-  // side took.
-  blamed = first.apart_from(sides[0]).joined(Hold { forks: [fork] })
-  other_links = links + sides[1]
-  var allowance = min(steps_before - steps_left, steps_left)
-  if allowance > 1 and @settle(other_links, goal) is :moves(_) {
-    steps_left -= allowance
-    bearers = @bear(other_links, needed, edit allowance)
-    steps_left += allowance
-    if bearers is some(second) { return :held(blamed.joined(second.apart_from(sides[1]))) }
-  }
-
-  retry = @explore(other_links, goal, edit last_holds, edit steps_left)
-  :held(second) = retry else return retry
-  if second.loads_on(sides[1]).is_empty() { return retry }
-
-  // A motion that the fork permits is on one of its sides, and that side's hold stops it.
-  both = blamed.joined(second.apart_from(sides[1]))
-  prove every motion: [Rational] {
-    if both.permits(motion) and all_permit(sides[0], motion) { first.permits(motion) }
-  }
-
-  prove every motion: [Rational] {
-    if both.permits(motion) and all_permit(sides[1], motion) { second.permits(motion) }
-  }
-
-  prove both.forks.has(fork)
-  :held(both)
-}
-
-// Returns how these links could bear some other links' loads in their place, if it finds that
-// they can.
-// allow(may-not-terminate): it's called with one more fork settled, as `explore` is.
-fn Problem.bear(self, links: [Link], loads: [Load], edit steps_left: Int) -> Hold? {
-  claim if result is some(hold) {
-    hold.is_among(links, @forks) and every motion: [Rational] {
-      if hold.permits(motion) {
-        every load in loads { load.permits(motion) }
-      }
-    }
-  }
-
-  var all = Hold {}
-  for at, load in loads {
-    invariant every motion: [Rational] {
-      if all.permits(motion) {
-        every borne in loads[..at] { borne.permits(motion) }
-      }
-    }
-
-    :held(hold) = @search_within(links, load.strain(), edit steps_left) else return none
-    all = all.joined(hold)
-  }
-
-  all
 }
 
 // Solves for these links, by finding which of the pawls bear a load.
@@ -614,24 +484,38 @@ fn in_order(take parts: List<Size>) -> List<Size> {
   parts
 }
 
-// Drops each part that the others jam without. Every link of a conflict is needed, but a part with
+// Returns a conflict without its bystanders. Every link of a conflict is needed, but a part with
 // two links can stand in for another part with the one that bears no load.
-fn Problem.without_bystanders(self, parts: [Size]) -> List<Size> {
+fn Problem.least_conflict(self, parts: [Size]) -> List<Size> {
   proved require @is_conflict(parts)
   claim @is_conflict(result)
 
-  var needed = copy parts
   suspects = @with_only(parts)
-  if suspects.forks.is_empty() and not suspects.links.any(link => link.is_pawl) { return needed }
+  if suspects.forks.is_empty() and not suspects.has_pawls() { return parts }
 
+  without_bystanders(parts, others => {
+    fewer = suspects.with_only(others)
+    :held(hold) = fewer.search(fewer.links, fewer.crank_goal()) else return none
+    hold.parts()
+  })
+}
+
+// Drops each of some parts that the others hold something still without. `holders_among` returns
+// those of the others that do, or none if it gives.
+inline fn without_bystanders(
+  parts: [Size],
+  holders_among: fn([Size]) -> List<Size>?,
+) -> List<Size> {
+  var needed = copy parts
   for suspect in parts {
     if not needed.has(suspect) { continue }
-    others = suspects.with_only(needed.filter(part => part != suspect))
-    if others.push_crank() is :jams(fewer) { needed = fewer }
+    if holders_among(needed.filter(part => part != suspect)) is some(fewer) { needed = fewer }
   }
 
   needed
 }
+
+fn Problem.has_pawls(self) -> Bool { @links.any(link => link.is_pawl) }
 
 fn Problem.with_only(self, parts: [Size]) -> Problem {
   claim result.direction == @direction
