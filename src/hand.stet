@@ -73,7 +73,7 @@ fn Machine.distances_by_hand(self, shaft: Shaft, distance: Fraction) -> List<Fra
 
   angles = List.filled_by(@design.shaft_count, index => @angle(Shaft { index }))
   var trial = Machine(
-    @design.for_hand(shaft, distance, angles),
+    kit_with_hand(@design, shaft, distance, angles),
     ticks_per_turn: 1,
     max_rebounds: @rebounds.limit,
     max_solutions: @max_solutions,
@@ -81,13 +81,7 @@ fn Machine.distances_by_hand(self, shaft: Shaft, distance: Fraction) -> List<Fra
 
   trial.combination.clutches = @combination.clutches
   spec start = trial.angles()
-  trial.turn(1) catch jam {
-    // Every conflict has the hand in it, and that was the last part to be added.
-    fail match jam.cause {
-      :conflict => Refusal.conflict(jam.parts[..jam.parts.size - 1])
-      :chatter => Refusal.chatter(jam.parts)
-    }
-  }
+  trial.turn(1) catch jam { fail refusal_for(jam) }
 
   var distances = List.filled_by(@design.shaft_count, index => trial.angle(Shaft { index }))
   distances[solver.crank] = fraction.zero
@@ -98,6 +92,36 @@ fn Machine.distances_by_hand(self, shaft: Shaft, distance: Fraction) -> List<Fra
   prove between(start, trial.angles()) == trial.angles()
   prove fraction.values(distances) == motion.holding(solver.crank, trial.angles())
   distances
+}
+
+// Returns the second machine's kit. Its last part is the hand, which takes the shaft through the
+// distance in one turn.
+fn kit_with_hand(design: Kit, shaft: Shaft, distance: Fraction, angles: [Fraction]) -> Kit {
+  claim result.shaft_count == design.shaft_count, result.trips.is_empty()
+  claim every clutches: [Bool], turns: [Rational] {
+    if result.allows(clutches, turns) {
+      design.allows(clutches, motion.holding(solver.crank, turns))
+    }
+  }
+
+  claim every clutches: [Bool], turns: [Rational] {
+    if result.allows(clutches, turns) and value_of(solver.crank, turns) == integer(1) {
+      value_of(shaft.index, turns) == distance.value()
+    }
+  }
+
+  var held = design.with_crank_held(angles)
+  held.gear_to_crank("hand", shaft, ratio: distance)
+  held
+}
+
+// Returns the refusal for a jam in that kit. Every conflict there ends with the hand, which isn't
+// one of the caller's parts.
+fn refusal_for(jam: Jam) -> Refusal {
+  match jam.cause {
+    :conflict => :conflict(jam.parts[..jam.parts.size - 1])
+    :chatter => :chatter(jam.parts)
+  }
 }
 
 // Moves the shafts at once, and finds the pins and edges that are ahead of them from there.

@@ -1,9 +1,9 @@
 // The design of a mechanism: its shafts, and the parts between them.
 //
 // Each part is turned into links, which are what it demands of the speeds of its shafts. A part's
-// name is how a jam refers to it.
+// name is how a jam refers to it. This file builds a kit, and those in kit/ read one.
 
-part proofs/kit
+part kit/held, kit/locking, kit/problems, proofs/kit
 
 import ./arc { Arc }
 import ./bells { Bell, Pins }
@@ -341,6 +341,29 @@ pub fn Kit.trip(
   @trips.push(Trip(name, shaft.index, clutch, engages_at, releases_at, parts_before: @parts.size))
 }
 
+// Adds gearing of any ratio, which turns a shaft by that much in each turn of the crank.
+internal fn Kit.gear_to_crank(edit self, name: Str, shaft: Shaft, ratio: Fraction) {
+  claim @adds(:gearing, old self)
+  claim every clutches: [Bool], motion: [Rational] {
+    if @allows(clutches, motion) { (old self).allows(clutches, motion) }
+  }
+
+  claim every clutches: [Bool], motion: [Rational] {
+    if @allows(clutches, motion) and value_of(crank.index, motion) == integer(1) {
+      value_of(shaft.index, motion) == ratio.value()
+    }
+  } by {
+    ratio_weighs(shaft, ratio, motion)
+  }
+
+  row = Row([
+    Term { unknown: shaft.index, coefficient: ratio.bottom() },
+    Term { unknown: crank.index, coefficient: ratio.top().neg() },
+  ])
+
+  @add_part(name, :gearing, [Link { part: @parts.size, row }], [row])
+}
+
 fn Kit.add_gearing(edit self, name: Str, weights: [(Shaft, Int)]) {
   claim @adds(:gearing, old self)
   claim every motion: [Rational] {
@@ -394,205 +417,4 @@ fn Kit.row(self, weights: [(Shaft, Int)]) -> Row {
 
   turning = weights.filter(((shaft, _)) => shaft != frame)
   Row(turning.map(((shaft, n)) => Term { unknown: shaft.index, coefficient: Whole.small(n) }))
-}
-
-// Returns the kit as a hand finds it, with the shafts at these angles, which become its zeros. What
-// was on the crank is on the frame. The new crank stands for the hand, and in one turn it takes the
-// shaft through the distance, by one more part. There are no bells or trips.
-internal fn Kit.for_hand(self, shaft: Shaft, distance: Fraction, angles: [Fraction]) -> Kit {
-  claim result.shaft_count == @shaft_count, result.trips.is_empty()
-  claim every clutches: [Bool], motion: [Rational] {
-    if result.allows(clutches, motion) { @allows(clutches, holding(crank.index, motion)) }
-  }
-
-  claim every clutches: [Bool], motion: [Rational] {
-    if result.allows(clutches, motion) and value_of(crank.index, motion) == integer(1) {
-      value_of(shaft.index, motion) == distance.value()
-    }
-  } by {
-    hand_weighs(shaft, distance, motion)
-  }
-
-  var held = Kit {
-    shaft_count: @shaft_count,
-    parts: @parts.map(part => part.with_crank_held()),
-    parts_on: [[]] + @parts_on[1..],
-    clutch_count: @clutch_count,
-    intermittents: @intermittents.map(wheel => Intermittent {
-      driver: frame_for_crank(wheel.driver),
-      arc: wheel.arc.from(angles[wheel.driver]),
-      fork: wheel.fork.rewritten(row => row.without(crank.index)),
-    }),
-  }
-
-  row = Row([
-    Term { unknown: shaft.index, coefficient: distance.bottom() },
-    Term { unknown: crank.index, coefficient: distance.top().neg() },
-  ])
-
-  held.add_part("hand", :gearing, [Link { part: @parts.size, row }], [row])
-  held
-}
-
-fn Part.with_crank_held(self) -> Part {
-  claim every motion: [Rational] {
-    if result.permits(motion) { @permits(holding(crank.index, motion)) }
-  }
-
-  Part {
-    name: @name,
-    kind: if @kind is :ratchet(wheel) { :ratchet(frame_for_crank(wheel)) } else { @kind },
-    links: solver.rewrite_links(@links, row => row.without(crank.index)),
-    shafts: @shafts.filter(shaft => shaft != crank.index),
-  }
-}
-
-fn frame_for_crank(shaft: Size) -> Size {
-  if shaft == crank.index { frame.index } else { shaft }
-}
-
-internal fn Kit.all_parts(self) -> List<Size> { List.filled_by(@parts.size, part => part) }
-
-// Whether a part has a speed for this shaft of its own, whatever the speeds of its others are.
-internal fn Kit.can_drive(self, part: Size, shaft: Size) -> Bool {
-  match @parts[part].kind {
-    :gearing | :clutch(_) => true
-    :ratchet(wheel) => shaft == wheel
-    :intermittent(index) => shaft != @intermittents[index].driver
-  }
-}
-
-// Everything that a machine's speeds depend on.
-internal data Combination { direction: Direction, clutches: List<Bool>, phases: Phases }
-
-internal fn Kit.first_combination(self) -> Combination {
-  var phases = Phases(@intermittents.size)
-  for index, wheel in @intermittents { phases.set(index, wheel.arc.first_place().phase()) }
-  Combination { direction: :forward, clutches: List.filled(@clutch_count, false), phases }
-}
-
-// Whether a part counts toward a lock. A brake doesn't, and it has only one shaft but the frame.
-internal fn Kit.can_lock(self, part: Size, combination: Combination) -> Bool {
-  match @parts[part].kind {
-    :gearing | :ratchet(_) => true
-    :clutch(index) => combination.clutches[index] and @parts[part].shafts.size == 2
-    :intermittent(index) => combination.phases.get(index) is :meshed
-  }
-}
-
-// Returns what the parts that count toward a lock demand.
-internal fn Kit.lock_problem(self, combination: Combination) -> Problem {
-  claim @demands(combination, result.links, [])
-  claim every link in result.links {
-    link.part < @parts.size and @can_lock(link.part, combination)
-  }
-
-  @problem(combination, @all_parts().filter(part => @can_lock(part, combination)))
-}
-
-// Whether a motion gives one part what it demands in a combination. A driver that's on an edge is
-// in mesh if it goes into its teeth, and clear if it goes out of them.
-internal spec fn Kit.suits(self, part: Int, combination: Combination, motion: [Rational]) -> Bool {
-  opaque
-
-  found = @parts.get(part) else return true
-  :intermittent(index) =
-    found.kind else return not found.applies(combination.clutches) or found.permits(motion)
-  fork = @intermittents.get(index)?.fork else return true
-  heading = linear.total(fork.inward.terms, motion).sign()
-  (is_meshed, is_clear) =
-    (solver.all_permit(fork.meshed, motion), solver.all_permit(fork.clear, motion))
-  match combination.phases.at(index) {
-    :at_start => (heading >= 0 and is_meshed) or (heading <= 0 and is_clear)
-    :meshed => is_meshed
-    :at_end => (heading <= 0 and is_meshed) or (heading >= 0 and is_clear)
-    :clear => is_clear
-  }
-}
-
-internal spec fn Kit.has_names(self, parts: [Size], names: [Text]) -> Bool {
-  names.size == parts.size and every at, part in parts { @parts.get(part)?.name == names[at] }
-}
-
-// Whether no motion that turns the crank suits all of these parts.
-internal spec fn Kit.is_conflict(self, combination: Combination, parts: [Size]) -> Bool {
-  every motion: [Rational] {
-    value_of(crank.index, motion).sign() != combination.direction.sign
-      or any part in parts { not @suits(part, combination, motion) }
-  }
-}
-
-// Whether no motion that turns a shaft suits all the parts that count toward a lock.
-internal spec fn Kit.is_locked(self, combination: Combination, shaft: Shaft) -> Bool {
-  every motion: [Rational] {
-    value_of(shaft.index, motion).sign() == 0 or any part in 0..@parts.size {
-      @can_lock(part, combination) and not @suits(part, combination, motion)
-    }
-  }
-}
-
-// Whether these parts all count toward a lock, and no motion that turns a shaft suits them all.
-internal spec fn Kit.is_lock(self, combination: Combination, parts: [Size], shaft: Shaft) -> Bool {
-  every part in parts { @can_lock(part, combination) } and every motion: [Rational] {
-    value_of(shaft.index, motion).sign() == 0
-      or any part in parts { not @suits(part, combination, motion) }
-  }
-}
-
-// Whether each link and fork asks no more than its part does.
-spec fn Kit.demands(self, combination: Combination, links: [Link], forks: [Fork]) -> Bool {
-  every motion: [Rational] {
-    every link in links {
-      if @suits(link.part, combination, motion) { link.permits(motion) }
-    }
-      and every fork in forks {
-        if @suits(fork.part, combination, motion) { fork.permits(motion) }
-      }
-  }
-}
-
-// Returns what some parts demand in this combination. Give them in order. The order of the links
-// decides which of several conflicts is reported.
-internal fn Kit.problem(self, combination: Combination, parts: [Size]) -> Problem {
-  claim every named: [Size] {
-    if result.is_conflict(named) { @is_conflict(combination, named) }
-  }
-
-  claim @demands(combination, result.links, []), every link in result.links { parts.has(link.part) }
-
-  var links = List<Link>()
-  for part in parts {
-    invariant @demands(combination, links, [])
-
-    if @parts[part].kind is :gearing | :ratchet(_) { links.extend(@parts[part].links) }
-  }
-
-  for part in parts {
-    if @parts[part].kind is :clutch(index) and combination.clutches[index] {
-      links.extend(@parts[part].links)
-    }
-  }
-
-  var forks = List<Fork>()
-  for part in parts {
-    invariant @demands(combination, links, forks)
-
-    :intermittent(index) = @parts[part].kind else continue
-    wheel = @intermittents[index]
-    prove every motion: [Rational] {
-      integer(-1).times(linear.total(wheel.fork.inward.terms, motion)).sign()
-        == -linear.total(wheel.fork.inward.terms, motion).sign()
-    } by {
-      rational.signs(integer(-1), linear.total(wheel.fork.inward.terms, motion))
-    }
-
-    match combination.phases.get(index) {
-      :at_start => forks.push(wheel.fork)
-      :meshed => links.extend(wheel.fork.meshed)
-      :at_end => forks.push(Fork { ..wheel.fork, inward: wheel.fork.inward.times(:small(-1)) })
-      :clear => links.extend(wheel.fork.clear)
-    }
-  }
-
-  Problem { shaft_count: @shaft_count, direction: combination.direction, links, forks }
 }

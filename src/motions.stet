@@ -126,7 +126,7 @@ fn suspects(design: Kit, clutches: [Bool]) -> List<Size> {
     if shaft == solver.crank or part_counts[shaft] != 1 { continue }
 
     part = design.parts_on[shaft].first_where(on => is_suspect[on]) else panic("one was counted")
-    if not design.can_drive(part, shaft) { continue }
+    if not can_drive(design, part, shaft) { continue }
 
     is_suspect[part] = false
     for other in design.parts[part].shafts {
@@ -136,6 +136,15 @@ fn suspects(design: Kit, clutches: [Bool]) -> List<Size> {
   }
 
   design.all_parts().filter(part => is_suspect[part])
+}
+
+// Whether a part has a speed for this shaft of its own, whatever the speeds of its others are.
+fn can_drive(design: Kit, part: Size, shaft: Size) -> Bool {
+  match design.parts[part].kind {
+    :gearing | :clutch(_) => true
+    :ratchet(wheel) => shaft == wheel
+    :intermittent(index) => shaft != design.intermittents[index].driver
+  }
 }
 
 fn conflict_of(design: Kit, parts: [Size], combination: ProofOnly<Combination>) -> Jam {

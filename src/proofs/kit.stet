@@ -75,18 +75,17 @@ proof fn planetary_weighs(sun: Gear, ring: Gear, carrier: Shaft, motion: [Ration
   rational.compares_by_difference(sides, carried)
 }
 
-proof fn hand_weighs(shaft: Shaft, distance: Fraction, motion: [Rational]) {
+proof fn ratio_weighs(shaft: Shaft, ratio: Fraction, motion: [Rational]) {
   spec terms = [
-    Term { unknown: shaft.index, coefficient: distance.bottom() },
-    Term { unknown: crank.index, coefficient: distance.top().neg() },
+    Term { unknown: shaft.index, coefficient: ratio.bottom() },
+    Term { unknown: crank.index, coefficient: ratio.top().neg() },
   ]
 
   claim if value_of(crank.index, motion) == integer(1) and linear.total(terms, motion).sign() == 0 {
-    value_of(shaft.index, motion) == distance.value()
+    value_of(shaft.index, motion) == ratio.value()
   }
 
-  (top, bottom, x) =
-    (distance.top().value(), distance.bottom().value(), value_of(shaft.index, motion))
+  (top, bottom, x) = (ratio.top().value(), ratio.bottom().value(), value_of(shaft.index, motion))
   rational.over_itself(x)
   rational.times_over(bottom, 1, x.top, x.bottom)
   rational.times_over(-top, 1, 1, 1)
