@@ -2,10 +2,12 @@
 
 import random
 import /bench/display { Display, Layout }
-import /tests/designs {
-  Design, add_swinging_wheels, dying_bounce, random_crowd, random_design, random_toy, random_tree,
-  random_wavering,
+import /tests/builders { Assembled }
+import /tests/designs { Design }
+import /tests/generators {
+  add_trips, random_crowd, random_design, random_toy, random_tree, random_wavering,
 }
+import /tests/toys { add_swinging_wheels, dying_bounce }
 import ./fraction { Fraction }
 import ./kit { Clutch, Kit, Shaft }
 import ./machine { Machine }
@@ -73,7 +75,7 @@ fn play_at_random(
   ticks_per_turn: Int,
   uses_hand: Bool = false,
 ) {
-  built = design.kit()
+  built = Assembled(design)
   clutches = built.clutches.values()
   var pair = Pair(built.kit, ticks_per_turn, max_rebounds: rng.below(4))
   for clutch in clutches { pair.set_clutch(clutch, rng.below(3) > 0) }
@@ -139,7 +141,7 @@ test "so do branching toys with trips, when times are long" (seed: Int) {
   var rng = random.new(seed)
   shaft_count = 3 + rng.below(10)
   var design = random_tree(edit rng, shaft_count, least_teeth: 8)
-  design.add_trips(edit rng)
+  add_trips(edit design, edit rng)
   play_at_random(design, edit rng, ticks_per_turn: 1 << 62)
 }
 
@@ -161,7 +163,7 @@ test "so do separate groups that each have a choice of motions" (seed: Int) {
   for _ in 0..10 {
     var design = random_wavering(edit rng)
     _ = design.add_beside(random_wavering(edit rng))
-    if rng.below(2) == 0 { design.add_trips(edit rng) }
+    if rng.below(2) == 0 { add_trips(edit design, edit rng) }
     play_at_random(design, edit rng, ticks_per_turn: 24, uses_hand: true)
   }
 }

@@ -2,7 +2,8 @@
 
 import clockwork { Fraction, Jam, Kit, Machine, Sector, crank, frame }
 import random
-import ./designs { random_adder }
+import ./builders { Built }
+import ./generators { random_adder }
 
 test "a jam is found promptly when the crank pushes on 24 locked wheels" {
   var kit = Kit(), sum = crank, names = List<Text>()
@@ -25,7 +26,7 @@ test "a jam is found promptly when the crank pushes on 24 locked wheels" {
 test "so is one among wheels that are held in any mix of ways" {
   var rng = random.new(each(0..10))
   design = random_adder(edit rng, wheel_count: 24)
-  var built = design.build(ticks_per_turn: 360)
+  var built = Built(design, ticks_per_turn: 360)
   blamed = built.turn(1) else panic("the crank turned")
   expect blamed.count(part => design.parts[part] is :planetary(_, _, _)) == 24
 }

@@ -1,8 +1,9 @@
 import clockwork { Fraction }
 import random
-import ./designs {
-  Built, Design, random_adder, random_crowd, random_design, random_knot, random_steering,
-  random_toy, random_tree,
+import ./builders { Built }
+import ./designs { Design }
+import ./generators {
+  random_adder, random_crowd, random_design, random_knot, random_steering, random_toy, random_tree,
 }
 import ./model { Change, Ending, Model, Motion }
 import ./ratio { Ratio }
@@ -100,7 +101,7 @@ fn compare_setting(edit built: Built, edit model: Model, edit rng: random.Rng) -
 }
 
 fn compare_runs(design: Design, edit rng: random.Rng, settings_per_turn: Int = 0) -> Run {
-  var built = design.build(ticks_per_turn: 5), model = Model(design), run = Run {}
+  var built = Built(design, ticks_per_turn: 5), model = Model(design), run = Run {}
   for _ in 0..6 {
     // Trips are mostly left to work the clutches by themselves.
     if design.trips.is_empty() or rng.below(4) == 0 { model.engaged = built.shift(edit rng) }
@@ -307,7 +308,7 @@ fn compare_locks_in_a_run(seed: Int) -> Locks {
     random_knot(edit rng, shaft_count, least_teeth)
   }
 
-  var built = design.build(ticks_per_turn: 12), seen = Locks {}
+  var built = Built(design, ticks_per_turn: 12), seen = Locks {}
   for _ in 0..4 {
     engaged = built.shift(edit rng)
     _ = compare_locks(design, built, engaged)
@@ -331,7 +332,7 @@ test "a shaft is locked exactly when the model can't turn it, by parts with no b
 test "so it is in the settings that trips leave" (seed: Int) {
   var rng = random.new(seed)
   design = random_toy(edit rng)
-  var built = design.build(ticks_per_turn: 12)
+  var built = Built(design, ticks_per_turn: 12)
   for _ in 0..3 {
     _ = built.turn(rng.below(16) - 3)
     _ = compare_locks(design, built, built.engaged())
@@ -342,7 +343,7 @@ test "so it is at the angles that a hand leaves" (seed: Int) {
   var rng = random.new(seed)
   shaft_count = 4 + rng.below(6)
   design = random_knot(edit rng, shaft_count, least_teeth: 2)
-  var built = design.build(ticks_per_turn: 12)
+  var built = Built(design, ticks_per_turn: 12)
   for _ in 0..3 {
     _ = built.set(2 + rng.below(shaft_count - 2), Fraction(rng.below(49) - 24, 12))
     engaged = built.shift(edit rng)

@@ -1,6 +1,8 @@
 import clockwork { Clutch, Fraction, Jam, Kit, Machine, Refusal, Sector, Shaft, crank }
 import random
-import ./designs { add_dying_bounce, add_swinging_wheels, dying_bounce, random_rocking, tiny_swing }
+import ./builders { Assembled }
+import ./generators { random_rocking }
+import ./toys { add_dying_bounce, add_swinging_wheels, dying_bounce, tiny_swing }
 
 test "wheels that bounce without end stop the crank, until it's reversed" {
   var machine = Machine(dying_bounce(), ticks_per_turn: 10)
@@ -61,7 +63,7 @@ test "a driver that rocks as it creeps past an edge doesn't chatter" {
 // The limit is far below the number of times that these drivers come back to an edge in the tick.
 test "wheels that don't steer their own drivers never chatter, however they rock" (seed: Int) {
   var rng = random.new(seed)
-  assembled = random_rocking(edit rng).kit()
+  assembled = Assembled(random_rocking(edit rng))
   var machine = Machine(assembled.kit, ticks_per_turn: 1, max_rebounds: 4)
   for ticks in [2, -4] { expect machine.turn(ticks) succeeds }
 }

@@ -3,7 +3,8 @@
 
 import clockwork { Clutch, Fraction, Kit, Machine, Sector, Shaft, crank, frame }
 import random
-import ./designs { Cog, Design, Part }
+import ./builders { Assembled }
+import ./generators { random_gearbox }
 
 // A kit, and the clutches that are engaged from the start.
 data Rig { kit: Kit, engaged: List<Clutch> = [] }
@@ -52,46 +53,6 @@ fn Rig.show_by_ratchet(take self, driver: Shaft, casing: Shaft) -> Show {
   @show(main_shaft, casing)
 }
 
-// Returns planetaries that are tied to each other and to the frame in any way. Some of their shafts
-// may be left loose, and they may jam.
-fn random_gearbox(edit rng: random.Rng) -> Design {
-  var parts = List<Part>(), shaft_count = 2
-  for _ in 0..1 + rng.below(3) {
-    from = rng.below(shaft_count)
-    var ends = [if from == 1 { 0 } else { from }, shaft_count, shaft_count + 1]
-    rng.shuffle(edit ends)
-    cogs = ends.map(shaft => Cog { shaft, teeth: 1 + rng.below(4) })
-    planetary: Part = :planetary(cogs[0], cogs[1], ends[2])
-    parts.push(planetary)
-    shaft_count += 2
-
-    // A twin on the same two shafts has a third that's fixed, even if those two are loose.
-    if rng.below(4) == 0 {
-      to = List.filled_by(shaft_count, shaft => if shaft < shaft_count - 2 {
-        shaft_count
-      } else {
-        shaft
-      })
-
-      parts.push(planetary.moved(to))
-      shaft_count += 1
-    }
-  }
-
-  for _ in 0..rng.below(4) {
-    a = Cog { shaft: 2 + rng.below(shaft_count - 2), teeth: 1 + rng.below(4) }
-    b = Cog { shaft: 2 + rng.below(shaft_count - 2), teeth: 1 + rng.below(4) }
-    parts.push(match rng.below(3) {
-      0 => :clutch(a.shaft, 1)
-      1 => :clutch(a.shaft, b.shaft)
-      else => :mesh(a, b)
-    })
-  }
-
-  rng.shuffle(edit parts)
-  Design { shaft_count, parts, bells: [] }
-}
-
 test "any shaft whose speed a gearbox fixes drives a scene as cheaply as the crank" (seed: Int) {
   try_gearbox(seed)
 }
@@ -100,7 +61,7 @@ test "so does one that's the mean of two loose shafts" { try_gearbox(seed: 35150
 
 fn try_gearbox(seed: Int) {
   var rng = random.new(seed)
-  gearbox = random_gearbox(edit rng).kit()
+  gearbox = Assembled(random_gearbox(edit rng))
   rig = Rig { kit: gearbox.kit, engaged: gearbox.clutches.values() }
   var machine = rig.start()
   motion = machine.forecast(:forward) catch _ { return }

@@ -1,13 +1,15 @@
 // Which way a driver goes from an edge of its teeth, when differentials leave it a choice.
 
 import random
-import ./designs { Cog, Design, Index, random_web }
+import ./builders { Built }
+import ./designs { Cog, Design, Index }
+import ./generators { random_web }
 
 // Adds a wheel as the part with this number, and returns which way its driver starts to turn.
 fn heading(web: Design, number: Int, index: Index) -> Int? {
   var design = copy web
   design.parts.insert(number, :intermittent(index))
-  var built = design.build(ticks_per_turn: 1)
+  var built = Built(design, ticks_per_turn: 1)
   motion = built.machine.forecast(:forward) catch _ { return none }
   motion.speed(built.shafts[index.driver.shaft]).sign()
 }
@@ -43,7 +45,7 @@ test "so does each of any number that are on their edges together" (seed: Int) {
     ways.push((design.add_beside(on_edge)[index.driver.shaft], way))
   }
 
-  var built = design.build(ticks_per_turn: 1 << 40)
+  var built = Built(design, ticks_per_turn: 1 << 40)
   motion = built.machine.forecast(:forward)
   built.machine.turn(1)
   for (driver, way) in ways {

@@ -1,6 +1,7 @@
 import clockwork { Fraction, Jam, Kit, Machine, Motion, Sector, crank, frame }
 import random
-import ./designs { random_web }
+import ./builders { Assembled }
+import ./generators { random_web }
 
 test "a forecast gives ratios and jams, and moves nothing" {
   var kit = Kit()
@@ -65,7 +66,7 @@ test "a shaft is loose exactly when more friction on it would change the motion"
     design.parts.push(:ratchet(driver, wheel))
   }
 
-  assembled = design.kit()
+  assembled = Assembled(design)
   motion = forward(assembled.kit) catch _ { return }
   for shaft in assembled.shafts {
     // A fan that's geared up adds to the drag on its shaft, and holds nothing.

@@ -3,7 +3,9 @@
 import clockwork { Change, Clutch, Direction, Fraction, Jam, Machine, Refusal, Shaft, Strike }
 import random
 import /bench/display { Display }
-import ./designs { Design, random_crowd, random_design, random_steering, random_toy, random_tree }
+import ./builders { Assembled }
+import ./designs { Design }
+import ./generators { random_crowd, random_design, random_steering, random_toy, random_tree }
 
 type Forecast = moves(List<Fraction>, List<Shaft>) | jams(Jam)
 
@@ -77,7 +79,7 @@ test "so does one that's set by hand" (seed: Int) {
 }
 
 fn play_twins(design: Design, limit: Size, edit rng: random.Rng, uses_hand: Bool = false) {
-  built = design.kit()
+  built = Assembled(design)
   var twins = Twins {
     busy: Machine(built.kit, ticks_per_turn: 7, max_solutions: limit),
     quiet: Machine(built.kit, ticks_per_turn: 7, max_solutions: 1 << 40),

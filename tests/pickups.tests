@@ -3,7 +3,8 @@
 
 import clockwork { Fraction, Kit, Machine, Sector, Shaft, crank }
 import random
-import ./designs { random_pickups }
+import ./builders { Built }
+import ./generators { random_pickups }
 
 data Counter { digits: List<Shaft>, pinions: List<Shaft> = [] }
 
@@ -71,7 +72,7 @@ test "a bar picks up all its cams, by hand or by the crank" {
 test "any tree of such wheels makes its one motion, in whatever order it was built" (seed: Int) {
   var rng = random.new(seed)
   (design, speeds) = random_pickups(edit rng, count: 32)
-  var built = design.build(ticks_per_turn: 360)
+  var built = Built(design, ticks_per_turn: 360)
   motion = built.machine.forecast(:forward)
   expect built.shafts.map(shaft => motion.speed(shaft)) == speeds.map(speed => Fraction(speed))
   built.machine.turn(1)

@@ -2,7 +2,9 @@
 
 import clockwork { Fraction, Jam }
 import random
-import ./designs { Built, Cog, Design, Index, random_crowd, random_design, random_toy, random_tree }
+import ./builders { Built }
+import ./designs { Cog, Design, Index }
+import ./generators { random_crowd, random_design, random_toy, random_tree }
 
 fn teeth_passed(cog: Cog, angles: [Fraction]) -> Fraction {
   angles[cog.shaft].mul(Fraction(cog.teeth))
@@ -53,7 +55,7 @@ test "nor do they among more than 31 intermittent wheels" (seed: Int) {
 }
 
 fn expect_rules_kept(design: Design, edit rng: random.Rng) {
-  var built = design.build(ticks_per_turn: 5)
+  var built = Built(design, ticks_per_turn: 5)
   for _ in 0..12 {
     engaged = built.shift(edit rng)
     ticks = rng.below(25) - 12
@@ -76,7 +78,7 @@ test "one call of coarse ticks does the same as many calls of fine ones" (seed: 
   var rng = random.new(seed)
   shaft_count = 3 + rng.below(8)
   design = random_design(edit rng, shaft_count)
-  var coarse = design.build(ticks_per_turn: 2), fine = design.build(ticks_per_turn: 2 * 21)
+  var coarse = Built(design, ticks_per_turn: 2), fine = Built(design, ticks_per_turn: 2 * 21)
   for _ in 0..8 {
     var same_rng = copy rng
     expect coarse.shift(edit rng) == fine.shift(edit same_rng)
@@ -95,7 +97,7 @@ test "with trips, a clutch changes only as is listed, and never slips while it's
 ) {
   var rng = random.new(seed)
   design = random_toy(edit rng)
-  var built = design.build(ticks_per_turn: 24)
+  var built = Built(design, ticks_per_turn: 24)
   _ = built.shift(edit rng)
   for _ in 0..100 {
     (before, engaged) = (built.angles(), built.engaged())
@@ -128,7 +130,7 @@ fn jam_in_turn(edit built: Built, ticks: Int) -> Jam? {
 test "the size of a tick doesn't change what trips do, short of chatter" (seed: Int) {
   var rng = random.new(seed)
   design = random_toy(edit rng)
-  var coarse = design.build(ticks_per_turn: 2), fine = design.build(ticks_per_turn: 2 * 18)
+  var coarse = Built(design, ticks_per_turn: 2), fine = Built(design, ticks_per_turn: 2 * 18)
   for _ in 0..8 {
     ticks = rng.below(9) - 3
     var jam: Jam? = none
@@ -159,7 +161,7 @@ fn any_design(edit rng: random.Rng) -> Design {
 test "a setting by hand is exact, slips nothing, and leaves the strikes and changes" (seed: Int) {
   var rng = random.new(seed)
   design = any_design(edit rng)
-  var built = design.build(ticks_per_turn: 5)
+  var built = Built(design, ticks_per_turn: 5)
   for _ in 0..8 {
     _ = built.turn(rng.below(9) - 2)
     engaged = built.shift(edit rng)

@@ -2,7 +2,9 @@
 
 import clockwork { Direction, Fraction, Jam, Kit, Machine, Sector, Shaft, crank, frame }
 import random
-import ./designs { Built, Design, random_steering, random_toy, random_tree, random_wavering }
+import ./builders { Built }
+import ./designs { Design }
+import ./generators { random_steering, random_toy, random_tree, random_wavering }
 
 // A scene that has two motions once its carrier has left an edge. It keeps to the first unless it's
 // made to pick again, and the second jams. `spare` is joined to nothing.
@@ -115,7 +117,7 @@ fn expect_as_alone(group: Design, edit rng: random.Rng) {
   var design = copy other
   shafts = design.add_beside(group)
   own_shafts = List.filled_by(group.shaft_count, shaft => shaft)
-  var alone = group.build(ticks_per_turn: 24), both = design.build(ticks_per_turn: 24)
+  var alone = Built(group, ticks_per_turn: 24), both = Built(design, ticks_per_turn: 24)
   for _ in 0..12 {
     // If only the other group stops the crank from starting, it's as if it hadn't been tried.
     (ticks, before) = (rng.below(7) - 2, copy alone)
