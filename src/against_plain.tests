@@ -3,6 +3,7 @@
 import random
 import /bench/display { Display, Layout }
 import /tests/builders { Assembled }
+import /tests/calls { Forecast, jam_in }
 import /tests/designs { Design }
 import /tests/generators {
   add_trips, random_crowd, random_design, random_toy, random_tree, random_wavering,
@@ -23,11 +24,6 @@ fn Pair.new(design: Kit, ticks_per_turn: Int, max_rebounds: Size = 100) -> Pair 
     plain: PlainMachine(design, ticks_per_turn, max_rebounds),
     shafts: List.filled_by(design.shaft_count, index => Shaft { index }),
   }
-}
-
-fn jam_in(work: fn() fails Jam) -> Jam? {
-  work() catch jam { return jam }
-  none
 }
 
 fn Pair.set_clutch(edit self, clutch: Clutch, is_engaged: Bool) {
@@ -51,8 +47,6 @@ fn Pair.set_angle(edit self, shaft: Shaft, angle: Fraction) {
     @plain.stand_at(shaft, @shafts.map(other => @tuned.angle(other)))
   }
 }
-
-type Forecast = moves(List<Fraction>, List<Shaft>) | jams(Jam)
 
 // The work returns the motion that each shaft follows.
 fn forecast_of(shafts: [Shaft], work: fn() -> List<Frozen<Motion>> fails Jam) -> Forecast {

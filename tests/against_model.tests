@@ -1,6 +1,6 @@
 import clockwork { Fraction }
 import random
-import ./builders { Built }
+import ./builders { Built, number_of }
 import ./designs { Design }
 import ./generators {
   random_adder, random_crowd, random_design, random_knot, random_steering, random_toy, random_tree,
@@ -47,7 +47,7 @@ fn forecast(edit built: Built, direction: Int) -> Motion? {
 
 fn turn(edit built: Built, ticks: Int) -> (Ending, List<Int>) {
   built.machine.turn(ticks) catch jam {
-    parts = jam.parts.map(name => name.to_int() else panic("a part's name is its number"))
+    parts = jam.parts.map(number_of)
     return (if jam.cause == :conflict { :jammed } else { :chattering }, parts)
   }
 
@@ -60,7 +60,7 @@ fn strikes(edit built: Built) -> List<(Int, Ratio)> {
 
 fn changes(edit built: Built, design: Design) -> List<Change> {
   built.machine.take_changes().map(change => Change {
-    trip: (change.trip.to_int() else panic("a trip's name is its number")) - design.parts.size,
+    trip: number_of(change.trip) - design.parts.size,
     clutch: design.clutches().first_where(part => built.clutches[part] == change.clutch)
       else panic("it's there"),
     is_engaged: change.is_engaged,
@@ -88,7 +88,7 @@ fn compare_setting(edit built: Built, edit model: Model, edit rng: random.Rng) -
   some(:conflict(names)) = refusal else return :chattered
 
   // With the crank held, the named parts stop it somewhere, and wouldn't without any one of them.
-  blamed = names.map(name => name.to_int() else panic("a part's name is its number"))
+  blamed = names.map(number_of)
   holder = start.design.parts.size - 1
   expect blamed == model.parts_in_play().filter(part => blamed.has(part))
   expect start.could_end(sign, plain(size), :jammed, end => {
@@ -282,7 +282,7 @@ fn compare_locks(design: Design, built: Built, engaged: [Int]) -> List<List<Int>
 
   List.filled_by(design.shaft_count, shaft => {
     names = built.machine.locking_parts(built.shafts[shaft])
-    parts = names.map(name => name.to_int() else panic("a part's name is its number"))
+    parts = names.map(number_of)
     expect parts.is_empty() != locked.has(shaft)
 
     // They all count, come in order, lock it by themselves, and wouldn't without any one of them.

@@ -2,6 +2,7 @@
 
 import clockwork { Clutch, Fraction, Kit, Machine, Refusal, Sector, Shaft, crank }
 import random
+import ./calls { jam_in, refusal_of }
 import ./designs { Cog, Design }
 
 // Each part is named by its number, and `clutches` goes by those numbers too. The trips' numbers
@@ -51,6 +52,8 @@ pub fn Assembled.new(design: Design) -> Assembled {
   Assembled { kit, shafts, clutches }
 }
 
+pub fn number_of(name: Text) -> Int { name.to_int() else panic("each name is a number") }
+
 fn twelfths(pins: [Int]) -> List<Fraction> { pins.map(pin => Fraction(pin, 12)) }
 
 fn Cog.on(self, shafts: [Shaft]) -> clockwork.Gear { shafts[@shaft].gear(@teeth) }
@@ -64,16 +67,12 @@ pub fn Built.engaged(self) -> List<Int> {
 
 // Turns the crank, and returns the numbers of the parts in a jam.
 pub fn Built.turn(edit self, ticks: Int) -> List<Int>? {
-  @machine.turn(ticks) catch jam {
-    return jam.parts.map(name => name.to_int() else panic("a part's name is its number"))
-  }
-
-  none
+  jam = try jam_in(() => @machine.turn(ticks))
+  jam.parts.map(number_of)
 }
 
 pub fn Built.set(edit self, shaft: Int, angle: Fraction) -> Refusal? {
-  @machine.set_angle(@shafts[shaft], angle) catch refusal { return refusal }
-  none
+  refusal_of(edit @machine, @shafts[shaft], angle)
 }
 
 // Sets the clutches at random, and returns the numbers of those that are engaged.

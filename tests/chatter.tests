@@ -1,6 +1,7 @@
 import clockwork { Clutch, Fraction, Jam, Kit, Machine, Refusal, Sector, Shaft, crank }
 import random
 import ./builders { Assembled }
+import ./calls { start }
 import ./generators { random_rocking }
 import ./toys { add_dying_bounce, add_swinging_wheels, dying_bounce, tiny_swing }
 
@@ -39,6 +40,16 @@ test "a driver that's only fast doesn't chatter" {
   expect machine.angle(wheel) == Fraction(100)
 }
 
+// Adds a driver that rocks with an arm, while a shaft that's geared down from the crank carries it
+// slowly forward. Returns the wheel that its sector steps.
+fn add_creeping_driver(edit kit: Kit, arm: Shaft, reduction: Int, teeth: Int) -> Shaft {
+  [slow, driver, wheel] = [kit.shaft(), kit.shaft(), kit.shaft()]
+  kit.chain("creep", crank.gear(1), slow.gear(reduction))
+  kit.differential("sum", arm, slow, carrier: driver)
+  kit.intermittent("index", driver.gear(teeth), Sector { first: -1, teeth: 8 }, wheel.gear(20))
+  wheel
+}
+
 // An arm rocks 200 times in each turn of the crank, while a differential carries it slowly past the
 // start of a sector. So it spends less and less time outside the teeth, and then stays in them.
 test "a driver that rocks as it creeps past an edge doesn't chatter" {
@@ -49,10 +60,7 @@ test "a driver that rocks as it creeps past an edge doesn't chatter" {
   kit.intermittent("down", fast.gear(20), Sector { first: 0, teeth: 10 }, arm.gear(40), :free)
   kit.intermittent("up", mirror.gear(20), Sector { first: 0, teeth: 10 }, arm.gear(40), :free)
 
-  [slow, driver, wheel] = [kit.shaft(), kit.shaft(), kit.shaft()]
-  kit.chain("creep", crank.gear(1), slow.gear(5))
-  kit.differential("sum", arm, slow, carrier: driver)
-  kit.intermittent("index", driver.gear(16), Sector { first: -1, teeth: 8 }, wheel.gear(20))
+  wheel = add_creeping_driver(edit kit, arm, reduction: 5, teeth: 16)
 
   ticks_per_turn = each(1, 360)
   var machine = Machine(kit, ticks_per_turn)
@@ -89,12 +97,6 @@ fn bouncing_trips(between: fn(edit Kit, Shaft, Clutch)) -> (Kit, List<Clutch>) {
   kit.trip("y3", y, xb, releases_at: zero)
   kit.trip("y4", y, yf, releases_at: zero)
   (kit, [xf, yb])
-}
-
-fn start(kit: Kit, engaged: [Clutch], max_rebounds: Size = 100) -> Machine {
-  var machine = Machine(kit, ticks_per_turn: 1, max_rebounds)
-  for clutch in engaged { machine.set_clutch(clutch, true) }
-  machine
 }
 
 fn chatter_in(edit machine: Machine) -> Text {
@@ -207,10 +209,7 @@ test "nor do trips that swing an arm steadily, however small the swing" {
 test "nor does a driver that such an arm rocks as it creeps past an edge" {
   var kit = Kit()
   (arm, up) = add_swinging_arm(edit kit, reach: Fraction(1, 800))
-  [slow, driver, wheel] = [kit.shaft(), kit.shaft(), kit.shaft()]
-  kit.chain("creep", crank.gear(1), slow.gear(1000))
-  kit.differential("sum", arm, slow, carrier: driver)
-  kit.intermittent("index", driver.gear(3200), Sector { first: -1, teeth: 8 }, wheel.gear(20))
+  wheel = add_creeping_driver(edit kit, arm, reduction: 1000, teeth: 3200)
 
   var machine = start(kit, engaged: [up], max_rebounds: each(4, 100))
   expect machine.turn(1) succeeds
@@ -224,7 +223,6 @@ test "an arm that swings steadily doesn't hide chatter, and isn't named in it" {
   expect chatter_in(edit machine) == "sector 0 sector 1"
 }
 
-// This is the creeping driver above, but its arm is rocked by clutches.
 test "a driver that trips rock as it creeps past an edge doesn't chatter" {
   var kit = Kit()
   [fast, mirror, arm] = [kit.shaft(), kit.shaft(), kit.shaft()]
@@ -234,10 +232,7 @@ test "a driver that trips rock as it creeps past an edge doesn't chatter" {
   kit.trip("lower", fast, down, engages_at: [Fraction(0)], releases_at: [Fraction(1, 2)])
   kit.trip("raise", fast, up, engages_at: [Fraction(1, 2)], releases_at: [Fraction(0)])
 
-  [slow, driver, wheel] = [kit.shaft(), kit.shaft(), kit.shaft()]
-  kit.chain("creep", crank.gear(1), slow.gear(5))
-  kit.differential("sum", arm, slow, carrier: driver)
-  kit.intermittent("index", driver.gear(16), Sector { first: -1, teeth: 8 }, wheel.gear(20))
+  wheel = add_creeping_driver(edit kit, arm, reduction: 5, teeth: 16)
 
   var machine = start(kit, engaged: [down], max_rebounds: 4)
   expect machine.turn(1) succeeds

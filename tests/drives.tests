@@ -4,16 +4,11 @@
 import clockwork { Clutch, Fraction, Kit, Machine, Sector, Shaft, crank, frame }
 import random
 import ./builders { Assembled }
+import ./calls { start }
 import ./generators { random_gearbox }
 
 // A kit, and the clutches that are engaged from the start.
 data Rig { kit: Kit, engaged: List<Clutch> = [] }
-
-fn Rig.start(self) -> Machine {
-  var machine = Machine(@kit, ticks_per_turn: 1)
-  for clutch in @engaged { machine.set_clutch(clutch, true) }
-  machine
-}
 
 // Adds a shaft that turns once while this one goes through the angle.
 fn Rig.gear_down(edit self, shaft: Shaft, angle: Fraction) -> Shaft {
@@ -42,7 +37,7 @@ fn Rig.show(take self, main_shaft: Shaft, casing: Shaft = frame) -> Show {
   @kit.ratchet("slipping", wheels[0], unused)
   @engaged.push(@kit.clutch("brake", unused, casing))
 
-  var machine = @start()
+  var machine = start(@kit, @engaged)
   for ticks in [6, -3] { machine.turn(ticks) }
   Show { angles: wheels.map(wheel => machine.angle(wheel)), solutions: machine.solutions_kept() }
 }
@@ -63,7 +58,7 @@ fn try_gearbox(seed: Int) {
   var rng = random.new(seed)
   gearbox = Assembled(random_gearbox(edit rng))
   rig = Rig { kit: gearbox.kit, engaged: gearbox.clutches.values() }
-  var machine = rig.start()
+  var machine = start(rig.kit, rig.engaged)
   motion = machine.forecast(:forward) catch _ { return }
   fixed = gearbox.shafts[2..].filter(shaft => {
     motion.speed(shaft).sign() != 0 and not motion.loose_shafts().has(shaft)

@@ -4,10 +4,9 @@ import clockwork { Change, Clutch, Direction, Fraction, Jam, Machine, Refusal, S
 import random
 import /bench/display { Display }
 import ./builders { Assembled }
+import ./calls { Forecast, jam_in, refusal_of }
 import ./designs { Design }
 import ./generators { random_crowd, random_design, random_steering, random_toy, random_tree }
-
-type Forecast = moves(List<Fraction>, List<Shaft>) | jams(Jam)
 
 fn forecast(edit machine: Machine, shafts: [Shaft], direction: Direction) -> Forecast {
   motion = machine.forecast(direction) catch jam { return :jams(jam) }
@@ -17,10 +16,9 @@ fn forecast(edit machine: Machine, shafts: [Shaft], direction: Direction) -> For
 data Outcome { jam: Jam?, angles: List<Fraction>, strikes: List<Strike>, changes: List<Change> }
 
 fn turn(edit machine: Machine, shafts: [Shaft], ticks: Int) -> Outcome {
-  var found: Jam? = none
-  machine.turn(ticks) catch jam { found = jam }
+  jam = jam_in(() => machine.turn(ticks))
   angles = shafts.map(shaft => machine.angle(shaft))
-  Outcome { jam: found, angles, strikes: machine.take_strikes(), changes: machine.take_changes() }
+  Outcome { jam, angles, strikes: machine.take_strikes(), changes: machine.take_changes() }
 }
 
 // Two machines that get the same calls, but `busy` also forecasts after every turn.
@@ -29,11 +27,6 @@ data Twins { busy: Machine, quiet: Machine, shafts: List<Shaft>, limit: Size }
 fn Twins.set_clutch(edit self, clutch: Clutch, is_engaged: Bool) {
   @busy.set_clutch(clutch, is_engaged)
   @quiet.set_clutch(clutch, is_engaged)
-}
-
-fn refusal_of(edit machine: Machine, shaft: Shaft, angle: Fraction) -> Refusal? {
-  machine.set_angle(shaft, angle) catch refusal { return refusal }
-  none
 }
 
 fn Twins.set_angle(edit self, shaft: Shaft, angle: Fraction) {

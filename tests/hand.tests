@@ -1,6 +1,7 @@
 // Setting a shaft by hand.
 
 import clockwork { Clutch, Fraction, Jam, Kit, Machine, Refusal, Sector, Shaft, crank, frame }
+import ./calls { changes, strikes }
 
 // A machine in which the clutch `go` joins the crank to a figure.
 data Toy { machine: Machine, figure: Shaft, go: Clutch }
@@ -31,14 +32,6 @@ fn Toy.run(edit self, ticks: Int) {
   @machine.set_clutch(@go, true)
   @machine.turn(ticks)
   @machine.set_clutch(@go, false)
-}
-
-fn strikes(edit machine: Machine) -> Text {
-  machine.take_strikes().map(strike => "{strike.crank_angle}").join(", ")
-}
-
-fn changes(edit machine: Machine) -> Text {
-  machine.take_changes().map(change => "{change.trip} at {change.crank_angle}").join(", ")
 }
 
 test "a figure is set to exactly the angle asked for, and the crank stays where it is" {

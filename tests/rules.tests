@@ -3,6 +3,7 @@
 import clockwork { Fraction, Jam }
 import random
 import ./builders { Built }
+import ./calls { jam_in }
 import ./designs { Cog, Design, Index }
 import ./generators { random_crowd, random_design, random_toy, random_tree }
 
@@ -122,11 +123,6 @@ test "with trips, a clutch changes only as is listed, and never slips while it's
   }
 }
 
-fn jam_in_turn(edit built: Built, ticks: Int) -> Jam? {
-  built.machine.turn(ticks) catch jam { return jam }
-  none
-}
-
 test "the size of a tick doesn't change what trips do, short of chatter" (seed: Int) {
   var rng = random.new(seed)
   design = random_toy(edit rng)
@@ -134,8 +130,8 @@ test "the size of a tick doesn't change what trips do, short of chatter" (seed: 
   for _ in 0..8 {
     ticks = rng.below(9) - 3
     var jam: Jam? = none
-    for _ in 0..ticks.abs() * 18 { jam = jam_in_turn(edit fine, ticks.sign()) }
-    coarse_jam = jam_in_turn(edit coarse, ticks)
+    for _ in 0..ticks.abs() * 18 { jam = jam_in(() => fine.machine.turn(ticks.sign())) }
+    coarse_jam = jam_in(() => coarse.machine.turn(ticks))
     if coarse_jam?.cause == :chatter { return }
 
     expect coarse_jam == jam and coarse.angles() == fine.angles()

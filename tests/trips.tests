@@ -1,12 +1,5 @@
 import clockwork { Change, Clutch, Fraction, Jam, Kit, Machine, Sector, Shaft, crank, frame }
-
-fn changes(edit machine: Machine) -> Text {
-  machine.take_changes().map(change => "{change.trip} at {change.crank_angle}").join(", ")
-}
-
-fn strikes(edit machine: Machine) -> List<Fraction> {
-  machine.take_strikes().map(strike => strike.crank_angle)
-}
+import ./calls { changes, strikes }
 
 test "a figure that stops itself makes exactly one turn, whatever the size of a tick" {
   var kit = Kit()
@@ -29,7 +22,7 @@ test "a figure that stops itself makes exactly one turn, whatever the size of a 
     Change { trip: "stop", clutch: go, is_engaged: false, crank_angle: Fraction(69, 14) },
   ]
 
-  expect strikes(edit machine) == [Fraction(13, 14), Fraction(69, 14)]
+  expect strikes(edit machine) == "13/14, 69/14"
   expect machine.take_changes().is_empty()
 
   machine.turn(3992 * ticks_per_turn)
@@ -170,7 +163,7 @@ test "a trip can lock its own shaft while the crank turns on, and a bell there s
   // The shorter turn ends on the pin.
   ticks = each(5, 12)
   machine.turn(ticks)
-  expect changes(edit machine) == "up at 5/12" and strikes(edit machine) == [Fraction(5, 12)]
+  expect changes(edit machine) == "up at 5/12" and strikes(edit machine) == "5/12"
   expect machine.locked_shafts() == [left, slow, out]
   expect machine.forecast(:forward).loose_shafts().is_empty()
   for shaft in [left, slow, out] {
@@ -179,7 +172,7 @@ test "a trip can lock its own shaft while the crank turns on, and a bell there s
 
   machine.turn(12 - ticks)
   expect machine.angle(left) == Fraction(1, 3) and machine.angle(right) == Fraction(5, 3)
-  expect changes(edit machine) == "" and strikes(edit machine).is_empty()
+  expect changes(edit machine) == "" and strikes(edit machine) == ""
 }
 
 test "trips shift a planetary gearbox that steps a dial, whatever the tick or room for solutions" {
