@@ -92,10 +92,10 @@ fn play_at_random(
   }
 }
 
-test "small tangled mechanisms do the same in both" (seed: Int) { play_tangled(seed) }
+test "small tangled mechanisms agree with the plain machine" (seed: Int) { play_tangled(seed) }
 
 // This one goes another way if its tangle is solved alone.
-test "so does a tangle that's on an edge while a wheel that feeds it is too" {
+test "a tangle on an edge, fed by a wheel that's on one too, agrees with the plain machine" {
   play_tangled(seed: -427873671)
 }
 
@@ -106,7 +106,7 @@ fn play_tangled(seed: Int) {
   play_at_random(design, edit rng, ticks_per_turn: 1 + rng.below(12))
 }
 
-test "branching mechanisms with short and long numbers do the same in both" (seed: Int) {
+test "branching toys with short and long numbers agree with the plain machine" (seed: Int) {
   var rng = random.new(seed)
   shaft_count = 3 + rng.below(16)
   least_teeth = rng.choice([2, 8, 90, 1 << 10, 1 << 20, 1 << 40]) else panic("there are some")
@@ -115,14 +115,14 @@ test "branching mechanisms with short and long numbers do the same in both" (see
   play_at_random(design, edit rng, ticks_per_turn)
 }
 
-test "so do mechanisms whose phases take two or three words" (seed: Int) {
+test "mechanisms whose phases take two or three words agree with the plain machine" (seed: Int) {
   var rng = random.new(seed)
   wheel_count = 32 + rng.below(40)
   design = random_crowd(edit rng, wheel_count)
   play_at_random(design, edit rng, ticks_per_turn: 7)
 }
 
-test "so do toys with trips, and their chatter" (seed: Int) {
+test "toys with trips, and their chatter, agree with the plain machine" (seed: Int) {
   var rng = random.new(seed)
   design = random_toy(edit rng)
   ticks_per_turn = rng.choice([1, 2, 12, 360]) else panic("there are some")
@@ -131,7 +131,7 @@ test "so do toys with trips, and their chatter" (seed: Int) {
 
 // These don't reverse themselves. One that does can be left with a swing of a few ticks, and then a
 // turn has more changes than could ever be listed.
-test "so do branching toys with trips, when times are long" (seed: Int) {
+test "branching toys with trips agree with the plain machine when times are long" (seed: Int) {
   var rng = random.new(seed)
   shaft_count = 3 + rng.below(10)
   var design = random_tree(edit rng, shaft_count, least_teeth: 8)
@@ -139,7 +139,7 @@ test "so do branching toys with trips, when times are long" (seed: Int) {
   play_at_random(design, edit rng, ticks_per_turn: 1 << 62)
 }
 
-test "so do toys that are set by hand between their turns, often onto pins and edges" (seed: Int) {
+test "toys set by hand, often onto pins and edges, agree with the plain machine" (seed: Int) {
   var rng = random.new(seed)
   shaft_count = 3 + rng.below(10)
   design = match rng.below(3) {
@@ -152,7 +152,7 @@ test "so do toys that are set by hand between their turns, often onto pins and e
   play_at_random(design, edit rng, ticks_per_turn, uses_hand: true)
 }
 
-test "so do separate groups that each have a choice of motions" (seed: Int) {
+test "separate groups with a choice of motions agree with the plain machine" (seed: Int) {
   var rng = random.new(seed)
   for _ in 0..10 {
     var design = random_wavering(edit rng)
@@ -162,7 +162,7 @@ test "so do separate groups that each have a choice of motions" (seed: Int) {
   }
 }
 
-test "chatter stops both at the same place, again and again" {
+test "chatter stops the crank where it does in the plain machine, again and again" {
   ticks_per_turn = each(1, 10, 1000)
   var pair = Pair(dying_bounce(), ticks_per_turn, max_rebounds: each(0, 1, 5))
   for _ in 0..3 {
@@ -173,7 +173,7 @@ test "chatter stops both at the same place, again and again" {
   }
 }
 
-test "so does a steady swing that's too small" {
+test "a steady swing that's too small stops the crank where it does in the plain machine" {
   var design = Kit()
   _ = add_swinging_wheels(edit design, kit.crank, teeth: 1 << 20, gearing: 100)
   var pair = Pair(design, ticks_per_turn: 10, max_rebounds: each(5, 100))
@@ -182,7 +182,7 @@ test "so does a steady swing that's too small" {
   pair.turn(-1)
 }
 
-test "the shop-window display does the same in both, through a jam and a reversal" {
+test "the shop-window display agrees with the plain machine, through a jam and a reversal" {
   set_time_limit(120s)
   window = Display(seed: 1, layout: each(Layout.all))
   var pair = Pair(window.kit, display.ticks_per_turn), jams = 0

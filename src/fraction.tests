@@ -6,11 +6,14 @@ fn is_reduced(got: Fraction, top: big.Integer, bottom: big.Integer) -> Bool {
     and got.numerator().magnitude.gcd(got.denominator().magnitude) == big.Nat.from_u64(1)
 }
 
-test "results are exact and in lowest terms" (x: (Int, Positive), y: (Int, Positive)) {
+test "arithmetic on fractions is exact and in lowest terms" (
+  x: (Int, Positive),
+  y: (Int, Positive),
+) {
   expect_exact(x, y)
 }
 
-test "that holds on both sides of the short path's limit" {
+test "fractions are exact and in lowest terms on both sides of the short path's limit" {
   top = each(-(1 << 31), 1 - (1 << 31), 0, 6, (1 << 31) - 1, 1 << 31)
   bottoms = [1, 4, (1 << 31) - 2, 1 << 31]
   expect_exact((top, each(bottoms)), (each(top, -top, 10), each(bottoms)))

@@ -17,7 +17,7 @@ test "only a tick in which something happens leaves the counting path" {
   expect eventful == [1, 20, 21, 50, 51, 75]
 }
 
-test "so does only a tick in which a pin acts" {
+test "with trips, only a tick in which a pin acts leaves the counting path" {
   var design = Kit()
   figure = design.shaft()
   go = design.clutch("go", crank, figure)

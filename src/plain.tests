@@ -1,5 +1,6 @@
-// The machine as it was first written, to compare the tuned one with. It solves the whole mechanism
-// for each combination, and keeps every angle and time as a Fraction.
+// A slow, plain machine to compare the tuned one with. It solves the whole mechanism for each
+// combination, and keeps every angle and time as a Fraction. It shares the kit and the solver, but
+// repeats the machine's own rules on purpose, so that one slip can't change both.
 
 import ./bells { Bell, Strike }
 import ./fraction { Fraction }

@@ -16,7 +16,11 @@ test "times that are long before time 0 keep their order too" {
   expect Time.of(Fraction(-(1 << 50))).compare(Time.of(Fraction(-3 << 45))) == -1
 }
 
-test "a product is given just when it's whole" (top: u32, bottom: u16, rate: i32) {
+test "the product of a time and a rate is given just when it's whole" (
+  top: u32,
+  bottom: u16,
+  rate: i32,
+) {
   ticks = Fraction(top, 1 + Int(bottom))
   for each_rate in [Int(rate), Int(rate) * (1 + Int(bottom))] {
     expect Time.of(ticks).times(each_rate) == ticks.mul(Fraction(each_rate)).to_int()

@@ -3,11 +3,11 @@ fn near(base: Int, scale: i8, offset: i8) -> big.Integer {
   big.Integer.from_int(base).mul_int(scale).add_int(offset)
 }
 
-test "it agrees with big integers, and equal values are ==" (x: (Int, i8, i8), y: (Int, i8, i8)) {
+test "wholes agree with big integers, and equal ones are ==" (x: (Int, i8, i8), y: (Int, i8, i8)) {
   expect_agreement(near(x.0, x.1, x.2), near(y.0, y.1, y.2))
 }
 
-test "it agrees with them on both sides of 64 and of 128 bits" {
+test "wholes agree with big integers on both sides of 64 and of 128 bits" {
   var numbers = List<big.Integer>()
   for power in [0, 63, 64, 126, 127] {
     for sign in [-1, 1] {

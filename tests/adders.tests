@@ -23,7 +23,7 @@ test "a jam is found promptly when the crank pushes on 24 locked wheels" {
 }
 
 // Trying both sides of every edge would take 2^24 solutions, so the time limit is part of the test.
-test "so is one among wheels that are held in any mix of ways" {
+test "a jam is found promptly among 24 wheels that are held in any mix of ways" {
   var rng = random.new(each(0..10))
   design = random_adder(edit rng, wheel_count: 24)
   var built = Built(design, ticks_per_turn: 360)

@@ -168,21 +168,21 @@ fn any_least_teeth(edit rng: random.Rng) -> Int {
   rng.choice([2, 8, 90, 1 << 20, 1 << 40]) else panic("there are some")
 }
 
-test "so do those of larger tangles, with short and long numbers" (seed: Int) {
+test "larger tangles, with short and long numbers, agree with the model" (seed: Int) {
   var rng = random.new(seed)
   (shaft_count, least_teeth) = (5 + rng.below(8), any_least_teeth(edit rng))
   design = random_design(edit rng, shaft_count, least_teeth)
   _ = compare_runs(design, edit rng)
 }
 
-test "so do those of branching mechanisms" (seed: Int) {
+test "branching mechanisms agree with the model" (seed: Int) {
   var rng = random.new(seed)
   (shaft_count, least_teeth) = (5 + rng.below(12), any_least_teeth(edit rng))
   design = random_tree(edit rng, shaft_count, least_teeth)
   _ = compare_runs(design, edit rng)
 }
 
-test "so do those of a few wheels that differentials add up" (seed: Int) {
+test "a few wheels that differentials add up agree with the model" (seed: Int) {
   var rng = random.new(seed)
   wheel_count = 1 + rng.below(2)
   design = random_adder(edit rng, wheel_count)
@@ -227,7 +227,7 @@ fn compare_toy(seed: Int) -> Run {
   compare_runs(design, edit rng)
 }
 
-test "with trips, the clutches and their changes agree with the model too" (seed: Int) {
+test "toys with trips agree with the model, as do their clutches and changes" (seed: Int) {
   _ = compare_toy(seed)
 }
 
@@ -329,7 +329,7 @@ test "a shaft is locked exactly when the model can't turn it, by parts with no b
   _ = compare_locks_in_a_run(seed)
 }
 
-test "so it is in the settings that trips leave" (seed: Int) {
+test "locks agree with the model in the settings that trips leave" (seed: Int) {
   var rng = random.new(seed)
   design = random_toy(edit rng)
   var built = Built(design, ticks_per_turn: 12)
@@ -339,7 +339,7 @@ test "so it is in the settings that trips leave" (seed: Int) {
   }
 }
 
-test "so it is at the angles that a hand leaves" (seed: Int) {
+test "locks agree with the model at the angles that a hand leaves" (seed: Int) {
   var rng = random.new(seed)
   shaft_count = 4 + rng.below(6)
   design = random_knot(edit rng, shaft_count, least_teeth: 2)

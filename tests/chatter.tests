@@ -129,7 +129,7 @@ test "trips that bounce without end stop the crank, and their changes are kept" 
   expect machine.angle(crank) == stopped_at and machine.take_changes().is_empty()
 }
 
-test "they have the same limit as wheels, and those that bounce together are named together" {
+test "trips chatter at the same limit as wheels, and those that bounce together are named together" {
   (kit, engaged) = bouncing_trips((edit _, _, _) => {})
   (limit, names, stopped_at) = each(
     (0, "y1 y2 y3 y4", Fraction(15, 32)),
@@ -167,7 +167,7 @@ test "a trip whose shaft only goes forward doesn't chatter, however often it act
   expect machine.take_changes().size == 2000 and machine.angle(figure) == Fraction(250)
 }
 
-test "nor does one whose pins come ever sooner" {
+test "a trip whose shaft only goes forward doesn't chatter, even if its pins come ever sooner" {
   var kit = Kit()
   figure = kit.shaft()
   go = kit.clutch("go", crank, figure)
@@ -198,7 +198,7 @@ fn add_swinging_arm(edit kit: Kit, reach: Fraction) -> (Shaft, Clutch) {
   (arm, up)
 }
 
-test "nor do trips that swing an arm steadily, however small the swing" {
+test "trips that swing an arm steadily don't chatter, however small the swing" {
   var kit = Kit()
   (arm, up) = add_swinging_arm(edit kit, reach: Fraction(1, 4000))
   var machine = start(kit, engaged: [up], max_rebounds: each(1, 100))
@@ -206,7 +206,7 @@ test "nor do trips that swing an arm steadily, however small the swing" {
   expect machine.take_changes().size == 4000 and machine.angle(arm) == Fraction(0)
 }
 
-test "nor does a driver that such an arm rocks as it creeps past an edge" {
+test "a driver that a swinging arm rocks as it creeps past an edge doesn't chatter" {
   var kit = Kit()
   (arm, up) = add_swinging_arm(edit kit, reach: Fraction(1, 800))
   wheel = add_creeping_driver(edit kit, arm, reduction: 1000, teeth: 3200)
@@ -293,7 +293,7 @@ test "any wheels that keep bouncing are chatter, by crank or hand, whatever trip
   }
 }
 
-test "so are wheels whose bounces come ever later, and whose numbers grow with each" {
+test "wheels whose bounces come ever later, and whose numbers grow with each, are chatter" {
   set_time_limit(5m)
   var kit = Kit()
   drivers = add_swinging_wheels(edit kit, crank, teeth: 1 << 34, gearing: -10)

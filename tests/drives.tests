@@ -52,7 +52,9 @@ test "any shaft whose speed a gearbox fixes drives a scene as cheaply as the cra
   try_gearbox(seed)
 }
 
-test "so does one that's the mean of two loose shafts" { try_gearbox(seed: 35150010253286) }
+test "a fixed shaft that's the mean of two loose ones drives a scene as cheaply as the crank" {
+  try_gearbox(seed: 35150010253286)
+}
 
 fn try_gearbox(seed: Int) {
   var rng = random.new(seed)

@@ -35,7 +35,9 @@ test "a driver that goes one way both in and out of mesh goes that way from an e
   }
 }
 
-test "so does each of any number that are on their edges together" (seed: Int) {
+test "many drivers on edges together each go the way that they would in and out of mesh" (
+  seed: Int,
+) {
   var rng = random.new(seed)
   var design = Design { shaft_count: 2, parts: [], bells: [] }, ways = List<(Int, Int)>()
   for _ in 0..1 + rng.below(24) {

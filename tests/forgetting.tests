@@ -57,14 +57,14 @@ test "a machine with room for few solutions does the same as one with room for a
   play_twins(design, limit, edit rng)
 }
 
-test "so does one with trips" (seed: Int) {
+test "with trips, room for few solutions gives the same answers as room for all" (seed: Int) {
   var rng = random.new(seed)
   limit = 2 + rng.below(4) * rng.below(10)
   design = random_toy(edit rng)
   play_twins(design, limit, edit rng)
 }
 
-test "so does one that's set by hand" (seed: Int) {
+test "under the hand, room for few solutions gives the same answers as room for all" (seed: Int) {
   var rng = random.new(seed)
   limit = 2 + rng.below(4) * rng.below(10)
   design = random_toy(edit rng)

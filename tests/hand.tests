@@ -44,7 +44,7 @@ test "a figure is set to exactly the angle asked for, and the crank stays where 
   expect toy.angle() == Fraction(-5, 2) and toy.machine.angle(crank) == Fraction(1)
 }
 
-test "no bell strikes, and a pin that it ends on next strikes when it comes round" {
+test "a setting strikes no bell, and a pin that it ends on next strikes when it comes round" {
   ticks_per_turn = each(4, 1, 360)
   var toy = Toy.with_bell(ticks_per_turn)
   toy.set(Fraction(9, 4))
@@ -61,7 +61,7 @@ test "strikes that haven't been taken are kept, and a figure that's set back str
   expect strikes(edit toy.machine) == "1/4, 1/2, 1"
 }
 
-test "no trip acts, whether the figure ends on its pin or passes it" {
+test "a setting works no trip, whether the figure ends on its pin or passes it" {
   var toy = Toy(ticks_per_turn: 4, (kit, figure, go) => {
     kit.trip("start", figure, go, engages_at: [Fraction(1, 4)])
   })
@@ -110,7 +110,7 @@ test "a sector goes by its driver's new angle" {
   expect toy.machine.angle(wheel) == Fraction(-1, 4)
 }
 
-test "the crank and the frame are always refused" {
+test "setting the crank or the frame is always refused" {
   var toy = Toy.bare()
   angle = each(Fraction(1, 2), Fraction(0))
   expect toy.machine.set_angle(crank, angle) fails :is_crank
@@ -130,7 +130,7 @@ test "a refusal says why" {
   expect reason == "while the crank is held, the shaft is stopped by go"
 }
 
-test "gears and engaged clutches take their shafts along, and those ring no bell either" {
+test "a setting takes geared and clutched shafts along, and they work no bell or trip" {
   var kit = Kit()
   [figure, head, hat, cloak] = [kit.shaft(), kit.shaft(), kit.shaft(), kit.shaft()]
   kit.mesh("neck", figure.gear(12), head.gear(30))
@@ -253,7 +253,7 @@ test "a setting can clear a jam or make one, and a refusal leaves it as it was" 
   expect machine.turn(1) fails Jam { parts: ["push", "index"], cause: :conflict }
 }
 
-test "locks go by the new angle" {
+test "locks go by the angle that a shaft has been set to" {
   var kit = Kit()
   [cam, wheel] = [kit.shaft(), kit.shaft()]
   kit.intermittent("index", cam.gear(4), Sector { first: 1, teeth: 2 }, wheel.gear(4))

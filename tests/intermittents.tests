@@ -125,7 +125,7 @@ test "a driver that's only dragged along goes through its teeth" {
   expect machine.angle(wheel) == Fraction(-2, 9)
 }
 
-test "so do several that come to their teeth together" {
+test "several dragged drivers that come to their teeth together go through them" {
   var kit = Kit()
   drivers = List.filled_by(each(2, 3, 12), _ => add_dragged_driver(edit kit).0)
 

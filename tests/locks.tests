@@ -71,7 +71,7 @@ test "a brake locks nothing, whichever end the frame is at" {
   expect machine.locked_shafts().is_empty() and machine.locking_parts(a).is_empty()
 }
 
-test "nor does a rim" {
+test "a wheel that only its rim holds isn't listed as locked" {
   var kit = Kit()
   wheel = kit.shaft()
   kit.intermittent("index", crank.gear(20), Sector { first: 5, teeth: 2 }, wheel.gear(20))

@@ -92,7 +92,7 @@ fn Adder.play(self, edit machine: Machine, habit: Habit, edit rng: random.Rng) {
   machine.turn(1) catch _ { expect habit == :brakes }
 }
 
-test "so does any machine's, whatever is new in each combination that it comes to" {
+test "a machine's memory levels off, whatever is new in each combination that it comes to" {
   set_time_limit(120s)
   (start, habit) = (each(Start.all), each(Habit.all))
   var rng = random.new(1)
@@ -106,7 +106,7 @@ test "so does any machine's, whatever is new in each combination that it comes t
   expect late - new <= (early - new) * 5 / 4
 }
 
-test "so does that of one whose trips keep coming to new settings of its clutches" {
+test "memory levels off when trips keep coming to new settings of the clutches" {
   var kit = Kit()
   for nth, teeth in [23, 29, 31, 37, 41, 43, 47, 53, 59, 61, 67, 71] {
     [cam, figure] = [kit.shaft(), kit.shaft()]
@@ -128,7 +128,7 @@ test "so does that of one whose trips keep coming to new settings of its clutche
   expect late - new <= (early - new) * 5 / 4
 }
 
-test "so does that of one that's set by hand again and again, and never turned" {
+test "memory levels off when a machine is set by hand again and again, and never turned" {
   var kit = Kit()
   [figure, wheel] = [kit.shaft(), kit.shaft()]
   go = kit.clutch("go", crank, figure)

@@ -37,7 +37,7 @@ test "setting back a counter's top digit takes all the others along" {
   counter.expect_set_back(machine)
 }
 
-test "so does a knob on three counters" {
+test "setting back a knob on three counters takes all their digits along" {
   var kit = Kit()
   counters = List.filled_by(3, _ => Counter(edit kit, size: 8))
   knob = kit.shaft()
@@ -69,7 +69,7 @@ test "a bar picks up all its cams, by hand or by the crank" {
   expect cams.all(cam => cranked.angle(cam) == Fraction(1, 8))
 }
 
-test "any tree of such wheels makes its one motion, in whatever order it was built" (seed: Int) {
+test "any tree of wheels that drive their sectors makes its one motion, in any order" (seed: Int) {
   var rng = random.new(seed)
   (design, speeds) = random_pickups(edit rng, count: 32)
   var built = Built(design, ticks_per_turn: 360)

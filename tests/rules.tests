@@ -48,7 +48,7 @@ test "no tooth drifts, no ratchet runs backward, and a jam moves nothing" (seed:
   expect_rules_kept(design, edit rng)
 }
 
-test "nor do they among more than 31 intermittent wheels" (seed: Int) {
+test "nothing slips, and a jam moves nothing, among more than 31 intermittent wheels" (seed: Int) {
   var rng = random.new(seed)
   wheel_count = 32 + rng.below(40)
   design = random_crowd(edit rng, wheel_count)

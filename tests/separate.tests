@@ -35,12 +35,12 @@ test "a scene with a choice of motions keeps to the one that it picked" {
   Scene().expect_undisturbed((edit _) => {})
 }
 
-test "so it does when another shaft is posed" {
+test "a scene keeps its pick when another group's shaft is posed" {
   scene = Scene()
   scene.expect_undisturbed((edit machine) => machine.set_angle(scene.spare, Fraction(1, 4)))
 }
 
-test "so it does when another shaft, or the crank, is braked and let go" {
+test "a scene keeps its pick when another group's shaft, or the crank, is braked and let go" {
   var scene = Scene()
   brake = scene.kit.clutch("brake", each(scene.spare, crank), frame)
   scene.expect_undisturbed((edit machine) => {
@@ -48,14 +48,14 @@ test "so it does when another shaft, or the crank, is braked and let go" {
   })
 }
 
-test "so it does beside a counter" {
+test "a scene keeps its pick beside a counter" {
   var scene = Scene()
   sector = Sector { first: each(1, 5), teeth: 2 }
   scene.kit.intermittent("count", crank.gear(20), sector, scene.spare.gear(20))
   expect scene.expect_undisturbed((edit _) => {}).angle(scene.spare) == Fraction(-1, 10)
 }
 
-test "so it does when another group won't let the crank go back" {
+test "a scene keeps its pick when another group won't let the crank go back" {
   var scene = Scene()
   scene.kit.chain("chain", crank.gear(20), scene.spare.gear(20))
   scene.kit.ratchet("backstop", frame, scene.spare)
@@ -150,7 +150,7 @@ test "while the crank turns, any group moves and is forecast as it would be alon
   expect_as_alone(group, edit rng)
 }
 
-test "so is one that often has a choice of motions" (seed: Int) {
+test "a group that often has a choice moves and is forecast as it would be alone" (seed: Int) {
   var rng = random.new(seed)
   for _ in 0..20 {
     group = random_wavering(edit rng)

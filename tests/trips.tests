@@ -108,7 +108,7 @@ test "a clutch that's both engaged and released ends up released, by the first t
   expect machine.angle(figure) == angle and changes(edit machine) == listed
 }
 
-test "so does one whose own trip has both kinds of pin at an angle" {
+test "a clutch ends up released if one trip has both kinds of pin at an angle" {
   var kit = Kit()
   figure = kit.shaft()
   go = kit.clutch("go", crank, figure)
