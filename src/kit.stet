@@ -1,9 +1,9 @@
 // The design of a mechanism: its shafts, and the parts between them.
 //
 // Each part is turned into links, which are what it demands of the speeds of its shafts. A part's
-// name is how a jam refers to it. This file builds a kit, and those in kit/ read one.
+// name is how a jam refers to it. This file builds a kit, and the kit_ files read one.
 
-part kit/held, kit/locking, kit/problems, proofs/kit
+part kit_held, kit_locks, kit_problems, proofs/kit
 
 import ./arc { Arc }
 import ./bells { Bell, Pins }
