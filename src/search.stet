@@ -63,40 +63,35 @@ fn Search.explore(edit self, links: [Link]) -> Finding fails OutOfSteps {
   if needed.is_empty() { return attempt }
 
   @last_holds[at] = first
-  blamed = first.apart_from(sides[0]).joined(Hold { forks: [fork] })
   other_links = links + sides[1]
   if @shortcut(other_links, needed, first_side_steps: steps_before - @steps_left) is some(bearers) {
-    either = blamed.joined(bearers.apart_from(sides[1]))
-    prove every motion: [Rational] {
-      if either.permits(motion) and all_permit(sides[0], motion) { first.permits(motion) }
-    }
-
-    prove every motion: [Rational] {
-      if either.permits(motion) and all_permit(sides[1], motion) {
-        bearers.permits(motion) and first.permits(motion)
-      }
-    }
-
-    prove either.forks.has(fork)
-    return :held(either)
+    return :held(fork.join_holds(sides, first, bearers))
   }
 
   retry = @explore(other_links)
   :held(second) = retry else return retry
   if second.loads_on(sides[1]).is_empty() { return retry }
+  :held(fork.join_holds(sides, first, second))
+}
 
-  // A motion that the fork permits is on one of its sides, and that side's hold stops it.
-  both = blamed.joined(second.apart_from(sides[1]))
-  prove every motion: [Rational] {
-    if both.permits(motion) and all_permit(sides[0], motion) { first.permits(motion) }
+// Joins a hold on each of its sides, with itself in place of their loads on those sides. A motion
+// that it permits is on one of its sides, and that side's hold stops it.
+fn Fork.join_holds(self, sides: [List<Link>], first: Hold, second: Hold) -> Hold {
+  claim result.forks.has(self)
+  claim every load in result.loads {
+    (first.loads.has(load) and not sides[0].has(load.link))
+      or (second.loads.has(load) and not sides[1].has(load.link))
   }
 
-  prove every motion: [Rational] {
-    if both.permits(motion) and all_permit(sides[1], motion) { second.permits(motion) }
+  claim every motion: [Rational] {
+    if result.permits(motion) and all_permit(sides[0], motion) { first.permits(motion) }
   }
 
-  prove both.forks.has(fork)
-  :held(both)
+  claim every motion: [Rational] {
+    if result.permits(motion) and all_permit(sides[1], motion) { second.permits(motion) }
+  }
+
+  first.apart_from(sides[0]).joined(Hold { forks: [self] }).joined(second.apart_from(sides[1]))
 }
 
 // Explores a fork's first side, unless what held the goal there last time still does. Backing up

@@ -500,8 +500,8 @@ fn Problem.least_conflict(self, parts: [Size]) -> List<Size> {
   })
 }
 
-// Drops each of some parts that the others hold something still without. `holders_among` returns
-// those of the others that do, or none if it gives.
+// Takes some parts that hold something still, and drops each one that isn't needed for that. Given
+// the rest, `holders_among` returns those of them that still hold it, or none if it moves.
 inline fn without_bystanders(
   parts: [Size],
   holders_among: fn([Size]) -> List<Size>?,
