@@ -149,9 +149,14 @@ internal fn Speeds.restart(edit self, design: Kit, combination: Combination) {
   @of_shaft[solver.crank] = @number(Fraction(combination.direction.sign, @ticks_per_turn))
   @changed.clear()
   for shaft in 0..@of_shaft.size { @changed.push(shaft) }
+  @make_all_stale()
+}
+
+inline fn Speeds.make_all_stale(edit self) {
+  (full_words, rest) = (@plan.steps.size / 64, @plan.steps.size % 64)
   @stale.clear()
-  @stale.grow_to(@plan.steps.size.ceil_div(64), 0)
-  for place in 0..@plan.steps.size { @make_stale(place) }
+  @stale.grow_to(full_words, ~u64(0))
+  @stale.push((u64(1) << rest) - 1)
 }
 
 // Has the next update look up the stage at a place in the plan.
